@@ -1,0 +1,47 @@
+fn spelled(symbol: Str) -> Text? {
+  chord = try parse(symbol)
+  chord.tones.map(tone => tone.name()).join(" ")
+}
+
+test "a chord's tones are spelled from its root" {
+  (symbol, tones) = each(
+    ("D", "D F# A"),
+    ("Bbm", "Bb Db F"),
+    ("Bdim", "B D F"),
+    ("Eaug", "E G# B#"),
+    ("Gsus2", "G A D"),
+    ("Fsus4", "F Bb C"),
+    ("A5", "A E"),
+    ("Eb6", "Eb G Bb C"),
+    ("Dm6", "D F A B"),
+    ("F#7", "F# A# C# E"),
+    ("Abmaj7", "Ab C Eb G"),
+    ("Gm7", "G Bb D F"),
+    ("Bm7b5", "B D F A"),
+    ("C#dim7", "C# E G Bb"),
+    ("G7sus4", "G C D F"),
+    ("Fadd9", "F A C G"),
+    ("G9", "G B D F A"),
+    ("Fmaj9", "F A C E G"),
+    ("Dm9", "D F A C E"),
+  )
+
+  expect spelled(symbol) == tones
+}
+
+test "a chord that's spelled out has each pitch class once" {
+  expect spelled("(C,E,Bb)") == "C E Bb"
+  expect spelled("(G)") == "G"
+  expect spelled("(C#,Db,F,C#)") == "C# F"
+}
+
+test "the note after a slash is the bass, and joins the chord" {
+  expect spelled("F/C") == "F A C"
+  expect spelled("F/G") == "F A C G"
+  expect parse("F/G")?.bass == notes.parse_note("G")
+  expect parse("F")?.bass is none
+}
+
+test "other text isn't a chord" {
+  expect parse(each("", "H", "Cx", "C/", "/C", "C/E/G", "C/E4", "()", "(C,)", "(C,E")) is none
+}
