@@ -1,0 +1,139 @@
+// The composer's preferences, and the lines that she writes them in.
+
+pub type Semitones = u8 where it <= 127
+
+// Each kind of interval covers some sizes in semitones, once whole octaves are taken away.
+pub table Interval | smallest: u8 | largest: u8 {
+  octaves          | 0            | 0
+  seconds          | 1            | 2
+  thirds           | 3            | 4
+  fourths          | 5            | 5
+  tritones         | 6            | 6
+  fifths           | 7            | 7
+  sixths           | 8            | 9
+  sevenths         | 10           | 11
+}
+
+// A gap lies between two neighboring pitches, whoever sings them. The upper gaps are all but the
+// lowest.
+pub type Gaps = every_gap | upper_gaps
+
+// Something that can be counted in a single voicing.
+pub type Spacing =
+  | gaps_over(Gaps, Semitones)   // each semitone too many
+  | gaps_under(Gaps, Semitones)  // each semitone too few
+  | spread_over(Semitones)       // each semitone too many, from the lowest pitch to the highest
+  | crossing                     // each part that's above the one listed just before it
+  | inversions                   // a chord with no slash whose lowest note isn't its root
+
+// Something that a rule counts. Parts are given by their positions, in order and without repeats.
+pub type Feature =
+  | spacing(Spacing)
+  | leaps_over(Semitones, parts: List<Size>)  // each semitone too many
+  | parallel(Interval, parts: List<Size>)     // each pair of parts that move together
+
+// A reward is a negative charge.
+pub type Verdict = forbid | charge(Int)
+
+pub data Rule {
+  verdict: Verdict,
+  feature: Feature,
+  text: Text,  // As she wrote it.
+}
+
+pub type RuleError =
+  | bad_shape
+  | bad_points(Text)
+  | bad_semitones(Text)
+  | unknown_feature
+  | unknown_interval(Text)
+  | unknown_part(Text)
+  | parts_not_allowed
+  | too_few_parts
+  | rewarded_leaps
+
+pub fn RuleError.message(self) -> Text {
+  match self {
+    :bad_shape => "expected 'forbid ...', 'charge POINTS for ...' or 'reward POINTS for ...'"
+    :bad_points(word) => "points are a whole number from 0 to {u32.max_value()}, not '{word}'"
+    :bad_semitones(word) => "semitones are a whole number from 0 to 127, not '{word}'"
+    :unknown_feature => "expected 'leaps over N', 'parallel INTERVAL', '[upper] gaps over N', "
+      + "'[upper] gaps under N', 'spread over N', 'crossing' or 'inversions'"
+    :unknown_interval(word) =>
+      "'{word}' isn't one of {Interval.all.map(interval => interval.name).join(", ")}"
+    :unknown_part(word) => "there's no part named '{word}'"
+    :parts_not_allowed => "only a rule on leaps or parallels can name parts"
+    :too_few_parts => "'in' needs a part for leaps, and two different parts for parallels"
+    :rewarded_leaps => "leaps can be forbidden or charged for, but not rewarded"
+  }
+}
+
+fn parse_points(word: Str) -> Int {
+  number = word.parse_digits(10) else fail RuleError.bad_points(word)
+  u32.of(number) else fail RuleError.bad_points(word)
+}
+
+fn parse_semitones(word: Str) -> Semitones {
+  number = word.parse_digits(10) else fail RuleError.bad_semitones(word)
+  Semitones.of(number) else fail RuleError.bad_semitones(word)
+}
+
+fn parse_spacing(words: [Str]) -> Spacing {
+  match words {
+    ["gaps", "over", size] => :gaps_over(:every_gap, parse_semitones(size))
+    ["gaps", "under", size] => :gaps_under(:every_gap, parse_semitones(size))
+    ["upper", "gaps", "over", size] => :gaps_over(:upper_gaps, parse_semitones(size))
+    ["upper", "gaps", "under", size] => :gaps_under(:upper_gaps, parse_semitones(size))
+    ["spread", "over", size] => :spread_over(parse_semitones(size))
+    ["crossing"] => :crossing
+    ["inversions"] => :inversions
+    else => fail RuleError.unknown_feature
+  }
+}
+
+// Reads `in Alto Tenor`. No words at all stand for every part.
+fn parse_parts(words: [Str], part_names: [Text], at_least: Int) -> List<Size> {
+  if words.is_empty() { return List.filled_by(part_names.size, part => part) }
+  if words[0] != "in" { fail RuleError.unknown_feature }
+
+  var parts = List<Size>()
+  for word in words[1..] {
+    part = part_names.find_where(name => name == word) else fail RuleError.unknown_part(word)
+    parts.push_unique(part)
+  }
+
+  if parts.size < at_least { fail RuleError.too_few_parts }
+  parts.sorted()
+}
+
+fn parse_feature(words: [Str], part_names: [Text]) -> Feature {
+  match words {
+    ["leaps", "over", size, ..] =>
+      :leaps_over(parse_semitones(size), parse_parts(words[3..], part_names, 1))
+    ["parallel", name, ..] => {
+      interval = Interval.from_name(name) else fail RuleError.unknown_interval(name)
+      :parallel(interval, parse_parts(words[2..], part_names, 2))
+    }
+    else => {
+      end = words.find("in") else words.size
+      spacing = parse_spacing(words[..end])
+      if end < words.size { fail RuleError.parts_not_allowed }
+      :spacing(spacing)
+    }
+  }
+}
+
+pub fn parse(words: [Str], part_names: [Text]) -> Rule {
+  (verdict, feature_at) = match words {
+    ["forbid", ..] => (Verdict.forbid, 1)
+    ["charge", points, "for", ..] => (Verdict.charge(parse_points(points)), 3)
+    ["reward", points, "for", ..] => (Verdict.charge(-parse_points(points)), 3)
+    else => fail RuleError.bad_shape
+  }
+
+  feature = parse_feature(words[feature_at..], part_names)
+
+  // The search relies on a longer leap never costing less than a shorter one.
+  if feature is :leaps_over(_, _) and words[0] == "reward" { fail RuleError.rewarded_leaps }
+  Rule { verdict, feature, text: words.join(" ") }
+}
