@@ -1,0 +1,64 @@
+// Vectors of 16 bytes, and what the other modules do with them. Each byte is a lane, and holds
+// something about one of 16 voicings.
+import masks
+
+pub const lanes = 16
+pub type Row = [u8; lanes]
+
+// Bit k stands for lane k.
+pub type Mask = u16
+
+pub inline fn first_lanes(count: Int) -> Mask {
+  require count >= 0
+
+  if count >= lanes { 0xffff } else { u16((1 << count) - 1) }
+}
+
+pub inline fn nonzero_lanes(row: Row) -> Mask { masks.bitmask_x16(k => row[k] != 0) }
+
+// Lane k of the result is lane `order[k]` of `row`. As in the instruction that this becomes, only
+// the low four bits of an index count.
+pub inline fn shuffle(row: Row, order: Row) -> Row {
+  var out = [u8(0); lanes]
+  for k in 0..lanes { out[k] = row[Int(order[k] & 15)] }
+  out
+}
+
+// For each mask of 8 bits, the positions of its set bits, one in each byte.
+const set_bit_positions = List.filled_by(256, mask => positions_of(u8(mask)))
+
+fn positions_of(mask: u8) -> u64 {
+  var packed: u64 = 0
+  for k in reverse 0..8 {
+    if (mask >> k) & 1 == 1 { packed = (packed << 8) | u64(k) }
+  }
+
+  packed
+}
+
+// The shuffles that pack the lanes in `keep` together, after `filled` lanes that are already taken.
+// The first is for the row that has those, and the second for whatever spills into the next row.
+pub inline fn packing_orders(keep: Mask, filled: Int) -> (Row, Row) {
+  require 0 <= filled < lanes
+
+  (low, high) = (u8(keep & 0xff), u8(keep >> 8))
+  var both = [u8(0); 2 * lanes]
+  both.store_le64(filled, set_bit_positions[low])
+  both.store_le64(filled + low.count_ones(), set_bit_positions[high] | 0x0808_0808_0808_0808)
+
+  var first = [u8(0); lanes], second = [u8(0); lanes]
+  for k in 0..lanes { first[k] = both[k] }
+  for k in 0..lanes { second[k] = both[lanes + k] }
+  (first, second)
+}
+
+// Bytes can't be divided in a vector. A subtraction that would go below zero wraps to a larger
+// byte, which `min` then passes over.
+pub inline fn mod_12(n: u8) -> u8 {
+  claim if n < 192 { result == n % 12 }
+
+  below_96 = min(n, n -% 96)
+  below_48 = min(below_96, below_96 -% 48)
+  below_24 = min(below_48, below_48 -% 24)
+  min(below_24, below_24 -% 12)
+}
