@@ -1,0 +1,132 @@
+// Generates a chord's candidate voicings, a part at a time. Each step pairs every voicing so far
+// with every pitch that the next part could sing, and compacts away the dead ends.
+import masks
+import ./chords { Chord }
+import ./notes { NamedPitch, PitchClass }
+import ./rows { Mask, Row, lanes }
+import ./songs { Beat, Part, Song }
+import ./voicings { Voicings }
+
+// What a voicing needs, after one part has been dealt to, to be worth carrying on with.
+data Demand {
+  classes: [PitchClass],  // The chord's tones that no fixed note has.
+  at_least: u8,           // How many of those have to be sung by now.
+  in_order: Bool,         // Whether the part has to be at or below the one before it.
+}
+
+// The pitches that a part could sing, from the lowest up.
+fn choices(part: Part, fixed: NamedPitch?, chord: Chord) -> List<u8> {
+  var pitches = List<u8>()
+  for pitch in part.low..=part.high {
+    is_choice = if fixed is some(note) {
+      note.pitch == pitch
+    } else {
+      chord.tone_of(pitch % 12) is not none
+    }
+
+    if is_choice { pitches.push(pitch) }
+  }
+
+  pitches
+}
+
+// A block of voicings with n choices each makes n blocks. This describes one of those.
+data Pairing {
+  parents: Row,  // For each lane, the lane whose voicing it carries on.
+  pitches: Row,  // For each lane, the new part's pitch.
+}
+
+fn pairings(pitches: [u8]) -> List<Pairing> {
+  var all = List.filled(pitches.size, Pairing { parents: [0; lanes], pitches: [0; lanes] })
+  for pair in 0..lanes * pitches.size {
+    all[pair / lanes].parents[pair % lanes] = u8(pair / pitches.size)
+    all[pair / lanes].pitches[pair % lanes] = pitches[pair % pitches.size]
+  }
+
+  all
+}
+
+inline fn classes_of(pitches: Row) -> Row {
+  var classes = [u8(0); lanes]
+  for k in 0..lanes { classes[k] = rows.mod_12(pitches[k]) }
+  classes
+}
+
+// Counts, in each lane, how many of `wanted` are in some row of `classes`.
+inline fn count_sung(classes: [Row], wanted: [PitchClass]) -> Row {
+  var counts = [u8(0); lanes]
+  for class in wanted {
+    var is_sung = [u8(0); lanes]
+    for row in classes {
+      for k in 0..lanes {
+        is_sung[k] |= if row[k] == class { 1 } else { 0 }
+      }
+    }
+
+    for k in 0..lanes { counts[k] += is_sung[k] }
+  }
+
+  counts
+}
+
+simd fn add_part(so_far: Voicings, pitches: [u8], demand: Demand) -> Voicings {
+  part = so_far.parts
+  steps = pairings(pitches)
+  var dealt = Voicings.new(part + 1)
+  var block = List.filled(part + 1, [u8(0); lanes]), classes = copy block
+
+  for parent_block in 0..so_far.block_count() {
+    parents = so_far.block(parent_block)
+    pair_count = so_far.used_lanes(parent_block).count_ones() * pitches.size
+
+    for at, step in steps[..pair_count.ceil_div(lanes)] {
+      for above, row in parents { block[above] = rows.shuffle(row, step.parents) }
+      block[part] = step.pitches
+
+      var keep: Mask = rows.first_lanes(pair_count - at * lanes)
+      if demand.in_order {
+        above = block[part - 1]
+        keep &= masks.bitmask_x16(k => step.pitches[k] <= above[k])
+      }
+
+      if demand.at_least > 0 and keep != 0 {
+        for each_part, row in block { classes[each_part] = classes_of(row) }
+        sung = count_sung(classes, demand.classes)
+        keep &= masks.bitmask_x16(k => sung[k] >= demand.at_least)
+      }
+
+      dealt.append(block, keep)
+    }
+  }
+
+  dealt
+}
+
+// Returns the beat's candidates, ordered by the first part's pitch, then the second's, and so on.
+// If crossing is forbidden, that's applied here, since it rules out most of a large choir's.
+pub fn deal(song: Song, beat: Beat) -> Voicings {
+  forbids_crossing =
+    song.rules.any(rule => rule.verdict is :forbid and rule.feature is :spacing(:crossing))
+
+  var unsung = beat.chord.tones.map(tone => tone.class())
+  unsung.retain(
+    class => not beat.fixed.any(fixed => fixed is some(note) and note.pitch % 12 == class)
+  )
+
+  var free_parts = beat.fixed.count(fixed => fixed is none)
+  to_sing = min(unsung.size, free_parts)
+
+  var dealt = Voicings.silence()
+  for index, part in song.parts {
+    if beat.fixed[index] is none { free_parts -= 1 }
+    demand = Demand {
+      classes: unsung,
+      at_least: u8(max(to_sing - free_parts, 0)),
+      in_order: forbids_crossing and index > 0,
+    }
+
+    dealt = add_part(dealt, choices(part, beat.fixed[index], beat.chord), demand)
+  }
+
+  dealt
+}

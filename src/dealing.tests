@@ -1,0 +1,37 @@
+import ./model
+import ./samples { listed, song_of }
+
+fn first_deal(text: Str) -> List<List<Int>> {
+  song = song_of(text)
+  listed(deal(song, song.beats[0]))
+}
+
+const trio = "part S C4 B4\npart A C4 B4\npart T C4 B4\n"
+
+test "three parts share a triad in six ways, or in one if they can't cross" {
+  expect first_deal("{trio}chords C").size == 6
+  expect first_deal("{trio}chords C\ncharge 9 for crossing").size == 6
+  expect first_deal("{trio}chords C\nforbid crossing") == [[67, 64, 60]]
+}
+
+test "with too few parts for a chord, none doubles another" {
+  expect first_deal("{trio}chords C7\nforbid crossing")
+    == [[67, 64, 60], [70, 64, 60], [70, 67, 60], [70, 67, 64]]
+}
+
+test "a fixed note may be outside the chord, but not outside its range" {
+  expect first_deal("{trio}chords C5\nS A4") == [[69, 60, 67], [69, 67, 60]]
+  expect first_deal("{trio}chords C5\nS C5").is_empty()
+}
+
+test "a part can have every pitch to choose from" {
+  expect first_deal("part S C-1 G9\npart A C-1 G9\nchords (C,C#,D,D#,E,F,F#,G,G#,A,A#,B)").size
+    == 128 * 128 - 8 * 11 * 11 - 4 * 10 * 10
+}
+
+test "the candidates are the model's" (_run: u16) {
+  song = Song { ..samples.any_song(), rules: [] }
+  for beat in song.beats {
+    expect listed(deal(song, beat)) == model.candidates(song, beat)
+  }
+}

@@ -1,0 +1,88 @@
+// Songs for the tests.
+import sim
+import ./notes { NamedPitch, Note }
+import ./songs { Song }
+import ./voicings { Voicings }
+
+pub const satb = """
+  part Soprano C4 A5
+  part Alto    G3 D5
+  part Tenor   C3 G4
+  part Bass    E2 C4
+
+  """
+
+pub fn song_of(text: Str) -> Song {
+  songs.parse(text) catch e { panic("{e.message()}") }
+}
+
+pub fn listed(table: Voicings) -> List<List<Int>> {
+  List.filled_by(table.count, voicing => table.pitches(voicing).map(pitch => Int(pitch)))
+}
+
+fn pitch_name(pitch: Int) -> Text {
+  NamedPitch { note: Note { fifths: pitch * 7 % 12 }, pitch: u8(pitch) }.name()
+}
+
+fn any_chord() -> Text {
+  if Sim.below(8) == 0 {
+    return sim.one_of(["(G)", "(C,F#)", "(E,F,G,A,B,C)", "F/C", "C/D", "G7/B"])
+  }
+
+  "{sim.one_of(["C", "F", "G", "Bb", "D", "F#"])}{sim.one_of(["", "", "m", "7", "5", "dim7"])}"
+}
+
+fn any_feature(parts: Int) -> Text {
+  first = Sim.below(parts)
+  named = if parts > 1 and Sim.below(3) == 0 { " in P{first} P{(first + 1) % parts}" } else { "" }
+  interval = sim.one_of([
+    "octaves", "seconds", "thirds", "fourths", "tritones", "fifths", "sixths", "sevenths",
+  ])
+  upper = sim.one_of(["", "upper "])
+  match Sim.below(10) {
+    0..=2 => "leaps over {Sim.below(8)}{named}"
+    3 => "parallel {interval}{named}"
+    4 => "parallel {sim.one_of(["octaves", "thirds", "fifths"])}{named}"
+    5 => "{upper}gaps over {4 + Sim.below(12)}"
+    6 => "{upper}gaps under {Sim.below(5)}"
+    7 => "spread over {10 + Sim.below(20)}"
+    8 => "crossing"
+    else => "inversions"
+  }
+}
+
+fn any_rule(parts: Int) -> Text {
+  feature = any_feature(parts)
+  points = sim.one_of([1, 1, 2, 5, 0, 1000, 4_294_967_295])
+  match Sim.below(4) {
+    0 => "forbid {feature}"
+    1 if not feature.starts_with("leaps") => "reward {points} for {feature}"
+    else => "charge {points} for {feature}"
+  }
+}
+
+// A generated song that's small enough for the model: the more parts, the narrower their ranges.
+// Some are at either end of the keyboard, and a few fixed notes are out of range.
+pub fn any_song() -> Song {
+  parts = 1 + Sim.below(5)
+  width = [60, 30, 18, 12, 9][parts - 1]
+  bottom = sim.one_of([48, 48, 0, 127 - width - 4 * parts])
+
+  var text = "", lows = List<Int>()
+  for part in 0..parts {
+    lows.push(bottom + 4 * (parts - part) - Sim.below(5))
+    text.add("part P{part} {pitch_name(lows[part])} {pitch_name(lows[part] + width)}\n")
+  }
+
+  for _ in 0..Sim.below(7) { text.add("{any_rule(parts)}\n") }
+  for _ in 0..1 + Sim.below(5) {
+    text.add("chords {any_chord()}\n")
+    for part, low in lows {
+      if Sim.below(7) < 6 { continue }
+      pitch = if Sim.below(20) == 19 { Sim.below(128) } else { low + Sim.below(width + 1) }
+      text.add("P{part} {pitch_name(pitch)}\n")
+    }
+  }
+
+  song_of(text)
+}
