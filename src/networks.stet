@@ -1,0 +1,43 @@
+// Sorting networks. A network's comparisons don't depend on the data, so one pass over a block's
+// rows sorts the pitches of all 16 voicings.
+import ./rows { Row, lanes }
+
+pub type Network { size: Size, comparators: List<(Size, Size)> }
+
+// Batcher's merge exchange (Knuth, 5.2.2, algorithm M), which needs the fewest possible
+// comparators for up to eight parts.
+pub fn Network.new(size: Size) -> Network {
+  var top = 1
+  while 2 * top < size { top *= 2 }
+
+  var comparators = List<(Size, Size)>(), bit = top
+  while bit > 0 {
+    var distance = bit, wanted = 0, stride = top
+    loop {
+      for low in 0..size - distance {
+        if low & bit == wanted { comparators.push((low, low + distance)) }
+      }
+
+      if stride == bit { break }
+      (distance, stride, wanted) = (stride - bit, stride / 2, bit)
+    }
+
+    bit /= 2
+  }
+
+  Network { size, comparators }
+}
+
+// Sorts each lane, so that the first row has its lowest pitch.
+pub inline fn Network.sort(self, edit block: [Row]) {
+  require block.size == @size
+
+  for (low, high) in @comparators {
+    (a, b) = (block[low], block[high])
+    var lower = [u8(0); lanes], higher = [u8(0); lanes]
+    for k in 0..lanes { lower[k] = min(a[k], b[k]) }
+    for k in 0..lanes { higher[k] = max(a[k], b[k]) }
+    block[low] = lower
+    block[high] = higher
+  }
+}

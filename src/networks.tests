@@ -1,0 +1,25 @@
+import arrays
+
+// A network that sorts every list of zeros and ones sorts every list.
+test "the networks for up to 12 parts sort every list of zeros and ones" {
+  for size in 0..=12 {
+    network = Network.new(size)
+    for first in 0..1 << size by lanes {
+      var block =
+        List.filled_by(size, bit => arrays.filled_by<lanes, u8>(k => u8(((first + k) >> bit) & 1)))
+      network.sort(edit block)
+      for k in 0..lanes { expect block.map(row => row[k]).is_sorted() }
+    }
+  }
+}
+
+test "each lane ends up with its own pitches, in order" (block: List<Row>) {
+  var sorted = copy block
+  Network.new(block.size).sort(edit sorted)
+  for k in 0..lanes {
+    expect sorted.map(row => row[k]) == block.map(row => row[k]).sorted()
+  }
+}
+
+expect List.filled_by(9, size => Network.new(size).comparators.size)
+  == [0, 0, 1, 3, 5, 9, 12, 16, 19]
