@@ -1,5 +1,6 @@
 // A slow and obvious voicer, which the tests compare the real one with. It shares nothing with that
 // but the parsed song.
+import ./rules { Spacing, Verdict }
 import ./songs { Beat, Song }
 
 pub type Voicing = List<Int>
@@ -34,4 +35,42 @@ pub fn candidates(song: Song, beat: Beat) -> List<Voicing> {
   }
 
   all.filter(voicing => is_fully_dealt(beat, voicing))
+}
+
+fn count_spacing(spacing: Spacing, beat: Beat, voicing: Voicing) -> Int {
+  sorted = voicing.sorted()
+  gaps = List.filled_by(sorted.size - 1, at => sorted[at + 1] - sorted[at])
+  upper_gaps = gaps.last_items(max(gaps.size - 1, 0))
+  match spacing {
+    :gaps_over(:every_gap, limit) => gaps.sum(gap => max(gap - limit, 0))
+    :gaps_over(:upper_gaps, limit) => upper_gaps.sum(gap => max(gap - limit, 0))
+    :gaps_under(:every_gap, limit) => gaps.sum(gap => max(limit - gap, 0))
+    :gaps_under(:upper_gaps, limit) => upper_gaps.sum(gap => max(limit - gap, 0))
+    :spread_over(limit) => max(gaps.sum() - limit, 0)
+    :crossing => List.filled_by(voicing.size - 1, at => Int(voicing[at] < voicing[at + 1])).sum()
+    :inversions => Int(beat.chord.bass is none and sorted[0] % 12 != classes(beat)[0])
+  }
+}
+
+// A cost is none for what's forbidden.
+fn cost(verdict: Verdict, count: Int) -> Int? {
+  match verdict {
+    :forbid => if count > 0 { none } else { 0 }
+    :charge(points) => points * count
+  }
+}
+
+pub fn voicing_cost(song: Song, beat: Beat, voicing: Voicing) -> Int? {
+  if beat.chord.bass is some(bass) and ((try voicing.min()) - bass.fifths * 7) % 12 != 0 {
+    return none
+  }
+
+  var total = 0
+  for rule in song.rules {
+    if rule.feature is :spacing(spacing) {
+      total += try cost(rule.verdict, count_spacing(spacing, beat, voicing))
+    }
+  }
+
+  total
 }

@@ -14,7 +14,13 @@ pub inline fn first_lanes(count: Int) -> Mask {
   if count >= lanes { 0xffff } else { u16((1 << count) - 1) }
 }
 
-pub inline fn nonzero_lanes(row: Row) -> Mask { masks.bitmask_x16(k => row[k] != 0) }
+pub inline fn each_lane(mask: Mask, visit: fn(Int)) {
+  var left = u64(mask)
+  while left != 0 {
+    visit(masks.first_set_bit(left))
+    left = masks.clear_first_set_bit(left)
+  }
+}
 
 // Lane k of the result is lane `order[k]` of `row`. As in the instruction that this becomes, only
 // the low four bits of an index count.
