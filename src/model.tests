@@ -1,6 +1,6 @@
 // A slow and obvious voicer, which the tests compare the real one with. It shares nothing with that
 // but the parsed song.
-import ./rules { Spacing, Verdict }
+import ./rules { Interval, Spacing, Verdict }
 import ./songs { Beat, Song }
 
 pub type Voicing = List<Int>
@@ -73,4 +73,40 @@ pub fn voicing_cost(song: Song, beat: Beat, voicing: Voicing) -> Int? {
   }
 
   total
+}
+
+fn interval_name(a: Int, b: Int) -> Str {
+  names =
+    "octaves seconds seconds thirds thirds fourths tritones fifths sixths sixths sevenths sevenths"
+  names.words().list()[(a - b).abs() % 12]
+}
+
+fn count_parallels(interval: Interval, parts: [Size], from: Voicing, to: Voicing) -> Int {
+  parts.sum(
+    a => parts.count(
+      b => a < b
+        and (to[a] - from[a]) * (to[b] - from[b]) > 0
+        and interval_name(from[a], from[b]) == interval.name
+        and interval_name(to[a], to[b]) == interval.name
+    )
+  )
+}
+
+pub fn move_cost(song: Song, from: Voicing, to: Voicing) -> Int? {
+  var total = 0
+  for rule in song.rules {
+    count = match rule.feature {
+      :spacing(_) => 0
+      :leaps_over(limit, parts) => parts.sum(part => max((to[part] - from[part]).abs() - limit, 0))
+      :parallel(interval, parts) => count_parallels(interval, parts, from, to)
+    }
+
+    total += try cost(rule.verdict, count)
+  }
+
+  total
+}
+
+pub fn movement(from: Voicing, to: Voicing) -> Int {
+  List.filled_by(from.size, part => (to[part] - from[part]).abs()).sum()
 }
