@@ -60,3 +60,14 @@ pub inline fn Voicings.append(edit self, block: [Row], keep: Mask) {
 
   @count += keep.count_ones()
 }
+
+pub simd fn Voicings.filter(self, is_kept: fn(Size) -> Bool) -> Voicings {
+  var kept = Voicings.new(@parts)
+  for at in 0..@block_count() {
+    var keep: Mask = 0
+    rows.each_lane(@used_lanes(at), k => { keep |= u16(is_kept(at * lanes + k)) << k })
+    kept.append(@block(at), keep)
+  }
+
+  kept
+}
