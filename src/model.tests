@@ -110,3 +110,46 @@ pub fn move_cost(song: Song, from: Voicing, to: Voicing) -> Int? {
 pub fn movement(from: Voicing, to: Voicing) -> Int {
   List.filled_by(from.size, part => (to[part] - from[part]).abs()).sum()
 }
+
+// Tuples compare by cost first, and then by movement.
+pub type Outcome = best((Int, Int)) | stuck_at(Int)
+
+// Tries every move from every voicing that has been reached.
+pub fn solve(song: Song) -> Outcome {
+  var reached = List<(Voicing, Int, Int)>()
+  for at, beat in song.beats {
+    var next = List<(Voicing, Int, Int)>()
+    for to in candidates(song, beat) {
+      price = voicing_cost(song, beat, to) else continue
+      var ways = reached.filter_map(
+        ((from, cost_so_far, moved)) => move_cost(song, from, to)
+          .map(step => (cost_so_far + step, moved + movement(from, to)))
+      )
+
+      if at == 0 { ways.push((0, 0)) }
+      if ways.min() is some(way) { next.push((to, way.0 + price, way.1)) }
+    }
+
+    if next.is_empty() { return :stuck_at(at) }
+    reached = next
+  }
+
+  :best(reached.map(end => (end.1, end.2)).min() else panic("a song has a chord"))
+}
+
+// A path's cost and movement, or none if it isn't allowed.
+pub fn judge(song: Song, path: [Voicing]) -> (Int, Int)? {
+  if path.size != song.beats.size { return none }
+
+  var total = 0, moved = 0
+  for at, beat in song.beats {
+    if not candidates(song, beat).has(path[at]) { return none }
+    total += try voicing_cost(song, beat, path[at])
+    if at > 0 {
+      total += try move_cost(song, path[at - 1], path[at])
+      moved += movement(path[at - 1], path[at])
+    }
+  }
+
+  (total, moved)
+}

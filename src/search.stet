@@ -1,0 +1,80 @@
+// Finds the cheapest path through a song, by keeping the cheapest path to each voicing of each
+// chord in turn.
+import ./dealing
+import ./moves { Moves }
+import ./origins { Origin, Origins }
+import ./songs { Song }
+import ./spacing { Survivors }
+import ./trail { Trail }
+
+pub data Path {
+  voicings: List<List<u8>>,  // For each chord, each part's pitch.
+  cost: Int,
+  movement: Int,  // In semitones, over all parts.
+}
+
+pub type Obstacle =
+  | out_of_range(part: Size)  // Its fixed note is.
+  | no_voicing
+  | no_move(voicings: Size)  // There are this many, but no allowed move leads to one.
+
+// The first chord that no path reaches.
+pub data Unreachable { beat: Size, obstacle: Obstacle }
+
+// How many voicings one thread finds origins for at a time.
+const batch_size = 256
+
+fn survivors_at(song: Song, at: Size) -> Survivors {
+  beat = song.beats[at]
+  for index, part in song.parts {
+    if beat.fixed[index] is some(note) and not (part.low <= note.pitch <= part.high) {
+      fail Unreachable { beat: at, obstacle: :out_of_range(index) }
+    }
+  }
+
+  survivors = spacing.sift(dealing.deal(song, beat), beat.chord, song.rules)
+  if survivors.voicings.count == 0 { fail Unreachable { beat: at, obstacle: :no_voicing } }
+  survivors
+}
+
+fn best_origins(from: Origins, prices: Moves, next: Survivors) -> List<Origin?> {
+  var found = List<Origin?>.filled(next.voicings.count, none)
+  found.parallel_chunks(
+    batch_size,
+    (first, edit batch) => from.find(prices, next.voicings, first, edit batch),
+  )
+  found
+}
+
+pub fn cheapest_path(song: Song) -> Path {
+  prices = Moves.new(song)
+  opening = survivors_at(song, 0)
+  var scores = opening.prices.map(price => price * prices.scale)
+  var paths = Trail.new(take opening.voicings)
+
+  for at in 1..song.beats.size {
+    next = survivors_at(song, at)
+    found = best_origins(Origins.new(paths.latest(), scores), prices, next)
+
+    var parents = List<Size>()
+    scores.clear()
+    for voicing, best in found {
+      origin = best else continue
+      parents.push(origin.voicing)
+      scores.push(origin.score + next.prices[voicing] * prices.scale)
+    }
+
+    if parents.is_empty() {
+      fail Unreachable { beat: at, obstacle: :no_move(found.size) }
+    }
+
+    paths.extend(next.voicings.filter(voicing => found[voicing] is not none), parents)
+  }
+
+  last = scores.find_min_by(score => score) else panic("the last chord was reached")
+  Path {
+    voicings: paths.path_to(last),
+    cost: scores[last].floor_div(prices.scale),
+    movement: scores[last].floor_mod(prices.scale),
+  }
+}

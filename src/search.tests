@@ -1,0 +1,45 @@
+import ./model
+import ./samples { satb, song_of }
+
+fn expect_same_as_model(song: Song) {
+  path = cheapest_path(song) catch Unreachable(e) {
+    expect model.solve(song) == :stuck_at(e.beat)
+    return
+  }
+
+  expect model.solve(song) == :best((path.cost, path.movement))
+  voicings = path.voicings.map(pitches => pitches.map(pitch => Int(pitch)))
+  expect model.judge(song, voicings) == (path.cost, path.movement)
+}
+
+test "the path is as cheap and as smooth as the model's, or stops at the same chord" (_run: u16) {
+  expect_same_as_model(samples.any_song())
+}
+
+test "with no preferences, nothing costs anything and nothing is ruled out" {
+  // The parts cross, leap by a ninth and move in octaves.
+  path = cheapest_path(song_of("{satb}chords (C) (D)\nSoprano C4 D5\nAlto C5 D5\nTenor C4 D4"))
+  expect path.cost == 0
+  expect path.movement == 14 + 2 + 2 + 2
+}
+
+test "a dearer start is chosen when the cheap one leads nowhere" {
+  start = "part A C4 B4\nforbid leaps over 4\ncharge 1 for inversions\n"
+  expect cheapest_path(song_of("{start}chords C C")).voicings == [[60], [60]]
+  expect cheapest_path(song_of("{start}chords C C G\nA . . B4"))
+    == Path { voicings: [[67], [67], [71]], cost: 3, movement: 4 }
+}
+
+test "the first chord that can't be reached is named, whatever is wrong with later ones" {
+  melody = "{satb}chords C C C/E C\nSoprano C4 C5 . C6\nBass . . C3 .\nforbid crossing\n"
+  expect cheapest_path(song_of("{melody}forbid leaps over 11")) fails Unreachable {
+    beat: 1,
+    obstacle: :no_move(_),
+  }
+
+  expect cheapest_path(song_of(melody)) fails Unreachable { beat: 2, obstacle: :no_voicing }
+  expect cheapest_path(song_of(melody.replace("C/E", "C"))) fails Unreachable {
+    beat: 3,
+    obstacle: :out_of_range(0),
+  }
+}
