@@ -13,6 +13,7 @@ pub data Beat {
 }
 
 pub data Song { parts: List<Part>, rules: List<Rule>, beats: List<Beat> }
+  where every beat in beats { beat.fixed.size == parts.size }
 
 pub type SongError = no_parts | no_chords | on_line(Int, Text)
 
