@@ -1,1 +1,61 @@
-fn main() {}
+import cli
+import io
+import system
+import ./arrangements
+import ./moves
+import ./report
+import ./search
+import ./songs
+
+// Deals each chord's notes among a choir's parts, and prints the smoothest lines that your own
+// preferences allow. A song file looks like this:
+//
+//     part Soprano C4 A5
+//     part Alto G3 D5
+//     part Bass E2 C4
+//     forbid crossing
+//     forbid leaps over 7 in Alto
+//     charge 5 for upper gaps over 12
+//     reward 2 for parallel thirds
+//     chords  F  Bb  F/C C7
+//     Soprano A4 Bb4 .   G4
+data Options {
+  song: cli.FileOrDash?,  // the song file, or else standard input
+}
+
+Options is cli.Cli { song as "SONG" }
+
+table Failure | exit_code: u8 {
+  unreachable | 1
+  bad_song    | 2
+  lost_output | 3
+}
+
+fn complain(failure: Failure, message: Str) -> u8 {
+  io.report(failure.exit_code, "voicer: {system.unquoted_line(message)}")
+}
+
+fn main() -> u8 {
+  options = cli.read<Options>("voicer") catch e { return cli.report(e) }
+  bytes = io.reader_or_stdin(options.song?.path()).read_all() catch e {
+    return complain(:bad_song, e.unquoted())
+  }
+
+  text = bytes.utf8() else return complain(:bad_song, "the song isn't UTF-8 text")
+  song = songs.parse(text) catch e { return complain(:bad_song, e.message()) }
+  arrangement = arrangements.arrange(song) catch e {
+    return match e {
+      search.Unreachable(chord) => complain(:unreachable, report.unreachable_text(song, chord))
+      moves.TooCostly(_) => complain(
+        :bad_song,
+        "the points are too high to add up over so long a song. Scale them down",
+      )
+    }
+  }
+
+  io.write_stdout(report.arrangement_text(song, arrangement)) catch e {
+    return complain(:lost_output, "the output is incomplete: {e.reason}")
+  }
+
+  0
+}
