@@ -9,11 +9,13 @@ import ./rules { Interval, Rule, Verdict }
 import ./songs { Song }
 import ./voicings { Voicings }
 
+// Lanes are added with `+%`, since an overflow guard would keep them out of vectors. They never
+// wrap, because `checked_scale` refuses any song in which they could.
 pub type Scores = [Int; lanes]
 
 // The rules on one part's leaps, added up.
 data Leaps {
-  scores: [Int; 128],  // By the leap's size. A longer leap always scores more.
+  scores: [Int; 256],  // By the leap's size, and rising with it. Any byte is a safe index.
   longest: u8 = 127,   // Any that's longer is forbidden.
 }
 
@@ -54,7 +56,7 @@ fn checked_scale(song: Song) -> Int {
 fn Leaps.add_rule(edit self, limit: u8, verdict: Verdict, scale: Int) {
   match verdict {
     :forbid => @longest = min(@longest, limit)
-    :charge(points) => for size in Int(limit)..128 {
+    :charge(points) => for size in Int(limit)..=127 {
       @scores[size] += points * (size - limit) * scale
     }
   }
@@ -75,7 +77,7 @@ fn Pair.add_rule(edit self, interval: Interval, verdict: Verdict, scale: Int) {
 pub fn Moves.new(song: Song) -> Moves {
   scale = checked_scale(song)
   var leaps =
-    List.filled(song.parts.size, Leaps { scores: arrays.filled_by<128, Int>(size => size) })
+    List.filled(song.parts.size, Leaps { scores: arrays.filled_by<256, Int>(size => size) })
   var pairs = Map<(Size, Size), Pair>()
 
   for rule in song.rules {
@@ -97,7 +99,11 @@ pub fn Moves.new(song: Song) -> Moves {
 }
 
 // A voicing to move to, with the only parallels that a move to it could make.
-pub type Target { pitches: List<u8> = [], parallels: List<Parallel> = [] }
+pub type Target {
+  pitches: List<u8> = [],
+  parallels: List<Parallel> = [],
+  pub readonly has_rewards: Bool = false,
+}
 
 pub fn Target.new() -> Target { Target {} }
 
@@ -109,24 +115,70 @@ pub inline fn Moves.aim(self, edit target: Target, table: Voicings, voicing: Siz
   for part in 0..table.parts { target.pitches.push(table.pitch(voicing, part)) }
 
   target.parallels.clear()
+  target.has_rewards = false
   for pair in @pairs {
     size = interval_size(target.pitches[pair.first], target.pitches[pair.second])
-    if pair.by_size[size] is some(parallel) { target.parallels.push(parallel) }
+    if pair.by_size[size] is some(parallel) {
+      target.parallels.push(parallel)
+      if parallel.score < 0 { target.has_rewards = true }
+    }
   }
 }
 
-// Adds the scores for each lane's leaps to the target, and returns the lanes where they're allowed.
-pub inline fn Moves.add_leaps(self, edit scores: Scores, target: Target, block: [Row]) -> Mask {
+inline fn add_where(edit scores: Scores, mask: Mask, score: Int) {
+  for k in 0..lanes {
+    scores[k] = scores[k] +% if u64(mask) & (u64(1) << k) != 0 { score } else { 0 }
+  }
+}
+
+// The shortest leap to `to` from any pitch from `low` to `high`.
+inline fn shortest_leap(low: u8, high: u8, to: u8) -> u8 {
+  claim every from: u8 {
+    if low <= from <= high { result <= (Int(from) - to).abs() }
+  }
+
+  claim if low == high { result == (Int(low) - to).abs() }
+
+  max(low.saturating_sub(to), to.saturating_sub(high))
+}
+
+// Each lane stands for the voicings whose pitches are between those of `lows` and `highs`. This
+// adds the least that their leaps to the target could score, and returns the lanes where some might
+// be allowed. For single voicings, pass the same block twice, and both answers are exact.
+pub inline fn Moves.add_leaps(
+  self,
+  edit scores: Scores,
+  target: Target,
+  lows: [Row],
+  highs: [Row],
+) -> Mask {
   var too_far = [u8(0); lanes]
   for part, leaps in @leaps {
-    (from, to) = (block[part], target.pitches[part])
+    (low, high, to) = (lows[part], highs[part], target.pitches[part])
     var sizes = [u8(0); lanes]
-    for k in 0..lanes { sizes[k] = max(from[k], to) - min(from[k], to) }
+    for k in 0..lanes { sizes[k] = shortest_leap(low[k], high[k], to) }
     for k in 0..lanes { too_far[k] |= sizes[k].saturating_sub(leaps.longest) }
-    for k in 0..lanes { scores[k] += leaps.scores[sizes[k]] }
+    for k in 0..lanes { scores[k] = scores[k] +% leaps.scores[sizes[k]] }
   }
 
   masks.bitmask_x16(k => too_far[k] == 0)
+}
+
+// For lanes like those of `add_leaps`, adds every reward that one of their voicings might earn.
+pub inline fn Target.add_possible_rewards(self, edit scores: Scores, lows: [Row], highs: [Row]) {
+  for parallel in @parallels {
+    if parallel.score >= 0 { continue }
+    (first, second) = (parallel.first, parallel.second)
+    (first_low, first_high, first_to) = (lows[first], highs[first], @pitches[first])
+    (second_low, second_high, second_to) = (lows[second], highs[second], @pitches[second])
+    possible = masks.bitmask_x16(k => {
+      can_rise = (first_low[k] < first_to) & (second_low[k] < second_to)
+      can_fall = (first_high[k] > first_to) & (second_high[k] > second_to)
+      can_rise | can_fall
+    })
+
+    add_where(edit scores, possible, parallel.score)
+  }
 }
 
 // Adds the scores for each lane's parallels, and returns the lanes where they're allowed.
@@ -145,7 +197,7 @@ pub inline fn Target.add_parallels(self, edit scores: Scores, block: [Row]) -> M
     if parallel.is_forbidden {
       allowed &= ~found
     } else {
-      rows.each_lane(found, k => scores[k] += parallel.score)
+      add_where(edit scores, found, parallel.score)
     }
   }
 

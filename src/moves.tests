@@ -9,7 +9,7 @@ fn move_scores(moves: Moves, from: Voicings, to: Voicings, voicing: Size) -> Lis
   moves.aim(edit target, to, voicing)
   for at in 0..from.block_count() {
     var scores = [0; lanes]
-    leaps_allowed = moves.add_leaps(edit scores, target, from.block(at))
+    leaps_allowed = moves.add_leaps(edit scores, target, from.block(at), from.block(at))
     allowed = leaps_allowed & target.add_parallels(edit scores, from.block(at))
     rows.each_lane(
       from.used_lanes(at),

@@ -61,11 +61,12 @@ fn any_rule(parts: Int) -> Text {
   }
 }
 
-// A generated song that's small enough for the model: the more parts, the narrower their ranges.
-// Some are at either end of the keyboard, and a few fixed notes are out of range.
-pub fn any_song() -> Song {
-  parts = 1 + Sim.below(5)
-  width = [60, 30, 18, 12, 9][parts - 1]
+// A generated song. `widths` has the size of a range for one part, for two and so on, and by
+// default is small enough for the model. Some songs are at either end of the keyboard, and a few
+// fixed notes are out of range.
+pub fn any_song(widths: [Int] = [60, 30, 18, 12, 9]) -> Song {
+  parts = 1 + Sim.below(widths.size)
+  width = widths[parts - 1]
   bottom = sim.one_of([48, 48, 0, 127 - width - 4 * parts])
 
   var text = "", lows = List<Int>()
