@@ -1,0 +1,142 @@
+#!/usr/bin/env python3
+"""Compares the built program with a brute-force voicer, from a song's text to the printed lines.
+
+The other tests run vector code a lane at a time, so this is what checks the real instructions.
+"""
+import itertools
+import os
+import random
+import re
+import subprocess
+import sys
+
+NAMES = "C C# D Eb E F F# G Ab A Bb B".split()
+CHORDS = {
+    "C": [0, 4, 7], "F": [5, 9, 0], "G7": [7, 11, 2, 5], "Dm": [2, 5, 9], "Bb5": [10, 5],
+    "F#dim7": [6, 9, 0, 3], "C/G": [0, 4, 7], "F/G": [5, 9, 0, 7], "(Cb,E#)": [11, 5],
+}
+INTERVALS = (
+    "octaves seconds seconds thirds thirds fourths tritones fifths sixths sixths sevenths sevenths"
+).split()
+
+
+def name_of(pitch):
+    return f"{NAMES[pitch % 12]}{pitch // 12 - 1}"
+
+
+def pitch_of(name):
+    letter, signs, octave = re.fullmatch(r"([A-G])([#b]*)(-?\d+)", name).groups()
+    return NAMES.index(letter) + signs.count("#") - signs.count("b") + 12 * (int(octave) + 1)
+
+
+def gaps(voicing):
+    pitches = sorted(voicing)
+    return [high - low for low, high in zip(pitches, pitches[1:])]
+
+
+def any_feature(rng, parts):
+    """Returns a feature's words, and how to count it in a voicing or else in a move."""
+    n = rng.randrange(13)
+    kind = rng.choice(INTERVALS + ["octaves", "fifths"])
+
+    def parallels(a, b):
+        return sum(
+            (b[i] - a[i]) * (b[j] - a[j]) > 0
+            and INTERVALS[abs(a[i] - a[j]) % 12] == kind == INTERVALS[abs(b[i] - b[j]) % 12]
+            for i, j in itertools.combinations(range(parts), 2))
+
+    return rng.choice([
+        (f"gaps over {n + 5}", lambda _, v: sum(max(g - n - 5, 0) for g in gaps(v)), None),
+        (f"upper gaps under {n // 3}",
+         lambda _, v: sum(max(n // 3 - g, 0) for g in gaps(v)[1:]), None),
+        (f"spread over {n + 14}", lambda _, v: max(max(v) - min(v) - n - 14, 0), None),
+        ("crossing", lambda _, v: sum(a < b for a, b in zip(v, v[1:])), None),
+        ("inversions", lambda c, v: "/" not in c and min(v) % 12 != CHORDS[c][0], None),
+        (f"leaps over {n}", None, lambda a, b: sum(max(abs(x - y) - n, 0) for x, y in zip(a, b))),
+        (f"leaps over {n} in P0", None, lambda a, b: max(abs(a[0] - b[0]) - n, 0)),
+        (f"parallel {kind}", None, parallels),
+        (f"parallel {kind}", None, parallels),
+    ])
+
+
+def cost(rules, *args):
+    counts = [(points, count(*args)) for points, count in rules]
+    if any(points is None and count for points, count in counts):
+        return None
+    return sum(points * count for points, count in counts if count)
+
+
+def candidates(ranges, chord, fixed):
+    tones = set(CHORDS[chord])
+    choices = [
+        [p for p in pitches if (p == note if note else p % 12 in tones)]
+        for pitches, note in zip(ranges, fixed)]
+    sung = min(len(tones), len(tones & {p % 12 for p in fixed if p}) + fixed.count(None))
+    return [
+        v for v in itertools.product(*choices)
+        if len(tones & {p % 12 for p in v}) == sung
+        and ("/" not in chord or NAMES[min(v) % 12] == chord[-1])]
+
+
+def solve(chords, layers, spacing, moving):
+    """Returns the best (cost, movement), or else the number of the first unreachable chord."""
+    reached = {}
+    for number, (chord, layer) in enumerate(zip(chords, layers), 1):
+        earlier, reached = reached, {}
+        for to in layer:
+            price = cost(spacing, chord, to)
+            if price is None:
+                continue
+            ways = [(price, 0)] if number == 1 else [
+                (so_far + step + price, moved + sum(abs(x - y) for x, y in zip(start, to)))
+                for start, (so_far, moved) in earlier.items()
+                if (step := cost(moving, start, to)) is not None]
+            if ways:
+                reached[to] = min(ways)
+        if not reached:
+            return number
+    return min(reached.values())
+
+
+def compare(seed):
+    rng = random.Random(seed)
+    parts = rng.randint(2, 5)
+    lows = [60 - 5 * part + rng.randrange(4) for part in range(parts)]
+    ranges = [range(low, low + [50, 25, 18, 14][parts - 2]) for low in lows]
+    lines = [f"part P{i} {name_of(r[0])} {name_of(r[-1])}" for i, r in enumerate(ranges)]
+
+    spacing, moving = [], []
+    for _ in range(rng.randrange(7)):
+        words, in_voicing, in_move = any_feature(rng, parts)
+        points = rng.choice([None, 1, 3, 1000, 2 if "leaps" in words else -2])
+        verb = {None: "forbid", -2: "reward 2 for"}.get(points, f"charge {points} for")
+        lines.append(f"{verb} {words}")
+        (spacing if in_voicing else moving).append((points, in_voicing or in_move))
+
+    chords = rng.choices(list(CHORDS), k=rng.randint(1, 6))
+    fixed = [[rng.choice(r) if rng.random() < 0.1 else None for r in ranges] for _ in chords]
+    lines.append("chords " + " ".join(chords))
+    for part, notes in enumerate(zip(*fixed)):
+        lines.append(f"P{part} " + " ".join(name_of(p) if p else "." for p in notes))
+
+    song = "\n".join(lines)
+    run = subprocess.run([os.environ["PROGRAM"]], input=song, capture_output=True, text=True)
+    shown = f"seed {seed}:\n{song}\n\n{run.stdout}{run.stderr}"
+    layers = [candidates(ranges, chord, notes) for chord, notes in zip(chords, fixed)]
+    best = solve(chords, layers, spacing, moving)
+    if isinstance(best, int):
+        assert run.returncode == 1 and run.stderr.startswith(f"voicer: chord {best} ("), shown
+        return False
+
+    assert run.returncode == 0 and f"# Cost {best[0]}, with {best[1]} " in run.stdout, shown
+    rows = [map(pitch_of, row.split()[1:]) for row in run.stdout.splitlines()[1:parts + 1]]
+    path = list(zip(*rows))
+    assert len(path) == len(chords) and all(v in layer for v, layer in zip(path, layers)), shown
+    assert solve(chords, [[v] for v in path], spacing, moving) == best, shown
+    return True
+
+
+songs = int(sys.argv[1]) if len(sys.argv) > 1 else 200
+voiced = sum(compare(seed) for seed in range(songs))
+print(f"{voiced} songs were voiced, and {songs - voiced} had a chord that can't be reached")
+assert songs / 2 < voiced < songs
