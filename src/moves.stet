@@ -2,7 +2,6 @@
 //
 // The search compares scores. A score is `cost * scale + semitones moved`, and the scale is more
 // than a whole song can move, so movement only decides between equal costs.
-import arrays
 import masks
 import ./rows { Mask, Row, lanes }
 import ./rules { Interval, Rule, Verdict }
@@ -53,6 +52,13 @@ fn checked_scale(song: Song) -> Int {
   Int(scale)
 }
 
+// Before any rule is added, a leap scores just the semitones that it moves.
+fn Leaps.new() -> Leaps {
+  var scores = [0; 256]
+  for size, edit score in scores { score = size }
+  Leaps { scores }
+}
+
 fn Leaps.add_rule(edit self, limit: u8, verdict: Verdict, scale: Int) {
   match verdict {
     :forbid => @longest = min(@longest, limit)
@@ -76,8 +82,7 @@ fn Pair.add_rule(edit self, interval: Interval, verdict: Verdict, scale: Int) {
 
 pub fn Moves.new(song: Song) -> Moves {
   scale = checked_scale(song)
-  var leaps =
-    List.filled(song.parts.size, Leaps { scores: arrays.filled_by<256, Int>(size => size) })
+  var leaps = List.filled(song.parts.size, Leaps.new())
   var pairs = Map<(Size, Size), Pair>()
 
   for rule in song.rules {

@@ -1,12 +1,13 @@
-import arrays
-
 // A network that sorts every list of zeros and ones sorts every list.
 test "the networks for up to 12 parts sort every list of zeros and ones" {
   for size in 0..=12 {
     network = Network.new(size)
     for first in 0..1 << size by lanes {
-      var block =
-        List.filled_by(size, bit => arrays.filled_by<lanes, u8>(k => u8(((first + k) >> bit) & 1)))
+      var block = List.filled(size, [u8(0); lanes])
+      for bit, edit row in block {
+        for k in 0..lanes { row[k] = u8(((first + k) >> bit) & 1) }
+      }
+
       network.sort(edit block)
       for k in 0..lanes { expect block.map(row => row[k]).is_sorted() }
     }
