@@ -4,6 +4,8 @@ import server/scenarios { CommandResult, run_command }
 const evening: [u8] = embed "../examples/evening.song"
 const evening_voiced: Str = embed "../examples/evening.out"
 const duet = "part High C4 C5\npart Low C3 C4\n"
+const trio = "part Soprano C4 A5\npart Alto G3 D5\npart Bass F2 C4\n"
+const quartet = "part Soprano C4 A5\npart Alto G3 D5\npart Tenor C3 G4\npart Bass F2 C4\n"
 
 fn with_tool(scene: fn()) {
   files: [(Str, [u8])] = [("evening", evening), ("binary", [0xff])]
@@ -61,5 +63,171 @@ test "a song that can't be read or added up is refused" with scenarios {
     expect run_command("", input: "{duet}charge 4294967295 for crossing\nchords{" C".repeat(300)}")
       == refusal(2, "the points are too high to add up over so long a song. Scale them down")
     expect run_command("evening evening").exit_code == 2
+  })
+}
+
+fn expect_voiced(song: Str, lines: Str) {
+  with_tool(() => {
+    expect run_command("", input: song) == CommandResult { stdout: "{lines}\n" }
+  })
+}
+
+test "an open part doubles a slash chord's bass under a melody that has it" with scenarios {
+  song = trio + """
+    chords F F/C C F
+    Soprano A4 C5 G4 A4
+    Alto C4 . . .
+    Bass F3 . . F3
+    """
+  lines = """
+    chords   F   F/C  C   F
+    Soprano  A4  C5   G4  A4
+    Alto     C4  A3   C4  C4
+    Bass     F3  C3   E3  F3
+
+    # Cost 0, with 26 semitones of movement
+    """
+  expect_voiced(song, lines)
+}
+
+test "four parts leave a note out of a seventh chord to double its bass" with scenarios {
+  song = quartet + """
+    forbid crossing
+    charge 1 for leaps over 2
+    chords F C7/G F/A
+    Soprano F4 G4 A4
+    Bass F3 . .
+    """
+  lines = """
+    chords   F   C7/G  F/A
+    Soprano  F4  G4    A4
+    Alto     C4  E4    F4
+    Tenor    A3  Bb3   C4
+    Bass     F3  G3    A3
+
+    # Cost 2, with 16 semitones of movement
+    #  2  charge 1 for leaps over 2 (x2)
+    """
+  expect_voiced(song, lines)
+}
+
+test "the root is doubled in the same way if inversions are forbidden" with scenarios {
+  song = quartet + """
+    forbid crossing
+    forbid inversions
+    charge 3 for upper gaps over 9
+    chords F C7 F
+    Soprano A4 C5 A4
+    Tenor C4 . .
+    Bass F3 . .
+    """
+  lines = """
+    chords   F   C7   F
+    Soprano  A4  C5   A4
+    Alto     F4  E4   F4
+    Tenor    C4  Bb3  C4
+    Bass     F3  C3   F3
+
+    # Cost 0, with 22 semitones of movement
+    #  0  charge 3 for upper gaps over 9 (x0)
+    """
+  expect_voiced(song, lines)
+}
+
+test "three parts can end on the melody's root if inversions are forbidden" with scenarios {
+  song = trio + """
+    forbid crossing
+    forbid inversions
+    charge 2 for gaps under 1
+    chords C F
+    Soprano G4 F4
+    Alto E4 .
+    """
+  lines = """
+    chords   C   F
+    Soprano  G4  F4
+    Alto     E4  C4
+    Bass     C3  F3
+
+    # Cost 0, with 11 semitones of movement
+    #  0  charge 2 for gaps under 1 (x0)
+    """
+  expect_voiced(song, lines)
+}
+
+test "no note is left out for the bass if there's a part to spare, even to save points"
+    with scenarios {
+  song = quartet + """
+    forbid crossing
+    charge 1 for leaps over 0
+    chords F5 F/C
+    Soprano C5 C5
+    Alto F4 .
+    Tenor C4 .
+    Bass C3 .
+    """
+  lines = """
+    chords   F5  F/C
+    Soprano  C5  C5
+    Alto     F4  F4
+    Tenor    C4  A3
+    Bass     C3  C3
+
+    # Cost 3, with 3 semitones of movement
+    #  3  charge 1 for leaps over 0 (x3)
+    """
+  expect_voiced(song, lines)
+}
+
+test "no note is left out to double a fixed bass in unison" with scenarios {
+  song = quartet + """
+    forbid crossing
+    charge 1 for leaps over 0
+    chords C/G C7/G
+    Soprano C5 .
+    Alto E4 .
+    Tenor G3 .
+    Bass G3 G3
+    """
+  lines = """
+    chords   C/G  C7/G
+    Soprano  C5   C5
+    Alto     E4   E4
+    Tenor    G3   Bb3
+    Bass     G3   G3
+
+    # Cost 3, with 3 semitones of movement
+    #  3  charge 1 for leaps over 0 (x3)
+    """
+  expect_voiced(song, lines)
+}
+
+test "charging for inversions doesn't make the root a required bass" with scenarios {
+  song = trio + """
+    forbid crossing
+    charge 8 for inversions
+    chords C F
+    Soprano G4 F4
+    Alto C4 .
+    Bass E3 .
+    """
+  lines = """
+    chords   C   F
+    Soprano  G4  F4
+    Alto     C4  C4
+    Bass     E3  A3
+
+    # Cost 16, with 7 semitones of movement
+    #  16  charge 8 for inversions (x2)
+    """
+  expect_voiced(song, lines)
+}
+
+test "a chord is still refused if no part can reach its bass below the melody" with scenarios {
+  with_tool(() => {
+    song = "part Soprano C4 A5\npart Alto G3 D5\npart Bass D3 B3\nchords F F/C\nSoprano A4 C5\n"
+    named = "chord 2 (F/C, number 2 on line 4) can't be reached:"
+    expect run_command("", input: song)
+      == refusal(1, "{named} no voicing of it fits the ranges, the fixed notes and the rules")
   })
 }
