@@ -5,8 +5,14 @@ import ./songs { Beat, Song }
 
 pub type Voicing = List<Int>
 
-fn classes(beat: Beat) -> List<Int> {
+pub fn classes(beat: Beat) -> List<Int> {
   beat.chord.tones.map(tone => (tone.fifths * 7).floor_mod(12))
+}
+
+// The note after the slash, or else the root if inversions are forbidden.
+pub fn required_bass(song: Song, beat: Beat) -> Int? {
+  if beat.chord.bass is some(bass) { return (bass.fifths * 7).floor_mod(12) }
+  if song.rules.any(rule => rule.text == "forbid inversions") { classes(beat)[0] } else { none }
 }
 
 // Every chord tone is sung, or else no free part could add one: each is alone on its tone.

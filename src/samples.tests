@@ -1,5 +1,6 @@
 // Songs for the tests.
 import sim
+import ./chords
 import ./notes { NamedPitch, Note }
 import ./songs { Song }
 import ./voicings { Voicings }
@@ -83,6 +84,32 @@ pub fn any_song(widths: [Int] = [60, 30, 18, 12, 9]) -> Song {
       pitch = if Sim.below(20) == 19 { Sim.below(128) } else { low + Sim.below(width + 1) }
       text.add("P{part} {pitch_name(pitch)}\n")
     }
+  }
+
+  song_of(text)
+}
+
+// A song of one chord that its singers have room for, whichever of their notes are fixed. One part
+// can sing the bass note or root at the bottom, and each of the others has an octave of its own
+// above that. Half of the fixed notes above it are that note again.
+pub fn any_singable_chord() -> Song {
+  (body, _) = any_chord().cut('/')
+  symbol = "{body}{sim.one_of(["", "", "", "/C", "/G", "/Bb"])}"
+  chord = chords.parse(symbol) else panic("{symbol} is a chord")
+  bottom = 24 + Int((chord.bass else chord.root()).class())
+
+  var text = "chords {symbol}\n", octaves = List.filled_by(1 + Sim.below(6), octave => octave)
+  if Sim.below(4) > 0 { text.add("forbid inversions\n") }
+  may_cross = Sim.below(2) == 0
+  if not may_cross { text.add("forbid crossing\n") }
+
+  while not octaves.is_empty() {
+    octave = octaves.remove(if may_cross { Sim.below(octaves.size) } else { octaves.size - 1 })
+    top = bottom + 12 * octave
+    text.add("part P{octave} {pitch_name(top - 11 - Sim.below(12))} {pitch_name(top)}\n")
+    if Sim.below(3) > 0 { continue }
+    pitch = if octave == 0 or Sim.below(2) == 0 { top } else { top - Sim.below(12) }
+    text.add("P{octave} {pitch_name(pitch)}\n")
   }
 
   song_of(text)

@@ -1,5 +1,5 @@
 import ./model
-import ./samples { satb, song_of }
+import ./samples { listed, satb, song_of }
 
 fn expect_same_as_model(song: Song) {
   path = cheapest_path(song) catch Unreachable(e) {
@@ -14,6 +14,32 @@ fn expect_same_as_model(song: Song) {
 
 test "the path is as cheap and as smooth as the model's, or stops at the same chord" (_run: u16) {
   expect_same_as_model(samples.any_song())
+}
+
+// These two don't use the model's candidates, so they hold even if it shares a mistake in dealing.
+test "a chord that the singers have room for is voiced, whatever is fixed" (_run: u16) {
+  for _ in 0..10 {
+    song = samples.any_singable_chord()
+    voicing = cheapest_path(song).voicings[0]
+    if model.required_bass(song, song.beats[0]) is some(bass) {
+      expect voicing.min().map(lowest => Int(lowest) % 12) == bass
+    }
+  }
+}
+
+test "no voicing leaves out a note if the open parts can sing them all and the bass" (_run: u16) {
+  for _ in 0..10 {
+    song = samples.any_singable_chord()
+    beat = song.beats[0]
+    tones = model.classes(beat)
+    fixed = beat.fixed.filter_map(note => note.map(named => Int(named.pitch) % 12))
+    needed = tones.count(tone => not fixed.has(tone) or model.required_bass(song, beat) == tone)
+    if song.parts.size - fixed.size < needed { continue }
+
+    for voicing in listed(survivors_at(song, 0).voicings) {
+      expect tones.all(tone => voicing.any(pitch => pitch % 12 == tone))
+    }
+  }
 }
 
 test "with no preferences, nothing costs anything and nothing is ruled out" {
