@@ -35,3 +35,11 @@ test "the candidates are the model's" (_run: u16) {
     expect listed(deal(song, beat)) == model.candidates(song, beat)
   }
 }
+
+test "the candidates are the model's when a fixed note has the required bass" (_run: u16) {
+  var song = samples.any_song_with_fixed_basses()
+  song.rules.retain(rule => rule.text != "forbid crossing")
+  for beat in song.beats {
+    expect listed(deal(song, beat)) == model.candidates(song, beat)
+  }
+}

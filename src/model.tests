@@ -26,6 +26,19 @@ fn is_fully_dealt(beat: Beat, voicing: Voicing) -> Bool {
   true
 }
 
+// A free part doubles a fixed required bass below every other note, and the rest are fully dealt.
+fn doubles_the_bass(song: Song, beat: Beat, voicing: Voicing) -> Bool {
+  bass = required_bass(song, beat) else return false
+  lowest = voicing.find_min_by(pitch => pitch) else return false
+  fixed = beat.fixed.filter_map(note => note.map(named => Int(named.pitch)))
+  others = Beat { ..beat, fixed: beat.fixed[..lowest] + beat.fixed[lowest + 1..] }
+
+  voicing[lowest] % 12 == bass
+    and fixed.any(pitch => pitch % 12 == bass)
+    and fixed.all(pitch => voicing[lowest] < pitch)
+    and is_fully_dealt(others, voicing[..lowest] + voicing[lowest + 1..])
+}
+
 pub fn candidates(song: Song, beat: Beat) -> List<Voicing> {
   tones = classes(beat)
   var all: List<Voicing> = [[]]
@@ -40,7 +53,7 @@ pub fn candidates(song: Song, beat: Beat) -> List<Voicing> {
     all = all.flat_map(start => allowed.map(pitch => start + [pitch]))
   }
 
-  all.filter(voicing => is_fully_dealt(beat, voicing))
+  all.filter(voicing => is_fully_dealt(beat, voicing) or doubles_the_bass(song, beat, voicing))
 }
 
 fn count_spacing(spacing: Spacing, beat: Beat, voicing: Voicing) -> Int {

@@ -2,6 +2,7 @@
 import sim
 import ./chords
 import ./notes { NamedPitch, Note }
+import ./rules { Rule }
 import ./songs { Song }
 import ./voicings { Voicings }
 
@@ -87,6 +88,30 @@ pub fn any_song(widths: [Int] = [60, 30, 18, 12, 9]) -> Song {
   }
 
   song_of(text)
+}
+
+// A generated song in which most chords have a required bass, and some part is fixed on it.
+pub fn any_song_with_fixed_basses() -> Song {
+  var song = any_song()
+  if Sim.below(4) > 0 {
+    song.rules.push(Rule {
+      verdict: :forbid,
+      feature: :spacing(:inversions),
+      text: "forbid inversions",
+    })
+  }
+
+  for at in 0..song.beats.size {
+    var beat = copy song.beats[at]
+    if Sim.below(2) == 0 { beat.chord.bass = sim.one_of(beat.chord.tones) }
+    note = beat.chord.bass else beat.chord.root()
+    part = Sim.below(song.parts.size)
+    pitch = Int(song.parts[part].high) - (Int(song.parts[part].high) - note.class()).floor_mod(12)
+    if pitch >= song.parts[part].low { beat.fixed[part] = NamedPitch { note, pitch: u8(pitch) } }
+    song.beats[at] = beat
+  }
+
+  song
 }
 
 // A song of one chord that its singers have room for, whichever of their notes are fixed. One part

@@ -16,6 +16,10 @@ test "the path is as cheap and as smooth as the model's, or stops at the same ch
   expect_same_as_model(samples.any_song())
 }
 
+test "the path is the model's too when fixed notes have the required bass" (_run: u16) {
+  expect_same_as_model(samples.any_song_with_fixed_basses())
+}
+
 // These two don't use the model's candidates, so they hold even if it shares a mistake in dealing.
 test "a chord that the singers have room for is voiced, whatever is fixed" (_run: u16) {
   for _ in 0..10 {

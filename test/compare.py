@@ -66,16 +66,30 @@ def cost(rules, *args):
     return sum(points * count for points, count in counts if count)
 
 
-def candidates(ranges, chord, fixed):
+def required_bass(chord, forbids_inversions):
+    if "/" in chord:
+        return NAMES.index(chord[-1])
+    return CHORDS[chord][0] if forbids_inversions else None
+
+
+def candidates(ranges, chord, bass, fixed):
     tones = set(CHORDS[chord])
     choices = [
         [p for p in pitches if (p == note if note else p % 12 in tones)]
         for pitches, note in zip(ranges, fixed)]
-    sung = min(len(tones), len(tones & {p % 12 for p in fixed if p}) + fixed.count(None))
+    held = tones & {p % 12 for p in fixed if p}
+
+    def is_dealt(v, open_parts):
+        return len(tones & {p % 12 for p in v}) == min(len(tones), len(held) + open_parts)
+
+    def doubles_bass(v):
+        return bass in held and all(min(v) < p for p in fixed if p)
+
     return [
         v for v in itertools.product(*choices)
-        if len(tones & {p % 12 for p in v}) == sung
-        and ("/" not in chord or NAMES[min(v) % 12] == chord[-1])]
+        if bass in (None, min(v) % 12)
+        and (is_dealt(v, fixed.count(None))
+             or doubles_bass(v) and is_dealt(v, fixed.count(None) - 1))]
 
 
 def solve(chords, layers, spacing, moving):
@@ -98,7 +112,7 @@ def solve(chords, layers, spacing, moving):
     return min(reached.values())
 
 
-def compare(seed):
+def compare(seed, melody_has_bass):
     rng = random.Random(seed)
     parts = rng.randint(2, 5)
     lows = [60 - 5 * part + rng.randrange(4) for part in range(parts)]
@@ -115,6 +129,13 @@ def compare(seed):
 
     chords = rng.choices(list(CHORDS), k=rng.randint(1, 6))
     fixed = [[rng.choice(r) if rng.random() < 0.1 else None for r in ranges] for _ in chords]
+    if melody_has_bass and rng.random() < 0.5:
+        lines.append("forbid inversions")
+    basses = [required_bass(chord, "forbid inversions" in lines) for chord in chords]
+    if melody_has_bass:
+        for notes, bass in zip(fixed, basses):
+            notes[0] = max((p for p in ranges[0] if p % 12 == bass), default=notes[0])
+
     lines.append("chords " + " ".join(chords))
     for part, notes in enumerate(zip(*fixed)):
         lines.append(f"P{part} " + " ".join(name_of(p) if p else "." for p in notes))
@@ -122,7 +143,7 @@ def compare(seed):
     song = "\n".join(lines)
     run = subprocess.run([os.environ["PROGRAM"]], input=song, capture_output=True, text=True)
     shown = f"seed {seed}:\n{song}\n\n{run.stdout}{run.stderr}"
-    layers = [candidates(ranges, chord, notes) for chord, notes in zip(chords, fixed)]
+    layers = [candidates(ranges, *beat) for beat in zip(chords, basses, fixed)]
     best = solve(chords, layers, spacing, moving)
     if isinstance(best, int):
         assert run.returncode == 1 and run.stderr.startswith(f"voicer: chord {best} ("), shown
@@ -137,6 +158,7 @@ def compare(seed):
 
 
 songs = int(sys.argv[1]) if len(sys.argv) > 1 else 200
-voiced = sum(compare(seed) for seed in range(songs))
-print(f"{voiced} songs were voiced, and {songs - voiced} had a chord that can't be reached")
-assert songs / 2 < voiced < songs
+for melody_has_bass in False, True:
+    voiced = sum(compare(seed, melody_has_bass) for seed in range(songs))
+    print(f"{voiced} songs were voiced, and {songs - voiced} had a chord that can't be reached")
+    assert songs / 2 < voiced < songs
