@@ -1,13 +1,10 @@
 # Notes
 
 ## Open questions
-- **Must every note of a chord be sung?** The spec only says that they're dealt among the parts.
-  Here they all are, if there are enough free parts. If there aren't, each free part takes a
-  different note that nobody has yet, and the cost decides which are left out.
-- **What is "smoothest" if she charges nothing for leaps?** Only her preferences make up the cost.
-  Among arrangements of equal cost, the one that moves the fewest semitones in all is chosen.
-- **May a fixed note be outside its chord or its part's range?** Outside the chord, yes, as a
-  melody's often is. Outside the range, two rules conflict, so that chord can't be reached.
+- **May an open part double the required bass in unison with the lowest fixed note?** Not if that
+  leaves a note out, since the ticket says strictly below. So with `forbid crossing`, F/C is still
+  refused for a Soprano fixed on A4, a Tenor fixed on C3 and an open Bass from F2 to C4, although
+  the Bass could sing C3. Rule 7 could be read as asking for that voicing too.
 
 ## Rules that always hold
 1. A note that I fixed is never changed.
@@ -17,8 +14,13 @@
 5. Only my own preferences count. Nothing is forbidden or charged for unless I said so.
 6. I'm told that there's no arrangement only if there is none, and then I'm told the first chord
    that can't be reached.
+7. A chord is never refused just because a note that I fixed is also its required bass.
+8. No note of a chord is left out while there are enough open parts to sing them all and the
+   required bass too.
 
 ## Other rules
+- A fixed note may be outside its chord. If it's outside its part's range, that chord can't be
+  reached.
 - Rules apply to fixed notes too, so a melody's own leap can make a chord unreachable. Use `in` to
   leave a part out of a rule on leaps or parallels.
 - Every rule covers the whole song, wherever it's written, and rules on the same thing add up. The

@@ -80,9 +80,22 @@ A rule is `forbid X`, `charge POINTS for X` or `reward POINTS for X`. Sizes are 
 A rule on leaps or parallels can end with the parts that it's for, as in `in Alto Tenor`.
 
 ## How it chooses
-A chord's candidates are all the ways for the open parts to sing its notes within their ranges, with
-as few notes left out as their number allows. The result has the lowest cost of any path through
-them, and among equal costs, the least movement.
+A chord's candidates are the ways for the open parts to sing its notes within their ranges. The
+result has the lowest cost of any path through them, and among equal costs, the least movement.
+
+A chord's *required bass* is the note after its slash. With no slash, it's the root if you wrote
+`forbid inversions`. Otherwise there's none, even if you charge for inversions.
+
+No note is left out while there are enough open parts for all the notes that you haven't fixed, and
+for the required bass too. So a note is left out in just two cases:
+- **There are fewer open parts than notes that nobody has yet.** Each then takes a different one.
+- **An open part doubles the required bass, and the others are too few for the rest.** If a fixed
+  note already sings the required bass, in any octave, an open part may sing it again as the lowest
+  note, strictly below every fixed note. The other open parts each take a different note that nobody
+  has yet. So three parts can sing F/C under a melody's C5, as C5, A3 and C3, with no F.
+
+The cost, and then the movement, decides which notes are left out, and whether to double the bass
+where the chord could be sung either way.
 
 Voicings are handled 16 at a time, one in each lane of a vector. src/dealing.stet generates them
 with shuffles. src/spacing.stet sorts their pitches with a network, and compacts away the forbidden

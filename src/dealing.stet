@@ -2,14 +2,22 @@
 // with every pitch that the next part could sing, and compacts away the dead ends.
 import masks
 import ./chords { Chord }
-import ./notes { NamedPitch, PitchClass }
+import ./notes { NamedPitch, Pitch, PitchClass }
 import ./rows { Mask, Row, lanes }
 import ./songs { Beat, Part, Song }
 import ./voicings { Voicings }
 
+// A required bass that a fixed note already sings. A free part may sing it again, as the voicing's
+// lowest note, in place of a tone that nobody has.
+data Doubling {
+  class: PitchClass,
+  below: Pitch,  // The lowest fixed note.
+}
+
 // What a voicing needs, after one part has been dealt to, to be worth carrying on with.
 data Demand {
   classes: [PitchClass],  // The chord's tones that no fixed note has.
+  doubling: Doubling?,    // This counts as one more of them.
   at_least: u8,           // How many of those have to be sung by now.
   in_order: Bool,         // Whether the part has to be at or below the one before it.
 }
@@ -69,6 +77,19 @@ inline fn count_sung(classes: [Row], wanted: [PitchClass]) -> Row {
   counts
 }
 
+// Adds one in each lane whose lowest pitch is the doubled bass. A later part may go lower, and the
+// lane then no longer counts it.
+inline fn count_doubling(edit counts: Row, block: [Row], doubling: Doubling) {
+  var lowest = [doubling.below; lanes]
+  for row in block {
+    for k in 0..lanes { lowest[k] = min(lowest[k], row[k]) }
+  }
+
+  for k in 0..lanes {
+    counts[k] += u8(lowest[k] < doubling.below and rows.mod_12(lowest[k]) == doubling.class)
+  }
+}
+
 simd fn add_part(so_far: Voicings, pitches: [u8], demand: Demand) -> Voicings {
   part = so_far.parts
   steps = pairings(pitches)
@@ -91,7 +112,8 @@ simd fn add_part(so_far: Voicings, pitches: [u8], demand: Demand) -> Voicings {
 
       if demand.at_least > 0 and keep != 0 {
         for each_part, row in block { classes[each_part] = classes_of(row) }
-        sung = count_sung(classes, demand.classes)
+        var sung = count_sung(classes, demand.classes)
+        if demand.doubling is some(doubling) { count_doubling(edit sung, block, doubling) }
         keep &= masks.bitmask_x16(k => sung[k] >= demand.at_least)
       }
 
@@ -102,25 +124,32 @@ simd fn add_part(so_far: Voicings, pitches: [u8], demand: Demand) -> Voicings {
   dealt
 }
 
+fn doubling_at(song: Song, beat: Beat) -> Doubling? {
+  class = try song.required_bass(beat.chord)
+  if not beat.fixes(class) { return none }
+  Doubling { class, below: try beat.fixed.filter_map(fixed => fixed?.pitch).min() }
+}
+
 // Returns the beat's candidates, ordered by the first part's pitch, then the second's, and so on.
 // If crossing is forbidden, that's applied here, since it rules out most of a large choir's.
 pub fn deal(song: Song, beat: Beat) -> Voicings {
-  forbids_crossing =
-    song.rules.any(rule => rule.verdict is :forbid and rule.feature is :spacing(:crossing))
+  forbids_crossing = song.forbids(:crossing)
 
   var unsung = beat.chord.tones.map(tone => tone.class())
-  unsung.retain(
-    class => not beat.fixed.any(fixed => fixed is some(note) and note.pitch % 12 == class)
-  )
+  unsung.retain(class => not beat.fixes(class))
 
   var free_parts = beat.fixed.count(fixed => fixed is none)
   to_sing = min(unsung.size, free_parts)
+
+  // With a part to spare, the bass can be doubled anyway, so it mustn't take another tone's place.
+  doubling = if free_parts > unsung.size { none } else { doubling_at(song, beat) }
 
   var dealt = Voicings.silence()
   for index, part in song.parts {
     if beat.fixed[index] is none { free_parts -= 1 }
     demand = Demand {
       classes: unsung,
+      doubling,
       at_least: u8(max(to_sing - free_parts, 0)),
       in_order: forbids_crossing and index > 0,
     }

@@ -1,7 +1,7 @@
 // A song file: the parts, the rules, the chords, and the notes that are fixed under them.
 import ./chords { Chord }
-import ./notes { NamedPitch, Pitch }
-import ./rules { Rule }
+import ./notes { NamedPitch, Pitch, PitchClass }
+import ./rules { Rule, Spacing }
 
 pub data Part { name: Text, low: Pitch, high: Pitch } where low <= high
 
@@ -14,6 +14,21 @@ pub data Beat {
 
 pub data Song { parts: List<Part>, rules: List<Rule>, beats: List<Beat> }
   where every beat in beats { beat.fixed.size == parts.size }
+
+// Whether some fixed note is `class`, in any octave.
+pub fn Beat.fixes(self, class: PitchClass) -> Bool {
+  @fixed.any(fixed => fixed is some(note) and note.pitch % 12 == class)
+}
+
+pub fn Song.forbids(self, spacing: Spacing) -> Bool {
+  @rules.any(rule => rule.verdict is :forbid and rule.feature == :spacing(spacing))
+}
+
+// The note that has to be the chord's lowest, if one has to be.
+pub fn Song.required_bass(self, chord: Chord) -> PitchClass? {
+  if chord.bass is some(bass) { return bass.class() }
+  if @forbids(:inversions) { chord.root().class() } else { none }
+}
 
 pub type SongError = no_parts | no_chords | on_line(Int, Text)
 
