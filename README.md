@@ -109,11 +109,14 @@ ten can run out of memory. So forbid crossing in a large choir.
 
 ## What's proved, checked and tested
 - **Checked on every run,** by plain code that's apart from the search: fixed notes are unchanged,
-  every part is in range, nothing forbidden is there, and the cost adds up. If one failed, the
-  program would stop with no result. It's proved that no arrangement skips the first two checks.
+  every part is in range, no note is left out while there are enough open parts, nothing forbidden
+  is there, and the cost adds up. If one failed, the program would stop with no result. It's proved
+  that no arrangement skips the first three checks. The third shares with the search the code that
+  finds the required bass and the notes that you fixed, which is only tested.
 - **Proved:** two small steps of the vector code. It finds a pitch's place in the octave correctly,
   and never overstates the shortest leap from a range of pitches.
 - **Only tested:** that no arrangement is cheaper, that the chord it names is the first that can't
-  be reached, and reading and printing the notes. Generated songs are compared with two brute-force
-  voicers, one of which drives the built program. The sorting networks for up to 12 parts are tried
-  on every list of zeros and ones.
+  be reached, that a fixed note on the required bass doesn't get a chord refused, and reading and
+  printing the notes. Generated songs are compared with two brute-force voicers, one of which drives
+  the built program. Other generated chords are built to be singable, and have to be voiced. The
+  sorting networks for up to 12 parts are tried on every list of zeros and ones.

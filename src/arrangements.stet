@@ -18,11 +18,28 @@ fn suits_the_singers(song: Song, voicings: [List<u8>]) -> Bool {
   }
 }
 
+// Every tone is sung, unless the open parts are too few for the unfixed ones and the required bass.
+fn is_full_enough(song: Song, beat: Beat, pitches: [u8]) -> Bool {
+  tones = beat.chord.tones
+  if tones.all(tone => pitches.any(pitch => pitch % 12 == tone.class())) { return true }
+
+  bass = song.required_bass(beat.chord)
+  needed = tones.count(tone => not beat.fixes(tone.class()) or bass == tone.class())
+  beat.fixed.count(fixed => fixed is none) < needed
+}
+
+fn fills_the_chords(song: Song, voicings: [List<u8>]) -> Bool {
+  voicings.size == song.beats.size
+    and every at, pitches in voicings { is_full_enough(song, song.beats[at], pitches) }
+}
+
 // Returns the path's charges, or none if it breaks a rule of the song's or has the wrong cost.
 fn audit(song: Song, path: Path) -> List<Charge>? {
   claim if result is not none { suits_the_singers(song, path.voicings) }
+  claim if result is not none { fills_the_chords(song, path.voicings) }
 
   if not suits_the_singers(song, path.voicings) { return none }
+  if not fills_the_chords(song, path.voicings) { return none }
 
   var charges = List<Charge>()
   for rule in song.rules {
@@ -38,6 +55,7 @@ fn audit(song: Song, path: Path) -> List<Charge>? {
 
 pub fn arrange(song: Song) -> Arrangement {
   claim if succeeds { suits_the_singers(song, result.path.voicings) }
+  claim if succeeds { fills_the_chords(song, result.path.voicings) }
 
   path = search.cheapest_path(song)
   charges = audit(song, path) else panic("the search's path doesn't fit the song")

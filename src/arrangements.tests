@@ -26,14 +26,27 @@ test "the audit refuses each kind of wrong answer" {
   expect not passes([[67, 48], [69, 50]], 8)   // The cost is wrong.
   expect not passes([[67, 48]], 0)             // A chord is missing.
   expect not passes([[67, 48], [69]], 4)       // A part is.
-  expect not passes([[69, 50], [69, 50]], 0)   // The fixed note has changed.
-  expect not passes([[67, 48], [67, 47]], 2)   // A part is too low.
-  expect not passes([[67, 48], [73, 48]], 12)  // A part is too high.
-  expect not passes([[67, 48], [67, 56]], 16)  // A leap is forbidden.
+  expect not passes([[72, 55], [69, 50]], 16)  // The fixed note has changed.
+  expect not passes([[67, 48], [62, 45]], 16)  // A part is too low.
+  expect not passes([[67, 60], [74, 57]], 20)  // A part is too high.
+  expect not passes([[67, 48], [62, 57]], 28)  // A leap is forbidden.
+  expect not passes([[67, 48], [62, 50]], 14)  // A note is left out.
+}
+
+test "the audit lets a note give way only to a required bass, with no part to spare" {
+  (lines, pitches, is_allowed): (Str, List<u8>, Bool) = each(
+    ("chords F/C", [72, 57, 48], true),
+    ("chords C\nforbid inversions", [72, 55, 48], true),
+    ("chords C\ncharge 1 for inversions", [72, 55, 48], false),
+    ("chords C5/C", [72, 60, 48], false),
+  )
+
+  song = song_of("part S C4 A5\npart A G3 D5\npart B F2 C4\n{lines}\nS C5")
+  expect (audit(song, Path { voicings: [pitches], cost: 0, movement: 0 }) is not none) == is_allowed
 }
 
 test "every path that's found passes the audit" (_run: u16) {
-  song = samples.any_song()
+  song = if each(false, true) { samples.any_song_with_fixed_basses() } else { samples.any_song() }
   path = search.cheapest_path(song) catch search.Unreachable(_) { return }
   expect audit(song, path) is not none
 }
