@@ -10,10 +10,10 @@ pub type Arrangement { pub readonly path: Path, pub readonly charges: List<Charg
 
 // Every part has a note at every chord. It's in the part's range, and is the fixed one if any is.
 fn suits_the_singers(song: Song, voicings: [List<u8>]) -> Bool {
-  voicings.size == song.beats.size and every at, pitches in voicings {
+  voicings.size == song.order.size and every at, pitches in voicings {
     pitches.size == song.parts.size and every part, pitch in pitches {
       song.parts[part].low <= pitch <= song.parts[part].high
-        and if song.beats[at].fixed[part] is some(note) { pitch == note.pitch } else { true }
+        and if song.beat(at).fixed[part] is some(note) { pitch == note.pitch } else { true }
     }
   }
 }
@@ -29,8 +29,8 @@ fn is_full_enough(song: Song, beat: Beat, pitches: [u8]) -> Bool {
 }
 
 fn fills_the_chords(song: Song, voicings: [List<u8>]) -> Bool {
-  voicings.size == song.beats.size
-    and every at, pitches in voicings { is_full_enough(song, song.beats[at], pitches) }
+  voicings.size == song.order.size
+    and every at, pitches in voicings { is_full_enough(song, song.beat(at), pitches) }
 }
 
 // Returns the path's charges, or none if it breaks a rule of the song's or has the wrong cost.

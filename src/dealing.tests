@@ -3,7 +3,7 @@ import ./samples { listed, song_of }
 
 fn first_deal(text: Str) -> List<List<Int>> {
   song = song_of(text)
-  listed(deal(song, song.beats[0]))
+  listed(deal(song, song.beat(0)))
 }
 
 const trio = "part S C4 B4\npart A C4 B4\npart T C4 B4\n"
@@ -31,7 +31,7 @@ test "a part can have every pitch to choose from" {
 
 test "the candidates are the model's" (_run: u16) {
   song = Song { ..samples.any_song(), rules: [] }
-  for beat in song.beats {
+  for beat in song.kinds {
     expect listed(deal(song, beat)) == model.candidates(song, beat)
   }
 }
@@ -39,7 +39,7 @@ test "the candidates are the model's" (_run: u16) {
 test "the candidates are the model's when a fixed note has the required bass" (_run: u16) {
   var song = samples.any_song_with_fixed_basses()
   song.rules.retain(rule => rule.text != "forbid crossing")
-  for beat in song.beats {
+  for beat in song.kinds {
     expect listed(deal(song, beat)) == model.candidates(song, beat)
   }
 }

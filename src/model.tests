@@ -136,7 +136,8 @@ pub type Outcome = best((Int, Int)) | stuck_at(Int)
 // Tries every move from every voicing that has been reached.
 pub fn solve(song: Song) -> Outcome {
   var reached = List<(Voicing, Int, Int)>()
-  for at, beat in song.beats {
+  for at in 0..song.order.size {
+    beat = song.beat(at)
     var next = List<(Voicing, Int, Int)>()
     for to in candidates(song, beat) {
       price = voicing_cost(song, beat, to) else continue
@@ -158,10 +159,11 @@ pub fn solve(song: Song) -> Outcome {
 
 // A path's cost and movement, or none if it isn't allowed.
 pub fn judge(song: Song, path: [Voicing]) -> (Int, Int)? {
-  if path.size != song.beats.size { return none }
+  if path.size != song.order.size { return none }
 
   var total = 0, moved = 0
-  for at, beat in song.beats {
+  for at in 0..song.order.size {
+    beat = song.beat(at)
     if not candidates(song, beat).has(path[at]) { return none }
     total += try voicing_cost(song, beat, path[at])
     if at > 0 {

@@ -38,7 +38,7 @@ pub data TooCostly {}
 
 // Returns the scale, after making sure that no sum of scores in this song can overflow.
 fn checked_scale(song: Song) -> Int {
-  (parts, beats) = (i128(song.parts.size), i128(song.beats.size))
+  (parts, beats) = (i128(song.parts.size), i128(song.order.size))
   scale = 127 * parts * (beats - 1) + 1
 
   var points: i128 = 0

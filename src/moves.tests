@@ -23,7 +23,7 @@ fn move_scores(moves: Moves, from: Voicings, to: Voicings, voicing: Size) -> Lis
 fn duet_cost(high: Str, low: Str, rule: Str) -> Int? {
   song = song_of("part H C-1 G9\npart L C-1 G9\nchords C C\nH {high}\nL {low}\n{rule}")
   moves = Moves.new(song)
-  (from, to) = (dealing.deal(song, song.beats[0]), dealing.deal(song, song.beats[1]))
+  (from, to) = (dealing.deal(song, song.beat(0)), dealing.deal(song, song.beat(1)))
   (try move_scores(moves, from, to, 0)[0]).floor_div(moves.scale)
 }
 
@@ -54,8 +54,8 @@ test "points that could overflow a score are refused" {
 test "a move's score is the model's cost and movement" (_run: u16) {
   song = samples.any_song()
   moves = Moves.new(song)
-  for at in 1..song.beats.size {
-    (from, to) = (dealing.deal(song, song.beats[at - 1]), dealing.deal(song, song.beats[at]))
+  for at in 1..song.order.size {
+    (from, to) = (dealing.deal(song, song.beat(at - 1)), dealing.deal(song, song.beat(at)))
     if to.count == 0 { continue }
     voicing = Sim.below(to.count)
     end = listed(to)[voicing]

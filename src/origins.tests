@@ -7,7 +7,7 @@ import ./songs { Song }
 // Gives the first chord's voicings random scores, and returns how many levels their tree had.
 fn compare_with_every_origin(song: Song, seed: Int, targets_to_try: Int) -> Int {
   (from, to) =
-    (dealing.deal(song, song.beats[0]), dealing.deal(song, song.beats[song.beats.size - 1]))
+    (dealing.deal(song, song.beat(0)), dealing.deal(song, song.beat(song.order.size - 1)))
   if from.count == 0 or to.count == 0 { return 0 }
 
   prices = Moves.new(song)

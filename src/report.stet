@@ -27,7 +27,9 @@ fn system(song: Song, beats: [Beat], voicings: [List<u8>]) -> Text {
 pub fn arrangement_text(song: Song, arrangement: Arrangement) -> Text {
   path = arrangement.path
   var text = "", start = 0
-  for beats in song.beats.chunks_by(beat => beat.line) {
+  for index in 0..song.lines.size {
+    end = song.lines.get(index + 1)?.start else song.order.size
+    beats = song.order[start..end].map(kind => song.kinds[kind])
     text.add("{system(song, beats, path.voicings[start..start + beats.size])}\n")
     start += beats.size
   }
@@ -45,13 +47,14 @@ pub fn arrangement_text(song: Song, arrangement: Arrangement) -> Text {
 }
 
 pub fn unreachable_text(song: Song, unreachable: Unreachable) -> Text {
-  beat = song.beats[unreachable.beat]
+  beat = song.beat(unreachable.beat)
   reason = match unreachable.obstacle {
     :out_of_range(part) => "the fixed note for {song.parts[part].name} is outside that part's range"
     :no_voicing => "no voicing of it fits the ranges, the fixed notes and the rules"
     :no_move(count) => "it has {count.with_noun("voicing", "voicings")}, but every way there needs a forbidden leap or parallel"
   }
 
-  place = song.beats[..unreachable.beat + 1].count(earlier => earlier.line == beat.line)
-  "chord {unreachable.beat + 1} ({beat.chord.symbol}, number {place} on line {beat.line}) can't be reached: {reason}"
+  line = song.line_of(unreachable.beat)
+  place = unreachable.beat - line.start + 1
+  "chord {unreachable.beat + 1} ({beat.chord.symbol}, number {place} on line {line.number}) can't be reached: {reason}"
 }

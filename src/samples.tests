@@ -3,7 +3,7 @@ import sim
 import ./chords
 import ./notes { NamedPitch, Note }
 import ./rules { Rule }
-import ./songs { Song }
+import ./songs { Beat, Song }
 import ./voicings { Voicings }
 
 pub const satb = """
@@ -17,6 +17,8 @@ pub const satb = """
 pub fn song_of(text: Str) -> Song {
   songs.parse(text) catch e { panic("{e.message()}") }
 }
+
+pub fn beats_of(song: Song) -> List<Beat> { song.order.map(kind => song.kinds[kind]) }
 
 pub fn listed(table: Voicings) -> List<List<Int>> {
   List.filled_by(table.count, voicing => table.pitches(voicing).map(pitch => Int(pitch)))
@@ -101,14 +103,14 @@ pub fn any_song_with_fixed_basses() -> Song {
     })
   }
 
-  for at in 0..song.beats.size {
-    var beat = copy song.beats[at]
+  for at in 0..song.kinds.size {
+    var beat = copy song.kinds[at]
     if Sim.below(2) == 0 { beat.chord.bass = sim.one_of(beat.chord.tones) }
     note = beat.chord.bass else beat.chord.root()
     part = Sim.below(song.parts.size)
     pitch = Int(song.parts[part].high) - (Int(song.parts[part].high) - note.class()).floor_mod(12)
     if pitch >= song.parts[part].low { beat.fixed[part] = NamedPitch { note, pitch: u8(pitch) } }
-    song.beats[at] = beat
+    song.kinds[at] = beat
   }
 
   song

@@ -25,7 +25,7 @@ pub data Unreachable { beat: Size, obstacle: Obstacle }
 const batch_size = 256
 
 fn survivors_at(song: Song, at: Size) -> Survivors {
-  beat = song.beats[at]
+  beat = song.beat(at)
   for index, part in song.parts {
     if beat.fixed[index] is some(note) and not (part.low <= note.pitch <= part.high) {
       fail Unreachable { beat: at, obstacle: :out_of_range(index) }
@@ -52,7 +52,7 @@ pub fn cheapest_path(song: Song) -> Path {
   var scores = opening.prices.map(price => price * prices.scale)
   var paths = Trail.new(take opening.voicings)
 
-  for at in 1..song.beats.size {
+  for at in 1..song.order.size {
     next = survivors_at(song, at)
     found = best_origins(Origins.new(paths.latest(), scores), prices, next)
 

@@ -25,7 +25,7 @@ test "a chord that the singers have room for is voiced, whatever is fixed" (_run
   for _ in 0..10 {
     song = samples.any_singable_chord()
     voicing = cheapest_path(song).voicings[0]
-    if model.required_bass(song, song.beats[0]) is some(bass) {
+    if model.required_bass(song, song.beat(0)) is some(bass) {
       expect voicing.min().map(lowest => Int(lowest) % 12) == bass
     }
   }
@@ -34,7 +34,7 @@ test "a chord that the singers have room for is voiced, whatever is fixed" (_run
 test "no voicing leaves out a note if the open parts can sing them all and the bass" (_run: u16) {
   for _ in 0..10 {
     song = samples.any_singable_chord()
-    beat = song.beats[0]
+    beat = song.beat(0)
     tones = model.classes(beat)
     fixed = beat.fixed.filter_map(note => note.map(named => Int(named.pitch) % 12))
     needed = tones.count(tone => not fixed.has(tone) or model.required_bass(song, beat) == tone)

@@ -1,9 +1,11 @@
 import sim
+import ./plain_songs { PlainSong }
+import ./samples { beats_of }
 
 const duet = "part High C4 A5\npart Low E2 C4\n"
 
 fn fixed_names(song: Song, part: Size) -> Text {
-  song.beats.map(beat => beat.fixed[part]?.name() else ".").join(" ")
+  beats_of(song).map(beat => beat.fixed[part]?.name() else ".").join(" ")
 }
 
 fn complaint(text: Str) -> Text {
@@ -28,7 +30,8 @@ test "fixed notes belong to the chords above them" {
   expect song.parts
     == [Part { name: "High", low: 60, high: 81 }, Part { name: "Low", low: 40, high: 60 }]
   expect song.rules.map(rule => rule.feature) == [:leaps_over(4, [1])]
-  expect song.beats.map(beat => "{beat.chord.symbol}@{beat.line}").join(" ") == "D@5 A7@5 G@8 D@8"
+  expect List.filled_by(4, at => "{song.beat(at).chord.symbol}@{song.line_of(at).number}").join(" ")
+    == "D@5 A7@5 G@8 D@8"
   expect fixed_names(song, 0) == "F#4 . B4 A4"
   expect fixed_names(song, 1) == ". . . D3"
 }
@@ -78,5 +81,58 @@ test "any jumble of words is either a song or a mistake" (size: u8) {
     return
   }
 
-  expect song.beats.all(beat => beat.fixed.size == song.parts.size)
+  expect song.kinds.all(beat => beat.fixed.size == song.parts.size)
+}
+
+fn expect_same_as_plain(text: Str, piece_size: Size) {
+  song = parse(text, piece_size) catch e {
+    _ = plain_songs.parse(text) catch plain_error {
+      expect e == plain_error
+      return
+    }
+
+    panic("the plain reader accepts it")
+  }
+
+  lines = List.filled_by(song.order.size, at => Int(song.line_of(at).number))
+  expect plain_songs.parse(text)
+    == PlainSong { parts: song.parts, rules: song.rules, beats: beats_of(song), lines }
+  expect song.kinds.size == Set.of(beats_of(song)).size
+}
+
+fn any_line(size: Int) -> Text {
+  (first, choices) = match Sim.below(16) {
+    0..=6 => ("chords", "C F#m7/E Bbmaj7/F (C,E,G#,Bb) C")
+    7..=9 => ("High", ". C4 B#3 F#######4")
+    10..=12 => ("Mezzo-sopraño", ". E3 G3")
+    13 => return sim.one_of(["", " ", "# part Mid", "forbid parallel fifths in High Low"])
+    14 => return sim.one_of(["charge 12345678 for crossing", "\tpart P{Sim.below(99)} C3 C4 #"])
+    else => ("Low", ". . . . . . . . . . . . C3 C3 C3 C3\u{0} C3\u{b} H é #C3 part")
+  }
+
+  var line = "{sim.one_of(["", "", " "])}{first}"
+  for _ in 0..size {
+    line.add(sim.one_of([" ", " ", " ", "   ", "\t", "\u{c}\r"]))
+    line.add(sim.one_of(choices.words().list()))
+  }
+
+  line + sim.one_of(["", "", " ", "\r", " # chords"])
+}
+
+test "a song is read as the plain reader reads it, in pieces of any size" (piece_size: u8) {
+  size = sim.one_of([1, 2, 3, 20])
+  var text = sim.one_of(["", "\u{feff}"]) + "{duet}part Mezzo-sopraño C3 C5", used = List<Text>()
+  for _ in 0..Sim.below(30) {
+    line = any_line(size)
+    first = Text(line.words().get(0) else "")
+
+    // Most mistakes are left out, so that some songs go on for long enough to be cut.
+    is_mistake = first != "chords" and (used.is_empty() or used.has(first))
+    if is_mistake and Sim.below(12) < 11 { continue }
+    if first == "chords" { used.clear() }
+    used.push(first)
+    text.add("\n{line}")
+  }
+
+  expect_same_as_plain(text + sim.one_of(["", "\n"]), piece_size)
 }

@@ -7,7 +7,7 @@ fn price(symbol: Str, pitches: Str, rule: Str) -> Int? {
   var text = "chords {symbol}\n{rule}\n"
   for part, pitch in pitches.words().list() { text.add("part P{part} C-1 G9\nP{part} {pitch}\n") }
   song = song_of(text)
-  sift(dealing.deal(song, song.beats[0]), song.beats[0].chord, song.rules).prices.first()
+  sift(dealing.deal(song, song.beat(0)), song.beat(0).chord, song.rules).prices.first()
 }
 
 test "each rule counts what it says" {
@@ -37,7 +37,7 @@ test "a slash chord has its bass note lowest, whoever sings it, and isn't an inv
 
 test "the survivors and their prices are the model's" (_run: u16) {
   song = samples.any_song()
-  for beat in song.beats {
+  for beat in song.kinds {
     survivors = sift(dealing.deal(song, beat), beat.chord, song.rules)
     allowed = model.candidates(song, beat)
       .filter(voicing => model.voicing_cost(song, beat, voicing) is not none)

@@ -47,7 +47,7 @@ pub fn count(feature: Feature, song: Song, voicings: [List<u8>]) -> Int {
   var total = 0
   for at, to in voicings {
     total += match feature {
-      :spacing(spacing) => count_spacing(spacing, song.beats[at].chord, to)
+      :spacing(spacing) => count_spacing(spacing, song.beat(at).chord, to)
       :leaps_over(limit, parts) if at > 0 =>
         parts.sum(part => excess((Int(to[part]) - voicings[at - 1][part]).abs(), limit))
       :parallel(interval, parts) if at > 0 => count_parallels(interval, parts, voicings[at - 1], to)

@@ -1,0 +1,122 @@
+// Splits a song's lines into words, and turns each word into a number that's quick to look up.
+
+// Two words are the same if their numbers are. A short word's number is its own bytes, and any
+// other's is a position in the lexicon, with `listed` added.
+pub type Word = u64
+
+const listed: u64 = 1 << 63
+const ones: u64 = 0x0101_0101_0101_0101
+
+pub type Lexicon { texts: List<Text>, words: Map<Text, Word> }
+
+pub fn Lexicon.new() -> Lexicon { Lexicon { texts: [], words: Map() } }
+
+fn is_short(text: Str) -> Bool { text.size < 8 and text.bytes.all(byte => byte > ' ') }
+
+pub fn short_word(text: Str) -> Word {
+  require is_short(text)
+
+  text.bytes.load_le64_padded()
+}
+
+pub fn Lexicon.word(edit self, text: Str) -> Word {
+  if is_short(text) { return short_word(text) }
+  if @words.get(text) is some(known) { return known }
+
+  word = listed | u64(@texts.size)
+  @texts.push(text)
+  @words[text] = word
+  word
+}
+
+pub fn Lexicon.text(self, word: Word) -> Text {
+  if word >= listed { return @texts[Int(word - listed)] }
+  bytes = word.le_bytes()
+  bytes[..bytes.find_or_end(0)].utf8_lossy()
+}
+
+const blank = ascii_set(" \t\n\r\u{c}")
+
+// How many of eight bytes come before the first that's a space or a control character.
+inline fn printing_bytes(eight: u64) -> Int {
+  ((eight -% ones * 0x21) & ~eight & (ones * 0x80)).trailing_zeros() / 8
+}
+
+// Replaces `line` with the words of the line that starts at `start`, up to any comment, and returns
+// where the next line starts.
+pub inline fn Lexicon.read_line(edit self, text: Str, start: Size, edit line: List<Word>) -> Size {
+  bytes = text.bytes
+  line.clear()
+
+  var at = start
+  while at < bytes.size {
+    first = bytes[at]
+    if first == '\n' { return at + 1 }
+    if first == '#' {
+      at += bytes[at..].find_or_end('\n')
+      continue
+    }
+
+    // Nearly every word is short, and is followed by a space or the end of its line.
+    if first > ' ' and at + 8 <= bytes.size {
+      eight = bytes.load_le64(at)
+      size = printing_bytes(eight)
+      if size < 8 and u8.wrap(eight >> (8 * size)) is ' ' | '\n' {
+        line.push(eight & ((u64(1) << (8 * size)) - 1))
+        if bytes[at + size] == '\n' { return at + size + 1 }
+        at += size + 1
+        continue
+      }
+    }
+
+    if blank.has(first) {
+      at += 1
+    } else {
+      end = at + bytes[at..].find_in_or_end(blank)
+      line.push(@word(text[at..end]))
+      at = end
+    }
+  }
+
+  at
+}
+
+// No word's number is zero, so that marks an empty slot.
+data Slot { word: Word = 0, context: u32 = 0, target: u32 = 0 }
+
+// A hash table from a word, in some context, to a number. It's kept sparse, so that the first slot
+// that's tried is nearly always the right one.
+pub type Links { slots: List<Slot>, count: Size } where slots.size > 0
+
+pub fn Links.new() -> Links { Links { slots: List.filled(64, Slot {}), count: 0 } }
+
+// The slot that has the word, or else the empty one where it belongs.
+inline fn Links.place(self, context: u32, word: Word) -> Size {
+  hash = (word ^ (u64(context) << 32)) *% 0x9e37_79b9_7f4a_7c15
+  var at = Int(hash.mul_high(u64(@slots.size)))
+  loop {
+    slot = @slots[at]
+    if (slot.word == word) & (slot.context == context) or slot.word == 0 { return at }
+    at = if at + 1 == @slots.size { 0 } else { at + 1 }
+  }
+}
+
+pub inline fn Links.get(self, context: u32, word: Word) -> u32? {
+  slot = @slots[@place(context, word)]
+  if slot.word == 0 { none } else { slot.target }
+}
+
+pub fn Links.add(edit self, context: u32, word: Word, target: u32) {
+  require word != 0
+
+  // A table that has outgrown the cache gains less from being sparse.
+  @count += 1
+  slots_each = if @count < 1024 { 8 } else { 2 }
+  if @count * slots_each > @slots.size {
+    for slot in replace(edit @slots, List.filled(4 * @slots.size, Slot {})) {
+      if slot.word != 0 { @slots[@place(slot.context, slot.word)] = slot }
+    }
+  }
+
+  @slots[@place(context, word)] = Slot { word, context, target }
+}

@@ -1,0 +1,121 @@
+// The plain song reader, which the tests compare the real one with. It reads a line at a time, and
+// keeps every beat by itself.
+import ./chords
+import ./notes { NamedPitch }
+import ./rules { Rule }
+import ./songs { Beat, Part, SongError }
+
+pub data PlainSong { parts: List<Part>, rules: List<Rule>, beats: List<Beat>, lines: List<Int> }
+
+type Mistake { message: Text }
+
+const keywords: List<Text> = ["part", "chords", "forbid", "charge", "reward"]
+
+// A comment starts with a word that starts with #, since a # inside a word is a sharp.
+fn words_of(line: Str) -> List<Str> {
+  var words = line.words().list()
+  if words.find_where(word => word.starts_with("#")) is some(at) { words.truncate(at) }
+  words
+}
+
+fn read_pitch(word: Str) -> NamedPitch {
+  notes.parse_pitch(word)
+    else fail Mistake { message: "'{word}' isn't a pitch from C-1 to G9, such as C4 or Bb3" }
+}
+
+fn read_part(words: [Str], earlier: [Part]) -> Part {
+  [_, name, lowest, highest] = words
+    else fail Mistake { message: "expected 'part NAME LOWEST HIGHEST', as in 'part Alto G3 D5'" }
+
+  if keywords.any(word => word == name) or earlier.any(part => part.name == name) {
+    fail Mistake { message: "the name '{name}' is taken" }
+  }
+
+  (low, high) = (read_pitch(lowest).pitch, read_pitch(highest).pitch)
+  if low > high {
+    fail Mistake { message: "a range goes upward, but {lowest} is above {highest}" }
+  }
+
+  Part { name, low, high }
+}
+
+// Reads the lines that aren't `part` lines, once all of the parts are known.
+type Reader {
+  part_names: List<Text>,
+  rules: List<Rule> = [],
+  beats: List<Beat> = [],
+  lines: List<Int> = [],
+  row_start: Size = 0,            // The first beat of the latest `chords` line.
+  parts_in_row: List<Size> = [],  // The parts that have had a line under it.
+}
+
+fn Reader.add_chords(edit self, symbols: [Str], line: Int) {
+  if symbols.is_empty() { fail Mistake { message: "expected some chords" } }
+
+  @row_start = @beats.size
+  @parts_in_row.clear()
+  for symbol in symbols {
+    chord = chords.parse(symbol)
+      else fail Mistake { message: "'{symbol}' isn't a chord, such as Gm7, F/C or (C,E,Bb)" }
+    @beats.push(Beat { chord, fixed: List.filled(@part_names.size, none) })
+    @lines.push(line)
+  }
+}
+
+fn Reader.fix_notes(edit self, name: Str, pitches: [Str]) {
+  part = @part_names.find_where(known => known == name)
+    else fail Mistake { message: "'{name}' isn't a part's name, or one of {keywords.join(", ")}" }
+
+  if @beats.is_empty() {
+    fail Mistake { message: "fixed notes go under a line of chords" }
+  }
+
+  if @parts_in_row.has(part) { fail Mistake { message: "{name} already has a line here" } }
+
+  needed = @beats.size - @row_start
+  if pitches.size != needed {
+    counts = "{pitches.size.with_noun("note", "notes")} for {needed.with_noun("chord", "chords")}"
+    fail Mistake { message: "{name} has {counts}. Write . for a note that isn't fixed" }
+  }
+
+  @parts_in_row.push(part)
+  for at, word in pitches {
+    if word != "." { @beats[@row_start + at].fixed[part] = read_pitch(word) }
+  }
+}
+
+fn Reader.add_line(edit self, words: [Str], line: Int) {
+  match words {
+    [] | ["part", ..] => {}
+    ["chords", ..] => @add_chords(words[1..], line)
+    ["forbid" | "charge" | "reward", ..] => {
+      rule = rules.parse(words, @part_names) catch e { fail Mistake { message: e.message() } }
+      @rules.push(rule)
+    }
+    [name, ..] => @fix_notes(name, words[1..])
+  }
+}
+
+pub fn parse(text: Str) -> PlainSong {
+  lines = text.lines()
+
+  var parts = List<Part>()
+  for index, line in lines {
+    words = words_of(line)
+    if words is not ["part", ..] { continue }
+    part = read_part(words, parts) catch e { fail SongError.on_line(index + 1, e.message) }
+    parts.push(part)
+  }
+
+  if parts.is_empty() { fail SongError.no_parts }
+
+  var reader = Reader { part_names: parts.map(part => part.name) }
+  for index, line in lines {
+    reader.add_line(words_of(line), index + 1) catch e {
+      fail SongError.on_line(index + 1, e.message)
+    }
+  }
+
+  if reader.beats.is_empty() { fail SongError.no_chords }
+  PlainSong { parts, rules: take reader.rules, beats: take reader.beats, lines: take reader.lines }
+}
