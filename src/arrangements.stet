@@ -1,5 +1,6 @@
 // The search's answer, once plain code has checked it against the song.
-import ./search { Path }
+import ./paths { Path }
+import ./search
 import ./songs { Beat, Part, Song }
 import ./tally
 
@@ -8,14 +9,26 @@ pub data Charge { rule: Text, count: Int, cost: Int }
 
 pub type Arrangement { pub readonly path: Path, pub readonly charges: List<Charge> }
 
-// Every part has a note at every chord. It's in the part's range, and is the fixed one if any is.
-fn suits_the_singers(song: Song, voicings: [List<u8>]) -> Bool {
-  voicings.size == song.order.size and every at, pitches in voicings {
-    pitches.size == song.parts.size and every part, pitch in pitches {
-      song.parts[part].low <= pitch <= song.parts[part].high
-        and if song.beat(at).fixed[part] is some(note) { pitch == note.pitch } else { true }
-    }
+// Every beat has a voicing, and it's one for that kind of beat. So what holds for each of the
+// path's voicings holds all through the song.
+fn covers_the_song(song: Song, path: Path) -> Bool {
+  path.steps.size == song.order.size and every at, step in path.steps {
+    step < path.voicings.size and path.voicings[step].kind == song.order[at]
   }
+}
+
+// Every part has a note. It's in the part's range, and is the fixed one if any is.
+fn is_singable(song: Song, beat: Beat, pitches: [u8]) -> Bool {
+  pitches.size == song.parts.size and every part, pitch in pitches {
+    song.parts[part].low <= pitch <= song.parts[part].high
+      and if beat.fixed[part] is some(note) { pitch == note.pitch } else { true }
+  }
+}
+
+fn suits_the_singers(song: Song, path: Path) -> Bool {
+  covers_the_song(song, path) and path.voicings.all(voicing => {
+    voicing.kind < song.kinds.size and is_singable(song, song.kinds[voicing.kind], voicing.pitches)
+  })
 }
 
 // Every tone is sung, unless the open parts are too few for the unfixed ones and the required bass.
@@ -28,22 +41,24 @@ fn is_full_enough(song: Song, beat: Beat, pitches: [u8]) -> Bool {
   beat.fixed.count(fixed => fixed is none) < needed
 }
 
-fn fills_the_chords(song: Song, voicings: [List<u8>]) -> Bool {
-  voicings.size == song.order.size
-    and every at, pitches in voicings { is_full_enough(song, song.beat(at), pitches) }
+fn fills_the_chords(song: Song, path: Path) -> Bool {
+  path.voicings.all(voicing => {
+    voicing.kind < song.kinds.size
+      and is_full_enough(song, song.kinds[voicing.kind], voicing.pitches)
+  })
 }
 
 // Returns the path's charges, or none if it breaks a rule of the song's or has the wrong cost.
 fn audit(song: Song, path: Path) -> List<Charge>? {
-  claim if result is not none { suits_the_singers(song, path.voicings) }
-  claim if result is not none { fills_the_chords(song, path.voicings) }
+  claim if result is not none { suits_the_singers(song, path) }
+  claim if result is not none { fills_the_chords(song, path) }
 
-  if not suits_the_singers(song, path.voicings) { return none }
-  if not fills_the_chords(song, path.voicings) { return none }
+  if not suits_the_singers(song, path) { return none }
+  if not fills_the_chords(song, path) { return none }
 
   var charges = List<Charge>()
-  for rule in song.rules {
-    count = tally.count(rule.feature, song, path.voicings)
+  for index, count in tally.count(song, path) {
+    rule = song.rules[index]
     match rule.verdict {
       :forbid => if count > 0 { return none }
       :charge(points) => charges.push(Charge { rule: rule.text, count, cost: count * points })
@@ -54,8 +69,8 @@ fn audit(song: Song, path: Path) -> List<Charge>? {
 }
 
 pub fn arrange(song: Song) -> Arrangement {
-  claim if succeeds { suits_the_singers(song, result.path.voicings) }
-  claim if succeeds { fills_the_chords(song, result.path.voicings) }
+  claim if succeeds { suits_the_singers(song, result.path) }
+  claim if succeeds { fills_the_chords(song, result.path) }
 
   path = search.cheapest_path(song)
   charges = audit(song, path) else panic("the search's path doesn't fit the song")

@@ -11,7 +11,8 @@ const duet = """
   """
 
 fn passes(voicings: List<List<u8>>, cost: Int) -> Bool {
-  audit(song_of(duet), Path { voicings, cost, movement: 0 }) is not none
+  song = song_of(duet)
+  audit(song, Path.of(song, voicings, cost, 0)) is not none
 }
 
 test "the cost is explained rule by rule" {
@@ -33,6 +34,13 @@ test "the audit refuses each kind of wrong answer" {
   expect not passes([[67, 48], [62, 50]], 14)  // A note is left out.
 }
 
+test "the audit refuses a voicing that's right for another beat" {
+  song = song_of("part A C4 C5\nchords C C\nA C4 E4")
+  path = Path.of(song, [[60], [64]], 0, 4)
+  expect audit(song, path) is not none
+  expect audit(song, Path { ..path, steps: each([0, 0], [0, 2]) }) is none
+}
+
 test "the audit lets a note give way only to a required bass, with no part to spare" {
   (lines, pitches, is_allowed): (Str, List<u8>, Bool) = each(
     ("chords F/C", [72, 57, 48], true),
@@ -42,7 +50,7 @@ test "the audit lets a note give way only to a required bass, with no part to sp
   )
 
   song = song_of("part S C4 A5\npart A G3 D5\npart B F2 C4\n{lines}\nS C5")
-  expect (audit(song, Path { voicings: [pitches], cost: 0, movement: 0 }) is not none) == is_allowed
+  expect (audit(song, Path.of(song, [pitches], 0, 0)) is not none) == is_allowed
 }
 
 test "every path that's found passes the audit" (_run: u16) {

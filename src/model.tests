@@ -84,6 +84,10 @@ pub fn voicing_cost(song: Song, beat: Beat, voicing: Voicing) -> Int? {
     return none
   }
 
+  spacing_cost(song, beat, voicing)
+}
+
+pub fn spacing_cost(song: Song, beat: Beat, voicing: Voicing) -> Int? {
   var total = 0
   for rule in song.rules {
     if rule.feature is :spacing(spacing) {

@@ -30,7 +30,9 @@ pub fn arrangement_text(song: Song, arrangement: Arrangement) -> Text {
   for index in 0..song.lines.size {
     end = song.lines.get(index + 1)?.start else song.order.size
     beats = song.order[start..end].map(kind => song.kinds[kind])
-    text.add("{system(song, beats, path.voicings[start..start + beats.size])}\n")
+    text.add(
+      "{system(song, beats, path.steps[start..end].map(step => path.voicings[step].pitches))}\n"
+    )
     start += beats.size
   }
 

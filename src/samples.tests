@@ -2,6 +2,7 @@
 import sim
 import ./chords
 import ./notes { NamedPitch, Note }
+import ./paths { Path }
 import ./rules { Rule }
 import ./songs { Beat, Song }
 import ./voicings { Voicings }
@@ -19,6 +20,9 @@ pub fn song_of(text: Str) -> Song {
 }
 
 pub fn beats_of(song: Song) -> List<Beat> { song.order.map(kind => song.kinds[kind]) }
+
+// Each part's pitch at each beat.
+pub fn sung(path: Path) -> List<List<u8>> { path.steps.map(step => path.voicings[step].pitches) }
 
 pub fn listed(table: Voicings) -> List<List<Int>> {
   List.filled_by(table.count, voicing => table.pitches(voicing).map(pitch => Int(pitch)))

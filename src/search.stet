@@ -3,15 +3,10 @@
 import ./dealing
 import ./moves { Moves }
 import ./origins { Origin, Origins }
+import ./paths { Path }
 import ./songs { Song }
 import ./spacing { Survivors }
 import ./trail { Trail }
-
-pub data Path {
-  voicings: List<List<u8>>,  // For each chord, each part's pitch.
-  cost: Int,
-  movement: Int,  // In semitones, over all parts.
-}
 
 pub type Obstacle =
   | out_of_range(part: Size)  // Its fixed note is.
@@ -50,11 +45,11 @@ pub fn cheapest_path(song: Song) -> Path {
   prices = Moves.new(song)
   opening = survivors_at(song, 0)
   var scores = opening.prices.map(price => price * prices.scale)
-  var paths = Trail.new(take opening.voicings)
+  var ways = Trail.new(take opening.voicings)
 
   for at in 1..song.order.size {
     next = survivors_at(song, at)
-    found = best_origins(Origins.new(paths.latest(), scores), prices, next)
+    found = best_origins(Origins.new(ways.latest(), scores), prices, next)
 
     var parents = List<Size>()
     scores.clear()
@@ -68,13 +63,10 @@ pub fn cheapest_path(song: Song) -> Path {
       fail Unreachable { beat: at, obstacle: :no_move(found.size) }
     }
 
-    paths.extend(next.voicings.filter(voicing => found[voicing] is not none), parents)
+    ways.extend(next.voicings.filter(voicing => found[voicing] is not none), parents)
   }
 
   last = scores.find_min_by(score => score) else panic("the last chord was reached")
-  Path {
-    voicings: paths.path_to(last),
-    cost: scores[last].floor_div(prices.scale),
-    movement: scores[last].floor_mod(prices.scale),
-  }
+  (cost, movement) = (scores[last].floor_div(prices.scale), scores[last].floor_mod(prices.scale))
+  Path.of(song, ways.path_to(last), cost, movement)
 }

@@ -1,5 +1,5 @@
 import ./model
-import ./samples { listed, satb, song_of }
+import ./samples { listed, satb, song_of, sung }
 
 fn expect_same_as_model(song: Song) {
   path = cheapest_path(song) catch Unreachable(e) {
@@ -8,7 +8,7 @@ fn expect_same_as_model(song: Song) {
   }
 
   expect model.solve(song) == :best((path.cost, path.movement))
-  voicings = path.voicings.map(pitches => pitches.map(pitch => Int(pitch)))
+  voicings = sung(path).map(pitches => pitches.map(pitch => Int(pitch)))
   expect model.judge(song, voicings) == (path.cost, path.movement)
 }
 
@@ -24,7 +24,7 @@ test "the path is the model's too when fixed notes have the required bass" (_run
 test "a chord that the singers have room for is voiced, whatever is fixed" (_run: u16) {
   for _ in 0..10 {
     song = samples.any_singable_chord()
-    voicing = cheapest_path(song).voicings[0]
+    voicing = sung(cheapest_path(song))[0]
     if model.required_bass(song, song.beat(0)) is some(bass) {
       expect voicing.min().map(lowest => Int(lowest) % 12) == bass
     }
@@ -55,9 +55,9 @@ test "with no preferences, nothing costs anything and nothing is ruled out" {
 
 test "a dearer start is chosen when the cheap one leads nowhere" {
   start = "part A C4 B4\nforbid leaps over 4\ncharge 1 for inversions\n"
-  expect cheapest_path(song_of("{start}chords C C")).voicings == [[60], [60]]
-  expect cheapest_path(song_of("{start}chords C C G\nA . . B4"))
-    == Path { voicings: [[67], [67], [71]], cost: 3, movement: 4 }
+  expect sung(cheapest_path(song_of("{start}chords C C"))) == [[60], [60]]
+  path = cheapest_path(song_of("{start}chords C C G\nA . . B4"))
+  expect (sung(path), path.cost, path.movement) == ([[67], [67], [71]], 3, 4)
 }
 
 test "the first chord that can't be reached is named, whatever is wrong with later ones" {
