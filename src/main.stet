@@ -53,7 +53,7 @@ fn main() -> u8 {
     }
   }
 
-  io.write_stdout(report.arrangement_text(song, arrangement)) catch e {
+  report.print(song, arrangement, lines => io.write_stdout(lines)) catch e {
     return complain(:lost_output, "the output is incomplete: {e.reason}")
   }
 

@@ -26,9 +26,16 @@ fn Note.sharps(self) -> Int { (@fifths + 1).floor_div(7) }
 // The octave's number belongs to the letter, so Cb is -1 and B# is 12.
 fn Note.semitones_above_c(self) -> Int { Note { fifths: @letter() - 1 }.class() + @sharps() }
 
+fn Note.add_name(self, edit text: Text) {
+  text.push_char(Char(letters[@letter()]))
+  for _ in 0..@sharps() { text.push('#') }
+  for _ in @sharps()..0 { text.push('b') }
+}
+
 pub fn Note.name(self) -> Text {
-  accidental = if @sharps() < 0 { "b" } else { "#" }
-  "{Char(letters[@letter()])}{accidental.repeat(@sharps().abs())}"
+  var text = ""
+  @add_name(edit text)
+  text
 }
 
 // Reads a note from the start of `text`, and returns it with the text that follows.
@@ -54,6 +61,13 @@ pub fn parse_pitch(text: Str) -> NamedPitch? {
   NamedPitch { note, pitch: try Pitch.of(12 * (octave + 1) + note.semitones_above_c()) }
 }
 
+pub fn NamedPitch.add_name(self, edit text: Text) {
+  @note.add_name(edit text)
+  text.add_int((Int(@pitch) - @note.semitones_above_c()).floor_div(12) - 1)
+}
+
 pub fn NamedPitch.name(self) -> Text {
-  "{@note.name()}{(Int(@pitch) - @note.semitones_above_c()).floor_div(12) - 1}"
+  var text = ""
+  @add_name(edit text)
+  text
 }
