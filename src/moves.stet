@@ -13,13 +13,13 @@ import ./voicings { Voicings }
 pub type Scores = [Int; lanes]
 
 // The rules on one part's leaps, added up.
-data Leaps {
+pub data Leaps {
   scores: [Int; 256],  // By the leap's size, and rising with it. Any byte is a safe index.
   longest: u8 = 127,   // Any that's longer is forbidden.
 }
 
 // The rules on two parts that move in one kind of interval, added up.
-data Parallel {
+pub data Parallel {
   first: Size,
   second: Size,
   smallest: u8,
@@ -29,15 +29,19 @@ data Parallel {
 }
 
 // The rules on two parts, by the semitones between them once whole octaves are taken away.
-data Pair { first: Size, second: Size, by_size: [Parallel?; 12] = [none; 12] }
+pub data Pair { first: Size, second: Size, by_size: [Parallel?; 12] = [none; 12] }
 
-pub type Moves { pub readonly scale: Int, leaps: List<Leaps>, pairs: List<Pair> }
+pub type Moves {
+  pub readonly scale: Int,
+  pub readonly leaps: List<Leaps>,  // For each part.
+  pub readonly pairs: List<Pair>,
+}
 
 // The points are so high, and the song so long, that a score might not fit in 64 bits.
 pub data TooCostly {}
 
 // Returns the scale, after making sure that no sum of scores in this song can overflow.
-fn checked_scale(song: Song) -> Int {
+pub fn checked_scale(song: Song) -> Int {
   (parts, beats) = (i128(song.parts.size), i128(song.order.size))
   scale = 127 * parts * (beats - 1) + 1
 
@@ -80,8 +84,10 @@ fn Pair.add_rule(edit self, interval: Interval, verdict: Verdict, scale: Int) {
   for size in smallest..=largest { @by_size[size] = parallel }
 }
 
-pub fn Moves.new(song: Song) -> Moves {
-  scale = checked_scale(song)
+pub fn Moves.new(song: Song) -> Moves { Moves.with_scale(song, checked_scale(song)) }
+
+// A smaller scale will do for a search that only compares paths whose movement is close.
+pub fn Moves.with_scale(song: Song, scale: Int) -> Moves {
   var leaps = List.filled(song.parts.size, Leaps.new())
   var pairs = Map<(Size, Size), Pair>()
 
@@ -207,4 +213,58 @@ pub inline fn Target.add_parallels(self, edit scores: Scores, block: [Row]) -> M
   }
 
   allowed
+}
+
+// The rest of this file scores one move at a time.
+
+// The rule that two parts could meet by moving to or from these pitches.
+pub inline fn Pair.rule_at(self, first: u8, second: u8) -> read Parallel? {
+  @by_size[interval_size(first, second)]
+}
+
+// Whether two parts move in parallel, given that one end of the move is in this rule's interval.
+// The arguments are each part's pitch at the other end, and at that one.
+pub inline fn Parallel.is_met(self, first: u8, second: u8, first_end: u8, second_end: u8) -> Bool {
+  size = interval_size(first, second)
+  both_lower = (first < first_end) & (second < second_end)
+  both_higher = (first > first_end) & (second > second_end)
+  (both_lower | both_higher) & (@smallest <= size) & (size <= @largest)
+}
+
+// Returns none if the move is forbidden.
+pub fn Moves.score(self, from: [u8], to: [u8]) -> Int? {
+  var total = 0
+  for part, leaps in @leaps {
+    size = max(from[part], to[part]) - min(from[part], to[part])
+    if size > leaps.longest { return none }
+    total += leaps.scores[size]
+  }
+
+  for pair in @pairs {
+    parallel = pair.rule_at(to[pair.first], to[pair.second]) else continue
+    if parallel.is_met(from[pair.first], from[pair.second], to[pair.first], to[pair.second]) {
+      if parallel.is_forbidden { return none }
+      total += parallel.score
+    }
+  }
+
+  total
+}
+
+// What `add_leaps` and `add_possible_rewards` add to one lane.
+pub fn Moves.least_score(self, lows: [u8], highs: [u8], to: [u8]) -> Int {
+  var total = 0
+  for part, leaps in @leaps {
+    total += leaps.scores[shortest_leap(lows[part], highs[part], to[part])]
+  }
+
+  for pair in @pairs {
+    (first, second) = (pair.first, pair.second)
+    parallel = pair.rule_at(to[first], to[second]) else continue
+    can_rise = lows[first] < to[first] and lows[second] < to[second]
+    can_fall = highs[first] > to[first] and highs[second] > to[second]
+    if parallel.score < 0 and (can_rise or can_fall) { total += parallel.score }
+  }
+
+  total
 }
