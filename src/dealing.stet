@@ -23,19 +23,32 @@ data Demand {
 }
 
 // The pitches that a part could sing, from the lowest up.
-fn choices(part: Part, fixed: NamedPitch?, chord: Chord) -> List<u8> {
-  var pitches = List<u8>()
-  for pitch in part.low..=part.high {
-    is_choice = if fixed is some(note) {
-      note.pitch == pitch
-    } else {
-      chord.tone_of(pitch % 12) is not none
-    }
+pub fn choices(part: Part, fixed: NamedPitch?, chord: Chord) -> List<u8> {
+  if fixed is some(note) {
+    return if part.low <= note.pitch <= part.high { [note.pitch] } else { [] }
+  }
 
-    if is_choice { pitches.push(pitch) }
+  var classes: u16 = 0, pitches = List<u8>()
+  for tone in chord.tones { classes |= u16(1) << tone.class() }
+  for pitch in part.low..=part.high {
+    if (classes >> (pitch % 12)) & 1 == 1 { pitches.push(pitch) }
   }
 
   pitches
+}
+
+// How many ways there are to deal to the parts from `first` up to `end`, if notes may be left out.
+// It's a float since a large choir has more than an Int can count.
+pub fn count_deals(song: Song, beat: Beat, first: Size, end: Size) -> F64 {
+  may_cross = not song.forbids(:crossing)
+  var ways: List<(u8, F64)> = [(127, 1.0)]  // By the latest part's pitch.
+  for part in first..end {
+    ways = choices(song.parts[part], beat.fixed[part], beat.chord).map(
+      pitch => (pitch, ways.sum(((above, n)) => if may_cross or pitch <= above { n } else { 0.0 }))
+    )
+  }
+
+  ways.sum(way => way.1)
 }
 
 // A block of voicings with n choices each makes n blocks. This describes one of those.

@@ -43,3 +43,10 @@ test "the candidates are the model's when a fixed note has the required bass" (_
     expect listed(deal(song, beat)) == model.candidates(song, beat)
   }
 }
+
+test "deals are counted without being made" {
+  song = song_of("{trio}chords C\n{each("", "forbid crossing")}")
+  (all, lower_two) = if song.rules.is_empty() { (27.0, 9.0) } else { (10.0, 6.0) }
+  expect count_deals(song, song.beat(0), 0, 3) == all
+  expect count_deals(song, song.beat(0), 1, 3) == lower_two
+}
