@@ -145,3 +145,40 @@ pub fn any_singable_chord() -> Song {
 
   song_of(text)
 }
+
+// A generated song like those that composers write: chords from one key, modest points, and mostly
+// a melody on top. `width` is the size of each range.
+pub fn any_hymn(parts: Int, most_chords: Int, width: Int = 19) -> Song {
+  var text: Text = sim.one_of(["forbid crossing\n", "forbid crossing\n", "charge 2 for crossing\n"])
+  for part in 0..parts {
+    low = 60 - 20 * part / (parts - 1)
+    text.add("part P{part} {pitch_name(low)} {pitch_name(low + width)}\n")
+  }
+
+  for rule in [
+    "charge 1 for leaps over {Sim.below(4)}",
+    "forbid leaps over {7 + Sim.below(6)}",
+    "forbid parallel octaves in P0 P{parts - 1}",
+    "charge 4 for parallel fifths",
+    "reward 1 for parallel thirds in P0 P1",
+    "charge 2 for upper gaps over 9",
+    "charge 1 for gaps under 1",
+    "charge 3 for inversions",
+  ] {
+    if Sim.below(5) < 4 { text.add("{rule}\n") }
+  }
+
+  if Sim.below(3) == 2 { text.add("{any_rule(parts)}\n") }
+
+  var melody = 3
+  is_free = Sim.below(6) == 5
+  for _ in 0..1 + Sim.below(most_chords) {
+    text.add("chords {sim.one_of(["F", "Bb", "C", "Dm", "Gm", "C7", "Gm7", "F/A", "C/G"])}\n")
+    melody = (melody + Sim.below(5) - 2).clamp(0, 5)
+    if not is_free {
+      text.add("P0 {["F4", "G4", "A4", "Bb4", "C5", "D5"][melody]}\n")
+    }
+  }
+
+  song_of(text)
+}

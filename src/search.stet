@@ -3,7 +3,8 @@
 import ./dealing
 import ./moves { Moves }
 import ./origins { Origin, Origins }
-import ./paths { Path }
+import ./paths { Path, Unsuited }
+import ./small_search
 import ./songs { Song }
 import ./spacing { Survivors }
 import ./trail { Trail }
@@ -41,7 +42,8 @@ fn best_origins(from: Origins, prices: Moves, next: Survivors) -> List<Origin?> 
   found
 }
 
-pub fn cheapest_path(song: Song) -> Path {
+// This takes on any song, and the faster searches have to agree with it.
+pub fn plain_path(song: Song) -> Path {
   prices = Moves.new(song)
   opening = survivors_at(song, 0)
   var scores = opening.prices.map(price => price * prices.scale)
@@ -69,4 +71,9 @@ pub fn cheapest_path(song: Song) -> Path {
   last = scores.find_min_by(score => score) else panic("the last chord was reached")
   (cost, movement) = (scores[last].floor_div(prices.scale), scores[last].floor_mod(prices.scale))
   Path.of(song, ways.path_to(last), cost, movement)
+}
+
+pub fn cheapest_path(song: Song) -> Path {
+  _ = moves.checked_scale(song)
+  small_search.cheapest_path(song) catch Unsuited(_) { plain_path(song) }
 }

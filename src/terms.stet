@@ -38,6 +38,7 @@ pub data Batch {
 
 pub data Kind {
   pitches: List<List<u8>>,  // For each voicing.
+  first_voicing: Size = 0,  // How many voicings the kinds before this one have.
   batches: List<Batch>,
   shared_terms: List<u16>,  // The leaps from the fixed notes.
   terms_each: Size,
@@ -185,6 +186,10 @@ pub fn Tables.new(song: Song) -> Tables {
   numbers[:nothing] = 0
   var kinds =
     List.filled_by(survivors.size, at => Kind.new(song, at, survivors[at], moves, edit numbers))
+
+  for at in 1..kinds.size {
+    kinds[at].first_voicing = kinds[at - 1].first_voicing + kinds[at - 1].pitches.size
+  }
 
   terms = numbers.keys()
   if kinds.sum(kind => kind.pitches.size.round_up(width)) * terms.size * 4 > budget(song) {

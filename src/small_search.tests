@@ -1,0 +1,41 @@
+import sim
+import ./samples { satb, song_of, sung }
+import ./search
+
+// Returns whether this search took the song on.
+fn expect_same_as_plain(song: Song, cut: Cut) -> Bool {
+  path = cheapest_path(song, cut) catch Unsuited(_) { return false }
+  plain = search.plain_path(song)
+  expect (sung(path), path.cost, path.movement) == (sung(plain), plain.cost, plain.movement)
+  true
+}
+
+test "the path is the plain search's, note for note" (_run: u16) {
+  song = if each(false, true) { samples.any_song_with_fixed_basses() } else { samples.any_song() }
+  _ = expect_same_as_plain(song, Cut {})
+}
+
+test "so it is in a hymn, however often the sections guess wrong" (_run: u16) {
+  song = samples.any_hymn(3 + Sim.below(2), 24)
+  _ = expect_same_as_plain(song, Cut { size: sim.one_of([1, 5, 100]), overlap: Sim.below(4) })
+}
+
+test "a hymn with many ties and unreached voicings is taken on" {
+  rules = "forbid leaps over 6\ncharge 1 for inversions\nreward 1 for parallel thirds\n"
+  lines = "chords F Bb F/C C7 Dm Gm7 C F\nSoprano A4 Bb4 A4 G4 F4 Bb4 C5 C5\n".repeat(3)
+  song = song_of("{satb}{each("", "forbid crossing")}\n{rules}{lines}")
+  expect expect_same_as_plain(song, Cut { size: 7, overlap: 1 })
+}
+
+test "it gives up on paths whose costs drift too far apart" {
+  (count, fits) = each((5, true), (50, false))
+  rules = "forbid leaps over 1\ncharge 90 for inversions"
+  song = song_of("part A C4 C5\n{rules}\nchords{" C".repeat(count)}")
+  expect expect_same_as_plain(song, Cut {}) == fits
+}
+
+test "it gives up on paths whose movements do" {
+  (count, fits) = each((5, true), (200, false))
+  song = song_of("part A C4 C5\nforbid leaps over 2\nchords{" (C,G) (C,A)".repeat(count)}")
+  expect expect_same_as_plain(song, Cut {}) == fits
+}
