@@ -9,13 +9,13 @@ import ./voicings { Voicings }
 
 // A required bass that a fixed note already sings. A free part may sing it again, as the voicing's
 // lowest note, in place of a tone that nobody has.
-data Doubling {
+pub data Doubling {
   class: PitchClass,
   below: Pitch,  // The lowest fixed note.
 }
 
 // What a voicing needs, after one part has been dealt to, to be worth carrying on with.
-data Demand {
+pub data Demand {
   classes: [PitchClass],  // The chord's tones that no fixed note has.
   doubling: Doubling?,    // This counts as one more of them.
   at_least: u8,           // How many of those have to be sung by now.
@@ -143,31 +143,50 @@ fn doubling_at(song: Song, beat: Beat) -> Doubling? {
   Doubling { class, below: try beat.fixed.filter_map(fixed => fixed?.pitch).min() }
 }
 
+// The chord's tones that no fixed note has.
+pub fn unsung(beat: Beat) -> List<PitchClass> {
+  var classes = beat.chord.tones.map(tone => tone.class())
+  classes.retain(class => not beat.fixes(class))
+  classes
+}
+
+// What a whole voicing needs to be a candidate. `classes` are the beat's unsung ones.
+pub fn final_demand(song: Song, beat: Beat, classes: [PitchClass]) -> Demand {
+  free_parts = beat.fixed.count(fixed => fixed is none)
+
+  // With a part to spare, the bass can be doubled anyway, so it mustn't take another tone's place.
+  doubling = if free_parts > classes.size { none } else { doubling_at(song, beat) }
+  at_least = u8(min(classes.size, free_parts))
+  Demand { classes, doubling, at_least, in_order: song.forbids(:crossing) }
+}
+
 // Returns the beat's candidates, ordered by the first part's pitch, then the second's, and so on.
 // If crossing is forbidden, that's applied here, since it rules out most of a large choir's.
 pub fn deal(song: Song, beat: Beat) -> Voicings {
-  forbids_crossing = song.forbids(:crossing)
+  classes = unsung(beat)
+  final = final_demand(song, beat, classes)
 
-  var unsung = beat.chord.tones.map(tone => tone.class())
-  unsung.retain(class => not beat.fixes(class))
-
-  var free_parts = beat.fixed.count(fixed => fixed is none)
-  to_sing = min(unsung.size, free_parts)
-
-  // With a part to spare, the bass can be doubled anyway, so it mustn't take another tone's place.
-  doubling = if free_parts > unsung.size { none } else { doubling_at(song, beat) }
-
-  var dealt = Voicings.silence()
+  var dealt = Voicings.silence(), free_parts = beat.fixed.count(fixed => fixed is none)
   for index, part in song.parts {
     if beat.fixed[index] is none { free_parts -= 1 }
     demand = Demand {
-      classes: unsung,
-      doubling,
-      at_least: u8(max(to_sing - free_parts, 0)),
-      in_order: forbids_crossing and index > 0,
+      ..final,
+      at_least: u8(max(Int(final.at_least) - free_parts, 0)),
+      in_order: final.in_order and index > 0,
     }
 
     dealt = add_part(dealt, choices(part, beat.fixed[index], beat.chord), demand)
+  }
+
+  dealt
+}
+
+// Every way for some parts to take one of their choices each, in the same order as `deal`'s.
+pub fn deal_freely(by_part: [List<u8>], in_order: Bool) -> Voicings {
+  var dealt = Voicings.silence()
+  for index, pitches in by_part {
+    demand = Demand { classes: [], doubling: none, at_least: 0, in_order: in_order and index > 0 }
+    dealt = add_part(dealt, pitches, demand)
   }
 
   dealt

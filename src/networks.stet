@@ -1,6 +1,5 @@
 // Sorting networks. A network's comparisons don't depend on the data, so one pass over a block's
-// rows sorts the pitches of all 16 voicings.
-import ./rows { Row, lanes }
+// rows sorts the pitches of all of its voicings.
 
 pub type Network { size: Size, comparators: List<(Size, Size)> }
 
@@ -29,14 +28,14 @@ pub fn Network.new(size: Size) -> Network {
 }
 
 // Sorts each lane, so that the first row has its lowest pitch.
-pub inline fn Network.sort(self, edit block: [Row]) {
+pub inline fn Network.sort<n>(self, edit block: [[u8; n]]) {
   require block.size == @size
 
   for (low, high) in @comparators {
     (a, b) = (block[low], block[high])
-    var lower = [u8(0); lanes], higher = [u8(0); lanes]
-    for k in 0..lanes { lower[k] = min(a[k], b[k]) }
-    for k in 0..lanes { higher[k] = max(a[k], b[k]) }
+    var lower = [u8(0); n], higher = [u8(0); n]
+    for k in 0..n { lower[k] = min(a[k], b[k]) }
+    for k in 0..n { higher[k] = max(a[k], b[k]) }
     block[low] = lower
     block[high] = higher
   }

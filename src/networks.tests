@@ -1,3 +1,5 @@
+import ./rows { Row, lanes }
+
 // A network that sorts every list of zeros and ones sorts every list.
 test "the networks for up to 12 parts sort every list of zeros and ones" {
   for size in 0..=12 {

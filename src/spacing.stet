@@ -24,7 +24,7 @@ inline fn distance(lower: Row, higher: Row) -> Row {
 }
 
 // The position, among the sorted pitches, of the pitch above the first gap that counts.
-table first_gap(gaps: Gaps) -> Size {
+pub table first_gap(gaps: Gaps) -> Size {
   :every_gap  => 1
   :upper_gaps => 2
 }

@@ -1,0 +1,144 @@
+// The ways to deal a chord to half of a large choir. A whole voicing is one of the upper half's
+// with one of the lower half's, so a few hundred of each stand for a million.
+import ./dealing
+import ./voicings { Voicings }
+
+// A large choir is worked on in vectors of 64 bytes.
+pub const span = 64
+pub type Wide = [u8; span]
+
+// A part's choices have to fit in a row, to be looked up by a shuffle.
+pub const most_choices = 16
+
+// One part, and how its choices extend the deals of the parts on each side of it. Those are always
+// listed in order of their first part's pitch, then their second's, and so on.
+pub data Voice {
+  choices: List<u8>,  // From the lowest up.
+  // For each deal of the earlier parts, how many of the choices can follow it.
+  fanouts: List<u8>,
+  // For each choice, how many deals of the later parts can follow it.
+  followers: List<Size>,
+}
+
+pub data Half {
+  first_part: Size,
+  voices: List<Voice>,
+  dealt_count: Size,
+  // The deals that are left once the useless ones have been compacted away.
+  kept: Voicings,
+  // Each one's position among all that were dealt, padded with zeros to whole strips of 64.
+  positions: List<u32>,
+  // For each strip and then each part, its pitches, and their positions among its choices.
+  pitches: List<Wide>,
+  picks: List<Wide>,
+}
+
+// With `in_order`, no part may be above the one before. Every choice has to be in some such deal.
+fn voices_of(choices: [List<u8>], in_order: Bool) -> List<Voice> {
+  var voices = choices.map(own => Voice { choices: own, fanouts: [], followers: [] })
+  var ceilings: List<u8> = [127]
+  for edit voice in voices {
+    var next = List<u8>()
+    for ceiling in ceilings {
+      count = voice.choices.count(pitch => pitch <= ceiling or not in_order)
+      voice.fanouts.push(u8(count))
+      next.extend(voice.choices[..count])
+    }
+
+    ceilings = next
+  }
+
+  var later: List<(u8, Size)> = [(0, 1)]
+  for _, edit voice in reverse voices {
+    voice.followers = voice.choices.map(
+      pitch => Size(later.sum(((next, count)) => if next <= pitch or not in_order {
+        count
+      } else {
+        0
+      }))
+    )
+    later = List.filled_by(voice.choices.size, at => (voice.choices[at], voice.followers[at]))
+  }
+
+  voices
+}
+
+// Fills in the strips from `kept`.
+simd fn Half.lay_out(edit self) {
+  (parts, strips) = (@voices.size, @strip_count())
+  @positions.grow_to(strips * span, 0)
+  @pitches = List.filled(strips * parts, [u8(0); span])
+  for at in 0..@kept.block_count() {
+    for part, row in @kept.block(at) {
+      @pitches[at / 4 * parts + part][at % 4 * 16..at % 4 * 16 + 16].copy_from(row)
+    }
+  }
+
+  @picks = List.filled(strips * parts, [u8(0); span])
+  for at, pitches in @pitches {
+    var picks = [u8(0); span]
+    for choice in @voices[at % parts].choices[1..] {
+      for k in 0..span { picks[k] = picks[k] +% u8(pitches[k] >= choice) }
+    }
+
+    @picks[at] = picks
+  }
+}
+
+pub fn Half.new(first_part: Size, choices: [List<u8>], in_order: Bool) -> Half {
+  kept = dealing.deal_freely(choices, in_order)
+  var half = Half {
+    first_part,
+    voices: voices_of(choices, in_order),
+    dealt_count: kept.count,
+    positions: List.filled_by(kept.count, at => u32(at)),
+    kept,
+    pitches: [],
+    picks: [],
+  }
+
+  half.lay_out()
+  half
+}
+
+// Compacts away each deal that isn't used.
+pub fn Half.keep_only(edit self, is_used: [Bool]) {
+  var positions = List<u32>()
+  for at in 0..@kept.count {
+    if is_used[at] { positions.push(@positions[at]) }
+  }
+
+  @positions = positions
+  @kept = @kept.filter(at => is_used[at])
+  @lay_out()
+}
+
+pub inline fn Half.count(self) -> Size { @kept.count }
+
+pub inline fn Half.strip_count(self) -> Size { @kept.count.ceil_div(span) }
+
+// The unused lanes of the last strip hold stale pitches, so mask them by `used_lanes`.
+pub inline fn Half.strip(self, strip: Size) -> [Wide] { @pitches.chunk(strip, @voices.size) }
+
+pub inline fn Half.used_lanes(self, strip: Size) -> u64 {
+  left = @kept.count - strip * span
+  if left >= span { u64.max_value() } else { (u64(1) << left) - 1 }
+}
+
+pub inline fn Half.pitch(self, deal: Size, part: Size) -> u8 {
+  @pitches[deal / span * @voices.size + part][deal % span]
+}
+
+pub inline fn each_lane<E>(mask: u64, visit: fn(Size) fails E) {
+  var left = mask
+  while left != 0 {
+    visit(left.trailing_zeros())
+    left &= left - 1
+  }
+}
+
+pub inline fn least_lane(bytes: Wide) -> u8 {
+  var least: u8 = 255
+  for k in 0..span { least = min(least, bytes[k]) }
+  least
+}
