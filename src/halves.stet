@@ -1,6 +1,7 @@
 // The ways to deal a chord to half of a large choir. A whole voicing is one of the upper half's
 // with one of the lower half's, so a few hundred of each stand for a million.
 import ./dealing
+import ./rows { Row }
 import ./voicings { Voicings }
 
 // A large choir is worked on in vectors of 64 bytes.
@@ -14,6 +15,7 @@ pub const most_choices = 16
 // listed in order of their first part's pitch, then their second's, and so on.
 pub data Voice {
   choices: List<u8>,  // From the lowest up.
+  padded: Row,        // The same, and then zeros.
   // For each deal of the earlier parts, how many of the choices can follow it.
   fanouts: List<u8>,
   // For each choice, how many deals of the later parts can follow it.
@@ -35,9 +37,11 @@ pub data Half {
 
 // With `in_order`, no part may be above the one before. Every choice has to be in some such deal.
 fn voices_of(choices: [List<u8>], in_order: Bool) -> List<Voice> {
-  var voices = choices.map(own => Voice { choices: own, fanouts: [], followers: [] })
+  var voices =
+    choices.map(own => Voice { choices: own, padded: [0; 16], fanouts: [], followers: [] })
   var ceilings: List<u8> = [127]
   for edit voice in voices {
+    voice.padded[..voice.choices.size].copy_from(voice.choices)
     var next = List<u8>()
     for ceiling in ceilings {
       count = voice.choices.count(pitch => pitch <= ceiling or not in_order)

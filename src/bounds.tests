@@ -1,0 +1,80 @@
+import random
+import sim
+import ./samples { satb, song_of }
+import ./songs { Song }
+
+test "a tile is transposed" {
+  var from = List.filled(70, [u8(0); span]), tile = [[u8(0); span]; span], rng = random.new(1)
+  for edit row in from {
+    for edit byte in row { byte = u8(rng.below(256)) }
+  }
+
+  chosen = List.filled_by(span, at => u32(69 - at))
+  transpose(from, chosen, span, edit tile)
+  for row in 0..span {
+    for k in 0..span { expect tile[row][k] == from[chosen[k]][row] }
+  }
+}
+
+fn open_cells(bytes: [Wide]) -> List<Size> {
+  List
+    .filled_by(bytes.size * span, cell => Size(cell))
+    .filter(cell => bytes[cell / span][cell % span] != barred)
+}
+
+// Gives the first grid random bounds, and tries every move to some cells of the last. Returns
+// whether each bound was the true cost.
+fn compare_with_every_move(song: Song, split: Size, seed: Int) -> Bool {
+  prices = Moves.new(song)
+  from = Grid.new(song, song.kinds[0], split)
+  to = Grid.new(song, song.kinds[song.kinds.size - 1], split)
+  tolls = Toller.new(prices).tolls(from, to)
+
+  var rng = random.new(seed), bounds = copy from.prices, scratch = Scratch.new(), is_exact = true
+  sparseness = [1, 3, 50][rng.below(3)]
+  for cell in open_cells(from.prices) {
+    bounds[cell / span][cell % span] = if rng.below(sparseness) > 0 {
+      barred
+    } else {
+      u8(3 + rng.below(9))
+    }
+  }
+
+  next = carry(from, bounds, 3, tolls, to, edit scratch)
+  starts = open_cells(bounds).map(cell => (from.pitches(cell), bounds[cell / span][cell % span]))
+  targets = open_cells(to.prices)
+  expect open_cells(next).all(cell => to.prices[cell / span][cell % span] != barred)
+  for _ in 0..8 {
+    cell = rng.choice(targets) else panic("a grid has a voicing")
+    (end, found) = (to.pitches(cell), next[cell / span][cell % span])
+    best = starts
+      .filter_map(
+        ((start, bound)) => prices.score(start, end)
+          .map(score => bound + score.floor_div(prices.scale))
+      )
+      .min()
+
+    expect (best is none) == (found == barred)
+    if best is some(cost) {
+      wanted = min(cost - 3 - tolls.base + to.prices[cell / span][cell % span], cap)
+      expect found <= wanted
+      if found < wanted { is_exact = false }
+    }
+  }
+
+  is_exact
+}
+
+test "no bound is above the true cost, and a cell is barred just if it's unreached" (seed: u32) {
+  song = if each(false, true) { samples.any_hymn(4 + Sim.below(2), 4) } else { samples.any_song() }
+  if song.parts.size < 2 or song.order.size < 2 { return }
+  _ = compare_with_every_move(song, 1 + Sim.below(song.parts.size - 1), seed) catch _ { return }
+}
+
+test "the bounds are exact if only the melody is in a rule on parallels" {
+  rules = "forbid leaps over 9\ncharge 1 for leaps over 2\ncharge 2 for inversions\n"
+    + "forbid parallel octaves in Soprano Bass\nreward 3 for parallel thirds in Soprano Alto\n"
+  more = each("", "forbid crossing", "forbid gaps under 2")
+  song = song_of("{satb}part Low E2 G3\n{rules}{more}\nchords F9 Gm7/D\nSoprano C5 D5")
+  expect compare_with_every_move(song, each(1, 2, 4), 1)
+}
