@@ -1,0 +1,224 @@
+// One beat of a large choir's search: a bound on the cost of reaching each cell of its grid.
+import masks
+import ./bounds { Tolls }
+import ./grids { Grid, barred }
+import ./halves { Half, Wide, span }
+
+// What's known about a cell whose bound has been shown to be its true cost.
+pub data Settled {
+  movement: Int? = none,  // The least of any path with that cost, once that has been asked for.
+  parent: Size = 0,       // The cell before it on such a path,
+  is_tied: Bool = false,  // and whether there's another.
+}
+
+pub data Layer {
+  bounds: List<Wide>,
+  base: Int,  // What a bound of zero stands for.
+  // For each strip, the least that each column's bounds were at first. They've only risen since.
+  least: List<Wide>,
+  floor: u8,     // No bound is lower.
+  tolls: Tolls,  // For the move into this beat.
+  settled: Map<Size, Settled>,
+}
+
+// The floor is `barred` if no cell is reached.
+pub simd fn Layer.new(grid: Grid, take bounds: List<Wide>, base: Int, take tolls: Tolls) -> Layer {
+  var least = List.filled(grid.lower.strip_count(), [barred; span]), lowest = [barred; span]
+  for strip, edit columns in least {
+    var so_far = [barred; span]
+    for row in bounds.chunk(strip, grid.upper.count()) {
+      for k in 0..span { so_far[k] = min(so_far[k], row[k]) }
+    }
+
+    columns = so_far
+    for k in 0..span { lowest[k] = min(lowest[k], so_far[k]) }
+  }
+
+  Layer { bounds, base, least, floor: halves.least_lane(lowest), tolls, settled: Map() }
+}
+
+pub inline fn Layer.bound(self, cell: Size) -> u8 { @bounds[cell / span][cell % span] }
+
+// Adds the cells whose bound is `level` to `found`.
+pub simd fn Layer.find_level(self, grid: Grid, level: u8, edit found: List<Size>) {
+  for strip, columns in @least {
+    if masks.bitmask_x64(k => columns[k] <= level) == 0 { continue }
+    for at in strip * grid.upper.count()..(strip + 1) * grid.upper.count() {
+      row = @bounds[at]
+      halves.each_lane(masks.bitmask_x64(k => row[k] == level), k => found.push(at * span + k))
+    }
+  }
+}
+
+// The tolls from each deal in one strip of a half, to the choices in `picks`.
+inline fn tolls_from(half: Half, strip: Size, tolls: Tolls, picks: [u8]) -> Wide {
+  var sums = [u8(0); span]
+  for index, own in half.picks.chunk(strip, half.voices.size) {
+    table = tolls.by_part[half.first_part + index][picks[half.first_part + index]]
+    for k in 0..span { sums[k] = sums[k].saturating_add(table[Int(own[k] & 15)]) }
+  }
+
+  sums
+}
+
+// A cell, and where it is in its grid.
+pub data Spot { cell: Size, row: Size, column: Size }
+
+// Adds each cell to `found` whose bound and tolls come to at most `budget`, for a move to the
+// voicing that has these picks. `upper_tolls` is scratch space.
+pub simd fn Layer.find_origins(
+  self,
+  grid: Grid,
+  tolls: Tolls,
+  picks: [u8],
+  budget: u8,
+  edit upper_tolls: List<Wide>,
+  edit found: List<Spot>,
+) {
+  require budget < barred
+
+  var cheapest = [barred; span]
+  upper_tolls.clear()
+  for group in 0..grid.upper.strip_count() {
+    own = tolls_from(grid.upper, group, tolls, picks)
+    for k in 0..span { cheapest[k] = min(cheapest[k], own[k]) }
+    upper_tolls.push(own)
+  }
+
+  least_upper = halves.least_lane(cheapest)
+  for strip, columns in @least {
+    lower_tolls = tolls_from(grid.lower, strip, tolls, picks)
+    var best = [u8(0); span]
+    for k in 0..span { best[k] = columns[k].saturating_add(lower_tolls[k]) }
+    if masks.bitmask_x64(k => best[k].saturating_add(least_upper) <= budget) == 0 { continue }
+
+    room = budget - halves.least_lane(best)
+    for group, own in upper_tolls {
+      near = grid.upper.used_lanes(group) & masks.bitmask_x64(k => own[k] <= room)
+      halves.each_lane(near, lane => {
+        (row, left) = (group * span + lane, budget - own[lane])
+        at = strip * grid.upper.count() + row
+        bounds = @bounds[at]
+        halves.each_lane(
+          masks.bitmask_x64(k => bounds[k].saturating_add(lower_tolls[k]) <= left),
+          k => found.push(Spot { cell: at * span + k, row, column: strip * span + k }),
+        )
+      })
+    }
+  }
+}
+
+// The reached cells, numbered in order of rows and then columns. That's the order in which
+// dealing.stet lists them.
+pub type Ranks {
+  strips: Size,
+  reached: List<u64>,  // For each row and then each strip.
+  starts: List<Size>,  // How many come before each row, and then how many there are.
+}
+
+pub simd fn Layer.ranks(self, grid: Grid) -> Ranks {
+  (count, strips) = (grid.upper.count(), grid.lower.strip_count())
+  var reached = List.filled(@bounds.size, u64(0)), starts = List.filled(count + 1, Size(0))
+  for strip in 0..strips {
+    for row, bounds in @bounds.chunk(strip, count) {
+      mask = masks.bitmask_x64(k => bounds[k] != barred)
+      reached[row * strips + strip] = mask
+      starts[row + 1] += mask.count_ones()
+    }
+  }
+
+  for row in 0..count { starts[row + 1] += starts[row] }
+  Ranks { strips, reached, starts }
+}
+
+pub fn Ranks.of(self, spot: Spot) -> Size {
+  own = @reached.chunk(spot.row, @strips)
+  below = own[spot.column / span] & ((u64(1) << (spot.column % span)) - 1)
+  @starts[spot.row] + own[..spot.column / span].sum(mask => mask.count_ones()) + below.count_ones()
+}
+
+// Some of the cells in one row of one strip.
+pub data Patch { row: Size, strip: Size, lanes: u64 }
+
+// The cells with ranks from `first` up to `end`.
+pub fn Ranks.patches(self, first: Size, end: Size) -> List<Patch> {
+  var found = List<Patch>()
+  for row in @starts.partition_point(start => start <= first) - 1..@starts.size - 1 {
+    var rank = @starts[row]
+    if rank >= end { break }
+    for strip, mask in @reached.chunk(row, @strips) {
+      next = rank + mask.count_ones()
+      if rank < end and first < next and mask != 0 {
+        lanes = without_lowest(mask, first - rank) & ~without_lowest(mask, min(end, next) - rank)
+        found.push(Patch { row, strip, lanes })
+      }
+
+      rank = next
+    }
+  }
+
+  found
+}
+
+inline fn without_lowest(mask: u64, count: Int) -> u64 {
+  if count >= mask.count_ones() { return 0 }
+  var left = mask
+  for _ in 0..count { left = masks.clear_first_set_bit(left) }
+  left
+}
+
+// Each part's lowest and highest pitch in some cells.
+pub simd fn ranges_of(grid: Grid, patches: [Patch]) -> (List<u8>, List<u8>) {
+  (split, parts) = (grid.lower.first_part, grid.lower.first_part + grid.lower.voices.size)
+  var lows = List.filled(parts, u8(127)), highs = List.filled(parts, u8(0))
+  var columns = List.filled(grid.lower.strip_count(), u64(0))
+  for patch in patches {
+    columns[patch.strip] |= patch.lanes
+    for part in 0..split {
+      pitch = grid.upper.pitch(patch.row, part)
+      (lows[part], highs[part]) = (min(lows[part], pitch), max(highs[part], pitch))
+    }
+  }
+
+  for strip, lanes in columns {
+    if lanes == 0 { continue }
+    for index, pitches in grid.lower.strip(strip) {
+      var low: u8 = 127, high: u8 = 0
+      for k in 0..span {
+        low = min(low, if (lanes >> k) & 1 == 1 { pitches[k] } else { 127 })
+      }
+
+      for k in 0..span {
+        high = max(high, if (lanes >> k) & 1 == 1 { pitches[k] } else { 0 })
+      }
+
+      part = split + index
+      (lows[part], highs[part]) = (min(lows[part], low), max(highs[part], high))
+    }
+  }
+
+  (lows, highs)
+}
+
+// The cells that have the least bound among some patches.
+pub simd fn Layer.least_cells(self, grid: Grid, patches: [Patch]) -> List<Size> {
+  var lowest = [barred; span], found = List<Size>()
+  for patch in patches {
+    row = @bounds[patch.strip * grid.upper.count() + patch.row]
+    for k in 0..span {
+      lowest[k] = min(lowest[k], if (patch.lanes >> k) & 1 == 1 { row[k] } else { barred })
+    }
+  }
+
+  level = halves.least_lane(lowest)
+  for patch in patches {
+    at = patch.strip * grid.upper.count() + patch.row
+    row = @bounds[at]
+    halves.each_lane(
+      patch.lanes & masks.bitmask_x64(k => row[k] == level),
+      k => found.push(at * span + k),
+    )
+  }
+
+  found
+}

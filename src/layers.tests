@@ -1,0 +1,66 @@
+import random
+import ./bounds { Toller }
+import ./moves { Moves }
+import ./samples { satb, song_of }
+
+data Scene { grid: Grid, layer: Layer, spots: List<Spot> }
+
+// A grid of several strips each way with random bounds, and its reached cells in order.
+fn any_scene(seed: Int) -> Scene {
+  song = song_of("{satb}part Low E2 E3\npart Lower E2 E3\ncharge 1 for leaps over 1\nchords C6")
+  grid = Grid.new(song, song.kinds[0], 3)
+  var rng = random.new(seed), bounds = List.filled(grid.prices.size, [barred; span])
+  var spots = List<Spot>()
+  for row in 0..grid.upper.count() {
+    for column in 0..grid.lower.count() {
+      if rng.below(if row % 50 == 0 { 2 } else { 100 }) > 0 { continue }
+      cell = grid.cell(row, column)
+      bounds[cell / span][cell % span] = u8(2 + rng.below(20))
+      spots.push(Spot { cell, row, column })
+    }
+  }
+
+  tolls = Toller.new(Moves.with_scale(song, 1 << 20)).tolls(grid, grid)
+  Scene { layer: Layer.new(grid, bounds, 0, tolls), grid, spots }
+}
+
+test "the cells at a level, and those within a budget, are all found" {
+  Scene { grid, layer, spots } = any_scene(each(1, 2))
+  expect layer.floor == 2
+
+  var level = List<Size>(), near = List<Spot>(), scratch = List<Wide>()
+  layer.find_level(grid, 3, edit level)
+  expect level == spots.map(spot => spot.cell).filter(cell => layer.bound(cell) == 3).sorted()
+
+  picks: [u8] = [3, 2, 4, 1, 0, 2]
+  layer.find_origins(grid, layer.tolls, picks, 30, edit scratch, edit near)
+  expect near.size > 10
+  expect near.sorted_by(spot => (spot.row, spot.column)) == spots.filter(spot => {
+    var total = Int(layer.bound(spot.cell))
+    for part, pitch in grid.pitches(spot.cell) {
+      voice = if part < 3 { grid.upper.voices[part] } else { grid.lower.voices[part - 3] }
+      total += layer.tolls.by_part[part][picks[part]][voice.choices.count(low => low < pitch)]
+    }
+
+    total <= 30
+  })
+}
+
+test "a run of ranks has the right ranges and least cells" {
+  Scene { grid, layer, spots } = any_scene(3)
+  ranks = layer.ranks(grid)
+  for rank, spot in spots { expect ranks.of(spot) == rank }
+
+  for (first, end) in [(0, 1), (0, 16), (16, 32), (48, 64), (256, 512), (0, 65_536)] {
+    cells = spots[first..].first_items(end - first).map(spot => spot.cell)
+    patches = ranks.patches(first, end)
+    (lows, highs) = ranges_of(grid, patches)
+    for part in 0..6 {
+      pitches = cells.map(cell => grid.pitches(cell)[part])
+      expect (pitches.min(), pitches.max()) == (lows[part], highs[part])
+    }
+
+    least = cells.map(cell => layer.bound(cell)).min()
+    expect layer.least_cells(grid, patches) == cells.filter(cell => layer.bound(cell) == least)
+  }
+}
