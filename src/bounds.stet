@@ -21,6 +21,9 @@ pub data Tolls {
   by_part: List<[Row; most_choices]>,
 }
 
+// With more parts, a byte would leave no room for each one's toll.
+pub const most_parts = 32
+
 // The rules on two parts, with the best that they could do for a move.
 data Pairing { pair: Pair, best: Int, has_ban: Bool }
 
@@ -28,8 +31,7 @@ data Pairing { pair: Pair, best: Int, has_ban: Bool }
 pub type Toller { leaps: List<[i32; 256]>, pairs: List<Pairing> }
 
 pub fn Toller.new(prices: Moves) -> Toller {
-  // With more parts, a byte would leave no room for each one's toll.
-  if prices.leaps.size > 32 { fail Unsuited {} }
+  require prices.leaps.size <= most_parts
 
   var leaps = List.filled(prices.leaps.size, [forbidden; 256])
   for part, rule in prices.leaps {

@@ -37,6 +37,12 @@ pub inline fn Grid.read_pitches(self, row: Size, column: Size, edit pitches: [u8
   }
 }
 
+// Finds each part's position among its choices.
+pub inline fn Grid.read_picks(self, row: Size, column: Size, edit picks: [u8]) {
+  for part in 0..@upper.voices.size { picks[part] = @upper.pick(row, part) }
+  for part in 0..@lower.voices.size { picks[@lower.first_part + part] = @lower.pick(column, part) }
+}
+
 pub fn Grid.pitches(self, cell: Size) -> List<u8> {
   var pitches = List.filled(@upper.voices.size + @lower.voices.size, u8(0))
   (row, column) = @place(cell)

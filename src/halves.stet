@@ -133,6 +133,10 @@ pub inline fn Half.pitch(self, deal: Size, part: Size) -> u8 {
   @pitches[deal / span * @voices.size + part][deal % span]
 }
 
+pub inline fn Half.pick(self, deal: Size, part: Size) -> u8 {
+  @picks[deal / span * @voices.size + part][deal % span]
+}
+
 pub inline fn each_lane<E>(mask: u64, visit: fn(Size) fails E) {
   var left = mask
   while left != 0 {

@@ -1,6 +1,7 @@
 // Finds the cheapest path through a song, by keeping the cheapest path to each voicing of each
 // chord in turn.
 import ./dealing
+import ./large_search
 import ./moves { Moves }
 import ./origins { Origin, Origins }
 import ./paths { Path, Unsuited }
@@ -75,5 +76,7 @@ pub fn plain_path(song: Song) -> Path {
 
 pub fn cheapest_path(song: Song) -> Path {
   _ = moves.checked_scale(song)
-  small_search.cheapest_path(song) catch Unsuited(_) { plain_path(song) }
+  small_search.cheapest_path(song) catch Unsuited(_) {
+    large_search.cheapest_path(song) catch Unsuited(_) { plain_path(song) }
+  }
 }

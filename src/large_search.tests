@@ -1,0 +1,46 @@
+import sim
+import ./samples { satb, song_of, sung }
+import ./search as plain
+
+// Returns whether this search got to the end.
+fn expect_same_as_plain(song: Song, split: Size, pace: Pace) -> Bool {
+  path = search(song, score_of(song, split), pace) catch _ { return false }
+  wanted = plain.plain_path(song)
+  expect (sung(path), path.cost, path.movement) == (sung(wanted), wanted.cost, wanted.movement)
+  true
+}
+
+test "the path is the plain search's, note for note" (_run: u16) {
+  song = if each(false, true) { samples.any_song_with_fixed_basses() } else { samples.any_song() }
+  if song.parts.size < 2 { return }
+  _ = expect_same_as_plain(song, 1 + Sim.below(song.parts.size - 1), Pace { sections: 1, lag: 32 })
+}
+
+test "so it is in a hymn, unless a short window loses track" (_run: u16) {
+  song = samples.any_hymn(4 + Sim.below(2), 12)
+  pace = Pace { sections: 1 + Sim.below(2), lag: 1 + Sim.below(8), stride: 1 + Sim.below(3) }
+  _ = expect_same_as_plain(song, 2 + Sim.below(2), pace)
+}
+
+const rules = "forbid leaps over 9\ncharge 1 for leaps over 2\ncharge 5 for parallel fifths\n"
+  + "charge 3 for inversions\nreward 1 for parallel thirds in Soprano Alto\n"
+
+const line = "chords F Gm F/C C7 Dm Gm7 C F\nSoprano A4 Bb4 A4 G4 F4 Bb4 C5 C5\n"
+
+test "a hymn is searched in sections that agree at their seams" {
+  song = song_of("{satb}part Low E2 C4\nforbid crossing\n{rules}{line.repeat(8)}")
+  expect expect_same_as_plain(song, 3, Pace { sections: 2, lag: 12, stride: 2 })
+}
+
+test "a path that's decided by its last chord is lost by a short window, and found by a long one" {
+  held = "forbid leaps over 0\ncharge 1 for inversions\nchords{" C".repeat(60)}\n"
+  song = song_of("part A C4 C5\npart B C3 C4\n{held}chords C\nB E3")
+  expect search(song, score_of(song, 1), Pace { sections: 1, lag: 32 }) fails LostTrack {}
+  expect sung(cheapest_path(song)) == sung(plain.plain_path(song))
+}
+
+test "it gives up on what its bounds can't tell" {
+  more = each("forbid parallel octaves", "reward 1 for crossing", "charge 200 for gaps over 0")
+  expect cheapest_path(song_of("{satb}{rules}{line}")) succeeds
+  expect cheapest_path(song_of("{satb}{rules}{line}{more}")) fails Unsuited {}
+}

@@ -1,0 +1,277 @@
+// The latest layers of a large choir's search, whose bounds are made exact on demand.
+//
+// To settle a cell is to show that its bound is its true cost, by finding a move to it from a
+// settled cell that costs just that. If there's none, the bound is raised. Each layer's cheapest
+// cell is settled before the next layer is made, so no bound falls far behind. That takes about ten
+// tries for each beat, however many voicings it has.
+import ./bounds { Scratch, Toller, Tolls }
+import ./grids { Grid, barred, cap }
+import ./halves { Wide, span }
+import ./layers { Layer, Settled, Spot }
+import ./moves { Moves }
+import ./paths { Unsuited }
+import ./ties
+
+// What every window on a song shares.
+pub data Score { order: [u32], grids: List<Grid>, moves: Moves, toller: Toller }
+
+pub inline fn Score.grid(self, at: Size) -> read Grid { @grids[@order[at]] }
+
+// The window was too short: a layer was needed after it had been dropped.
+pub data LostTrack {}
+
+// A move to the cell that's being looked at. `cost` is what it adds to the origin's bound, in the
+// terms of the target's, and includes the target's price.
+data Way { origin: Spot, cost: Int, movement: Int }
+
+pub type Window {
+  start: Size,               // The beat that's treated as the song's first.
+  pub readonly first: Size,  // The oldest layer's beat.
+  layers: Deque<Layer>,
+  // How much more work is allowed. Bounds are of little use if most paths cost about the same.
+  allowance: Int,
+  ways: List<Way> = [],  // A stack, with a run for each cell that's being looked at.
+  scratch: Scratch = Scratch.new(),
+  spots: List<Spot> = [],
+  upper_tolls: List<Wide> = [],
+  picks: List<u8>,
+  from: List<u8>,
+  to: List<u8>,
+}
+
+pub fn Window.new(score: Score, start: Size) -> Window {
+  grid = score.grid(start)
+  pitches = List.filled(score.moves.leaps.size, u8(0))
+  Window {
+    start,
+    first: start,
+    layers: Deque.of([Layer.new(grid, grid.prices, 0, Tolls { base: 0, by_part: [] })]),
+    allowance: 4096,
+    picks: pitches,
+    from: pitches,
+    to: pitches,
+  }
+}
+
+// The newest layer's beat.
+pub fn Window.last(self) -> Size { @first + @layers.size - 1 }
+
+pub inline fn Window.layer(self, at: Size) -> read Layer { @layers[at - @first] }
+
+pub fn Window.drop_oldest(edit self) -> Layer {
+  @first += 1
+  @layers.pop_front() else panic("a window has a layer")
+}
+
+// Pushes every move to a cell that might give it a bound of at most `most`.
+fn Window.push_ways(edit self, score: Score, at: Size, cell: Size, most: Int) {
+  if at == @first { fail LostTrack {} }
+
+  (from, to) = (score.grid(at - 1), score.grid(at))
+  (earlier, layer) = (@layers[at - 1 - @first], @layers[at - @first])
+  (row, column) = to.place(cell)
+  to.read_pitches(row, column, edit @to)
+  to.read_picks(row, column, edit @picks)
+
+  offset = to.prices[cell / span][cell % span] + earlier.base - layer.base
+  budget = (most - offset - layer.tolls.base).clamp(0, barred - 1)
+  @spots.clear()
+  earlier.find_origins(from, layer.tolls, @picks, u8(budget), edit @upper_tolls, edit @spots)
+
+  @allowance -= 4 + @spots.size
+  if @allowance < 0 { fail Unsuited {} }
+  for origin in @spots {
+    from.read_pitches(origin.row, origin.column, edit @from)
+    move = score.moves.score(@from, @to) else continue
+    cost = move.floor_div(score.moves.scale)
+    @ways.push(Way { origin, cost: offset + cost, movement: move - cost * score.moves.scale })
+  }
+}
+
+// Whether a way to beat `at` truly costs `wanted`, which is at most what it costs.
+fn Window.is_tight(edit self, score: Score, at: Size, way: Way, wanted: Int) -> Bool {
+  while @layer(at - 1).bound(way.origin.cell) + way.cost <= wanted {
+    if @settle(score, at - 1, way.origin.cell) { return true }
+  }
+
+  false
+}
+
+// How far past a cell's bound to look, so that one that's too low can be raised by more than one.
+const lookahead = 1
+
+// Returns true if a cell's bound is its true cost, and otherwise raises it.
+pub fn Window.settle(edit self, score: Score, at: Size, cell: Size) -> Bool {
+  if @layer(at).settled.has(cell) { return true }
+  bound = Int(@layer(at).bound(cell))
+  if bound >= cap { fail Unsuited {} }
+
+  if at > @start {
+    first = @ways.size
+    @push_ways(score, at, cell, bound + lookahead)
+
+    // An origin that's already settled saves looking any further back.
+    earlier = @layer(at - 1)
+    var is_met = @ways[first..].any(
+      way => earlier.bound(way.origin.cell) + way.cost == bound
+        and earlier.settled.has(way.origin.cell)
+    )
+
+    var next = bound + lookahead + 1
+    for index in first..@ways.size {
+      if is_met { break }
+      way = @ways[index]
+      is_met = @is_tight(score, at, way, bound)
+      next = min(next, @layer(at - 1).bound(way.origin.cell) + way.cost)
+    }
+
+    @ways.truncate(first)
+    if not is_met {
+      @layers[at - @first].bounds[cell / span][cell % span] = u8(min(next, cap))
+      return false
+    }
+  }
+
+  @layers[at - @first].settled[cell] = Settled {}
+  true
+}
+
+// Calls `visit` with each origin on a cheapest path to a settled cell, and that path's movement.
+inline fn Window.each_origin(edit self, score: Score, at: Size, cell: Size, visit: fn(Spot, Int)) {
+  (first, bound) = (@ways.size, @layer(at).bound(cell))
+  @push_ways(score, at, cell, bound)
+  for index in first..@ways.size {
+    way = @ways[index]
+    if @is_tight(score, at, way, bound) {
+      visit(way.origin, @movement(score, at - 1, way.origin.cell) + way.movement)
+    }
+  }
+
+  @ways.truncate(first)
+}
+
+// The least movement of any cheapest path to a settled cell.
+pub fn Window.movement(edit self, score: Score, at: Size, cell: Size) -> Int {
+  if @layer(at).settled.get(cell)?.movement is some(known) { return known }
+
+  var least = 0, parent: Size = 0, is_tied = false
+  if at > @start {
+    least = Int.max_value()
+    @each_origin(score, at, cell, (origin, moved) => {
+      if moved <= least {
+        (least, parent, is_tied) = (moved, origin.cell, moved == least)
+      }
+    })
+  }
+
+  @layers[at - @first].settled[cell] = Settled { movement: least, parent, is_tied }
+  least
+}
+
+// Raises a layer's floor until a cell there is settled, and returns the cells that were on it.
+fn Window.settle_floor(edit self, score: Score, at: Size) -> List<Size> {
+  var cells = List<Size>()
+  loop {
+    if @layer(at).floor >= cap { fail Unsuited {} }
+    cells.clear()
+    @layer(at).find_level(score.grid(at), @layer(at).floor, edit cells)
+    if cells.any(cell => @settle(score, at, cell)) { return cells }
+    @layers[at - @first].floor += 1
+  }
+}
+
+// Adds a layer for the next beat.
+pub fn Window.advance(edit self, score: Score) {
+  at = @last() + 1
+  _ = @settle_floor(score, at - 1)
+
+  (from, to, earlier) = (score.grid(at - 1), score.grid(at), @layers[at - 1 - @first])
+  tolls = score.toller.tolls(from, to)
+  carried = bounds.carry(from, earlier.bounds, earlier.floor, tolls, to, edit @scratch)
+  base = earlier.base + earlier.floor + tolls.base
+  @allowance += 256 + carried.size * span / 4
+  @layers.push_back(Layer.new(to, carried, base, tolls))
+}
+
+// Of some cells whose bounds are `level`, finds the first that's settled with the least movement.
+fn Window.smoothest(edit self, score: Score, at: Size, cells: [Size], level: u8) -> (Size, Int)? {
+  var best: (Size, Int)? = none
+  for cell in cells {
+    if @layer(at).bound(cell) != level or not @settle(score, at, cell) { continue }
+    moved = @movement(score, at, cell)
+    if moved < (best?.1 else Int.max_value()) { best = (cell, moved) }
+  }
+
+  best
+}
+
+// The cell where the best path so far ends.
+pub fn Window.best_end(edit self, score: Score) -> Size {
+  at = @last()
+  cells = @settle_floor(score, at).sorted_by(cell => score.grid(at).place(cell))
+  @smoothest(score, at, cells, @layer(at).floor)?.0 else panic("a cell on the floor is settled")
+}
+
+fn Window.break_tie(edit self, score: Score, at: Size, cell: Size) -> Size {
+  least = @movement(score, at, cell)
+  var tied = List<Spot>()
+  @each_origin(score, at, cell, (origin, moved) => {
+    if moved == least { tied.push(origin) }
+  })
+
+  tied.sort_by(origin => (origin.row, origin.column))
+  (grid, end) = (score.grid(at - 1), score.grid(at).pitches(cell))
+  ranks = @layer(at - 1).ranks(grid)
+  chosen = ties.first_met(tied.map(origin => ranks.of(origin)), (first, past) => {
+    patches = ranks.patches(first, past)
+    (lows, highs) = layers.ranges_of(grid, patches)
+    loop {
+      cells = @layer(at - 1).least_cells(grid, patches)
+      level = @layer(at - 1).bound(cells[0])
+      (_, moved) = @smoothest(score, at - 1, cells, level) else continue
+      cost = @layer(at - 1).base + level
+      return cost * score.moves.scale + moved + score.moves.least_score(lows, highs, end)
+    }
+  })
+
+  tied[chosen].cell
+}
+
+// The cell before a settled one, on the best path to it.
+pub fn Window.parent(edit self, score: Score, at: Size, cell: Size) -> Size {
+  _ = @movement(score, at, cell)
+  known = @layer(at).settled.get(cell) else panic("it's settled")
+  if not known.is_tied { return known.parent }
+
+  parent = @break_tie(score, at, cell)
+  @layers[at - @first].settled[cell] = Settled { ..known, parent, is_tied: false }
+  parent
+}
+
+// Raises each bound of the newest layer to that in `other`, and settles the cells that are settled
+// there. Returns whether that all held, with the same movement apart from a constant. If so, a
+// search that went on from `other` found just what this one would have.
+pub fn Window.confirms(edit self, score: Score, other: Layer) -> Bool {
+  at = @last()
+  for index, row in other.bounds {
+    if @layer(at).bounds[index] == row { continue }
+    for k, bound in row {
+      cell = index * span + k
+      if (bound == barred) != (@layer(at).bound(cell) == barred) { return false }
+      while @layer(at).bound(cell) < bound {
+        if @settle(score, at, cell) { return false }
+      }
+    }
+  }
+
+  var lead: Int? = none
+  for cell, known in other.settled {
+    if @layer(at).bound(cell) != other.bound(cell) or not @settle(score, at, cell) { return false }
+    theirs = known.movement else continue
+    difference = @movement(score, at, cell) - theirs
+    if difference != (lead else difference) { return false }
+    lead = difference
+  }
+
+  true
+}
