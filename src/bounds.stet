@@ -4,15 +4,12 @@
 // only those, the parts can move one at a time, each by trying a handful of pitches, where whole
 // voicings would have to try every pair. What's left out is the charges for parallels between open
 // parts, so the result is a bound, but it's nearly always the true cost.
+import masks
 import ./grids { Grid, barred, cap }
 import ./halves { Half, Voice, Wide, most_choices, span }
 import ./moves { Moves, Pair }
 import ./paths { Unsuited }
 import ./rows { Row }
-
-// Costs are clamped to this while they're added up, and one that's forbidden is far above it.
-const dear = 1 << 12
-const forbidden: i32 = 1 << 20
 
 // The least that a move between two grids can cost, which is `base` plus a byte for each part.
 pub data Tolls {
@@ -24,37 +21,56 @@ pub data Tolls {
 // With more parts, a byte would leave no room for each one's toll.
 pub const most_parts = 32
 
-// The rules on two parts, with the best that they could do for a move.
-data Pairing { pair: Pair, best: Int, has_ban: Bool }
+// The rules on one part's leaps. Any that's past the end of the table costs at least as much.
+data LeapTolls { by_size: [u8; 32], longest: u8 }
+
+// The rules on two parts. The tables are by the semitones between them, less whole octaves.
+data PairTolls {
+  first: Size,
+  second: Size,
+  best: Int,      // The most that they can take off a move's cost, as a negative number.
+  kinds: Row,     // Sizes that are the same kind of interval have the same byte.
+  parallel: Row,  // What a parallel costs beyond the best, or `barred`.
+}
 
 // The rules on moves, in whole points.
-pub type Toller { leaps: List<[i32; 256]>, pairs: List<Pairing> }
+pub type Toller { leaps: List<LeapTolls>, pairs: List<PairTolls> }
+
+fn PairTolls.new(pair: Pair, scale: Int) -> PairTolls {
+  costs = pair.by_size.map(rule => (rule?.score else 0) / scale)
+  best = min(costs.min() else 0, 0)
+  if -best >= cap { fail Unsuited {} }
+
+  var tolls = PairTolls {
+    first: pair.first,
+    second: pair.second,
+    best,
+    kinds: [0; 16],
+    parallel: [0; 16],
+  }
+
+  for size, rule in pair.by_size {
+    tolls.kinds[size] = rule?.smallest else u8(size)
+    tolls.parallel[size] = if rule?.is_forbidden else false {
+      barred
+    } else {
+      u8(min(costs[size] - best, cap))
+    }
+  }
+
+  tolls
+}
 
 pub fn Toller.new(prices: Moves) -> Toller {
   require prices.leaps.size <= most_parts
 
-  var leaps = List.filled(prices.leaps.size, [forbidden; 256])
-  for part, rule in prices.leaps {
-    for size in 0..=rule.longest {
-      leaps[part][size] = i32(min(rule.scores[size] / prices.scale, dear))
-    }
-  }
-
-  pairs = prices.pairs.map(scaled => {
-    var pairing = Pairing { pair: scaled, best: 0, has_ban: false }
-    for edit rule in pairing.pair.by_size {
-      if edit rule is some(parallel) {
-        parallel.score = min(parallel.score / prices.scale, dear)
-        pairing.best = min(pairing.best, parallel.score)
-        if parallel.is_forbidden { pairing.has_ban = true }
-      }
-    }
-
-    pairing
+  leaps = prices.leaps.map(rule => {
+    var by_size = [u8(0); 32]
+    for size, edit toll in by_size { toll = u8(min(rule.scores[size] / prices.scale, cap)) }
+    LeapTolls { by_size, longest: rule.longest }
   })
 
-  if pairs.any(pairing => pairing.best < -dear) { fail Unsuited {} }
-  Toller { leaps, pairs }
+  Toller { leaps, pairs: prices.pairs.map(pair => PairTolls.new(pair, prices.scale)) }
 }
 
 inline fn voice_of(grid: Grid, part: Size) -> read Voice {
@@ -70,151 +86,190 @@ inline fn is_pinned(from: Voice, to: Voice) -> Bool {
   from.choices.size == 1 and to.choices.size == 1
 }
 
+inline fn distance(a: u8, b: u8) -> u8 { max(a, b) - min(a, b) }
+
+// Adds two tolls, of which either may be barred.
+inline fn add_tolls(a: u8, b: u8) -> u8 {
+  if max(a, b) == barred { barred } else { min(a.saturating_add(b), cap) }
+}
+
+// Adds to the tolls of a part that's paired with a pinned one.
+inline fn PairTolls.add_to(self, edit tolls: [Row], held: u8, next: u8, from: Voice, to: Voice) {
+  (starts, kinds, otherwise) = (from.padded, @kinds, u8(-@best))
+  var start_kinds = [u8(0); most_choices]
+  for k in 0..most_choices {
+    start_kinds[k] = kinds[Int(rows.mod_12(distance(starts[k], held)) & 15)]
+  }
+
+  for at, end in to.choices {
+    size = Int(distance(end, next) % 12)
+    (kind, toll) = (kinds[size], @parallel[size])
+    var row = tolls[at]
+    for k in 0..most_choices {
+      is_alike = ((starts[k] < end) & (held < next)) | ((starts[k] > end) & (held > next))
+      row[k] = add_tolls(row[k], if is_alike & (start_kinds[k] == kind) { toll } else { otherwise })
+    }
+
+    tolls[at] = row
+  }
+}
+
 // Gives up if two open parts have a forbidden parallel, since `carry` then couldn't tell just which
 // voicings are reached.
 pub simd fn Toller.tolls(self, from: Grid, to: Grid) -> Tolls {
-  parts = @leaps.size
-  var base = 0, costs = List.filled(parts, [[forbidden; most_choices]; most_choices])
+  var base = 0, pinned: u32 = 0
+  var by_part = List.filled(@leaps.size, [[barred; most_choices]; most_choices])
   for part, leaps in @leaps {
-    for at, end in voice_of(to, part).choices {
-      edit row = costs[part][at]
-      for k, start in voice_of(from, part).choices {
-        row[k] = leaps[max(start, end) - min(start, end)]
+    (before, after) = (voice_of(from, part), voice_of(to, part))
+    (starts, count, by_size) = (before.padded, u8(before.choices.size), leaps.by_size)
+    pinned |= u32(is_pinned(before, after)) << part
+    for at, end in after.choices {
+      var row = [u8(0); most_choices]
+      for k in 0..most_choices {
+        size = distance(starts[k], end)
+        toll = by_size[Int(min(size, 31))]
+        row[k] = if (size > leaps.longest) | (u8(k) >= count) { barred } else { toll }
       }
+
+      by_part[part][at] = row
     }
   }
 
-  for pairing in @pairs {
-    pair = pairing.pair
-    is_first_pinned = is_pinned(voice_of(from, pair.first), voice_of(to, pair.first))
-    (pinned, part) = if is_first_pinned {
+  for pair in @pairs {
+    base += pair.best
+    (held, part) = if (pinned >> pair.first) & 1 == 1 {
       (pair.first, pair.second)
     } else {
       (pair.second, pair.first)
     }
 
-    (pinned_from, pinned_to) = (voice_of(from, pinned), voice_of(to, pinned))
-    if not is_pinned(pinned_from, pinned_to) {
-      if pairing.has_ban { fail Unsuited {} }
-      base += pairing.best
-      continue
-    }
-
-    (held, next, starts) =
-      (pinned_from.choices[0], pinned_to.choices[0], voice_of(from, part).padded)
-    for at, end in voice_of(to, part).choices {
-      rule = pair.rule_at(next, end) else continue
-      cost = if rule.is_forbidden { forbidden } else { i32(rule.score) }
-      edit row = costs[part][at]
-      for k in 0..most_choices {
-        row[k] = row[k] +% if rule.is_met(held, starts[k], next, end) { cost } else { 0 }
-      }
+    if (pinned >> held) & 1 == 1 {
+      (start, end) = (voice_of(from, held).choices[0], voice_of(to, held).choices[0])
+      pair.add_to(edit by_part[part], start, end, voice_of(from, part), voice_of(to, part))
+    } else if masks.bitmask_x16(k => pair.parallel[k] == barred) != 0 {
+      fail Unsuited {}
     }
   }
 
   // The bytes of an allowed move have to add up to less than `barred`, along with a bound's.
-  most = i32(cap / parts)
-  var by_part = List.filled(parts, [[barred; most_choices]; most_choices])
-  for part, own in costs {
-    count = voice_of(to, part).choices.size
-    var lowest = [forbidden; most_choices], least = forbidden
-    for row in own[..count] {
+  most = u8(cap / by_part.size)
+  for part, edit all in by_part {
+    edit own = all[..voice_of(to, part).choices.size]
+    var lowest = [barred; most_choices], least = barred
+    for row in own {
       for k in 0..most_choices { lowest[k] = min(lowest[k], row[k]) }
     }
 
     for k in 0..most_choices { least = min(least, lowest[k]) }
-    if least >= forbidden / 2 { fail Unsuited {} }
-
+    if least == barred { fail Unsuited {} }
     base += least
-    for at, row in own[..count] {
-      var bytes = [barred; most_choices]
+    for edit row in own {
+      var rest = row
       for k in 0..most_choices {
-        bytes[k] =
-          u8.wrap(if row[k] >= forbidden / 2 { i32(barred) } else { min(row[k] -% least, most) })
+        rest[k] = if rest[k] == barred { barred } else { min(rest[k].saturating_sub(least), most) }
       }
 
-      by_part[part][at] = bytes
+      row = rest
     }
   }
 
   Tolls { base, by_part }
 }
 
+// This many of a part's old choices fit in the registers.
+const most_sources = 8
+
+// The tolls to one new choice, each in every lane. They're from up to eight old ones, from the
+// highest down.
+type Fan = [Wide; most_sources]
+
 // One part's move, for the rows whose later parts can follow the same `n` of its old choices.
 //
 // A row stands for a deal of the earlier parts to their new choices, and then one of this and the
-// later parts to their old ones. `starts` says where each old choice's rows are among the latter.
-data Pass { from_size: Size, to_size: Size, first: Size, end: Size, is_first: Bool }
+// later parts to their old ones. There are `from_size` of the latter, and `starts` says where each
+// old choice's are. After the move, there are `to_size` deals of just the later parts.
+data Pass { starts: [u32; most_sources], from_size: u32, to_size: u32, first: u32, end: u32 }
 
-inline fn run_pass<n>(
+// With `merges`, the rows already have the best of some other sources.
+inline fn run_pass<n, merges>(
   pass: Pass,
-  starts: [Size],
   fanouts: [u8],
-  tolls: [Wide],
-  stride: Size,
+  fans: [Fan],
   from: [Wide],
   edit to: [Wide],
 ) {
-  var offsets = [Size(0); n], from_at = 0, to_at = 0
-  for source in 0..n { offsets[source] = starts[source] }
-
+  var from_at: u32 = 0, to_at: u32 = 0
   for fanout in fanouts {
+    own_fans = fans[..fanout]
     for later in pass.first..pass.end {
-      var sources = [[u8(0); span]; n]
-      for source in 0..n { sources[source] = from[from_at + offsets[source] + later] }
+      var sources = [[u8(0); span]; n], at = to_at + later
+      for source in 0..n {
+        sources[source] = from[Int(from_at + later) + pass.starts[source]]
+      }
 
-      for choice in 0..Int(fanout) {
-        own = tolls[choice * stride..choice * stride + n]
-        edit target = to[to_at + choice * pass.to_size + later]
-        var best = if pass.is_first { [barred; span] } else { copy target }
+      for fan in own_fans {
+        var best = if merges == 1 { copy to[at] } else { [barred; span] }
         for source in 0..n {
           for k in 0..span {
-            best[k] = min(best[k], sources[source][k].saturating_add(own[source][k]))
+            total = sources[source][k].saturating_add(fan[source][k])
+            best[k] = if source == 0 and merges == 0 { total } else { min(best[k], total) }
           }
         }
 
-        target = best
+        to[at] = best
+        at += pass.to_size
       }
     }
 
     from_at += pass.from_size
-    to_at += fanout * pass.to_size
+    to_at += u32(fanout) * pass.to_size
   }
 }
 
-// This many sources fit in the registers.
-const most_sources = 8
-
-// Moves one part. `tolls` has a row for each of its new choices and then each of its old ones.
-simd fn move_part(before: Voice, after: Voice, tolls: [Wide], from: [Wide], edit to: [Wide]) {
+// Moves one part. `fans` has one for each new choice, and as many again for each old choice past
+// the first eight.
+simd fn move_part(before: Voice, after: Voice, fans: [Fan], from: [Wide], edit to: [Wide]) {
   count = before.choices.size
-  var starts = [Size(0); most_choices + 1]
-  for at, followers in before.followers { starts[at + 1] = starts[at] + followers }
+  var starts = [[u32(0); most_sources]; 2], from_size: u32 = 0
+  for at, followers in before.followers {
+    starts[(count - 1 - at) / most_sources][(count - 1 - at) % most_sources] = from_size
+    from_size += u32(followers)
+  }
 
   // A higher choice can be followed by all that a lower one can, and perhaps more.
-  var first: Size = 0
-  for lowest, end in before.followers {
+  var first: u32 = 0
+  for lowest, followers in before.followers {
+    end = u32(followers)
     if end == first { continue }
-    for source in lowest..count by most_sources {
-      pass = Pass {
-        from_size: starts[count],
-        to_size: before.followers[count - 1],
-        first,
-        end,
-        is_first: source == lowest,
-      }
 
-      (some_starts, own) = (starts[source..], tolls[source..])
-      match count - source {
-        1 => run_pass<1>(pass, some_starts, after.fanouts, own, count, from, edit to)
-        2 => run_pass<2>(pass, some_starts, after.fanouts, own, count, from, edit to)
-        3 => run_pass<3>(pass, some_starts, after.fanouts, own, count, from, edit to)
-        4 => run_pass<4>(pass, some_starts, after.fanouts, own, count, from, edit to)
-        5 => run_pass<5>(pass, some_starts, after.fanouts, own, count, from, edit to)
-        6 => run_pass<6>(pass, some_starts, after.fanouts, own, count, from, edit to)
-        7 => run_pass<7>(pass, some_starts, after.fanouts, own, count, from, edit to)
-        else => run_pass<most_sources>(pass, some_starts, after.fanouts, own, count, from, edit to)
-      }
+    pass = Pass {
+      starts: starts[0],
+      from_size,
+      to_size: u32(before.followers[count - 1]),
+      first,
+      end,
+    }
+
+    match count - lowest {
+      1 => run_pass<1, 0>(pass, after.fanouts, fans, from, edit to)
+      2 => run_pass<2, 0>(pass, after.fanouts, fans, from, edit to)
+      3 => run_pass<3, 0>(pass, after.fanouts, fans, from, edit to)
+      4 => run_pass<4, 0>(pass, after.fanouts, fans, from, edit to)
+      5 => run_pass<5, 0>(pass, after.fanouts, fans, from, edit to)
+      6 => run_pass<6, 0>(pass, after.fanouts, fans, from, edit to)
+      7 => run_pass<7, 0>(pass, after.fanouts, fans, from, edit to)
+      else => run_pass<most_sources, 0>(pass, after.fanouts, fans, from, edit to)
+    }
+
+    for source in most_sources..count - lowest {
+      extra = Pass { ..pass, starts: [starts[1][source - most_sources]; most_sources] }
+      run_pass<1, 1>(
+        extra,
+        after.fanouts,
+        fans[(source - most_sources + 1) * after.choices.size..],
+        from,
+        edit to,
+      )
     }
 
     first = end
@@ -223,7 +278,7 @@ simd fn move_part(before: Voice, after: Voice, tolls: [Wide], from: [Wide], edit
 
 // Memory that's used again for each move.
 pub type Scratch {
-  tolls: List<Wide> = [],  // Each byte of the tolls, in every lane.
+  fans: List<List<Fan>> = [],  // For each part.
   spread: List<Wide> = [],
   front: List<Wide> = [],
   back: List<Wide> = [],
@@ -232,11 +287,17 @@ pub type Scratch {
 
 pub fn Scratch.new() -> Scratch { Scratch {} }
 
-simd fn widen(tolls: Tolls, before: Half, after: Half, edit wide: List<Wide>) {
-  wide.clear()
-  for index, voice in before.voices {
-    for row in tolls.by_part[before.first_part + index][..after.voices[index].choices.size] {
-      for toll in row[..voice.choices.size] { wide.push([toll; span]) }
+simd fn widen(tolls: Tolls, from: Grid, to: Grid, edit fans: List<List<Fan>>) {
+  fans.grow_to(tolls.by_part.size, [])
+  for part, edit own in fans {
+    (sources, count) = (voice_of(from, part).choices.size, voice_of(to, part).choices.size)
+    own.grow_to(count * (1 + max(sources - most_sources, 0)), [[0; span]; most_sources])
+    for choice, row in tolls.by_part[part][..count] {
+      edit fan = own[choice]
+      for at in 0..most_sources { fan[at] = [row[(sources - 1 - at) & 15]; span] }
+      for at in most_sources..sources {
+        own[(at - most_sources + 1) * count + choice][0] = [row[sources - 1 - at]; span]
+      }
     }
   }
 }
@@ -246,21 +307,25 @@ simd fn widen(tolls: Tolls, before: Half, after: Half, edit wide: List<Wide>) {
 fn move_half(
   before: Half,
   after: Half,
-  tolls: [Wide],
+  fans: [List<Fan>],
   from: [Wide],
   edit front: List<Wide>,
   edit back: List<Wide>,
 ) {
-  var at: Size = 0, has_moved = false
+  var has_moved = false
   for index, voice in before.voices {
     next = after.voices[index]
-    own = tolls[at..at + voice.choices.size * next.choices.size]
-    at += own.size
     if is_pinned(voice, next) { continue }
 
     deals = after.voices.get(index + 1)?.fanouts.size else after.dealt_count
     back.grow_to(deals * voice.followers[voice.choices.size - 1], [0; span])
-    move_part(voice, next, own, if has_moved { front[..] } else { from }, edit back)
+    move_part(
+      voice,
+      next,
+      fans[before.first_part + index],
+      if has_moved { front[..] } else { from },
+      edit back,
+    )
     swap(edit front, edit back)
     has_moved = true
   }
@@ -325,6 +390,10 @@ simd fn transpose(from: [Wide], chosen: [u32], count: Size, edit tile: [Wide; sp
   }
 }
 
+simd fn bar(edit some_rows: [Wide]) {
+  for edit row in some_rows { row = [barred; span] }
+}
+
 simd fn scatter(from: [Wide], positions: [u32], edit to: [Wide]) {
   for at, position in positions { to[position] = from[at] }
 }
@@ -358,20 +427,22 @@ pub fn carry(
   var tile = [[u8(0); span]; span]
 
   // The upper parts move in each strip. The result is turned, so that each row is a lower deal.
-  widen(tolls, from.upper, to.upper, edit scratch.tolls)
+  widen(tolls, from, to, edit scratch.fans)
   turned_size = from.lower.dealt_count
-  scratch.turned.grow_to(to.upper.strip_count() * turned_size, [barred; span])
-  if from.lower.count() < turned_size { scratch.turned.fill([barred; span]) }
+  needed = to.upper.strip_count() * turned_size
+  scratch.turned.grow_to(needed, [barred; span])
+  if from.lower.count() < turned_size { bar(edit scratch.turned[..needed]) }
   for strip in 0..from.lower.strip_count() {
     kept = bounds.chunk(strip, from.upper.count())
     is_whole = kept.size == from.upper.dealt_count
     if not is_whole {
-      scratch.spread = List.filled(from.upper.dealt_count, [barred; span])
+      scratch.spread.grow_to(from.upper.dealt_count, [barred; span])
+      bar(edit scratch.spread[..from.upper.dealt_count])
       scatter(kept, from.upper.positions[..kept.size], edit scratch.spread)
     }
 
     start = if is_whole { kept } else { scratch.spread[..] }
-    move_half(from.upper, to.upper, scratch.tolls, start, edit scratch.front, edit scratch.back)
+    move_half(from.upper, to.upper, scratch.fans, start, edit scratch.front, edit scratch.back)
 
     columns = from.lower.positions[..from.lower.count()].chunk_up_to(strip, span)
     for group in 0..to.upper.strip_count() {
@@ -381,11 +452,10 @@ pub fn carry(
   }
 
   // Then the lower parts move, and the result is turned back.
-  widen(tolls, from.lower, to.lower, edit scratch.tolls)
   var next = List.filled(to.prices.size, [u8(0); span])
   for group in 0..to.upper.strip_count() {
     start = scratch.turned.chunk(group, turned_size)
-    move_half(from.lower, to.lower, scratch.tolls, start, edit scratch.front, edit scratch.back)
+    move_half(from.lower, to.lower, scratch.fans, start, edit scratch.front, edit scratch.back)
 
     count = min(span, to.upper.count() - group * span)
     for strip in 0..to.lower.strip_count() {

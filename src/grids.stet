@@ -30,23 +30,16 @@ pub inline fn Grid.place(self, cell: Size) -> (Size, Size) {
   (cell / span % @upper.count(), cell / span / @upper.count() * span + cell % span)
 }
 
-pub inline fn Grid.read_pitches(self, row: Size, column: Size, edit pitches: [u8]) {
-  for part in 0..@upper.voices.size { pitches[part] = @upper.pitch(row, part) }
-  for part in 0..@lower.voices.size {
-    pitches[@lower.first_part + part] = @lower.pitch(column, part)
-  }
-}
-
-// Finds each part's position among its choices.
-pub inline fn Grid.read_picks(self, row: Size, column: Size, edit picks: [u8]) {
-  for part in 0..@upper.voices.size { picks[part] = @upper.pick(row, part) }
-  for part in 0..@lower.voices.size { picks[@lower.first_part + part] = @lower.pick(column, part) }
+// Calls `visit` with each part, its pitch's position among its choices, and that pitch.
+pub inline fn Grid.each_part(self, row: Size, column: Size, visit: fn(Size, u8, u8)) {
+  @upper.each_part(row, visit)
+  @lower.each_part(column, visit)
 }
 
 pub fn Grid.pitches(self, cell: Size) -> List<u8> {
   var pitches = List.filled(@upper.voices.size + @lower.voices.size, u8(0))
   (row, column) = @place(cell)
-  @read_pitches(row, column, edit pitches)
+  @each_part(row, column, (part, _, pitch) => { pitches[part] = pitch })
   pitches
 }
 
@@ -84,10 +77,9 @@ inline fn add_excess(edit counts: Wide, value: Wide, limit: Wide) {
   }
 }
 
-// Only barred lanes can be out of order, so it doesn't matter what those wrap to.
 inline fn distance(lower: Wide, higher: Wide) -> Wide {
   var semitones = [u8(0); span]
-  for k in 0..span { semitones[k] = higher[k] -% lower[k] }
+  for k in 0..span { semitones[k] = higher[k].saturating_sub(lower[k]) }
   semitones
 }
 
@@ -190,20 +182,32 @@ inline fn count_sung(upper: Summary, lane: Size, lower: Summary) -> Wide {
 data Pricing {
   demand: Demand,
   tariffs: [Tariff],
-  network: Network,
-  bass: u8?,  // The class after the slash.
-  root: u8?,  // The root's, if there's no slash.
+  network: Network,  // For all parts but one.
+  bass: u8?,         // The class after the slash.
+  root: u8?,         // The root's, if there's no slash.
 }
 
 // Sorts and prices the voicings that each upper deal makes with one strip of lower ones.
 simd fn Pricing.price_strip(self, upper: Half, lower: Half, strip: Size, edit prices: [Wide]) {
-  (above, below) = (upper.voices.size, lower.strip(strip))
-  (own, used) = (summary_of(below, @demand), lower.used_lanes(strip))
-  var sorted = List.filled(above + below.size, [u8(0); span]), other = own
+  var below = List<Wide>(), upper_strip = List<Wide>()
+  lower.read_strip(strip, edit below)
+  (above, own, used) = (upper.voices.size, summary_of(below, @demand), lower.used_lanes(strip))
+
+  // Rows come in runs that only differ in the last upper part. So the others are sorted once for
+  // each run, and one more layer of comparators puts that part in its place.
+  var sorted = List.filled(above + below.size, [u8(0); span]), others = copy sorted[1..]
+  var other = own, run_starts: u64 = 0, is_stale = true
 
   for row, edit row_prices in prices {
-    (upper_strip, lane) = (upper.strip(row / span), row % span)
-    if lane == 0 { other = summary_of(upper_strip, @demand) }
+    lane = row % span
+    if lane == 0 {
+      upper.read_strip(row / span, edit upper_strip)
+      other = summary_of(upper_strip, @demand)
+      run_starts = 1
+      for pitches in upper_strip[..above - 1] {
+        run_starts |= masks.bitmask_x64(k => pitches[k] != pitches[max(k, 1) - 1])
+      }
+    }
 
     var crossings = copy own.crossings, keep = used
     (join, more) = (upper_strip[above - 1][lane], other.crossings[lane])
@@ -211,13 +215,21 @@ simd fn Pricing.price_strip(self, upper: Half, lower: Half, strip: Size, edit pr
       crossings[k] = crossings[k].saturating_add(more).saturating_add(u8(below[0][k] > join))
     }
 
+    if (run_starts >> lane) & 1 == 1 { is_stale = true }
     if @demand.in_order { keep &= masks.bitmask_x64(k => crossings[k] == 0) }
     if keep == 0 { continue }
 
-    // Parts that don't cross are already sorted.
-    for part, pitches in below { sorted[below.size - 1 - part] = pitches }
-    for part, pitches in upper_strip { sorted[sorted.size - 1 - part] = [pitches[lane]; span] }
-    if not @demand.in_order { @network.sort(edit sorted) }
+    if is_stale {
+      others[..below.size].copy_from(below)
+      for part, pitches in upper_strip[..above - 1] {
+        others[below.size + part] = [pitches[lane]; span]
+      }
+
+      @network.sort(edit others)
+      is_stale = false
+    }
+
+    networks.insert([join; span], others, edit sorted)
 
     (lowest, lowest_class) = (sorted[0], classes_of(sorted[0]))
     var sung = count_sung(other, lane, own), total = [u8(0); span]
@@ -291,7 +303,7 @@ pub fn Grid.new(song: Song, beat: Beat, split: Size) -> Grid {
   pricing = Pricing {
     demand: dealing.final_demand(song, beat, unsung),
     tariffs,
-    network: Network.new(song.parts.size),
+    network: Network.new(song.parts.size - 1),
     bass,
     root: if bass is none { beat.chord.root().class() } else { none },
   }

@@ -1,7 +1,7 @@
 // The ways to deal a chord to half of a large choir. A whole voicing is one of the upper half's
 // with one of the lower half's, so a few hundred of each stand for a million.
 import ./dealing
-import ./rows { Row }
+import ./rows { Row, lanes }
 import ./voicings { Voicings }
 
 // A large choir is worked on in vectors of 64 bytes.
@@ -30,8 +30,7 @@ pub data Half {
   kept: Voicings,
   // Each one's position among all that were dealt, padded with zeros to whole strips of 64.
   positions: List<u32>,
-  // For each strip and then each part, its pitches, and their positions among its choices.
-  pitches: List<Wide>,
+  // For each strip and then each part, the positions of its pitches among its choices.
   picks: List<Wide>,
 }
 
@@ -71,21 +70,16 @@ fn voices_of(choices: [List<u8>], in_order: Bool) -> List<Voice> {
 simd fn Half.lay_out(edit self) {
   (parts, strips) = (@voices.size, @strip_count())
   @positions.grow_to(strips * span, 0)
-  @pitches = List.filled(strips * parts, [u8(0); span])
-  for at in 0..@kept.block_count() {
-    for part, row in @kept.block(at) {
-      @pitches[at / 4 * parts + part][at % 4 * 16..at % 4 * 16 + 16].copy_from(row)
-    }
-  }
-
   @picks = List.filled(strips * parts, [u8(0); span])
-  for at, pitches in @pitches {
-    var picks = [u8(0); span]
-    for choice in @voices[at % parts].choices[1..] {
-      for k in 0..span { picks[k] = picks[k] +% u8(pitches[k] >= choice) }
-    }
+  for at in 0..@kept.block_count() {
+    for part, pitches in @kept.block(at) {
+      var picks = [u8(0); lanes]
+      for choice in @voices[part].choices[1..] {
+        for k in 0..lanes { picks[k] = picks[k] +% u8(pitches[k] >= choice) }
+      }
 
-    @picks[at] = picks
+      @picks[at / 4 * parts + part].chunk(at % 4, lanes).copy_from(picks)
+    }
   }
 }
 
@@ -97,7 +91,6 @@ pub fn Half.new(first_part: Size, choices: [List<u8>], in_order: Bool) -> Half {
     dealt_count: kept.count,
     positions: List.filled_by(kept.count, at => u32(at)),
     kept,
-    pitches: [],
     picks: [],
   }
 
@@ -121,20 +114,31 @@ pub inline fn Half.count(self) -> Size { @kept.count }
 
 pub inline fn Half.strip_count(self) -> Size { @kept.count.ceil_div(span) }
 
-// The unused lanes of the last strip hold stale pitches, so mask them by `used_lanes`.
-pub inline fn Half.strip(self, strip: Size) -> [Wide] { @pitches.chunk(strip, @voices.size) }
+// The unused lanes of the last strip hold stale picks, so mask them by `used_lanes`.
+pub inline fn Half.strip(self, strip: Size) -> [Wide] { @picks.chunk(strip, @voices.size) }
+
+// Each part's pitches in one strip.
+pub inline fn Half.read_strip(self, strip: Size, edit pitches: List<Wide>) {
+  pitches.clear()
+  for part, picks in @strip(strip) {
+    var row = [u8(0); span]
+    choices = @voices[part].padded
+    for k in 0..span { row[k] = choices[Int(picks[k] & 15)] }
+    pitches.push(row)
+  }
+}
 
 pub inline fn Half.used_lanes(self, strip: Size) -> u64 {
   left = @kept.count - strip * span
   if left >= span { u64.max_value() } else { (u64(1) << left) - 1 }
 }
 
-pub inline fn Half.pitch(self, deal: Size, part: Size) -> u8 {
-  @pitches[deal / span * @voices.size + part][deal % span]
-}
-
-pub inline fn Half.pick(self, deal: Size, part: Size) -> u8 {
-  @picks[deal / span * @voices.size + part][deal % span]
+// Calls `visit` with each of this half's parts, its pick in one deal, and that pitch.
+pub inline fn Half.each_part(self, deal: Size, visit: fn(Size, u8, u8)) {
+  for index, picks in @strip(deal / span) {
+    pick = picks[deal % span]
+    visit(@first_part + index, pick, @voices[index].padded[pick])
+  }
 }
 
 pub inline fn each_lane<E>(mask: u64, visit: fn(Size) fails E) {

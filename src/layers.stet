@@ -53,7 +53,7 @@ pub simd fn Layer.find_level(self, grid: Grid, level: u8, edit found: List<Size>
 // The tolls from each deal in one strip of a half, to the choices in `picks`.
 inline fn tolls_from(half: Half, strip: Size, tolls: Tolls, picks: [u8]) -> Wide {
   var sums = [u8(0); span]
-  for index, own in half.picks.chunk(strip, half.voices.size) {
+  for index, own in half.strip(strip) {
     table = tolls.by_part[half.first_part + index][picks[half.first_part + index]]
     for k in 0..span { sums[k] = sums[k].saturating_add(table[Int(own[k] & 15)]) }
   }
@@ -174,26 +174,26 @@ pub simd fn ranges_of(grid: Grid, patches: [Patch]) -> (List<u8>, List<u8>) {
   var columns = List.filled(grid.lower.strip_count(), u64(0))
   for patch in patches {
     columns[patch.strip] |= patch.lanes
-    for part in 0..split {
-      pitch = grid.upper.pitch(patch.row, part)
+    grid.upper.each_part(patch.row, (part, _, pitch) => {
       (lows[part], highs[part]) = (min(lows[part], pitch), max(highs[part], pitch))
-    }
+    })
   }
 
   for strip, lanes in columns {
     if lanes == 0 { continue }
-    for index, pitches in grid.lower.strip(strip) {
-      var low: u8 = 127, high: u8 = 0
+    for index, picks in grid.lower.strip(strip) {
+      var lowest = [u8(0); span], highest = [u8(0); span]
       for k in 0..span {
-        low = min(low, if (lanes >> k) & 1 == 1 { pitches[k] } else { 127 })
+        lowest[k] = if (lanes >> k) & 1 == 1 { picks[k] } else { 255 }
       }
 
       for k in 0..span {
-        high = max(high, if (lanes >> k) & 1 == 1 { pitches[k] } else { 0 })
+        highest[k] = if (lanes >> k) & 1 == 1 { ~picks[k] } else { 255 }
       }
 
-      part = split + index
-      (lows[part], highs[part]) = (min(lows[part], low), max(highs[part], high))
+      (part, choices) = (split + index, grid.lower.voices[index].choices)
+      lows[part] = min(lows[part], choices[halves.least_lane(lowest)])
+      highs[part] = max(highs[part], choices[~halves.least_lane(highest)])
     }
   }
 

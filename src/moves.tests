@@ -67,7 +67,7 @@ test "a move's score is the model's cost and movement" (_run: u16) {
     expect move_scores(moves, from, to, voicing) == wanted
     expect List.filled_by(
       from.count,
-      start => moves.score(from.pitches(start), to.pitches(voicing)),
+      start => samples.move_score(moves, from.pitches(start), to.pitches(voicing)),
     ) == wanted
   }
 }

@@ -40,3 +40,18 @@ pub inline fn Network.sort<n>(self, edit block: [[u8; n]]) {
     block[high] = higher
   }
 }
+
+// Sorts one more row in among rows that are already sorted.
+pub inline fn insert<n>(row: [u8; n], sorted: [[u8; n]], edit all: [[u8; n]]) {
+  require all.size == sorted.size + 1
+
+  var rest = row
+  for at, next in sorted {
+    var lower = [u8(0); n]
+    for k in 0..n { lower[k] = min(rest[k], next[k]) }
+    for k in 0..n { rest[k] = max(row[k], next[k]) }
+    all[at] = lower
+  }
+
+  all[sorted.size] = rest
+}

@@ -26,3 +26,12 @@ test "each lane ends up with its own pitches, in order" (block: List<Row>) {
 
 expect List.filled_by(9, size => Network.new(size).comparators.size)
   == [0, 0, 1, 3, 5, 9, 12, 16, 19]
+
+test "a row is sorted in among others" (row: Row, block: List<Row>) {
+  var sorted = copy block, all = block + [row]
+  Network.new(block.size).sort(edit sorted)
+  insert(row, sorted, edit all)
+  for k in 0..lanes {
+    expect all.map(own => own[k]) == (block + [row]).map(own => own[k]).sorted()
+  }
+}

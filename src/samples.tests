@@ -1,6 +1,7 @@
 // Songs for the tests.
 import sim
 import ./chords
+import ./moves { Aim, Moves }
 import ./notes { NamedPitch, Note }
 import ./paths { Path }
 import ./rules { Rule }
@@ -23,6 +24,12 @@ pub fn beats_of(song: Song) -> List<Beat> { song.order.map(kind => song.kinds[ki
 
 // Each part's pitch at each beat.
 pub fn sung(path: Path) -> List<List<u8>> { path.steps.map(step => path.voicings[step].pitches) }
+
+pub fn move_score(prices: Moves, from: [u8], to: [u8]) -> Int? {
+  var aim = Aim.new()
+  prices.aim_at(edit aim, to)
+  prices.score(from, aim)
+}
 
 pub fn listed(table: Voicings) -> List<List<Int>> {
   List.filled_by(table.count, voicing => table.pitches(voicing).map(pitch => Int(pitch)))

@@ -8,7 +8,7 @@ import ./bounds { Scratch, Toller, Tolls }
 import ./grids { Grid, barred, cap }
 import ./halves { Wide, span }
 import ./layers { Layer, Settled, Spot }
-import ./moves { Moves }
+import ./moves { Aim, Moves }
 import ./paths { Unsuited }
 import ./ties
 
@@ -34,6 +34,7 @@ pub type Window {
   scratch: Scratch = Scratch.new(),
   spots: List<Spot> = [],
   upper_tolls: List<Wide> = [],
+  target: Aim = Aim.new(),
   picks: List<u8>,
   from: List<u8>,
   to: List<u8>,
@@ -70,8 +71,8 @@ fn Window.push_ways(edit self, score: Score, at: Size, cell: Size, most: Int) {
   (from, to) = (score.grid(at - 1), score.grid(at))
   (earlier, layer) = (@layers[at - 1 - @first], @layers[at - @first])
   (row, column) = to.place(cell)
-  to.read_pitches(row, column, edit @to)
-  to.read_picks(row, column, edit @picks)
+  to.each_part(row, column, (part, pick, pitch) => { (@picks[part], @to[part]) = (pick, pitch) })
+  score.moves.aim_at(edit @target, @to)
 
   offset = to.prices[cell / span][cell % span] + earlier.base - layer.base
   budget = (most - offset - layer.tolls.base).clamp(0, barred - 1)
@@ -81,8 +82,8 @@ fn Window.push_ways(edit self, score: Score, at: Size, cell: Size, most: Int) {
   @allowance -= 4 + @spots.size
   if @allowance < 0 { fail Unsuited {} }
   for origin in @spots {
-    from.read_pitches(origin.row, origin.column, edit @from)
-    move = score.moves.score(@from, @to) else continue
+    from.each_part(origin.row, origin.column, (part, _, pitch) => { @from[part] = pitch })
+    move = score.moves.score(@from, @target) else continue
     cost = move.floor_div(score.moves.scale)
     @ways.push(Way { origin, cost: offset + cost, movement: move - cost * score.moves.scale })
   }
