@@ -34,7 +34,11 @@ data PairTolls {
 }
 
 // The rules on moves, in whole points.
-pub type Toller { leaps: List<LeapTolls>, pairs: List<PairTolls> }
+pub type Toller {
+  leaps: List<LeapTolls>,
+  pairs: List<PairTolls>,
+  pub readonly grain: u8,  // The least that a leap is charged.
+}
 
 fn PairTolls.new(pair: Pair, scale: Int) -> PairTolls {
   costs = pair.by_size.map(rule => (rule?.score else 0) / scale)
@@ -70,7 +74,8 @@ pub fn Toller.new(prices: Moves) -> Toller {
     LeapTolls { by_size, longest: rule.longest }
   })
 
-  Toller { leaps, pairs: prices.pairs.map(pair => PairTolls.new(pair, prices.scale)) }
+  grain = leaps.filter_map(own => own.by_size.first_where(toll => toll > 0)).min() else 1
+  Toller { leaps, grain, pairs: prices.pairs.map(pair => PairTolls.new(pair, prices.scale)) }
 }
 
 inline fn voice_of(grid: Grid, part: Size) -> read Voice {
@@ -151,9 +156,12 @@ pub simd fn Toller.tolls(self, from: Grid, to: Grid) -> Tolls {
     }
   }
 
-  // The bytes of an allowed move have to add up to less than `barred`, along with a bound's.
-  most = u8(cap / by_part.size)
+  // One half's tolls for an allowed move have to add up to less than `barred`, along with a bound.
+  split = from.lower.first_part
+  moving_above = split - (pinned & ((u32(1) << split) - 1)).count_ones()
+  moving_below = by_part.size - split - (pinned >> split).count_ones()
   for part, edit all in by_part {
+    most = u8(cap / max(if part < split { moving_above } else { moving_below }, 1))
     edit own = all[..voice_of(to, part).choices.size]
     var lowest = [barred; most_choices], least = barred
     for row in own {
@@ -394,8 +402,16 @@ simd fn bar(edit some_rows: [Wide]) {
   for edit row in some_rows { row = [barred; span] }
 }
 
+// This also brings the bounds back down to the cap.
 simd fn scatter(from: [Wide], positions: [u32], edit to: [Wide]) {
-  for at, position in positions { to[position] = from[at] }
+  for at, position in positions {
+    var row = from[at]
+    for k in 0..span {
+      row[k] = if row[k] == barred { barred } else { min(row[k], cap) }
+    }
+
+    to[position] = row
+  }
 }
 
 // Takes `floor` off the moves' bounds, and adds the voicings' own prices.

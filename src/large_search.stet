@@ -1,9 +1,9 @@
 // The search for a large choir, which carries bounds through a grid of voicings for each beat and
 // only works out the true cost of the few that come close.
 //
-// Only a window of layers is kept. The best paths soon merge as they go back, so the search takes
-// the best path so far to be right about the oldest beats. It finds out later if that was wrong,
-// and then starts again with a longer window.
+// Only a window of layers is kept, since the best paths soon merge as they go back. A long song is
+// cut into sections for the cores to share, and each starts a little early, as if the song began
+// there. If either turns out to have been too short, the search starts again with longer ones.
 import parallel
 import ./bounds { Toller }
 import ./dealing
@@ -15,60 +15,91 @@ import ./paths { Path, Unsuited }
 import ./songs { Song }
 import ./windows { LostTrack, Score, Window }
 
-// These are in beats. A section starts `lag` beats early, as if the song began there. After each
-// `stride`, it decides on the beats that are `lag` behind. It keeps `lag / 2` more, for their ties.
-pub data Pace { sections: Size, lag: Size, stride: Size = 8 }
+// The last two are in beats: how early a section starts, and how many layers it keeps.
+pub data Pace { sections: Size, overlap: Size, window: Size }
+
+// Layers are dropped this many at a time.
+const stride = 8
 
 data Total { cost: Int, movement: Int }
+
+// A cell, and the one before it on the best path to it.
+data Link { cell: u32, parent: u32 }
 
 // The search from beat `entry` to beat `exit`, which are shared with its neighbors.
 type Section {
   entry: Size,
   exit: Size,
   window: Window,
-  cells: List<Size> = [],      // What has been decided, from the entry on.
   entry_layer: Layer? = none,  // Once it has left the window.
+  // For each beat after the entry whose origins have left the window, the links that may be needed.
+  links: List<Link> = [],
+  link_starts: List<Size> = [0],
 }
 
-// Decides on the beats up to `until`, as the best path to a cell of the newest layer has them.
-fn Section.decide(edit self, score: Score, end: Size, until: Size) {
-  joint = @entry + max(@cells.size, 1) - 1
-  var cell = end, decided = List<Size>()
-  for at in reverse joint + 1..=@window.last() {
-    if at <= until { decided.push(cell) }
-    cell = @window.parent(score, at, cell)
-  }
-
-  _ = @window.movement(score, joint, cell)
-  if @cells.is_empty() { @cells.push(cell) }
-  if @cells.last() != cell { fail LostTrack {} }
-  for later in reverse decided { @cells.push(later) }
+fn Section.drop_oldest(edit self) {
+  is_entry = @window.first == @entry
+  layer = @window.drop_oldest()
+  if is_entry { @entry_layer = layer }
 }
 
-// Drops the layers before beat `at`.
-fn Section.forget(edit self, at: Int) {
-  while @window.first < at {
-    is_entry = @window.first == @entry
-    layer = @window.drop_oldest()
-    if is_entry { @entry_layer = layer }
+// Drops the layers before beat `until`. It first follows back every path that has looked like the
+// best lately, while the layers that its ties need are still there.
+fn Section.forget(edit self, score: Score, until: Size) {
+  _ = @window.best_end(score)
+  recent = max(@window.last() - stride, until)
+  var cells = @window.layer(recent).smoothed_cells(), old = List<List<Link>>()
+  for at in reverse max(@window.first, @entry) + 1..=recent {
+    if at <= until {
+      old.push(cells.map(cell => Link { cell: u32(cell), parent: 0 }))
+    }
+
+    for edit cell in cells { cell = @window.parent(score, at, cell) }
+    if at <= until {
+      for index, edit link in old[old.size - 1] { link.parent = u32(cells[index]) }
+    }
+
+    cells.sort()
+    cells.dedup()
   }
+
+  for links in reverse old {
+    @links.extend(links)
+    @link_starts.push(@links.size)
+  }
+
+  while @window.first < until { @drop_oldest() }
 }
 
 fn Section.search(score: Score, entry: Size, exit: Size, pace: Pace) -> Section {
-  var section = Section { entry, exit, window: Window.new(score, max(entry - pace.lag, 0)) }
+  var section = Section { entry, exit, window: Window.new(score, max(entry - pace.overlap, 0)) }
   while section.window.last() < exit {
     section.window.advance(score)
-    settled = section.window.last() - pace.lag
-    if settled <= entry or (settled - entry) % pace.stride != 0 { continue }
-    section.decide(score, section.window.best_end(score), settled)
-    section.forget(settled - pace.lag / 2)
+    until = section.window.last() - pace.window
+    if until - section.window.first >= stride { section.forget(score, until) }
   }
 
   section
 }
 
+// The cell at each beat, on the best path to a settled cell at the exit.
+fn Section.cells_to(edit self, score: Score, end: Size) -> List<Size> {
+  var cells = List.filled(@exit - @entry + 1, end)
+  _ = @window.movement(score, @exit, end)
+  for at in reverse 1..cells.size {
+    cells[at - 1] = if at >= @link_starts.size {
+      @window.parent(score, @entry + at, cells[at])
+    } else {
+      links = @links[@link_starts[at - 1]..@link_starts[at]]
+      links.first_where(link => link.cell == cells[at])?.parent else fail LostTrack {}
+    }
+  }
+
+  cells
+}
+
 fn total_of(layer: Layer, cell: Size) -> Total {
-  movement = layer.settled.get(cell)?.movement else panic("a decided cell's movement is known")
+  movement = layer.settled.get(cell)?.movement else panic("a path's movement is known all along it")
   Total { cost: layer.base + layer.bound(cell), movement }
 }
 
@@ -81,8 +112,7 @@ fn search(song: Song, score: Score, pace: Pace) -> Path {
   var beats = List.filled(song.order.size, List<u8>()), cost = 0, movement = 0
   var after: (Layer, Size)? = none
   while sections.pop() is some(popped) {
-    var section = popped
-    var end: Size = 0
+    var section = popped, end: Size = 0
     if after is some((layer, cell)) {
       if not section.window.confirms(score, layer) { fail LostTrack {} }
       end = cell
@@ -90,18 +120,18 @@ fn search(song: Song, score: Score, pace: Pace) -> Path {
       end = section.window.best_end(score)
     }
 
-    section.decide(score, end, section.exit)
-    for at, cell in section.cells {
+    cells = section.cells_to(score, end)
+    for at, cell in cells {
       beats[section.entry + at] = score.grid(section.entry + at).pitches(cell)
     }
 
     last = total_of(section.window.layer(section.exit), end)
-    section.forget(section.entry + 1)
+    while section.window.first <= section.entry { section.drop_oldest() }
     entry_layer = section.entry_layer.take() else panic("it has been dropped")
-    first = total_of(entry_layer, section.cells[0])
+    first = total_of(entry_layer, cells[0])
     cost += last.cost - if sections.is_empty() { 0 } else { first.cost }
     movement += last.movement - first.movement
-    after = (entry_layer, section.cells[0])
+    after = (entry_layer, cells[0])
   }
 
   Path.of(song, beats, cost, movement)
@@ -143,6 +173,16 @@ fn score_of(song: Song, split: Size) -> Score {
 // What a grid or a layer takes besides its bytes.
 const overhead = 4096.0
 
+// The paces to try, in turn. The first is enough for nearly every song that doesn't repeat itself.
+fn paces(beats: Size) -> List<Pace> {
+  sections = (beats / 500).clamp(1, 8)
+  [
+    Pace { sections, overlap: 44, window: 40 },
+    Pace { sections, overlap: 128, window: 160 },
+    Pace { sections: 1, overlap: 0, window: 2048 },
+  ]
+}
+
 pub fn cheapest_path(song: Song) -> Path {
   if not (2 <= song.parts.size <= bounds.most_parts) or F64(song.kinds.size) * overhead > budget {
     fail Unsuited {}
@@ -156,14 +196,17 @@ pub fn cheapest_path(song: Song) -> Path {
   // A layer takes as much as its grid, and scratch space about as much as ten of them.
   layer_size = song.order.sum(kind => sizes[kind]) / F64(song.order.size)
   most_layers = (room / layer_size).to_int_clamped(0, 1 << 20)
-  var pace = Pace { sections: (song.order.size / 500).clamp(1, 8), lag: 32 }
-  layers_each = min(2 * pace.lag, song.order.size) + 10
-  if most_layers < layers_each { fail Unsuited {} }
-  pace.sections = min(pace.sections, most_layers / layers_each)
+  fitting = paces(song.order.size).filter_map(pace => {
+    layers_each = min(pace.window + stride, song.order.size) + 10
+    sections = min(pace.sections, most_layers / layers_each)
+    if sections > 0 { Pace { ..pace, sections } } else { none }
+  })
 
+  if fitting.is_empty() { fail Unsuited {} }
   score = score_of(song, split)
-  search(song, score, pace) catch LostTrack(_) {
-    patient = Pace { sections: 1, lag: min(most_layers / 2, 512), stride: 64 }
-    search(song, score, patient) catch LostTrack(_) { fail Unsuited {} }
+  for pace in fitting {
+    return search(song, score, pace) catch LostTrack(_) { continue }
   }
+
+  fail Unsuited {}
 }

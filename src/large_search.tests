@@ -13,12 +13,16 @@ fn expect_same_as_plain(song: Song, split: Size, pace: Pace) -> Bool {
 test "the path is the plain search's, note for note" (_run: u16) {
   song = if each(false, true) { samples.any_song_with_fixed_basses() } else { samples.any_song() }
   if song.parts.size < 2 { return }
-  _ = expect_same_as_plain(song, 1 + Sim.below(song.parts.size - 1), Pace { sections: 1, lag: 32 })
+  _ = expect_same_as_plain(song, 1 + Sim.below(song.parts.size - 1), Pace {
+    sections: 1,
+    overlap: 0,
+    window: 32,
+  })
 }
 
 test "so it is in a hymn, unless a short window loses track" (_run: u16) {
-  song = samples.any_hymn(4 + Sim.below(2), 12)
-  pace = Pace { sections: 1 + Sim.below(2), lag: 1 + Sim.below(8), stride: 1 + Sim.below(3) }
+  song = samples.any_hymn(4 + Sim.below(2), 24)
+  pace = Pace { sections: 1 + Sim.below(2), overlap: Sim.below(8), window: 1 + Sim.below(12) }
   _ = expect_same_as_plain(song, 2 + Sim.below(2), pace)
 }
 
@@ -29,13 +33,18 @@ const line = "chords F Gm F/C C7 Dm Gm7 C F\nSoprano A4 Bb4 A4 G4 F4 Bb4 C5 C5\n
 
 test "a hymn is searched in sections that agree at their seams" {
   song = song_of("{satb}part Low E2 C4\nforbid crossing\n{rules}{line.repeat(8)}")
-  expect expect_same_as_plain(song, 3, Pace { sections: 2, lag: 12, stride: 2 })
+  expect expect_same_as_plain(song, 3, Pace { sections: 2, overlap: 12, window: 12 })
 }
 
 test "a path that's decided by its last chord is lost by a short window, and found by a long one" {
   held = "forbid leaps over 0\ncharge 1 for inversions\nchords{" C".repeat(60)}\n"
   song = song_of("part A C4 C5\npart B C3 C4\n{held}chords C\nB E3")
-  expect search(song, score_of(song, 1), Pace { sections: 1, lag: 32 }) fails LostTrack {}
+  expect search(song, score_of(song, 1), Pace {
+    sections: 1,
+    overlap: 0,
+    window: 32,
+  }) fails LostTrack {}
+
   expect sung(cheapest_path(song)) == sung(plain.plain_path(song))
 }
 

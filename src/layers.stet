@@ -39,6 +39,11 @@ pub simd fn Layer.new(grid: Grid, take bounds: List<Wide>, base: Int, take tolls
 
 pub inline fn Layer.bound(self, cell: Size) -> u8 { @bounds[cell / span][cell % span] }
 
+// The cells whose movement has been asked for.
+pub fn Layer.smoothed_cells(self) -> List<Size> {
+  @settled.filter_map((cell, known) => if known.movement is none { none } else { cell })
+}
+
 // Adds the cells whose bound is `level` to `found`.
 pub simd fn Layer.find_level(self, grid: Grid, level: u8, edit found: List<Size>) {
   for strip, columns in @least {

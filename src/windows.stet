@@ -98,9 +98,6 @@ fn Window.is_tight(edit self, score: Score, at: Size, way: Way, wanted: Int) -> 
   false
 }
 
-// How far past a cell's bound to look, so that one that's too low can be raised by more than one.
-const lookahead = 1
-
 // Returns true if a cell's bound is its true cost, and otherwise raises it.
 pub fn Window.settle(edit self, score: Score, at: Size, cell: Size) -> Bool {
   if @layer(at).settled.has(cell) { return true }
@@ -108,7 +105,8 @@ pub fn Window.settle(edit self, score: Score, at: Size, cell: Size) -> Bool {
   if bound >= cap { fail Unsuited {} }
 
   if at > @start {
-    first = @ways.size
+    // Looking a little past the bound lets one that's too low be raised by more than a point.
+    (first, lookahead) = (@ways.size, score.toller.grain)
     @push_ways(score, at, cell, bound + lookahead)
 
     // An origin that's already settled saves looking any further back.
@@ -190,7 +188,7 @@ pub fn Window.advance(edit self, score: Score) {
   tolls = score.toller.tolls(from, to)
   carried = bounds.carry(from, earlier.bounds, earlier.floor, tolls, to, edit @scratch)
   base = earlier.base + earlier.floor + tolls.base
-  @allowance += 256 + carried.size * span / 4
+  @allowance += 256 + carried.size * span
   @layers.push_back(Layer.new(to, carried, base, tolls))
 }
 
