@@ -3,7 +3,7 @@
 import unicode
 import ./arrangements { Arrangement }
 import ./notes { NamedPitch }
-import ./paths { Path }
+import ./paths { Path, Voicing }
 import ./search { Unreachable }
 import ./songs { Beat, Song }
 
@@ -14,104 +14,124 @@ fn spelling(beat: Beat, part: Size, pitch: u8) -> NamedPitch {
   NamedPitch { note, pitch }
 }
 
-// Text is copied this many bytes at a time, so every buffer has that much to spare at its end.
-const copy_size = 16
-
-// This may also overwrite a few bytes after the ones that it's asked to.
-inline fn copy_over(edit to: [u8], at: Size, from: [u8], start: Size, size: Size) {
-  to[at..at + copy_size].copy_from(from[start..start + copy_size])
-  if size > copy_size { to[at..at + size].copy_from(from[start..start + size]) }
-}
-
-// Some cells of one width, which includes the two spaces after each. They're stored from the top
-// down, starting at `start`.
-data Column { start: Size, width: Size }
+// A column's cell, padded with spaces. It's copied whole, and then the next one overwrites whatever
+// wasn't wanted. So its last two bytes are free to say how much of it is.
+type Cell = [u8; 16]
+const size_byte = 14   // Without the padding.
+const width_byte = 15  // With it, or 0 if the column is too wide for a Cell.
 
 // Each column that the song's tables can have, typeset once. The first row has the chord.
 type Columns {
-  text: List<u8>,
-  headings: List<Size>,  // Where each row's heading starts, and then where the last one ends.
-  by_voicing: List<Column>,
+  headings: List<List<Cell>>,  // For each row, in as many pieces as it takes.
+  cells: List<List<Cell>>,     // For each row, and then each of the path's voicings.
+  has_wide: Bool,
+}
+
+fn cell_of(text: [u8], width: Size) -> Cell {
+  var cell = [u8(' '); 16]
+  if width > size_byte { return [0; 16] }
+  for at, byte in text { cell[at] = byte }
+  (cell[size_byte], cell[width_byte]) = (u8(text.size), u8(width))
+  cell
+}
+
+// Puts the chord's symbol in the first of `words`, and each part's note in the others.
+fn spell_out(song: Song, voicing: Voicing, edit words: [Text]) {
+  beat = song.kinds[voicing.kind]
+  for edit word in words { word.clear() }
+  words[0].add(beat.chord.symbol)
+  for part, pitch in voicing.pitches { spelling(beat, part, pitch).add_name(edit words[part + 1]) }
+}
+
+fn headings_of(song: Song) -> List<List<Text>> {
+  var rows: List<List<Text>> = [["chords"]]
+  for part in song.parts { rows.push([part.name]) }
+  rows
 }
 
 fn Columns.new(song: Song, path: Path) -> Columns {
   // A name may have wide or unprintable characters. Chords and notes are ASCII.
-  var names: List<List<Text>> = [["chords", "x"]]
-  for part in song.parts { names.push([part.name, "x"]) }
+  headings = unicode.format_table(headings_of(song).map(row => row + ["x"]), [])
+    .lines()
+    .map(
+      line => line.trim_suffix("x").bytes.chunks(size_byte).map(piece => cell_of(piece, piece.size))
+    )
 
-  var text = "", headings: List<Size> = [0]
-  for line in unicode.format_table(names, []).lines() {
-    text.add(line.trim_suffix("x"))
-    headings.push(text.size)
-  }
-
-  var by_voicing = List<Column>(), cells = List<Text>.filled(names.size, "")
-  for voicing in path.voicings {
-    beat = song.kinds[voicing.kind]
-    for edit cell in cells { cell.clear() }
-    cells[0].add(beat.chord.symbol)
-    for part, pitch in voicing.pitches {
-      spelling(beat, part, pitch).add_name(edit cells[part + 1])
-    }
-
+  var cells = List.filled(headings.size, List.filled(path.voicings.size, [u8(0); 16]))
+  var words = List<Text>.filled(headings.size, ""), has_wide = false
+  for at, voicing in path.voicings {
+    spell_out(song, voicing, edit words)
     var width: Size = 0
-    for cell in cells { width = max(width, cell.size + 2) }
-    by_voicing.push(Column { start: text.size, width })
-    for cell in cells {
-      text.add(cell)
-      for _ in cell.size..width { text.push(' ') }
-    }
+    for word in words { width = max(width, word.size + 2) }
+    for row, word in words { cells[row][at] = cell_of(word.bytes, width) }
+    if width > size_byte { has_wide = true }
   }
 
-  text.add(" ".repeat(copy_size))
-  Columns { text: text.into_bytes(), headings, by_voicing }
+  Columns { headings, cells, has_wide }
 }
 
 // A buffer that's used again for each batch of lines.
 type Page { bytes: List<u8> = [], size: Size = 0 }
 
-// Adds one line of chords with each part's notes under it, and then an empty line.
-fn Page.add_system(edit self, columns: Columns, chosen: [Column]) {
-  rows = columns.headings.size - 1
-  most = columns.headings[rows] + rows * chosen.sum(column => column.width)
-  @bytes.grow_to(@size + most + copy_size, 0)
+inline fn put(edit bytes: [u8], at: Size, cell: Cell) {
+  for k, edit byte in bytes[at..at + 16] { byte = cell[k] }
+}
 
-  edit bytes = @bytes[..]
-  text = columns.text[..]
+// Adds one line of chords with each part's notes under it, and then an empty line.
+inline fn Page.add_system(edit self, columns: Columns, steps: [u32]) {
+  (last, earlier) = (steps[steps.size - 1], steps[..steps.size - 1])
   var at = @size
-  for row in 0..rows {
-    (start, size) = (columns.headings[row], columns.headings[row + 1] - columns.headings[row])
-    copy_over(edit bytes, at, text, start, size)
-    at += size
-    for column in chosen {
-      copy_over(edit bytes, at, text, column.start + row * column.width, column.width)
-      at += column.width
+  for row, cells in columns.cells {
+    heading = columns.headings[row]
+    end = at + 16 * (heading.size + steps.size + 1)
+    if end > @bytes.size { @bytes.grow_to(end + 4096, 0) }
+
+    edit bytes = @bytes[..]
+    for piece in heading {
+      put(edit bytes, at, piece)
+      at += piece[width_byte]
     }
 
-    // No cell has a space of its own, so this finds where the last one's padding starts.
-    at -= 2
-    while bytes[at - 1] == ' ' { at -= 1 }
-    bytes[at] = '\n'
-    at += 1
+    for step in earlier {
+      put(edit bytes, at, cells[step])
+      at += cells[step][width_byte]
+    }
+
+    put(edit bytes, at, cells[last])
+    at += cells[last][size_byte] + 1
+    bytes[at - 1] = '\n'
   }
 
-  bytes[at] = '\n'
+  @bytes[at] = '\n'
   @size = at + 1
+}
+
+// The same for a line that has a very long chord or note.
+fn Page.add_wide_system(edit self, song: Song, path: Path, steps: [u32]) {
+  var rows = headings_of(song), words = List<Text>.filled(rows.size, "")
+  for step in steps {
+    spell_out(song, path.voicings[step], edit words)
+    for row, word in words { rows[row].push(word) }
+  }
+
+  @bytes.truncate(@size)
+  @bytes.extend("{unicode.format_table(rows, [])}\n")
+  @size = @bytes.size
 }
 
 // Typesets the lines that start from beat `first` up to beat `end`.
 fn Page.fill(edit self, song: Song, path: Path, columns: Columns, first: Size, end: Size) {
   @size = 0
-  var chosen = List<Column>()
   for index in song.lines.partition_point(line => line.start < first)..song.lines.size {
     start = song.lines[index].start
     if start >= end { break }
-    chosen.clear()
-    for step in path.steps[start..song.lines.get(index + 1)?.start else path.steps.size] {
-      chosen.push(columns.by_voicing[step])
-    }
 
-    @add_system(columns, chosen)
+    steps = path.steps[start..song.lines.get(index + 1)?.start else path.steps.size]
+    if columns.has_wide and steps.any(step => columns.cells[0][step][width_byte] == 0) {
+      @add_wide_system(song, path, steps)
+    } else {
+      @add_system(columns, steps)
+    }
   }
 }
 

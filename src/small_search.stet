@@ -6,17 +6,16 @@
 import hint
 import masks
 import parallel
+import ./halves
 import ./paths { Path, Unsuited, Voicing }
 import ./rows
 import ./songs { Song }
-import ./terms { Kind, Scores, Tables, forbidden, lane_bits, limit, scale, width }
+import ./terms {
+  Batch, Kind, Scores, Tables, forbidden, lane_bits, limit, most_terms, scale, width,
+}
 import ./ties
 
 const lane_mask: i32 = (1 << lane_bits) - 1
-
-// The best paths to one batch of a beat's voicings. Scores are relative to that of the beat's first
-// reached voicing, and have their lane's number in their low bits. They're 0 where it's unreached.
-data Reach { scores: Scores, reached: u32 }
 
 // A voicing's best origin, with `tied` added if `ties` may have to choose another.
 type Parents = [u16; width]
@@ -35,158 +34,196 @@ inline fn Total.plus(self, score: i32) -> Total {
   }
 }
 
-// `first` is where the beat's batches start, and `base` is what its scores are relative to.
-data Layer { first: Size, base: Total }
+// `first` is where the beat's batches start. Its scores are relative to that of its first reached
+// voicing, and `rise` is how far that is above the previous beat's.
+data Layer { first: u32, rise: i32 }
 
-// The layers from the beat `start` on.
-type Run { start: Size, layers: List<Layer>, reaches: List<Reach>, parents: List<Parents> }
-
-// The best that some origins offer each lane.
-data Offers { scores: Scores = [forbidden; width], parents: [i32; width] = [0; width] }
-
-// Takes in the offers of some origins from the batch that starts with voicing `first`.
-inline fn Offers.add(edit self, best: Scores, first: i32) {
-  for k in 0..width {
-    score = best[k] & ~lane_mask
-    kept = if score == @scores[k] { @parents[k] | tied } else { @parents[k] }
-    @parents[k] = if score < @scores[k] { first | (best[k] & lane_mask) } else { kept }
-    @scores[k] = min(@scores[k], score)
-  }
+// The best paths to each batch of each beat from `start` on. A score has its lane's number in its
+// low bits, and is 0 if it's unreached. The lists are only ever lengthened, to be used again.
+type Run {
+  start: Size = 0,
+  layers: List<Layer> = [],  // With one more at the end, to say where the last beat's batches stop.
+  scores: List<Scores> = [],
+  reached: List<u32> = [],
+  parents: List<Parents> = [],
 }
 
-// `count` is `from.terms_each`, or 0 if that's only known as this runs.
-inline fn offers_for<count>(from: Kind, origins: [Reach], term_rows: [Scores]) -> Offers {
-  terms_each = if count > 0 { count } else { from.terms_each }
-  var offers = Offers {}, room = rows.lanes
-  for batch, reach in origins {
-    own_terms = from.terms[batch * width * terms_each..]
-    var left = u64(reach.reached)
-    while left != 0 {
-      // Within one leaf of the tree that `ties` describes, the lowest lane wins.
-      var best = [forbidden; width]
-      taken = min(room, left.count_ones())
-      for _ in 0..taken {
-        lane = masks.first_set_bit(left) & (width - 1)
-        left = masks.clear_first_set_bit(left)
-        var sums = [reach.scores[lane]; width]
-        for term in own_terms[lane * terms_each..lane * terms_each + terms_each] {
-          row = term_rows[term]
-          for k in 0..width { sums[k] = sums[k] +% row[k] }
-        }
+// The best that the first `count` origins in `left` offer each lane, with the lowest origin's
+// number if there's a tie. `parts` is how many are open, or 0 if that's only known as this runs.
+//
+// Lanes are added with `+%`, and terms.stet's limits are what keep them from wrapping.
+inline fn best_of<parts>(
+  edit left: u32,
+  count: Int,
+  from: Batch,
+  scores: Scores,
+  to: [Scores],
+) -> Scores {
+  own_terms = if parts > 0 { from.terms[..parts] } else { from.terms[..] }
+  var best = [forbidden; width]
+  for _ in 0..count {
+    lane = left.trailing_zeros() % width
+    left &= left -% 1
+    var sums = [scores[lane]; width]
+    for own in own_terms {
+      row = to[own[lane]]
+      for k in 0..width { sums[k] = sums[k] +% row[k] }
+    }
 
-        for k in 0..width { best[k] = min(best[k], sums[k]) }
+    for k in 0..width { best[k] = min(best[k], sums[k]) }
+  }
+
+  best
+}
+
+data Offers { scores: Scores, parents: [i32; width] }
+
+// Origins are taken one leaf at a time of the tree that `ties` describes, since within a leaf the
+// first one wins.
+inline fn offers_for<parts>(from: Kind, scores: [Scores], reached: [u32], to: [Scores]) -> Offers {
+  var offers = Offers { scores: [forbidden; width], parents: [0; width] }
+  if reached.size == 1 {
+    var left = reached[0]
+    (count, batch) = (left.count_ones(), from.batches[0])
+    first = best_of<parts>(edit left, min(count, rows.lanes), batch, scores[0], to)
+    second = best_of<parts>(edit left, count - rows.lanes, batch, scores[0], to)
+    for k in 0..width {
+      best = min(first[k], second[k])
+      offers.scores[k] = best & ~lane_mask
+      offers.parents[k] = (best & lane_mask)
+        | if (first[k] ^ second[k]) & ~lane_mask == 0 { tied } else { 0 }
+    }
+
+    return offers
+  }
+
+  var room = rows.lanes
+  for index, batch in from.batches {
+    var left = reached[index]
+    while left != 0 {
+      count = min(room, left.count_ones())
+      best = best_of<parts>(edit left, count, batch, scores[index], to)
+      for k in 0..width {
+        (score, parent) = (best[k] & ~lane_mask, i32(index * width) | (best[k] & lane_mask))
+        kept = if score == offers.scores[k] { offers.parents[k] | tied } else { offers.parents[k] }
+        offers.parents[k] = if score < offers.scores[k] { parent } else { kept }
+        offers.scores[k] = min(offers.scores[k], score)
       }
 
-      offers.add(best, i32(batch * width))
-      room = if taken == room { rows.lanes } else { room - taken }
+      room = if count == room { rows.lanes } else { room - count }
     }
   }
 
   offers
 }
 
-// Makes the newest layer's scores relative, once they're all known, and makes sure that they fit.
-inline fn Run.end_layer(edit self, first: Size, base: Total) {
-  edit newest = @reaches[first..]
-  leader = newest.first_where(reach => reach.reached != 0) else fail Unsuited {}
-  zero = leader.scores[masks.first_set_bit(u64(leader.reached))]
-
-  for edit reach in newest {
-    var scores = reach.scores
-    for k in 0..width {
-      scores[k] = if scores[k] < forbidden { (scores[k] -% zero) | i32(k) } else { 0 }
-    }
-
-    too_far = masks.bitmask_x32(k => {
-      has_drifted = (scores[k] +% (drift << lane_bits)) & ((2 * drift) << lane_bits) != 0
-      has_drifted | (u32.wrap(scores[k] +% limit / 2) >= limit)
-    })
-
-    if too_far != 0 { fail Unsuited {} }
-    reach.scores = scores
+// Stores a batch's scores, relative to `zero`, and makes sure that they fit.
+inline fn Run.store(edit self, at: Size, scores: Scores, reached: u32, zero: i32) {
+  var relative = [i32(0); width]
+  for k in 0..width {
+    relative[k] = if (reached >> k) & 1 == 1 { (scores[k] -% zero) | i32(k) } else { 0 }
   }
 
-  @layers.push(Layer { first, base: base.plus(zero) })
+  too_far = masks.bitmask_x32(k => {
+    has_drifted = (relative[k] +% (drift << lane_bits)) & ((2 * drift) << lane_bits) != 0
+    has_drifted | (u32.wrap(relative[k] +% limit / 2) >= limit)
+  })
+
+  if too_far != 0 { fail Unsuited {} }
+  @scores[at] = relative
+  @reached[at] = reached
+}
+
+inline fn Run.make_room(edit self, batches: Size) {
+  if batches <= @reached.size { return }
+  @scores.grow_to(batches + 256, [0; width])
+  @reached.grow_to(batches + 256, 0)
+  @parents.grow_to(batches + 256, [0; width])
+}
+
+inline fn Run.add_layer<parts>(edit self, from: Kind, to: Kind) {
+  (previous, first) = (@layers[@layers.size - 2].first, @layers[@layers.size - 1].first)
+  @make_room(first + to.batches.size)
+
+  var zero: i32? = none
+  for index, batch in to.batches {
+    offers =
+      offers_for<parts>(from, @scores[previous..first], @reached[previous..first], batch.rows)
+    var scores = copy offers.scores, parents = [u16(0); width]
+    for term in from.shared_terms {
+      row = batch.rows[term]
+      for k in 0..width { scores[k] = scores[k] +% row[k] }
+    }
+
+    reached = batch.used & masks.bitmask_x32(k => scores[k] < 2 * limit)
+    for k in 0..width { scores[k] = scores[k] +% batch.prices[k] }
+    for k in 0..width { parents[k] = u16.wrap(offers.parents[k]) }
+    if zero is none and reached != 0 { zero = scores[reached.trailing_zeros()] }
+    @store(first + index, scores, reached, zero else 0)
+    @parents[first + index] = parents
+  }
+
+  @layers[@layers.size - 1].rise = zero else fail Unsuited {}
+  @layers.push(Layer { first: first + u32(to.batches.size), rise: 0 })
 }
 
 simd fn Run.advance(edit self, song: Song, tables: Tables, end: Size) {
-  for at in @start + @layers.size..end {
+  for at in @start + 1..end {
     (from, to) = (tables.kinds[song.order[at - 1]], tables.kinds[song.order[at]])
-    (previous, first) = (@layers[@layers.size - 1], @reaches.size)
-    for batch in to.batches {
-      origins = @reaches[previous.first..first]
-      offers = match from.terms_each {
-        3 => offers_for<3>(from, origins, batch.rows)
-        4 => offers_for<4>(from, origins, batch.rows)
-        5 => offers_for<5>(from, origins, batch.rows)
-        6 => offers_for<6>(from, origins, batch.rows)
-        else => offers_for<0>(from, origins, batch.rows)
-      }
-
-      var scores = offers.scores, parents = [u16(0); width]
-      for term in from.shared_terms {
-        row = batch.rows[term]
-        for k in 0..width { scores[k] = scores[k] +% row[k] }
-      }
-
-      reached = batch.used & masks.bitmask_x32(k => scores[k] < 2 * limit)
-      for k in 0..width {
-        is_reached = (reached >> k) & 1 == 1
-        scores[k] = if is_reached { scores[k] +% batch.prices[k] } else { forbidden }
-      }
-
-      for k in 0..width { parents[k] = u16.wrap(offers.parents[k]) }
-      @reaches.push(Reach { scores, reached })
-      @parents.push(parents)
+    match from.batches[0].terms.size {
+      2 => @add_layer<2>(from, to)
+      3 => @add_layer<3>(from, to)
+      4 => @add_layer<4>(from, to)
+      else => @add_layer<0>(from, to)
     }
-
-    @end_layer(first, previous.base)
   }
 }
 
-// With no `reaches`, the beat is treated as the song's first.
-fn Run.new(start: Size, end: Size, kind: Kind, reaches: [Reach]?) -> Run {
-  var run = Run { start, layers: [], reaches: [], parents: [] }
-  run.layers.reserve(end - start)
-  run.reaches.reserve(2 * (end - start))
-  run.parents.reserve(2 * (end - start))
-  run.parents.grow_to(kind.batches.size, [0; width])
+// How a search stood at one beat.
+data Standing { scores: List<Scores>, reached: List<u32> }
 
-  if reaches is some(known) {
-    run.reaches.extend(known)
-    run.layers.push(Layer { first: 0, base: Total {} })
-    return run
+// With no standing, the beat is treated as the song's first.
+fn Run.restart(edit self, start: Size, kind: Kind, standing: read Standing?) {
+  @make_room(kind.batches.size)
+  rise = if standing is none { kind.batches[0].prices[0] } else { 0 }
+  for index, batch in kind.batches {
+    if standing is some(known) {
+      (@scores[index], @reached[index]) = (known.scores[index], known.reached[index])
+    } else {
+      @store(index, batch.prices, batch.used, rise)
+    }
   }
 
-  for batch in kind.batches {
-    var scores = batch.prices
-    for k in batch.used.count_ones()..width { scores[k] = forbidden }
-    run.reaches.push(Reach { scores, reached: batch.used })
-  }
-
-  run.end_layer(0, Total {})
-  run
+  @start = start
+  @layers.clear()
+  @layers.extend([Layer { first: 0, rise }, Layer { first: u32(kind.batches.size), rise: 0 }])
 }
 
-fn Run.reaches_at(self, at: Size) -> [Reach] {
-  @reaches[@layers[at - @start].first..@layers.get(at - @start + 1)?.first else @reaches.size]
+fn Run.standing(self, at: Size) -> Standing {
+  (first, end) = (@layers[at - @start].first, @layers[at - @start + 1].first)
+  Standing { scores: @scores[first..end].list(), reached: @reached[first..end].list() }
 }
 
 // Each of a beat's reached voicings, with its score.
 fn Run.reached_at(self, at: Size) -> List<(Size, Int)> {
+  (first, end) = (@layers[at - @start].first, @layers[at - @start + 1].first)
   var all = List<(Size, Int)>()
-  all.reserve(2 * width)
-  for batch, reach in @reaches_at(at) {
-    for k, score in reach.scores {
-      if (reach.reached >> k) & 1 == 1 { all.push((batch * width + k, score >> lane_bits)) }
-    }
+  all.reserve((end - first) * width)
+  for batch, scores in @scores[first..end] {
+    halves.each_lane(
+      @reached[first + batch],
+      k => all.push((batch * width + k, scores[k] >> lane_bits)),
+    )
   }
 
   all
 }
 
+// The best path to a voicing, in the terms of the run's first beat.
 fn Run.total(self, at: Size, voicing: Size) -> Total {
-  @layers[at - @start].base.plus(@reaches_at(at)[voicing / width].scores[voicing % width])
+  var total = Total {}
+  for layer in @layers[..at - @start + 1] { total = total.plus(layer.rise) }
+  total.plus(@scores[@layers[at - @start].first + voicing / width][voicing % width])
 }
 
 fn Run.break_tie(self, song: Song, tables: Tables, at: Size, voicing: Size) -> Size {
@@ -198,17 +235,18 @@ fn Run.break_tie(self, song: Song, tables: Tables, at: Size, voicing: Size) -> S
 
   var best = Int.max_value(), ranks = List<Size>()
   for rank, (origin, score) in origins {
-    own_terms = from.terms.chunk(origin, from.terms_each)
-    total = score + (own_terms.sum(term => Int(term_rows[term][voicing % width])) >> lane_bits)
+    terms_sum = from.batches[origin / width].terms.sum(
+      own => Int(term_rows[own[origin % width]][voicing % width])
+    )
+
+    total = score + (terms_sum >> lane_bits)
     if total < best { ranks.clear() }
     if total <= best { ranks.push(rank) }
     best = min(best, total)
   }
 
   chosen = ties.first_met(ranks, (first, past) => {
-    var least = Int.max_value()
-    var lows = List.filled(end.size, u8(127))
-    var highs = List.filled(end.size, u8(0))
+    var least = Int.max_value(), lows = [u8(127); most_terms], highs = [u8(0); most_terms]
     for (origin, score) in origins[first..].first_items(past - first) {
       least = min(least, score)
       for part, pitch in from.pitches[origin] {
@@ -229,74 +267,84 @@ inline fn Run.parent(self, song: Song, tables: Tables, at: Size, voicing: Size) 
 }
 
 // How a section's search stood at the beat before its first, or at its last.
-data Seam { reaches: List<Reach>, voicing: Size }
+data Seam { standing: Standing, voicing: Size }
 
 data Section { entry: Seam, exit: Seam, total: Total }
 
 // A section's length, and how far it runs into each neighbor, in beats.
-pub data Cut { size: Size = 1024, overlap: Size = 20 }
+pub data Cut { size: Size = 1024, overlap: Size = 32 }
 
 // Fills in the steps from beat `start` on. It guesses whichever of the other two isn't given.
-fn search_section(
+fn Run.search(
+  edit self,
   song: Song,
   tables: Tables,
   overlap: Size,
   start: Size,
   edit steps: [u32],
-  entry_reaches: [Reach]? = none,
+  entry: read Standing? = none,
   exit_voicing: Size? = none,
 ) -> Section {
   (entry_at, exit_at) = (max(start - 1, 0), start + steps.size - 1)
-  first = if entry_reaches is none { max(entry_at - overlap, 0) } else { entry_at }
+  first = if entry is none { max(entry_at - overlap, 0) } else { entry_at }
   last = if exit_voicing is none { min(exit_at + overlap, song.order.size - 1) } else { exit_at }
-  var run = Run.new(first, last + 1, tables.kinds[song.order[first]], entry_reaches)
-  run.advance(song, tables, last + 1)
+  @restart(first, tables.kinds[song.order[first]], entry)
+  @advance(song, tables, last + 1)
 
   var voicing = exit_voicing
-    else run.reached_at(last).min_by(reached => reached.1)?.0
+    else @reached_at(last).min_by(reached => reached.1)?.0
     else panic("each layer is reached")
-  for at in reverse exit_at + 1..=last { voicing = run.parent(song, tables, at, voicing) }
+  for at in reverse exit_at + 1..=last { voicing = @parent(song, tables, at, voicing) }
 
-  exit = Seam { reaches: run.reaches_at(exit_at).list(), voicing }
+  exit = Seam { standing: @standing(exit_at), voicing }
   for at in reverse start..=exit_at {
     steps[at - start] = u32(tables.kinds[song.order[at]].first_voicing + voicing)
-    if at > 0 { voicing = run.parent(song, tables, at, voicing) }
+    if at > 0 { voicing = @parent(song, tables, at, voicing) }
   }
 
-  before = if start == 0 { Total {} } else { run.total(entry_at, voicing) }
-  after = run.total(exit_at, exit.voicing)
+  before = if start == 0 { Total {} } else { @total(entry_at, voicing) }
+  after = @total(exit_at, exit.voicing)
   Section {
-    entry: Seam { reaches: run.reaches_at(entry_at).list(), voicing },
+    entry: Seam { standing: @standing(entry_at), voicing },
     exit,
     total: Total { cost: after.cost - before.cost, movement: after.movement - before.movement },
   }
 }
 
+// One thread searches this many sections in the same memory.
+const sections_at_once = 8
+
 pub fn cheapest_path(song: Song, cut: Cut = Cut {}) -> Path {
   tables = Tables.new(song)
   var steps = List.filled(song.order.size, u32(0))
-  bounds = List.filled_by(steps.size.ceil_div(cut.size) + 1, at => min(at * cut.size, steps.size))
-  var sections = parallel.map_parts(
-    edit steps,
-    bounds,
-    (index, edit own) => search_section(song, tables, cut.overlap, bounds[index], edit own),
-  )
+  share = cut.size * sections_at_once
+  bounds = List.filled_by(steps.size.ceil_div(share) + 1, at => min(at * share, steps.size))
+  var sections = parallel
+    .map_parts(edit steps, bounds, (index, edit some_steps) => {
+      var run = Run {}
+      List.filled_by(some_steps.size.ceil_div(cut.size), at => {
+        start = bounds[index] + at * cut.size
+        run.search(song, tables, cut.overlap, start, edit some_steps.chunk_up_to(at, cut.size))
+      })
+    })
+    .flatten()
 
   // The first section's entry is right, and each right entry makes its exit's scores right.
+  var again = Run {}
   for index in 1..sections.size {
-    known = sections[index - 1].exit.reaches
-    if sections[index].entry.reaches == known { continue }
-    edit own = steps[bounds[index]..bounds[index + 1]]
-    sections[index] = search_section(song, tables, cut.overlap, bounds[index], edit own, known)
+    known = sections[index - 1].exit.standing
+    if sections[index].entry.standing == known { continue }
+    edit own = steps.chunk_up_to(index, cut.size)
+    sections[index] = again.search(song, tables, cut.overlap, index * cut.size, edit own, known)
   }
 
   // In the same way, the last section's final voicing is right.
   for index in reverse 0..sections.size - 1 {
     wanted = sections[index + 1].entry.voicing
     if sections[index].exit.voicing == wanted { continue }
-    known: [Reach]? = if index > 0 { sections[index].entry.reaches[..] } else { none }
-    edit own = steps[bounds[index]..bounds[index + 1]]
-    sections[index] = search_section(song, tables, 0, bounds[index], edit own, known, wanted)
+    known: read Standing? = if index > 0 { sections[index].entry.standing } else { none }
+    edit own = steps.chunk_up_to(index, cut.size)
+    sections[index] = again.search(song, tables, 0, index * cut.size, edit own, known, wanted)
   }
 
   var voicings = List<Voicing>()

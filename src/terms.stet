@@ -1,13 +1,13 @@
 // The scores of a small choir's moves, as sums of rows that are worked out once.
 //
-// A move's score has a term for each part's leap, and one for each pair of parts that start in an
-// interval that has a rule. Few different terms come up in a song. So each kind of beat has a row
-// for each of them, with that term's score for a move to each of its voicings.
+// A move's score has a term for each part. That's its leap, and any parallels that it could make
+// with fixed notes or with the parts before it. Few different terms come up in a song. So each kind
+// of beat has a row for each of them, with that term's score for a move to each of its voicings.
 import parallel
 import ./dealing
 import ./moves { Moves }
 import ./paths { Unsuited }
-import ./songs { Song }
+import ./songs { Beat, Song }
 import ./spacing { Survivors }
 
 pub const width = 32
@@ -27,22 +27,23 @@ pub const most_terms = 14
 // Past this, large_search.stet is faster.
 const most_voicings = 256
 
-type Term = nothing | leap(part: Size, from: u8) | parallel(pair: Size, first: u8, second: u8)
+type Term =
+  | leap(part: Size, from: u8)
+  | parallel(rest: u16, pair: Size, first: u8, second: u8)  // This is added to an earlier term.
 
 // Up to 32 of a kind's voicings.
 pub data Batch {
   used: u32,  // Bit k is set if lane k has a voicing.
   prices: Scores,
-  rows: List<Scores>,  // For each term.
+  rows: List<Scores>,         // For moves to these voicings, a row for each term.
+  terms: List<[u16; width]>,  // For moves from them, each open part's terms.
 }
 
 pub data Kind {
   pitches: List<List<u8>>,  // For each voicing.
   first_voicing: Size = 0,  // How many voicings the kinds before this one have.
   batches: List<Batch>,
-  shared_terms: List<u16>,  // The leaps from the fixed notes.
-  terms_each: Size,
-  terms: List<u16>,  // Each voicing's others, padded with `nothing`.
+  shared_terms: List<u16>,  // The fixed notes'.
 }
 
 pub data Tables { moves: Moves, kinds: List<Kind> }
@@ -70,47 +71,51 @@ fn survivors_of(song: Song, kind: Size) -> Survivors {
   survivors
 }
 
-// A kind with no batches yet. Terms are numbered as they're met.
-fn Kind.new(
-  song: Song,
-  kind: Size,
-  survivors: Survivors,
+// Each part's term for a move from one voicing. Terms are numbered as they're met.
+fn terms_from(
+  beat: Beat,
+  from: [u8],
   moves: Moves,
   edit numbers: Map<Term, u16>,
-) -> Kind {
-  fixed = song.kinds[kind].fixed
+) -> [u16; most_terms] {
+  var terms = [u16(0); most_terms]
+  for part, pitch in from { terms[part] = number(edit numbers, :leap(part, pitch)) }
+  for index, pair in moves.pairs {
+    (first, second) = (from[pair.first], from[pair.second])
+    if pair.rule_at(first, second) is none { continue }
+    part = if beat.fixed[pair.second] is none { pair.second } else { pair.first }
+    terms[part] = number(edit numbers, :parallel(terms[part], index, first, second))
+  }
+
+  terms
+}
+
+// A kind whose batches have no rows yet.
+fn Kind.new(beat: Beat, survivors: Survivors, moves: Moves, edit numbers: Map<Term, u16>) -> Kind {
   pitches = List.filled_by(survivors.voicings.count, at => survivors.voicings.pitches(at))
-
-  var shared_terms = List<u16>()
-  for part, note in fixed {
-    if note is some(named) {
-      shared_terms.push(number(edit numbers, :leap(part, named.pitch)))
-    }
+  var open = List<Size>(), shared_terms = List<u16>(), batches = List<Batch>()
+  for part, term in terms_from(beat, pitches[0], moves, edit numbers)[..beat.fixed.size] {
+    if beat.fixed[part] is none { open.push(part) } else { shared_terms.push(term) }
   }
 
-  var padded = List.filled(pitches.size, [u16(0); most_terms]), terms_each: Size = 1
   for at, from in pitches {
-    var count: Size = 0
-    for part, pitch in from {
-      if fixed[part] is not none { continue }
-      padded[at][count] = number(edit numbers, :leap(part, pitch))
-      count += 1
+    if at % width == 0 {
+      batches.push(Batch {
+        used: 0,
+        prices: [0; width],
+        rows: [],
+        terms: open.map(_ => [u16(0); width]),
+      })
     }
 
-    for index, pair in moves.pairs {
-      (first, second) = (from[pair.first], from[pair.second])
-      if pair.rule_at(first, second) is none { continue }
-      if shared_terms.size + count == most_terms { fail Unsuited {} }
-      padded[at][count] = number(edit numbers, :parallel(index, first, second))
-      count += 1
-    }
-
-    terms_each = max(terms_each, count)
+    edit batch = batches[at / width]
+    (lane, terms) = (at % width, terms_from(beat, from, moves, edit numbers))
+    batch.used |= u32(1) << lane
+    batch.prices[lane] = i32(survivors.prices[at] * scale * (1 << lane_bits))
+    for index, part in open { batch.terms[index][lane] = terms[part] }
   }
 
-  var terms = List<u16>()
-  for some_terms in padded { terms.extend(some_terms[..terms_each]) }
-  Kind { pitches, batches: [], shared_terms, terms_each, terms }
+  Kind { pitches, batches, shared_terms }
 }
 
 fn number(edit numbers: Map<Term, u16>, term: Term) -> u16 {
@@ -118,10 +123,9 @@ fn number(edit numbers: Map<Term, u16>, term: Term) -> u16 {
 }
 
 // `to` has each part's pitch in each lane.
-inline fn row_of(term: Term, moves: Moves, to: [[u8; width]]) -> Scores {
+inline fn row_of(term: Term, moves: Moves, to: [[u8; width]], earlier: [Scores]) -> Scores {
   var row = [i32(0); width]
   match term {
-    :nothing => {}
     :leap(part, from) => {
       (leaps, ends) = (moves.leaps[part], to[part])
       for k in 0..width {
@@ -129,13 +133,14 @@ inline fn row_of(term: Term, moves: Moves, to: [[u8; width]]) -> Scores {
         row[k] = if size > leaps.longest { forbidden } else { i32(leaps.scores[size] << lane_bits) }
       }
     }
-    :parallel(index, first, second) => {
+    :parallel(rest, index, first, second) => {
       pair = moves.pairs[index]
       rule = pair.rule_at(first, second) else panic("a term has a rule")
       score = if rule.is_forbidden { forbidden } else { i32(rule.score * (1 << lane_bits)) }
-      (firsts, seconds) = (to[pair.first], to[pair.second])
+      (firsts, seconds, before) = (to[pair.first], to[pair.second], earlier[rest])
       for k in 0..width {
-        row[k] = if rule.is_met(firsts[k], seconds[k], first, second) { score } else { 0 }
+        sum = before[k] +% if rule.is_met(firsts[k], seconds[k], first, second) { score } else { 0 }
+        row[k] = if sum > 2 * limit { forbidden } else { sum }
       }
     }
   }
@@ -143,17 +148,15 @@ inline fn row_of(term: Term, moves: Moves, to: [[u8; width]]) -> Scores {
   row
 }
 
-simd fn Batch.new(voicings: [List<u8>], prices: [Int], moves: Moves, terms: [Term]) -> Batch {
-  var to = voicings[0].map(pitch => [pitch; width]), scores = [i32(0); width]
+simd fn rows_for(voicings: [List<u8>], moves: Moves, terms: [Term]) -> List<Scores> {
+  var to = voicings[0].map(pitch => [pitch; width]), rows = List<Scores>()
   for k, pitches in voicings {
     for part, pitch in pitches { to[part][k] = pitch }
-    scores[k] = i32(prices[k] * scale * (1 << lane_bits))
   }
 
-  var rows = List<Scores>()
   rows.reserve_exact(terms.size)
-  for term in terms { rows.push(row_of(term, moves, to)) }
-  Batch { used: u32((1 << voicings.size) - 1), prices: scores, rows }
+  for term in terms { rows.push(row_of(term, moves, to, rows)) }
+  rows
 }
 
 // Rows only pay if they're used again, so they may take this many bytes for each beat.
@@ -183,9 +186,10 @@ pub fn Tables.new(song: Song) -> Tables {
     .flatten()
 
   var numbers = Map<Term, u16>()
-  numbers[:nothing] = 0
-  var kinds =
-    List.filled_by(survivors.size, at => Kind.new(song, at, survivors[at], moves, edit numbers))
+  var kinds = List.filled_by(
+    survivors.size,
+    at => Kind.new(song.kinds[at], survivors[at], moves, edit numbers),
+  )
 
   for at in 1..kinds.size {
     kinds[at].first_voicing = kinds[at - 1].first_voicing + kinds[at - 1].pitches.size
@@ -196,13 +200,11 @@ pub fn Tables.new(song: Song) -> Tables {
     fail Unsuited {}
   }
 
-  kinds.parallel_chunks(kinds_at_once, (first, edit group) => {
-    for at, edit kind in group {
-      prices = survivors[first + at].prices
-      kind.batches = List.filled_by(prices.size.ceil_div(width), batch => {
-        voicings = kind.pitches.chunk_up_to(batch, width)
-        Batch.new(voicings, prices.chunk_up_to(batch, width), moves, terms)
-      })
+  kinds.parallel_chunks(kinds_at_once, (_, edit group) => {
+    for edit kind in group {
+      for at, edit batch in kind.batches {
+        batch.rows = rows_for(kind.pitches.chunk_up_to(at, width), moves, terms)
+      }
     }
   })
 

@@ -4,7 +4,7 @@ import ./samples { satb, song_of }
 
 // The sum of a move's terms, or none if one is forbidden.
 fn sum_of_terms(from: Kind, origin: Size, to: Kind, target: Size) -> Int? {
-  all = from.shared_terms + from.terms.chunk(origin, from.terms_each).list()
+  all = from.shared_terms + from.batches[origin / width].terms.map(own => own[origin % width])
   scores = all.map(term => to.batches[target / width].rows[term][target % width])
   if scores.has(forbidden) { none } else { scores.sum(score => Int(score)) }
 }
