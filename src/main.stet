@@ -35,14 +35,38 @@ fn complain(failure: Failure, message: Str) -> u8 {
   io.report(failure.exit_code, "voicer: {system.unquoted_line(message)}")
 }
 
+// A file that's longer than `batch_size` is read about that much at a time, to save memory.
+fn read_song(path: Path?, batch_size: Size = 512 * 1024) -> songs.Song {
+  var input = io.reader_or_stdin(path)
+  if (input.size() else 0) <= batch_size { return songs.parse(input.read_all()) }
+
+  start = input.position()
+  songs.read(visit => {
+    _ = input.seek(start)
+    var wanted = batch_size
+    while input.fill(wanted) >= wanted {
+      if input.buffered().find_last_bytes(songs.joint) is some(at) {
+        visit(input.buffered()[..at + 1])
+        input.skip(at + 1)
+        wanted = batch_size
+      } else {
+        wanted = 2 * input.buffered().size
+      }
+    }
+
+    visit(input.buffered())
+  })
+}
+
 fn main() -> u8 {
   options = cli.read<Options>("voicer") catch e { return cli.report(e) }
-  bytes = io.reader_or_stdin(options.song?.path()).read_all() catch e {
-    return complain(:bad_song, e.unquoted())
+  song = read_song(options.song?.path()) catch e {
+    return match e {
+      io.Error(problem) => complain(:bad_song, problem.unquoted())
+      songs.SongError(mistake) => complain(:bad_song, mistake.message())
+    }
   }
 
-  text = bytes.utf8() else return complain(:bad_song, "the song isn't UTF-8 text")
-  song = songs.parse(text) catch e { return complain(:bad_song, e.message()) }
   arrangement = arrangements.arrange(song) catch e {
     return match e {
       search.Unreachable(chord) => complain(:unreachable, report.unreachable_text(song, chord))

@@ -231,3 +231,21 @@ test "a chord is still refused if no part can reach its bass below the melody" w
       == refusal(1, "{named} no voicing of it fits the ranges, the fixed notes and the rules")
   })
 }
+
+fn read_outcome(path: Path, batch_size: Size) -> Text {
+  song = read_song(path, batch_size) catch songs.SongError(e) { return e.message() }
+  "{song.parts.map(part => part.name)} {song.rules.size} {song.order} {song.lines}"
+}
+
+test "a file that's read in batches gives the same song, or the same mistake"
+    with Fs, Disk, FileInfo, FileControl = system.FakeDisk.new() {
+  ending = each(
+    List<u8>(),
+    copy "part Late C2 C3".bytes,
+    copy "chords H".bytes,
+    concat(["chords H\n", "part Late"]),
+    concat(["part Late\n", evening[300..], [0xff]]),
+  )
+  io.save("song", concat([evening, ending]))
+  expect read_outcome("song", each(1, 50, 400)) == read_outcome("song", 1 << 20)
+}

@@ -1,6 +1,5 @@
 // A song file: the parts, the rules, the chords, and the notes that are fixed under them.
 import hint
-import parallel
 import ./chords { Chord }
 import ./notes { NamedPitch, Pitch, PitchClass }
 import ./rules { Rule, Spacing }
@@ -49,7 +48,7 @@ pub fn Song.required_bass(self, chord: Chord) -> PitchClass? {
   if @forbids(:inversions) { chord.root().class() } else { none }
 }
 
-pub type SongError = no_parts | no_chords | on_line(Int, Text)
+pub type SongError = not_text | no_parts | no_chords | on_line(Int, Text)
 
 type Mistake { message: Text }
 
@@ -83,27 +82,23 @@ fn read_part(words: [Str], earlier: [Part]) -> Part {
   Part { name, low, high }
 }
 
-fn line_number(text: Str, at: Size) -> Int { text[..at].count("\n") + 1 }
+// A mistake on the line that starts at `at` in some batch of the file.
+data Fault { at: Size, message: Text }
 
-// Parts may be declared anywhere, so they're read first.
-fn read_parts(text: Str) -> List<Part> {
-  var parts = List<Part>(), at: Size = 0
+fn add_parts(edit parts: List<Part>, text: Str) {
+  var at: Size = 0
   while text[at..].find_bytes("part") is some(found) {
     start = (text[..at + found].find_last('\n') else -1) + 1
     at = start + text[start..].find_or_end('\n')
     words = words_of(text[start..at])
     if words is not ["part", ..] { continue }
-    part = read_part(words, parts) catch e {
-      fail SongError.on_line(line_number(text, start), e.message)
-    }
-
+    part = read_part(words, parts) catch e { fail Fault { at: start, message: e.message } }
     parts.push(part)
   }
-
-  parts
 }
 
-// Reads the other lines of one piece of the file, and counts its lines and beats from zero.
+// Reads the other lines, a piece of the file at a time, and counts each piece's lines and beats
+// from zero.
 //
 // A beat is built up a word at a time: its chord, and then each fixed note. Every stage is a draft,
 // and a word is only parsed the first time that it's added to a draft.
@@ -112,6 +107,8 @@ type Reader {
   part_words: List<Word>,
   lexicon: Lexicon,
   drafts: List<Beat> = [],
+  // For each draft, its position in the song's, once it has been a whole beat.
+  kinds: List<u32?> = [],
   links: Links = Links.new(),  // To the draft that a word makes.
   rules: List<Rule> = [],
   order: List<u32> = [],  // For each beat, its draft.
@@ -134,6 +131,7 @@ inline fn note_context(draft: u32, part: Size, parts: Size) -> u32 { u32(1 + dra
 fn Reader.add_draft(edit self, context: u32, word: Word, take beat: Beat) -> u32 {
   draft = u32(@drafts.size)
   @drafts.push(beat)
+  @kinds.push(none)
   @links.add(context, word, draft)
   draft
 }
@@ -223,83 +221,134 @@ fn Reader.add_line(edit self, line: [Word]) {
   }
 }
 
-fn read_piece(text: Str, start: Size, end: Size, parts: [Part]) -> Reader {
-  var reader = Reader.new(parts), line = List<Word>(), at = start
+fn Reader.read_piece(edit self, text: Str, start: Size, end: Size) {
+  @rules.clear()
+  @order.clear()
+  @lines.clear()
+  @line_count = 0
+
+  var line = List<Word>(), at = start
   while at < end {
-    at = reader.lexicon.read_line(text, at, edit line)
-    reader.add_line(line) catch e {
-      fail SongError.on_line(line_number(text, start) + reader.line_count, e.message)
-    }
-
-    reader.line_count += 1
+    next = @lexicon.read_line(text, at, edit line)
+    @add_line(line) catch e { fail Fault { at, message: e.message } }
+    @line_count += 1
+    at = next
   }
-
-  reader
 }
 
-// Cuts the text into pieces that can be read by themselves, since each starts with some chords.
-fn piece_bounds(text: Str, piece_size: Size) -> List<Size> {
+// The file may be cut after the first byte of this, since no line depends on those before a line of
+// chords.
+pub const joint = "\nchords "
+
+// A song so far. Each batch is cut into pieces, with a reader for each, for the cores to share.
+type Builder {
+  readers: List<Reader>,
+  rules: List<Rule> = [],
+  kinds: Map<Beat, u32> = Map(),
+  order: List<u32> = [],
+  lines: List<Line> = [],
+  line_count: Size = 0,
+}
+
+const reader_count = 4
+
+fn Builder.take_in(edit self, index: Size) {
+  edit reader = @readers[index]
+  @rules.extend(reader.rules)
+  for line in reader.lines {
+    @lines.push(Line { number: @line_count + line.number + 1, start: @order.size + line.start })
+  }
+
+  for edit draft in reader.order {
+    edit kind = reader.kinds[draft]
+    if kind is none {
+      kind = @kinds.get_or_insert(reader.drafts[draft], u32(@kinds.size))
+    }
+
+    draft = kind else panic("it has just been given one")
+  }
+
+  @order.extend(reader.order)
+  @line_count += reader.line_count
+}
+
+fn Builder.add_batch(edit self, text: Str, least_piece: Size) {
+  piece_size = max(text.size / reader_count, least_piece)
   var bounds: List<Size> = [0], at = piece_size
-  while at < text.size and text.bytes[at..].find_bytes("\nchords ") is some(found) {
+  while bounds.size < reader_count
+      and at < text.size
+      and text.bytes[at..].find_bytes(joint) is some(found) {
     bounds.push(at + found + 1)
     at += found + 1 + piece_size
   }
 
-  bounds + [text.size]
-}
-
-// Gives each draft that's a whole beat a position in `kinds`, and returns those positions.
-fn Reader.number_drafts(self, edit kinds: Map<Beat, u32>) -> List<u32> {
-  var is_whole = List.filled(@drafts.size, false), numbers = List.filled(@drafts.size, u32(0))
-  for draft in @order { is_whole[draft] = true }
-  for draft, beat in @drafts {
-    if is_whole[draft] { numbers[draft] = kinds.get_or_insert(beat, u32(kinds.size)) }
-  }
-
-  numbers
-}
-
-fn join(take parts: List<Part>, pieces: [Reader]) -> Song {
-  var kinds = Map<Beat, u32>(), starts: List<Int> = [0], lines = List<Line>(), line_count = 0
-  numbers = pieces.map(piece => piece.number_drafts(edit kinds))
-
-  lines.reserve_exact(pieces.sum(piece => piece.lines.size))
-  for index, piece in pieces {
-    for line in piece.lines {
-      lines.push(Line { number: line_count + line.number + 1, start: starts[index] + line.start })
-    }
-
-    line_count += piece.line_count
-    starts.push(starts[index] + piece.order.size)
-  }
-
-  var order = List.filled(starts[pieces.size], u32(0))
-  parallel.parts(edit order, starts, (index, edit some_kinds) => {
-    for at, draft in pieces[index].order { some_kinds[at] = numbers[index][draft] }
-  })
-
-  Song { parts, rules: pieces.flat_map(piece => piece.rules), kinds: kinds.keys(), order, lines }
-}
-
-// Each core reads about `piece_size` bytes at a time.
-pub fn parse(file: Str, piece_size: Size = 256 * 1024) -> Song {
-  text = file.trim_prefix("\u{feff}")
-  parts = read_parts(text)
-  if parts.is_empty() { fail SongError.no_parts }
-
-  bounds = piece_bounds(text, piece_size)
-  pieces = parallel.filled_by(
-    bounds.size - 1,
-    piece => read_piece(text, bounds[piece], bounds[piece + 1], parts),
+  bounds.push(text.size)
+  @readers[..bounds.size - 1].parallel_each(
+    (index, edit reader) => reader.read_piece(text, bounds[index], bounds[index + 1])
   )
 
-  song = join(parts, pieces)
-  if song.order.is_empty() { fail SongError.no_chords }
-  song
+  for index in 0..bounds.size - 1 { @take_in(index) }
 }
+
+// Reads a song that needn't all be in memory. Each call of `each_batch` goes through the whole
+// file, in batches that are cut at a `joint`. One core reads at least `least_piece` bytes at a
+// time.
+pub fn read<E>(
+  each_batch: fn(fn([u8]) fails SongError) fails E | SongError,
+  least_piece: Size = 32 * 1024,
+) -> Song {
+  // Parts may be declared anywhere, so they're read first. A mistake there has to wait until it's
+  // known that the rest is text.
+  var parts = List<Part>(), fault: (Size, Fault)? = none, batch_count = 0
+  each_batch(bytes => {
+    text = text_of(bytes, batch_count)
+    if fault is none {
+      add_parts(edit parts, text) catch e { fault = (batch_count, e) }
+    }
+
+    batch_count += 1
+  })
+
+  if parts.is_empty() and fault is none { fail SongError.no_parts }
+
+  var song = Builder { readers: List.filled(reader_count, Reader.new(parts)) }, line_count = 0
+  batch_count = 0
+  each_batch(bytes => {
+    text = text_of(bytes, batch_count)
+    if fault is some((batch, found)) {
+      if batch == batch_count { fail found.on_line(text, line_count) }
+      line_count += text.count("\n")
+    } else {
+      song.add_batch(text, least_piece) catch e { fail e.on_line(text, song.line_count) }
+    }
+
+    batch_count += 1
+  })
+
+  if song.order.is_empty() { fail SongError.no_chords }
+  Song {
+    parts,
+    rules: take song.rules,
+    kinds: song.kinds.keys(),
+    order: take song.order,
+    lines: take song.lines,
+  }
+}
+
+fn text_of(bytes: [u8], batch: Size) -> Str {
+  text = bytes.utf8() else fail SongError.not_text
+  if batch == 0 { text.trim_prefix("\u{feff}") } else { text }
+}
+
+fn Fault.on_line(self, text: Str, lines_before: Size) -> SongError {
+  :on_line(lines_before + text[..@at].count("\n") + 1, @message)
+}
+
+pub fn parse(text: [u8]) -> Song { read(visit => visit(text)) }
 
 pub fn SongError.message(self) -> Text {
   match self {
+    :not_text => "the song isn't UTF-8 text"
     :no_parts => "there are no parts. Add lines such as 'part Alto G3 D5'"
     :no_chords => "there are no chords. Add a line such as 'chords F Bb C7 F'"
     :on_line(line, message) => "line {line}: {message}"

@@ -84,8 +84,17 @@ test "any jumble of words is either a song or a mistake" (size: u8) {
   expect song.kinds.all(beat => beat.fixed.size == song.parts.size)
 }
 
+// Cuts the text at some of its joints.
+fn read_in_batches(text: Str, piece_size: Size) -> Song {
+  cuts = text.bytes.find_all_bytes(joint).filter(_ => Sim.below(3) == 2).map(at => at + 1)
+  bounds = [0] + cuts + [text.size]
+  read(visit => {
+    for at in 1..bounds.size { visit(text[bounds[at - 1]..bounds[at]]) }
+  }, piece_size)
+}
+
 fn expect_same_as_plain(text: Str, piece_size: Size) {
-  song = parse(text, piece_size) catch e {
+  song = read_in_batches(text, piece_size) catch e {
     _ = plain_songs.parse(text) catch plain_error {
       expect e == plain_error
       return
