@@ -1,4 +1,5 @@
 // Splits a song's lines into words, and turns each word into a number that's quick to look up.
+import masks
 
 // Two words are the same if their numbers are. A short word's number is its own bytes, and any
 // other's is a position in the lexicon, with `listed` added.
@@ -42,12 +43,40 @@ inline fn printing_bytes(eight: u64) -> Int {
   ((eight -% ones * 0x21) & ~eight & (ones * 0x80)).trailing_zeros() / 8
 }
 
+// Nearly every line is short, and has only short words, with spaces between them and no comment.
+// This reads such a line from masks of its bytes, and returns none for any other.
+inline fn read_plain_line(bytes: [u8], start: Size, edit line: List<Word>) -> Size? {
+  if start > bytes.size - 72 { return none }
+
+  ahead = bytes[start..start + 72]
+  ends = masks.bitmask_x64(k => ahead[k] == '\n')
+  gaps = masks.bitmask_x64(k => ahead[k] <= ' ')
+  spaces = masks.bitmask_x64(k => (ahead[k] == ' ') | (ahead[k] == '\r'))
+  sharps = masks.bitmask_x64(k => ahead[k] == '#')
+
+  inside = (ends -% 1) & ~ends
+  var starts = ~gaps & ((gaps <<% 1) | 1) & inside
+  if ends == 0 or (gaps ^ spaces) & inside != 0 or starts & sharps != 0 { return none }
+
+  while starts != 0 {
+    at = starts.trailing_zeros()
+    size = (gaps >> at).trailing_zeros()
+    if size >= 8 { return none }
+    line.push(ahead.load_le64(at) & ((u64(1) << (8 * size)) - 1))
+    starts &= starts - 1
+  }
+
+  start + ends.trailing_zeros() + 1
+}
+
 // Replaces `line` with the words of the line that starts at `start`, up to any comment, and returns
 // where the next line starts.
 pub inline fn Lexicon.read_line(edit self, text: Str, start: Size, edit line: List<Word>) -> Size {
   bytes = text.bytes
   line.clear()
+  if read_plain_line(bytes, start, edit line) is some(next) { return next }
 
+  line.clear()
   var at = start
   while at < bytes.size {
     first = bytes[at]
@@ -57,7 +86,7 @@ pub inline fn Lexicon.read_line(edit self, text: Str, start: Size, edit line: Li
       continue
     }
 
-    // Nearly every word is short, and is followed by a space or the end of its line.
+    // Most words are short, and are followed by a space or the end of their line.
     if first > ' ' and at + 8 <= bytes.size {
       eight = bytes.load_le64(at)
       size = printing_bytes(eight)

@@ -2,8 +2,9 @@ import sim
 
 test "a line's words are those of a plain split, up to a comment" (size: u8) {
   var text = ""
-  for _ in 0..size % 60 {
-    text.add(sim.one_of(["a", "b", "é", "!", "1234567", " ", " ", "\t", "\r", "\n", "#", "\u{0}"]))
+  for _ in 0..size {
+    text.add(sim.one_of(["a", "b", "é", "!", "1234567", " ", " ", "\r", "\n"]))
+    if Sim.below(12) == 11 { text.add(sim.one_of(["\t", "#", "\u{0}"])) }
   }
 
   var known = Lexicon.new(), line = List<Word>(), at: Size = 0

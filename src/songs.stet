@@ -221,7 +221,7 @@ fn Reader.add_line(edit self, line: [Word]) {
   }
 }
 
-fn Reader.read_piece(edit self, text: Str, start: Size, end: Size) {
+simd fn Reader.read_piece(edit self, text: Str, start: Size, end: Size) {
   @rules.clear()
   @order.clear()
   @lines.clear()
@@ -299,9 +299,10 @@ pub fn read<E>(
 ) -> Song {
   // Parts may be declared anywhere, so they're read first. A mistake there has to wait until it's
   // known that the rest is text.
-  var parts = List<Part>(), fault: (Size, Fault)? = none, batch_count = 0
+  var parts = List<Part>(), fault: (Size, Fault)? = none, batch_count = 0, size = 0
   each_batch(bytes => {
     text = text_of(bytes, batch_count)
+    size += text.size
     if fault is none {
       add_parts(edit parts, text) catch e { fault = (batch_count, e) }
     }
@@ -312,6 +313,11 @@ pub fn read<E>(
   if parts.is_empty() and fault is none { fail SongError.no_parts }
 
   var song = Builder { readers: List.filled(reader_count, Reader.new(parts)) }, line_count = 0
+
+  // This is room for the most that there could be, and what isn't used takes no memory.
+  song.order.reserve_exact(size / " C".size)
+  song.lines.reserve_exact(size / "chords C".size)
+
   batch_count = 0
   each_batch(bytes => {
     text = text_of(bytes, batch_count)
