@@ -4,6 +4,7 @@
 // Only a window of layers is kept, since the best paths soon merge as they go back. A long song is
 // cut into sections for the cores to share, and each starts a little early, as if the song began
 // there. If either turns out to have been too short, the search starts again with longer ones.
+import cores
 import parallel
 import ./bounds { Toller }
 import ./dealing
@@ -203,6 +204,10 @@ pub fn cheapest_path(song: Song) -> Path {
   })
 
   if fitting.is_empty() { fail Unsuited {} }
+
+  // With grids this large, much of the time would go on page faults. With smaller ones, huge pages
+  // only cost memory.
+  if layer_size > 128.0 * 1024.0 { cores.use_huge_pages() }
   score = score_of(song, split)
   for pace in fitting {
     return search(song, score, pace) catch LostTrack(_) { continue }
