@@ -7,6 +7,7 @@
 import masks
 import ./grids { Grid, barred, cap }
 import ./halves { Half, Voice, Wide, most_choices, span }
+import ./judges { most_parts }
 import ./moves { Moves, Pair }
 import ./paths { Unsuited }
 import ./rows { Row }
@@ -17,9 +18,6 @@ pub data Tolls {
   // For each part and each choice that it moves to, a byte for each that it moves from.
   by_part: List<[Row; most_choices]>,
 }
-
-// With more parts, a byte would leave no room for each one's toll.
-pub const most_parts = 32
 
 // The rules on one part's leaps. Any that's past the end of the table costs at least as much.
 data LeapTolls { by_size: [u8; 32], longest: u8 }

@@ -49,7 +49,7 @@ fn compare_with_every_move(song: Song, split: Size, seed: Int) -> Bool {
     (end, found) = (to.pitches(cell), next[cell / span][cell % span])
     best = starts
       .filter_map(
-        ((start, bound)) => samples.move_score(prices, start, end)
+        ((start, bound)) => samples.move_score(song, prices.scale, start, end)
           .map(score => bound + score.floor_div(prices.scale))
       )
       .min()

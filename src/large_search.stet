@@ -10,6 +10,7 @@ import ./bounds { Toller }
 import ./dealing
 import ./grids { Grid }
 import ./halves { span }
+import ./judges { Judge }
 import ./layers { Layer }
 import ./moves { Moves }
 import ./paths { Path, Unsuited }
@@ -168,7 +169,7 @@ fn score_of(song: Song, split: Size) -> Score {
   prices = Moves.new(song)
   toller = Toller.new(prices)
   grids = parallel.filled_by(song.kinds.size, kind => Grid.new(song, song.kinds[kind], split))
-  Score { order: song.order, grids, moves: prices, toller }
+  Score { order: song.order, grids, moves: prices, toller, judge: Judge.new(song) }
 }
 
 // What a grid or a layer takes besides its bytes.
@@ -185,7 +186,7 @@ fn paces(beats: Size) -> List<Pace> {
 }
 
 pub fn cheapest_path(song: Song) -> Path {
-  if not (2 <= song.parts.size <= bounds.most_parts) or F64(song.kinds.size) * overhead > budget {
+  if not (2 <= song.parts.size <= judges.most_parts) or F64(song.kinds.size) * overhead > budget {
     fail Unsuited {}
   }
 

@@ -3,6 +3,7 @@ import masks
 import ./bounds { Tolls }
 import ./grids { Grid, barred }
 import ./halves { Half, Wide, span }
+import ./rows { Row }
 
 // What's known about a cell whose bound has been shown to be its true cost.
 pub data Settled {
@@ -55,11 +56,12 @@ pub simd fn Layer.find_level(self, grid: Grid, level: u8, edit found: List<Size>
   }
 }
 
-// The tolls from each deal in one strip of a half, to the choices in `picks`.
-inline fn tolls_from(half: Half, strip: Size, tolls: Tolls, picks: [u8]) -> Wide {
+// The tolls from each deal in one strip of a half.
+inline fn tolls_from(half: Half, strip: Size, tolls: [Row]) -> Wide {
   var sums = [u8(0); span]
-  for index, own in half.strip(strip) {
-    table = tolls.by_part[half.first_part + index][picks[half.first_part + index]]
+  picks = half.strip(strip)
+  for index, table in tolls[half.first_part..half.first_part + picks.size] {
+    own = picks[index]
     for k in 0..span { sums[k] = sums[k].saturating_add(table[Int(own[k] & 15)]) }
   }
 
@@ -69,13 +71,12 @@ inline fn tolls_from(half: Half, strip: Size, tolls: Tolls, picks: [u8]) -> Wide
 // A cell, and where it is in its grid.
 pub data Spot { cell: Size, row: Size, column: Size }
 
-// Adds each cell to `found` whose bound and tolls come to at most `budget`, for a move to the
-// voicing that has these picks. `upper_tolls` is scratch space.
+// Adds each cell to `found` whose bound and tolls come to at most `budget`. `tolls` has a row for
+// each part, with a byte for each of its choices. `upper_tolls` is scratch space.
 pub simd fn Layer.find_origins(
   self,
   grid: Grid,
-  tolls: Tolls,
-  picks: [u8],
+  tolls: [Row],
   budget: u8,
   edit upper_tolls: List<Wide>,
   edit found: List<Spot>,
@@ -85,14 +86,15 @@ pub simd fn Layer.find_origins(
   var cheapest = [barred; span]
   upper_tolls.clear()
   for group in 0..grid.upper.strip_count() {
-    own = tolls_from(grid.upper, group, tolls, picks)
+    own = tolls_from(grid.upper, group, tolls)
     for k in 0..span { cheapest[k] = min(cheapest[k], own[k]) }
     upper_tolls.push(own)
   }
 
   least_upper = halves.least_lane(cheapest)
   for strip, columns in @least {
-    lower_tolls = tolls_from(grid.lower, strip, tolls, picks)
+    if masks.bitmask_x64(k => columns[k].saturating_add(least_upper) <= budget) == 0 { continue }
+    lower_tolls = tolls_from(grid.lower, strip, tolls)
     var best = [u8(0); span]
     for k in 0..span { best[k] = columns[k].saturating_add(lower_tolls[k]) }
     if masks.bitmask_x64(k => best[k].saturating_add(least_upper) <= budget) == 0 { continue }

@@ -33,13 +33,14 @@ test "the cells at a level, and those within a budget, are all found" {
   expect level == spots.map(spot => spot.cell).filter(cell => layer.bound(cell) == 3).sorted()
 
   picks: [u8] = [3, 2, 4, 1, 0, 2]
-  layer.find_origins(grid, layer.tolls, picks, 30, edit scratch, edit near)
+  tolls = List.filled_by(picks.size, part => layer.tolls.by_part[part][picks[part]])
+  layer.find_origins(grid, tolls, 30, edit scratch, edit near)
   expect near.size > 10
   expect near.sorted_by(spot => (spot.row, spot.column)) == spots.filter(spot => {
     var total = Int(layer.bound(spot.cell))
     for part, pitch in grid.pitches(spot.cell) {
       voice = if part < 3 { grid.upper.voices[part] } else { grid.lower.voices[part - 3] }
-      total += layer.tolls.by_part[part][picks[part]][voice.choices.count(low => low < pitch)]
+      total += tolls[part][voice.choices.count(low => low < pitch)]
     }
 
     total <= 30

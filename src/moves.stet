@@ -35,7 +35,6 @@ pub type Moves {
   pub readonly scale: Int,
   pub readonly leaps: List<Leaps>,  // For each part.
   pub readonly pairs: List<Pair>,
-  ruled: List<(Size, Size, u16)>,  // Each pair's parts, and a bit for each size that has a rule.
 }
 
 // The points are so high, and the song so long, that a score might not fit in 64 bits.
@@ -107,13 +106,7 @@ pub fn Moves.with_scale(song: Song, scale: Int) -> Moves {
     }
   }
 
-  ruled = pairs.map((parts, pair) => {
-    var sizes: u16 = 0
-    for size, rule in pair.by_size { sizes |= u16(rule is not none) << size }
-    (parts.0, parts.1, sizes)
-  })
-
-  Moves { scale, leaps, pairs: pairs.values(), ruled }
+  Moves { scale, leaps, pairs: pairs.values() }
 }
 
 // A voicing to move to, with the only parallels that a move to it could make.
@@ -222,8 +215,6 @@ pub inline fn Target.add_parallels(self, edit scores: Scores, block: [Row]) -> M
   allowed
 }
 
-// The rest of this file scores one move at a time.
-
 // The rule that two parts could meet by moving to or from these pitches.
 pub inline fn Pair.rule_at(self, first: u8, second: u8) -> read Parallel? {
   @by_size[interval_size(first, second)]
@@ -236,47 +227,6 @@ pub inline fn Parallel.is_met(self, first: u8, second: u8, first_end: u8, second
   both_lower = (first < first_end) & (second < second_end)
   both_higher = (first > first_end) & (second > second_end)
   (both_lower | both_higher) & (@smallest <= size) & (size <= @largest)
-}
-
-// A voicing to move to, with the positions of the pairs that are in an interval that has a rule.
-pub type Aim { pitches: List<u8> = [], pairs: List<(Size, u8)> = [], count: Size = 0 }
-
-pub fn Aim.new() -> Aim { Aim {} }
-
-// This has no branch for each pair, since that would be hard to predict.
-pub inline fn Moves.aim_at(self, edit aim: Aim, pitches: [u8]) {
-  aim.pitches.clear()
-  aim.pitches.extend(pitches)
-  aim.pairs.grow_to(@pairs.size, (0, 0))
-
-  var count: Size = 0
-  for at, (first, second, ruled_sizes) in @ruled {
-    size = (max(pitches[first], pitches[second]) - min(pitches[first], pitches[second])) % 12
-    aim.pairs[count] = (at, size)
-    count += Int((ruled_sizes >> size) & 1)
-  }
-
-  aim.count = count
-}
-
-// Returns none if the move is forbidden.
-pub inline fn Moves.score(self, from: [u8], aim: Aim) -> Int? {
-  to = aim.pitches[..]
-  var total = 0, is_forbidden = false
-  for part, leaps in @leaps {
-    size = max(from[part], to[part]) - min(from[part], to[part])
-    is_forbidden = is_forbidden | (size > leaps.longest)
-    total += leaps.scores[size]
-  }
-
-  for (at, size) in aim.pairs[..aim.count] {
-    rule = @pairs[at].by_size[size] else panic("the pair was aimed at for its rule")
-    is_met = rule.is_met(from[rule.first], from[rule.second], to[rule.first], to[rule.second])
-    is_forbidden = is_forbidden | (is_met & rule.is_forbidden)
-    total += Int(is_met) * rule.score
-  }
-
-  if is_forbidden { none } else { total }
 }
 
 // What `add_leaps` and `add_possible_rewards` add to one lane.

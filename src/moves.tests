@@ -59,15 +59,9 @@ test "a move's score is the model's cost and movement" (_run: u16) {
     if to.count == 0 { continue }
     voicing = Sim.below(to.count)
     end = listed(to)[voicing]
-    wanted = listed(from).map(
+    expect move_scores(moves, from, to, voicing) == listed(from).map(
       start => model.move_cost(song, start, end)
         .map(cost => cost * moves.scale + model.movement(start, end))
     )
-
-    expect move_scores(moves, from, to, voicing) == wanted
-    expect List.filled_by(
-      from.count,
-      start => samples.move_score(moves, from.pitches(start), to.pitches(voicing)),
-    ) == wanted
   }
 }

@@ -1,7 +1,7 @@
 // Songs for the tests.
 import sim
 import ./chords
-import ./moves { Aim, Moves }
+import ./model
 import ./notes { NamedPitch, Note }
 import ./paths { Path }
 import ./rules { Rule }
@@ -25,10 +25,10 @@ pub fn beats_of(song: Song) -> List<Beat> { song.order.map(kind => song.kinds[ki
 // Each part's pitch at each beat.
 pub fn sung(path: Path) -> List<List<u8>> { path.steps.map(step => path.voicings[step].pitches) }
 
-pub fn move_score(prices: Moves, from: [u8], to: [u8]) -> Int? {
-  var aim = Aim.new()
-  prices.aim_at(edit aim, to)
-  prices.score(from, aim)
+// The model's cost and movement for a move, as one of the song's scores.
+pub fn move_score(song: Song, scale: Int, from: [u8], to: [u8]) -> Int? {
+  (start, end) = (from.map(pitch => Int(pitch)), to.map(pitch => Int(pitch)))
+  (try model.move_cost(song, start, end)) * scale + model.movement(start, end)
 }
 
 pub fn listed(table: Voicings) -> List<List<Int>> {

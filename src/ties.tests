@@ -14,7 +14,7 @@ fn expect_same_as_the_tree(song: Song, seed: Int) {
   var rng = random.new(seed)
   (prices, voicing) = (Moves.new(song), rng.below(to.count))
   (starts, end) = (List.filled_by(from.count, at => from.pitches(at)), to.pitches(voicing))
-  moves = starts.map(start => samples.move_score(prices, start, end))
+  moves = starts.map(start => samples.move_score(song, prices.scale, start, end))
   scores = moves.map(score => rng.below(max(from.count / 8, 2)) - (score else 0))
 
   var found: [Origin?; 1] = [none]

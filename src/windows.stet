@@ -7,13 +7,15 @@
 import ./bounds { Scratch, Toller, Tolls }
 import ./grids { Grid, barred, cap }
 import ./halves { Wide, span }
+import ./judges { Judge }
 import ./layers { Layer, Settled, Spot }
-import ./moves { Aim, Moves }
+import ./moves { Moves }
 import ./paths { Unsuited }
+import ./rows { lanes }
 import ./ties
 
 // What every window on a song shares.
-pub data Score { order: [u32], grids: List<Grid>, moves: Moves, toller: Toller }
+pub data Score { order: [u32], grids: List<Grid>, moves: Moves, toller: Toller, judge: Judge }
 
 pub inline fn Score.grid(self, at: Size) -> read Grid { @grids[@order[at]] }
 
@@ -34,23 +36,15 @@ pub type Window {
   scratch: Scratch = Scratch.new(),
   spots: List<Spot> = [],
   upper_tolls: List<Wide> = [],
-  target: Aim = Aim.new(),
-  picks: List<u8>,
-  from: List<u8>,
-  to: List<u8>,
 }
 
 pub fn Window.new(score: Score, start: Size) -> Window {
   grid = score.grid(start)
-  pitches = List.filled(score.moves.leaps.size, u8(0))
   Window {
     start,
     first: start,
     layers: Deque.of([Layer.new(grid, grid.prices, 0, Tolls { base: 0, by_part: [] })]),
     allowance: 4096,
-    picks: pitches,
-    from: pitches,
-    to: pitches,
   }
 }
 
@@ -65,27 +59,29 @@ pub fn Window.drop_oldest(edit self) -> Layer {
 }
 
 // Pushes every move to a cell that might give it a bound of at most `most`.
-fn Window.push_ways(edit self, score: Score, at: Size, cell: Size, most: Int) {
+simd fn Window.push_ways(edit self, score: Score, at: Size, cell: Size, most: Int) {
   if at == @first { fail LostTrack {} }
 
   (from, to) = (score.grid(at - 1), score.grid(at))
   (earlier, layer) = (@layers[at - 1 - @first], @layers[at - @first])
   (row, column) = to.place(cell)
-  to.each_part(row, column, (part, pick, pitch) => { (@picks[part], @to[part]) = (pick, pitch) })
-  score.moves.aim_at(edit @target, @to)
+  var end = [u8(0); lanes], toll_rows = [[u8(0); lanes]; lanes]
+  to.each_part(row, column, (part, pick, pitch) => {
+    (end[part], toll_rows[part]) = (pitch, layer.tolls.by_part[part][pick])
+  })
 
   offset = to.prices[cell / span][cell % span] + earlier.base - layer.base
   budget = (most - offset - layer.tolls.base).clamp(0, barred - 1)
   @spots.clear()
-  earlier.find_origins(from, layer.tolls, @picks, u8(budget), edit @upper_tolls, edit @spots)
+  earlier.find_origins(from, toll_rows, u8(budget), edit @upper_tolls, edit @spots)
 
   @allowance -= 4 + @spots.size
   if @allowance < 0 { fail Unsuited {} }
   for origin in @spots {
-    from.each_part(origin.row, origin.column, (part, _, pitch) => { @from[part] = pitch })
-    move = score.moves.score(@from, @target) else continue
-    cost = move.floor_div(score.moves.scale)
-    @ways.push(Way { origin, cost: offset + cost, movement: move - cost * score.moves.scale })
+    var start = [u8(0); lanes]
+    from.each_part(origin.row, origin.column, (part, _, pitch) => { start[part] = pitch })
+    (cost, movement) = score.judge.price(start, end) else continue
+    @ways.push(Way { origin, cost: offset + cost, movement })
   }
 }
 
