@@ -74,9 +74,34 @@ pub fn plain_path(song: Song) -> Path {
   Path.of(song, ways.path_to(last), cost, movement)
 }
 
-pub fn cheapest_path(song: Song) -> Path {
-  _ = moves.checked_scale(song)
+fn fastest_path(song: Song) -> Path {
   small_search.cheapest_path(song) catch Unsuited(_) {
     large_search.cheapest_path(song) catch Unsuited(_) { plain_path(song) }
   }
+}
+
+// The largest number that all of the song's points are multiples of, or 0 if there are none.
+fn common_unit(song: Song) -> Int {
+  var unit = 0
+  for rule in song.rules {
+    if rule.verdict is :charge(points) { unit = unit.gcd(points.abs()) }
+  }
+
+  unit
+}
+
+pub fn cheapest_path(song: Song) -> Path {
+  _ = moves.checked_scale(song)
+  unit = common_unit(song)
+  if unit <= 1 { return fastest_path(song) }
+
+  // The faster searches need small numbers, and 10, 20 and 50 points choose as 1, 2 and 5 do.
+  var reduced = copy song
+  for edit rule in reduced.rules {
+    if rule.verdict is :charge(points) { rule.verdict = :charge(points / unit) }
+  }
+
+  var path = fastest_path(reduced)
+  path.cost *= unit
+  path
 }

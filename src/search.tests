@@ -1,3 +1,4 @@
+import sim
 import ./model
 import ./samples { listed, satb, song_of, sung }
 
@@ -72,4 +73,31 @@ test "the first chord that can't be reached is named, whatever is wrong with lat
     beat: 3,
     obstacle: :out_of_range(0),
   }
+}
+
+test "whichever search takes a song, and in whatever unit, the result is the plain one's" (
+  _run: u16,
+) {
+  var song = if each(false, true) {
+    samples.any_hymn(3 + Sim.below(3), 6)
+  } else {
+    samples.any_song()
+  }
+
+  unit = sim.one_of([1, 1, 10, 1000])
+  for edit rule in song.rules {
+    if rule.verdict is :charge(points) { rule.verdict = :charge(points % 2000 * unit) }
+  }
+
+  plain = plain_path(song) catch Unreachable(wanted) {
+    _ = cheapest_path(song) catch Unreachable(found) {
+      expect found == wanted
+      return
+    }
+
+    panic("only the plain search is stuck")
+  }
+
+  path = cheapest_path(song)
+  expect (sung(path), path.cost, path.movement) == (sung(plain), plain.cost, plain.movement)
 }

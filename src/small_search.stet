@@ -126,7 +126,7 @@ inline fn Run.store(edit self, at: Size, scores: Scores, reached: u32, zero: i32
 
   too_far = masks.bitmask_x32(k => {
     has_drifted = (relative[k] +% (drift << lane_bits)) & ((2 * drift) << lane_bits) != 0
-    has_drifted | (u32.wrap(relative[k] +% limit / 2) >= limit)
+    has_drifted | (u32.wrap(relative[k] +% limit) >= 2 * limit)
   })
 
   if too_far != 0 { fail Unsuited {} }
