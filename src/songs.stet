@@ -97,6 +97,8 @@ fn add_parts(edit parts: List<Part>, text: Str) {
   }
 }
 
+type Draft = chord(Chord) | note(earlier: u32, part: Size, NamedPitch)
+
 // Reads the other lines, a piece of the file at a time, and counts each piece's lines and beats
 // from zero.
 //
@@ -106,7 +108,7 @@ type Reader {
   part_names: List<Text>,
   part_words: List<Word>,
   lexicon: Lexicon,
-  drafts: List<Beat> = [],
+  drafts: List<Draft> = [],
   // For each draft, its position in the song's, once it has been a whole beat.
   kinds: List<u32?> = [],
   links: Links = Links.new(),  // To the draft that a word makes.
@@ -128,9 +130,9 @@ const chord_context: u32 = 0
 
 inline fn note_context(draft: u32, part: Size, parts: Size) -> u32 { u32(1 + draft * parts + part) }
 
-fn Reader.add_draft(edit self, context: u32, word: Word, take beat: Beat) -> u32 {
+fn Reader.add_draft(edit self, context: u32, word: Word, take made: Draft) -> u32 {
   draft = u32(@drafts.size)
-  @drafts.push(beat)
+  @drafts.push(made)
   @kinds.push(none)
   @links.add(context, word, draft)
   draft
@@ -142,15 +144,24 @@ fn Reader.draft_chord(edit self, word: Word) -> u32 {
   symbol = @lexicon.text(word)
   chord = chords.parse(symbol)
     else fail Mistake { message: "'{symbol}' isn't a chord, such as Gm7, F/C or (C,E,Bb)" }
-  @add_draft(chord_context, word, Beat { chord, fixed: List.filled(@part_names.size, none) })
+  @add_draft(chord_context, word, :chord(chord))
 }
 
 fn Reader.draft_note(edit self, draft: u32, part: Size, word: Word) -> u32 {
   hint.no_inline()
 
-  var beat = copy @drafts[draft]
-  beat.fixed[part] = read_pitch(@lexicon.text(word))
-  @add_draft(note_context(draft, part, @part_names.size), word, beat)
+  note = read_pitch(@lexicon.text(word))
+  @add_draft(note_context(draft, part, @part_names.size), word, :note(draft, part, note))
+}
+
+fn Reader.beat_of(self, draft: u32) -> Beat {
+  var fixed = List<NamedPitch?>.filled(@part_names.size, none), at = draft
+  loop {
+    match @drafts[at] {
+      :chord(chord) => return Beat { chord, fixed }
+      :note(earlier, part, note) => (fixed[part], at) = (note, earlier)
+    }
+  }
 }
 
 fn Reader.add_chords(edit self, symbols: [Word]) {
@@ -259,16 +270,16 @@ fn Builder.take_in(edit self, index: Size) {
     @lines.push(Line { number: @line_count + line.number + 1, start: @order.size + line.start })
   }
 
-  for edit draft in reader.order {
-    edit kind = reader.kinds[draft]
-    if kind is none {
-      kind = @kinds.get_or_insert(reader.drafts[draft], u32(@kinds.size))
+  start = @order.size
+  @order.extend(reader.order)
+  for edit draft in @order[start..] {
+    if reader.kinds[draft] is none {
+      reader.kinds[draft] = @kinds.get_or_insert(reader.beat_of(draft), u32(@kinds.size))
     }
 
-    draft = kind else panic("it has just been given one")
+    draft = reader.kinds[draft] else panic("it has just been given one")
   }
 
-  @order.extend(reader.order)
   @line_count += reader.line_count
 }
 
@@ -332,6 +343,7 @@ pub fn read<E>(
   })
 
   if song.order.is_empty() { fail SongError.no_chords }
+  song.readers.clear()
   Song {
     parts,
     rules: take song.rules,
