@@ -1,5 +1,5 @@
-// Finds the cheapest path through a song, by keeping the cheapest path to each voicing of each
-// chord in turn.
+// Finds the cheapest path through a song. The plain search here keeps the cheapest path to each
+// voicing of each chord in turn. Most songs go to one of two faster ones, which find the same path.
 import ./dealing
 import ./large_search
 import ./moves { Moves }

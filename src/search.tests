@@ -3,7 +3,8 @@ import ./model
 import ./samples { listed, satb, song_of, sung }
 
 fn expect_same_as_model(song: Song) {
-  path = cheapest_path(song) catch Unreachable(e) {
+  is_plain = each(false, true)
+  path = (if is_plain { plain_path(song) } else { cheapest_path(song) }) catch Unreachable(e) {
     expect model.solve(song) == :stuck_at(e.beat)
     return
   }

@@ -3,7 +3,6 @@
 // A long song is cut into sections, for the cores to share. The best paths soon forget how they
 // began, and soon merge as they go back, so a section guesses how it starts and ends by running a
 // little way into its neighbors. Any section whose guess was wrong is then searched again.
-import hint
 import masks
 import parallel
 import ./halves
@@ -227,8 +226,6 @@ fn Run.total(self, at: Size, voicing: Size) -> Total {
 }
 
 fn Run.break_tie(self, song: Song, tables: Tables, at: Size, voicing: Size) -> Size {
-  hint.no_inline()
-
   (from, to) = (tables.kinds[song.order[at - 1]], tables.kinds[song.order[at]])
   (origins, end) = (@reached_at(at - 1), to.pitches[voicing])
   term_rows = to.batches[voicing / width].rows

@@ -1,5 +1,4 @@
 // A song file: the parts, the rules, the chords, and the notes that are fixed under them.
-import hint
 import ./chords { Chord }
 import ./notes { NamedPitch, Pitch, PitchClass }
 import ./rules { Rule, Spacing }
@@ -139,8 +138,6 @@ fn Reader.add_draft(edit self, context: u32, word: Word, take made: Draft) -> u3
 }
 
 fn Reader.draft_chord(edit self, word: Word) -> u32 {
-  hint.no_inline()
-
   symbol = @lexicon.text(word)
   chord = chords.parse(symbol)
     else fail Mistake { message: "'{symbol}' isn't a chord, such as Gm7, F/C or (C,E,Bb)" }
@@ -148,8 +145,6 @@ fn Reader.draft_chord(edit self, word: Word) -> u32 {
 }
 
 fn Reader.draft_note(edit self, draft: u32, part: Size, word: Word) -> u32 {
-  hint.no_inline()
-
   note = read_pitch(@lexicon.text(word))
   @add_draft(note_context(draft, part, @part_names.size), word, :note(draft, part, note))
 }
@@ -203,8 +198,6 @@ fn Reader.fix_notes(edit self, part: Size, pitches: [Word]) {
 }
 
 fn Reader.add_other_line(edit self, line: [Word]) {
-  hint.no_inline()
-
   texts = line.map(word => @lexicon.text(word))
   match texts[0][..] {
     "part" => {}
