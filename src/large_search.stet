@@ -15,7 +15,7 @@ import ./layers { Layer }
 import ./moves { Moves }
 import ./paths { Path, Unsuited }
 import ./songs { Song }
-import ./windows { LostTrack, Score, Window }
+import ./windows { LostTrack, Setup, Window }
 
 // The last two are in beats: how early a section starts, and how many layers it keeps.
 pub data Pace { sections: Size, overlap: Size, window: Size }
@@ -47,8 +47,8 @@ fn Section.drop_oldest(edit self) {
 
 // Drops the layers before beat `until`. It first follows back every path that has looked like the
 // best lately, while the layers that its ties need are still there.
-fn Section.forget(edit self, score: Score, until: Size) {
-  _ = @window.best_end(score)
+fn Section.forget(edit self, setup: Setup, until: Size) {
+  _ = @window.best_end(setup)
   recent = max(@window.last() - stride, until)
   var cells = @window.layer(recent).smoothed_cells(), old = List<List<Link>>()
   for at in reverse max(@window.first, @entry) + 1..=recent {
@@ -56,7 +56,7 @@ fn Section.forget(edit self, score: Score, until: Size) {
       old.push(cells.map(cell => Link { cell: u32(cell), parent: 0 }))
     }
 
-    for edit cell in cells { cell = @window.parent(score, at, cell) }
+    for edit cell in cells { cell = @window.parent(setup, at, cell) }
     if at <= until {
       for index, edit link in old[old.size - 1] { link.parent = u32(cells[index]) }
     }
@@ -73,24 +73,24 @@ fn Section.forget(edit self, score: Score, until: Size) {
   while @window.first < until { @drop_oldest() }
 }
 
-fn Section.search(score: Score, entry: Size, exit: Size, pace: Pace) -> Section {
-  var section = Section { entry, exit, window: Window.new(score, max(entry - pace.overlap, 0)) }
+fn Section.search(setup: Setup, entry: Size, exit: Size, pace: Pace) -> Section {
+  var section = Section { entry, exit, window: Window.new(setup, max(entry - pace.overlap, 0)) }
   while section.window.last() < exit {
-    section.window.advance(score)
+    section.window.advance(setup)
     until = section.window.last() - pace.window
-    if until - section.window.first >= stride { section.forget(score, until) }
+    if until - section.window.first >= stride { section.forget(setup, until) }
   }
 
   section
 }
 
 // The cell at each beat, on the best path to a settled cell at the exit.
-fn Section.cells_to(edit self, score: Score, end: Size) -> List<Size> {
+fn Section.cells_to(edit self, setup: Setup, end: Size) -> List<Size> {
   var cells = List.filled(@exit - @entry + 1, end)
-  _ = @window.movement(score, @exit, end)
+  _ = @window.movement(setup, @exit, end)
   for at in reverse 1..cells.size {
     cells[at - 1] = if at >= @link_starts.size {
-      @window.parent(score, @entry + at, cells[at])
+      @window.parent(setup, @entry + at, cells[at])
     } else {
       links = @links[@link_starts[at - 1]..@link_starts[at]]
       links.first_where(link => link.cell == cells[at])?.parent else fail LostTrack {}
@@ -106,25 +106,25 @@ fn total_of(layer: Layer, cell: Size) -> Total {
 }
 
 // The sections are finished from the last back, since each says where the one before has to end.
-fn search(song: Song, score: Score, pace: Pace) -> Path {
+fn search(song: Song, setup: Setup, pace: Pace) -> Path {
   seams = List.filled_by(pace.sections + 1, at => at * (song.order.size - 1) / pace.sections)
   var sections =
-    parallel.filled_by(pace.sections, at => Section.search(score, seams[at], seams[at + 1], pace))
+    parallel.filled_by(pace.sections, at => Section.search(setup, seams[at], seams[at + 1], pace))
 
   var beats = List.filled(song.order.size, List<u8>()), cost = 0, movement = 0
   var after: (Layer, Size)? = none
   while sections.pop() is some(popped) {
     var section = popped, end: Size = 0
     if after is some((layer, cell)) {
-      if not section.window.confirms(score, layer) { fail LostTrack {} }
+      if not section.window.confirms(setup, layer) { fail LostTrack {} }
       end = cell
     } else {
-      end = section.window.best_end(score)
+      end = section.window.best_end(setup)
     }
 
-    cells = section.cells_to(score, end)
+    cells = section.cells_to(setup, end)
     for at, cell in cells {
-      beats[section.entry + at] = score.grid(section.entry + at).pitches(cell)
+      beats[section.entry + at] = setup.grid(section.entry + at).pitches(cell)
     }
 
     last = total_of(section.window.layer(section.exit), end)
@@ -165,11 +165,11 @@ fn best_split(song: Song) -> Size {
   1 + (wastes.find_min_by(waste => waste) else panic("there are two parts"))
 }
 
-fn score_of(song: Song, split: Size) -> Score {
+fn setup_of(song: Song, split: Size) -> Setup {
   prices = Moves.new(song)
   toller = Toller.new(prices)
   grids = parallel.filled_by(song.kinds.size, kind => Grid.new(song, song.kinds[kind], split))
-  Score { order: song.order, grids, moves: prices, toller, judge: Judge.new(song) }
+  Setup { order: song.order, grids, moves: prices, toller, judge: Judge.new(song) }
 }
 
 // What a grid or a layer takes besides its bytes.
@@ -209,9 +209,9 @@ pub fn cheapest_path(song: Song) -> Path {
   // With grids this large, much of the time would go on page faults. With smaller ones, huge pages
   // only cost memory.
   if layer_size > 128.0 * 1024.0 { cores.use_huge_pages() }
-  score = score_of(song, split)
+  setup = setup_of(song, split)
   for pace in fitting {
-    return search(song, score, pace) catch LostTrack(_) { continue }
+    return search(song, setup, pace) catch LostTrack(_) { continue }
   }
 
   fail Unsuited {}

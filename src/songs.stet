@@ -303,36 +303,27 @@ pub fn read<E>(
 ) -> Song {
   // Parts may be declared anywhere, so they're read first. A mistake there has to wait until it's
   // known that the rest is text.
-  var parts = List<Part>(), fault: (Size, Fault)? = none, batch_count = 0, size = 0
+  var parts = List<Part>(), mistake: SongError? = none, size: Size = 0, line_count: Size = 0
   each_batch(bytes => {
-    text = text_of(bytes, batch_count)
-    size += text.size
-    if fault is none {
-      add_parts(edit parts, text) catch e { fault = (batch_count, e) }
+    text = text_of(bytes, size == 0)
+    if mistake is none {
+      add_parts(edit parts, text) catch e { mistake = e.on_line(text, line_count) }
     }
 
-    batch_count += 1
+    size += bytes.size
+    line_count += count_lines(text.bytes)
   })
 
-  if parts.is_empty() and fault is none { fail SongError.no_parts }
-
-  var song = Builder { readers: List.filled(reader_count, Reader.new(parts)) }, line_count = 0
+  if mistake is some(found) { fail found }
+  if parts.is_empty() { fail SongError.no_parts }
 
   // This is room for the most that there could be, and what isn't used takes no memory.
+  var song = Builder { readers: List.filled(reader_count, Reader.new(parts)) }
   song.order.reserve_exact(size / " C".size)
   song.lines.reserve_exact(size / "chords C".size)
-
-  batch_count = 0
   each_batch(bytes => {
-    text = text_of(bytes, batch_count)
-    if fault is some((batch, found)) {
-      if batch == batch_count { fail found.on_line(text, line_count) }
-      line_count += text.count("\n")
-    } else {
-      song.add_batch(text, least_piece) catch e { fail e.on_line(text, song.line_count) }
-    }
-
-    batch_count += 1
+    text = text_of(bytes, song.line_count == 0)
+    song.add_batch(text, least_piece) catch e { fail e.on_line(text, song.line_count) }
   })
 
   if song.order.is_empty() { fail SongError.no_chords }
@@ -346,13 +337,15 @@ pub fn read<E>(
   }
 }
 
-fn text_of(bytes: [u8], batch: Size) -> Str {
+fn text_of(bytes: [u8], is_first: Bool) -> Str {
   text = bytes.utf8() else fail SongError.not_text
-  if batch == 0 { text.trim_prefix("\u{feff}") } else { text }
+  if is_first { text.trim_prefix("\u{feff}") } else { text }
 }
 
+simd fn count_lines(bytes: [u8]) -> Size { bytes.count(byte => byte == '\n') }
+
 fn Fault.on_line(self, text: Str, lines_before: Size) -> SongError {
-  :on_line(lines_before + text[..@at].count("\n") + 1, @message)
+  :on_line(lines_before + count_lines(text.bytes[..@at]) + 1, @message)
 }
 
 pub fn parse(text: [u8]) -> Song { read(visit => visit(text)) }

@@ -145,3 +145,12 @@ test "a song is read as the plain reader reads it, in pieces of any size" (piece
 
   expect_same_as_plain(text + sim.one_of(["", "\n"]), piece_size)
 }
+
+test "a file that changes while it's read gives a song or a mistake" {
+  (before, after) = each(("{duet}chords C\npart Late", "x"), ("{duet}chords C", ""))
+  var passes = 0
+  expect read(visit => {
+    passes += 1
+    visit(if passes == 1 { before } else { after })
+  }) fails SongError(_)
+}

@@ -15,9 +15,9 @@ import ./rows { lanes }
 import ./ties
 
 // What every window on a song shares.
-pub data Score { order: [u32], grids: List<Grid>, moves: Moves, toller: Toller, judge: Judge }
+pub data Setup { order: [u32], grids: List<Grid>, moves: Moves, toller: Toller, judge: Judge }
 
-pub inline fn Score.grid(self, at: Size) -> read Grid { @grids[@order[at]] }
+pub inline fn Setup.grid(self, at: Size) -> read Grid { @grids[@order[at]] }
 
 // The window was too short: a layer was needed after it had been dropped.
 pub data LostTrack {}
@@ -38,8 +38,8 @@ pub type Window {
   upper_tolls: List<Wide> = [],
 }
 
-pub fn Window.new(score: Score, start: Size) -> Window {
-  grid = score.grid(start)
+pub fn Window.new(setup: Setup, start: Size) -> Window {
+  grid = setup.grid(start)
   Window {
     start,
     first: start,
@@ -59,10 +59,10 @@ pub fn Window.drop_oldest(edit self) -> Layer {
 }
 
 // Pushes every move to a cell that might give it a bound of at most `most`.
-simd fn Window.push_ways(edit self, score: Score, at: Size, cell: Size, most: Int) {
+simd fn Window.push_ways(edit self, setup: Setup, at: Size, cell: Size, most: Int) {
   if at == @first { fail LostTrack {} }
 
-  (from, to) = (score.grid(at - 1), score.grid(at))
+  (from, to) = (setup.grid(at - 1), setup.grid(at))
   (earlier, layer) = (@layers[at - 1 - @first], @layers[at - @first])
   (row, column) = to.place(cell)
   var end = [u8(0); lanes], toll_rows = [[u8(0); lanes]; lanes]
@@ -80,30 +80,30 @@ simd fn Window.push_ways(edit self, score: Score, at: Size, cell: Size, most: In
   for origin in @spots {
     var start = [u8(0); lanes]
     from.each_part(origin.row, origin.column, (part, _, pitch) => { start[part] = pitch })
-    (cost, movement) = score.judge.price(start, end) else continue
+    (cost, movement) = setup.judge.price(start, end) else continue
     @ways.push(Way { origin, cost: offset + cost, movement })
   }
 }
 
 // Whether a way to beat `at` truly costs `wanted`, which is at most what it costs.
-fn Window.is_tight(edit self, score: Score, at: Size, way: Way, wanted: Int) -> Bool {
+fn Window.is_tight(edit self, setup: Setup, at: Size, way: Way, wanted: Int) -> Bool {
   while @layer(at - 1).bound(way.origin.cell) + way.cost <= wanted {
-    if @settle(score, at - 1, way.origin.cell) { return true }
+    if @settle(setup, at - 1, way.origin.cell) { return true }
   }
 
   false
 }
 
 // Returns true if a cell's bound is its true cost, and otherwise raises it.
-pub fn Window.settle(edit self, score: Score, at: Size, cell: Size) -> Bool {
+pub fn Window.settle(edit self, setup: Setup, at: Size, cell: Size) -> Bool {
   if @layer(at).settled.has(cell) { return true }
   bound = Int(@layer(at).bound(cell))
   if bound >= cap { fail Unsuited {} }
 
   if at > @start {
     // Looking a little past the bound lets one that's too low be raised by more than a point.
-    (first, lookahead) = (@ways.size, score.toller.grain)
-    @push_ways(score, at, cell, bound + lookahead)
+    (first, lookahead) = (@ways.size, setup.toller.grain)
+    @push_ways(setup, at, cell, bound + lookahead)
 
     // An origin that's already settled saves looking any further back.
     earlier = @layer(at - 1)
@@ -116,7 +116,7 @@ pub fn Window.settle(edit self, score: Score, at: Size, cell: Size) -> Bool {
     for index in first..@ways.size {
       if is_met { break }
       way = @ways[index]
-      is_met = @is_tight(score, at, way, bound)
+      is_met = @is_tight(setup, at, way, bound)
       next = min(next, @layer(at - 1).bound(way.origin.cell) + way.cost)
     }
 
@@ -132,13 +132,13 @@ pub fn Window.settle(edit self, score: Score, at: Size, cell: Size) -> Bool {
 }
 
 // Calls `visit` with each origin on a cheapest path to a settled cell, and that path's movement.
-inline fn Window.each_origin(edit self, score: Score, at: Size, cell: Size, visit: fn(Spot, Int)) {
+inline fn Window.each_origin(edit self, setup: Setup, at: Size, cell: Size, visit: fn(Spot, Int)) {
   (first, bound) = (@ways.size, @layer(at).bound(cell))
-  @push_ways(score, at, cell, bound)
+  @push_ways(setup, at, cell, bound)
   for index in first..@ways.size {
     way = @ways[index]
-    if @is_tight(score, at, way, bound) {
-      visit(way.origin, @movement(score, at - 1, way.origin.cell) + way.movement)
+    if @is_tight(setup, at, way, bound) {
+      visit(way.origin, @movement(setup, at - 1, way.origin.cell) + way.movement)
     }
   }
 
@@ -146,13 +146,13 @@ inline fn Window.each_origin(edit self, score: Score, at: Size, cell: Size, visi
 }
 
 // The least movement of any cheapest path to a settled cell.
-pub fn Window.movement(edit self, score: Score, at: Size, cell: Size) -> Int {
+pub fn Window.movement(edit self, setup: Setup, at: Size, cell: Size) -> Int {
   if @layer(at).settled.get(cell)?.movement is some(known) { return known }
 
   var least = 0, parent: Size = 0, is_tied = false
   if at > @start {
     least = Int.max_value()
-    @each_origin(score, at, cell, (origin, moved) => {
+    @each_origin(setup, at, cell, (origin, moved) => {
       if moved <= least {
         (least, parent, is_tied) = (moved, origin.cell, moved == least)
       }
@@ -164,24 +164,24 @@ pub fn Window.movement(edit self, score: Score, at: Size, cell: Size) -> Int {
 }
 
 // Raises a layer's floor until a cell there is settled, and returns the cells that were on it.
-fn Window.settle_floor(edit self, score: Score, at: Size) -> List<Size> {
+fn Window.settle_floor(edit self, setup: Setup, at: Size) -> List<Size> {
   var cells = List<Size>()
   loop {
     if @layer(at).floor >= cap { fail Unsuited {} }
     cells.clear()
-    @layer(at).find_level(score.grid(at), @layer(at).floor, edit cells)
-    if cells.any(cell => @settle(score, at, cell)) { return cells }
+    @layer(at).find_level(setup.grid(at), @layer(at).floor, edit cells)
+    if cells.any(cell => @settle(setup, at, cell)) { return cells }
     @layers[at - @first].floor += 1
   }
 }
 
 // Adds a layer for the next beat.
-pub fn Window.advance(edit self, score: Score) {
+pub fn Window.advance(edit self, setup: Setup) {
   at = @last() + 1
-  _ = @settle_floor(score, at - 1)
+  _ = @settle_floor(setup, at - 1)
 
-  (from, to, earlier) = (score.grid(at - 1), score.grid(at), @layers[at - 1 - @first])
-  tolls = score.toller.tolls(from, to)
+  (from, to, earlier) = (setup.grid(at - 1), setup.grid(at), @layers[at - 1 - @first])
+  tolls = setup.toller.tolls(from, to)
   carried = bounds.carry(from, earlier.bounds, earlier.floor, tolls, to, edit @scratch)
   base = earlier.base + earlier.floor + tolls.base
   @allowance += 256 + carried.size * span
@@ -189,11 +189,11 @@ pub fn Window.advance(edit self, score: Score) {
 }
 
 // Of some cells whose bounds are `level`, finds the first that's settled with the least movement.
-fn Window.smoothest(edit self, score: Score, at: Size, cells: [Size], level: u8) -> (Size, Int)? {
+fn Window.smoothest(edit self, setup: Setup, at: Size, cells: [Size], level: u8) -> (Size, Int)? {
   var best: (Size, Int)? = none
   for cell in cells {
-    if @layer(at).bound(cell) != level or not @settle(score, at, cell) { continue }
-    moved = @movement(score, at, cell)
+    if @layer(at).bound(cell) != level or not @settle(setup, at, cell) { continue }
+    moved = @movement(setup, at, cell)
     if moved < (best?.1 else Int.max_value()) { best = (cell, moved) }
   }
 
@@ -201,21 +201,21 @@ fn Window.smoothest(edit self, score: Score, at: Size, cells: [Size], level: u8)
 }
 
 // The cell where the best path so far ends.
-pub fn Window.best_end(edit self, score: Score) -> Size {
+pub fn Window.best_end(edit self, setup: Setup) -> Size {
   at = @last()
-  cells = @settle_floor(score, at).sorted_by(cell => score.grid(at).place(cell))
-  @smoothest(score, at, cells, @layer(at).floor)?.0 else panic("a cell on the floor is settled")
+  cells = @settle_floor(setup, at).sorted_by(cell => setup.grid(at).place(cell))
+  @smoothest(setup, at, cells, @layer(at).floor)?.0 else panic("a cell on the floor is settled")
 }
 
-fn Window.break_tie(edit self, score: Score, at: Size, cell: Size) -> Size {
-  least = @movement(score, at, cell)
+fn Window.break_tie(edit self, setup: Setup, at: Size, cell: Size) -> Size {
+  least = @movement(setup, at, cell)
   var tied = List<Spot>()
-  @each_origin(score, at, cell, (origin, moved) => {
+  @each_origin(setup, at, cell, (origin, moved) => {
     if moved == least { tied.push(origin) }
   })
 
   tied.sort_by(origin => (origin.row, origin.column))
-  (grid, end) = (score.grid(at - 1), score.grid(at).pitches(cell))
+  (grid, end) = (setup.grid(at - 1), setup.grid(at).pitches(cell))
   ranks = @layer(at - 1).ranks(grid)
   chosen = ties.first_met(tied.map(origin => ranks.of(origin)), (first, past) => {
     patches = ranks.patches(first, past)
@@ -223,9 +223,9 @@ fn Window.break_tie(edit self, score: Score, at: Size, cell: Size) -> Size {
     loop {
       cells = @layer(at - 1).least_cells(grid, patches)
       level = @layer(at - 1).bound(cells[0])
-      (_, moved) = @smoothest(score, at - 1, cells, level) else continue
+      (_, moved) = @smoothest(setup, at - 1, cells, level) else continue
       cost = @layer(at - 1).base + level
-      return cost * score.moves.scale + moved + score.moves.least_score(lows, highs, end)
+      return cost * setup.moves.scale + moved + setup.moves.least_score(lows, highs, end)
     }
   })
 
@@ -233,12 +233,12 @@ fn Window.break_tie(edit self, score: Score, at: Size, cell: Size) -> Size {
 }
 
 // The cell before a settled one, on the best path to it.
-pub fn Window.parent(edit self, score: Score, at: Size, cell: Size) -> Size {
-  _ = @movement(score, at, cell)
+pub fn Window.parent(edit self, setup: Setup, at: Size, cell: Size) -> Size {
+  _ = @movement(setup, at, cell)
   known = @layer(at).settled.get(cell) else panic("it's settled")
   if not known.is_tied { return known.parent }
 
-  parent = @break_tie(score, at, cell)
+  parent = @break_tie(setup, at, cell)
   @layers[at - @first].settled[cell] = Settled { ..known, parent, is_tied: false }
   parent
 }
@@ -246,7 +246,7 @@ pub fn Window.parent(edit self, score: Score, at: Size, cell: Size) -> Size {
 // Raises each bound of the newest layer to that in `other`, and settles the cells that are settled
 // there. Returns whether that all held, with the same movement apart from a constant. If so, a
 // search that went on from `other` found just what this one would have.
-pub fn Window.confirms(edit self, score: Score, other: Layer) -> Bool {
+pub fn Window.confirms(edit self, setup: Setup, other: Layer) -> Bool {
   at = @last()
   for index, row in other.bounds {
     if @layer(at).bounds[index] == row { continue }
@@ -254,16 +254,16 @@ pub fn Window.confirms(edit self, score: Score, other: Layer) -> Bool {
       cell = index * span + k
       if (bound == barred) != (@layer(at).bound(cell) == barred) { return false }
       while @layer(at).bound(cell) < bound {
-        if @settle(score, at, cell) { return false }
+        if @settle(setup, at, cell) { return false }
       }
     }
   }
 
   var lead: Int? = none
   for cell, known in other.settled {
-    if @layer(at).bound(cell) != other.bound(cell) or not @settle(score, at, cell) { return false }
+    if @layer(at).bound(cell) != other.bound(cell) or not @settle(setup, at, cell) { return false }
     theirs = known.movement else continue
-    difference = @movement(score, at, cell) - theirs
+    difference = @movement(setup, at, cell) - theirs
     if difference != (lead else difference) { return false }
     lead = difference
   }

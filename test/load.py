@@ -58,10 +58,11 @@ def beats(rng, keeps_to_chords):
 
 def song(parts, chords, crossing, keeps_to_chords):
     top, second, *_, bottom = CHOIRS[parts]
-    lines = [f"part {part} {name_of(low)} {name_of(low + 21)}" for part, low in CHOIRS[parts].items()]
+    lines = [f"part {p} {name_of(low)} {name_of(low + 21)}" for p, low in CHOIRS[parts].items()]
     lines += [
-        f"{crossing} crossing", "forbid leaps over 12", f"forbid parallel octaves in {top} {bottom}",
-        "charge 1 for leaps over 2", "charge 6 for parallel fifths", "charge 3 for upper gaps over 9",
+        f"{crossing} crossing", "forbid leaps over 12",
+        f"forbid parallel octaves in {top} {bottom}", "charge 1 for leaps over 2",
+        "charge 6 for parallel fifths", "charge 3 for upper gaps over 9",
         "charge 2 for gaps under 1", "charge 4 for inversions",
         f"reward 1 for parallel thirds in {top} {second}"]
     source = beats(random.Random(1), keeps_to_chords)
@@ -77,7 +78,7 @@ for parts, chords, crossing, keeps_to_chords, digest in LOADS:
         file.write(song(parts, chords, crossing, keeps_to_chords))
 
     start = time.perf_counter()
-    run = subprocess.run([os.environ["PROGRAM"], f"{name}.song"], stdout=subprocess.PIPE, check=True)
-    found = hashlib.sha256(run.stdout).hexdigest()[:16]
+    printed = subprocess.check_output([os.environ["PROGRAM"], f"{name}.song"])
+    found = hashlib.sha256(printed).hexdigest()[:16]
     print(f"{name}: {time.perf_counter() - start:.3f} s, {found}")
     assert found == digest, f"expected {digest}"
