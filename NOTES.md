@@ -5,6 +5,9 @@
   leaves a note out, since the ticket says strictly below. So with `forbid crossing`, F/C is still
   refused for a Soprano fixed on A4, a Tenor fixed on C3 and an open Bass from F2 to C4, although
   the Bass could sing C3. Rule 7 could be read as asking for that voicing too.
+- **Does every forbidden voicing have to be compacted away, as SPEC.md words it?** The search for a
+  large choir compacts each half's deals, and the rows and columns of its grid if enough of them are
+  all forbidden. Any other forbidden voicing keeps its place in the grid, and is marked as barred.
 
 ## Rules that always hold
 1. A note that I fixed is never changed.
@@ -34,3 +37,4 @@
   bits. Four parts and 100 chords leave room for over three billion points in all.
 - A part's name is one word, is case-sensitive, and can't be a word that starts another kind of line.
 - The same song always gives the same result, on any number of cores.
+- A song file of over 512 KB is read twice, so don't write to it in place while the command runs.

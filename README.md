@@ -97,21 +97,47 @@ for the required bass too. So a note is left out in just two cases:
 The cost, and then the movement, decides which notes are left out, and whether to double the bass
 where the chord could be sung either way.
 
-Voicings are handled 16 at a time, one in each lane of a vector. src/dealing.stet generates them
+## How it searches
+Voicings are handled many at a time, one in each lane of a vector. src/dealing.stet generates them
 with shuffles. src/spacing.stet sorts their pitches with a network, and compacts away the forbidden
-ones. src/search.stet keeps the cheapest path to each survivor, and src/origins.stet skips the moves
-that can't be the best.
+ones. That's done once for each different chord with its fixed notes, except in the plain search.
 
-With `forbid crossing` and no fixed notes, on four cores, a chord takes about 0.03 ms for four
-parts, 1 ms for six, 50 ms for eight and 0.5 s for twelve. Time and memory multiply with each part,
-and much faster if parts may cross: eight then take a second a chord even with the melody fixed, and
-ten can run out of memory. So forbid crossing in a large choir.
+Three searches are tried in turn. They all give the same arrangement, even among equally good ones
+(src/ties.stet), so which one takes a song only changes the time.
+1. **src/small_search.stet** is for up to 256 voicings of a chord. It tries every move, by adding
+   rows that src/terms.stet has worked out.
+2. **src/large_search.stet** deals to each half of the choir, and sorts and prices the pairs in a
+   grid (src/grids.stet). It moves one part at a time to get a bound on each voicing's cost
+   (src/bounds.stet), and only finds the true cost of the few that come close (src/windows.stet).
+3. **src/search.stet** is the plain one, and takes any song. It keeps the cheapest path to each
+   voicing, and src/origins.stet skips the moves that can't be the best.
+
+With a fixed melody and nine rules, as in test/load.py, on four cores:
+
+| Parts | Crossing | Chords | Time | Memory |
+|-|-|-|-|-|
+| 4 | forbidden | 400,000 | 28 ms | 13 MB |
+| 8 | forbidden | 2,000 | 22 ms | 18 MB |
+| 6 | charged for | 2,000 | 10 ms | 10 MB |
+| 8 | charged for | 16 | 8 ms | 23 MB |
+
+A large choir is left to the plain search if a parallel is forbidden between two open parts, if
+there's a reward for spacing, or if a part has more than 16 pitches to choose from. It's also left
+there if one chord has to cost over a hundred times the points' common factor, if most paths cost
+about the same, or if the grids would take over 512 MB. So is any song with a chord that can't be
+reached.
+
+The plain search is hundreds of times slower. With `forbid crossing` and no fixed notes, a chord
+takes it about 0.03 ms for four parts, 1 ms for six, 50 ms for eight and a second for twelve. Time
+and memory multiply with each part, and much faster if parts may cross: eight then take two seconds
+a chord even with the melody fixed, and ten can run out of memory. So forbid crossing in a large
+choir, and charge for parallels between open parts instead of forbidding them.
 
 ## What's proved, checked and tested
-- **Checked on every run,** by plain code that's apart from the search: fixed notes are unchanged,
+- **Checked on every run,** by code that's apart from the searches: fixed notes are unchanged,
   every part is in range, no note is left out while there are enough open parts, nothing forbidden
   is there, and the cost adds up. If one failed, the program would stop with no result. It's proved
-  that no arrangement skips the first three checks. The third shares with the search the code that
+  that no arrangement skips the first three checks. The third shares with the searches the code that
   finds the required bass and the notes that you fixed, which is only tested.
 - **Proved:** two small steps of the vector code. It finds a pitch's place in the octave correctly,
   and never overstates the shortest leap from a range of pitches.
@@ -119,4 +145,6 @@ ten can run out of memory. So forbid crossing in a large choir.
   be reached, that a fixed note on the required bass doesn't get a chord refused, and reading and
   printing the notes. Generated songs are compared with two brute-force voicers, one of which drives
   the built program. Other generated chords are built to be singable, and have to be voiced. The
-  sorting networks for up to 12 parts are tried on every list of zeros and ones.
+  two faster searches are compared with the plain one, note for note, and so are reading and
+  printing with plain versions. The sorting networks for up to 12 parts are tried on every list of
+  zeros and ones.
