@@ -74,12 +74,6 @@ pub fn plain_path(song: Song) -> Path {
   Path.of(song, ways.path_to(last), cost, movement)
 }
 
-fn fastest_path(song: Song) -> Path {
-  small_search.cheapest_path(song) catch Unsuited(_) {
-    large_search.cheapest_path(song) catch Unsuited(_) { plain_path(song) }
-  }
-}
-
 // The largest number that all of the song's points are multiples of, or 0 if there are none.
 fn common_unit(song: Song) -> Int {
   var unit = 0
@@ -90,10 +84,14 @@ fn common_unit(song: Song) -> Int {
   unit
 }
 
-pub fn cheapest_path(song: Song) -> Path {
-  _ = moves.checked_scale(song)
+fn small_or_large_path(song: Song) -> Path {
+  small_search.cheapest_path(song) catch Unsuited(_) { large_search.cheapest_path(song) }
+}
+
+// Fails with Unsuited if both of the faster searches give up.
+pub fn fast_path(song: Song) -> Path {
   unit = common_unit(song)
-  if unit <= 1 { return fastest_path(song) }
+  if unit <= 1 { return small_or_large_path(song) }
 
   // The faster searches need small numbers, and 10, 20 and 50 points choose as 1, 2 and 5 do.
   var reduced = copy song
@@ -101,7 +99,12 @@ pub fn cheapest_path(song: Song) -> Path {
     if rule.verdict is :charge(points) { rule.verdict = :charge(points / unit) }
   }
 
-  var path = fastest_path(reduced)
+  var path = small_or_large_path(reduced)
   path.cost *= unit
   path
+}
+
+pub fn cheapest_path(song: Song) -> Path {
+  _ = moves.checked_scale(song)
+  fast_path(song) catch Unsuited(_) { plain_path(song) }
 }
