@@ -57,7 +57,7 @@ fn audit(song: Song, path: Path) -> List<Charge>? {
   if not fills_the_chords(song, path) { return none }
 
   var charges = List<Charge>()
-  for index, count in tally.count(song, path) {
+  for index, count in tally.count(song, path, song.rules.map(rule => rule.feature)) {
     rule = song.rules[index]
     match rule.verdict {
       :forbid => if count > 0 { return none }

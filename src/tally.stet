@@ -1,29 +1,41 @@
 // Counts what each rule finds in a finished path. It shares no code with the searches, so it checks
 // their answer as well as explaining its cost.
+part proofs/tally
+
 import parallel
 import ./chords { Chord }
+import ./meaning
 import ./paths { Path }
-import ./rules { Gaps, Interval, Spacing }
+import ./rules { Feature, Gaps, Interval, Semitones, Spacing }
 import ./songs { Song }
 
 inline fn excess(value: Int, limit: Int) -> Int { max(value - limit, 0) }
 
 inline fn sum_over_gaps(sorted: [u8], gaps: Gaps, count: fn(Int) -> Int) -> Int {
+  first = if gaps is :every_gap { 1 } else { 2 }
   var total = 0
-  for at in 1..sorted.size {
-    if at > 1 or gaps is :every_gap { total += count(sorted[at] - sorted[at - 1]) }
+  for at in first..sorted.size {
+    invariant total == range_list(first, at).sum(i => count(meaning.gap(sorted, i)))
+
+    total += count(sorted[at] - sorted[at - 1])
   }
 
   total
 }
 
 fn count_crossings(pitches: [u8]) -> Int {
+  claim result == range_list(1, pitches.size)
+    .count(at => meaning.pitch_of(pitches, at) > meaning.pitch_of(pitches, at - 1))
+
   var found = 0
   for at in 1..pitches.size { found += Int(pitches[at] > pitches[at - 1]) }
   found
 }
 
 fn count_spacing(spacing: Spacing, chord: Chord, pitches: [u8], sorted: [u8]) -> Int {
+  proved require sorted == pitches.sorted()
+  claim result == meaning.spacing_count(spacing, chord, pitches)
+
   match spacing {
     :gaps_over(gaps, limit) => sum_over_gaps(sorted, gaps, size => excess(size, limit))
     :gaps_under(gaps, limit) => sum_over_gaps(sorted, gaps, size => excess(limit, size))
@@ -34,21 +46,53 @@ fn count_spacing(spacing: Spacing, chord: Chord, pitches: [u8], sorted: [u8]) ->
 }
 
 // Each voicing is looked at once, however often it's sung.
-fn add_spacing(edit counts: [Int], song: Song, path: Path) {
-  var times = List.filled(path.voicings.size, 0), sorted = List<u8>()
-  for step in path.steps { times[step] += 1 }
+fn count_voicings(song: Song, path: Path, features: [Feature]) -> List<Int> {
+  claim result.size == features.size
+  claim every index, feature in features {
+    result[index] == path.steps.sum(step => count_of(song, path, feature, step))
+  }
 
+  var times = List.filled(path.voicings.size, 0), sorted = List<u8>()
+  for done, step in path.steps {
+    invariant times.size == path.voicings.size
+    invariant every at, seen in times { seen == path.steps[..done].count(earlier => earlier == at) }
+    invariant every earlier in path.steps[..done] { earlier < times.size }
+
+    times[step] += 1
+  }
+
+  var counts = List.filled(features.size, 0)
   for at, voicing in path.voicings {
+    invariant counts.size == features.size
+    invariant every index, feature in features {
+      counts[index] == count_below(song, path, feature, path.steps, at)
+    }
+
+    prove every feature in features {
+      count_below(song, path, feature, path.steps, at + 1)
+        == count_below(song, path, feature, path.steps, at)
+          + times[at] * count_of(song, path, feature, at)
+    } by {
+      one_more_voicing(song, path, feature, path.steps, at)
+    }
+
     if times[at] == 0 { continue }
     sorted.clear()
     sorted.extend(voicing.pitches)
     sorted.sort()
     chord = song.kinds[voicing.kind].chord
-    for index, rule in song.rules {
-      :spacing(spacing) = rule.feature else continue
+    for index, feature in features {
+      invariant counts.size == features.size
+      invariant every i, other in features {
+        counts[i] == count_below(song, path, other, path.steps, if i < index { at + 1 } else { at })
+      }
+
+      :spacing(spacing) = feature else continue
       counts[index] += times[at] * count_spacing(spacing, chord, voicing.pitches, sorted)
     }
   }
+
+  counts
 }
 
 // Moves are counted a stretch at a time, in each part's own line of pitches.
@@ -58,9 +102,12 @@ inline fn distance(a: u8, b: u8) -> u8 { max(a, b) - min(a, b) }
 
 simd fn count_leaps(limit: u8, line: [u8]) -> Int {
   require line.size <= stretch_size + 1
+  claim result == leaps_in(limit, line, line.size)
 
   var total: u32 = 0
   for at in 1..line.size {
+    invariant total == leaps_in(limit, line, at) and total <= 255 * at
+
     total = total +% u32(distance(line[at - 1], line[at]).saturating_sub(limit))
   }
 
@@ -69,10 +116,13 @@ simd fn count_leaps(limit: u8, line: [u8]) -> Int {
 
 simd fn count_parallels(interval: Interval, first: [u8], second: [u8]) -> Int {
   require first.size == second.size, first.size <= stretch_size + 1
+  claim result == parallels_in(interval, first, second, first.size)
 
   (smallest, largest) = (interval.smallest, interval.largest)
   var total: u16 = 0
   for at in 1..first.size {
+    invariant total == parallels_in(interval, first, second, at) and total <= at
+
     before = distance(first[at - 1], second[at - 1]) % 12
     after = distance(first[at], second[at]) % 12
     both_rise = (first[at - 1] < first[at]) & (second[at - 1] < second[at])
@@ -84,33 +134,91 @@ simd fn count_parallels(interval: Interval, first: [u8], second: [u8]) -> Int {
   total
 }
 
-// `by_part` has each part's pitch in each of the path's voicings.
-fn count_moves(song: Song, by_part: [List<u8>], steps: [u32]) -> List<Int> {
-  lines = by_part.map(pitches => steps.map(step => pitches[step]))
-  song.rules.map(rule => match rule.feature {
-    :spacing(_) => 0
-    :leaps_over(limit, parts) => parts.sum(part => count_leaps(limit, lines[part]))
-    :parallel(interval, parts) => {
-      var found = 0
-      for at, a in parts {
-        found += parts[..at].sum(b => count_parallels(interval, lines[a], lines[b]))
+// Each line has `size` pitches.
+fn count_moves(feature: Feature, lines: [List<u8>], size: Size) -> Int {
+  proved require every line in lines { line.size == size }
+  claim result == moves_in(feature, lines, size)
+
+  var found = 0
+  match feature {
+    :spacing(_) => {}
+    :leaps_over(limit, parts) => {
+      for at, part in parts {
+        invariant found == parts[..at].sum(p => leaps_in(limit, line_of(lines, p), size))
+
+        found += count_leaps(limit, lines[part])
       }
 
-      found
+      proof leaps_by_part(limit, parts, lines, size)
     }
-  })
+    :parallel(interval, parts) => for at, a in parts {
+      invariant found == moves_in(:parallel(interval, parts[..at]), lines, size)
+
+      spec before = found
+      for done, b in parts[..at] {
+        invariant found
+          == before + parts[..done].sum(
+            p => parallels_in(interval, line_of(lines, a), line_of(lines, p), size)
+          )
+
+        found += count_parallels(interval, lines[a], lines[b])
+      }
+
+      proof parallels_by_pair(interval, parts[..at + 1], lines, size)
+    }
+  }
+
+  found
 }
 
-// Returns a count for each of the song's rules.
-pub fn count(song: Song, path: Path) -> List<Int> {
+// Counts the moves that start in one stretch. `by_part` has each part's pitch in each voicing.
+fn count_stretch(path: Path, features: [Feature], by_part: [List<u8>], stretch: Size) -> List<Int> {
+  proved require is_by_part(path, by_part)
+  claim result.size == features.size
+  claim every index, feature in features {
+    result[index] == count_in_stretch(path, feature, stretch)
+  }
+
+  start = stretch * stretch_size
+  steps = path.steps[start..].first_items(stretch_size + 1)
+  lines = by_part.map(pitches => steps.map(step => pitches[step]))
+  prove every at in 0..steps.size { column(lines, at) == meaning.sung(path, start + at) }
+  prove every feature in features {
+    moves_in(feature, lines, steps.size) == count_in_stretch(path, feature, stretch)
+  } by {
+    same_moves(path, feature, lines, start, steps.size)
+  }
+
+  features.map(feature => count_moves(feature, lines, steps.size))
+}
+
+// Returns how often each feature is found.
+pub fn count(song: Song, path: Path, features: [Feature]) -> List<Int> {
+  proved require meaning.is_laid_out(song, path)
+  claim result.size == features.size
+  claim every index, feature in features {
+    result[index] == meaning.total_count(song, path, feature)
+  }
+
   by_part =
     List.filled_by(song.parts.size, part => path.voicings.map(voicing => voicing.pitches[part]))
   stretches = parallel.filled_by(
     path.steps.size.ceil_div(stretch_size),
-    at => count_moves(song, by_part, path.steps[at * stretch_size..].first_items(stretch_size + 1)),
+    stretch => count_stretch(path, features, by_part, stretch),
   )
 
-  var counts = List.filled_by(song.rules.size, rule => stretches.sum(found => found[rule]))
-  add_spacing(edit counts, song, path)
+  var counts = count_voicings(song, path, features)
+  for index, edit total in counts {
+    invariant every i in 0..index { counts[i] == meaning.total_count(song, path, features[i]) }
+    invariant every i in index..counts.size {
+      counts[i] == path.steps.sum(step => count_of(song, path, features[i], step))
+    }
+
+    proof all_voicings(song, path, features[index], path.steps.size)
+    proof all_stretches(path, features[index], stretches, index)
+
+    total += stretches.sum(found => found[index])
+  }
+
   counts
 }

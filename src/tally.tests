@@ -22,7 +22,8 @@ fn model_counts(song: Song, beats: [List<u8>]) -> List<Int> {
 fn expect_same_as_model(song: Song, seed: Int, lowest: Int, highest: Int) {
   var rng = random.new(seed)
   beats = song.order.map(_ => song.parts.map(_ => u8(lowest + rng.below(highest - lowest + 1))))
-  expect count(song, Path.of(song, beats, 0, 0)) == model_counts(song, beats)
+  features = song.rules.map(rule => rule.feature)
+  expect count(song, Path.of(song, beats, 0, 0), features) == model_counts(song, beats)
 }
 
 test "any notes at all are counted as the model counts them" (seed: u32) {

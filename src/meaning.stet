@@ -1,0 +1,138 @@
+// What README.md's words mean, for the claims to use. None of this is built, and it calls none of
+// the code that it judges.
+import ./chords { Chord }
+import ./notes { Note }
+import ./paths { Path }
+import ./rules { Feature, Gaps, Interval, Rule, Spacing }
+import ./songs { Song }
+
+// A fifth is seven semitones.
+pub spec fn class_of(note: Note) -> Int { (7 * note.fifths).floor_mod(12) }
+
+pub spec fn pitch_of(voicing: [u8], part: Int) -> Int { voicing.get(part) else 0 }
+
+pub spec fn excess(value: Int, limit: Int) -> Int { max(value - limit, 0) }
+
+// The gap under one of the sorted pitches.
+pub spec fn gap(sorted: [u8], at: Int) -> Int { pitch_of(sorted, at) - pitch_of(sorted, at - 1) }
+
+pub spec fn counted_gaps(gaps: Gaps, parts: Int) -> [Int] {
+  range_list(if gaps is :every_gap { 1 } else { 2 }, parts)
+}
+
+pub spec fn spacing_count(spacing: Spacing, chord: Chord, voicing: [u8]) -> Int {
+  claim result >= 0
+
+  (sorted, parts) = (voicing.sorted(), voicing.size)
+  match spacing {
+    :gaps_over(gaps, limit) => counted_gaps(gaps, parts).sum(at => excess(gap(sorted, at), limit))
+    :gaps_under(gaps, limit) => counted_gaps(gaps, parts).sum(at => excess(limit, gap(sorted, at)))
+    :spread_over(limit) => excess(pitch_of(sorted, parts - 1) - pitch_of(sorted, 0), limit)
+    :crossing => range_list(1, parts).count(at => pitch_of(voicing, at) > pitch_of(voicing, at - 1))
+    :inversions => Int(chord.bass is none and pitch_of(sorted, 0) % 12 != class_of(chord.tones[0]))
+  }
+}
+
+pub spec fn leap(from: [u8], to: [u8], part: Int) -> Int {
+  (pitch_of(to, part) - pitch_of(from, part)).abs()
+}
+
+pub spec fn is_interval(interval: Interval, a: Int, b: Int) -> Bool {
+  interval.smallest <= (a - b).abs() % 12 <= interval.largest
+}
+
+// Whether parts `a` and `b` move the same way, and are that interval apart before and after.
+pub spec fn is_parallel(interval: Interval, from: [u8], to: [u8], a: Int, b: Int) -> Bool {
+  (from_a, from_b) = (pitch_of(from, a), pitch_of(from, b))
+  (to_a, to_b) = (pitch_of(to, a), pitch_of(to, b))
+  ((from_a < to_a and from_b < to_b) or (from_a > to_a and from_b > to_b))
+    and is_interval(interval, from_a, from_b)
+    and is_interval(interval, to_a, to_b)
+}
+
+// How many of `others` move in parallel with `part`.
+pub spec fn parallels_with(
+  interval: Interval,
+  from: [u8],
+  to: [u8],
+  part: Int,
+  others: [Size],
+) -> Int {
+  others.count(other => is_parallel(interval, from, to, part, other))
+}
+
+pub spec fn parallel_count(interval: Interval, from: [u8], to: [u8], parts: [Size]) -> Int {
+  claim result >= 0
+
+  last = parts.last() else return 0
+  others = parts[..parts.size - 1]
+  parallel_count(interval, from, to, others) + parallels_with(interval, from, to, last, others)
+}
+
+pub spec fn move_count(feature: Feature, from: [u8], to: [u8]) -> Int {
+  claim result >= 0
+
+  match feature {
+    :spacing(_) => 0
+    :leaps_over(limit, parts) => parts.sum(part => excess(leap(from, to, part), limit))
+    :parallel(interval, parts) => parallel_count(interval, from, to, parts)
+  }
+}
+
+// Each step is a voicing for that beat of the song, with a pitch for each part. The path may stop
+// before the song does.
+pub spec fn is_laid_out(song: Song, path: Path) -> Bool {
+  path.steps.size <= song.order.size
+    and (every at, step in path.steps {
+      step < path.voicings.size and path.voicings[step].kind == song.order[at]
+    })
+    and every voicing in path.voicings {
+      voicing.kind < song.kinds.size and voicing.pitches.size == song.parts.size
+    }
+}
+
+// Each part's pitch at one beat.
+pub spec fn sung(path: Path, at: Int) -> [u8] {
+  step = path.steps.get(at) else return []
+  voicing = path.voicings.get(step) else return []
+  voicing.pitches
+}
+
+// What a rule counts in one beat's voicing.
+pub spec fn count_in(song: Song, path: Path, feature: Feature, at: Int) -> Int {
+  claim result >= 0
+
+  :spacing(spacing) = feature else return 0
+  kind = song.order.get(at) else return 0
+  beat = song.kinds.get(kind) else return 0
+  spacing_count(spacing, beat.chord, sung(path, at))
+}
+
+// What it counts in the move to a beat from the one before.
+pub spec fn count_into(path: Path, feature: Feature, at: Int) -> Int {
+  claim result >= 0
+
+  move_count(feature, sung(path, at - 1), sung(path, at))
+}
+
+pub spec fn total_count(song: Song, path: Path, feature: Feature) -> Int {
+  range_list(0, path.steps.size).sum(at => count_in(song, path, feature, at))
+    + range_list(1, path.steps.size).sum(at => count_into(path, feature, at))
+}
+
+pub spec fn has_nothing_forbidden(song: Song, path: Path) -> Bool {
+  every rule in song.rules {
+    if rule.verdict is :forbid {
+      (every at in 0..path.steps.size { count_in(song, path, rule.feature, at) == 0 })
+        and every at in 1..path.steps.size { count_into(path, rule.feature, at) == 0 }
+    }
+  }
+}
+
+pub spec fn points_of(rule: Rule) -> Int {
+  if rule.verdict is :charge(points) { points } else { 0 }
+}
+
+pub spec fn cost(song: Song, path: Path) -> Int {
+  song.rules.sum(rule => points_of(rule) * total_count(song, path, rule.feature))
+}
