@@ -1,5 +1,9 @@
 // The search's answer, once plain code has checked it against the song.
+part proofs/arrangements
+
+import ./meaning
 import ./paths { Path }
+import ./rules { Feature, Rule }
 import ./search
 import ./songs { Beat, Part, Song }
 import ./tally
@@ -48,17 +52,53 @@ fn fills_the_chords(song: Song, path: Path) -> Bool {
   })
 }
 
-// Returns the path's charges, or none if it breaks a rule of the song's or has the wrong cost.
-fn audit(song: Song, path: Path) -> List<Charge>? {
-  claim if result is not none { suits_the_singers(song, path) }
-  claim if result is not none { fills_the_chords(song, path) }
+// Each rule that has points is listed, in order, with what it counts and what that comes to.
+spec fn lists_the_charges(song: Song, path: Path, some_rules: [Rule], charges: [Charge]) -> Bool {
+  rule = some_rules.last() else return charges.is_empty()
+  earlier = some_rules[..some_rules.size - 1]
+  :charge(points) = rule.verdict else return lists_the_charges(song, path, earlier, charges)
+  charge = charges.last() else return false
+  charge.rule == rule.text
+    and charge.count == meaning.total_count(song, path, rule.feature)
+    and charge.cost == points * charge.count
+    and lists_the_charges(song, path, earlier, charges[..charges.size - 1])
+}
 
-  if not suits_the_singers(song, path) { return none }
-  if not fills_the_chords(song, path) { return none }
+// The totals that are printed under the singers' lines are those lines' own.
+spec fn adds_up(song: Song, path: Path, charges: [Charge]) -> Bool {
+  path.cost == meaning.cost(song, path)
+    and path.movement == meaning.movement(song, path)
+    and lists_the_charges(song, path, song.rules, charges)
+    and charges.sum(charge => charge.cost) == path.cost
+}
+
+// Returns the path's charges, or none if it has something forbidden or the wrong totals.
+fn charges_of(song: Song, path: Path) -> List<Charge>? {
+  proved require meaning.is_laid_out(song, path)
+  claim if result is not none { meaning.has_nothing_forbidden(song, path) }
+  claim if result is some(charges) { adds_up(song, path, charges) }
+
+  // Movement is what a rule on leaps over 0 would count.
+  every_part = List.filled_by(song.parts.size, part => Size(part))
+  proof leaps_over_zero(song, path, every_part)
+  var features = song.rules.map(rule => rule.feature)
+  features.push(Feature.leaps_over(0, every_part))
+  counts = tally.count(song, path, features)
+  if counts[song.rules.size] != path.movement { return none }
 
   var charges = List<Charge>()
-  for index, count in tally.count(song, path, song.rules.map(rule => rule.feature)) {
-    rule = song.rules[index]
+  for index, rule in song.rules {
+    invariant every done in song.rules[..index] {
+      done.verdict is not :forbid or meaning.is_absent(song, path, done.feature)
+    }
+
+    invariant lists_the_charges(song, path, song.rules[..index], charges)
+    invariant charges.sum(charge => charge.cost) == song.rules[..index].sum(
+      done => meaning.points_of(done) * meaning.total_count(song, path, done.feature)
+    )
+
+    count = counts[index]
+    proof none_anywhere(song, path, rule.feature)
     match rule.verdict {
       :forbid => if count > 0 { return none }
       :charge(points) => charges.push(Charge { rule: rule.text, count, cost: count * points })
@@ -68,9 +108,23 @@ fn audit(song: Song, path: Path) -> List<Charge>? {
   if charges.sum(charge => charge.cost) == path.cost { charges } else { none }
 }
 
+// Returns the path's charges, or none if it breaks a rule of the song's or has the wrong totals.
+fn audit(song: Song, path: Path) -> List<Charge>? {
+  claim if result is not none { suits_the_singers(song, path) }
+  claim if result is not none { fills_the_chords(song, path) }
+  claim if result is not none { meaning.has_nothing_forbidden(song, path) }
+  claim if result is some(charges) { adds_up(song, path, charges) }
+
+  if not suits_the_singers(song, path) { return none }
+  if not fills_the_chords(song, path) { return none }
+  charges_of(song, path)
+}
+
 pub fn arrange(song: Song) -> Arrangement {
   claim if succeeds { suits_the_singers(song, result.path) }
   claim if succeeds { fills_the_chords(song, result.path) }
+  claim if succeeds { meaning.has_nothing_forbidden(song, result.path) }
+  claim if succeeds { adds_up(song, result.path, result.charges) }
 
   path = search.cheapest_path(song)
   charges = audit(song, path) else panic("the search's path doesn't fit the song")

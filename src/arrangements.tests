@@ -1,3 +1,4 @@
+import ./model
 import ./samples { song_of }
 
 const duet = """
@@ -10,9 +11,12 @@ const duet = """
   High   G4 .
   """
 
-fn passes(voicings: List<List<u8>>, cost: Int) -> Bool {
+// The path claims its true movement, plus `extra_movement`.
+fn passes(voicings: List<List<u8>>, cost: Int, extra_movement: Int = 0) -> Bool {
   song = song_of(duet)
-  audit(song, Path.of(song, voicings, cost, 0)) is not none
+  pitches = voicings.map(voicing => voicing.map(pitch => Int(pitch)))
+  movement = if pitches is [from, to] { model.movement(from[..to.size].list(), to) } else { 0 }
+  audit(song, Path.of(song, voicings, cost, movement + extra_movement)) is not none
 }
 
 test "the cost is explained rule by rule" {
@@ -24,14 +28,15 @@ test "the cost is explained rule by rule" {
 
 test "the audit refuses each kind of wrong answer" {
   expect passes([[67, 48], [69, 50]], 7)
-  expect not passes([[67, 48], [69, 50]], 8)   // The cost is wrong.
-  expect not passes([[67, 48]], 0)             // A chord is missing.
-  expect not passes([[67, 48], [69]], 4)       // A part is.
-  expect not passes([[72, 55], [69, 50]], 16)  // The fixed note has changed.
-  expect not passes([[67, 48], [62, 45]], 16)  // A part is too low.
-  expect not passes([[67, 60], [74, 57]], 20)  // A part is too high.
-  expect not passes([[67, 48], [62, 57]], 28)  // A leap is forbidden.
-  expect not passes([[67, 48], [62, 50]], 14)  // A note is left out.
+  expect not passes([[67, 48], [69, 50]], 8)               // The cost is wrong.
+  expect not passes([[67, 48], [69, 50]], 7, each(-1, 1))  // The movement is.
+  expect not passes([[67, 48]], 0)                         // A chord is missing.
+  expect not passes([[67, 48], [69]], 4)                   // A part is.
+  expect not passes([[72, 55], [69, 50]], 16)              // The fixed note has changed.
+  expect not passes([[67, 48], [62, 45]], 16)              // A part is too low.
+  expect not passes([[67, 60], [74, 57]], 20)              // A part is too high.
+  expect not passes([[67, 48], [62, 57]], 28)              // A leap is forbidden.
+  expect not passes([[67, 48], [62, 50]], 14)              // A note is left out.
 }
 
 test "the audit refuses a voicing that's right for another beat" {

@@ -37,6 +37,10 @@ pub spec fn leap(from: [u8], to: [u8], part: Int) -> Int {
   (pitch_of(to, part) - pitch_of(from, part)).abs()
 }
 
+pub spec fn moved(parts: Int, from: [u8], to: [u8]) -> Int {
+  range_list(0, parts).sum(part => leap(from, to, part))
+}
+
 pub spec fn is_interval(interval: Interval, a: Int, b: Int) -> Bool {
   interval.smallest <= (a - b).abs() % 12 <= interval.largest
 }
@@ -120,12 +124,14 @@ pub spec fn total_count(song: Song, path: Path, feature: Feature) -> Int {
     + range_list(1, path.steps.size).sum(at => count_into(path, feature, at))
 }
 
+pub spec fn is_absent(song: Song, path: Path, feature: Feature) -> Bool {
+  (every at in 0..path.steps.size { count_in(song, path, feature, at) == 0 })
+    and every at in 1..path.steps.size { count_into(path, feature, at) == 0 }
+}
+
 pub spec fn has_nothing_forbidden(song: Song, path: Path) -> Bool {
   every rule in song.rules {
-    if rule.verdict is :forbid {
-      (every at in 0..path.steps.size { count_in(song, path, rule.feature, at) == 0 })
-        and every at in 1..path.steps.size { count_into(path, rule.feature, at) == 0 }
-    }
+    rule.verdict is not :forbid or is_absent(song, path, rule.feature)
   }
 }
 
@@ -135,4 +141,9 @@ pub spec fn points_of(rule: Rule) -> Int {
 
 pub spec fn cost(song: Song, path: Path) -> Int {
   song.rules.sum(rule => points_of(rule) * total_count(song, path, rule.feature))
+}
+
+pub spec fn movement(song: Song, path: Path) -> Int {
+  range_list(1, path.steps.size)
+    .sum(at => moved(song.parts.size, sung(path, at - 1), sung(path, at)))
 }
