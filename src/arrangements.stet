@@ -1,11 +1,12 @@
 // The search's answer, once plain code has checked it against the song.
 part proofs/arrangements
 
+import ./candidates
 import ./meaning
 import ./paths { Path }
 import ./rules { Feature, Rule }
 import ./search
-import ./songs { Beat, Part, Song }
+import ./songs { Song }
 import ./tally
 
 // What one rule added to the cost.
@@ -21,34 +22,17 @@ fn covers_the_song(song: Song, path: Path) -> Bool {
   }
 }
 
-// Every part has a note. It's in the part's range, and is the fixed one if any is.
-fn is_singable(song: Song, beat: Beat, pitches: [u8]) -> Bool {
-  pitches.size == song.parts.size and every part, pitch in pitches {
-    song.parts[part].low <= pitch <= song.parts[part].high
-      and if beat.fixed[part] is some(note) { pitch == note.pitch } else { true }
+fn has_only_candidates(song: Song, path: Path) -> Bool {
+  claim if result {
+    every voicing in path.voicings {
+      voicing.kind < song.kinds.size
+        and meaning.is_candidate(song, song.kinds[voicing.kind], voicing.pitches)
+    }
   }
-}
 
-fn suits_the_singers(song: Song, path: Path) -> Bool {
-  covers_the_song(song, path) and path.voicings.all(voicing => {
-    voicing.kind < song.kinds.size and is_singable(song, song.kinds[voicing.kind], voicing.pitches)
-  })
-}
-
-// Every tone is sung, unless the open parts are too few for the unfixed ones and the required bass.
-fn is_full_enough(song: Song, beat: Beat, pitches: [u8]) -> Bool {
-  tones = beat.chord.tones
-  if tones.all(tone => pitches.any(pitch => pitch % 12 == tone.class())) { return true }
-
-  bass = song.required_bass(beat.chord)
-  needed = tones.count(tone => not beat.fixes(tone.class()) or bass == tone.class())
-  beat.fixed.count(fixed => fixed is none) < needed
-}
-
-fn fills_the_chords(song: Song, path: Path) -> Bool {
   path.voicings.all(voicing => {
     voicing.kind < song.kinds.size
-      and is_full_enough(song, song.kinds[voicing.kind], voicing.pitches)
+      and candidates.is_candidate(song, song.kinds[voicing.kind], voicing.pitches)
   })
 }
 
@@ -110,21 +94,29 @@ fn charges_of(song: Song, path: Path) -> List<Charge>? {
 
 // Returns the path's charges, or none if it breaks a rule of the song's or has the wrong totals.
 fn audit(song: Song, path: Path) -> List<Charge>? {
-  claim if result is not none { suits_the_singers(song, path) }
-  claim if result is not none { fills_the_chords(song, path) }
-  claim if result is not none { meaning.has_nothing_forbidden(song, path) }
+  claim if result is not none { meaning.is_arrangement(song, path, song.order.size) }
   claim if result is some(charges) { adds_up(song, path, charges) }
 
-  if not suits_the_singers(song, path) { return none }
-  if not fills_the_chords(song, path) { return none }
+  if not covers_the_song(song, path) or not has_only_candidates(song, path) { return none }
   charges_of(song, path)
 }
 
 pub fn arrange(song: Song) -> Arrangement {
-  claim if succeeds { suits_the_singers(song, result.path) }
-  claim if succeeds { fills_the_chords(song, result.path) }
-  claim if succeeds { meaning.has_nothing_forbidden(song, result.path) }
+  claim if succeeds { meaning.is_arrangement(song, result.path, song.order.size) }
   claim if succeeds { adds_up(song, result.path, result.charges) }
+
+  // Rules 1, 2, 3 and 8 follow, and are spelled out so that no edit to the above can lose one.
+  claim if succeeds {
+    every at in 0..song.order.size {
+      (beat, voicing) = (song.kinds[song.order[at]], meaning.sung(result.path, at))
+      meaning.keeps_fixed_notes(beat, voicing)
+        and meaning.is_in_range(song, voicing)
+        and (meaning.is_complete(beat.chord, voicing)
+          or not meaning.has_enough_open_parts(song, beat))
+    }
+  }
+
+  claim if succeeds { meaning.has_nothing_forbidden(song, result.path) }
 
   path = search.cheapest_path(song)
   charges = audit(song, path) else panic("the search's path doesn't fit the song")

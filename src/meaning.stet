@@ -4,12 +4,92 @@ import ./chords { Chord }
 import ./notes { Note }
 import ./paths { Path }
 import ./rules { Feature, Gaps, Interval, Rule, Spacing }
-import ./songs { Song }
+import ./songs { Beat, Song }
 
 // A fifth is seven semitones.
 pub spec fn class_of(note: Note) -> Int { (7 * note.fifths).floor_mod(12) }
 
 pub spec fn pitch_of(voicing: [u8], part: Int) -> Int { voicing.get(part) else 0 }
+
+pub spec fn keeps_fixed_notes(beat: Beat, voicing: [u8]) -> Bool {
+  every part, fixed in beat.fixed {
+    if fixed is some(note) { pitch_of(voicing, part) == note.pitch } else { true }
+  }
+}
+
+pub spec fn is_in_range(song: Song, voicing: [u8]) -> Bool {
+  voicing.size == song.parts.size
+    and every part, singer in song.parts { singer.low <= voicing[part] <= singer.high }
+}
+
+pub spec fn is_tone(chord: Chord, pitch: Int) -> Bool {
+  any tone in chord.tones { class_of(tone) == pitch % 12 }
+}
+
+pub spec fn is_sung(voicing: [u8], class: Int) -> Bool {
+  any pitch in voicing { pitch % 12 == class }
+}
+
+pub spec fn is_fixed(beat: Beat, class: Int) -> Bool {
+  any fixed in beat.fixed { fixed is some(note) and note.pitch % 12 == class }
+}
+
+pub spec fn is_required_bass(song: Song, chord: Chord, class: Int) -> Bool {
+  if chord.bass is some(bass) { return class == class_of(bass) }
+  class == class_of(chord.tones[0]) and any rule in song.rules {
+    rule.verdict is :forbid and rule.feature is :spacing(:inversions)
+  }
+}
+
+// The note after a slash is the lowest.
+pub spec fn has_its_bass(chord: Chord, voicing: [u8]) -> Bool {
+  bass = chord.bass else return true
+  any lowest in voicing {
+    lowest % 12 == class_of(bass) and every pitch in voicing { lowest <= pitch }
+  }
+}
+
+pub spec fn is_complete(chord: Chord, voicing: [u8]) -> Bool {
+  every tone in chord.tones { is_sung(voicing, class_of(tone)) }
+}
+
+// There's an open part for each note that isn't fixed, and for the required bass too.
+pub spec fn has_enough_open_parts(song: Song, beat: Beat) -> Bool {
+  beat.fixed.count(fixed => fixed is none) >= beat.chord.tones.count(
+    tone => not is_fixed(beat, class_of(tone)) or is_required_bass(song, beat.chord, class_of(tone))
+  )
+}
+
+// No other part has this one's note, in any octave.
+pub spec fn is_alone(voicing: [u8], part: Int) -> Bool {
+  every other, pitch in voicing { other == part or pitch % 12 != pitch_of(voicing, part) % 12 }
+}
+
+// The part is strictly the lowest, on a required bass that a fixed note has too.
+pub spec fn doubles_the_bass(song: Song, beat: Beat, voicing: [u8], part: Int) -> Bool {
+  own = pitch_of(voicing, part)
+  is_required_bass(song, beat.chord, own % 12)
+    and is_fixed(beat, own % 12)
+    and every other, pitch in voicing { other == part or own < pitch }
+}
+
+// An open part sings one of the chord's notes. If any is left out, that's one that nobody else has,
+// unless it doubles the bass.
+pub spec fn is_dealt(song: Song, beat: Beat, voicing: [u8], part: Int) -> Bool {
+  is_tone(beat.chord, pitch_of(voicing, part))
+    and (is_complete(beat.chord, voicing)
+      or is_alone(voicing, part)
+      or doubles_the_bass(song, beat, voicing, part))
+}
+
+// One of the ways to sing a beat, before any rule is applied.
+pub spec fn is_candidate(song: Song, beat: Beat, voicing: [u8]) -> Bool {
+  is_in_range(song, voicing)
+    and keeps_fixed_notes(beat, voicing)
+    and has_its_bass(beat.chord, voicing)
+    and (is_complete(beat.chord, voicing) or not has_enough_open_parts(song, beat))
+    and every part, fixed in beat.fixed { fixed is not none or is_dealt(song, beat, voicing, part) }
+}
 
 pub spec fn excess(value: Int, limit: Int) -> Int { max(value - limit, 0) }
 
@@ -133,6 +213,16 @@ pub spec fn has_nothing_forbidden(song: Song, path: Path) -> Bool {
   every rule in song.rules {
     rule.verdict is not :forbid or is_absent(song, path, rule.feature)
   }
+}
+
+// The path is a way to sing the song's first `beats` chords.
+pub spec fn is_arrangement(song: Song, path: Path, beats: Int) -> Bool {
+  path.steps.size == beats
+    and is_laid_out(song, path)
+    and (every at in 0..beats {
+      is_candidate(song, song.kinds[song.order[at]], sung(path, at))
+    })
+    and has_nothing_forbidden(song, path)
 }
 
 pub spec fn points_of(rule: Rule) -> Int {

@@ -15,7 +15,11 @@ pub data NamedPitch { note: Note, pitch: Pitch }
 
 const letters = "FCGDAEB"
 
-pub fn Note.class(self) -> PitchClass { u8(@fifths.floor_mod(12) * 7 % 12) }
+pub fn Note.class(self) -> PitchClass {
+  claim result == (7 * @fifths).floor_mod(12)
+
+  u8(@fifths.floor_mod(12) * 7 % 12)
+}
 
 // The letter's position in `letters`.
 fn Note.letter(self) -> Int { (@fifths + 1).floor_mod(7) }
