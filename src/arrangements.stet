@@ -5,7 +5,7 @@ import ./candidates
 import ./meaning
 import ./paths { Path }
 import ./rules { Feature, Rule }
-import ./search
+import ./search { Unreachable }
 import ./songs { Song }
 import ./tally
 
@@ -14,10 +14,10 @@ pub data Charge { rule: Text, count: Int, cost: Int }
 
 pub type Arrangement { pub readonly path: Path, pub readonly charges: List<Charge> }
 
-// Every beat has a voicing, and it's one for that kind of beat. So what holds for each of the
-// path's voicings holds all through the song.
-fn covers_the_song(song: Song, path: Path) -> Bool {
-  path.steps.size == song.order.size and every at, step in path.steps {
+// Each of the first `beats` has a voicing, and it's one for that kind of beat. So what holds for
+// each of the path's voicings holds all through them.
+fn covers(song: Song, path: Path, beats: Size) -> Bool {
+  path.steps.size == beats <= song.order.size and every at, step in path.steps {
     step < path.voicings.size and path.voicings[step].kind == song.order[at]
   }
 }
@@ -93,11 +93,11 @@ fn charges_of(song: Song, path: Path) -> List<Charge>? {
 }
 
 // Returns the path's charges, or none if it breaks a rule of the song's or has the wrong totals.
-fn audit(song: Song, path: Path) -> List<Charge>? {
-  claim if result is not none { meaning.is_arrangement(song, path, song.order.size) }
+fn audit(song: Song, path: Path, beats: Size) -> List<Charge>? {
+  claim if result is not none { meaning.is_arrangement(song, path, beats) }
   claim if result is some(charges) { adds_up(song, path, charges) }
 
-  if not covers_the_song(song, path) or not has_only_candidates(song, path) { return none }
+  if not covers(song, path, beats) or not has_only_candidates(song, path) { return none }
   charges_of(song, path)
 }
 
@@ -118,7 +118,14 @@ pub fn arrange(song: Song) -> Arrangement {
 
   claim if succeeds { meaning.has_nothing_forbidden(song, result.path) }
 
-  path = search.cheapest_path(song)
-  charges = audit(song, path) else panic("the search's path doesn't fit the song")
+  // No earlier chord could have been named.
+  claim if fails Unreachable(stuck) { meaning.is_arrangement(song, stuck.so_far, stuck.beat) }
+
+  path = search.cheapest_path(song) catch Unreachable(stuck) {
+    _ = audit(song, stuck.so_far, stuck.beat) else panic("the chords before it weren't reached")
+    fail stuck
+  }
+
+  charges = audit(song, path, song.order.size) else panic("the search's path doesn't fit the song")
   Arrangement { path, charges }
 }

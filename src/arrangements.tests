@@ -16,7 +16,7 @@ fn passes(voicings: List<List<u8>>, cost: Int, extra_movement: Int = 0) -> Bool 
   song = song_of(duet)
   pitches = voicings.map(voicing => voicing.map(pitch => Int(pitch)))
   movement = if pitches is [from, to] { model.movement(from[..to.size].list(), to) } else { 0 }
-  audit(song, Path.of(song, voicings, cost, movement + extra_movement)) is not none
+  audit(song, Path.of(song, voicings, cost, movement + extra_movement), 2) is not none
 }
 
 test "the cost is explained rule by rule" {
@@ -42,8 +42,8 @@ test "the audit refuses each kind of wrong answer" {
 test "the audit refuses a voicing that's right for another beat" {
   song = song_of("part A C4 C5\nchords C C\nA C4 E4")
   path = Path.of(song, [[60], [64]], 0, 4)
-  expect audit(song, path) is not none
-  expect audit(song, Path { ..path, steps: each([0, 0], [0, 2]) }) is none
+  expect audit(song, path, 2) is not none
+  expect audit(song, Path { ..path, steps: each([0, 0], [0, 2]) }, 2) is none
 }
 
 test "the audit lets a note give way only to a required bass, with no part to spare" {
@@ -55,11 +55,15 @@ test "the audit lets a note give way only to a required bass, with no part to sp
   )
 
   song = song_of("part S C4 A5\npart A G3 D5\npart B F2 C4\n{lines}\nS C5")
-  expect (audit(song, Path.of(song, [pitches], 0, 0)) is not none) == is_allowed
+  expect (audit(song, Path.of(song, [pitches], 0, 0), 1) is not none) == is_allowed
 }
 
 test "every path that's found passes the audit" (_run: u16) {
   song = if each(false, true) { samples.any_song_with_fixed_basses() } else { samples.any_song() }
-  path = search.cheapest_path(song) catch search.Unreachable(_) { return }
-  expect audit(song, path) is not none
+  path = search.cheapest_path(song) catch Unreachable(stuck) {
+    expect audit(song, stuck.so_far, stuck.beat) is not none
+    return
+  }
+
+  expect audit(song, path, song.order.size) is not none
 }

@@ -15,8 +15,8 @@ pub type Obstacle =
   | no_voicing
   | no_move(voicings: Size)  // There are this many, but no allowed move leads to one.
 
-// The first chord that no path reaches.
-pub data Unreachable { beat: Size, obstacle: Obstacle }
+// The first chord that no path reaches, and a path through those before it, to show that it is.
+pub data Unreachable { beat: Size, obstacle: Obstacle, so_far: Path }
 
 // How many voicings one thread finds origins for at a time.
 const batch_size = 256
@@ -25,12 +25,12 @@ fn survivors_at(song: Song, at: Size) -> Survivors {
   beat = song.beat(at)
   for index, part in song.parts {
     if beat.fixed[index] is some(note) and not (part.low <= note.pitch <= part.high) {
-      fail Unreachable { beat: at, obstacle: :out_of_range(index) }
+      fail Obstacle.out_of_range(index)
     }
   }
 
   survivors = spacing.sift(dealing.deal(song, beat), beat.chord, song.rules)
-  if survivors.voicings.count == 0 { fail Unreachable { beat: at, obstacle: :no_voicing } }
+  if survivors.voicings.count == 0 { fail Obstacle.no_voicing }
   survivors
 }
 
@@ -43,35 +43,54 @@ fn best_origins(from: Origins, prices: Moves, next: Survivors) -> List<Origin?> 
   found
 }
 
+// The best paths through the chords so far.
+type Progress {
+  ways: Trail,
+  scores: List<Int>,  // For each of the latest chord's voicings that's reached.
+}
+
+fn Progress.start(song: Song, prices: Moves) -> Progress {
+  opening = survivors_at(song, 0)
+  scores = opening.prices.map(price => price * prices.scale)
+  Progress { ways: Trail.new(take opening.voicings), scores }
+}
+
+// Nothing changes if there's an obstacle.
+fn Progress.advance(edit self, song: Song, prices: Moves, at: Size) {
+  next = survivors_at(song, at)
+  found = best_origins(Origins.new(@ways.latest(), @scores), prices, next)
+
+  var parents = List<Size>(), scores = List<Int>()
+  for voicing, best in found {
+    origin = best else continue
+    parents.push(origin.voicing)
+    scores.push(origin.score + next.prices[voicing] * prices.scale)
+  }
+
+  if parents.is_empty() { fail Obstacle.no_move(found.size) }
+  @ways.extend(next.voicings.filter(voicing => found[voicing] is not none), parents)
+  @scores = scores
+}
+
+fn Progress.best_path(self, song: Song, scale: Int) -> Path {
+  last = @scores.find_min_by(score => score) else panic("the latest chord was reached")
+  Path.of(song, @ways.path_to(last), @scores[last].floor_div(scale), @scores[last].floor_mod(scale))
+}
+
 // This takes on any song, and the faster searches have to agree with it.
 pub fn plain_path(song: Song) -> Path {
   prices = Moves.new(song)
-  opening = survivors_at(song, 0)
-  var scores = opening.prices.map(price => price * prices.scale)
-  var ways = Trail.new(take opening.voicings)
-
-  for at in 1..song.order.size {
-    next = survivors_at(song, at)
-    found = best_origins(Origins.new(ways.latest(), scores), prices, next)
-
-    var parents = List<Size>()
-    scores.clear()
-    for voicing, best in found {
-      origin = best else continue
-      parents.push(origin.voicing)
-      scores.push(origin.score + next.prices[voicing] * prices.scale)
-    }
-
-    if parents.is_empty() {
-      fail Unreachable { beat: at, obstacle: :no_move(found.size) }
-    }
-
-    ways.extend(next.voicings.filter(voicing => found[voicing] is not none), parents)
+  var progress = Progress.start(song, prices) catch obstacle {
+    fail Unreachable { beat: 0, obstacle, so_far: Path.of(song, [], 0, 0) }
   }
 
-  last = scores.find_min_by(score => score) else panic("the last chord was reached")
-  (cost, movement) = (scores[last].floor_div(prices.scale), scores[last].floor_mod(prices.scale))
-  Path.of(song, ways.path_to(last), cost, movement)
+  for at in 1..song.order.size {
+    progress.advance(song, prices, at) catch obstacle {
+      fail Unreachable { beat: at, obstacle, so_far: progress.best_path(song, prices.scale) }
+    }
+  }
+
+  progress.best_path(song, prices.scale)
 }
 
 // The largest number that all of the song's points are multiples of, or 0 if there are none.

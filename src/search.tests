@@ -67,12 +67,14 @@ test "the first chord that can't be reached is named, whatever is wrong with lat
   expect cheapest_path(song_of("{melody}forbid leaps over 11")) fails Unreachable {
     beat: 1,
     obstacle: :no_move(_),
+    ..,
   }
 
-  expect cheapest_path(song_of(melody)) fails Unreachable { beat: 2, obstacle: :no_voicing }
+  expect cheapest_path(song_of(melody)) fails Unreachable { beat: 2, obstacle: :no_voicing, .. }
   expect cheapest_path(song_of(melody.replace("C/E", "C"))) fails Unreachable {
     beat: 3,
     obstacle: :out_of_range(0),
+    ..,
   }
 }
 
