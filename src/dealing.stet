@@ -58,8 +58,22 @@ data Pairing {
 }
 
 fn pairings(pitches: [u8]) -> List<Pairing> {
+  claim result.size == pitches.size
+  claim every at, step in result {
+    every k in 0..lanes {
+      step.pitches[k] == pitches[(at * lanes + k) % pitches.size]
+        and step.parents[k] == (at * lanes + k) / pitches.size
+    }
+  }
+
   var all = List.filled(pitches.size, Pairing { parents: [0; lanes], pitches: [0; lanes] })
   for pair in 0..lanes * pitches.size {
+    invariant all.size == pitches.size
+    invariant every done in 0..pair {
+      all[done / lanes].pitches[done % lanes] == pitches[done % pitches.size]
+        and all[done / lanes].parents[done % lanes] == done / pitches.size
+    }
+
     all[pair / lanes].parents[pair % lanes] = u8(pair / pitches.size)
     all[pair / lanes].pitches[pair % lanes] = pitches[pair % pitches.size]
   }
@@ -104,6 +118,8 @@ inline fn count_doubling(edit counts: Row, block: [Row], doubling: Doubling) {
 }
 
 simd fn add_part(so_far: Voicings, pitches: [u8], demand: Demand) -> Voicings {
+  require pitches.all(pitch => pitch <= 127)
+
   part = so_far.parts
   steps = pairings(pitches)
   var dealt = Voicings.new(part + 1)

@@ -106,7 +106,7 @@ pub fn Half.keep_only(edit self, is_used: [Bool]) {
   }
 
   @positions = positions
-  @kept = @kept.filter(at => is_used[at])
+  @kept = @kept.filter(is_used[..@kept.count])
   @lay_out()
 }
 

@@ -68,7 +68,7 @@ fn Progress.advance(edit self, song: Song, prices: Moves, at: Size) {
   }
 
   if parents.is_empty() { fail Obstacle.no_move(found.size) }
-  @ways.extend(next.voicings.filter(voicing => found[voicing] is not none), parents)
+  @ways.extend(next.voicings.filter(found.map(best => best is not none)), parents)
   @scores = scores
 }
 

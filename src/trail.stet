@@ -30,7 +30,7 @@ fn Layer.keep_only(edit self, edit parents: [Size]) -> Bool {
   }
 
   for edit parent in parents { parent = new_position[parent] }
-  @voicings = @voicings.filter(voicing => is_used[voicing])
+  @voicings = @voicings.filter(is_used)
   @parents = kept_parents
   true
 }
