@@ -5,7 +5,10 @@ pub data Chord {
   symbol: Text,
   tones: List<Note>,  // The root comes first, and no pitch class comes twice.
   bass: Note?,        // The note after the slash, which is also one of the tones.
-} where tones.size > 0
+}
+  where tones.size > 0 and every at, tone in tones {
+    every earlier in 0..at { tones[earlier].class() != tone.class() }
+  }
 
 // Each tone of a kind of chord, spelled as it is when the root is C.
 table tones_on_c(suffix: Str) -> Str? {

@@ -1,7 +1,10 @@
 // Generates a chord's candidate voicings, a part at a time. Each step pairs every voicing so far
 // with every pitch that the next part could sing, and compacts away the dead ends.
+part proofs/dealing
+
 import masks
 import ./chords { Chord }
+import ./meaning
 import ./notes { NamedPitch, Pitch, PitchClass }
 import ./rows { Mask, Row, lanes }
 import ./songs { Beat, Part, Song }
@@ -24,12 +27,24 @@ pub data Demand {
 
 // The pitches that a part could sing, from the lowest up.
 pub fn choices(part: Part, fixed: NamedPitch?, chord: Chord) -> List<u8> {
+  claim every pitch in result { pitch <= 127 }
+  claim every pitch in part.low..=part.high {
+    if (if fixed is some(note) { pitch == note.pitch } else { meaning.is_tone(chord, pitch) }) {
+      result.has(u8(pitch))
+    }
+  }
+
   if fixed is some(note) {
     return if part.low <= note.pitch <= part.high { [note.pitch] } else { [] }
   }
 
   var classes: u16 = 0, pitches = List<u8>()
-  for tone in chord.tones { classes |= u16(1) << tone.class() }
+  for at, tone in chord.tones {
+    invariant every done in chord.tones[..at] { (classes >> done.class()) & 1 == 1 }
+
+    classes |= u16(1) << tone.class()
+  }
+
   for pitch in part.low..=part.high {
     if (classes >> (pitch % 12)) & 1 == 1 { pitches.push(pitch) }
   }
@@ -82,6 +97,8 @@ fn pairings(pitches: [u8]) -> List<Pairing> {
 }
 
 inline fn classes_of(pitches: Row) -> Row {
+  claim every k in 0..lanes { pitches[k] > 127 or result[k] == pitches[k] % 12 }
+
   var classes = [u8(0); lanes]
   for k in 0..lanes { classes[k] = rows.mod_12(pitches[k]) }
   classes
@@ -89,15 +106,28 @@ inline fn classes_of(pitches: Row) -> Row {
 
 // Counts, in each lane, how many of `wanted` are in some row of `classes`.
 inline fn count_sung(classes: [Row], wanted: [PitchClass]) -> Row {
+  claim every k in 0..lanes {
+    result[k] == wanted.count(class => rows.lane(classes, k).has(class))
+  }
+
   var counts = [u8(0); lanes]
-  for class in wanted {
+  for at, class in wanted {
+    invariant every k in 0..lanes {
+      counts[k] == wanted[..at].count(done => rows.lane(classes, k).has(done))
+    }
+
     var is_sung = [u8(0); lanes]
-    for row in classes {
+    for part, row in classes {
+      invariant every k in 0..lanes {
+        is_sung[k] == Int(any done in classes[..part] { done[k] == class })
+      }
+
       for k in 0..lanes {
         is_sung[k] |= if row[k] == class { 1 } else { 0 }
       }
     }
 
+    prove every k in 0..lanes { is_sung[k] == Int(rows.lane(classes, k).has(class)) }
     for k in 0..lanes { counts[k] += is_sung[k] }
   }
 
@@ -107,8 +137,16 @@ inline fn count_sung(classes: [Row], wanted: [PitchClass]) -> Row {
 // Adds one in each lane whose lowest pitch is the doubled bass. A later part may go lower, and the
 // lane then no longer counts it.
 inline fn count_doubling(edit counts: Row, block: [Row], doubling: Doubling) {
+  claim every k in 0..lanes {
+    counts[k] == (old counts)[k] + Int(doubling.is_in(rows.lane(block, k)))
+  }
+
   var lowest = [doubling.below; lanes]
-  for row in block {
+  for part, row in block {
+    invariant every k in 0..lanes {
+      lowest[k] == lowest_of(rows.lane(block, k), part, doubling.below)
+    }
+
     for k in 0..lanes { lowest[k] = min(lowest[k], row[k]) }
   }
 
@@ -117,8 +155,42 @@ inline fn count_doubling(edit counts: Row, block: [Row], doubling: Doubling) {
   }
 }
 
+// The lanes that have as many of the demand's classes as it asks for. `classes` is scratch space.
+inline fn full_lanes(block: [Row], demand: Demand, edit classes: [Row]) -> Mask {
+  proved require rows.are_pitches(block), classes.size == block.size
+  claim every k in 0..lanes {
+    rows.has(result, k) == (demand.count(rows.lane(block, k)) >= demand.at_least)
+  }
+
+  for part, row in block {
+    invariant every done in 0..part {
+      every k in 0..lanes { classes[done][k] == block[done][k] % 12 }
+    }
+
+    classes[part] = classes_of(row)
+  }
+
+  prove every k in 0..lanes {
+    every class in demand.classes {
+      rows.lane(classes, k).has(class) == meaning.is_sung(rows.lane(block, k), class)
+    }
+  }
+
+  var sung = count_sung(classes, demand.classes)
+  prove every k in 0..lanes {
+    sung[k] == demand.classes.count(class => meaning.is_sung(rows.lane(block, k), class))
+  }
+
+  if demand.doubling is some(doubling) { count_doubling(edit sung, block, doubling) }
+  masks.bitmask_x16(k => sung[k] >= demand.at_least)
+}
+
 simd fn add_part(so_far: Voicings, pitches: [u8], demand: Demand) -> Voicings {
   require pitches.all(pitch => pitch <= 127)
+  claim result.parts == so_far.parts + 1
+  claim every index in 0..so_far.count {
+    every pitch in pitches { demand.finds(result, so_far.at(index) + [pitch]) }
+  }
 
   part = so_far.parts
   steps = pairings(pitches)
@@ -126,12 +198,37 @@ simd fn add_part(so_far: Voicings, pitches: [u8], demand: Demand) -> Voicings {
   var block = List.filled(part + 1, [u8(0); lanes]), classes = copy block
 
   for parent_block in 0..so_far.block_count() {
+    invariant dealt.parts == part + 1 and block.size == part + 1 and classes.size == part + 1
+    invariant every index in 0..min(parent_block * lanes, so_far.count) {
+      every pitch in pitches { demand.finds(dealt, so_far.at(index) + [pitch]) }
+    }
+
     parents = so_far.block(parent_block)
     pair_count = so_far.used_lanes(parent_block).count_ones() * pitches.size
+    spec earlier = dealt
 
     for at, step in steps[..pair_count.ceil_div(lanes)] {
-      for above, row in parents { block[above] = rows.shuffle(row, step.parents) }
+      invariant dealt.parts == part + 1 and block.size == part + 1 and classes.size == part + 1
+      invariant dealt.extends(earlier)
+      invariant every pair in 0..min(at * lanes, pair_count) {
+        demand.finds(dealt, paired(parents, pitches, pair))
+      }
+
+      for above, row in parents {
+        invariant block.size == part + 1
+        invariant every done in 0..above {
+          every k in 0..lanes { block[done][k] == parents[done][Int(step.parents[k] & 15)] }
+        }
+
+        block[above] = rows.shuffle(row, step.parents)
+      }
+
       block[part] = step.pitches
+      prove rows.are_pitches(block)
+      prove every k in 0..lanes { step.parents[k] < lanes }
+      prove every k in 0..lanes {
+        rows.lane(block, k) == paired(parents, pitches, at * lanes + k)
+      }
 
       var keep: Mask = rows.first_lanes(pair_count - at * lanes)
       if demand.in_order {
@@ -139,14 +236,28 @@ simd fn add_part(so_far: Voicings, pitches: [u8], demand: Demand) -> Voicings {
         keep &= masks.bitmask_x16(k => step.pitches[k] <= above[k])
       }
 
-      if demand.at_least > 0 and keep != 0 {
-        for each_part, row in block { classes[each_part] = classes_of(row) }
-        var sung = count_sung(classes, demand.classes)
-        if demand.doubling is some(doubling) { count_doubling(edit sung, block, doubling) }
-        keep &= masks.bitmask_x16(k => sung[k] >= demand.at_least)
+      if demand.at_least > 0 and keep != 0 { keep &= full_lanes(block, demand, edit classes) }
+      prove every k in 0..lanes {
+        if at * lanes + k < pair_count and demand.is_met(rows.lane(block, k)) { rows.has(keep, k) }
       }
 
       dealt.append(block, keep)
+      prove every pair in at * lanes..min((at + 1) * lanes, pair_count) {
+        demand.finds(dealt, rows.lane(block, pair - at * lanes))
+      }
+    }
+
+    prove every index in parent_block * lanes..min((parent_block + 1) * lanes, so_far.count) {
+      every choice in 0..pitches.size { demand.finds(dealt, so_far.at(index) + [pitches[choice]]) }
+    } by {
+      every_pair(
+        demand,
+        dealt,
+        parents,
+        pitches,
+        min(so_far.count - parent_block * lanes, lanes),
+        index - parent_block * lanes,
+      )
     }
   }
 
@@ -154,6 +265,21 @@ simd fn add_part(so_far: Voicings, pitches: [u8], demand: Demand) -> Voicings {
 }
 
 fn doubling_at(song: Song, beat: Beat) -> Doubling? {
+  claim if result is some(doubling) { meaning.is_fixed(beat, doubling.class) }
+  claim if result is some(doubling) {
+    every fixed in beat.fixed { (fixed?.pitch else 127) >= doubling.below }
+  }
+
+  claim if result is some(doubling) {
+    any fixed in beat.fixed { fixed?.pitch == doubling.below }
+  }
+
+  claim every class in 0..12 {
+    if meaning.is_required_bass(song, beat.chord, class) and meaning.is_fixed(beat, class) {
+      result is some(doubling) and doubling.class == class
+    }
+  }
+
   class = try song.required_bass(beat.chord)
   if not beat.fixes(class) { return none }
   Doubling { class, below: try beat.fixed.filter_map(fixed => fixed?.pitch).min() }
@@ -161,6 +287,8 @@ fn doubling_at(song: Song, beat: Beat) -> Doubling? {
 
 // The chord's tones that no fixed note has.
 pub fn unsung(beat: Beat) -> List<PitchClass> {
+  claim are_unsung(beat, result)
+
   var classes = beat.chord.tones.map(tone => tone.class())
   classes.retain(class => not beat.fixes(class))
   classes
@@ -168,6 +296,8 @@ pub fn unsung(beat: Beat) -> List<PitchClass> {
 
 // What a whole voicing needs to be a candidate. `classes` are the beat's unsung ones.
 pub fn final_demand(song: Song, beat: Beat, classes: [PitchClass]) -> Demand {
+  claim if are_unsung(beat, classes) { is_final(song, beat, result) }
+
   free_parts = beat.fixed.count(fixed => fixed is none)
 
   // With a part to spare, the bass can be doubled anyway, so it mustn't take another tone's place.
@@ -179,11 +309,25 @@ pub fn final_demand(song: Song, beat: Beat, classes: [PitchClass]) -> Demand {
 // Returns the beat's candidates, ordered by the first part's pitch, then the second's, and so on.
 // If crossing is forbidden, that's applied here, since it rules out most of a large choir's.
 pub fn deal(song: Song, beat: Beat) -> Voicings {
+  proved require beat.fixed.size == song.parts.size
+  claim result.parts == song.parts.size
+
+  // No voicing that could be sung is lost.
+  claim every voicing: List<u8> {
+    if meaning.can_be_sung(song, beat, voicing) { result.has(voicing) }
+  }
+
   classes = unsung(beat)
   final = final_demand(song, beat, classes)
 
   var dealt = Voicings.silence(), free_parts = beat.fixed.count(fixed => fixed is none)
   for index, part in song.parts {
+    invariant dealt.parts == index
+      and free_parts == open_parts(beat, beat.fixed.size) - open_parts(beat, index)
+    invariant every voicing: List<u8> {
+      if meaning.can_be_sung(song, beat, voicing) { dealt.has(voicing[..index]) }
+    }
+
     if beat.fixed[index] is none { free_parts -= 1 }
     demand = Demand {
       ..final,
@@ -191,7 +335,18 @@ pub fn deal(song: Song, beat: Beat) -> Voicings {
       in_order: final.in_order and index > 0,
     }
 
-    dealt = add_part(dealt, choices(part, beat.fixed[index], beat.chord), demand)
+    spec earlier = dealt
+    pitches = choices(part, beat.fixed[index], beat.chord)
+    dealt = add_part(dealt, pitches, demand)
+    prove every voicing: List<u8> {
+      if meaning.can_be_sung(song, beat, voicing) { dealt.has(voicing[..index + 1]) }
+    } by {
+      on_the_way(song, beat, final, voicing, index + 1)
+      in_order(song, beat.chord, voicing)
+      prove pitches.has(voicing[index])
+      prove voicing[..index + 1] == voicing[..index] + [voicing[index]]
+      prove demand.is_met(voicing[..index + 1])
+    }
   }
 
   dealt

@@ -113,6 +113,21 @@ pub spec fn spacing_count(spacing: Spacing, chord: Chord, voicing: [u8]) -> Int 
   }
 }
 
+// No rule forbids the voicing.
+pub spec fn is_allowed(preferences: [Rule], chord: Chord, voicing: [u8]) -> Bool {
+  every rule in preferences {
+    if rule.verdict is :forbid and rule.feature is :spacing(spacing) {
+      spacing_count(spacing, chord, voicing) == 0
+    } else {
+      true
+    }
+  }
+}
+
+pub spec fn can_be_sung(song: Song, beat: Beat, voicing: [u8]) -> Bool {
+  is_candidate(song, beat, voicing) and is_allowed(song.rules, beat.chord, voicing)
+}
+
 pub spec fn leap(from: [u8], to: [u8], part: Int) -> Int {
   (pitch_of(to, part) - pitch_of(from, part)).abs()
 }

@@ -26,6 +26,11 @@ pub spec fn Voicings.has(self, voicing: [u8]) -> Bool {
   any index in 0..@count { @at(index) == voicing }
 }
 
+// The table starts with all of `earlier`.
+pub spec fn Voicings.extends(self, earlier: Voicings) -> Bool {
+  @count >= earlier.count and every index in 0..earlier.count { @at(index) == earlier.at(index) }
+}
+
 pub fn Voicings.new(parts: Size) -> Voicings {
   claim result.parts == parts and result.count == 0
 
@@ -33,7 +38,11 @@ pub fn Voicings.new(parts: Size) -> Voicings {
 }
 
 // The one way to voice a chord for no parts, from which dealing starts.
-pub fn Voicings.silence() -> Voicings { Voicings { parts: 0, count: 1, rows: [] } }
+pub fn Voicings.silence() -> Voicings {
+  claim result.parts == 0 and result.count == 1 and result.at(0) == []
+
+  Voicings { parts: 0, count: 1, rows: [] }
+}
 
 pub inline fn Voicings.block_count(self) -> Size { @count.ceil_div(lanes) }
 
@@ -64,9 +73,10 @@ pub inline fn Voicings.append(edit self, block: [Row], keep: Mask) {
   require block.size == @parts
   proved require rows.are_pitches(block)
   claim @parts == old @parts and @count == old @count + keep.count_ones()
-  claim every index in 0..old @count { @at(index) == (old self).at(index) }
+  claim @extends(old self)
   claim every k in 0..lanes {
-    not rows.has(keep, k) or @at(old @count + rows.rank(keep, k)) == rows.lane(block, k)
+    index = old @count + rows.rank(keep, k)
+    not rows.has(keep, k) or (index < @count and @at(index) == rows.lane(block, k))
   }
 
   if keep == 0 { return }
