@@ -128,6 +128,19 @@ pub spec fn can_be_sung(song: Song, beat: Beat, voicing: [u8]) -> Bool {
   is_candidate(song, beat, voicing) and is_allowed(song.rules, beat.chord, voicing)
 }
 
+pub spec fn points_of(rule: Rule) -> Int {
+  if rule.verdict is :charge(points) { points } else { 0 }
+}
+
+// What the rules charge for a voicing.
+pub spec fn price(preferences: [Rule], chord: Chord, voicing: [u8]) -> Int {
+  preferences.sum(rule => if rule.feature is :spacing(spacing) {
+    points_of(rule) * spacing_count(spacing, chord, voicing)
+  } else {
+    0
+  })
+}
+
 pub spec fn leap(from: [u8], to: [u8], part: Int) -> Int {
   (pitch_of(to, part) - pitch_of(from, part)).abs()
 }
@@ -238,10 +251,6 @@ pub spec fn is_arrangement(song: Song, path: Path, beats: Int) -> Bool {
       is_candidate(song, song.kinds[song.order[at]], sung(path, at))
     })
     and has_nothing_forbidden(song, path)
-}
-
-pub spec fn points_of(rule: Rule) -> Int {
-  if rule.verdict is :charge(points) { points } else { 0 }
 }
 
 pub spec fn cost(song: Song, path: Path) -> Int {

@@ -27,17 +27,31 @@ pub fn Network.new(size: Size) -> Network {
   Network { size, comparators }
 }
 
+pub spec fn column<n>(block: [[u8; n]], k: Int) -> [u8] { block.map(row => row.get(k) else 0) }
+
 // Sorts each lane, so that the first row has its lowest pitch.
 pub inline fn Network.sort<n>(self, edit block: [[u8; n]]) {
   require block.size == @size
 
+  // That they come out in order is only tested.
+  claim block.size == (old block).size
+  claim every k in 0..n { is_permutation(column(block, k), column(old block, k)) }
+
   for (low, high) in @comparators {
+    invariant block.size == (old block).size
+    invariant every k in 0..n { is_permutation(column(block, k), column(old block, k)) }
+
+    spec before = block
     (a, b) = (block[low], block[high])
     var lower = [u8(0); n], higher = [u8(0); n]
     for k in 0..n { lower[k] = min(a[k], b[k]) }
     for k in 0..n { higher[k] = max(a[k], b[k]) }
     block[low] = lower
     block[high] = higher
+    prove every k in 0..n { is_permutation(column(block, k), column(before, k)) } by {
+      prove column(block, k)
+        == column(before, k).with_item_at(low, lower[k]).with_item_at(high, higher[k])
+    }
   }
 }
 

@@ -1,0 +1,43 @@
+part of spacing
+
+spec fn is_sorting(block: [Row], sorted: [Row]) -> Bool {
+  sorted.size == block.size
+    and every k in 0..lanes { rows.lane(sorted, k) == rows.lane(block, k).sorted() }
+}
+
+proof fn count_is_limited(spacing: Spacing, chord: Chord, voicing: [u8]) {
+  require voicing.size > 0, every pitch in voicing { pitch <= 127 }
+  claim meaning.spacing_count(spacing, chord, voicing) <= 127 * voicing.size
+
+  spec sorted = voicing.sorted()
+  prove every at in 1..voicing.size { 0 <= meaning.gap(sorted, at) <= 127 }
+  match spacing {
+    :gaps_over(gaps, limit) => sum_bounds(
+      meaning.counted_gaps(gaps, voicing.size),
+      at => meaning.excess(meaning.gap(sorted, at), limit),
+      0,
+      127,
+    )
+    :gaps_under(gaps, limit) => sum_bounds(
+      meaning.counted_gaps(gaps, voicing.size),
+      at => meaning.excess(limit, meaning.gap(sorted, at)),
+      0,
+      127,
+    )
+    else => {}
+  }
+}
+
+proof fn price_is_limited(preferences: [Rule], chord: Chord, voicing: [u8]) {
+  require voicing.size > 0, every pitch in voicing { pitch <= 127 }
+  claim meaning.price(preferences, chord, voicing).abs() <= dearest(preferences, voicing.size)
+
+  if preferences.last() is some(rule) {
+    price_is_limited(preferences[..preferences.size - 1], chord, voicing)
+    if rule.feature is :spacing(spacing) {
+      count_is_limited(spacing, chord, voicing)
+      prove (meaning.points_of(rule) * meaning.spacing_count(spacing, chord, voicing)).abs()
+        <= 127 * voicing.size * meaning.points_of(rule).abs()
+    }
+  }
+}
