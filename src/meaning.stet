@@ -191,6 +191,16 @@ pub spec fn move_count(feature: Feature, from: [u8], to: [u8]) -> Int {
   }
 }
 
+pub spec fn is_allowed_move(preferences: [Rule], from: [u8], to: [u8]) -> Bool {
+  every rule in preferences {
+    rule.verdict is not :forbid or move_count(rule.feature, from, to) == 0
+  }
+}
+
+pub spec fn move_cost(preferences: [Rule], from: [u8], to: [u8]) -> Int {
+  preferences.sum(rule => points_of(rule) * move_count(rule.feature, from, to))
+}
+
 // Each step is a voicing for that beat of the song, with a pitch for each part. The path may stop
 // before the song does.
 pub spec fn is_laid_out(song: Song, path: Path) -> Bool {

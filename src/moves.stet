@@ -2,7 +2,10 @@
 //
 // The search compares scores. A score is `cost * scale + semitones moved`, and the scale is more
 // than a whole song can move, so movement only decides between equal costs.
+part proofs/moves
+
 import masks
+import ./meaning
 import ./rows { Mask, Row, lanes }
 import ./rules { Interval, Rule, Verdict }
 import ./songs { Song }
@@ -36,6 +39,47 @@ pub type Moves {
   pub readonly leaps: List<Leaps>,  // For each part.
   pub readonly pairs: List<Pair>,
 }
+  claim every own in @leaps { own.is_rising() }
+
+pub spec fn Moves.score(self, from: [u8], to: [u8]) -> Int {
+  leap_scores(@leaps, from, to, @leaps.size) + @pairs.sum(pair => pair.score(from, to))
+}
+
+pub spec fn Moves.allows(self, from: [u8], to: [u8]) -> Bool {
+  allows_leaps(@leaps, from, to) and every pair in @pairs { pair.allows(from, to) }
+}
+
+// No move scores more than this either way, and nor do some of its terms.
+pub spec fn Moves.most(self) -> Int {
+  @leaps.sum(own => own.scores[127]) + @pairs.sum(pair => pair.most(12))
+}
+
+// The scores are just what the song's rules say, and no move is forbidden unless they forbid it.
+pub spec fn Moves.follows(self, song: Song) -> Bool {
+  @leaps.size == song.parts.size and every from: List<u8>, to: List<u8> {
+    if are_pitches(from) and are_pitches(to) {
+      @score(from, to)
+          == meaning.move_cost(song.rules, from, to) * @scale
+            + meaning.moved(song.parts.size, from, to)
+        and (@allows(from, to) or not meaning.is_allowed_move(song.rules, from, to))
+    } else {
+      true
+    }
+  }
+}
+
+pub spec fn are_pitches(voicing: [u8]) -> Bool {
+  every pitch in voicing { pitch <= 127 }
+}
+
+// The most that one move can be charged or rewarded.
+pub spec fn dearest(preferences: [Rule], parts: Int) -> Int {
+  parts * max(127, parts) * preferences.sum(rule => if rule.feature is :spacing(_) {
+    0
+  } else {
+    meaning.points_of(rule).abs()
+  })
+}
 
 // The points are so high, and the song so long, that a score might not fit in 64 bits.
 pub data TooCostly {}
@@ -58,21 +102,48 @@ pub fn checked_scale(song: Song) -> Int {
 
 // Before any rule is added, a leap scores just the semitones that it moves.
 fn Leaps.new() -> Leaps {
+  claim result.longest == 127 and every size in 0..128 { result.scores[size] == size }
+
   var scores = [0; 256]
   for size, edit score in scores { score = size }
   Leaps { scores }
 }
 
 fn Leaps.add_rule(edit self, limit: u8, verdict: Verdict, scale: Int) {
+  claim @longest == if verdict is :forbid { min(old @longest, limit) } else { old @longest }
+  claim every size in 0..128 {
+    @scores[size] == old @scores[size] + unit(verdict, scale) * meaning.excess(size, limit)
+  }
+
   match verdict {
     :forbid => @longest = min(@longest, limit)
-    :charge(points) => for size in Int(limit)..=127 {
+    :charge(points) => for size in Int(limit)..128 {
+      invariant @longest == old @longest
+      invariant every done in 0..128 {
+        @scores[done]
+          == old @scores[done]
+            + if done < size { points * scale * meaning.excess(done, limit) } else { 0 }
+      }
+
       @scores[size] += points * (size - limit) * scale
     }
   }
 }
 
 fn Pair.add_rule(edit self, interval: Interval, verdict: Verdict, scale: Int) {
+  proved require @is_whole()
+  claim @is_whole() and @first == old @first and @second == old @second
+  claim every size in 0..12 {
+    (before, after) = (old @by_size[size], @by_size[size])
+    if interval.smallest <= size <= interval.largest {
+      after is some(rule)
+        and rule.score == (before?.score else 0) + unit(verdict, scale)
+        and rule.is_forbidden == ((before?.is_forbidden else false) or verdict is :forbid)
+    } else {
+      after == before
+    }
+  }
+
   (smallest, largest) = (interval.smallest, interval.largest)
   var parallel = @by_size[smallest]
     else Parallel { first: @first, second: @second, smallest, largest }
@@ -84,26 +155,175 @@ fn Pair.add_rule(edit self, interval: Interval, verdict: Verdict, scale: Int) {
   for size in smallest..=largest { @by_size[size] = parallel }
 }
 
+fn add_leap_rule(edit leaps: [Leaps], parts: [Size], limit: u8, verdict: Verdict, scale: Int) {
+  proved require unit(verdict, scale) >= 0, every own in leaps { own.is_rising() }
+  claim leaps.size == (old leaps).size and every own in leaps { own.is_rising() }
+  claim leaps.sum(own => own.scores[127])
+    <= (old leaps).sum(own => own.scores[127]) + 127 * parts.size * unit(verdict, scale)
+  claim adds_leaps(old leaps, leaps, parts, limit, verdict, scale)
+
+  for at, part in parts {
+    invariant leaps.size == (old leaps).size and every own in leaps { own.is_rising() }
+    invariant leaps.sum(own => own.scores[127])
+      <= (old leaps).sum(own => own.scores[127]) + 127 * at * unit(verdict, scale)
+    invariant adds_leaps(old leaps, leaps, parts[..at], limit, verdict, scale)
+
+    spec before = leaps
+    leaps[part].add_rule(limit, verdict, scale)
+    proof still_rising(before[part], leaps[part], limit, unit(verdict, scale))
+    proof one_more_leap(old leaps, before, leaps, parts[..at + 1], limit, verdict, scale)
+  }
+}
+
+fn add_to_pair(
+  edit pairs: Map<(Size, Size), Pair>,
+  first: Size,
+  second: Size,
+  interval: Interval,
+  verdict: Verdict,
+  scale: Int,
+) {
+  proved require are_whole(pairs)
+  claim are_whole(pairs)
+  claim pairs.values().sum(pair => pair.most(12))
+    <= (old pairs).values().sum(pair => pair.most(12)) + unit(verdict, scale).abs()
+  claim every from: List<u8>, to: List<u8> {
+    adds_count(
+      (old pairs).values(),
+      pairs.values(),
+      from,
+      to,
+      verdict,
+      scale,
+      Int(meaning.is_parallel(interval, from, to, second, first)),
+    )
+  }
+
+  var pair = pairs.get((first, second)) else Pair { first, second }
+  spec before = pair
+  pair.add_rule(interval, verdict, scale)
+  prove pair.most(12) <= before.most(12) + unit(verdict, scale).abs()
+  pairs[(first, second)] = pair
+  prove every from: List<u8>, to: List<u8> {
+    adds_count(
+      (old pairs).values(),
+      pairs.values(),
+      from,
+      to,
+      verdict,
+      scale,
+      Int(meaning.is_parallel(interval, from, to, second, first)),
+    )
+  } by {
+    one_pair(before, pair, interval, verdict, scale, from, to)
+    prove pairs.values().sum(own => own.score(from, to))
+      == (old pairs).values().sum(own => own.score(from, to))
+        - before.score(from, to)
+        + pair.score(from, to)
+  }
+}
+
+fn add_parallel_rule(
+  edit pairs: Map<(Size, Size), Pair>,
+  parts: [Size],
+  interval: Interval,
+  verdict: Verdict,
+  scale: Int,
+) {
+  proved require are_whole(pairs)
+  claim are_whole(pairs)
+  claim pairs.values().sum(pair => pair.most(12))
+    <= (old pairs).values().sum(pair => pair.most(12))
+      + parts.size * parts.size * unit(verdict, scale).abs()
+  claim every from: List<u8>, to: List<u8> {
+    adds_count(
+      (old pairs).values(),
+      pairs.values(),
+      from,
+      to,
+      verdict,
+      scale,
+      meaning.parallel_count(interval, from, to, parts),
+    )
+  }
+
+  for at, second in parts {
+    invariant are_whole(pairs)
+    invariant pairs.values().sum(pair => pair.most(12))
+      <= (old pairs).values().sum(pair => pair.most(12))
+        + at * parts.size * unit(verdict, scale).abs()
+    invariant every from: List<u8>, to: List<u8> {
+      adds_count(
+        (old pairs).values(),
+        pairs.values(),
+        from,
+        to,
+        verdict,
+        scale,
+        meaning.parallel_count(interval, from, to, parts[..at]),
+      )
+    }
+
+    for done, first in parts[..at] {
+      invariant are_whole(pairs)
+      invariant pairs.values().sum(pair => pair.most(12))
+        <= (old pairs).values().sum(pair => pair.most(12))
+          + (at * parts.size + done) * unit(verdict, scale).abs()
+      invariant every from: List<u8>, to: List<u8> {
+        adds_count(
+          (old pairs).values(),
+          pairs.values(),
+          from,
+          to,
+          verdict,
+          scale,
+          meaning.parallel_count(interval, from, to, parts[..at])
+            + meaning.parallels_with(interval, from, to, second, parts[..done]),
+        )
+      }
+
+      add_to_pair(edit pairs, first, second, interval, verdict, scale)
+    }
+  }
+}
+
 pub fn Moves.new(song: Song) -> Moves { Moves.with_scale(song, checked_scale(song)) }
 
 // A smaller scale will do for a search that only compares paths whose movement is close.
 pub fn Moves.with_scale(song: Song, scale: Int) -> Moves {
+  require scale > 0
+  claim result.scale == scale and result.follows(song)
+  claim result.most() <= dearest(song.rules, song.parts.size) * scale + 127 * song.parts.size
+
   var leaps = List.filled(song.parts.size, Leaps.new())
   var pairs = Map<(Size, Size), Pair>()
+  proof no_rules(leaps, song.parts.size, scale)
 
-  for rule in song.rules {
+  for at, rule in song.rules {
+    invariant leaps.size == song.parts.size
+      and are_whole(pairs)
+      and every own in leaps { own.is_rising() }
+    invariant leaps.sum(own => own.scores[127]) + pairs.values().sum(pair => pair.most(12))
+      <= dearest(song.rules[..at], song.parts.size) * scale + 127 * song.parts.size
+    invariant follow(leaps, pairs.values(), song.rules[..at], scale)
+
+    spec (earlier_leaps, earlier_pairs) = (leaps, pairs.values())
     match rule.feature {
       :spacing(_) => {}
-      :leaps_over(limit, parts) => for part in parts {
-        leaps[part].add_rule(limit, rule.verdict, scale)
-      }
-      :parallel(interval, parts) => for at, second in parts {
-        for first in parts[..at] {
-          edit pair = pairs.get_or_insert((first, second), Pair { first, second })
-          pair.add_rule(interval, rule.verdict, scale)
-        }
-      }
+      :leaps_over(limit, parts) => add_leap_rule(edit leaps, parts, limit, rule.verdict, scale)
+      :parallel(interval, parts) =>
+        add_parallel_rule(edit pairs, parts, interval, rule.verdict, scale)
     }
+
+    proof one_more_weight(song.rules[..at + 1], song.parts.size, scale)
+    proof one_more_rule(
+      earlier_leaps,
+      earlier_pairs,
+      leaps,
+      pairs.values(),
+      song.rules[..at + 1],
+      scale,
+    )
   }
 
   Moves { scale, leaps, pairs: pairs.values() }

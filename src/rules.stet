@@ -41,6 +41,16 @@ pub data Rule {
   text: Text,  // As she wrote it.
 }
 
+// What `parse` makes sure of, and the searches rely on.
+pub fn Rule.suits(self, part_count: Size) -> Bool {
+  match @feature {
+    :spacing(_) => true
+    :leaps_over(_, parts) =>
+      parts.size <= part_count and not (@verdict is :charge(points) and points < 0)
+    :parallel(_, parts) => parts.size <= part_count
+  }
+}
+
 pub type RuleError =
   | bad_shape
   | bad_points(Text)

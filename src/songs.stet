@@ -23,7 +23,9 @@ pub data Song {
   kinds: List<Beat>,
   order: List<u32>,  // For each beat, its position in `kinds`.
   lines: List<Line>,
-} where every beat in kinds { beat.fixed.size == parts.size }
+}
+  where (every beat in kinds { beat.fixed.size == parts.size })
+    and every rule in rules { rule.suits(parts.size) }
 
 pub fn Song.beat(self, at: Size) -> read Beat { @kinds[@order[at]] }
 

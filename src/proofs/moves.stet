@@ -1,0 +1,344 @@
+// Why the tables of scores say what the rules do.
+part of moves
+
+// What one count of a rule adds to a score.
+spec fn unit(verdict: Verdict, scale: Int) -> Int {
+  if verdict is :charge(points) { points * scale } else { 0 }
+}
+
+spec fn Leaps.is_rising(self) -> Bool {
+  every long in 0..128 {
+    every short in 0..long + 1 { 0 <= @scores[short] <= @scores[long] }
+  }
+}
+
+spec fn leap_score(leaps: [Leaps], from: [u8], to: [u8], part: Int) -> Int {
+  own = leaps.get(part) else return 0
+  own.scores.get(meaning.leap(from, to, part)) else 0
+}
+
+spec fn leap_scores(leaps: [Leaps], from: [u8], to: [u8], end: Int) -> Int {
+  if end <= 0 {
+    0
+  } else {
+    leap_scores(leaps, from, to, end - 1) + leap_score(leaps, from, to, end - 1)
+  }
+}
+
+spec fn allows_leaps(leaps: [Leaps], from: [u8], to: [u8]) -> Bool {
+  every part, own in leaps { meaning.leap(from, to, part) <= own.longest }
+}
+
+spec fn size_between(voicing: [u8], first: Int, second: Int) -> Int {
+  claim 0 <= result < 12
+
+  (meaning.pitch_of(voicing, first) - meaning.pitch_of(voicing, second)).abs() % 12
+}
+
+// Given that `to` is in this rule's interval.
+spec fn Parallel.happens(self, from: [u8], to: [u8]) -> Bool {
+  (first, second) = (meaning.pitch_of(from, @first), meaning.pitch_of(from, @second))
+  (first_to, second_to) = (meaning.pitch_of(to, @first), meaning.pitch_of(to, @second))
+  ((first < first_to and second < second_to) or (first > first_to and second > second_to))
+    and @smallest <= size_between(from, @first, @second) <= @largest
+}
+
+spec fn Pair.rule_for(self, to: [u8]) -> Parallel? { @by_size[size_between(to, @first, @second)] }
+
+spec fn Pair.score(self, from: [u8], to: [u8]) -> Int {
+  if @rule_for(to) is some(rule) and rule.happens(from, to) { rule.score } else { 0 }
+}
+
+spec fn Pair.allows(self, from: [u8], to: [u8]) -> Bool {
+  not (@rule_for(to) is some(rule) and rule.happens(from, to) and rule.is_forbidden)
+}
+
+// The largest score, either way, for any size below `end`.
+spec fn Pair.most(self, end: Int) -> Int {
+  require end <= 12
+  claim result >= 0 and every size in 0..end { (@by_size[size]?.score else 0).abs() <= result }
+  claim result == 0 or any size in 0..end { (@by_size[size]?.score else 0).abs() == result }
+
+  if end <= 0 { 0 } else { max(@most(end - 1), (@by_size[end - 1]?.score else 0).abs()) }
+}
+
+// All of an interval's sizes have the same rule, which is for that interval.
+spec fn Pair.is_whole(self) -> Bool {
+  every interval: Interval {
+    own = @by_size[interval.smallest]
+    (every size in 0..12 {
+      not (interval.smallest <= size <= interval.largest) or @by_size[size] == own
+    })
+      and if own is some(rule) {
+        (rule.first, rule.second, rule.smallest, rule.largest)
+          == (@first, @second, interval.smallest, interval.largest)
+      } else {
+        true
+      }
+  }
+}
+
+spec fn are_whole(pairs: Map<(Size, Size), Pair>) -> Bool {
+  every key, pair in pairs { key == (pair.first, pair.second) and pair.is_whole() }
+}
+
+spec fn leaps_over(limit: Int, from: [u8], to: [u8], parts: [Size]) -> Int {
+  claim result >= 0
+
+  parts.sum(part => meaning.excess(meaning.leap(from, to, part), limit))
+}
+
+// `after` is `before` with a rule on the leaps of some parts.
+spec fn adds_leaps(
+  before: [Leaps],
+  after: [Leaps],
+  parts: [Size],
+  limit: u8,
+  verdict: Verdict,
+  scale: Int,
+) -> Bool {
+  every from: List<u8>, to: List<u8> {
+    count = leaps_over(limit, from, to, parts)
+    not (are_pitches(from) and are_pitches(to))
+      or (leap_scores(after, from, to, after.size)
+          == leap_scores(before, from, to, before.size) + unit(verdict, scale) * count
+        and (allows_leaps(after, from, to)
+          or not allows_leaps(before, from, to)
+          or (verdict is :forbid and count > 0)))
+  }
+}
+
+// `after` is `before` with a rule that finds `count` parallels in this move.
+spec fn adds_count(
+  before: [Pair],
+  after: [Pair],
+  from: [u8],
+  to: [u8],
+  verdict: Verdict,
+  scale: Int,
+  count: Int,
+) -> Bool {
+  count >= 0
+    and after.sum(pair => pair.score(from, to))
+      == before.sum(pair => pair.score(from, to)) + unit(verdict, scale) * count
+    and ((every pair in after { pair.allows(from, to) })
+      or not (every pair in before { pair.allows(from, to) })
+      or (verdict is :forbid and count > 0))
+}
+
+spec fn follow(leaps: [Leaps], pairs: [Pair], preferences: [Rule], scale: Int) -> Bool {
+  every from: List<u8>, to: List<u8> {
+    not (are_pitches(from) and are_pitches(to))
+      or follow_move(leaps, pairs, preferences, scale, from, to)
+  }
+}
+
+spec fn follow_move(
+  leaps: [Leaps],
+  pairs: [Pair],
+  preferences: [Rule],
+  scale: Int,
+  from: [u8],
+  to: [u8],
+) -> Bool {
+  leap_scores(leaps, from, to, leaps.size) + pairs.sum(pair => pair.score(from, to))
+      == meaning.move_cost(preferences, from, to) * scale + meaning.moved(leaps.size, from, to)
+    and ((allows_leaps(leaps, from, to) and every pair in pairs { pair.allows(from, to) })
+      or not meaning.is_allowed_move(preferences, from, to))
+}
+
+proof fn no_rules(leaps: [Leaps], parts: Int, scale: Int) {
+  require leaps.size == parts,
+    every own in leaps {
+      own.longest == 127 and every size in 0..128 { own.scores[size] == size }
+    }
+
+  claim follow(leaps, [], [], scale)
+  claim leaps.sum(own => own.scores[127]) == 127 * parts
+
+  sum_bounds(leaps, own => own.scores[127], 127, 127)
+  prove every from: List<u8>, to: List<u8> {
+    if are_pitches(from) and are_pitches(to) {
+      leap_scores(leaps, from, to, parts) == meaning.moved(parts, from, to)
+    }
+  } by {
+    prove every end in 0..parts + 1 {
+      leap_scores(leaps, from, to, end) == meaning.moved(end, from, to)
+    }
+  }
+}
+
+proof fn still_rising(before: Leaps, after: Leaps, limit: Int, each_time: Int) {
+  require before.is_rising(), each_time >= 0, limit >= 0
+  require every size in 0..128 {
+    after.scores[size] == before.scores[size] + each_time * meaning.excess(size, limit)
+  }
+
+  claim after.is_rising() and after.scores[127] <= before.scores[127] + 127 * each_time
+}
+
+proof fn one_part_differs(
+  before: [Leaps],
+  after: [Leaps],
+  part: Int,
+  from: [u8],
+  to: [u8],
+  end: Int,
+) {
+  require before.size == after.size,
+    0 <= part < before.size,
+    every other in 0..before.size { other == part or before[other] == after[other] }
+  claim leap_scores(after, from, to, end)
+    == leap_scores(before, from, to, end)
+      + if part < end {
+        leap_score(after, from, to, part) - leap_score(before, from, to, part)
+      } else {
+        0
+      }
+
+  if end > 0 { one_part_differs(before, after, part, from, to, end - 1) }
+}
+
+proof fn one_more_leap(
+  first: [Leaps],
+  before: [Leaps],
+  after: [Leaps],
+  parts: [Size],
+  limit: u8,
+  verdict: Verdict,
+  scale: Int,
+) {
+  require parts.size > 0
+
+  spec part = parts[parts.size - 1]
+
+  require adds_leaps(first, before, parts[..parts.size - 1], limit, verdict, scale)
+  require before.size == after.size,
+    part < before.size,
+    every other in 0..before.size { other == part or before[other] == after[other] }
+  require after[part].longest
+    == if verdict is :forbid { min(before[part].longest, limit) } else { before[part].longest }
+  require every size in 0..128 {
+    after[part].scores[size]
+      == before[part].scores[size] + unit(verdict, scale) * meaning.excess(size, limit)
+  }
+
+  claim adds_leaps(first, after, parts, limit, verdict, scale)
+
+  prove every from: List<u8>, to: List<u8> {
+    if are_pitches(from) and are_pitches(to) {
+      leap_scores(after, from, to, after.size)
+          == leap_scores(before, from, to, before.size)
+            + unit(verdict, scale) * meaning.excess(meaning.leap(from, to, part), limit)
+        and leaps_over(limit, from, to, parts)
+          == leaps_over(limit, from, to, parts[..parts.size - 1])
+            + meaning.excess(meaning.leap(from, to, part), limit)
+    }
+  } by {
+    one_part_differs(before, after, part, from, to, after.size)
+  }
+}
+
+proof fn one_pair(
+  before: Pair,
+  after: Pair,
+  interval: Interval,
+  verdict: Verdict,
+  scale: Int,
+  from: [u8],
+  to: [u8],
+) {
+  require before.is_whole(),
+    after.is_whole(),
+    (before.first, before.second) == (after.first, after.second)
+  require every size in 0..12 {
+    if interval.smallest <= size <= interval.largest {
+      after.by_size[size] is some(rule)
+        and rule.score == (before.by_size[size]?.score else 0) + unit(verdict, scale)
+        and rule.is_forbidden
+          == ((before.by_size[size]?.is_forbidden else false) or verdict is :forbid)
+    } else {
+      after.by_size[size] == before.by_size[size]
+    }
+  }
+
+  spec is_met = meaning.is_parallel(interval, from, to, after.second, after.first)
+  claim after.score(from, to)
+    == before.score(from, to) + if is_met { unit(verdict, scale) } else { 0 }
+  claim after.allows(from, to) == (before.allows(from, to) and not (is_met and verdict is :forbid))
+}
+
+proof fn one_more_weight(preferences: [Rule], parts: Size, scale: Int) {
+  require preferences.size > 0, scale > 0
+
+  spec rule = preferences[preferences.size - 1]
+
+  require rule.suits(parts)
+
+  claim dearest(preferences, parts) * scale
+    >= dearest(preferences[..preferences.size - 1], parts) * scale + match rule.feature {
+      :spacing(_) => 0
+      :leaps_over(_, named) => 127 * named.size * unit(rule.verdict, scale)
+      :parallel(_, named) => named.size * named.size * unit(rule.verdict, scale).abs()
+    }
+
+  spec each_time = unit(rule.verdict, scale).abs()
+  prove each_time == meaning.points_of(rule).abs() * scale
+  prove rule.feature is :spacing(_)
+    or dearest(preferences, parts) * scale
+      == dearest(preferences[..preferences.size - 1], parts) * scale
+        + parts * max(127, parts) * each_time
+  match rule.feature {
+    :spacing(_) => {}
+    :leaps_over(_, named) => { prove 127 * named.size <= parts * max(127, parts) }
+    :parallel(_, named) => { prove named.size * named.size <= parts * max(127, parts) }
+  }
+}
+
+proof fn one_more_rule(
+  earlier_leaps: [Leaps],
+  earlier_pairs: [Pair],
+  leaps: [Leaps],
+  pairs: [Pair],
+  preferences: [Rule],
+  scale: Int,
+) {
+  require preferences.size > 0, leaps.size == earlier_leaps.size
+
+  spec rule = preferences[preferences.size - 1]
+  spec earlier = preferences[..preferences.size - 1]
+
+  require follow(earlier_leaps, earlier_pairs, earlier, scale)
+  require match rule.feature {
+    :spacing(_) => leaps == earlier_leaps and pairs == earlier_pairs
+    :leaps_over(limit, parts) =>
+      pairs == earlier_pairs and adds_leaps(earlier_leaps, leaps, parts, limit, rule.verdict, scale)
+    :parallel(interval, parts) => leaps == earlier_leaps and every from: List<u8>, to: List<u8> {
+      adds_count(
+        earlier_pairs,
+        pairs,
+        from,
+        to,
+        rule.verdict,
+        scale,
+        meaning.parallel_count(interval, from, to, parts),
+      )
+    }
+  }
+
+  claim follow(leaps, pairs, preferences, scale)
+
+  prove every from: List<u8>, to: List<u8> {
+    if are_pitches(from) and are_pitches(to) {
+      follow_move(leaps, pairs, preferences, scale, from, to)
+    }
+  } by {
+    prove follow_move(earlier_leaps, earlier_pairs, earlier, scale, from, to)
+    prove meaning.move_cost(preferences, from, to) * scale
+      == meaning.move_cost(earlier, from, to) * scale
+        + unit(rule.verdict, scale) * meaning.move_count(rule.feature, from, to)
+    prove meaning.is_allowed_move(preferences, from, to)
+      == (meaning.is_allowed_move(earlier, from, to)
+        and (rule.verdict is not :forbid or meaning.move_count(rule.feature, from, to) == 0))
+  }
+}
