@@ -118,7 +118,8 @@ pub fn arrange(song: Song) -> Arrangement {
 
   claim if succeeds { meaning.has_nothing_forbidden(song, result.path) }
 
-  // No earlier chord could have been named.
+  // Rule 6: the chord that's named can't be reached, and all those before it can.
+  claim if fails Unreachable(stuck) { meaning.is_out_of_reach(song, stuck.beat) }
   claim if fails Unreachable(stuck) { meaning.is_arrangement(song, stuck.so_far, stuck.beat) }
 
   path = search.cheapest_path(song) catch Unreachable(stuck) {

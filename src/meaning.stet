@@ -271,3 +271,17 @@ pub spec fn movement(song: Song, path: Path) -> Int {
   range_list(1, path.steps.size)
     .sum(at => moved(song.parts.size, sung(path, at - 1), sung(path, at)))
 }
+
+// No way to sing the whole song costs less, or costs the same and moves less.
+pub spec fn is_unbeaten(song: Song, least_cost: Int, least_movement: Int) -> Bool {
+  every rival: Path {
+    not is_arrangement(song, rival, song.order.size)
+      or least_cost < cost(song, rival)
+      or (least_cost == cost(song, rival) and least_movement <= movement(song, rival))
+  }
+}
+
+// There's no way to sing the song as far as this beat.
+pub spec fn is_out_of_reach(song: Song, beat: Int) -> Bool {
+  beat < song.order.size and every rival: Path { not is_arrangement(song, rival, beat + 1) }
+}

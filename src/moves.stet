@@ -50,9 +50,7 @@ pub spec fn Moves.allows(self, from: [u8], to: [u8]) -> Bool {
 }
 
 // No move scores more than this either way, and nor do some of its terms.
-pub spec fn Moves.most(self) -> Int {
-  @leaps.sum(own => own.scores[127]) + @pairs.sum(pair => pair.most(12))
-}
+pub spec fn Moves.most(self) -> Int { most_leaps(@leaps) + @pairs.sum(pair => pair.most(12)) }
 
 // The scores are just what the song's rules say, and no move is forbidden unless they forbid it.
 pub spec fn Moves.follows(self, song: Song) -> Bool {
@@ -84,13 +82,26 @@ pub spec fn dearest(preferences: [Rule], parts: Int) -> Int {
 // The points are so high, and the song so long, that a score might not fit in 64 bits.
 pub data TooCostly {}
 
+// The most that one chord and the move to it can be charged or rewarded.
+pub spec fn dearest_beat(song: Song) -> Int {
+  song.rules.sum(rule => meaning.points_of(rule).abs()) * song.parts.size
+    * max(127, song.parts.size)
+}
+
 // Returns the scale, after making sure that no sum of scores in this song can overflow.
 pub fn checked_scale(song: Song) -> Int {
+  claim if succeeds { result == 127 * song.parts.size * (song.order.size - 1) + 1 }
+  claim if succeeds {
+    (dearest_beat(song) * song.order.size + 1) * result <= Int.max_value()
+  }
+
   (parts, beats) = (i128(song.parts.size), i128(song.order.size))
   scale = 127 * parts * (beats - 1) + 1
 
   var points: i128 = 0
-  for rule in song.rules {
+  for at, rule in song.rules {
+    invariant points == song.rules[..at].sum(done => meaning.points_of(done).abs())
+
     if rule.verdict is :charge(each_time) { points += each_time.abs() }
   }
 
@@ -331,9 +342,20 @@ pub fn Moves.with_scale(song: Song, scale: Int) -> Moves {
 
 // A voicing to move to, with the only parallels that a move to it could make.
 pub type Target {
-  pitches: List<u8> = [],
+  pub readonly pitches: List<u8> = [],
   parallels: List<Parallel> = [],
-  pub readonly has_rewards: Bool = false,
+  has_rewards: Bool = false,
+}
+
+// The target's parallels are the ones that these rules could find in a move to it.
+pub spec fn Moves.is_aimed(self, target: Target, to: [u8]) -> Bool {
+  target.pitches == to and to.size == @leaps.size and are_pitches(to) and target.lists(@pairs)
+}
+
+// Each part's pitch is between those of `lows` and `highs`.
+pub spec fn is_between(lows: [u8], voicing: [u8], highs: [u8]) -> Bool {
+  lows.size == voicing.size == highs.size
+    and every part, pitch in voicing { lows[part] <= pitch <= highs[part] }
 }
 
 pub fn Target.new() -> Target { Target {} }
@@ -342,13 +364,23 @@ inline fn interval_size(a: u8, b: u8) -> u8 { rows.mod_12(max(a, b) - min(a, b))
 
 // This reuses the target's memory, since it runs for every voicing.
 pub inline fn Moves.aim(self, edit target: Target, table: Voicings, voicing: Size) {
+  proved require table.parts == @leaps.size
+  claim @is_aimed(target, table.at(voicing))
+
   target.pitches.clear()
-  for part in 0..table.parts { target.pitches.push(table.pitch(voicing, part)) }
+  for part in 0..table.parts {
+    invariant target.pitches == table.at(voicing)[..part]
+
+    target.pitches.push(table.pitch(voicing, part))
+  }
 
   target.parallels.clear()
   target.has_rewards = false
-  for pair in @pairs {
+  for at, pair in @pairs {
+    invariant target.pitches == table.at(voicing) and target.lists(@pairs[..at])
+
     size = interval_size(target.pitches[pair.first], target.pitches[pair.second])
+    prove pair.by_size[size] == pair.rule_for(target.pitches)
     if pair.by_size[size] is some(parallel) {
       target.parallels.push(parallel)
       if parallel.score < 0 { target.has_rewards = true }
@@ -357,6 +389,11 @@ pub inline fn Moves.aim(self, edit target: Target, table: Voicings, voicing: Siz
 }
 
 inline fn add_where(edit scores: Scores, mask: Mask, score: Int) {
+  proved require every k in 0..lanes { scores[k].abs() + score.abs() <= Int.max_value() }
+  claim every k in 0..lanes {
+    scores[k] == (old scores)[k] + if rows.has(mask, k) { score } else { 0 }
+  }
+
   for k in 0..lanes {
     scores[k] = scores[k] +% if u64(mask) & (u64(1) << k) != 0 { score } else { 0 }
   }
@@ -364,6 +401,7 @@ inline fn add_where(edit scores: Scores, mask: Mask, score: Int) {
 
 // The shortest leap to `to` from any pitch from `low` to `high`.
 inline fn shortest_leap(low: u8, high: u8, to: u8) -> u8 {
+  claim result == shortest(low, high, to)
   claim every from: u8 {
     if low <= from <= high { result <= (Int(from) - to).abs() }
   }
@@ -376,15 +414,44 @@ inline fn shortest_leap(low: u8, high: u8, to: u8) -> u8 {
 // Each lane stands for the voicings whose pitches are between those of `lows` and `highs`. This
 // adds the least that their leaps to the target could score, and returns the lanes where some might
 // be allowed. For single voicings, pass the same block twice, and both answers are exact.
-pub inline fn Moves.add_leaps(
+inline fn Moves.add_leaps(
   self,
   edit scores: Scores,
   target: Target,
   lows: [Row],
   highs: [Row],
 ) -> Mask {
+  proved require rows.are_pitches(lows), rows.are_pitches(highs), are_pitches(target.pitches)
+  proved require every k in 0..lanes { scores[k].abs() + most_leaps(@leaps) <= Int.max_value() }
+  claim every k in 0..lanes {
+    scores[k]
+      == (old scores)[k]
+        + least_leaps(@leaps, rows.lane(lows, k), rows.lane(highs, k), target.pitches, @leaps.size)
+  }
+
+  claim every k in 0..lanes { 0 <= scores[k] - (old scores)[k] <= most_leaps(@leaps) }
+  claim every k in 0..lanes {
+    rows.has(result, k) == may_leap(@leaps, rows.lane(lows, k), rows.lane(highs, k), target.pitches)
+  }
+
   var too_far = [u8(0); lanes]
   for part, leaps in @leaps {
+    invariant every k in 0..lanes {
+      scores[k]
+        == (old scores)[k]
+          + least_leaps(@leaps, rows.lane(lows, k), rows.lane(highs, k), target.pitches, part)
+    }
+
+    invariant every k in 0..lanes {
+      0 <= scores[k] - (old scores)[k] <= most_leaps(@leaps[..part])
+    }
+
+    invariant every k in 0..lanes {
+      (too_far[k] == 0)
+        == may_leap(@leaps[..part], rows.lane(lows, k), rows.lane(highs, k), target.pitches)
+    }
+
+    prove most_leaps(@leaps[..part]) + leaps.scores[127] <= most_leaps(@leaps)
     (low, high, to) = (lows[part], highs[part], target.pitches[part])
     var sizes = [u8(0); lanes]
     for k in 0..lanes { sizes[k] = shortest_leap(low[k], high[k], to) }
@@ -396,8 +463,29 @@ pub inline fn Moves.add_leaps(
 }
 
 // For lanes like those of `add_leaps`, adds every reward that one of their voicings might earn.
-pub inline fn Target.add_possible_rewards(self, edit scores: Scores, lows: [Row], highs: [Row]) {
-  for parallel in @parallels {
+inline fn Target.add_possible_rewards(self, edit scores: Scores, lows: [Row], highs: [Row]) {
+  proved require every k in 0..lanes {
+    scores[k].abs() + most_parallels(@parallels) <= Int.max_value()
+  }
+
+  claim every k in 0..lanes {
+    scores[k]
+      == (old scores)[k]
+        + possible_rewards(@parallels, rows.lane(lows, k), rows.lane(highs, k), @pitches)
+  }
+
+  for at, parallel in @parallels {
+    invariant every k in 0..lanes {
+      scores[k]
+        == (old scores)[k]
+          + possible_rewards(@parallels[..at], rows.lane(lows, k), rows.lane(highs, k), @pitches)
+    }
+
+    invariant every k in 0..lanes {
+      (scores[k] - (old scores)[k]).abs() <= most_parallels(@parallels[..at])
+    }
+
+    prove most_parallels(@parallels[..at]) + parallel.score.abs() <= most_parallels(@parallels)
     if parallel.score >= 0 { continue }
     (first, second) = (parallel.first, parallel.second)
     (first_low, first_high, first_to) = (lows[first], highs[first], @pitches[first])
@@ -413,9 +501,42 @@ pub inline fn Target.add_possible_rewards(self, edit scores: Scores, lows: [Row]
 }
 
 // Adds the scores for each lane's parallels, and returns the lanes where they're allowed.
-pub inline fn Target.add_parallels(self, edit scores: Scores, block: [Row]) -> Mask {
+inline fn Target.add_parallels(self, edit scores: Scores, block: [Row]) -> Mask {
+  proved require rows.are_pitches(block)
+  proved require every k in 0..lanes {
+    scores[k].abs() + most_parallels(@parallels) <= Int.max_value()
+  }
+
+  claim every k in 0..lanes {
+    rows.has(result, k) == allows_parallels(@parallels, rows.lane(block, k), @pitches)
+  }
+
+  claim every k in 0..lanes {
+    not rows.has(result, k)
+      or scores[k] == (old scores)[k] + parallel_scores(@parallels, rows.lane(block, k), @pitches)
+  }
+
+  claim every k in 0..lanes {
+    (scores[k] - (old scores)[k]).abs() <= most_parallels(@parallels)
+  }
+
   var allowed: Mask = 0xffff
-  for parallel in @parallels {
+  for at, parallel in @parallels {
+    invariant every k in 0..lanes {
+      rows.has(allowed, k) == allows_parallels(@parallels[..at], rows.lane(block, k), @pitches)
+    }
+
+    invariant every k in 0..lanes {
+      not rows.has(allowed, k)
+        or scores[k]
+          == (old scores)[k] + parallel_scores(@parallels[..at], rows.lane(block, k), @pitches)
+    }
+
+    invariant every k in 0..lanes {
+      (scores[k] - (old scores)[k]).abs() <= most_parallels(@parallels[..at])
+    }
+
+    prove most_parallels(@parallels[..at]) + parallel.score.abs() <= most_parallels(@parallels)
     (first, first_to) = (block[parallel.first], @pitches[parallel.first])
     (second, second_to) = (block[parallel.second], @pitches[parallel.second])
     found = masks.bitmask_x16(k => {
@@ -425,6 +546,10 @@ pub inline fn Target.add_parallels(self, edit scores: Scores, block: [Row]) -> M
       (both_rise | both_fall) & (parallel.smallest <= size) & (size <= parallel.largest)
     })
 
+    prove every k in 0..lanes {
+      rows.has(found, k) == parallel.happens(rows.lane(block, k), @pitches)
+    }
+
     if parallel.is_forbidden {
       allowed &= ~found
     } else {
@@ -433,6 +558,83 @@ pub inline fn Target.add_parallels(self, edit scores: Scores, block: [Row]) -> M
   }
 
   allowed
+}
+
+// Adds to each lane's score what no move from one of its voicings can beat, and returns the lanes
+// where one might be allowed.
+pub inline fn Moves.add_bounds(
+  self,
+  edit scores: Scores,
+  target: Target,
+  lows: [Row],
+  highs: [Row],
+) -> Mask {
+  proved require @is_aimed(target, target.pitches), rows.are_pitches(lows), rows.are_pitches(highs)
+  proved require every k in 0..lanes { scores[k].abs() + @most() <= Int.max_value() }
+  claim every k in 0..lanes {
+    every from: List<u8> {
+      if is_between(rows.lane(lows, k), from, rows.lane(highs, k))
+          and @allows(from, target.pitches) {
+        rows.has(result, k) and scores[k] <= (old scores)[k] + @score(from, target.pitches)
+      }
+    }
+  }
+
+  allowed = @add_leaps(edit scores, target, lows, highs)
+  if target.has_rewards { target.add_possible_rewards(edit scores, lows, highs) }
+  prove every k in 0..lanes {
+    every from: List<u8> {
+      if is_between(rows.lane(lows, k), from, rows.lane(highs, k))
+          and @allows(from, target.pitches) {
+        rows.has(allowed, k) and scores[k] <= (old scores)[k] + @score(from, target.pitches)
+      }
+    }
+  } by {
+    bounds_hold(self, target, rows.lane(lows, k), rows.lane(highs, k))
+  }
+
+  allowed
+}
+
+pub inline fn lanes_below(scores: Scores, limit: Int) -> Mask {
+  claim every k in 0..lanes { rows.has(result, k) == (scores[k] < limit) }
+
+  masks.bitmask_x16(k => scores[k] < limit)
+}
+
+// Adds the score of the move from each voicing of a block, and returns the lanes of `among` where
+// that's allowed and comes to less than `limit`. The other lanes' scores may be unfinished.
+pub inline fn Moves.add_scores(
+  self,
+  edit scores: Scores,
+  target: Target,
+  block: [Row],
+  among: Mask,
+  limit: Int,
+) -> Mask {
+  proved require @is_aimed(target, target.pitches),
+    rows.are_pitches(block),
+    block.size == @leaps.size
+  proved require every k in 0..lanes { scores[k].abs() + @most() <= Int.max_value() }
+  claim every k in 0..lanes {
+    total = (old scores)[k] + @score(rows.lane(block, k), target.pitches)
+    rows.has(result, k)
+        == (rows.has(among, k) and @allows(rows.lane(block, k), target.pitches) and total < limit)
+      and (not rows.has(result, k) or scores[k] == total)
+  }
+
+  claim every k in 0..lanes { (scores[k] - (old scores)[k]).abs() <= @most() }
+
+  prove every k in 0..lanes { splits(self, target, rows.lane(block, k)) } by {
+    one_voicing(self, target, rows.lane(block, k))
+  }
+
+  var open = among & @add_leaps(edit scores, target, block, block)
+
+  // Without a reward, parallels can only make a lane worse.
+  if not target.has_rewards and open & lanes_below(scores, limit) == 0 { return 0 }
+  open &= target.add_parallels(edit scores, block)
+  open & lanes_below(scores, limit)
 }
 
 // The rule that two parts could meet by moving to or from these pitches.

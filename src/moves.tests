@@ -11,10 +11,9 @@ fn move_scores(moves: Moves, from: Voicings, to: Voicings, voicing: Size) -> Lis
     var scores = [0; lanes]
     leaps_allowed = moves.add_leaps(edit scores, target, from.block(at), from.block(at))
     allowed = leaps_allowed & target.add_parallels(edit scores, from.block(at))
-    rows.each_lane(
-      from.used_lanes(at),
-      k => all.push(if (allowed >> k) & 1 == 1 { scores[k] } else { none }),
-    )
+    for k in 0..from.used_lanes(at).count_ones() {
+      all.push(if (allowed >> k) & 1 == 1 { scores[k] } else { none })
+    }
   }
 
   all

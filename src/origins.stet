@@ -4,9 +4,10 @@
 // tree. Each block of 16 is summed up by one lane of the level above: each part's lowest and
 // highest pitch, and the best score. That gives a score that nothing in the block can beat, and the
 // block is skipped if something as good has been found.
-import masks
-import ./moves { Moves, Scores, Target }
-import ./rows { Mask, lanes }
+part proofs/origins
+
+import ./moves { Moves, Scores, Target, lanes_below }
+import ./rows { Mask, Row, lanes }
 import ./voicings { Voicings }
 
 data Level { lows: Voicings, highs: Voicings, scores: List<Scores> }
@@ -14,6 +15,14 @@ data Level { lows: Voicings, highs: Voicings, scores: List<Scores> }
 // The first level has the voicings that have been reached, with the score of the best path to each.
 // The last has a single block.
 pub type Origins { levels: List<Level> }
+  claim is_tree(@levels) and @levels[@levels.size - 1].lows.count <= lanes
+
+pub spec fn Origins.has(self, reached: Voicings, scores: [Int]) -> Bool {
+  leaves = @levels[0]
+  leaves.lows == reached
+    and scores.size == reached.count
+    and every index, score in scores { leaves.score(index) == score }
+}
 
 // A voicing to come from, and the score of the path through it to the target.
 pub data Origin { voicing: Size, score: Int }
@@ -22,26 +31,104 @@ pub data Origin { voicing: Size, score: Int }
 const unreached = Int.max_value()
 
 fn in_blocks(scores: [Int]) -> List<Scores> {
+  claim result.size == scores.size.ceil_div(lanes)
+  claim every index in 0..result.size * lanes {
+    result[index / lanes][index % lanes] == (scores.get(index) else 0)
+  }
+
   var blocks = List.filled(scores.size.ceil_div(lanes), [0; lanes])
-  for at, score in scores { blocks[at / lanes][at % lanes] = score }
+  for at, score in scores {
+    invariant blocks.size == scores.size.ceil_div(lanes)
+    invariant every index in 0..blocks.size * lanes {
+      blocks[index / lanes][index % lanes] == if index < at { scores[index] } else { 0 }
+    }
+
+    blocks[at / lanes][at % lanes] = score
+  }
+
   blocks
 }
 
 fn least<T: Ordered + Plain>(used: [T]) -> T { used.min() else panic("a block isn't empty") }
 fn most<T: Ordered + Plain>(used: [T]) -> T { used.max() else panic("a block isn't empty") }
 
+// Fills each part's row with its lowest pitch in the block's used lanes.
+inline fn fill_with_least(edit bounds: [Row], block: [Row], used: Int) {
+  proved require bounds.size == block.size, rows.are_pitches(block)
+  claim rows.are_pitches(bounds)
+  claim every k in 0..used { is_at_most(rows.lane(bounds, 0), rows.lane(block, k)) }
+
+  for part, row in block {
+    invariant every done in 0..part {
+      every k in 0..lanes {
+        bounds[done][k] <= 127 and (k >= used or bounds[done][0] <= block[done][k])
+      }
+    }
+
+    invariant part == 0 or used <= lanes
+
+    bounds[part] = [least(row[..used]); lanes]
+  }
+}
+
+inline fn fill_with_most(edit bounds: [Row], block: [Row], used: Int) {
+  proved require bounds.size == block.size, rows.are_pitches(block)
+  claim rows.are_pitches(bounds)
+  claim every k in 0..used { is_at_most(rows.lane(block, k), rows.lane(bounds, 0)) }
+
+  for part, row in block {
+    invariant every done in 0..part {
+      every k in 0..lanes {
+        bounds[done][k] <= 127 and (k >= used or bounds[done][0] >= block[done][k])
+      }
+    }
+
+    invariant part == 0 or used <= lanes
+
+    bounds[part] = [most(row[..used]); lanes]
+  }
+}
+
 // The level above this one.
 simd fn Level.summary(self) -> Level {
+  proved require @is_whole()
+  claim result.is_whole() and result.sums_up(self)
+
   parts = @lows.parts
   var lows = Voicings.new(parts), highs = Voicings.new(parts), scores = List<Int>()
   var bounds = List.filled(parts, [u8(0); lanes])
+  proof rows.first_lane_is_first()
   for at in 0..@lows.block_count() {
+    invariant lows.parts == parts and highs.parts == parts and bounds.size == parts
+    invariant lows.count == at and highs.count == at and scores.size == at
+    invariant every index in 0..min(at * lanes, @lows.count) {
+      is_at_most(lows.at(index / lanes), @lows.at(index))
+    }
+
+    invariant every index in 0..min(at * lanes, @lows.count) {
+      is_at_most(@highs.at(index), highs.at(index / lanes))
+    }
+
+    invariant every index in 0..min(at * lanes, @lows.count) {
+      scores[index / lanes] <= @score(index)
+    }
+
+    invariant every score in scores { score.abs() <= @reach() }
+
     used = @lows.used_lanes(at).count_ones()
-    for part, row in @lows.block(at) { bounds[part] = [least(row[..used]); lanes] }
-    lows.append(bounds, rows.first_lanes(1))
-    for part, row in @highs.block(at) { bounds[part] = [most(row[..used]); lanes] }
-    highs.append(bounds, rows.first_lanes(1))
+    fill_with_least(edit bounds, @lows.block(at), used)
+    lows.append(bounds, 1)
+    prove every k in 0..used { is_at_most(lows.at(at), @lows.at(at * lanes + k)) }
+    fill_with_most(edit bounds, @highs.block(at), used)
+    highs.append(bounds, 1)
+    prove every k in 0..used { is_at_most(@highs.at(at * lanes + k), highs.at(at)) }
+    prove every k in 0..used { @scores[at][k] == @score(at * lanes + k) }
     scores.push(least(@scores[at][..used]))
+    prove every index in at * lanes..at * lanes + used {
+      is_at_most(lows.at(at), @lows.at(at * lanes + (index - at * lanes)))
+        and is_at_most(@highs.at(at * lanes + (index - at * lanes)), highs.at(at))
+        and scores[at] <= @scores[at][index - at * lanes]
+    }
   }
 
   Level { lows, highs, scores: in_blocks(scores) }
@@ -49,24 +136,41 @@ simd fn Level.summary(self) -> Level {
 
 pub fn Origins.new(reached: Voicings, scores: [Int]) -> Origins {
   require scores.size == reached.count, reached.count > 0
+  claim result.has(reached, scores)
 
   var levels: List<Level> = [Level { lows: reached, highs: reached, scores: in_blocks(scores) }]
+  spec leaves = levels[0]
   while levels[levels.size - 1].lows.count > lanes {
+    invariant is_tree(levels) and levels[0] == leaves
+
     levels.push(levels[levels.size - 1].summary())
   }
 
   Origins { levels }
 }
 
-inline fn lanes_below(scores: Scores, limit: Int) -> Mask {
-  masks.bitmask_x16(k => scores[k] < limit)
-}
-
 inline fn lowest_lane(scores: Scores, among: Mask) -> Int {
-  var lowest = 0, score = unreached
-  rows.each_lane(among, k => {
+  proved require among != 0, every k in 0..lanes { not rows.has(among, k) or scores[k] < unreached }
+  claim rows.has(among, result)
+  claim every k in 0..lanes { not rows.has(among, k) or scores[result] <= scores[k] }
+
+  var lowest = 0, score = unreached, left = among
+  while left != 0 {
+    invariant left & among == left
+    invariant (left == among and score == unreached)
+      or (rows.has(among, lowest) and score == scores[lowest])
+    invariant every k in 0..lanes {
+      not rows.has(among, k) or rows.has(left, k) or score <= scores[k]
+    }
+
+    k = left.trailing_zeros()
+    prove rows.has(among, k) and every other in 0..16 {
+      rows.has(left & (left - 1), other) == (rows.has(left, other) and other != k)
+    }
+
     (lowest, score) = (if scores[k] < score { k } else { lowest }, min(score, scores[k]))
-  })
+    left &= left - 1
+  }
 
   lowest
 }
@@ -80,29 +184,79 @@ simd fn Origins.visit(
   target: Target,
   edit best: Origin,
 ) {
+  proved require @has_room(prices), prices.is_aimed(target, target.pitches)
+  proved require depth < @levels.size, at * lanes < @levels[depth].lows.count
+  claim best.score == old best.score
+    or (best.score < old best.score and best.score.abs() <= @reach() + prices.most())
+  claim every leaf in 0..@levels[0].lows.count {
+    node_of(leaf, depth) / lanes != at or @is_beaten(leaf, prices, target.pitches, best.score)
+  }
+
   level = @levels[depth]
   (lows, highs) = (level.lows.block(at), level.highs.block(at))
   var scores = level.scores[at], open = level.lows.used_lanes(at)
-  open &= prices.add_leaps(edit scores, target, lows, highs)
+  proof under_nodes(@levels, depth)
+  prove every k in 0..lanes {
+    scores[k] == level.score(at * lanes + k) and scores[k].abs() <= @reach()
+  }
 
   if depth == 0 {
-    // Without a reward, parallels can only make a lane worse.
-    if not target.has_rewards and open & lanes_below(scores, best.score) == 0 { return }
-    open &= target.add_parallels(edit scores, lows)
-    open &= lanes_below(scores, best.score)
+    open = prices.add_scores(edit scores, target, lows, open, best.score)
     if open != 0 {
       k = lowest_lane(scores, open)
       best = Origin { voicing: at * lanes + k, score: scores[k] }
     }
 
+    prove every k in 0..lanes {
+      at * lanes + k >= level.lows.count
+        or @is_beaten(at * lanes + k, prices, target.pitches, best.score)
+    }
+
+    prove every leaf in 0..level.lows.count {
+      leaf / lanes != at
+        or @is_beaten(at * lanes + leaf % lanes, prices, target.pitches, best.score)
+    }
+
     return
   }
 
-  if target.has_rewards { target.add_possible_rewards(edit scores, lows, highs) }
+  spec used = open
+  open &= prices.add_bounds(edit scores, target, lows, highs)
+  prove every leaf in 0..@levels[0].lows.count {
+    if node_of(leaf, depth) / lanes == at
+        and prices.allows(@levels[0].lows.at(leaf), target.pitches) {
+      rows.has(open, node_of(leaf, depth) % lanes)
+        and @is_beaten(leaf, prices, target.pitches, scores[node_of(leaf, depth) % lanes])
+    }
+  } by {
+    spec k = node_of(leaf, depth) % lanes
+    prove at * lanes + k == node_of(leaf, depth) and rows.has(used, k)
+    prove moves.is_between(rows.lane(lows, k), @levels[0].lows.at(leaf), rows.lane(highs, k))
+  }
+
   loop {
+    invariant every k in 0..lanes { not rows.has(open, k) or at * lanes + k < level.lows.count }
+    invariant best.score == old best.score
+      or (best.score < old best.score and best.score.abs() <= @reach() + prices.most())
+    invariant every leaf in 0..@levels[0].lows.count {
+      node_of(leaf, depth) / lanes != at
+        or rows.has(open, node_of(leaf, depth) % lanes)
+        or @is_beaten(leaf, prices, target.pitches, best.score)
+    }
+
     open &= lanes_below(scores, best.score)
+    prove every leaf in 0..@levels[0].lows.count {
+      node_of(leaf, depth) / lanes != at
+        or rows.has(open, node_of(leaf, depth) % lanes)
+        or @is_beaten(leaf, prices, target.pitches, best.score)
+    }
+
     if open == 0 { return }
     k = lowest_lane(scores, open)
+    prove every other in 0..16 {
+      rows.has(open & ~(u16(1) << k), other) == (rows.has(open, other) and other != k)
+    }
+
     open &= ~(u16(1) << k)
     @visit(depth - 1, at * lanes + k, prices, target, edit best)
   }
@@ -117,11 +271,27 @@ pub simd fn Origins.find(
   first: Size,
   edit found: [Origin?],
 ) {
+  proved require @has_room(prices), targets.parts == prices.leaps.size
+  claim every at, origin in found { @is_best(origin, prices, targets.at(first + at)) }
+
   var target = Target.new()
   for at, edit origin in found {
+    invariant every done in 0..at { @is_best(found[done], prices, targets.at(first + done)) }
+
     prices.aim(edit target, targets, first + at)
     var best = Origin { voicing: 0, score: unreached }
     @visit(@levels.size - 1, 0, prices, target, edit best)
+    proof under_nodes(@levels, @levels.size - 1)
+    prove every leaf in 0..@levels[0].lows.count {
+      @is_beaten(leaf, prices, target.pitches, best.score)
+    }
+
+    prove every leaf in 0..@levels[0].lows.count {
+      not prices.allows(@levels[0].lows.at(leaf), target.pitches) or best.score < unreached
+    } by {
+      moves.score_is_limited(prices, @levels[0].lows.at(leaf), target.pitches)
+    }
+
     origin = if best.score < unreached { best } else { none }
   }
 }

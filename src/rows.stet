@@ -2,8 +2,6 @@
 // something about one of 16 voicings.
 part proofs/rows
 
-import masks
-
 pub const lanes = 16
 pub type Row = [u8; lanes]
 
@@ -25,6 +23,10 @@ pub proof fn ranks_count_up(mask: Mask) {
   claim every k in 0..16 { rank(mask, k) + Int(has(mask, k)) <= mask.count_ones() }
 }
 
+pub proof fn first_lane_is_first() {
+  claim has(1, 0) and rank(1, 0) == 0 and u16(1).count_ones() == 1
+}
+
 // The voicing in one lane of a block, which has a row for each part.
 pub spec fn lane(block: [Row], k: Int) -> [u8] { block.map(row => row.get(k) else 0) }
 
@@ -40,14 +42,6 @@ pub inline fn first_lanes(count: Int) -> Mask {
   claim result.count_ones() == min(count, lanes)
 
   if count >= lanes { 0xffff } else { u16((1 << count) - 1) }
-}
-
-pub inline fn each_lane(mask: Mask, visit: fn(Int)) {
-  var left = u64(mask)
-  while left != 0 {
-    visit(masks.first_set_bit(left))
-    left = masks.clear_first_set_bit(left)
-  }
 }
 
 // Lane k of the result is lane `order[k]` of `row`. As in the instruction that this becomes, only

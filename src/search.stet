@@ -1,14 +1,19 @@
 // Finds the cheapest path through a song. The plain search here keeps the cheapest path to each
 // voicing of each chord in turn. Most songs go to one of two faster ones, which find the same path.
+part proofs/search
+
 import ./dealing
 import ./large_search
+import ./meaning
 import ./moves { Moves }
 import ./origins { Origin, Origins }
 import ./paths { Path, Unsuited }
+import ./rules { Rule }
 import ./small_search
 import ./songs { Song }
 import ./spacing { Survivors }
 import ./trail { Trail }
+import ./voicings { Voicings, kept_before }
 
 pub type Obstacle =
   | out_of_range(part: Size)  // Its fixed note is.
@@ -22,6 +27,11 @@ pub data Unreachable { beat: Size, obstacle: Obstacle, so_far: Path }
 const batch_size = 256
 
 fn survivors_at(song: Song, at: Size) -> Survivors {
+  claim if succeeds { has_them_all(song, at, result) }
+  claim if fails {
+    every voicing: List<u8> { not can_sing(song, at, voicing) }
+  }
+
   beat = song.beat(at)
   for index, part in song.parts {
     if beat.fixed[index] is some(note) and not (part.low <= note.pitch <= part.high) {
@@ -29,17 +39,33 @@ fn survivors_at(song: Song, at: Size) -> Survivors {
     }
   }
 
-  survivors = spacing.sift(dealing.deal(song, beat), beat.chord, song.rules)
+  dealt = dealing.deal(song, beat)
+  survivors = spacing.sift(dealt, beat.chord, song.rules)
+  prove every voicing: List<u8> {
+    if can_sing(song, at, voicing) { is_listed(survivors, voicing, price_at(song, at, voicing)) }
+  } by {
+    prove dealt.has(voicing)
+    prove spacing.has_survived(survivors, song.rules, beat.chord, voicing)
+  }
+
   if survivors.voicings.count == 0 { fail Obstacle.no_voicing }
   survivors
 }
 
 fn best_origins(from: Origins, prices: Moves, next: Survivors) -> List<Origin?> {
+  proved require from.has_room(prices), next.voicings.parts == prices.leaps.size
+  claim result.size == next.voicings.count
+  claim every voicing, origin in result { from.is_best(origin, prices, next.voicings.at(voicing)) }
+
   var found = List<Origin?>.filled(next.voicings.count, none)
-  found.parallel_chunks(
-    batch_size,
-    (first, edit batch) => from.find(prices, next.voicings, first, edit batch),
-  )
+  found.parallel_chunks(batch_size, (first, edit batch) => {
+    invariant every done in 0..min(first, found.size) {
+      from.is_best(found[done], prices, next.voicings.at(done))
+    }
+
+    from.find(prices, next.voicings, first, edit batch)
+  })
+
   found
 }
 
@@ -50,47 +76,106 @@ type Progress {
 }
 
 fn Progress.start(song: Song, prices: Moves) -> Progress {
+  proved require is_priced(song, prices)
+  claim if succeeds { result.is_unbeaten(song, prices, 1) }
+  claim if fails {
+    every rival: Path { not gets_through(song, rival, 1) }
+  }
+
   opening = survivors_at(song, 0)
   scores = opening.prices.map(price => price * prices.scale)
+  proof first_scores(song, prices, opening, scores)
   Progress { ways: Trail.new(take opening.voicings), scores }
 }
 
 // Nothing changes if there's an obstacle.
 fn Progress.advance(edit self, song: Song, prices: Moves, at: Size) {
+  proved require is_priced(song, prices), 0 < at < song.order.size, @is_unbeaten(song, prices, at)
+  claim if succeeds { @is_unbeaten(song, prices, at + 1) }
+  claim if fails {
+    every rival: Path { not gets_through(song, rival, at + 1) }
+  }
+
   next = survivors_at(song, at)
-  found = best_origins(Origins.new(@ways.latest(), @scores), prices, next)
+  tree = Origins.new(@ways.latest(), @scores)
+  proof within_room(song, prices, at)
+  prove tree.reach() <= room(song, prices.scale, at)
+  found = best_origins(tree, prices, next)
+  is_reached = found.map(best => best is not none)
 
   var parents = List<Size>(), scores = List<Int>()
   for voicing, best in found {
+    invariant scores.size == parents.size == kept_before(is_reached, voicing)
+    invariant every done in 0..voicing {
+      found[done] is none
+        or scores.get(kept_before(is_reached, done))
+          == (found[done]?.score else 0) + next.prices[done] * prices.scale
+    }
+
+    invariant every score in scores { score.abs() <= room(song, prices.scale, at + 1) }
+
     origin = best else continue
+    prove (next.prices[voicing] * prices.scale).abs()
+      <= spacing.dearest(song.rules, song.parts.size) * prices.scale
     parents.push(origin.voicing)
     scores.push(origin.score + next.prices[voicing] * prices.scale)
   }
 
+  reached = next.voicings.filter(is_reached)
+  prove every rival: Path {
+    if gets_through(song, rival, at + 1) {
+      keeps_up(song, prices.scale, reached, scores, rival, at + 1)
+    }
+  } by {
+    spec from = meaning.sung(rival, at - 1)
+    spec to = meaning.sung(rival, at)
+    prove keeps_up(song, prices.scale, @ways.latest(), @scores, rival, at)
+    prove is_listed(next, to, price_at(song, at, to))
+    one_more_beat(song, prices, rival, at)
+    prove every voicing, best in found {
+      if next.voicings.at(voicing) == to {
+        best is some(origin)
+          and origin.score <= score_through(song, prices.scale, rival, at) + prices.score(from, to)
+      }
+    }
+  }
+
   if parents.is_empty() { fail Obstacle.no_move(found.size) }
-  @ways.extend(next.voicings.filter(found.map(best => best is not none)), parents)
+  @ways.extend(reached, parents)
   @scores = scores
 }
 
 fn Progress.best_path(self, song: Song, scale: Int) -> Path {
+  claim every score in @scores { result.cost * scale + result.movement <= score }
+  claim scale <= 0 or 0 <= result.movement < scale
+
   last = @scores.find_min_by(score => score) else panic("the latest chord was reached")
   Path.of(song, @ways.path_to(last), @scores[last].floor_div(scale), @scores[last].floor_mod(scale))
 }
 
 // This takes on any song, and the faster searches have to agree with it.
 pub fn plain_path(song: Song) -> Path {
+  claim if succeeds { meaning.is_unbeaten(song, result.cost, result.movement) }
+  claim if fails Unreachable(stuck) { meaning.is_out_of_reach(song, stuck.beat) }
+
   prices = Moves.new(song)
   var progress = Progress.start(song, prices) catch obstacle {
+    proof no_way(song, 0)
     fail Unreachable { beat: 0, obstacle, so_far: Path.of(song, [], 0, 0) }
   }
 
   for at in 1..song.order.size {
+    invariant progress.is_unbeaten(song, prices, at)
+
     progress.advance(song, prices, at) catch obstacle {
+      proof no_way(song, at)
       fail Unreachable { beat: at, obstacle, so_far: progress.best_path(song, prices.scale) }
     }
   }
 
-  progress.best_path(song, prices.scale)
+  path = progress.best_path(song, prices.scale)
+  proof none_cheaper(song, prices, progress, path.cost, path.movement)
+  path
 }
 
 // The largest number that all of the song's points are multiples of, or 0 if there are none.
@@ -124,6 +209,8 @@ pub fn fast_path(song: Song) -> Path {
 }
 
 pub fn cheapest_path(song: Song) -> Path {
+  claim if fails Unreachable(stuck) { meaning.is_out_of_reach(song, stuck.beat) }
+
   _ = moves.checked_scale(song)
   fast_path(song) catch Unsuited(_) { plain_path(song) }
 }

@@ -24,7 +24,9 @@ pub data Song {
   order: List<u32>,  // For each beat, its position in `kinds`.
   lines: List<Line>,
 }
-  where (every beat in kinds { beat.fixed.size == parts.size })
+  where parts.size > 0
+    and order.size > 0
+    and (every beat in kinds { beat.fixed.size == parts.size })
     and every rule in rules { rule.suits(parts.size) }
 
 pub fn Song.beat(self, at: Size) -> read Beat { @kinds[@order[at]] }

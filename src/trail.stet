@@ -10,6 +10,8 @@ data Layer {
 pub type Trail { layers: List<Layer> } where layers.size > 0
 
 pub fn Trail.new(take first: Voicings) -> Trail {
+  claim result.latest() == first
+
   parents = List.filled(first.count, Size(0))  // These are never followed.
   Trail { layers: [Layer { voicings: first, parents }] }
 }
@@ -37,9 +39,12 @@ fn Layer.keep_only(edit self, edit parents: [Size]) -> Bool {
 
 pub fn Trail.extend(edit self, take next: Voicings, take parents: List<Size>) {
   require parents.size == next.count
+  claim @latest() == next
 
   @layers.push(Layer { voicings: next, parents })
   for at in reverse 1..@layers.size {
+    invariant @layers.size == (old self).layers.size + 1 and @latest() == old next
+
     changed = @layers.edit_two(
       at - 1,
       at,

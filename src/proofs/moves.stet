@@ -342,3 +342,128 @@ proof fn one_more_rule(
         and (rule.verdict is not :forbid or meaning.move_count(rule.feature, from, to) == 0))
   }
 }
+
+spec fn most_leaps(leaps: [Leaps]) -> Int { leaps.sum(own => own.scores[127]) }
+
+spec fn shortest(low: Int, high: Int, to: Int) -> Int { max(max(low - to, to - high), 0) }
+
+spec fn shortest_for(lows: [u8], highs: [u8], to: [u8], part: Int) -> Int {
+  shortest(meaning.pitch_of(lows, part), meaning.pitch_of(highs, part), meaning.pitch_of(to, part))
+}
+
+spec fn least_leaps(leaps: [Leaps], lows: [u8], highs: [u8], to: [u8], end: Int) -> Int {
+  own = leaps.get(end - 1) else return 0
+  least_leaps(leaps, lows, highs, to, end - 1)
+    + (own.scores.get(shortest_for(lows, highs, to, end - 1)) else 0)
+}
+
+spec fn may_leap(leaps: [Leaps], lows: [u8], highs: [u8], to: [u8]) -> Bool {
+  every part, own in leaps { shortest_for(lows, highs, to, part) <= own.longest }
+}
+
+spec fn most_parallels(parallels: [Parallel]) -> Int {
+  claim result >= 0
+
+  parallels.sum(parallel => parallel.score.abs())
+}
+
+spec fn parallel_scores(parallels: [Parallel], from: [u8], to: [u8]) -> Int {
+  parallels.sum(parallel => if parallel.happens(from, to) { parallel.score } else { 0 })
+}
+
+spec fn allows_parallels(parallels: [Parallel], from: [u8], to: [u8]) -> Bool {
+  every parallel in parallels { not (parallel.is_forbidden and parallel.happens(from, to)) }
+}
+
+spec fn Parallel.may_happen(self, lows: [u8], highs: [u8], to: [u8]) -> Bool {
+  (first_to, second_to) = (meaning.pitch_of(to, @first), meaning.pitch_of(to, @second))
+  (meaning.pitch_of(lows, @first) < first_to and meaning.pitch_of(lows, @second) < second_to)
+    or (meaning.pitch_of(highs, @first) > first_to and meaning.pitch_of(highs, @second) > second_to)
+}
+
+spec fn possible_rewards(parallels: [Parallel], lows: [u8], highs: [u8], to: [u8]) -> Int {
+  parallels.sum(parallel => if parallel.score < 0 and parallel.may_happen(lows, highs, to) {
+    parallel.score
+  } else {
+    0
+  })
+}
+
+spec fn Target.lists(self, pairs: [Pair]) -> Bool {
+  most_parallels(@parallels) <= pairs.sum(pair => pair.most(12))
+    and (@has_rewards or every parallel in @parallels { parallel.score >= 0 })
+    and every from: List<u8> {
+      parallel_scores(@parallels, from, @pitches) == pairs.sum(pair => pair.score(from, @pitches))
+        and allows_parallels(@parallels, from, @pitches)
+          == every pair in pairs { pair.allows(from, @pitches) }
+    }
+}
+
+// A bound never exceeds the true score of a voicing that it stands for.
+proof fn bounds_hold(moves: Moves, target: Target, lows: [u8], highs: [u8]) {
+  require moves.is_aimed(target, target.pitches), are_pitches(highs)
+
+  spec to = target.pitches
+  claim every from: List<u8> {
+    if is_between(lows, from, highs) and moves.allows(from, to) {
+      may_leap(moves.leaps, lows, highs, to)
+        and least_leaps(moves.leaps, lows, highs, to, moves.leaps.size)
+            + (if target.has_rewards {
+              possible_rewards(target.parallels, lows, highs, to)
+            } else {
+              0
+            })
+          <= moves.score(from, to)
+    }
+  }
+
+  prove every from: List<u8> {
+    if is_between(lows, from, highs) {
+      least_leaps(moves.leaps, lows, highs, to, moves.leaps.size)
+          <= leap_scores(moves.leaps, from, to, moves.leaps.size)
+        and possible_rewards(target.parallels, lows, highs, to)
+          <= parallel_scores(target.parallels, from, to)
+        and (target.has_rewards or parallel_scores(target.parallels, from, to) >= 0)
+    }
+  } by {
+    prove every end in 0..moves.leaps.size + 1 {
+      least_leaps(moves.leaps, lows, highs, to, end) <= leap_scores(moves.leaps, from, to, end)
+    }
+
+    prove every parallel in target.parallels {
+      not parallel.happens(from, to) or parallel.may_happen(lows, highs, to)
+    }
+  }
+}
+
+// The move's score is in two parts, which are worked out one after the other.
+spec fn splits(moves: Moves, target: Target, from: [u8]) -> Bool {
+  (to, parallels) = (target.pitches, target.parallels)
+  moves.score(from, to)
+      == least_leaps(moves.leaps, from, from, to, moves.leaps.size)
+        + parallel_scores(parallels, from, to)
+    and moves.allows(from, to)
+      == (may_leap(moves.leaps, from, from, to) and allows_parallels(parallels, from, to))
+    and (target.has_rewards or parallel_scores(parallels, from, to) >= 0)
+}
+
+proof fn one_voicing(moves: Moves, target: Target, from: [u8]) {
+  require moves.is_aimed(target, target.pitches), from.size == moves.leaps.size
+  claim splits(moves, target, from)
+
+  prove every end in 0..moves.leaps.size + 1 {
+    least_leaps(moves.leaps, from, from, target.pitches, end)
+      == leap_scores(moves.leaps, from, target.pitches, end)
+  }
+}
+
+pub proof fn score_is_limited(moves: Moves, from: [u8], to: [u8]) {
+  require are_pitches(from), are_pitches(to)
+  claim moves.score(from, to) <= moves.most()
+
+  prove every end in 0..moves.leaps.size + 1 {
+    leap_scores(moves.leaps, from, to, end) <= most_leaps(moves.leaps[..end])
+  }
+
+  prove every pair in moves.pairs { pair.score(from, to) <= pair.most(12) }
+}
