@@ -10,7 +10,8 @@ import ./paths { Path, Unsuited, Voicing }
 import ./rows
 import ./songs { Song }
 import ./terms {
-  Batch, Kind, Scores, Tables, forbidden, lane_bits, limit, most_terms, scale, width,
+  Batch, Kind, Scores, Tables, are_terms, are_within, forbidden, lane_bits, limit, most_terms, plus,
+  scale, width,
 }
 import ./ties
 
@@ -46,11 +47,17 @@ type Run {
   reached: List<u32> = [],
   parents: List<Parents> = [],
 }
+  claim are_stored(@scores)
+
+spec fn are_stored(all: [Scores]) -> Bool {
+  every scores in all { are_within(scores, -limit, limit) }
+}
+
+// No origin's score and terms add up to less.
+const lowest = -(most_terms + 1) * limit
 
 // The best that the first `count` origins in `left` offer each lane, with the lowest origin's
 // number if there's a tie. `parts` is how many are open, or 0 if that's only known as this runs.
-//
-// Lanes are added with `+%`, and terms.stet's limits are what keep them from wrapping.
 inline fn best_of<parts>(
   edit left: u32,
   count: Int,
@@ -58,15 +65,22 @@ inline fn best_of<parts>(
   scores: Scores,
   to: [Scores],
 ) -> Scores {
+  proved require are_within(scores, -limit, limit), are_terms(to)
+  claim are_within(result, lowest, forbidden)
+
   own_terms = if parts > 0 { from.terms[..parts] } else { from.terms[..] }
   var best = [forbidden; width]
   for _ in 0..count {
+    invariant are_within(best, lowest, forbidden)
+
     lane = left.trailing_zeros() % width
     left &= left -% 1
     var sums = [scores[lane]; width]
-    for own in own_terms {
+    for at, own in own_terms {
+      invariant are_within(sums, -limit * (at + 1), limit + forbidden * at)
+
       row = to[own[lane]]
-      for k in 0..width { sums[k] = sums[k] +% row[k] }
+      for k in 0..width { sums[k] = plus(sums[k], row[k]) }
     }
 
     for k in 0..width { best[k] = min(best[k], sums[k]) }
@@ -80,6 +94,9 @@ data Offers { scores: Scores, parents: [i32; width] }
 // Origins are taken one leaf at a time of the tree that `ties` describes, since within a leaf the
 // first one wins.
 inline fn offers_for<parts>(from: Kind, scores: [Scores], reached: [u32], to: [Scores]) -> Offers {
+  proved require are_stored(scores), are_terms(to)
+  claim are_within(result.scores, lowest, forbidden)
+
   var offers = Offers { scores: [forbidden; width], parents: [0; width] }
   if reached.size == 1 {
     var left = reached[0]
@@ -98,8 +115,12 @@ inline fn offers_for<parts>(from: Kind, scores: [Scores], reached: [u32], to: [S
 
   var room = rows.lanes
   for index, batch in from.batches {
+    invariant are_within(offers.scores, lowest, forbidden)
+
     var left = reached[index]
     while left != 0 {
+      invariant are_within(offers.scores, lowest, forbidden)
+
       count = min(room, left.count_ones())
       best = best_of<parts>(edit left, count, batch, scores[index], to)
       for k in 0..width {
@@ -118,17 +139,28 @@ inline fn offers_for<parts>(from: Kind, scores: [Scores], reached: [u32], to: [S
 
 // Stores a batch's scores, relative to `zero`, and makes sure that they fit.
 inline fn Run.store(edit self, at: Size, scores: Scores, reached: u32, zero: i32) {
+  proved require -32 * limit <= zero <= 3 * limit
+  proved require every k in 0..width {
+    (reached >> k) & 1 == 0 or -32 * limit <= scores[k] <= 3 * limit
+  }
+
+  offset = -zero
   var relative = [i32(0); width]
   for k in 0..width {
-    relative[k] = if (reached >> k) & 1 == 1 { (scores[k] -% zero) | i32(k) } else { 0 }
+    invariant are_within(relative, -40 * limit, 40 * limit)
+
+    relative[k] = if (reached >> k) & 1 == 1 { plus(scores[k], offset) | i32(k) } else { 0 }
   }
 
   too_far = masks.bitmask_x32(k => {
-    has_drifted = (relative[k] +% (drift << lane_bits)) & ((2 * drift) << lane_bits) != 0
-    has_drifted | (u32.wrap(relative[k] +% limit) >= 2 * limit)
+    has_drifted = plus(relative[k], drift << lane_bits) & ((2 * drift) << lane_bits) != 0
+    has_drifted | (u32.wrap(plus(relative[k], limit)) >= 2 * limit)
   })
 
   if too_far != 0 { fail Unsuited {} }
+  prove every k in 0..width { (u64(too_far) >> k) & 1 == 0 }
+  prove every k in 0..width { u32.wrap(plus(relative[k], limit)) < 2 * limit }
+  prove are_within(relative, -limit, limit)
   @scores[at] = relative
   @reached[at] = reached
 }
@@ -146,16 +178,20 @@ inline fn Run.add_layer<parts>(edit self, from: Kind, to: Kind) {
 
   var zero: i32? = none
   for index, batch in to.batches {
+    invariant are_stored(@scores) and -32 * limit <= (zero else 0) <= 3 * limit
+
     offers =
       offers_for<parts>(from, @scores[previous..first], @reached[previous..first], batch.rows)
     var scores = copy offers.scores, parents = [u16(0); width]
-    for term in from.shared_terms {
+    for at, term in from.shared_terms {
+      invariant are_within(scores, lowest - limit * at, forbidden * (at + 1))
+
       row = batch.rows[term]
-      for k in 0..width { scores[k] = scores[k] +% row[k] }
+      for k in 0..width { scores[k] = plus(scores[k], row[k]) }
     }
 
     reached = batch.used & masks.bitmask_x32(k => scores[k] < 2 * limit)
-    for k in 0..width { scores[k] = scores[k] +% batch.prices[k] }
+    for k in 0..width { scores[k] = plus(scores[k], batch.prices[k]) }
     for k in 0..width { parents[k] = u16.wrap(offers.parents[k]) }
     if zero is none and reached != 0 { zero = scores[reached.trailing_zeros()] }
     @store(first + index, scores, reached, zero else 0)
@@ -179,7 +215,8 @@ simd fn Run.advance(edit self, song: Song, tables: Tables, end: Size) {
 }
 
 // How a search stood at one beat.
-data Standing { scores: List<Scores>, reached: List<u32> }
+type Standing { scores: List<Scores>, reached: List<u32> }
+  claim are_stored(@scores)
 
 // With no standing, the beat is treated as the song's first.
 fn Run.restart(edit self, start: Size, kind: Kind, standing: read Standing?) {

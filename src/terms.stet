@@ -3,6 +3,7 @@
 // A move's score has a term for each part. That's its leap, and any parallels that it could make
 // with fixed notes or with the parts before it. Few different terms come up in a song. So each kind
 // of beat has a row for each of them, with that term's score for a move to each of its voicings.
+import masks
 import parallel
 import ./dealing
 import ./moves { Moves }
@@ -24,27 +25,49 @@ pub const forbidden: i32 = 1 << 27
 // This many can be forbidden at once, and still add up in 32 bits.
 pub const most_terms = 14
 
+// An overflow guard would keep a sum out of vectors, so each caller proves that there's no need of
+// one.
+pub inline fn plus(a: i32, b: i32) -> i32 {
+  proved require i32.min_value() <= a + b <= i32.max_value()
+  claim result == a + b
+
+  a +% b
+}
+
+pub spec fn are_within(scores: Scores, low: Int, high: Int) -> Bool {
+  every k in 0..width { low <= scores[k] <= high }
+}
+
+pub spec fn are_terms(rows: [Scores]) -> Bool {
+  every row in rows { are_within(row, -limit, forbidden) }
+}
+
 // Past this, large_search.stet is faster.
 const most_voicings = 256
+
+// `checked_moves` and `survivors_of` turn away any song in which one wouldn't fit.
+type Score = i32 where -limit <= it <= limit
 
 type Term =
   | leap(part: Size, from: u8)
   | parallel(rest: u16, pair: Size, first: u8, second: u8)  // This is added to an earlier term.
 
 // Up to 32 of a kind's voicings.
-pub data Batch {
-  used: u32,  // Bit k is set if lane k has a voicing.
-  prices: Scores,
-  rows: List<Scores>,         // For moves to these voicings, a row for each term.
-  terms: List<[u16; width]>,  // For moves from them, each open part's terms.
+pub type Batch {
+  pub readonly used: u32,  // Bit k is set if lane k has a voicing.
+  pub readonly prices: Scores,
+  pub readonly rows: List<Scores>,         // For moves to these voicings, a row for each term.
+  pub readonly terms: List<[u16; width]>,  // For moves from them, each open part's terms.
 }
+  claim are_within(@prices, -limit, limit) and are_terms(@rows) and @terms.size <= most_terms
 
-pub data Kind {
-  pitches: List<List<u8>>,  // For each voicing.
-  first_voicing: Size = 0,  // How many voicings the kinds before this one have.
-  batches: List<Batch>,
-  shared_terms: List<u16>,  // The fixed notes'.
+pub type Kind {
+  pub readonly pitches: List<List<u8>>,  // For each voicing.
+  pub readonly first_voicing: Size = 0,  // How many voicings the kinds before this one have.
+  pub readonly batches: List<Batch>,
+  pub readonly shared_terms: List<u16>,  // The fixed notes'.
 }
+  claim @shared_terms.size <= most_terms
 
 pub data Tables { moves: Moves, kinds: List<Kind> }
 
@@ -95,6 +118,8 @@ fn Kind.new(beat: Beat, survivors: Survivors, moves: Moves, edit numbers: Map<Te
   pitches = List.filled_by(survivors.voicings.count, at => survivors.voicings.pitches(at))
   var open = List<Size>(), shared_terms = List<u16>(), batches = List<Batch>()
   for part, term in terms_from(beat, pitches[0], moves, edit numbers)[..beat.fixed.size] {
+    invariant open.size + shared_terms.size == part <= most_terms
+
     if beat.fixed[part] is none { open.push(part) } else { shared_terms.push(term) }
   }
 
@@ -111,7 +136,7 @@ fn Kind.new(beat: Beat, survivors: Survivors, moves: Moves, edit numbers: Map<Te
     edit batch = batches[at / width]
     (lane, terms) = (at % width, terms_from(beat, from, moves, edit numbers))
     batch.used |= u32(1) << lane
-    batch.prices[lane] = i32(survivors.prices[at] * scale * (1 << lane_bits))
+    batch.prices[lane] = Score(survivors.prices[at] * scale * (1 << lane_bits))
     for index, part in open { batch.terms[index][lane] = terms[part] }
   }
 
@@ -124,6 +149,8 @@ fn number(edit numbers: Map<Term, u16>, term: Term) -> u16 {
 
 // `to` has each part's pitch in each lane.
 inline fn row_of(term: Term, moves: Moves, to: [[u8; width]], earlier: [Scores]) -> Scores {
+  proved require are_terms(earlier)
+
   var row = [i32(0); width]
   match term {
     :leap(part, from) => {
@@ -136,10 +163,13 @@ inline fn row_of(term: Term, moves: Moves, to: [[u8; width]], earlier: [Scores])
     :parallel(rest, index, first, second) => {
       pair = moves.pairs[index]
       rule = pair.rule_at(first, second) else panic("a term has a rule")
-      score = if rule.is_forbidden { forbidden } else { i32(rule.score * (1 << lane_bits)) }
+      score = if rule.is_forbidden { forbidden } else { Score(rule.score * (1 << lane_bits)) }
       (firsts, seconds, before) = (to[pair.first], to[pair.second], earlier[rest])
       for k in 0..width {
-        sum = before[k] +% if rule.is_met(firsts[k], seconds[k], first, second) { score } else { 0 }
+        sum = plus(
+          before[k],
+          if rule.is_met(firsts[k], seconds[k], first, second) { score } else { 0 },
+        )
         row[k] = if sum > 2 * limit { forbidden } else { sum }
       }
     }
@@ -149,13 +179,25 @@ inline fn row_of(term: Term, moves: Moves, to: [[u8; width]], earlier: [Scores])
 }
 
 simd fn rows_for(voicings: [List<u8>], moves: Moves, terms: [Term]) -> List<Scores> {
+  claim are_terms(result)
+
   var to = voicings[0].map(pitch => [pitch; width]), rows = List<Scores>()
   for k, pitches in voicings {
     for part, pitch in pitches { to[part][k] = pitch }
   }
 
   rows.reserve_exact(terms.size)
-  for term in terms { rows.push(row_of(term, moves, to, rows)) }
+  for term in terms {
+    invariant are_terms(rows)
+
+    row = row_of(term, moves, to, rows)
+    if masks.bitmask_x32(k => (row[k] < -limit) | (row[k] > forbidden)) != 0 {
+      panic("checked_moves should have turned this song away")
+    }
+
+    rows.push(row)
+  }
+
   rows
 }
 
