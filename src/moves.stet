@@ -344,7 +344,7 @@ pub fn Moves.with_scale(song: Song, scale: Int) -> Moves {
 pub type Target {
   pub readonly pitches: List<u8> = [],
   parallels: List<Parallel> = [],
-  has_rewards: Bool = false,
+  pub readonly has_rewards: Bool = false,
 }
 
 // The target's parallels are the ones that these rules could find in a move to it.
@@ -414,7 +414,7 @@ inline fn shortest_leap(low: u8, high: u8, to: u8) -> u8 {
 // Each lane stands for the voicings whose pitches are between those of `lows` and `highs`. This
 // adds the least that their leaps to the target could score, and returns the lanes where some might
 // be allowed. For single voicings, pass the same block twice, and both answers are exact.
-inline fn Moves.add_leaps(
+pub inline fn Moves.add_leaps(
   self,
   edit scores: Scores,
   target: Target,
@@ -463,7 +463,7 @@ inline fn Moves.add_leaps(
 }
 
 // For lanes like those of `add_leaps`, adds every reward that one of their voicings might earn.
-inline fn Target.add_possible_rewards(self, edit scores: Scores, lows: [Row], highs: [Row]) {
+pub inline fn Target.add_possible_rewards(self, edit scores: Scores, lows: [Row], highs: [Row]) {
   proved require every k in 0..lanes {
     scores[k].abs() + most_parallels(@parallels) <= Int.max_value()
   }
@@ -501,7 +501,7 @@ inline fn Target.add_possible_rewards(self, edit scores: Scores, lows: [Row], hi
 }
 
 // Adds the scores for each lane's parallels, and returns the lanes where they're allowed.
-inline fn Target.add_parallels(self, edit scores: Scores, block: [Row]) -> Mask {
+pub inline fn Target.add_parallels(self, edit scores: Scores, block: [Row]) -> Mask {
   proved require rows.are_pitches(block)
   proved require every k in 0..lanes {
     scores[k].abs() + most_parallels(@parallels) <= Int.max_value()
@@ -558,83 +558,6 @@ inline fn Target.add_parallels(self, edit scores: Scores, block: [Row]) -> Mask 
   }
 
   allowed
-}
-
-// Adds to each lane's score what no move from one of its voicings can beat, and returns the lanes
-// where one might be allowed.
-pub inline fn Moves.add_bounds(
-  self,
-  edit scores: Scores,
-  target: Target,
-  lows: [Row],
-  highs: [Row],
-) -> Mask {
-  proved require @is_aimed(target, target.pitches), rows.are_pitches(lows), rows.are_pitches(highs)
-  proved require every k in 0..lanes { scores[k].abs() + @most() <= Int.max_value() }
-  claim every k in 0..lanes {
-    every from: List<u8> {
-      if is_between(rows.lane(lows, k), from, rows.lane(highs, k))
-          and @allows(from, target.pitches) {
-        rows.has(result, k) and scores[k] <= (old scores)[k] + @score(from, target.pitches)
-      }
-    }
-  }
-
-  allowed = @add_leaps(edit scores, target, lows, highs)
-  if target.has_rewards { target.add_possible_rewards(edit scores, lows, highs) }
-  prove every k in 0..lanes {
-    every from: List<u8> {
-      if is_between(rows.lane(lows, k), from, rows.lane(highs, k))
-          and @allows(from, target.pitches) {
-        rows.has(allowed, k) and scores[k] <= (old scores)[k] + @score(from, target.pitches)
-      }
-    }
-  } by {
-    bounds_hold(self, target, rows.lane(lows, k), rows.lane(highs, k))
-  }
-
-  allowed
-}
-
-pub inline fn lanes_below(scores: Scores, limit: Int) -> Mask {
-  claim every k in 0..lanes { rows.has(result, k) == (scores[k] < limit) }
-
-  masks.bitmask_x16(k => scores[k] < limit)
-}
-
-// Adds the score of the move from each voicing of a block, and returns the lanes of `among` where
-// that's allowed and comes to less than `limit`. The other lanes' scores may be unfinished.
-pub inline fn Moves.add_scores(
-  self,
-  edit scores: Scores,
-  target: Target,
-  block: [Row],
-  among: Mask,
-  limit: Int,
-) -> Mask {
-  proved require @is_aimed(target, target.pitches),
-    rows.are_pitches(block),
-    block.size == @leaps.size
-  proved require every k in 0..lanes { scores[k].abs() + @most() <= Int.max_value() }
-  claim every k in 0..lanes {
-    total = (old scores)[k] + @score(rows.lane(block, k), target.pitches)
-    rows.has(result, k)
-        == (rows.has(among, k) and @allows(rows.lane(block, k), target.pitches) and total < limit)
-      and (not rows.has(result, k) or scores[k] == total)
-  }
-
-  claim every k in 0..lanes { (scores[k] - (old scores)[k]).abs() <= @most() }
-
-  prove every k in 0..lanes { splits(self, target, rows.lane(block, k)) } by {
-    one_voicing(self, target, rows.lane(block, k))
-  }
-
-  var open = among & @add_leaps(edit scores, target, block, block)
-
-  // Without a reward, parallels can only make a lane worse.
-  if not target.has_rewards and open & lanes_below(scores, limit) == 0 { return 0 }
-  open &= target.add_parallels(edit scores, block)
-  open & lanes_below(scores, limit)
 }
 
 // The rule that two parts could meet by moving to or from these pitches.

@@ -6,7 +6,8 @@
 // block is skipped if something as good has been found.
 part proofs/origins
 
-import ./moves { Moves, Scores, Target, lanes_below }
+import masks
+import ./moves { Moves, Scores, Target }
 import ./rows { Mask, Row, lanes }
 import ./voicings { Voicings }
 
@@ -149,23 +150,29 @@ pub fn Origins.new(reached: Voicings, scores: [Int]) -> Origins {
   Origins { levels }
 }
 
+inline fn lanes_below(scores: Scores, limit: Int) -> Mask {
+  claim every k in 0..lanes { rows.has(result, k) == (scores[k] < limit) }
+
+  masks.bitmask_x16(k => scores[k] < limit)
+}
+
 inline fn lowest_lane(scores: Scores, among: Mask) -> Int {
   proved require among != 0, every k in 0..lanes { not rows.has(among, k) or scores[k] < unreached }
   claim rows.has(among, result)
   claim every k in 0..lanes { not rows.has(among, k) or scores[result] <= scores[k] }
 
-  var lowest = 0, score = unreached, left = among
+  var lowest = 0, score = unreached, left = u64(among)
   while left != 0 {
-    invariant left & among == left
+    invariant left & u64(among) == left
     invariant (left == among and score == unreached)
       or (rows.has(among, lowest) and score == scores[lowest])
     invariant every k in 0..lanes {
-      not rows.has(among, k) or rows.has(left, k) or score <= scores[k]
+      not rows.has(among, k) or rows.has(u16(left), k) or score <= scores[k]
     }
 
     k = left.trailing_zeros()
     prove rows.has(among, k) and every other in 0..16 {
-      rows.has(left & (left - 1), other) == (rows.has(left, other) and other != k)
+      rows.has(u16(left & (left - 1)), other) == (rows.has(u16(left), other) and other != k)
     }
 
     (lowest, score) = (if scores[k] < score { k } else { lowest }, min(score, scores[k]))
@@ -200,8 +207,32 @@ simd fn Origins.visit(
     scores[k] == level.score(at * lanes + k) and scores[k].abs() <= @reach()
   }
 
+  open &= prices.add_leaps(edit scores, target, lows, highs)
+
   if depth == 0 {
-    open = prices.add_scores(edit scores, target, lows, open, best.score)
+    prove every k in 0..lanes { moves.splits(prices, target, rows.lane(lows, k)) } by {
+      moves.one_voicing(prices, target, rows.lane(lows, k))
+    }
+
+    prove every k in 0..lanes { rows.lane(highs, k) == rows.lane(lows, k) }
+
+    // Without a reward, parallels can only make a lane worse.
+    if not target.has_rewards and open & lanes_below(scores, best.score) == 0 {
+      prove every k in 0..lanes {
+        at * lanes + k >= level.lows.count
+          or @is_beaten(at * lanes + k, prices, target.pitches, best.score)
+      }
+
+      prove every leaf in 0..level.lows.count {
+        leaf / lanes != at
+          or @is_beaten(at * lanes + leaf % lanes, prices, target.pitches, best.score)
+      }
+
+      return
+    }
+
+    open &= target.add_parallels(edit scores, lows)
+    open &= lanes_below(scores, best.score)
     if open != 0 {
       k = lowest_lane(scores, open)
       best = Origin { voicing: at * lanes + k, score: scores[k] }
@@ -220,8 +251,7 @@ simd fn Origins.visit(
     return
   }
 
-  spec used = open
-  open &= prices.add_bounds(edit scores, target, lows, highs)
+  if target.has_rewards { target.add_possible_rewards(edit scores, lows, highs) }
   prove every leaf in 0..@levels[0].lows.count {
     if node_of(leaf, depth) / lanes == at
         and prices.allows(@levels[0].lows.at(leaf), target.pitches) {
@@ -230,7 +260,8 @@ simd fn Origins.visit(
     }
   } by {
     spec k = node_of(leaf, depth) % lanes
-    prove at * lanes + k == node_of(leaf, depth) and rows.has(used, k)
+    prove at * lanes + k == node_of(leaf, depth) and at * lanes + k < level.lows.count
+    moves.bounds_hold(prices, target, rows.lane(lows, k), rows.lane(highs, k))
     prove moves.is_between(rows.lane(lows, k), @levels[0].lows.at(leaf), rows.lane(highs, k))
   }
 

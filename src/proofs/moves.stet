@@ -400,7 +400,7 @@ spec fn Target.lists(self, pairs: [Pair]) -> Bool {
 }
 
 // A bound never exceeds the true score of a voicing that it stands for.
-proof fn bounds_hold(moves: Moves, target: Target, lows: [u8], highs: [u8]) {
+pub proof fn bounds_hold(moves: Moves, target: Target, lows: [u8], highs: [u8]) {
   require moves.is_aimed(target, target.pitches), are_pitches(highs)
 
   spec to = target.pitches
@@ -437,7 +437,7 @@ proof fn bounds_hold(moves: Moves, target: Target, lows: [u8], highs: [u8]) {
 }
 
 // The move's score is in two parts, which are worked out one after the other.
-spec fn splits(moves: Moves, target: Target, from: [u8]) -> Bool {
+pub spec fn splits(moves: Moves, target: Target, from: [u8]) -> Bool {
   (to, parallels) = (target.pitches, target.parallels)
   moves.score(from, to)
       == least_leaps(moves.leaps, from, from, to, moves.leaps.size)
@@ -447,7 +447,7 @@ spec fn splits(moves: Moves, target: Target, from: [u8]) -> Bool {
     and (target.has_rewards or parallel_scores(parallels, from, to) >= 0)
 }
 
-proof fn one_voicing(moves: Moves, target: Target, from: [u8]) {
+pub proof fn one_voicing(moves: Moves, target: Target, from: [u8]) {
   require moves.is_aimed(target, target.pitches), from.size == moves.leaps.size
   claim splits(moves, target, from)
 
