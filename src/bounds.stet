@@ -4,11 +4,14 @@
 // only those, the parts can move one at a time, each by trying a handful of pitches, where whole
 // voicings would have to try every pair. What's left out is the charges for parallels between open
 // parts, so the result is a bound, but it's nearly always the true cost.
+part proofs/bounds
+
 import masks
 import ./grids { Grid, barred, cap }
 import ./halves { Half, Voice, Wide, most_choices, span }
 import ./judges { most_parts }
-import ./moves { Moves, Pair }
+import ./meaning
+import ./moves { Leaps, Moves, Pair }
 import ./paths { Unsuited }
 import ./rows { Row }
 
@@ -20,16 +23,18 @@ pub data Tolls {
 }
 
 // The rules on one part's leaps. Any that's past the end of the table costs at least as much.
-data LeapTolls { by_size: [u8; 32], longest: u8 }
+type LeapTolls { by_size: [u8; 32], longest: u8 }
+  claim every size in 0..32 { @by_size[size] <= cap }
 
 // The rules on two parts. The tables are by the semitones between them, less whole octaves.
-data PairTolls {
+type PairTolls {
   first: Size,
   second: Size,
   best: Int,      // The most that they can take off a move's cost, as a negative number.
   kinds: Row,     // Sizes that are the same kind of interval have the same byte.
   parallel: Row,  // What a parallel costs beyond the best, or `barred`.
 }
+  claim -cap < @best <= 0
 
 // The rules on moves, in whole points.
 pub type Toller {
@@ -38,26 +43,53 @@ pub type Toller {
   pub readonly grain: u8,  // The least that a leap is charged.
 }
 
+fn LeapTolls.new(rule: Leaps, scale: Int) -> LeapTolls {
+  proved require scale > 0
+  claim result.undercuts(rule, scale)
+
+  var by_size = [u8(0); 32]
+  for size, edit toll in by_size {
+    invariant every done in 0..size {
+      by_size[done] <= cap and by_size[done] * scale <= rule.scores[done]
+    }
+
+    toll = u8(min(rule.scores[size].floor_div(scale), cap))
+  }
+
+  LeapTolls { by_size, longest: rule.longest }
+}
+
 fn PairTolls.new(pair: Pair, scale: Int) -> PairTolls {
-  costs = pair.by_size.map(rule => (rule?.score else 0) / scale)
+  proved require scale > 0, pair.is_whole()
+  claim if succeeds { result.undercuts(pair, scale) }
+
+  costs = pair.by_size.map(rule => (rule?.score else 0).floor_div(scale))
   best = min(costs.min() else 0, 0)
   if -best >= cap { fail Unsuited {} }
 
-  var tolls = PairTolls {
-    first: pair.first,
-    second: pair.second,
-    best,
-    kinds: [0; 16],
-    parallel: [0; 16],
-  }
-
+  var kinds = [u8(0); 16], parallel = [u8(0); 16]
   for size, rule in pair.by_size {
-    tolls.kinds[size] = rule?.smallest else u8(size)
-    tolls.parallel[size] = if rule?.is_forbidden else false {
+    invariant every done in 0..size {
+      is_entry(pair, scale, best, done, kinds[done], parallel[done])
+    }
+
+    prove costs[size] * scale <= (rule?.score else 0) and costs[size] >= best
+    kinds[size] = rule?.smallest else u8(size)
+    parallel[size] = if rule?.is_forbidden else false {
       barred
     } else {
       u8(min(costs[size] - best, cap))
     }
+  }
+
+  tolls = PairTolls { first: pair.first, second: pair.second, best, kinds, parallel }
+  prove every from: List<u8>, to: List<u8> {
+    if pair.allows(from, to) {
+      tolls.toll(from, to) != barred
+        and (best + tolls.toll(from, to)) * scale <= pair.score(from, to)
+    }
+  } by {
+    one_move(tolls, pair, scale, from, to)
   }
 
   tolls
@@ -65,15 +97,30 @@ fn PairTolls.new(pair: Pair, scale: Int) -> PairTolls {
 
 pub fn Toller.new(prices: Moves) -> Toller {
   require prices.leaps.size <= most_parts
+  claim if succeeds {
+    every from: List<u8>, to: List<u8> {
+      if moves.are_pitches(from) and moves.are_pitches(to) and prices.allows(from, to) {
+        result.allows(from, to) and result.cost(from, to) * prices.scale <= prices.score(from, to)
+      }
+    }
+  }
 
-  leaps = prices.leaps.map(rule => {
-    var by_size = [u8(0); 32]
-    for size, edit toll in by_size { toll = u8(min(rule.scores[size] / prices.scale, cap)) }
-    LeapTolls { by_size, longest: rule.longest }
-  })
+  leaps = prices.leaps.map(rule => LeapTolls.new(rule, prices.scale))
+  pairs = prices.pairs.map(pair => PairTolls.new(pair, prices.scale))
+  prove every from: List<u8>, to: List<u8> {
+    if moves.are_pitches(from) and moves.are_pitches(to) and prices.allows(from, to) {
+      leaps_cost(leaps, from, to) * prices.scale
+          <= moves.leap_scores(prices.leaps, from, to, leaps.size)
+        and pairs_cost(pairs, from, to) * prices.scale
+          <= prices.pairs.sum(pair => pair.score(from, to))
+    }
+  } by {
+    all_leaps(leaps, prices, from, to)
+    all_pairs(pairs, prices.pairs, prices.scale, from, to)
+  }
 
   grain = leaps.filter_map(own => own.by_size.first_where(toll => toll > 0)).min() else 1
-  Toller { leaps, grain, pairs: prices.pairs.map(pair => PairTolls.new(pair, prices.scale)) }
+  Toller { leaps, grain, pairs }
 }
 
 inline fn voice_of(grid: Grid, part: Size) -> read Voice {
@@ -93,11 +140,23 @@ inline fn distance(a: u8, b: u8) -> u8 { max(a, b) - min(a, b) }
 
 // Adds two tolls, of which either may be barred.
 inline fn add_tolls(a: u8, b: u8) -> u8 {
+  claim (result == barred) == (a == barred or b == barred)
+  claim result == barred or result <= a + b
+
   if max(a, b) == barred { barred } else { min(a.saturating_add(b), cap) }
 }
 
 // Adds to the tolls of a part that's paired with a pinned one.
 inline fn PairTolls.add_to(self, edit tolls: [Row], held: u8, next: u8, from: Voice, to: Voice) {
+  proved require tolls.size == most_choices
+  claim to.choices.size <= most_choices
+  claim tolls.size == (old tolls).size
+  claim every at in 0..to.choices.size {
+    every k in 0..most_choices {
+      @has_added((old tolls)[at][k], tolls[at][k], held, next, from.padded[k], to.choices[at])
+    }
+  }
+
   (starts, kinds, otherwise) = (from.padded, @kinds, u8(-@best))
   var start_kinds = [u8(0); most_choices]
   for k in 0..most_choices {
@@ -105,6 +164,21 @@ inline fn PairTolls.add_to(self, edit tolls: [Row], held: u8, next: u8, from: Vo
   }
 
   for at, end in to.choices {
+    invariant at <= most_choices
+      and every later in at..most_choices { tolls[later] == (old tolls)[later] }
+    invariant every done in 0..at {
+      every k in 0..most_choices {
+        @has_added(
+          (old tolls)[done][k],
+          tolls[done][k],
+          held,
+          next,
+          from.padded[k],
+          to.choices[done],
+        )
+      }
+    }
+
     size = Int(distance(end, next) % 12)
     (kind, toll) = (kinds[size], @parallel[size])
     var row = tolls[at]
@@ -117,28 +191,130 @@ inline fn PairTolls.add_to(self, edit tolls: [Row], held: u8, next: u8, from: Vo
   }
 }
 
-// Gives up if two open parts have a forbidden parallel, since `carry` then couldn't tell just which
-// voicings are reached.
-pub simd fn Toller.tolls(self, from: Grid, to: Grid) -> Tolls {
-  var base = 0, pinned: u32 = 0
-  var by_part = List.filled(@leaps.size, [[barred; most_choices]; most_choices])
-  for part, leaps in @leaps {
-    (before, after) = (voice_of(from, part), voice_of(to, part))
-    (starts, count, by_size) = (before.padded, u8(before.choices.size), leaps.by_size)
-    pinned |= u32(is_pinned(before, after)) << part
-    for at, end in after.choices {
-      var row = [u8(0); most_choices]
-      for k in 0..most_choices {
-        size = distance(starts[k], end)
-        toll = by_size[Int(min(size, 31))]
-        row[k] = if (size > leaps.longest) | (u8(k) >= count) { barred } else { toll }
-      }
+// A row for each choice that a part moves to.
+type PartTolls = [Row; most_choices]
 
-      by_part[part][at] = row
+inline fn LeapTolls.fill(self, edit tolls: PartTolls, from: Voice, to: Voice) {
+  claim to.choices.size <= most_choices
+  claim every at, end in to.choices {
+    every k in 0..min(from.choices.size, most_choices) {
+      size = (Int(from.padded[k]) - end).abs()
+      size > @longest or tolls[at][k] == @by_size[min(size, 31)]
     }
   }
 
-  for pair in @pairs {
+  (starts, count, by_size) = (from.padded, u8(from.choices.size), @by_size)
+  for at, end in to.choices {
+    invariant at <= most_choices and every done in 0..at {
+      every k in 0..min(from.choices.size, most_choices) {
+        size = (Int(from.padded[k]) - to.choices[done]).abs()
+        size > @longest or tolls[done][k] == @by_size[min(size, 31)]
+      }
+    }
+
+    var row = [u8(0); most_choices]
+    for k in 0..most_choices {
+      size = distance(starts[k], end)
+      toll = by_size[Int(min(size, 31))]
+      row[k] = if (size > @longest) | (u8(k) >= count) { barred } else { toll }
+    }
+
+    tolls[at] = row
+  }
+}
+
+// Takes the least of a part's tolls off them all and returns it, and cuts any that's over `most`.
+inline fn take_least(edit tolls: PartTolls, choices: Size, most: u8) -> u8 {
+  claim if succeeds {
+    every at in 0..min(choices, most_choices) {
+      every k in 0..most_choices { is_lowered((old tolls)[at][k], tolls[at][k], result) }
+    }
+  }
+
+  var lowest = [barred; most_choices], least = barred
+  for at, row in tolls[..choices] {
+    invariant every done in 0..at {
+      every k in 0..most_choices { lowest[k] <= tolls[done][k] }
+    }
+
+    for k in 0..most_choices { lowest[k] = min(lowest[k], row[k]) }
+  }
+
+  for k in 0..most_choices {
+    invariant every done in 0..k { least <= lowest[done] }
+
+    least = min(least, lowest[k])
+  }
+
+  if least == barred { fail Unsuited {} }
+  for at in 0..choices {
+    invariant every later in at..most_choices { tolls[later] == (old tolls)[later] }
+    invariant every done in 0..at {
+      every k in 0..most_choices { is_lowered((old tolls)[done][k], tolls[done][k], least) }
+    }
+
+    var rest = tolls[at]
+    for k in 0..most_choices {
+      rest[k] = if rest[k] == barred { barred } else { min(rest[k].saturating_sub(least), most) }
+    }
+
+    tolls[at] = rest
+  }
+
+  least
+}
+
+// Gives up if two open parts have a forbidden parallel, since `carry` then couldn't tell just which
+// voicings are reached.
+pub simd fn Toller.tolls(self, from: Grid, to: Grid) -> Tolls {
+  // An allowed move is never barred, and its tolls never come to more than it costs.
+  claim if succeeds {
+    every move: Move {
+      not @lets_through(move, from, to)
+        or is_under(result.base, result.by_part, move, @cost(move.from, move.to))
+    }
+  }
+
+  var base = 0, pinned: u32 = 0
+  var by_part = List.filled(@leaps.size, [[barred; most_choices]; most_choices])
+  for part, leaps in @leaps {
+    invariant by_part.size == @leaps.size
+    invariant every done in 0..32 {
+      (pinned >> done) & 1 == 0 or (done < part and is_pinned_at(from, to, done))
+    }
+
+    invariant every move: Move {
+      not @lets_through(move, from, to) or every done in 0..part {
+        toll_of(by_part, move, done) == @leaps[done].toll(move.from, move.to, done)
+      }
+    }
+
+    (before, after) = (voice_of(from, part), voice_of(to, part))
+    prove before == voice_at(from, part) and after == voice_at(to, part)
+    pinned |= u32(is_pinned(before, after)) << part
+    leaps.fill(edit by_part[part], before, after)
+  }
+
+  prove every move: Move {
+    if @lets_through(move, from, to) {
+      is_under(0, by_part, move, leaps_cost(@leaps, move.from, move.to))
+    }
+  } by {
+    just_leaps(@leaps, by_part, move)
+  }
+
+  for at, pair in @pairs {
+    invariant by_part.size == @leaps.size
+    invariant every move: Move {
+      not @lets_through(move, from, to)
+        or is_under(
+          base,
+          by_part,
+          move,
+          leaps_cost(@leaps, move.from, move.to) + pairs_cost(@pairs[..at], move.from, move.to),
+        )
+    }
+
     base += pair.best
     (held, part) = if (pinned >> pair.first) & 1 == 1 {
       (pair.first, pair.second)
@@ -148,7 +324,27 @@ pub simd fn Toller.tolls(self, from: Grid, to: Grid) -> Tolls {
 
     if (pinned >> held) & 1 == 1 {
       (start, end) = (voice_of(from, held).choices[0], voice_of(to, held).choices[0])
+      spec before = by_part
       pair.add_to(edit by_part[part], start, end, voice_of(from, part), voice_of(to, part))
+      prove every move: Move {
+        if @lets_through(move, from, to) {
+          adds_at_most(before, by_part, move, pair.toll(move.from, move.to))
+        }
+      } by {
+        prove move.picks(from, to, held) and move.picks(from, to, part)
+        prove move.from[held] == start and move.to[held] == end
+        prove pair.has_added(
+          u8(toll_of(before, move, part)),
+          u8(toll_of(by_part, move, part)),
+          start,
+          end,
+          move.from[part],
+          move.to[part],
+        )
+        prove pair.toll(move.from, move.to)
+          == pair.toll_between(start, end, move.from[part], move.to[part])
+        one_part_differs(before, by_part, move, part, pair.toll(move.from, move.to))
+      }
     } else if masks.bitmask_x16(k => pair.parallel[k] == barred) != 0 {
       fail Unsuited {}
     }
@@ -158,24 +354,21 @@ pub simd fn Toller.tolls(self, from: Grid, to: Grid) -> Tolls {
   split = from.lower.first_part
   moving_above = split - (pinned & ((u32(1) << split) - 1)).count_ones()
   moving_below = by_part.size - split - (pinned >> split).count_ones()
-  for part, edit all in by_part {
-    most = u8(cap / max(if part < split { moving_above } else { moving_below }, 1))
-    edit own = all[..voice_of(to, part).choices.size]
-    var lowest = [barred; most_choices], least = barred
-    for row in own {
-      for k in 0..most_choices { lowest[k] = min(lowest[k], row[k]) }
+  for part in 0..by_part.size {
+    invariant by_part.size == @leaps.size
+    invariant every move: Move {
+      not @lets_through(move, from, to) or is_under(base, by_part, move, @cost(move.from, move.to))
     }
 
-    for k in 0..most_choices { least = min(least, lowest[k]) }
-    if least == barred { fail Unsuited {} }
+    most = u8(cap / max(if part < split { moving_above } else { moving_below }, 1))
+    spec before = by_part
+    least = take_least(edit by_part[part], voice_of(to, part).choices.size, most)
     base += least
-    for edit row in own {
-      var rest = row
-      for k in 0..most_choices {
-        rest[k] = if rest[k] == barred { barred } else { min(rest[k].saturating_sub(least), most) }
-      }
-
-      row = rest
+    prove every move: Move {
+      if @lets_through(move, from, to) { adds_at_most(before, by_part, move, -least) }
+    } by {
+      prove move.picks(from, to, part)
+      one_part_differs(before, by_part, move, part, -least)
     }
   }
 

@@ -40,6 +40,7 @@ pub type Moves {
   pub readonly pairs: List<Pair>,
 }
   claim every own in @leaps { own.is_rising() }
+  claim @scale > 0 and every pair in @pairs { pair.is_whole() }
 
 pub spec fn Moves.score(self, from: [u8], to: [u8]) -> Int {
   leap_scores(@leaps, from, to, @leaps.size) + @pairs.sum(pair => pair.score(from, to))

@@ -17,7 +17,7 @@ spec fn leap_score(leaps: [Leaps], from: [u8], to: [u8], part: Int) -> Int {
   own.scores.get(meaning.leap(from, to, part)) else 0
 }
 
-spec fn leap_scores(leaps: [Leaps], from: [u8], to: [u8], end: Int) -> Int {
+pub spec fn leap_scores(leaps: [Leaps], from: [u8], to: [u8], end: Int) -> Int {
   if end <= 0 {
     0
   } else {
@@ -29,7 +29,7 @@ spec fn allows_leaps(leaps: [Leaps], from: [u8], to: [u8]) -> Bool {
   every part, own in leaps { meaning.leap(from, to, part) <= own.longest }
 }
 
-spec fn size_between(voicing: [u8], first: Int, second: Int) -> Int {
+pub spec fn size_between(voicing: [u8], first: Int, second: Int) -> Int {
   claim 0 <= result < 12
 
   (meaning.pitch_of(voicing, first) - meaning.pitch_of(voicing, second)).abs() % 12
@@ -45,11 +45,11 @@ spec fn Parallel.happens(self, from: [u8], to: [u8]) -> Bool {
 
 spec fn Pair.rule_for(self, to: [u8]) -> Parallel? { @by_size[size_between(to, @first, @second)] }
 
-spec fn Pair.score(self, from: [u8], to: [u8]) -> Int {
+pub spec fn Pair.score(self, from: [u8], to: [u8]) -> Int {
   if @rule_for(to) is some(rule) and rule.happens(from, to) { rule.score } else { 0 }
 }
 
-spec fn Pair.allows(self, from: [u8], to: [u8]) -> Bool {
+pub spec fn Pair.allows(self, from: [u8], to: [u8]) -> Bool {
   not (@rule_for(to) is some(rule) and rule.happens(from, to) and rule.is_forbidden)
 }
 
@@ -63,7 +63,7 @@ spec fn Pair.most(self, end: Int) -> Int {
 }
 
 // All of an interval's sizes have the same rule, which is for that interval.
-spec fn Pair.is_whole(self) -> Bool {
+pub spec fn Pair.is_whole(self) -> Bool {
   every interval: Interval {
     own = @by_size[interval.smallest]
     (every size in 0..12 {
@@ -466,4 +466,22 @@ pub proof fn score_is_limited(moves: Moves, from: [u8], to: [u8]) {
   }
 
   prove every pair in moves.pairs { pair.score(from, to) <= pair.most(12) }
+}
+
+// Two sizes are under the same rule just if they're the same kind of interval.
+pub proof fn same_interval(pair: Pair, before: Int, after: Int) {
+  require pair.is_whole(), 0 <= before < 12, 0 <= after < 12
+  claim if pair.by_size[after] is some(rule) {
+    (rule.first, rule.second) == (pair.first, pair.second)
+      and (rule.smallest <= before <= rule.largest)
+        == ((pair.by_size[before]?.smallest else before) == rule.smallest)
+  }
+
+  prove any interval in Interval.all { interval.smallest <= before <= interval.largest } by {
+    cases before
+  }
+
+  prove any interval in Interval.all { interval.smallest <= after <= interval.largest } by {
+    cases after
+  }
 }
