@@ -605,11 +605,26 @@ simd fn scatter(from: [Wide], positions: [u32], edit to: [Wide]) {
   }
 }
 
+spec fn arrival(moved: Int, price: Int, floor: Int) -> Int {
+  if moved == barred or price == barred { barred } else { min(max(moved - floor, 0) + price, cap) }
+}
+
 // Takes `floor` off the moves' bounds, and adds the voicings' own prices.
 simd fn arrive(moved: [Wide], prices: [Wide], floor: u8, edit bounds: [Wide]) {
   require moved.size == bounds.size, prices.size == bounds.size
 
+  // A cell is barred just if its move or its voicing is, and no sum wraps or comes out too high.
+  claim every at, row in bounds {
+    every k in 0..span { row[k] == arrival(moved[at][k], prices[at][k], floor) }
+  }
+
   for at, edit row in bounds {
+    invariant every done in 0..at {
+      every k in 0..span {
+        bounds[done][k] == arrival(moved[done][k], prices[done][k], floor)
+      }
+    }
+
     (so_far, price) = (moved[at], prices[at])
     var totals = [u8(0); span]
     for k in 0..span {

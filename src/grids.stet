@@ -111,8 +111,15 @@ inline fn count(spacing: Spacing, root: u8?, crossings: Wide, sorted: [Wide]) ->
   counts
 }
 
-// A rule on spacing. A count of `most` reaches the cap, and times `points` still fits in a byte.
-data Tariff { spacing: Spacing, is_forbidden: Bool, points: u8, most: u8 }
+// A rule on spacing. A count of `most` reaches the cap.
+type Tariff { spacing: Spacing, is_forbidden: Bool, points: u8, most: u8 }
+  claim cap <= @most * @points < barred
+
+inline fn Tariff.charge(self, count: u8) -> u8 {
+  claim min(result, cap) == min(count * @points, cap)
+
+  min(count, @most) *% @points
+}
 
 // A price that has reached the cap can't come down again, so rewards are left to the plain search.
 fn tariffs_of(song: Song) -> List<Tariff> {
@@ -166,6 +173,13 @@ const ones_in_nibble: [u8; 16] = [0, 1, 1, 2, 1, 2, 2, 3, 1, 2, 2, 3, 2, 3, 3, 4
 
 // How many of the demand's classes each lane of `lower` sings, along with one lane of `upper`.
 inline fn count_sung(upper: Summary, lane: Size, lower: Summary) -> Wide {
+  require lane < span
+  claim every k in 0..span {
+    result[k]
+      == (lower.classes[0][k] | upper.classes[0][lane]).count_ones()
+        + ((lower.classes[1][k] | upper.classes[1][lane]) & 15).count_ones()
+  }
+
   (first, rest) = (upper.classes[0][lane], upper.classes[1][lane])
   var counts = [u8(0); span]
   for k in 0..span {
@@ -246,9 +260,7 @@ simd fn Pricing.price_strip(self, upper: Half, lower: Half, strip: Size, edit pr
       if tariff.is_forbidden {
         keep &= masks.bitmask_x64(k => counts[k] == 0)
       } else {
-        for k in 0..span {
-          total[k] = total[k].saturating_add(min(counts[k], tariff.most) *% tariff.points)
-        }
+        for k in 0..span { total[k] = total[k].saturating_add(tariff.charge(counts[k])) }
       }
     }
 

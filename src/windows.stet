@@ -81,6 +81,10 @@ simd fn Window.push_ways(edit self, setup: Setup, at: Size, cell: Size, most: In
     var start = [u8(0); lanes]
     from.each_part(origin.row, origin.column, (part, _, pitch) => { start[part] = pitch })
     (cost, movement) = setup.judge.price(start, end) else continue
+    if earlier.bound(origin.cell) + offset + cost < layer.bound(cell) {
+      panic("a bound is above the cost of a way there")
+    }
+
     @ways.push(Way { origin, cost: offset + cost, movement })
   }
 }
