@@ -10,6 +10,14 @@ const ones: u64 = 0x0101_0101_0101_0101
 
 pub type Lexicon { texts: List<Text>, words: Map<Text, Word> }
 
+// A word's text, or none if it hasn't been listed.
+pub spec fn Lexicon.text_of(self, word: Word) -> Text? {
+  if word >= listed { @texts.get(word - listed) } else { short_text(word) }
+}
+
+// No word has changed its meaning.
+pub spec fn Lexicon.extends(self, earlier: Lexicon) -> Bool { earlier.texts.is_prefix_of(@texts) }
+
 pub fn Lexicon.new() -> Lexicon { Lexicon { texts: [], words: Map() } }
 
 fn is_short(text: Str) -> Bool { text.size < 8 and text.bytes.all(byte => byte > ' ') }
@@ -21,6 +29,8 @@ pub fn short_word(text: Str) -> Word {
 }
 
 pub fn Lexicon.word(edit self, text: Str) -> Word {
+  claim @extends(old self)
+
   if is_short(text) { return short_word(text) }
   if @words.get(text) is some(known) { return known }
 
@@ -30,10 +40,15 @@ pub fn Lexicon.word(edit self, text: Str) -> Word {
   word
 }
 
-pub fn Lexicon.text(self, word: Word) -> Text {
-  if word >= listed { return @texts[Int(word - listed)] }
+fn short_text(word: Word) -> Text {
   bytes = word.le_bytes()
   bytes[..bytes.find_or_end(0)].utf8_lossy()
+}
+
+pub fn Lexicon.text(self, word: Word) -> Text {
+  claim @text_of(word) == result
+
+  if word >= listed { @texts[Int(word - listed)] } else { short_text(word) }
 }
 
 const blank = ascii_set(" \t\n\r\u{c}")
@@ -72,6 +87,8 @@ inline fn read_plain_line(bytes: [u8], start: Size, edit line: List<Word>) -> Si
 // Replaces `line` with the words of the line that starts at `start`, up to any comment, and returns
 // where the next line starts.
 pub inline fn Lexicon.read_line(edit self, text: Str, start: Size, edit line: List<Word>) -> Size {
+  claim @extends(old self)
+
   bytes = text.bytes
   line.clear()
   if read_plain_line(bytes, start, edit line) is some(next) { return next }
@@ -79,6 +96,8 @@ pub inline fn Lexicon.read_line(edit self, text: Str, start: Size, edit line: Li
   line.clear()
   var at = start
   while at < bytes.size {
+    invariant @extends(old self)
+
     first = bytes[at]
     if first == '\n' { return at + 1 }
     if first == '#' {
@@ -111,16 +130,24 @@ pub inline fn Lexicon.read_line(edit self, text: Str, start: Size, edit line: Li
 }
 
 // No word's number is zero, so that marks an empty slot.
-data Slot { word: Word = 0, context: u32 = 0, target: u32 = 0 }
+pub data Slot { word: Word = 0, context: u32 = 0, target: u32 = 0 }
 
 // A hash table from a word, in some context, to a number. It's kept sparse, so that the first slot
 // that's tried is nearly always the right one.
-pub type Links { slots: List<Slot>, count: Size } where slots.size > 0
+pub type Links { pub readonly slots: List<Slot>, count: Size } where slots.size > 0
 
-pub fn Links.new() -> Links { Links { slots: List.filled(64, Slot {}), count: 0 } }
+pub fn Links.new() -> Links {
+  claim every slot in result.slots { slot.word == 0 }
+
+  Links { slots: List.filled(64, Slot {}), count: 0 }
+}
 
 // The slot that has the word, or else the empty one where it belongs.
 inline fn Links.place(self, context: u32, word: Word) -> Size {
+  claim result < @slots.size
+    and (@slots[result].word == 0
+      or (@slots[result].word, @slots[result].context) == (word, context))
+
   hash = (word ^ (u64(context) << 32)) *% 0x9e37_79b9_7f4a_7c15
   var at = Int(hash.mul_high(u64(@slots.size)))
   loop {
@@ -131,18 +158,25 @@ inline fn Links.place(self, context: u32, word: Word) -> Size {
 }
 
 pub inline fn Links.get(self, context: u32, word: Word) -> u32? {
+  claim if result is some(target) { word != 0 and @slots.has(Slot { word, context, target }) }
+
   slot = @slots[@place(context, word)]
   if slot.word == 0 { none } else { slot.target }
 }
 
 pub fn Links.add(edit self, context: u32, word: Word, target: u32) {
   require word != 0
+  claim every slot in @slots {
+    slot.word == 0 or (old @slots).has(slot) or slot == Slot { word, context, target }
+  }
 
   // A table that has outgrown the cache gains less from being sparse.
   @count += 1
   slots_each = if @count < 1024 { 8 } else { 2 }
   if @count * slots_each > @slots.size {
     for slot in replace(edit @slots, List.filled(4 * @slots.size, Slot {})) {
+      invariant every moved in @slots { moved.word == 0 or (old @slots).has(moved) }
+
       if slot.word != 0 { @slots[@place(slot.context, slot.word)] = slot }
     }
   }

@@ -1,8 +1,10 @@
 // A song file: the parts, the rules, the chords, and the notes that are fixed under them.
+part proofs/songs
+
 import ./chords { Chord }
 import ./notes { NamedPitch, Pitch, PitchClass }
 import ./rules { Rule, Spacing }
-import ./lexicon { Lexicon, Links, Word }
+import ./lexicon { Lexicon, Links, Slot, Word }
 
 pub data Part { name: Text, low: Pitch, high: Pitch } where low <= high
 
@@ -121,8 +123,24 @@ type Reader {
   line_count: Size = 0,
   parts_in_row: List<Size> = [],  // The parts that have had a line under the latest chords.
 }
+  claim are_linked(@drafts, @part_names.size) and @kinds.size == @drafts.size
+  claim @part_words.size == @part_names.size
+  claim every draft in @order { draft < @drafts.size }
+  // Following a link gives just what parsing its word would.
+  claim every slot in @links.slots {
+    slot.word == 0 or is_true(slot, @drafts, @lexicon, @part_names.size)
+  }
+
+// The chord and a part's fixed note at one of the piece's beats.
+spec fn Reader.chord_at(self, at: Int) -> Chord? { chord_of(@drafts, @order.get(at) else -1) }
+
+spec fn Reader.note_at(self, at: Int, part: Int) -> NamedPitch? {
+  note_of(@drafts, @order.get(at) else -1, part)
+}
 
 fn Reader.new(parts: [Part]) -> Reader {
+  claim result.drafts.is_empty() and result.part_names.size == parts.size
+
   var known = Lexicon.new()
   part_words = parts.map(part => known.word(part.name))
   Reader { part_names: parts.map(part => part.name), part_words, lexicon: known }
@@ -134,6 +152,10 @@ const chord_context: u32 = 0
 inline fn note_context(draft: u32, part: Size, parts: Size) -> u32 { u32(1 + draft * parts + part) }
 
 fn Reader.add_draft(edit self, context: u32, word: Word, take made: Draft) -> u32 {
+  proved require is_true(Slot { word, context, target: 0 }, [made], @lexicon, @part_names.size)
+  proved require if made is :note(earlier, _, _) { earlier < @drafts.size }
+  claim @only_has_more_drafts(old self) and result < @drafts.size and @drafts[result] == made
+
   draft = u32(@drafts.size)
   @drafts.push(made)
   @kinds.push(none)
@@ -142,6 +164,16 @@ fn Reader.add_draft(edit self, context: u32, word: Word, take made: Draft) -> u3
 }
 
 fn Reader.draft_chord(edit self, word: Word) -> u32 {
+  claim @only_has_more_drafts(old self)
+  claim if succeeds {
+    is_true(
+      Slot { word, context: chord_context, target: result },
+      @drafts,
+      @lexicon,
+      @part_names.size,
+    )
+  }
+
   symbol = @lexicon.text(word)
   chord = chords.parse(symbol)
     else fail Mistake { message: "'{symbol}' isn't a chord, such as Gm7, F/C or (C,E,Bb)" }
@@ -149,35 +181,90 @@ fn Reader.draft_chord(edit self, word: Word) -> u32 {
 }
 
 fn Reader.draft_note(edit self, draft: u32, part: Size, word: Word) -> u32 {
+  proved require draft < @drafts.size, part < @part_names.size
+  claim @only_has_more_drafts(old self)
+  claim if succeeds {
+    is_note(@drafts, result, draft, part, pitch_named(@lexicon, word))
+  }
+
   note = read_pitch(@lexicon.text(word))
   @add_draft(note_context(draft, part, @part_names.size), word, :note(draft, part, note))
 }
 
 fn Reader.beat_of(self, draft: u32) -> Beat {
+  claim is_beat(@drafts, draft, @part_names.size, result)
+
   var fixed = List<NamedPitch?>.filled(@part_names.size, none), at = draft
   loop {
+    invariant fixed.size == @part_names.size and chord_of(@drafts, draft) == chord_of(@drafts, at)
+    invariant every part, note in fixed {
+      note_of(@drafts, draft, part) == (note else note_of(@drafts, at, part))
+    }
+
     match @drafts[at] {
       :chord(chord) => return Beat { chord, fixed }
-      :note(earlier, part, note) => (fixed[part], at) = (note, earlier)
+      :note(earlier, part, note) => (fixed[part], at) = (fixed[part] else note, earlier)
     }
   }
 }
 
 fn Reader.add_chords(edit self, symbols: [Word]) {
+  claim @extends(old self)
+
+  // Each symbol becomes a beat with that chord and no fixed note, and no earlier beat changes.
+  claim if succeeds {
+    start = old @order.size
+    @order.size == start + symbols.size
+      and (every at, word in symbols {
+        @chord_at(start + at) == chord_named(@lexicon, word)
+          and every part in 0..@part_names.size { @note_at(start + at, part) is none }
+      })
+      and every at in 0..start { @has_same_beat(old self, at, -1) }
+  }
+
   if symbols.is_empty() { fail Mistake { message: "expected some chords" } }
 
   @lines.push(Line { number: @line_count, start: @order.size })
   @parts_in_row.clear()
-  for word in symbols {
+  for at, word in symbols {
+    invariant @extends(old self) and @lexicon == old @lexicon
+    invariant @order.size == old @order.size + at and (old @order).is_prefix_of(@order)
+    invariant every done in 0..at {
+      is_chord(@drafts, @order[old @order.size + done], chord_named(@lexicon, symbols[done]))
+    }
+
     draft = @links.get(chord_context, word) else @draft_chord(word)
     @order.push(draft)
   }
+
+  proof still_the_same(old @drafts, @drafts)
 }
 
 const chords_word = lexicon.short_word("chords")
 const open_word = lexicon.short_word(".")
 
 fn Reader.fix_notes(edit self, part: Size, pitches: [Word]) {
+  proved require part < @part_names.size
+  claim @extends(old self)
+
+  // The part's note at each of the latest beats is the one that's written, and nothing else
+  // changes.
+  claim if succeeds {
+    start = @order.size - pitches.size
+    @order.size == old @order.size
+      and start == @lines.last()?.start
+      and (every at, word in pitches {
+        word == open_word or @note_at(start + at, part) == pitch_named(@lexicon, word)
+      })
+      and every at in 0..@order.size {
+        @has_same_beat(
+          old self,
+          at,
+          if at < start or pitches[at - start] == open_word { -1 } else { part },
+        )
+      }
+  }
+
   row = @lines.last() else fail Mistake { message: "fixed notes go under a line of chords" }
   if @parts_in_row.has(part) {
     fail Mistake { message: "{@part_names[part]} already has a line here" }
@@ -193,12 +280,34 @@ fn Reader.fix_notes(edit self, part: Size, pitches: [Word]) {
 
   @parts_in_row.push(part)
   for at, word in pitches {
+    invariant @extends(old self)
+      and @lexicon == old @lexicon
+      and @lines == old @lines
+      and @order.size == old @order.size
+    invariant every beat, draft in @order {
+      if row.start <= beat < row.start + at and pitches[beat - row.start] != open_word {
+        is_note(
+          @drafts,
+          draft,
+          (old @order)[beat],
+          part,
+          pitch_named(@lexicon, pitches[beat - row.start]),
+        )
+      } else {
+        draft == (old @order)[beat]
+      }
+    }
+
     if word == open_word { continue }
     draft = @order[row.start + at]
     next = @links.get(note_context(draft, part, @part_names.size), word)
       else @draft_note(draft, part, word)
+    proof contexts_differ(draft, part, @part_names.size)
+    prove is_note(@drafts, next, draft, part, pitch_named(@lexicon, word))
     @order[row.start + at] = next
   }
+
+  proof still_the_same(old @drafts, @drafts)
 }
 
 fn Reader.add_other_line(edit self, line: [Word]) {
@@ -219,6 +328,8 @@ fn Reader.add_other_line(edit self, line: [Word]) {
 }
 
 fn Reader.add_line(edit self, line: [Word]) {
+  claim @extends(old self)
+
   first = line.first() else return
   if first == chords_word {
     @add_chords(line[1..])
@@ -230,6 +341,8 @@ fn Reader.add_line(edit self, line: [Word]) {
 }
 
 simd fn Reader.read_piece(edit self, text: Str, start: Size, end: Size) {
+  claim @extends(old self)
+
   @rules.clear()
   @order.clear()
   @lines.clear()
@@ -237,6 +350,8 @@ simd fn Reader.read_piece(edit self, text: Str, start: Size, end: Size) {
 
   var line = List<Word>(), at = start
   while at < end {
+    invariant @extends(old self)
+
     next = @lexicon.read_line(text, at, edit line)
     @add_line(line) catch e { fail Fault { at, message: e.message } }
     @line_count += 1
@@ -257,10 +372,53 @@ type Builder {
   lines: List<Line> = [],
   line_count: Size = 0,
 }
+  claim every at, entry in @kinds.entry_list() { entry.value == at }
+  claim every reader in @readers { reader.agrees_with(@kinds.keys()) }
 
 const reader_count = 4
 
+fn kind_of(edit kinds: Map<Beat, u32>, beat: Beat) -> u32 {
+  proved require every at, entry in kinds.entry_list() { entry.value == at }
+  claim every at, entry in kinds.entry_list() { entry.value == at }
+  claim (old kinds).keys().is_prefix_of(kinds.keys()) and kinds.keys().get(result) == beat
+
+  kinds.get_or_insert(beat, u32(kinds.size))
+}
+
+// Replaces each draft by its position in `kinds`, which gains any beat that it lacks.
+inline fn Reader.number_beats(edit self, edit drafts: [u32], edit kinds: Map<Beat, u32>) {
+  proved require @agrees_with(kinds.keys()),
+    every at, entry in kinds.entry_list() { entry.value == at }
+  claim @agrees_with(kinds.keys()) and every at, entry in kinds.entry_list() { entry.value == at }
+  claim (old kinds).keys().is_prefix_of(kinds.keys())
+    and @drafts == old @drafts
+    and @part_names == old @part_names
+  claim every at, kind in drafts { @is_kind((old drafts)[at], kinds.keys(), kind) }
+
+  for at, edit draft in drafts {
+    invariant @agrees_with(kinds.keys())
+      and every index, entry in kinds.entry_list() { entry.value == index }
+    invariant (old kinds).keys().is_prefix_of(kinds.keys())
+      and @drafts == old @drafts
+      and @part_names == old @part_names
+    invariant every done in 0..at { @is_kind((old drafts)[done], kinds.keys(), drafts[done]) }
+    invariant every later in at..drafts.size { drafts[later] == (old drafts)[later] }
+
+    if @kinds[draft] is none { @kinds[draft] = kind_of(edit kinds, @beat_of(draft)) }
+
+    draft = @kinds[draft] else panic("it has just been given one")
+  }
+}
+
 fn Builder.take_in(edit self, index: Size) {
+  // Each of the reader's beats is added as the kind that has its chord and its fixed notes.
+  claim (old @order).is_prefix_of(@order) and (old @kinds).keys().is_prefix_of(@kinds.keys())
+  claim if (old @readers).get(index) is some(piece) {
+    @order.size == old @order.size + piece.order.size and every at, draft in piece.order {
+      piece.is_kind(draft, @kinds.keys(), @order[old @order.size + at])
+    }
+  }
+
   edit reader = @readers[index]
   @rules.extend(reader.rules)
   for line in reader.lines {
@@ -269,14 +427,7 @@ fn Builder.take_in(edit self, index: Size) {
 
   start = @order.size
   @order.extend(reader.order)
-  for edit draft in @order[start..] {
-    if reader.kinds[draft] is none {
-      reader.kinds[draft] = @kinds.get_or_insert(reader.beat_of(draft), u32(@kinds.size))
-    }
-
-    draft = reader.kinds[draft] else panic("it has just been given one")
-  }
-
+  reader.number_beats(edit @order[start..], edit @kinds)
   @line_count += reader.line_count
 }
 
