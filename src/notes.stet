@@ -30,10 +30,30 @@ fn Note.sharps(self) -> Int { (@fifths + 1).floor_div(7) }
 // The octave's number belongs to the letter, so Cb is -1 and B# is 12.
 fn Note.semitones_above_c(self) -> Int { Note { fifths: @letter() - 1 }.class() + @sharps() }
 
+pub spec fn Note.spelled(self) -> [u8] {
+  sharps = (@fifths + 1).floor_div(7)
+  [letters.bytes[(@fifths + 1).floor_mod(7)]]
+    + repeated_byte('#', max(sharps, 0))
+    + repeated_byte('b', max(-sharps, 0))
+}
+
 fn Note.add_name(self, edit text: Text) {
+  claim text.bytes == (old text).bytes + @spelled()
+
   text.push_char(Char(letters[@letter()]))
-  for _ in 0..@sharps() { text.push('#') }
-  for _ in @sharps()..0 { text.push('b') }
+  spec start = text.bytes
+  for done in 0..@sharps() {
+    invariant text.bytes == start + repeated_byte('#', done)
+
+    text.push('#')
+  }
+
+  spec sharpened = text.bytes
+  for done in 0..-@sharps() {
+    invariant text.bytes == sharpened + repeated_byte('b', done)
+
+    text.push('b')
+  }
 }
 
 pub fn Note.name(self) -> Text {
@@ -65,12 +85,20 @@ pub fn parse_pitch(text: Str) -> NamedPitch? {
   NamedPitch { note, pitch: try Pitch.of(12 * (octave + 1) + note.semitones_above_c()) }
 }
 
+pub spec fn NamedPitch.spelled(self) -> [u8] {
+  @note.spelled() + signed_decimal((@pitch - @note.semitones_above_c()).floor_div(12) - 1)
+}
+
 pub fn NamedPitch.add_name(self, edit text: Text) {
+  claim text.bytes == (old text).bytes + @spelled()
+
   @note.add_name(edit text)
   text.add_int((Int(@pitch) - @note.semitones_above_c()).floor_div(12) - 1)
 }
 
 pub fn NamedPitch.name(self) -> Text {
+  claim result.bytes == @spelled()
+
   var text = ""
   @add_name(edit text)
   text

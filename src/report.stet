@@ -1,7 +1,10 @@
 // What the composer reads. The singers' lines are in the song file's own form, so that she can
 // paste them back and fix the notes that she likes.
+part proofs/report
+
 import unicode
 import ./arrangements { Arrangement }
+import ./meaning
 import ./notes { NamedPitch }
 import ./paths { Path, Voicing }
 import ./search { Unreachable }
@@ -9,9 +12,24 @@ import ./songs { Beat, Song }
 
 // A fixed note is spelled as she wrote it, and any other as its chord spells it.
 fn spelling(beat: Beat, part: Size, pitch: u8) -> NamedPitch {
+  claim spelled_as(beat, part, pitch) == result and result.pitch == pitch
+  claim if beat.fixed[part] is some(fixed) {
+    result.note == fixed.note
+  } else {
+    meaning.class_of(result.note) == pitch % 12
+  }
+
   if beat.fixed[part] is some(fixed) { return NamedPitch { ..fixed, pitch } }
   note = beat.chord.tone_of(pitch % 12) else panic("a free part sings a tone of the chord")
   NamedPitch { note, pitch }
+}
+
+// What's printed in one row of a voicing's column. The first row has the chord.
+spec fn word_in(song: Song, voicing: Voicing, row: Int) -> [u8] {
+  beat = song.kinds.get(voicing.kind) else return []
+  pitch = voicing.pitches.get(row - 1) else return beat.chord.symbol.bytes
+  named = spelled_as(beat, row - 1, pitch) else return []
+  named.spelled()
 }
 
 // A column's cell, padded with spaces. It's copied whole, and then the next one overwrites whatever
@@ -26,21 +44,46 @@ type Columns {
   cells: List<List<Cell>>,     // For each row, and then each of the path's voicings.
   has_wide: Bool,
 }
+  claim (every row in @headings { are_cells(row) }) and every row in @cells { are_cells(row) }
 
 fn cell_of(text: [u8], width: Size) -> Cell {
+  proved require text.size <= width
+  claim is_cell(result, text, width)
+
   var cell = [u8(' '); 16]
   if width > size_byte { return [0; 16] }
-  for at, byte in text { cell[at] = byte }
+  for at, byte in text {
+    invariant every k in 0..16 {
+      cell[k] == if k < at { text[k] } else { ' ' }
+    }
+
+    cell[at] = byte
+  }
+
   (cell[size_byte], cell[width_byte]) = (u8(text.size), u8(width))
   cell
 }
 
 // Puts the chord's symbol in the first of `words`, and each part's note in the others.
 fn spell_out(song: Song, voicing: Voicing, edit words: [Text]) {
+  require words.size == voicing.pitches.size + 1
+  claim every row, word in words { word.bytes == word_in(song, voicing, row) }
+
   beat = song.kinds[voicing.kind]
-  for edit word in words { word.clear() }
+  for row, edit word in words {
+    invariant every done in 0..row { words[done].is_empty() }
+
+    word.clear()
+  }
+
   words[0].add(beat.chord.symbol)
-  for part, pitch in voicing.pitches { spelling(beat, part, pitch).add_name(edit words[part + 1]) }
+  for part, pitch in voicing.pitches {
+    invariant every row, word in words {
+      word.bytes == if row <= part { word_in(song, voicing, row) } else { [] }
+    }
+
+    spelling(beat, part, pitch).add_name(edit words[part + 1])
+  }
 }
 
 fn headings_of(song: Song) -> List<List<Text>> {
@@ -50,6 +93,8 @@ fn headings_of(song: Song) -> List<List<Text>> {
 }
 
 fn Columns.new(song: Song, path: Path) -> Columns {
+  claim result.are_for(song, path)
+
   // A name may have wide or unprintable characters. Chords and notes are ASCII.
   headings = unicode.format_table(headings_of(song).map(row => row + ["x"]), [])
     .lines()
@@ -57,13 +102,34 @@ fn Columns.new(song: Song, path: Path) -> Columns {
       line => line.trim_suffix("x").bytes.chunks(size_byte).map(piece => cell_of(piece, piece.size))
     )
 
-  var cells = List.filled(headings.size, List.filled(path.voicings.size, [u8(0); 16]))
-  var words = List<Text>.filled(headings.size, ""), has_wide = false
+  var cells = List.filled(song.parts.size + 1, List.filled(path.voicings.size, [u8(0); 16]))
+  var words = List<Text>.filled(cells.size, ""), has_wide = false
   for at, voicing in path.voicings {
+    invariant words.size == cells.size == song.parts.size + 1
+      and every own in cells { own.size == path.voicings.size }
+    invariant every own in cells { are_cells(own) }
+    invariant every done in 0..at { is_column(cells, done, song, path.voicings[done], has_wide) }
+
     spell_out(song, voicing, edit words)
     var width: Size = 0
-    for word in words { width = max(width, word.size + 2) }
-    for row, word in words { cells[row][at] = cell_of(word.bytes, width) }
+    for row, word in words {
+      invariant width == width_of(song, voicing, row)
+
+      width = max(width, word.size + 2)
+    }
+
+    spec before = cells
+    for row, word in words {
+      invariant cells.size == before.size and every own in cells { own.size == path.voicings.size }
+      invariant every own in cells { are_cells(own) }
+      invariant every done in 0..row { is_cell(cells[done][at], words[done].bytes, width) }
+      invariant every own in 0..cells.size {
+        every done in 0..at { cells[own][done] == before[own][done] }
+      }
+
+      cells[row][at] = cell_of(word.bytes, width)
+    }
+
     if width > size_byte { has_wide = true }
   }
 
@@ -72,38 +138,74 @@ fn Columns.new(song: Song, path: Path) -> Columns {
 
 // A buffer that's used again for each batch of lines.
 type Page { bytes: List<u8> = [], size: Size = 0 }
+  claim @size <= @bytes.size
 
-inline fn put(edit bytes: [u8], at: Size, cell: Cell) {
+spec fn Page.text(self) -> [u8] { @bytes[..@size] }
+
+// Returns where the next cell goes, which is after `size` bytes of this one.
+inline fn put(edit bytes: [u8], at: Size, cell: Cell, size: u8) -> Size {
+  claim result == at + size and at + 16 <= bytes.size
+  claim size > 16 or bytes[..result] == (old bytes)[..at] + cell[..size]
+
   for k, edit byte in bytes[at..at + 16] { byte = cell[k] }
+  at + size
+}
+
+// Puts one row of a table at `start`, and returns where it ends.
+inline fn put_row(
+  edit bytes: [u8],
+  start: Size,
+  heading: [Cell],
+  cells: [Cell],
+  steps: [u32],
+) -> Size {
+  proved require start <= bytes.size, are_cells(heading), are_cells(cells)
+  claim result <= bytes.size
+    and bytes[..result] == (old bytes)[..start] + row_of(heading, cells, steps)
+
+  (last, earlier) = (steps[steps.size - 1], steps[..steps.size - 1])
+  var at = start
+  for done, piece in heading {
+    invariant at <= bytes.size
+      and bytes[..at] == (old bytes)[..start] + heading[..done].flat_map(padded)
+
+    at = put(edit bytes, at, piece, piece[width_byte])
+  }
+
+  spec so_far = bytes[..at]
+  for done, step in earlier {
+    invariant at <= bytes.size and bytes[..at] == so_far + padded_cells(cells, earlier[..done])
+
+    at = put(edit bytes, at, cells[step], cells[step][width_byte])
+  }
+
+  at = put(edit bytes, at, cells[last], cells[last][size_byte])
+  spec unended = bytes[..at]
+  bytes[at] = '\n'
+  prove bytes[..at + 1] == unended + ['\n']
+  at + 1
 }
 
 // Adds one line of chords with each part's notes under it, and then an empty line.
 inline fn Page.add_system(edit self, columns: Columns, steps: [u32]) {
-  (last, earlier) = (steps[steps.size - 1], steps[..steps.size - 1])
+  claim @text() == (old self).text() + columns.rows(steps, columns.cells.size) + ['\n']
+
   var at = @size
   for row, cells in columns.cells {
+    invariant at <= @bytes.size
+      and @size == old @size <= @bytes.size
+      and @bytes[..at] == (old self).text() + columns.rows(steps, row)
+
     heading = columns.headings[row]
     end = at + 16 * (heading.size + steps.size + 1)
     if end > @bytes.size { @bytes.grow_to(end + 4096, 0) }
-
-    edit bytes = @bytes[..]
-    for piece in heading {
-      put(edit bytes, at, piece)
-      at += piece[width_byte]
-    }
-
-    for step in earlier {
-      put(edit bytes, at, cells[step])
-      at += cells[step][width_byte]
-    }
-
-    put(edit bytes, at, cells[last])
-    at += cells[last][size_byte] + 1
-    bytes[at - 1] = '\n'
+    at = put_row(edit @bytes, at, heading, cells, steps)
   }
 
+  spec so_far = @bytes[..at]
   @bytes[at] = '\n'
   @size = at + 1
+  prove @bytes[..at + 1] == so_far + ['\n']
 }
 
 // The same for a line that has a very long chord or note.
@@ -119,19 +221,42 @@ fn Page.add_wide_system(edit self, song: Song, path: Path, steps: [u32]) {
   @size = @bytes.size
 }
 
+inline fn Page.add_line(edit self, song: Song, path: Path, columns: Columns, steps: [u32]) {
+  proved require columns.are_for(song, path)
+
+  // Under each chord is each part's own note in that step's voicing.
+  claim if is_narrow(song, path, steps) {
+    @text()
+      == (old self).text()
+        + table_of(song, path, columns.headings, steps, song.parts.size + 1)
+        + ['\n']
+  }
+
+  if columns.has_wide and steps.any(step => columns.cells[0][step][width_byte] == 0) {
+    @add_wide_system(song, path, steps)
+  } else {
+    prove if is_narrow(song, path, steps) {
+      columns.rows(steps, song.parts.size + 1)
+        == table_of(song, path, columns.headings, steps, song.parts.size + 1)
+    } by {
+      same_rows(song, path, columns, steps, song.parts.size + 1)
+    }
+
+    @add_system(columns, steps)
+  }
+}
+
 // Typesets the lines that start from beat `first` up to beat `end`.
 fn Page.fill(edit self, song: Song, path: Path, columns: Columns, first: Size, end: Size) {
+  proved require columns.are_for(song, path)
+
   @size = 0
   for index in song.lines.partition_point(line => line.start < first)..song.lines.size {
     start = song.lines[index].start
     if start >= end { break }
 
     steps = path.steps[start..song.lines.get(index + 1)?.start else path.steps.size]
-    if columns.has_wide and steps.any(step => columns.cells[0][step][width_byte] == 0) {
-      @add_wide_system(song, path, steps)
-    } else {
-      @add_system(columns, steps)
-    }
+    @add_line(song, path, columns, steps)
   }
 }
 
