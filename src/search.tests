@@ -104,3 +104,10 @@ test "whichever search takes a song, and in whatever unit, the result is the pla
   path = cheapest_path(song)
   expect (sung(path), path.cost, path.movement) == (sung(plain), plain.cost, plain.movement)
 }
+
+test "a short song is voiced even if its points would overflow the small search's tables" {
+  var song =
+    song_of("part A C4 C5\nchords C C\ncharge 1 for crossing\ncharge 4294967295 for leaps over 0")
+  song.rules.grow_by(17_000, song.rules[1])
+  expect cheapest_path(song).cost == 0
+}

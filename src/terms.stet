@@ -75,6 +75,11 @@ fn checked_moves(song: Song) -> Moves {
   spans = song.parts.map(part => part.high - part.low)
   if song.parts.size > most_terms or spans.sum(span => Int(span)) >= scale / 4 { fail Unsuited {} }
 
+  // A short song's own scale is smaller than this one, so its points could overflow at this one.
+  points =
+    song.rules.sum(rule => if rule.verdict is :charge(each_time) { each_time.abs() } else { 0 })
+  if points > u32.max_value() { fail Unsuited {} }
+
   moves = Moves.with_scale(song, scale)
   var most = 0
   for part, leaps in moves.leaps { most += leaps.scores[min(spans[part], leaps.longest)] }
