@@ -26,6 +26,16 @@ test "so it is in a hymn, unless a short window loses track" (_run: u16) {
   _ = expect_same_as_plain(song, 2 + Sim.below(2), pace)
 }
 
+fn is_taken(song: Song) -> Bool {
+  _ = cheapest_path(song) catch _ { return false }
+  true
+}
+
+test "so it is at the highest points that fit its bytes" (_run: u16) {
+  song = samples.at_highest_points(samples.any_hymn(4, 4), is_taken)
+  expect expect_same_as_plain(song, best_split(song), paces(song.order.size)[0]) == is_taken(song)
+}
+
 const rules = "forbid leaps over 9\ncharge 1 for leaps over 2\ncharge 5 for parallel fifths\n"
   + "charge 3 for inversions\nreward 1 for parallel thirds in Soprano Alto\n"
 

@@ -189,3 +189,21 @@ pub fn any_hymn(parts: Int, most_chords: Int, width: Int = 19) -> Song {
 
   song_of(text)
 }
+
+// Multiplies the points of some of a song's rules by as much as `is_taken` will stand.
+pub fn at_highest_points(song: Song, is_taken: fn(Song) -> Bool) -> Song {
+  is_raised = song.rules.map(_ => Sim.below(2) == 0)
+  var highest = copy song, factor = 1
+  for bit in reverse 0..10 {
+    var raised = copy song
+    for at, edit rule in raised.rules {
+      if is_raised[at] and rule.verdict is :charge(points) {
+        rule.verdict = :charge(points * (factor + (1 << bit)))
+      }
+    }
+
+    if is_taken(raised) { (highest, factor) = (raised, factor + (1 << bit)) }
+  }
+
+  highest
+}

@@ -20,6 +20,27 @@ test "so it is in a hymn, however often the sections guess wrong" (_run: u16) {
   _ = expect_same_as_plain(song, Cut { size: sim.one_of([1, 5, 100]), overlap: Sim.below(4) })
 }
 
+fn is_taken(song: Song) -> Bool {
+  _ = cheapest_path(song) catch Unsuited(_) { return false }
+  true
+}
+
+test "so it is at the highest points that fit its lanes" (_run: u16) {
+  song = samples.any_hymn(3, 4)
+  expect expect_same_as_plain(samples.at_highest_points(song, is_taken), Cut {})
+    or not is_taken(song)
+}
+
+test "it holds as many forbidden terms as it has parts, beside the largest rewards" {
+  // Every part could leap too far at once. They all have to rise by a semitone instead.
+  (count, fits) = each((most_terms, true), (most_terms + 1, false))
+  parts = List
+    .filled_by(count, part => "part P{part} C4 {if part < 8 { "C5" } else { "C#4" }}\n")
+    .join("")
+  rules = "forbid leaps over 1\nreward 9 for parallel octaves\n"
+  expect expect_same_as_plain(song_of("{parts}{rules}chords (C) (C#) (C)"), Cut {}) == fits
+}
+
 test "a hymn with many ties and unreached voicings is taken on" {
   rules = "forbid leaps over 6\ncharge 1 for inversions\nreward 1 for parallel thirds\n"
   lines = "chords F Bb F/C C7 Dm Gm7 C F\nSoprano A4 Bb4 A4 G4 F4 Bb4 C5 C5\n".repeat(3)
