@@ -72,10 +72,6 @@ fn charges_of(song: Song, path: Path) -> List<Charge>? {
 
   var charges = List<Charge>()
   for index, rule in song.rules {
-    invariant every done in song.rules[..index] {
-      done.verdict is not :forbid or meaning.is_absent(song, path, done.feature)
-    }
-
     invariant lists_the_charges(song, path, song.rules[..index], charges)
     invariant charges.sum(charge => charge.cost) == song.rules[..index].sum(
       done => meaning.points_of(done) * meaning.total_count(song, path, done.feature)

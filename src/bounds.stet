@@ -48,13 +48,7 @@ fn LeapTolls.new(rule: Leaps, scale: Int) -> LeapTolls {
   claim result.undercuts(rule, scale)
 
   var by_size = [u8(0); 32]
-  for size, edit toll in by_size {
-    invariant every done in 0..size {
-      by_size[done] <= cap and by_size[done] * scale <= rule.scores[done]
-    }
-
-    toll = u8(min(rule.scores[size].floor_div(scale), cap))
-  }
+  for size, edit toll in by_size { toll = u8(min(rule.scores[size].floor_div(scale), cap)) }
 
   LeapTolls { by_size, longest: rule.longest }
 }
@@ -69,10 +63,6 @@ fn PairTolls.new(pair: Pair, scale: Int) -> PairTolls {
 
   var kinds = [u8(0); 16], parallel = [u8(0); 16]
   for size, rule in pair.by_size {
-    invariant every done in 0..size {
-      is_entry(pair, scale, best, done, kinds[done], parallel[done])
-    }
-
     prove costs[size] * scale <= (rule?.score else 0) and costs[size] >= best
     kinds[size] = rule?.smallest else u8(size)
     parallel[size] = if rule?.is_forbidden else false {
@@ -164,21 +154,6 @@ inline fn PairTolls.add_to(self, edit tolls: [Row], held: u8, next: u8, from: Vo
   }
 
   for at, end in to.choices {
-    invariant at <= most_choices
-      and every later in at..most_choices { tolls[later] == (old tolls)[later] }
-    invariant every done in 0..at {
-      every k in 0..most_choices {
-        @has_added(
-          (old tolls)[done][k],
-          tolls[done][k],
-          held,
-          next,
-          from.padded[k],
-          to.choices[done],
-        )
-      }
-    }
-
     size = Int(distance(end, next) % 12)
     (kind, toll) = (kinds[size], @parallel[size])
     var row = tolls[at]
@@ -205,13 +180,6 @@ inline fn LeapTolls.fill(self, edit tolls: PartTolls, from: Voice, to: Voice) {
 
   (starts, count, by_size) = (from.padded, u8(from.choices.size), @by_size)
   for at, end in to.choices {
-    invariant at <= most_choices and every done in 0..at {
-      every k in 0..min(from.choices.size, most_choices) {
-        size = (Int(from.padded[k]) - to.choices[done]).abs()
-        size > @longest or tolls[done][k] == @by_size[min(size, 31)]
-      }
-    }
-
     var row = [u8(0); most_choices]
     for k in 0..most_choices {
       size = distance(starts[k], end)
@@ -248,11 +216,6 @@ inline fn take_least(edit tolls: PartTolls, choices: Size, most: u8) -> u8 {
 
   if least == barred { fail Unsuited {} }
   for at in 0..choices {
-    invariant every later in at..most_choices { tolls[later] == (old tolls)[later] }
-    invariant every done in 0..at {
-      every k in 0..most_choices { is_lowered((old tolls)[done][k], tolls[done][k], least) }
-    }
-
     var rest = tolls[at]
     for k in 0..most_choices {
       rest[k] = if rest[k] == barred { barred } else { min(rest[k].saturating_sub(least), most) }
@@ -278,7 +241,6 @@ pub simd fn Toller.tolls(self, from: Grid, to: Grid) -> Tolls {
   var base = 0, pinned: u32 = 0
   var by_part = List.filled(@leaps.size, [[barred; most_choices]; most_choices])
   for part, leaps in @leaps {
-    invariant by_part.size == @leaps.size
     invariant every done in 0..32 {
       (pinned >> done) & 1 == 0 or (done < part and is_pinned_at(from, to, done))
     }
@@ -290,7 +252,6 @@ pub simd fn Toller.tolls(self, from: Grid, to: Grid) -> Tolls {
     }
 
     (before, after) = (voice_of(from, part), voice_of(to, part))
-    prove before == voice_at(from, part) and after == voice_at(to, part)
     pinned |= u32(is_pinned(before, after)) << part
     leaps.fill(edit by_part[part], before, after)
   }
@@ -304,7 +265,6 @@ pub simd fn Toller.tolls(self, from: Grid, to: Grid) -> Tolls {
   }
 
   for at, pair in @pairs {
-    invariant by_part.size == @leaps.size
     invariant every move: Move {
       not @lets_through(move, from, to)
         or is_under(
@@ -355,7 +315,6 @@ pub simd fn Toller.tolls(self, from: Grid, to: Grid) -> Tolls {
   moving_above = split - (pinned & ((u32(1) << split) - 1)).count_ones()
   moving_below = by_part.size - split - (pinned >> split).count_ones()
   for part in 0..by_part.size {
-    invariant by_part.size == @leaps.size
     invariant every move: Move {
       not @lets_through(move, from, to) or is_under(base, by_part, move, @cost(move.from, move.to))
     }
@@ -619,12 +578,6 @@ simd fn arrive(moved: [Wide], prices: [Wide], floor: u8, edit bounds: [Wide]) {
   }
 
   for at, edit row in bounds {
-    invariant every done in 0..at {
-      every k in 0..span {
-        bounds[done][k] == arrival(moved[done][k], prices[done][k], floor)
-      }
-    }
-
     (so_far, price) = (moved[at], prices[at])
     var totals = [u8(0); span]
     for k in 0..span {

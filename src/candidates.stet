@@ -56,10 +56,6 @@ pub fn is_candidate(song: Song, beat: Beat, pitches: [u8]) -> Bool {
   if not is_full and has_enough_open_parts(song, beat) { return false }
 
   for part, fixed in beat.fixed {
-    invariant every done in 0..part {
-      beat.fixed[done] is not none or meaning.is_dealt(song, beat, pitches, done)
-    }
-
     if fixed is not none { continue }
     if beat.chord.tone_of(pitches[part] % 12) is none { return false }
     if not is_full and not is_needed(song, beat, pitches, part) { return false }

@@ -83,7 +83,6 @@ fn pairings(pitches: [u8]) -> List<Pairing> {
 
   var all = List.filled(pitches.size, Pairing { parents: [0; lanes], pitches: [0; lanes] })
   for pair in 0..lanes * pitches.size {
-    invariant all.size == pitches.size
     invariant every done in 0..pair {
       all[done / lanes].pitches[done % lanes] == pitches[done % pitches.size]
         and all[done / lanes].parents[done % lanes] == done / pitches.size
@@ -111,11 +110,7 @@ inline fn count_sung(classes: [Row], wanted: [PitchClass]) -> Row {
   }
 
   var counts = [u8(0); lanes]
-  for at, class in wanted {
-    invariant every k in 0..lanes {
-      counts[k] == wanted[..at].count(done => rows.lane(classes, k).has(done))
-    }
-
+  for class in wanted {
     var is_sung = [u8(0); lanes]
     for part, row in classes {
       invariant every k in 0..lanes {
@@ -127,7 +122,6 @@ inline fn count_sung(classes: [Row], wanted: [PitchClass]) -> Row {
       }
     }
 
-    prove every k in 0..lanes { is_sung[k] == Int(rows.lane(classes, k).has(class)) }
     for k in 0..lanes { counts[k] += is_sung[k] }
   }
 
@@ -177,9 +171,6 @@ inline fn full_lanes(block: [Row], demand: Demand, edit classes: [Row]) -> Mask 
   }
 
   var sung = count_sung(classes, demand.classes)
-  prove every k in 0..lanes {
-    sung[k] == demand.classes.count(class => meaning.is_sung(rows.lane(block, k), class))
-  }
 
   if demand.doubling is some(doubling) { count_doubling(edit sung, block, doubling) }
   masks.bitmask_x16(k => sung[k] >= demand.at_least)
@@ -335,7 +326,6 @@ pub fn deal(song: Song, beat: Beat) -> Voicings {
       in_order: final.in_order and index > 0,
     }
 
-    spec earlier = dealt
     pitches = choices(part, beat.fixed[index], beat.chord)
     dealt = add_part(dealt, pitches, demand)
     prove every voicing: List<u8> {

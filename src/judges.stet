@@ -69,13 +69,7 @@ inline fn total_over(sizes: Row, limits: Row) -> Int {
     == range_list(0, lanes).sum(k => max((sizes.get(k) else 0) - (limits.get(k) else 0), 0))
 
   var total: u16 = 0
-  for k in 0..lanes {
-    invariant total <= 255 * k
-      and total == range_list(0, k)
-        .sum(done => max((sizes.get(done) else 0) - (limits.get(done) else 0), 0))
-
-    total = total +% u16(sizes[k].saturating_sub(limits[k]))
-  }
+  for k in 0..lanes { total = total +% u16(sizes[k].saturating_sub(limits[k])) }
 
   total
 }

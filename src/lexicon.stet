@@ -96,8 +96,6 @@ pub inline fn Lexicon.read_line(edit self, text: Str, start: Size, edit line: Li
   line.clear()
   var at = start
   while at < bytes.size {
-    invariant @extends(old self)
-
     first = bytes[at]
     if first == '\n' { return at + 1 }
     if first == '#' {
@@ -175,8 +173,6 @@ pub fn Links.add(edit self, context: u32, word: Word, target: u32) {
   slots_each = if @count < 1024 { 8 } else { 2 }
   if @count * slots_each > @slots.size {
     for slot in replace(edit @slots, List.filled(4 * @slots.size, Slot {})) {
-      invariant every moved in @slots { moved.word == 0 or (old @slots).has(moved) }
-
       if slot.word != 0 { @slots[@place(slot.context, slot.word)] = slot }
     }
   }

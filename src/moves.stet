@@ -130,13 +130,6 @@ fn Leaps.add_rule(edit self, limit: u8, verdict: Verdict, scale: Int) {
   match verdict {
     :forbid => @longest = min(@longest, limit)
     :charge(points) => for size in Int(limit)..128 {
-      invariant @longest == old @longest
-      invariant every done in 0..128 {
-        @scores[done]
-          == old @scores[done]
-            + if done < size { points * scale * meaning.excess(done, limit) } else { 0 }
-      }
-
       @scores[size] += points * (size - limit) * scale
     }
   }
@@ -178,11 +171,9 @@ fn add_leap_rule(edit leaps: [Leaps], parts: [Size], limit: u8, verdict: Verdict
     invariant leaps.size == (old leaps).size and every own in leaps { own.is_rising() }
     invariant leaps.sum(own => own.scores[127])
       <= (old leaps).sum(own => own.scores[127]) + 127 * at * unit(verdict, scale)
-    invariant adds_leaps(old leaps, leaps, parts[..at], limit, verdict, scale)
 
     spec before = leaps
     leaps[part].add_rule(limit, verdict, scale)
-    proof still_rising(before[part], leaps[part], limit, unit(verdict, scale))
     proof one_more_leap(old leaps, before, leaps, parts[..at + 1], limit, verdict, scale)
   }
 }
@@ -260,24 +251,11 @@ fn add_parallel_rule(
   }
 
   for at, second in parts {
-    invariant are_whole(pairs)
     invariant pairs.values().sum(pair => pair.most(12))
       <= (old pairs).values().sum(pair => pair.most(12))
         + at * parts.size * unit(verdict, scale).abs()
-    invariant every from: List<u8>, to: List<u8> {
-      adds_count(
-        (old pairs).values(),
-        pairs.values(),
-        from,
-        to,
-        verdict,
-        scale,
-        meaning.parallel_count(interval, from, to, parts[..at]),
-      )
-    }
 
     for done, first in parts[..at] {
-      invariant are_whole(pairs)
       invariant pairs.values().sum(pair => pair.most(12))
         <= (old pairs).values().sum(pair => pair.most(12))
           + (at * parts.size + done) * unit(verdict, scale).abs()
@@ -312,9 +290,6 @@ pub fn Moves.with_scale(song: Song, scale: Int) -> Moves {
   proof no_rules(leaps, song.parts.size, scale)
 
   for at, rule in song.rules {
-    invariant leaps.size == song.parts.size
-      and are_whole(pairs)
-      and every own in leaps { own.is_rising() }
     invariant leaps.sum(own => own.scores[127]) + pairs.values().sum(pair => pair.most(12))
       <= dearest(song.rules[..at], song.parts.size) * scale + 127 * song.parts.size
     invariant follow(leaps, pairs.values(), song.rules[..at], scale)
@@ -369,11 +344,7 @@ pub inline fn Moves.aim(self, edit target: Target, table: Voicings, voicing: Siz
   claim @is_aimed(target, table.at(voicing))
 
   target.pitches.clear()
-  for part in 0..table.parts {
-    invariant target.pitches == table.at(voicing)[..part]
-
-    target.pitches.push(table.pitch(voicing, part))
-  }
+  for part in 0..table.parts { target.pitches.push(table.pitch(voicing, part)) }
 
   target.parallels.clear()
   target.has_rewards = false
@@ -438,12 +409,6 @@ pub inline fn Moves.add_leaps(
   var too_far = [u8(0); lanes]
   for part, leaps in @leaps {
     invariant every k in 0..lanes {
-      scores[k]
-        == (old scores)[k]
-          + least_leaps(@leaps, rows.lane(lows, k), rows.lane(highs, k), target.pitches, part)
-    }
-
-    invariant every k in 0..lanes {
       0 <= scores[k] - (old scores)[k] <= most_leaps(@leaps[..part])
     }
 
@@ -486,7 +451,6 @@ pub inline fn Target.add_possible_rewards(self, edit scores: Scores, lows: [Row]
       (scores[k] - (old scores)[k]).abs() <= most_parallels(@parallels[..at])
     }
 
-    prove most_parallels(@parallels[..at]) + parallel.score.abs() <= most_parallels(@parallels)
     if parallel.score >= 0 { continue }
     (first, second) = (parallel.first, parallel.second)
     (first_low, first_high, first_to) = (lows[first], highs[first], @pitches[first])

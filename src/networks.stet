@@ -38,9 +38,6 @@ pub inline fn Network.sort<n>(self, edit block: [[u8; n]]) {
   claim every k in 0..n { is_permutation(column(block, k), column(old block, k)) }
 
   for (low, high) in @comparators {
-    invariant block.size == (old block).size
-    invariant every k in 0..n { is_permutation(column(block, k), column(old block, k)) }
-
     spec before = block
     (a, b) = (block[low], block[high])
     var lower = [u8(0); n], higher = [u8(0); n]

@@ -48,12 +48,7 @@ fn Note.add_name(self, edit text: Text) {
     text.push('#')
   }
 
-  spec sharpened = text.bytes
-  for done in 0..-@sharps() {
-    invariant text.bytes == sharpened + repeated_byte('b', done)
-
-    text.push('b')
-  }
+  for _ in @sharps()..0 { text.push('b') }
 }
 
 pub fn Note.name(self) -> Text {

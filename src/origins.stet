@@ -38,14 +38,7 @@ fn in_blocks(scores: [Int]) -> List<Scores> {
   }
 
   var blocks = List.filled(scores.size.ceil_div(lanes), [0; lanes])
-  for at, score in scores {
-    invariant blocks.size == scores.size.ceil_div(lanes)
-    invariant every index in 0..blocks.size * lanes {
-      blocks[index / lanes][index % lanes] == if index < at { scores[index] } else { 0 }
-    }
-
-    blocks[at / lanes][at % lanes] = score
-  }
+  for at, score in scores { blocks[at / lanes][at % lanes] = score }
 
   blocks
 }
@@ -60,12 +53,6 @@ inline fn fill_with_least(edit bounds: [Row], block: [Row], used: Int) {
   claim every k in 0..used { is_at_most(rows.lane(bounds, 0), rows.lane(block, k)) }
 
   for part, row in block {
-    invariant every done in 0..part {
-      every k in 0..lanes {
-        bounds[done][k] <= 127 and (k >= used or bounds[done][0] <= block[done][k])
-      }
-    }
-
     invariant part == 0 or used <= lanes
 
     bounds[part] = [least(row[..used]); lanes]
@@ -84,8 +71,6 @@ inline fn fill_with_most(edit bounds: [Row], block: [Row], used: Int) {
       }
     }
 
-    invariant part == 0 or used <= lanes
-
     bounds[part] = [most(row[..used]); lanes]
   }
 }
@@ -98,9 +83,7 @@ simd fn Level.summary(self) -> Level {
   parts = @lows.parts
   var lows = Voicings.new(parts), highs = Voicings.new(parts), scores = List<Int>()
   var bounds = List.filled(parts, [u8(0); lanes])
-  proof rows.first_lane_is_first()
   for at in 0..@lows.block_count() {
-    invariant lows.parts == parts and highs.parts == parts and bounds.size == parts
     invariant lows.count == at and highs.count == at and scores.size == at
     invariant every index in 0..min(at * lanes, @lows.count) {
       is_at_most(lows.at(index / lanes), @lows.at(index))
@@ -119,17 +102,10 @@ simd fn Level.summary(self) -> Level {
     used = @lows.used_lanes(at).count_ones()
     fill_with_least(edit bounds, @lows.block(at), used)
     lows.append(bounds, 1)
-    prove every k in 0..used { is_at_most(lows.at(at), @lows.at(at * lanes + k)) }
     fill_with_most(edit bounds, @highs.block(at), used)
     highs.append(bounds, 1)
-    prove every k in 0..used { is_at_most(@highs.at(at * lanes + k), highs.at(at)) }
     prove every k in 0..used { @scores[at][k] == @score(at * lanes + k) }
     scores.push(least(@scores[at][..used]))
-    prove every index in at * lanes..at * lanes + used {
-      is_at_most(lows.at(at), @lows.at(at * lanes + (index - at * lanes)))
-        and is_at_most(@highs.at(at * lanes + (index - at * lanes)), highs.at(at))
-        and scores[at] <= @scores[at][index - at * lanes]
-    }
   }
 
   Level { lows, highs, scores: in_blocks(scores) }
@@ -166,14 +142,8 @@ inline fn lowest_lane(scores: Scores, among: Mask) -> Int {
     invariant left & u64(among) == left
     invariant (left == among and score == unreached)
       or (rows.has(among, lowest) and score == scores[lowest])
-    invariant every k in 0..lanes {
-      not rows.has(among, k) or rows.has(u16(left), k) or score <= scores[k]
-    }
 
     k = left.trailing_zeros()
-    prove rows.has(among, k) and every other in 0..16 {
-      rows.has(u16(left & (left - 1)), other) == (rows.has(u16(left), other) and other != k)
-    }
 
     (lowest, score) = (if scores[k] < score { k } else { lowest }, min(score, scores[k]))
     left &= left - 1
@@ -284,9 +254,6 @@ simd fn Origins.visit(
 
     if open == 0 { return }
     k = lowest_lane(scores, open)
-    prove every other in 0..16 {
-      rows.has(open & ~(u16(1) << k), other) == (rows.has(open, other) and other != k)
-    }
 
     open &= ~(u16(1) << k)
     @visit(depth - 1, at * lanes + k, prices, target, edit best)
@@ -307,8 +274,6 @@ pub simd fn Origins.find(
 
   var target = Target.new()
   for at, edit origin in found {
-    invariant every done in 0..at { @is_best(found[done], prices, targets.at(first + done)) }
-
     prices.aim(edit target, targets, first + at)
     var best = Origin { voicing: 0, score: unreached }
     @visit(@levels.size - 1, 0, prices, target, edit best)

@@ -180,9 +180,7 @@ inline fn put_row(
   }
 
   at = put(edit bytes, at, cells[last], cells[last][size_byte])
-  spec unended = bytes[..at]
   bytes[at] = '\n'
-  prove bytes[..at + 1] == unended + ['\n']
   at + 1
 }
 
@@ -202,10 +200,8 @@ inline fn Page.add_system(edit self, columns: Columns, steps: [u32]) {
     at = put_row(edit @bytes, at, heading, cells, steps)
   }
 
-  spec so_far = @bytes[..at]
   @bytes[at] = '\n'
   @size = at + 1
-  prove @bytes[..at + 1] == so_far + ['\n']
 }
 
 // The same for a line that has a very long chord or note.

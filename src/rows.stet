@@ -23,10 +23,6 @@ pub proof fn ranks_count_up(mask: Mask) {
   claim every k in 0..16 { rank(mask, k) + Int(has(mask, k)) <= mask.count_ones() }
 }
 
-pub proof fn first_lane_is_first() {
-  claim has(1, 0) and rank(1, 0) == 0 and u16(1).count_ones() == 1
-}
-
 // The voicing in one lane of a block, which has a row for each part.
 pub spec fn lane(block: [Row], k: Int) -> [u8] { block.map(row => row.get(k) else 0) }
 

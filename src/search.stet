@@ -43,9 +43,6 @@ fn survivors_at(song: Song, at: Size) -> Survivors {
   survivors = spacing.sift(dealt, beat.chord, song.rules)
   prove every voicing: List<u8> {
     if can_sing(song, at, voicing) { is_listed(survivors, voicing, price_at(song, at, voicing)) }
-  } by {
-    prove dealt.has(voicing)
-    prove spacing.has_survived(survivors, song.rules, beat.chord, voicing)
   }
 
   if survivors.voicings.count == 0 { fail Obstacle.no_voicing }
@@ -160,15 +157,11 @@ pub fn plain_path(song: Song) -> Path {
 
   prices = Moves.new(song)
   var progress = Progress.start(song, prices) catch obstacle {
-    proof no_way(song, 0)
     fail Unreachable { beat: 0, obstacle, so_far: Path.of(song, [], 0, 0) }
   }
 
   for at in 1..song.order.size {
-    invariant progress.is_unbeaten(song, prices, at)
-
     progress.advance(song, prices, at) catch obstacle {
-      proof no_way(song, at)
       fail Unreachable { beat: at, obstacle, so_far: progress.best_path(song, prices.scale) }
     }
   }

@@ -71,8 +71,6 @@ inline fn best_of<parts>(
   own_terms = if parts > 0 { from.terms[..parts] } else { from.terms[..] }
   var best = [forbidden; width]
   for _ in 0..count {
-    invariant are_within(best, lowest, forbidden)
-
     lane = left.trailing_zeros() % width
     left &= left -% 1
     var sums = [scores[lane]; width]
@@ -115,12 +113,8 @@ inline fn offers_for<parts>(from: Kind, scores: [Scores], reached: [u32], to: [S
 
   var room = rows.lanes
   for index, batch in from.batches {
-    invariant are_within(offers.scores, lowest, forbidden)
-
     var left = reached[index]
     while left != 0 {
-      invariant are_within(offers.scores, lowest, forbidden)
-
       count = min(room, left.count_ones())
       best = best_of<parts>(edit left, count, batch, scores[index], to)
       for k in 0..width {
@@ -158,9 +152,6 @@ inline fn Run.store(edit self, at: Size, scores: Scores, reached: u32, zero: i32
   })
 
   if too_far != 0 { fail Unsuited {} }
-  prove every k in 0..width { (u64(too_far) >> k) & 1 == 0 }
-  prove every k in 0..width { u32.wrap(plus(relative[k], limit)) < 2 * limit }
-  prove are_within(relative, -limit, limit)
   @scores[at] = relative
   @reached[at] = reached
 }

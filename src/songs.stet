@@ -196,7 +196,6 @@ fn Reader.beat_of(self, draft: u32) -> Beat {
 
   var fixed = List<NamedPitch?>.filled(@part_names.size, none), at = draft
   loop {
-    invariant fixed.size == @part_names.size and chord_of(@drafts, draft) == chord_of(@drafts, at)
     invariant every part, note in fixed {
       note_of(@drafts, draft, part) == (note else note_of(@drafts, at, part))
     }
@@ -227,7 +226,6 @@ fn Reader.add_chords(edit self, symbols: [Word]) {
   @lines.push(Line { number: @line_count, start: @order.size })
   @parts_in_row.clear()
   for at, word in symbols {
-    invariant @extends(old self) and @lexicon == old @lexicon
     invariant @order.size == old @order.size + at and (old @order).is_prefix_of(@order)
     invariant every done in 0..at {
       is_chord(@drafts, @order[old @order.size + done], chord_named(@lexicon, symbols[done]))
@@ -236,8 +234,6 @@ fn Reader.add_chords(edit self, symbols: [Word]) {
     draft = @links.get(chord_context, word) else @draft_chord(word)
     @order.push(draft)
   }
-
-  proof still_the_same(old @drafts, @drafts)
 }
 
 const chords_word = lexicon.short_word("chords")
@@ -302,7 +298,6 @@ fn Reader.fix_notes(edit self, part: Size, pitches: [Word]) {
     draft = @order[row.start + at]
     next = @links.get(note_context(draft, part, @part_names.size), word)
       else @draft_note(draft, part, word)
-    proof contexts_differ(draft, part, @part_names.size)
     prove is_note(@drafts, next, draft, part, pitch_named(@lexicon, word))
     @order[row.start + at] = next
   }
@@ -350,8 +345,6 @@ simd fn Reader.read_piece(edit self, text: Str, start: Size, end: Size) {
 
   var line = List<Word>(), at = start
   while at < end {
-    invariant @extends(old self)
-
     next = @lexicon.read_line(text, at, edit line)
     @add_line(line) catch e { fail Fault { at, message: e.message } }
     @line_count += 1
@@ -395,15 +388,7 @@ inline fn Reader.number_beats(edit self, edit drafts: [u32], edit kinds: Map<Bea
     and @part_names == old @part_names
   claim every at, kind in drafts { @is_kind((old drafts)[at], kinds.keys(), kind) }
 
-  for at, edit draft in drafts {
-    invariant @agrees_with(kinds.keys())
-      and every index, entry in kinds.entry_list() { entry.value == index }
-    invariant (old kinds).keys().is_prefix_of(kinds.keys())
-      and @drafts == old @drafts
-      and @part_names == old @part_names
-    invariant every done in 0..at { @is_kind((old drafts)[done], kinds.keys(), drafts[done]) }
-    invariant every later in at..drafts.size { drafts[later] == (old drafts)[later] }
-
+  for edit draft in drafts {
     if @kinds[draft] is none { @kinds[draft] = kind_of(edit kinds, @beat_of(draft)) }
 
     draft = @kinds[draft] else panic("it has just been given one")

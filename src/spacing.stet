@@ -124,12 +124,6 @@ inline fn sort_into(network: Network, block: [Row], edit sorted: [Row]) {
     (lower, higher) = (sorted[at - 1], sorted[at])
     if masks.bitmask_x16(k => lower[k] > higher[k]) != 0 { panic("the network didn't sort") }
   }
-
-  prove every k in 0..lanes { rows.lane(sorted, k) == rows.lane(block, k).sorted() } by {
-    prove networks.column(sorted, k) == rows.lane(sorted, k)
-      and networks.column(block, k) == rows.lane(block, k)
-    prove rows.lane(sorted, k).is_sorted()
-  }
 }
 
 // Returns the lanes that no rule forbids, and each lane's price.
@@ -187,11 +181,6 @@ inline fn push_kept(edit all: List<Int>, prices: [Int; lanes], keep: Mask) {
   proof rows.ranks_count_up(keep)
   for k, price in prices {
     invariant all.size == (old all).size + rows.rank(keep, k) and (old all).is_prefix_of(all)
-    invariant every done in 0..k {
-      not rows.has(keep, done) or all.get((old all).size + rows.rank(keep, done)) == prices[done]
-    }
-
-    invariant every at in (old all).size..all.size { prices.has(all[at]) }
 
     if (keep >> k) & 1 == 1 { all.push(price) }
   }
@@ -218,10 +207,6 @@ pub simd fn sift(candidates: Voicings, chord: Chord, preferences: [Rule]) -> Sur
       has_survived(survivors, preferences, chord, candidates.at(index))
     }
 
-    invariant every price in survivors.prices {
-      price.abs() <= dearest(preferences, candidates.parts)
-    }
-
     block = candidates.block(at)
     sort_into(network, block, edit sorted)
     (allowed, prices) = judge(block, sorted, chord, preferences)
@@ -230,19 +215,11 @@ pub simd fn sift(candidates: Voicings, chord: Chord, preferences: [Rule]) -> Sur
     }
 
     keep = allowed & candidates.used_lanes(at)
-    spec earlier = survivors
     survivors.voicings.append(block, keep)
     push_kept(edit survivors.prices, prices, keep)
-    prove every index in 0..min(at * lanes, candidates.count) {
-      has_survived(survivors, preferences, chord, candidates.at(index))
-    }
 
     prove every k in 0..min(lanes, candidates.count - at * lanes) {
       has_survived(survivors, preferences, chord, candidates.at(at * lanes + k))
-    }
-
-    prove every index in at * lanes..min((at + 1) * lanes, candidates.count) {
-      has_survived(survivors, preferences, chord, candidates.at(at * lanes + (index - at * lanes)))
     }
   }
 

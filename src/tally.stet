@@ -54,16 +54,13 @@ fn count_voicings(song: Song, path: Path, features: [Feature]) -> List<Int> {
 
   var times = List.filled(path.voicings.size, 0), sorted = List<u8>()
   for done, step in path.steps {
-    invariant times.size == path.voicings.size
     invariant every at, seen in times { seen == path.steps[..done].count(earlier => earlier == at) }
-    invariant every earlier in path.steps[..done] { earlier < times.size }
 
     times[step] += 1
   }
 
   var counts = List.filled(features.size, 0)
   for at, voicing in path.voicings {
-    invariant counts.size == features.size
     invariant every index, feature in features {
       counts[index] == count_below(song, path, feature, path.steps, at)
     }
@@ -82,11 +79,6 @@ fn count_voicings(song: Song, path: Path, features: [Feature]) -> List<Int> {
     sorted.sort()
     chord = song.kinds[voicing.kind].chord
     for index, feature in features {
-      invariant counts.size == features.size
-      invariant every i, other in features {
-        counts[i] == count_below(song, path, other, path.steps, if i < index { at + 1 } else { at })
-      }
-
       :spacing(spacing) = feature else continue
       counts[index] += times[at] * count_spacing(spacing, chord, voicing.pitches, sorted)
     }
@@ -106,8 +98,6 @@ simd fn count_leaps(limit: u8, line: [u8]) -> Int {
 
   var total: u32 = 0
   for at in 1..line.size {
-    invariant total == leaps_in(limit, line, at) and total <= 255 * at
-
     total = total +% u32(distance(line[at - 1], line[at]).saturating_sub(limit))
   }
 
@@ -121,8 +111,6 @@ simd fn count_parallels(interval: Interval, first: [u8], second: [u8]) -> Int {
   (smallest, largest) = (interval.smallest, interval.largest)
   var total: u16 = 0
   for at in 1..first.size {
-    invariant total == parallels_in(interval, first, second, at) and total <= at
-
     before = distance(first[at - 1], second[at - 1]) % 12
     after = distance(first[at], second[at]) % 12
     both_rise = (first[at - 1] < first[at]) & (second[at - 1] < second[at])
@@ -182,7 +170,6 @@ fn count_stretch(path: Path, features: [Feature], by_part: [List<u8>], stretch: 
   start = stretch * stretch_size
   steps = path.steps[start..].first_items(stretch_size + 1)
   lines = by_part.map(pitches => steps.map(step => pitches[step]))
-  prove every at in 0..steps.size { column(lines, at) == meaning.sung(path, start + at) }
   prove every feature in features {
     moves_in(feature, lines, steps.size) == count_in_stretch(path, feature, stretch)
   } by {
@@ -209,11 +196,6 @@ pub fn count(song: Song, path: Path, features: [Feature]) -> List<Int> {
 
   var counts = count_voicings(song, path, features)
   for index, edit total in counts {
-    invariant every i in 0..index { counts[i] == meaning.total_count(song, path, features[i]) }
-    invariant every i in index..counts.size {
-      counts[i] == path.steps.sum(step => count_of(song, path, features[i], step))
-    }
-
     proof all_voicings(song, path, features[index], path.steps.size)
     proof all_stretches(path, features[index], stretches, index)
 

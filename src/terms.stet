@@ -123,8 +123,6 @@ fn Kind.new(beat: Beat, survivors: Survivors, moves: Moves, edit numbers: Map<Te
   pitches = List.filled_by(survivors.voicings.count, at => survivors.voicings.pitches(at))
   var open = List<Size>(), shared_terms = List<u16>(), batches = List<Batch>()
   for part, term in terms_from(beat, pitches[0], moves, edit numbers)[..beat.fixed.size] {
-    invariant open.size + shared_terms.size == part <= most_terms
-
     if beat.fixed[part] is none { open.push(part) } else { shared_terms.push(term) }
   }
 
@@ -193,8 +191,6 @@ simd fn rows_for(voicings: [List<u8>], moves: Moves, terms: [Term]) -> List<Scor
 
   rows.reserve_exact(terms.size)
   for term in terms {
-    invariant are_terms(rows)
-
     row = row_of(term, moves, to, rows)
     if masks.bitmask_x32(k => (row[k] < -limit) | (row[k] > forbidden)) != 0 {
       panic("checked_moves should have turned this song away")

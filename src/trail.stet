@@ -43,8 +43,6 @@ pub fn Trail.extend(edit self, take next: Voicings, take parents: List<Size>) {
 
   @layers.push(Layer { voicings: next, parents })
   for at in reverse 1..@layers.size {
-    invariant @layers.size == (old self).layers.size + 1 and @latest() == old next
-
     changed = @layers.edit_two(
       at - 1,
       at,

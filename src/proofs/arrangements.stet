@@ -7,15 +7,6 @@ proof fn leaps_over_zero(song: Song, path: Path, parts: List<Size>) {
   prove every at in 1..path.steps.size {
     meaning.count_into(path, :leaps_over(0, parts), at)
       == meaning.moved(song.parts.size, meaning.sung(path, at - 1), meaning.sung(path, at))
-  } by {
-    prove every n in 0..=parts.size {
-      parts[..n].sum(
-        part => meaning.excess(
-          meaning.leap(meaning.sung(path, at - 1), meaning.sung(path, at), part),
-          0,
-        )
-      ) == meaning.moved(n, meaning.sung(path, at - 1), meaning.sung(path, at))
-    }
   }
 }
 

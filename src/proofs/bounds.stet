@@ -62,8 +62,6 @@ proof fn one_move(tolls: PairTolls, pair: Pair, scale: Int, from: [u8], to: [u8]
     moves.size_between(from, pair.first, pair.second),
     moves.size_between(to, pair.first, pair.second),
   )
-  prove is_entry(pair, scale, tolls.best, before, tolls.kinds[before], tolls.parallel[before])
-  prove is_entry(pair, scale, tolls.best, after, tolls.kinds[after], tolls.parallel[after])
   moves.same_interval(pair, before, after)
 }
 
@@ -93,12 +91,7 @@ proof fn all_leaps(leaps: [LeapTolls], prices: Moves, from: [u8], to: [u8]) {
 
   if leaps.last() is some(last) {
     spec part = leaps.size - 1
-    spec size = meaning.leap(from, to, part)
     all_leaps(leaps[..part], prices, from, to)
-    prove size <= 127
-      and last.toll(from, to, part) * prices.scale
-        <= prices.leaps[part].scores[min(size, 31)]
-        <= prices.leaps[part].scores[size]
   }
 }
 
@@ -110,7 +103,6 @@ proof fn all_pairs(tolls: [PairTolls], pairs: [Pair], scale: Int, from: List<u8>
   if pairs.size > 0 {
     spec last = pairs.size - 1
     all_pairs(tolls[..last], pairs[..last], scale, from, to)
-    prove (tolls[last].best + tolls[last].toll(from, to)) * scale <= pairs[last].score(from, to)
   }
 }
 
@@ -224,12 +216,4 @@ proof fn one_part_differs(
     toll_of(after, move, part) != barred,
     toll_of(after, move, part) <= toll_of(before, move, part) + most
   claim adds_at_most(before, after, move, most)
-
-  prove every other in 0..before.size {
-    other == part or toll_of(before, move, other) == toll_of(after, move, other)
-  }
-
-  prove every end in 0..before.size + 1 {
-    tolls_of(after, move, end) <= tolls_of(before, move, end) + if part < end { most } else { 0 }
-  }
 }

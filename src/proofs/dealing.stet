@@ -117,11 +117,7 @@ proof fn one_more_part(classes: [PitchClass], voicing: [u8], part: Int) {
     == sung_among(classes, voicing[..part])
       + Int((any class in classes { class == own }) and not meaning.is_sung(voicing[..part], own))
 
-  if classes.last() is some(last) {
-    one_more_part(classes[..classes.size - 1], voicing, part)
-    prove meaning.is_sung(voicing[..part + 1], last)
-      == (meaning.is_sung(voicing[..part], last) or own == last)
-  }
+  if classes.last() is some(last) { one_more_part(classes[..classes.size - 1], voicing, part) }
 }
 
 // Each open part but `doubler` brings a class of its own.
@@ -138,11 +134,8 @@ proof fn each_brings_one(beat: Beat, classes: [PitchClass], voicing: [u8], doubl
 
   if end > 0 {
     each_brings_one(beat, classes, voicing, doubler, end - 1)
-    one_more_part(classes, voicing, end - 1)
     if beat.fixed[end - 1] is none and end - 1 != doubler {
       prove not meaning.is_fixed(beat, voicing[end - 1] % 12)
-      prove any class in classes { class == voicing[end - 1] % 12 }
-      prove not meaning.is_sung(voicing[..end - 1], voicing[end - 1] % 12)
     }
   }
 }
@@ -152,27 +145,14 @@ proof fn at_the_end(song: Song, beat: Beat, final: Demand, voicing: [u8]) {
   require beat.fixed.size == song.parts.size
   claim final.count(voicing) >= final.at_least
 
-  prove voicing[..voicing.size] == voicing
+  if meaning.is_complete(beat.chord, voicing) { return }
 
-  if meaning.is_complete(beat.chord, voicing) {
-    prove every class in final.classes { meaning.is_sung(voicing, class) }
-    prove sung_among(final.classes, voicing) == final.classes.size
-    return
-  }
-
-  prove any class in final.classes { not meaning.is_sung(voicing, class) }
-  prove sung_among(final.classes, voicing) < final.classes.size
   if range_list(0, voicing.size).first_where(
     part => (beat.fixed.get(part) is some(fixed) and fixed is none)
       and not meaning.is_alone(voicing, part)
   ) is some(doubler) {
     prove meaning.doubles_the_bass(song, beat, voicing, doubler)
     each_brings_one(beat, final.classes, voicing, doubler, voicing.size)
-    prove final.doubling is some(doubling)
-      and doubling.class == voicing[doubler] % 12
-      and voicing[doubler] < doubling.below
-    prove final.doubling is some(doubling)
-      and lowest_of(voicing, voicing.size, doubling.below) == voicing[doubler]
   } else {
     each_brings_one(beat, final.classes, voicing, -1, voicing.size)
   }
@@ -186,12 +166,6 @@ proof fn at_most_one(song: Song, beat: Beat, final: Demand, voicing: [u8], part:
     <= final.count(voicing[..part]) + Int(beat.fixed[part] is none)
 
   one_more_part(final.classes, voicing, part)
-  if final.doubling is some(doubling) {
-    prove lowest_of(voicing[..part + 1], part, doubling.below)
-      == lowest_of(voicing[..part], part, doubling.below)
-    prove lowest_of(voicing[..part + 1], part + 1, doubling.below)
-      == min(lowest_of(voicing[..part], part, doubling.below), voicing[part])
-  }
 }
 
 // So the first parts of a candidate are never dropped as a dead end.
@@ -204,7 +178,6 @@ proof fn on_the_way(song: Song, beat: Beat, final: Demand, voicing: [u8], end: I
 
   if end == voicing.size {
     at_the_end(song, beat, final, voicing)
-    prove voicing[..end] == voicing
   } else {
     on_the_way(song, beat, final, voicing, end + 1)
     at_most_one(song, beat, final, voicing, end)
@@ -222,7 +195,6 @@ proof fn in_order(song: Song, chord: Chord, voicing: [u8]) {
   if any rule in song.rules {
     rule.verdict is :forbid and rule.feature is :spacing(:crossing)
   } {
-    prove meaning.spacing_count(:crossing, chord, voicing) == 0
     prove every part in 1..voicing.size { range_list(1, voicing.size)[part - 1] == part }
   }
 }

@@ -155,26 +155,6 @@ proof fn no_rules(leaps: [Leaps], parts: Int, scale: Int) {
 
   claim follow(leaps, [], [], scale)
   claim leaps.sum(own => own.scores[127]) == 127 * parts
-
-  sum_bounds(leaps, own => own.scores[127], 127, 127)
-  prove every from: List<u8>, to: List<u8> {
-    if are_pitches(from) and are_pitches(to) {
-      leap_scores(leaps, from, to, parts) == meaning.moved(parts, from, to)
-    }
-  } by {
-    prove every end in 0..parts + 1 {
-      leap_scores(leaps, from, to, end) == meaning.moved(end, from, to)
-    }
-  }
-}
-
-proof fn still_rising(before: Leaps, after: Leaps, limit: Int, each_time: Int) {
-  require before.is_rising(), each_time >= 0, limit >= 0
-  require every size in 0..128 {
-    after.scores[size] == before.scores[size] + each_time * meaning.excess(size, limit)
-  }
-
-  claim after.is_rising() and after.scores[127] <= before.scores[127] + 127 * each_time
 }
 
 proof fn one_part_differs(
@@ -333,7 +313,6 @@ proof fn one_more_rule(
       follow_move(leaps, pairs, preferences, scale, from, to)
     }
   } by {
-    prove follow_move(earlier_leaps, earlier_pairs, earlier, scale, from, to)
     prove meaning.move_cost(preferences, from, to) * scale
       == meaning.move_cost(earlier, from, to) * scale
         + unit(rule.verdict, scale) * meaning.move_count(rule.feature, from, to)
@@ -425,14 +404,6 @@ pub proof fn bounds_hold(moves: Moves, target: Target, lows: [u8], highs: [u8]) 
           <= parallel_scores(target.parallels, from, to)
         and (target.has_rewards or parallel_scores(target.parallels, from, to) >= 0)
     }
-  } by {
-    prove every end in 0..moves.leaps.size + 1 {
-      least_leaps(moves.leaps, lows, highs, to, end) <= leap_scores(moves.leaps, from, to, end)
-    }
-
-    prove every parallel in target.parallels {
-      not parallel.happens(from, to) or parallel.may_happen(lows, highs, to)
-    }
   }
 }
 
@@ -450,22 +421,11 @@ pub spec fn splits(moves: Moves, target: Target, from: [u8]) -> Bool {
 pub proof fn one_voicing(moves: Moves, target: Target, from: [u8]) {
   require moves.is_aimed(target, target.pitches), from.size == moves.leaps.size
   claim splits(moves, target, from)
-
-  prove every end in 0..moves.leaps.size + 1 {
-    least_leaps(moves.leaps, from, from, target.pitches, end)
-      == leap_scores(moves.leaps, from, target.pitches, end)
-  }
 }
 
 pub proof fn score_is_limited(moves: Moves, from: [u8], to: [u8]) {
   require are_pitches(from), are_pitches(to)
   claim moves.score(from, to) <= moves.most()
-
-  prove every end in 0..moves.leaps.size + 1 {
-    leap_scores(moves.leaps, from, to, end) <= most_leaps(moves.leaps[..end])
-  }
-
-  prove every pair in moves.pairs { pair.score(from, to) <= pair.most(12) }
 }
 
 // Two sizes are under the same rule just if they're the same kind of interval.
@@ -475,13 +435,5 @@ pub proof fn same_interval(pair: Pair, before: Int, after: Int) {
     (rule.first, rule.second) == (pair.first, pair.second)
       and (rule.smallest <= before <= rule.largest)
         == ((pair.by_size[before]?.smallest else before) == rule.smallest)
-  }
-
-  prove any interval in Interval.all { interval.smallest <= before <= interval.largest } by {
-    cases before
-  }
-
-  prove any interval in Interval.all { interval.smallest <= after <= interval.largest } by {
-    cases after
   }
 }

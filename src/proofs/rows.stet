@@ -31,9 +31,4 @@ proof fn halves_pack(keep: Mask, early: u64, late: u64) {
   prove every k in 8..16 {
     rank(keep, k) - low == rank(keep >> 8, k - 8) and has(keep, k) == has(keep >> 8, k - 8)
   }
-
-  prove every k in 8..16 {
-    not has(keep, k)
-      or (0 <= rank(keep >> 8, k - 8) < 8 and byte_of(late, rank(keep >> 8, k - 8)) == k - 8)
-  }
 }

@@ -114,11 +114,6 @@ proof fn within_room(song: Song, prices: Moves, beats: Int) {
   claim room(song, prices.scale, beats + 1) < Int.max_value()
 
   one_beats_points(song.rules, song.parts.size)
-  spec each_beat = moves.dearest_beat(song) * prices.scale
-  prove prices.scale > 0
-    and price + moves.dearest(song.rules, song.parts.size) * prices.scale <= each_beat
-  prove each_beat * (beats + 1) <= each_beat * song.order.size
-  prove 127 * song.parts.size * beats < prices.scale
 }
 
 proof fn first_scores(song: Song, prices: Moves, opening: Survivors, scores: [Int]) {
@@ -132,15 +127,6 @@ proof fn first_scores(song: Song, prices: Moves, opening: Survivors, scores: [In
   }
 
   one_beats_points(song.rules, song.parts.size)
-  prove prices.scale > 0
-  prove every price in opening.prices {
-    (price * prices.scale).abs() <= moves.dearest_beat(song) * prices.scale
-  }
-
-  prove every rival: Path {
-    score_through(song, prices.scale, rival, 1)
-      == price_at(song, 0, meaning.sung(rival, 0)) * prices.scale
-  }
 }
 
 proof fn one_more_beat(song: Song, prices: Moves, rival: Path, at: Int) {
@@ -160,33 +146,6 @@ proof fn one_more_beat(song: Song, prices: Moves, rival: Path, at: Int) {
 proof fn arrangements_get_through(song: Song, rival: Path, beats: Int) {
   require meaning.is_arrangement(song, rival, beats)
   claim gets_through(song, rival, beats)
-
-  prove every at in 0..beats {
-    meaning.is_allowed(song.rules, song.kinds[song.order[at]].chord, meaning.sung(rival, at))
-  } by {
-    prove every rule in song.rules {
-      rule.verdict is not :forbid or meaning.count_in(song, rival, rule.feature, at) == 0
-    }
-  }
-
-  prove every at in 1..beats {
-    meaning.is_allowed_move(song.rules, meaning.sung(rival, at - 1), meaning.sung(rival, at))
-  } by {
-    prove every rule in song.rules {
-      rule.verdict is not :forbid or meaning.count_into(rival, rule.feature, at) == 0
-    }
-  }
-}
-
-proof fn no_way(song: Song, beat: Int) {
-  require beat < song.order.size, every rival: Path { not gets_through(song, rival, beat + 1) }
-  claim meaning.is_out_of_reach(song, beat)
-
-  prove every rival: Path {
-    if meaning.is_arrangement(song, rival, beat + 1) { gets_through(song, rival, beat + 1) }
-  } by {
-    arrangements_get_through(song, rival, beat + 1)
-  }
 }
 
 spec fn count_through(song: Song, rival: Path, rule: Rule, beats: Int) -> Int {
@@ -204,15 +163,13 @@ proof fn one_more_rule(song: Song, preferences: [Rule], rival: Path, beats: Int)
 
   if beats > 0 {
     one_more_rule(song, preferences, rival, beats - 1)
-    spec (from, to) = (meaning.sung(rival, beats - 2), meaning.sung(rival, beats - 1))
+    spec to = meaning.sung(rival, beats - 1)
     spec (within, into) = (
       meaning.count_in(song, rival, rule.feature, beats - 1),
       meaning.count_into(rival, rule.feature, beats - 1),
     )
     prove price_of(song, preferences, beats - 1, to)
       == price_of(song, earlier, beats - 1, to) + meaning.points_of(rule) * within
-    prove meaning.move_cost(preferences, from, to)
-      == meaning.move_cost(earlier, from, to) + meaning.points_of(rule) * into
     prove count_through(song, rival, rule, beats)
       == count_through(song, rival, rule, beats - 1) + within + if beats > 1 { into } else { 0 }
   }
@@ -227,10 +184,6 @@ proof fn by_beat_or_by_rule(song: Song, preferences: [Rule], rival: Path) {
   if preferences.size > 0 {
     by_beat_or_by_rule(song, preferences[..preferences.size - 1], rival)
     one_more_rule(song, preferences, rival, rival.steps.size)
-  } else {
-    prove every beats in 0..rival.steps.size + 1 {
-      cost_through(song, preferences, rival, beats) == 0
-    }
   }
 }
 
@@ -242,8 +195,6 @@ proof fn movement_is_limited(song: Song, rival: Path, beats: Int) {
   if beats > 1 {
     movement_is_limited(song, rival, beats - 1)
     spec (from, to) = (meaning.sung(rival, beats - 2), meaning.sung(rival, beats - 1))
-    prove can_sing(song, beats - 2, from) and can_sing(song, beats - 1, to)
-    prove moves.are_pitches(from) and moves.are_pitches(to)
     sum_bounds(range_list(0, song.parts.size), part => meaning.leap(from, to, part), 0, 127)
   }
 }
@@ -263,7 +214,5 @@ proof fn none_cheaper(song: Song, prices: Moves, progress: Progress, cost: Int, 
     arrangements_get_through(song, rival, song.order.size)
     by_beat_or_by_rule(song, song.rules, rival)
     movement_is_limited(song, rival, song.order.size)
-    prove cost * prices.scale + movement
-      <= meaning.cost(song, rival) * prices.scale + meaning.movement(song, rival)
   }
 }

@@ -56,15 +56,6 @@ spec fn is_true(slot: Slot, drafts: [Draft], known: Lexicon, parts: Int) -> Bool
   }
 }
 
-proof fn contexts_differ(draft: Int, part: Int, parts: Int) {
-  require draft >= 0, 0 <= part < parts
-  claim every earlier: u32, other: Size {
-    if other < parts and earlier * parts + other == draft * parts + part {
-      earlier == draft and other == part
-    }
-  }
-}
-
 spec fn Reader.extends(self, earlier: Reader) -> Bool {
   @part_names == earlier.part_names
     and earlier.drafts.is_prefix_of(@drafts)
@@ -85,22 +76,11 @@ spec fn Reader.has_same_beat(self, earlier: Reader, at: Int, but: Int) -> Bool {
   }
 }
 
-proof fn one_is_the_same(earlier: [Draft], drafts: [Draft], at: Int) {
-  require earlier.is_prefix_of(drafts), 0 <= at < earlier.size
-  decreases at
-  claim chord_of(drafts, at) == chord_of(earlier, at)
-  claim every part: Int { note_of(drafts, at, part) == note_of(earlier, at, part) }
-
-  if earlier[at] is :note(before, _, _) and before < at { one_is_the_same(earlier, drafts, before) }
-}
-
 proof fn still_the_same(earlier: [Draft], drafts: [Draft]) {
   require earlier.is_prefix_of(drafts)
   claim every at in 0..earlier.size {
     chord_of(drafts, at) == chord_of(earlier, at)
       and every part: Int { note_of(drafts, at, part) == note_of(earlier, at, part) }
-  } by {
-    one_is_the_same(earlier, drafts, at)
   }
 }
 

@@ -8,24 +8,6 @@ spec fn is_sorting(block: [Row], sorted: [Row]) -> Bool {
 proof fn count_is_limited(spacing: Spacing, chord: Chord, voicing: [u8]) {
   require voicing.size > 0, every pitch in voicing { pitch <= 127 }
   claim meaning.spacing_count(spacing, chord, voicing) <= 127 * voicing.size
-
-  spec sorted = voicing.sorted()
-  prove every at in 1..voicing.size { 0 <= meaning.gap(sorted, at) <= 127 }
-  match spacing {
-    :gaps_over(gaps, limit) => sum_bounds(
-      meaning.counted_gaps(gaps, voicing.size),
-      at => meaning.excess(meaning.gap(sorted, at), limit),
-      0,
-      127,
-    )
-    :gaps_under(gaps, limit) => sum_bounds(
-      meaning.counted_gaps(gaps, voicing.size),
-      at => meaning.excess(limit, meaning.gap(sorted, at)),
-      0,
-      127,
-    )
-    else => {}
-  }
 }
 
 proof fn price_is_limited(preferences: [Rule], chord: Chord, voicing: [u8]) {

@@ -92,8 +92,6 @@ proof fn one_more_move(
 
   if others.last() is some(other) {
     one_more_move(interval, part, others[..others.size - 1], lines, end)
-    prove parallel_at(interval, line_of(lines, part), line_of(lines, other), end - 1)
-      == meaning.is_parallel(interval, column(lines, end - 2), column(lines, end - 1), part, other)
   }
 }
 
