@@ -134,17 +134,48 @@ a chord even with the melody fixed, and ten can run out of memory. So forbid cro
 choir, and charge for parallels between open parts instead of forbidding them.
 
 ## What's proved, checked and tested
-- **Checked on every run,** by code that's apart from the searches: fixed notes are unchanged,
-  every part is in range, no note is left out while there are enough open parts, nothing forbidden
-  is there, and the cost adds up. If one failed, the program would stop with no result. It's proved
-  that no arrangement skips the first three checks. The third shares with the searches the code that
-  finds the required bass and the notes that you fixed, which is only tested.
-- **Proved:** two small steps of the vector code. It finds a pitch's place in the octave correctly,
-  and never overstates the shortest leap from a range of pitches.
-- **Only tested:** that no arrangement is cheaper, that the chord it names is the first that can't
-  be reached, that a fixed note on the required bass doesn't get a chord refused, and reading and
-  printing the notes. Generated songs are compared with two brute-force voicers, one of which drives
-  the built program. Other generated chords are built to be singable, and have to be voiced. The
-  two faster searches are compared with the plain one, note for note, and so are reading and
-  printing with plain versions. The sorting networks for up to 12 parts are tried on every list of
-  zeros and ones.
+src/meaning.stet defines this page's words for the claims, apart from the code that they judge. It
+starts from the song as parsed, with its chords' notes and its intervals' sizes. The proofs cover
+the runs that finish, and don't rule out a panic.
+
+**Checked on every run.** If one of these failed, the program would stop with no result. It's proved
+that the checks are right, and that no result skips them (src/arrangements.stet).
+- Fixed notes are unchanged, every part is in range, and nothing that you forbade is there.
+- A slash's bass is the lowest note, and open parts sing only the chord's notes. A note is left out
+  only in the two cases above.
+- The cost is the sum of your rules' charges and nothing else. Each rule's line and the movement are
+  right too.
+- If a chord is named as unreachable, all the chords before it can be sung.
+
+**Proved.**
+- A chord is named as unreachable only if there's no way to sing the song as far as that chord.
+- When the plain search takes a song, no arrangement costs less than its result, or costs the same
+  and moves less. Its sums never wrap in a song whose points aren't refused, and its bounds never
+  exceed a true score. This and the last rely on the sorting network, whose output is checked each
+  time that the plain search uses it.
+- The small search's scores never wrap. That relies on their ranges, which are checked as each row
+  is made and each score is stored.
+- In the large search, a move's tolls never come to more than it costs, and never bar one that's
+  allowed. The proof stops there. Carrying the bounds through a grid is tested, and each way to a
+  cell that the search looks at is checked against that cell's bound.
+- Sharing one record among equal beats changes no chord and no fixed note. The proof starts at the
+  words of one line, and ends when its beats are added to the song.
+- Sharing one column among equal voicings changes no note. Under a line of chords, each part's row
+  has that part's own pitches. The proof leaves out a line with a chord or a note of over 12
+  characters, and the parts' names.
+
+**Only tested.**
+- That no arrangement is cheaper when one of the two faster searches takes the song, as they do most
+  songs. checks/searches.stet compares them with the plain one, note for note, on over 5,000
+  generated songs with up to 17 parts or 12,000 chords. It fails if either gives up on too many.
+  Other tests raise the points to the most that each will take.
+- That the definitions are the ones that you'd expect, and so that a fixed note on the required bass
+  doesn't get a chord refused. Generated songs are compared with two brute-force voicers, one of
+  which drives the built program. Other generated chords are built to be singable, and have to be
+  voiced.
+- Cutting a file into batches, lines and words, and parsing each chord, pitch and rule. Likewise,
+  choosing the beats for each printed line, that a note's name reads back as its pitch, and the
+  wording of the totals and the messages. Reading and printing are compared with plain versions,
+  and test/reread.py holds long songs' output to their own text.
+- That the networks sort, which the large search doesn't check. Those for up to 12 parts are tried
+  on every list of zeros and ones.
