@@ -175,7 +175,7 @@ that the checks are right, and that no result skips them (src/arrangements.stet)
   voiced.
 - Cutting a file into batches, lines and words, and parsing each chord, pitch and rule. Likewise,
   choosing the beats for each printed line, that a note's name reads back as its pitch, and the
-  wording of the totals and the messages. Reading and printing are compared with plain versions,
+  printing of the totals and the messages. Reading and printing are compared with plain versions,
   and test/reread.py holds long songs' output to their own text.
 - That the networks sort, which the large search doesn't check. Those for up to 12 parts are tried
   on every list of zeros and ones.
