@@ -1,0 +1,43 @@
+// How much memory the faster searches take, on songs whose fixed notes change from line to line.
+import tasks { Limits }
+import ./paths { Unsuited }
+import ./samples { song_of }
+import ./search
+import ./songs { Song }
+
+// Returns whether a faster search finished. The test fails if they take over `megabytes`.
+fn is_taken_within(megabytes: Int, song: Song) -> Bool {
+  tasks.isolated(limits: Limits { memory: megabytes << 20 }, () => {
+    _ = search.fast_path(song) catch Unsuited(_) { return false }
+    true
+  })
+}
+
+const septet = """
+  part S1 C4 A5
+  part S2 Bb3 G5
+  part A1 G3 E5
+  part A2 F3 D5
+  part T  C3 A4
+  part B1 G2 E4
+  part B2 E2 C#4
+  charge 1 for leaps over 2
+  charge 5 for crossing
+  charge 3 for gaps under 1
+
+  """
+
+test "pasting back the first line doesn't multiply the memory" {
+  opening = "chords F Bb C7 Dm Gm F/C C F\nS1 A4 Bb4 C5 D5 D5 C5 C5 C5\n"
+  pasted = """
+    S2 F4 F4 G4 A4 Bb4 A4 G4 A4
+    A1 C4 D4 E4 F4 G4 F4 E4 F4
+    A2 A3 Bb3 Bb3 D4 D4 C4 C4 C4
+    T  F3 F3 G3 A3 Bb3 A3 G3 A3
+    B1 C3 D3 E3 F3 G3 F3 E3 F3
+    B2 F2 Bb2 C3 D3 G2 C3 C3 F2
+
+    """
+  song = song_of("{septet}{opening}{each("", pasted)}chords Bb F\nS1 D5 C5")
+  expect is_taken_within(4, song)
+}
