@@ -150,11 +150,14 @@ fn grid_sizes(song: Song, kind: Size, split: Size) -> (F64, F64) {
   (upper * (lower / whole).ceil() * whole, lower * (upper / whole).ceil() * whole)
 }
 
-// Where to divide the parts so that the least of each vector is wasted, judging by the first kinds.
+// Where to divide the parts so that the least of each vector is wasted, judging by the kinds that
+// have the most deals. One whose notes are all fixed wastes the same wherever it's divided.
 fn best_split(song: Song) -> Size {
+  deals = song.kinds.map(beat => dealing.count_deals(song, beat, 0, song.parts.size))
+  largest_first = List.filled_by(deals.size, kind => Size(kind)).sorted_by(kind => -deals[kind])
   wastes = List.filled_by(song.parts.size - 1, at => {
     var total = 0.0
-    for kind in 0..min(song.kinds.size, 8) {
+    for kind in largest_first.first_items(8) {
       (plain, turned) = grid_sizes(song, kind, at + 1)
       total += 1.25 * plain + turned
     }
