@@ -59,3 +59,32 @@ test "nor does pasting back any parts, under any lines" (_run: u16) {
 
   expect is_taken_within(4, song_of(text))
 }
+
+// Two choirs of `size` parts each, X and Y, that may cross.
+fn two_choirs(size: Int) -> Text {
+  var text: Text = "charge 1 for leaps over 2\ncharge 2 for crossing\n"
+  for choir in ["X", "Y"] {
+    for part in 0..size { text.add("part {choir}{part} C3 A4\n") }
+  }
+
+  text
+}
+
+// A C chord, with one choir fixed on `notes` and the other left open.
+fn chord_over(choir: Str, notes: [Str]) -> Text {
+  var text: Text = "chords C\n"
+  for part, note in notes { text.add("{choir}{part} {note}\n") }
+  text
+}
+
+const held: List<Str> = ["G4", "E4", "C4", "G3", "E3", "C3"]
+
+test "two choirs that are open in turn don't take the product of their voicings" {
+  song = song_of(two_choirs(6) + chord_over("X", held) + chord_over("Y", held))
+  _ = is_taken_within(512, song)
+}
+
+test "a fixed note that's out of range is found without dealing to the parts before it" {
+  song = song_of("{two_choirs(6)}chords C\nY5 C1")
+  expect not is_taken_within(4, song)
+}
