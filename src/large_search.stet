@@ -139,9 +139,6 @@ fn search(song: Song, setup: Setup, pace: Pace) -> Path {
   Path.of(song, beats, cost, movement)
 }
 
-// Grids and windows may take this many bytes. Past that, the plain search is the smaller by far.
-const budget = 512.0 * 1024.0 * 1024.0
-
 // About how many bytes a beat's grid takes, and how many once it has been turned.
 fn grid_sizes(song: Song, kind: Size, split: Size) -> (F64, F64) {
   upper = dealing.count_deals(song, song.kinds[kind], 0, split)
@@ -188,7 +185,8 @@ fn paces(beats: Size) -> List<Pace> {
   ]
 }
 
-pub fn cheapest_path(song: Song) -> Path {
+// Grids and windows may take `budget` bytes. Past that, the plain search is the smaller by far.
+pub fn cheapest_path(song: Song, budget: F64 = 512.0 * 1024.0 * 1024.0) -> Path {
   if not (2 <= song.parts.size <= judges.most_parts) or F64(song.kinds.size) * overhead > budget {
     fail Unsuited {}
   }

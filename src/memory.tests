@@ -1,6 +1,7 @@
 // How much memory the faster searches take, on songs whose fixed notes change from line to line.
 import sim
 import tasks { Limits }
+import ./large_search
 import ./paths { Unsuited }
 import ./samples { song_of }
 import ./search
@@ -87,4 +88,28 @@ test "two choirs that are open in turn don't take the product of their voicings"
 test "a fixed note that's out of range is found without dealing to the parts before it" {
   song = song_of("{two_choirs(6)}chords C\nY5 C1")
   expect not is_taken_within(4, song)
+}
+
+// Each chord has its own run of open parts, and its own notes for the others.
+fn any_song_in_turns() -> Song {
+  (size, width) = (4 + Sim.below(3), 3 + Sim.below(4))
+  var text = two_choirs(size)
+  for _ in 0..2 + Sim.below(sim.one_of([2, 30])) {
+    text.add("chords C\n")
+    first = sim.one_of([0, 2 * size - width, Sim.below(2 * size - width)])
+    for part in 0..2 * size {
+      if first <= part < first + width { continue }
+      text.add("{["X", "Y"][part / size]}{part % size} {sim.one_of(held)}\n")
+    }
+  }
+
+  song_of(text)
+}
+
+// The limit is higher than the budget since scratch space has its own, and lists grow by doubling.
+test "the large search keeps to its budget, whichever parts are open" (_run: u16) {
+  song = any_song_in_turns()
+  tasks.isolated(limits: Limits { memory: 8 << 20 }, () => {
+    _ = large_search.cheapest_path(song, budget: F64(2 << 20)) catch Unsuited(_) { return }
+  })
 }
