@@ -124,8 +124,9 @@ With a fixed melody and nine rules, as in test/load.py, on four cores:
 A large choir is left to the plain search if a parallel is forbidden between two open parts, if
 there's a reward for spacing, or if a part has more than 16 pitches to choose from. It's also left
 there if one chord has to cost over a hundred times the points' common factor, if most paths cost
-about the same, or if the grids would take over 512 MB. So is any song with a chord that can't be
-reached.
+about the same, or if the grids would take over 512 MB, going by the song's average chord. A move
+between chords that have different parts open may take about as much again before it gives up. Any
+song with a chord that can't be reached goes to the plain search too.
 
 The plain search is hundreds of times slower. With `forbid crossing` and no fixed notes, a chord
 takes it about 0.03 ms for four parts, 1 ms for six, 50 ms for eight and a second for twelve. Time

@@ -436,6 +436,7 @@ simd fn move_part(before: Voice, after: Voice, fans: [Fan], from: [Wide], edit t
 
 // Memory that's used again for each move.
 pub type Scratch {
+  most_rows: Size,             // For each list of rows.
   fans: List<List<Fan>> = [],  // For each part.
   spread: List<Wide> = [],
   front: List<Wide> = [],
@@ -443,7 +444,14 @@ pub type Scratch {
   turned: List<Wide> = [],
 }
 
-pub fn Scratch.new() -> Scratch { Scratch {} }
+pub fn Scratch.new(most_rows: Size) -> Scratch { Scratch { most_rows } }
+
+// Partway through a move, some parts have their new choices and the others their old ones. That can
+// take far more rows than either grid, if the two chords have different parts open.
+fn make_room(edit some_rows: List<Wide>, count: Size, most_rows: Size) {
+  if count > most_rows { fail Unsuited {} }
+  some_rows.grow_to(count, [barred; span])
+}
 
 simd fn widen(tolls: Tolls, from: Grid, to: Grid, edit fans: List<List<Fan>>) {
   fans.grow_to(tolls.by_part.size, [])
@@ -469,6 +477,7 @@ fn move_half(
   from: [Wide],
   edit front: List<Wide>,
   edit back: List<Wide>,
+  most_rows: Size,
 ) {
   var has_moved = false
   for index, voice in before.voices {
@@ -476,7 +485,7 @@ fn move_half(
     if is_pinned(voice, next) { continue }
 
     deals = after.voices.get(index + 1)?.fanouts.size else after.dealt_count
-    back.grow_to(deals * voice.followers[voice.choices.size - 1], [0; span])
+    make_room(edit back, deals * voice.followers[voice.choices.size - 1], most_rows)
     move_part(
       voice,
       next,
@@ -599,25 +608,34 @@ pub fn carry(
   to: Grid,
   edit scratch: Scratch,
 ) -> List<Wide> {
+  most_rows = scratch.most_rows
   var tile = [[u8(0); span]; span]
 
   // The upper parts move in each strip. The result is turned, so that each row is a lower deal.
   widen(tolls, from, to, edit scratch.fans)
   turned_size = from.lower.dealt_count
   needed = to.upper.strip_count() * turned_size
-  scratch.turned.grow_to(needed, [barred; span])
+  make_room(edit scratch.turned, needed, most_rows)
   if from.lower.count() < turned_size { bar(edit scratch.turned[..needed]) }
   for strip in 0..from.lower.strip_count() {
     kept = bounds.chunk(strip, from.upper.count())
     is_whole = kept.size == from.upper.dealt_count
     if not is_whole {
-      scratch.spread.grow_to(from.upper.dealt_count, [barred; span])
+      make_room(edit scratch.spread, from.upper.dealt_count, most_rows)
       bar(edit scratch.spread[..from.upper.dealt_count])
       scatter(kept, from.upper.positions[..kept.size], edit scratch.spread)
     }
 
     start = if is_whole { kept } else { scratch.spread[..] }
-    move_half(from.upper, to.upper, scratch.fans, start, edit scratch.front, edit scratch.back)
+    move_half(
+      from.upper,
+      to.upper,
+      scratch.fans,
+      start,
+      edit scratch.front,
+      edit scratch.back,
+      most_rows,
+    )
 
     columns = from.lower.positions[..from.lower.count()].chunk_up_to(strip, span)
     for group in 0..to.upper.strip_count() {
@@ -630,7 +648,15 @@ pub fn carry(
   var next = List.filled(to.prices.size, [u8(0); span])
   for group in 0..to.upper.strip_count() {
     start = scratch.turned.chunk(group, turned_size)
-    move_half(from.lower, to.lower, scratch.fans, start, edit scratch.front, edit scratch.back)
+    move_half(
+      from.lower,
+      to.lower,
+      scratch.fans,
+      start,
+      edit scratch.front,
+      edit scratch.back,
+      most_rows,
+    )
 
     count = min(span, to.upper.count() - group * span)
     for strip in 0..to.lower.strip_count() {

@@ -30,7 +30,10 @@ fn compare_with_every_move(song: Song, split: Size, seed: Int) -> Bool {
   to = Grid.new(song, song.kinds[song.kinds.size - 1], split)
   tolls = Toller.new(prices).tolls(from, to)
 
-  var rng = random.new(seed), bounds = copy from.prices, scratch = Scratch.new(), is_exact = true
+  var rng = random.new(seed)
+  var bounds = copy from.prices
+  var scratch = Scratch.new(1 << 20)
+  var is_exact = true
   sparseness = [1, 3, 50][rng.below(3)]
   for cell in open_cells(from.prices) {
     bounds[cell / span][cell % span] = if rng.below(sparseness) > 0 {

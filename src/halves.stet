@@ -34,6 +34,9 @@ pub data Half {
   picks: List<Wide>,
 }
 
+// How many bytes a half of `parts` takes for each deal: its pitches, its picks and its position.
+pub fn deal_size(parts: Int) -> Int { 2 * parts + 4 }
+
 // With `in_order`, no part may be above the one before. Every choice has to be in some such deal.
 fn voices_of(choices: [List<u8>], in_order: Bool) -> List<Voice> {
   var voices =

@@ -17,8 +17,12 @@ import ./paths { Path, Unsuited }
 import ./songs { Song }
 import ./windows { LostTrack, Setup, Window }
 
-// The last two are in beats: how early a section starts, and how many layers it keeps.
-pub data Pace { sections: Size, overlap: Size, window: Size }
+pub data Pace {
+  sections: Size,
+  overlap: Size,                          // How many beats early a section starts.
+  window: Size,                           // How many layers it keeps.
+  scratch_rows: Size = Size.max_items(),  // The most in each list of its scratch space.
+}
 
 // Layers are dropped this many at a time.
 const stride = 8
@@ -74,7 +78,8 @@ fn Section.forget(edit self, setup: Setup, until: Size) {
 }
 
 fn Section.search(setup: Setup, entry: Size, exit: Size, pace: Pace) -> Section {
-  var section = Section { entry, exit, window: Window.new(setup, max(entry - pace.overlap, 0)) }
+  window = Window.new(setup, max(entry - pace.overlap, 0), pace.scratch_rows)
+  var section = Section { entry, exit, window }
   while section.window.last() < exit {
     section.window.advance(setup)
     until = section.window.last() - pace.window
@@ -139,12 +144,19 @@ fn search(song: Song, setup: Setup, pace: Pace) -> Path {
   Path.of(song, beats, cost, movement)
 }
 
-// About how many bytes a beat's grid takes, and how many once it has been turned.
-fn grid_sizes(song: Song, kind: Size, split: Size) -> (F64, F64) {
+// About how many bytes a beat's grid takes: its prices, the same once turned, and its two halves.
+data GridSize { prices: F64, turned: F64, halves: F64 }
+
+fn grid_size(song: Song, kind: Size, split: Size) -> GridSize {
   upper = dealing.count_deals(song, song.kinds[kind], 0, split)
   lower = dealing.count_deals(song, song.kinds[kind], split, song.parts.size)
   whole = F64(span)
-  (upper * (lower / whole).ceil() * whole, lower * (upper / whole).ceil() * whole)
+  GridSize {
+    prices: upper * (lower / whole).ceil() * whole,
+    turned: lower * (upper / whole).ceil() * whole,
+    halves: upper * F64(halves.deal_size(split))
+      + lower * F64(halves.deal_size(song.parts.size - split)),
+  }
 }
 
 // Where to divide the parts so that the least of each vector is wasted, judging by the kinds that
@@ -155,8 +167,8 @@ fn best_split(song: Song) -> Size {
   wastes = List.filled_by(song.parts.size - 1, at => {
     var total = 0.0
     for kind in largest_first.first_items(8) {
-      (plain, turned) = grid_sizes(song, kind, at + 1)
-      total += 1.25 * plain + turned
+      size = grid_size(song, kind, at + 1)
+      total += 1.25 * size.prices + size.turned
     }
 
     total
@@ -185,24 +197,27 @@ fn paces(beats: Size) -> List<Pace> {
   ]
 }
 
-// Grids and windows may take `budget` bytes. Past that, the plain search is the smaller by far.
-pub fn cheapest_path(song: Song, budget: F64 = 512.0 * 1024.0 * 1024.0) -> Path {
-  if not (2 <= song.parts.size <= judges.most_parts) or F64(song.kinds.size) * overhead > budget {
+// Grids and windows may take about `budget` bytes, and one move's scratch space as much again. Past
+// that, the plain search is the smaller by far.
+pub fn cheapest_path(song: Song, budget: Size = 512 << 20) -> Path {
+  if not (2 <= song.parts.size <= judges.most_parts)
+      or F64(song.kinds.size) * overhead > F64(budget) {
     fail Unsuited {}
   }
 
   split = best_split(song)
-  sizes = List.filled_by(song.kinds.size, kind => grid_sizes(song, kind, split).0 + overhead)
-  room = budget - sizes.sum()
+  sizes = List.filled_by(song.kinds.size, kind => grid_size(song, kind, split))
+  room = F64(budget) - sizes.sum(size => size.prices + size.halves + overhead)
   if room < 0.0 { fail Unsuited {} }
 
-  // A layer takes as much as its grid, and scratch space about as much as ten of them.
-  layer_size = song.order.sum(kind => sizes[kind]) / F64(song.order.size)
+  // A layer takes as much as its grid, and scratch space is usually about ten of them.
+  layer_size = song.order.sum(kind => sizes[kind].prices + overhead) / F64(song.order.size)
   most_layers = (room / layer_size).to_int_clamped(0, 1 << 20)
   fitting = paces(song.order.size).filter_map(pace => {
     layers_each = min(pace.window + stride, song.order.size) + 10
     sections = min(pace.sections, most_layers / layers_each)
-    if sections > 0 { Pace { ..pace, sections } } else { none }
+    if sections == 0 { return none }
+    Pace { ..pace, sections, scratch_rows: budget / (2 * span * sections) }
   })
 
   if fitting.is_empty() { fail Unsuited {} }

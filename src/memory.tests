@@ -82,7 +82,7 @@ const held: List<Str> = ["G4", "E4", "C4", "G3", "E3", "C3"]
 
 test "two choirs that are open in turn don't take the product of their voicings" {
   song = song_of(two_choirs(6) + chord_over("X", held) + chord_over("Y", held))
-  _ = is_taken_within(512, song)
+  expect is_taken_within(512, song) succeeds
 }
 
 test "a fixed note that's out of range is found without dealing to the parts before it" {
@@ -107,9 +107,23 @@ fn any_song_in_turns() -> Song {
 }
 
 // The limit is higher than the budget since scratch space has its own, and lists grow by doubling.
+fn expect_within_budget(megabytes: Size, song: Song) {
+  expect tasks.isolated(limits: Limits { memory: (4 * megabytes) << 20 }, () => {
+    _ = large_search.cheapest_path(song, budget: megabytes << 20) catch Unsuited(_) { return }
+  }) succeeds
+}
+
 test "the large search keeps to its budget, whichever parts are open" (_run: u16) {
-  song = any_song_in_turns()
-  tasks.isolated(limits: Limits { memory: 8 << 20 }, () => {
-    _ = large_search.cheapest_path(song, budget: F64(2 << 20)) catch Unsuited(_) { return }
-  })
+  expect_within_budget(2, any_song_in_turns())
+}
+
+test "so it does if many chords have all of their open parts in one half" {
+  var text = two_choirs(6)
+  for choir in ["Y", "X"] {
+    for at in 0..if choir == "Y" { 8 } else { 24 } {
+      text.add(chord_over(choir, [held[at % 6], held[at / 6], "C4", "C4", "C4", "C4"]))
+    }
+  }
+
+  expect_within_budget(4, song_of(text))
 }

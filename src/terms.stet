@@ -208,12 +208,14 @@ fn budget(song: Song) -> Int { max(16 << 20, 256 * song.order.size) }
 // How many kinds one thread prepares at a time.
 const kinds_at_once = 16
 
+// A beat with no deals may still have a great many for the parts before the one that's stuck.
+fn is_quick_to_deal(song: Song, beat: Beat) -> Bool {
+  0.0 < dealing.count_deals(song, beat, 0, song.parts.size) <= F64(8 * most_voicings)
+}
+
 pub fn Tables.new(song: Song) -> Tables {
-  every_part = song.parts.size
   if song.kinds.size * 1024 > budget(song)
-      or song.kinds.any(
-        beat => dealing.count_deals(song, beat, 0, every_part) > F64(8 * most_voicings)
-      ) {
+      or not song.kinds.all(beat => is_quick_to_deal(song, beat)) {
     fail Unsuited {}
   }
 

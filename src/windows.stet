@@ -33,18 +33,19 @@ pub type Window {
   // How much more work is allowed. Bounds are of little use if most paths cost about the same.
   allowance: Int,
   ways: List<Way> = [],  // A stack, with a run for each cell that's being looked at.
-  scratch: Scratch = Scratch.new(),
+  scratch: Scratch,
   spots: List<Spot> = [],
   upper_tolls: List<Wide> = [],
 }
 
-pub fn Window.new(setup: Setup, start: Size) -> Window {
+pub fn Window.new(setup: Setup, start: Size, scratch_rows: Size) -> Window {
   grid = setup.grid(start)
   Window {
     start,
     first: start,
     layers: Deque.of([Layer.new(grid, grid.prices, 0, Tolls { base: 0, by_part: [] })]),
     allowance: 4096,
+    scratch: Scratch.new(scratch_rows),
   }
 }
 
