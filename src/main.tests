@@ -33,6 +33,22 @@ test "the output can be pasted back, to fix every note" with scenarios {
   })
 }
 
+fn expect_pasted_back(heading: Str, chords: Str) {
+  with_tool(() => {
+    voiced = run_command("", input: heading + chords)
+    expect voiced.exit_code == 0
+    expect run_command("", input: heading + voiced.stdout) == voiced
+  })
+}
+
+test "so can a name that has a mark for the direction of its text" with scenarios {
+  expect_pasted_back("part אלט\u{200e} G3 D5\n", each("chords C", "chords (C,D,E,F#,G#,Bb)"))
+}
+
+test "so can a note that has any number of sharps" with scenarios {
+  expect_pasted_back(duet, "chords C{"#".repeat(2000)}")
+}
+
 test "a fixed note keeps its spelling, and the others take the chord's" with scenarios {
   with_tool(() => {
     expect run_command("", input: "{duet}chords (Cb,Gb)\nHigh F#4").stdout
