@@ -1,4 +1,5 @@
 // These tests run the real main on a simulated machine.
+import sim
 import server/scenarios { CommandResult, run_command }
 
 const evening: [u8] = embed "../examples/evening.song"
@@ -47,6 +48,23 @@ test "so can a name that has a mark for the direction of its text" with scenario
 
 test "so can a note that has any number of sharps" with scenarios {
   expect_pasted_back(duet, "chords C{"#".repeat(2000)}")
+}
+
+test "any name can be pasted back, unless it's refused for a control character" (drawn: Text)
+    with scenarios {
+  odd = sim.one_of(["", "\u{200f}", "\u{61c}", "\u{200c}", "\u{a0}", "低", "\u{301}", "\u{feff}"])
+  control = sim.one_of(["", "", "", "\u{0}", "\u{1b}", "\u{85}", "\u{2028}", "\u{202e}"])
+  name = "{odd}P{drawn.words().list().join("")}{control}{odd}"
+  heading = "{duet}part {name} C3 C5\n"
+  chord =
+    "{sim.one_of(["C", "F#m7"])} C{sim.one_of(["#", "b"]).repeat(Sim.below(1 << Sim.below(13)))}"
+  _ = songs.parse("{heading}chords C") catch _ {
+    expect name.char_list()
+      .any(c => c.is_unsafe_to_print() and not "\u{61c}\u{200e}\u{200f}".contains("{c}"))
+    return
+  }
+
+  expect_pasted_back(heading, "chords {chord}")
 }
 
 test "a fixed note keeps its spelling, and the others take the chord's" with scenarios {
