@@ -36,5 +36,6 @@
 - A song is refused if its points are so high, for its length, that the sums might not fit in 64
   bits. Four parts and 100 chords leave room for over three billion points in all.
 - A part's name is one word, is case-sensitive, and can't be a word that starts another kind of line.
+  It's printed just as it's written, so it can't have a control character or a direction override.
 - The same song always gives the same result, on any number of cores.
 - A song file of over 512 KB is read twice, so don't write to it in place while the command runs.

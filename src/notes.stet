@@ -76,7 +76,7 @@ pub fn parse_note(text: Str) -> Note? {
 
 pub fn parse_pitch(text: Str) -> NamedPitch? {
   (note, rest) = try read_note(text)
-  octave = Int(try i8.of(try rest.to_int()))
+  octave = Int(try i32.of(try rest.to_int()))
   NamedPitch { note, pitch: try Pitch.of(12 * (octave + 1) + note.semitones_above_c()) }
 }
 

@@ -31,6 +31,12 @@ fn read_part(words: [Str], earlier: [Part]) -> Part {
     fail Mistake { message: "the name '{name}' is taken" }
   }
 
+  for c in name.chars {
+    if c.is_unsafe_to_print() and not "\u{61c}\u{200e}\u{200f}".contains("{c}") {
+      fail Mistake { message: "the name '{name}' has a control character" }
+    }
+  }
+
   (low, high) = (read_pitch(lowest).pitch, read_pitch(highest).pitch)
   if low > high {
     fail Mistake { message: "a range goes upward, but {lowest} is above {highest}" }

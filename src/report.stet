@@ -86,21 +86,20 @@ fn spell_out(song: Song, voicing: Voicing, edit words: [Text]) {
   }
 }
 
-fn headings_of(song: Song) -> List<List<Text>> {
-  var rows: List<List<Text>> = [["chords"]]
-  for part in song.parts { rows.push([part.name]) }
-  rows
+// What starts each row, with its padding. A name may have wide or invisible characters, which have
+// to be kept. Chords and notes are ASCII.
+fn headings_of(song: Song) -> List<Text> {
+  var names: List<Text> = ["chords"]
+  for part in song.parts { names.push(part.name) }
+  widest = names.map(name => unicode.display_width(name)).max() else panic("there's a name")
+  names.map(name => unicode.pad_end(name, widest) + "  ")
 }
 
 fn Columns.new(song: Song, path: Path) -> Columns {
   claim result.are_for(song, path)
 
-  // A name may have wide or unprintable characters. Chords and notes are ASCII.
-  headings = unicode.format_table(headings_of(song).map(row => row + ["x"]), [])
-    .lines()
-    .map(
-      line => line.trim_suffix("x").bytes.chunks(size_byte).map(piece => cell_of(piece, piece.size))
-    )
+  headings = headings_of(song)
+    .map(heading => heading.bytes.chunks(size_byte).map(piece => cell_of(piece, piece.size)))
 
   var cells = List.filled(song.parts.size + 1, List.filled(path.voicings.size, [u8(0); 16]))
   var words = List<Text>.filled(cells.size, ""), has_wide = false
@@ -206,14 +205,17 @@ inline fn Page.add_system(edit self, columns: Columns, steps: [u32]) {
 
 // The same for a line that has a very long chord or note.
 fn Page.add_wide_system(edit self, song: Song, path: Path, steps: [u32]) {
-  var rows = headings_of(song), words = List<Text>.filled(rows.size, "")
+  headings = headings_of(song)
+  var rows = List.filled(headings.size, List<Text>()), words = List<Text>.filled(rows.size, "")
   for step in steps {
     spell_out(song, path.voicings[step], edit words)
     for row, word in words { rows[row].push(word) }
   }
 
   @bytes.truncate(@size)
-  @bytes.extend("{unicode.format_table(rows, [])}\n")
+  table = unicode.format_table(rows, [])
+  for row, line in table.lines() { @bytes.extend("{headings[row]}{line}\n") }
+  @bytes.push('\n')
   @size = @bytes.size
 }
 

@@ -18,7 +18,10 @@ fn plain_systems(song: Song, path: Path) -> Text {
       table.push([singer.name] + names)
     }
 
-    text.add("{unicode.format_table(table, [])}\n")
+    // `format_table` leaves out a name's direction marks, so they go through it as another
+    // invisible character.
+    hidden = table.map(row => row.map(word => word.replace("\u{200e}", "\u{200b}")))
+    text.add("{unicode.format_table(hidden, []).replace("\u{200b}", "\u{200e}")}\n")
   }
 
   text
@@ -36,7 +39,7 @@ test "the lines are laid out as a plain table would be" (_run: u16) {
 }
 
 test "so are long words, names in other scripts, and lines of different lengths" {
-  name = each("A", "Mezzo-sopraño", "低音低音", "e\u{301}\u{1b}", "\u{200e}")
+  name = each("A", "Mezzo-sopraño", "低音低音", "e\u{301}", "\u{200e}")
   lines = "chords C (C,D,E,F#,G#,Bb)/Cbbbbbbbbbbbbbbbbbbbbbbbb G\nB . . F{"#".repeat(19)}-1\n"
     + "chords Bbmaj7/F\nchords Cb F#m7b5 (A,B,C,D,E,Gb) C\nB Cb0 . . C-1\n"
   song = song_of("part {name} C4 C5\npart B C-1 C3\n{lines.repeat(5)}")

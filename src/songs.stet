@@ -71,12 +71,22 @@ fn read_pitch(word: Str) -> NamedPitch {
     else fail Mistake { message: "'{word}' isn't a pitch from C-1 to G9, such as C4 or Bb3" }
 }
 
+// A name is printed just as it's written, so that its lines can be pasted back. The marks that
+// Hebrew and Arabic use to show their direction can do a terminal no harm.
+fn is_printable(c: Char) -> Bool {
+  not c.is_unsafe_to_print() or c is '\u{61c}' | '\u{200e}' | '\u{200f}'
+}
+
 fn read_part(words: [Str], earlier: [Part]) -> Part {
   [_, name, lowest, highest] = words
     else fail Mistake { message: "expected 'part NAME LOWEST HIGHEST', as in 'part Alto G3 D5'" }
 
   if keywords.any(word => word == name) or earlier.any(part => part.name == name) {
     fail Mistake { message: "the name '{name}' is taken" }
+  }
+
+  if not name.char_list().all(is_printable) {
+    fail Mistake { message: "the name '{name}' has a control character" }
   }
 
   (low, high) = (read_pitch(lowest).pitch, read_pitch(highest).pitch)

@@ -50,6 +50,7 @@ test "a mistake is reported with its line" {
     ("part Mid C3", "line 3: expected 'part NAME LOWEST HIGHEST', as in 'part Alto G3 D5'"),
     ("part Low C3 C4", "line 3: the name 'Low' is taken"),
     ("part chords C3 C4", "line 3: the name 'chords' is taken"),
+    ("part Mid\u{1b} C3 C4", "line 3: the name 'Mid\u{1b}' has a control character"),
     ("part Mid C4 C3", "line 3: a range goes upward, but C4 is above C3"),
     ("chords", "line 3: expected some chords"),
     ("chords C H", "line 3: 'H' isn't a chord, such as Gm7, F/C or (C,E,Bb)"),
