@@ -1,8 +1,10 @@
+import ./judges
 import ./rows { Row, lanes }
 
-// A network that sorts every list of zeros and ones sorts every list.
-test "the networks for up to 12 parts sort every list of zeros and ones" {
-  for size in 0..=12 {
+// A network that sorts every list of zeros and ones sorts every list. The large search doesn't
+// check its network's output, so these include every size that it can use.
+test "the networks for up to 16 parts sort every list of zeros and ones" {
+  for size in 0..=judges.most_parts {
     network = Network.new(size)
     for first in 0..1 << size by lanes {
       var block = List.filled(size, [u8(0); lanes])
