@@ -154,6 +154,8 @@ that the checks are right, and that no result skips them (src/arrangements.stet)
   and moves less. Its sums never wrap in a song whose points aren't refused, and its bounds never
   exceed a true score. This and the last rely on the sorting network, whose output is checked each
   time that the plain search uses it.
+- A song is refused for its points only if a bound on its sums doesn't fit in 64 bits. That bound
+  has every rule counting all that it could at every chord, so the true sums may be far smaller.
 - The small search's scores never wrap. That relies on their ranges, which are checked as each row
   is made and each score is stored.
 - In the large search, a move's tolls never come to more than it costs, and never bar one that's

@@ -114,6 +114,11 @@ pub fn arrange(song: Song) -> Arrangement {
 
   claim if succeeds { meaning.has_nothing_forbidden(song, result.path) }
 
+  // Rule 4, for each song that the faster searches give up on.
+  claim if succeeds {
+    search.fast_path returned _ or meaning.is_unbeaten(song, result.path.cost, result.path.movement)
+  }
+
   // Rule 6: the chord that's named can't be reached, and all those before it can.
   claim if fails Unreachable(stuck) { meaning.is_out_of_reach(song, stuck.beat) }
   claim if fails Unreachable(stuck) { meaning.is_arrangement(song, stuck.so_far, stuck.beat) }

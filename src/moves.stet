@@ -96,6 +96,12 @@ pub fn checked_scale(song: Song) -> Int {
     (dearest_beat(song) * song.order.size + 1) * result <= Int.max_value()
   }
 
+  // No other song is refused.
+  claim if fails {
+    (dearest_beat(song) * song.order.size + 1) * (127 * song.parts.size * (song.order.size - 1) + 1)
+      > Int.max_value()
+  }
+
   (parts, beats) = (i128(song.parts.size), i128(song.order.size))
   scale = 127 * parts * (beats - 1) + 1
 

@@ -202,6 +202,10 @@ pub fn fast_path(song: Song) -> Path {
 }
 
 pub fn cheapest_path(song: Song) -> Path {
+  claim if succeeds {
+    fast_path returned _ or meaning.is_unbeaten(song, result.cost, result.movement)
+  }
+
   claim if fails Unreachable(stuck) { meaning.is_out_of_reach(song, stuck.beat) }
 
   _ = moves.checked_scale(song)
