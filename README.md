@@ -180,5 +180,7 @@ that the checks are right, and that no result skips them (src/arrangements.stet)
   choosing the beats for each printed line, that a note's name reads back as its pitch, and the
   printing of the totals and the messages. Reading and printing are compared with plain versions,
   and test/reread.py holds long songs' output to their own text.
+- That the printed lines can be pasted back, whatever the parts are named.
+- That the faster searches keep to their memory, whichever notes are fixed (src/memory.tests).
 - That the networks sort, which the large search doesn't check. Those for up to 16 parts, which
   is the most that it takes, are tried on every list of zeros and ones.
