@@ -181,6 +181,7 @@ that the checks are right, and that no result skips them (src/arrangements.stet)
   printing of the totals and the messages. Reading and printing are compared with plain versions,
   and test/reread.py holds long songs' output to their own text.
 - That the printed lines can be pasted back, whatever the parts are named.
-- That the faster searches keep to their memory, whichever notes are fixed (src/memory.tests).
+- That fixing notes doesn't multiply the faster searches' memory. src/memory.tests gives the large
+  one a small budget, and holds it to four times that on short songs.
 - That the networks sort, which the large search doesn't check. Those for up to 16 parts, which
   is the most that it takes, are tried on every list of zeros and ones.
