@@ -213,7 +213,7 @@ test "no note is left out for the bass if there's a part to spare, even to save 
   expect_voiced(song, lines)
 }
 
-test "no note is left out to double a fixed bass in unison" with scenarios {
+test "no note is left out to join a fixed bass that's listed later" with scenarios {
   song = quartet + """
     forbid crossing
     charge 1 for leaps over 0
@@ -261,6 +261,109 @@ test "a chord is still refused if no part can reach its bass below the melody" w
   with_tool(() => {
     song = "part Soprano C4 A5\npart Alto G3 D5\npart Bass D3 B3\nchords F F/C\nSoprano A4 C5\n"
     named = "chord 2 (F/C, number 2 on line 4) can't be reached:"
+    expect run_command("", input: song)
+      == refusal(1, "{named} no voicing of it fits the ranges, the fixed notes and the rules")
+  })
+}
+
+const low_trio = "part Soprano C4 A5\npart Tenor C3 G4\npart Bass F2 C4\nforbid crossing\n"
+
+test "the Bass joins a Tenor that's fixed on a slash chord's bass" with scenarios {
+  song = low_trio + """
+    chords F/C
+    Soprano A4
+    Tenor C3
+    """
+  lines = """
+    chords   F/C
+    Soprano  A4
+    Tenor    C3
+    Bass     C3
+
+    # Cost 0, with 0 semitones of movement
+    """
+  expect_voiced(song, lines)
+}
+
+test "so it does on the root, if inversions are forbidden" with scenarios {
+  song = quartet + """
+    forbid crossing
+    forbid inversions
+    charge 2 for gaps under 1
+    chords F C7 F
+    Soprano A4 . A4
+    Alto F4 . F4
+    Tenor F3 C3 C3
+    """
+  lines = """
+    chords   F   C7   F
+    Soprano  A4  Bb4  A4
+    Alto     F4  E4   F4
+    Tenor    F3  C3   C3
+    Bass     F2  C3   F2
+
+    # Cost 2, with 23 semitones of movement
+    #  2  charge 2 for gaps under 1 (x1)
+    """
+  expect_voiced(song, lines)
+}
+
+test "the cost chooses between the unison and the octave below" with scenarios {
+  song = quartet + """
+    forbid crossing
+    charge 1 for leaps over 2
+    chords C/G C7/G
+    Soprano C5 .
+    Alto E4 .
+    Tenor G3 G3
+    Bass G3 .
+    """
+  lines = """
+    chords   C/G  C7/G
+    Soprano  C5   C5
+    Alto     E4   E4
+    Tenor    G3   G3
+    Bass     G3   G3
+
+    # Cost 0, with 0 semitones of movement
+    #  0  charge 1 for leaps over 2 (x0)
+    """
+  expect_voiced(song, lines)
+}
+
+test "no note is left out for a unison if there's a part to spare" with scenarios {
+  song = quartet + """
+    forbid crossing
+    charge 1 for leaps over 0
+    chords Am/C F/C
+    Soprano C5 .
+    Alto A3 .
+    Tenor E3 C3
+    Bass C3 .
+    """
+  lines = """
+    chords   Am/C  F/C
+    Soprano  C5    F5
+    Alto     A3    A3
+    Tenor    E3    C3
+    Bass     C3    C3
+
+    # Cost 9, with 9 semitones of movement
+    #  9  charge 1 for leaps over 0 (x9)
+    """
+  expect_voiced(song, lines)
+}
+
+test "a unison is refused if a rule forbids it, or if it would take a note's place needlessly"
+    with scenarios {
+  men = "part Tenor1 C3 A4\npart Tenor2 C3 G4\npart Baritone G2 E4\npart Bass F2 C4\n"
+  song = each(
+    "{low_trio}forbid gaps under 1\nchords F F/C\nSoprano A4 A4\nTenor C4 C3\n",
+    "{men}forbid crossing\nchords F F/C\nTenor2 F3 C3\n",
+  )
+
+  with_tool(() => {
+    named = "chord 2 (F/C, number 2 on line 6) can't be reached:"
     expect run_command("", input: song)
       == refusal(1, "{named} no voicing of it fits the ranges, the fixed notes and the rules")
   })
