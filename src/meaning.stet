@@ -65,12 +65,20 @@ pub spec fn is_alone(voicing: [u8], part: Int) -> Bool {
   every other, pitch in voicing { other == part or pitch % 12 != pitch_of(voicing, part) % 12 }
 }
 
-// The part is strictly the lowest, on a required bass that a fixed note has too.
+pub spec fn is_fixed_on(beat: Beat, part: Int, pitch: Int) -> Bool {
+  beat.fixed.get(part) is some(fixed) and fixed is some(note) and note.pitch == pitch
+}
+
+// The part is the lowest, on a required bass that a fixed note has too. Only fixed notes may share
+// its pitch, and then it's listed after one of them.
 pub spec fn doubles_the_bass(song: Song, beat: Beat, voicing: [u8], part: Int) -> Bool {
   own = pitch_of(voicing, part)
+  may_join = any earlier in 0..part { is_fixed_on(beat, earlier, own) }
   is_required_bass(song, beat.chord, own % 12)
     and is_fixed(beat, own % 12)
-    and every other, pitch in voicing { other == part or own < pitch }
+    and every other, pitch in voicing {
+      other == part or own < pitch or (may_join and own == pitch and is_fixed_on(beat, other, own))
+    }
 }
 
 // An open part sings one of the chord's notes. If any is left out, that's one that nobody else has,

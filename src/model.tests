@@ -26,17 +26,24 @@ fn is_fully_dealt(beat: Beat, voicing: Voicing) -> Bool {
   true
 }
 
-// A free part doubles a fixed required bass below every other note, and the rest are fully dealt.
+// A free part doubles a fixed required bass as the lowest pitch, and the rest are fully dealt. It's
+// below every fixed note, or else in unison with one that's listed before it.
 fn doubles_the_bass(song: Song, beat: Beat, voicing: Voicing) -> Bool {
   bass = required_bass(song, beat) else return false
-  lowest = voicing.find_min_by(pitch => pitch) else return false
   fixed = beat.fixed.filter_map(note => note.map(named => Int(named.pitch)))
-  others = Beat { ..beat, fixed: beat.fixed[..lowest] + beat.fixed[lowest + 1..] }
+  if not fixed.any(pitch => pitch % 12 == bass) { return false }
 
-  voicing[lowest] % 12 == bass
-    and fixed.any(pitch => pitch % 12 == bass)
-    and fixed.all(pitch => voicing[lowest] < pitch)
-    and is_fully_dealt(others, voicing[..lowest] + voicing[lowest + 1..])
+  for part, own in voicing {
+    if beat.fixed[part] is not none or own % 12 != bass or voicing.min() != own { continue }
+    is_below = fixed.all(pitch => own < pitch)
+    joins = beat.fixed[..part].any(note => note is some(named) and named.pitch == own)
+    others = Beat { ..beat, fixed: beat.fixed[..part] + beat.fixed[part + 1..] }
+    if (is_below or joins) and is_fully_dealt(others, voicing[..part] + voicing[part + 1..]) {
+      return true
+    }
+  }
+
+  false
 }
 
 pub fn candidates(song: Song, beat: Beat) -> List<Voicing> {

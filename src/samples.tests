@@ -35,7 +35,7 @@ pub fn listed(table: Voicings) -> List<List<Int>> {
   List.filled_by(table.count, voicing => table.pitches(voicing).map(pitch => Int(pitch)))
 }
 
-fn pitch_name(pitch: Int) -> Text {
+pub fn pitch_name(pitch: Int) -> Text {
   NamedPitch { note: Note { fifths: pitch * 7 % 12 }, pitch: u8(pitch) }.name()
 }
 
@@ -103,7 +103,8 @@ pub fn any_song(widths: [Int] = [60, 30, 18, 12, 9]) -> Song {
   song_of(text)
 }
 
-// A generated song in which most chords have a required bass, and some part is fixed on it.
+// A generated song in which most chords have a required bass, and some part is fixed on it, at
+// either end of its range. Now and then a second part is fixed in unison with that one.
 pub fn any_song_with_fixed_basses() -> Song {
   var song = any_song()
   if Sim.below(4) > 0 {
@@ -118,9 +119,18 @@ pub fn any_song_with_fixed_basses() -> Song {
     var beat = copy song.kinds[at]
     if Sim.below(2) == 0 { beat.chord.bass = sim.one_of(beat.chord.tones) }
     note = beat.chord.bass else beat.chord.root()
-    part = Sim.below(song.parts.size)
-    pitch = Int(song.parts[part].high) - (Int(song.parts[part].high) - note.class()).floor_mod(12)
-    if pitch >= song.parts[part].low { beat.fixed[part] = NamedPitch { note, pitch: u8(pitch) } }
+    first = Sim.below(song.parts.size)
+    (low, high) = (Int(song.parts[first].low), Int(song.parts[first].high))
+    pitch = sim.one_of([
+      high - (high - note.class()).floor_mod(12),
+      low + (note.class() - low).floor_mod(12),
+    ])
+    for part in [first, sim.one_of([first, first, Sim.below(song.parts.size)])] {
+      if song.parts[part].low <= pitch <= song.parts[part].high {
+        beat.fixed[part] = NamedPitch { note, pitch: u8(pitch) }
+      }
+    }
+
     song.kinds[at] = beat
   }
 

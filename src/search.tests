@@ -22,7 +22,8 @@ test "the path is the model's too when fixed notes have the required bass" (_run
   expect_same_as_model(samples.any_song_with_fixed_basses())
 }
 
-// These two don't use the model's candidates, so they hold even if it shares a mistake in dealing.
+// These three don't use the model's candidates, so they hold even if it shares a mistake in
+// dealing.
 test "a chord that the singers have room for is voiced, whatever is fixed" (_run: u16) {
   for _ in 0..10 {
     song = samples.any_singable_chord()
@@ -30,6 +31,28 @@ test "a chord that the singers have room for is voiced, whatever is fixed" (_run
     if model.required_bass(song, song.beat(0)) is some(bass) {
       expect voicing.min().map(lowest => Int(lowest) % 12) == bass
     }
+  }
+}
+
+fn is_voiced(text: Str) -> Bool {
+  _ = cheapest_path(song_of(text)) catch Unreachable(_) { return false }
+  true
+}
+
+// C# is in none of these chords, and each one's required bass is C.
+test "a chord that's voiced with a fixed C# isn't refused with its bass in that place" (_run: u16) {
+  for _ in 0..10 {
+    chord = sim.one_of(["C", "Cm", "C5", "C7", "C9", "F/C", "D7/C", "Bb/C"])
+    var text = "forbid crossing\nforbid inversions\nchords {chord}\n"
+    parts = 2 + Sim.below(4)
+    melody = Sim.below(parts)
+    for part in 0..parts {
+      low = if part == melody { 48 } else { 34 + Sim.below(20) }
+      text.add("part P{part} {samples.pitch_name(low)} {samples.pitch_name(low + 24)}\n")
+    }
+
+    octave = sim.one_of([3, 3, 4])
+    expect is_voiced("{text}P{melody} C{octave}") or not is_voiced("{text}P{melody} C#{octave}")
   }
 }
 

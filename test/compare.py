@@ -83,7 +83,12 @@ def candidates(ranges, chord, bass, fixed):
         return len(tones & {p % 12 for p in v}) == min(len(tones), len(held) + open_parts)
 
     def doubles_bass(v):
-        return bass in held and all(min(v) < p for p in fixed if p)
+        lowest = min(v)
+        if bass not in held:
+            return False
+        if lowest not in fixed:
+            return True
+        return any(v[i] == lowest and not fixed[i] for i in range(fixed.index(lowest), len(v)))
 
     return [
         v for v in itertools.product(*choices)
@@ -112,7 +117,8 @@ def solve(chords, layers, spacing, moving):
     return min(reached.values())
 
 
-def compare(seed, melody_has_bass):
+def compare(seed, fixed_bass):
+    """`fixed_bass` says where to fix each required bass: high in the top part, or low in any."""
     rng = random.Random(seed)
     parts = rng.randint(2, 5)
     lows = [60 - 5 * part + rng.randrange(4) for part in range(parts)]
@@ -129,12 +135,13 @@ def compare(seed, melody_has_bass):
 
     chords = rng.choices(list(CHORDS), k=rng.randint(1, 6))
     fixed = [[rng.choice(r) if rng.random() < 0.1 else None for r in ranges] for _ in chords]
-    if melody_has_bass and rng.random() < 0.5:
+    if fixed_bass and rng.random() < 0.5:
         lines.append("forbid inversions")
     basses = [required_bass(chord, "forbid inversions" in lines) for chord in chords]
-    if melody_has_bass:
+    if fixed_bass:
         for notes, bass in zip(fixed, basses):
-            notes[0] = max((p for p in ranges[0] if p % 12 == bass), default=notes[0])
+            part, end = (0, max) if fixed_bass == "high" else (rng.randrange(parts), min)
+            notes[part] = end((p for p in ranges[part] if p % 12 == bass), default=notes[part])
 
     lines.append("chords " + " ".join(chords))
     for part, notes in enumerate(zip(*fixed)):
@@ -158,7 +165,7 @@ def compare(seed, melody_has_bass):
 
 
 songs = int(sys.argv[1]) if len(sys.argv) > 1 else 200
-for melody_has_bass in False, True:
-    voiced = sum(compare(seed, melody_has_bass) for seed in range(songs))
+for fixed_bass in None, "high", "low":
+    voiced = sum(compare(seed, fixed_bass) for seed in range(songs))
     print(f"{voiced} songs were voiced, and {songs - voiced} had a chord that can't be reached")
     assert songs / 2 < voiced < songs
