@@ -1,13 +1,7 @@
 # Notes
 
 ## Open questions
-- **May an open part double the required bass in unison with the lowest fixed note?** Not if that
-  leaves a note out, since the ticket says strictly below. So with `forbid crossing`, F/C is still
-  refused for a Soprano fixed on A4, a Tenor fixed on C3 and an open Bass from F2 to C4, although
-  the Bass could sing C3. Rule 7 could be read as asking for that voicing too.
-- **Does every forbidden voicing have to be compacted away, as SPEC.md words it?** The search for a
-  large choir compacts each half's deals, and the rows and columns of its grid if enough of them are
-  all forbidden. Any other forbidden voicing keeps its place in the grid, and is marked as barred.
+None.
 
 ## Rules that always hold
 1. A note that I fixed is never changed.
@@ -17,11 +11,14 @@
 5. Only my own preferences count. Nothing is forbidden or charged for unless I said so.
 6. I'm told that there's no arrangement only if there is none, and then I'm told the first chord
    that can't be reached.
-7. A chord is never refused just because a note that I fixed is also its required bass.
+7. A chord is never refused just because a note that I fixed is also its required bass. An open part
+   may double it below, or in unison if it's listed later, as README.md says.
 8. No note of a chord is left out while there are enough open parts to sing them all and the
    required bass too.
 
 ## Other rules
+- A forbidden voicing may be marked as barred instead of compacted away, so long as it's never in
+  the result.
 - A fixed note may be outside its chord. If it's outside its part's range, that chord can't be
   reached.
 - Rules apply to fixed notes too, so a melody's own leap can make a chord unreachable. Use `in` to

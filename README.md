@@ -91,8 +91,16 @@ for the required bass too. So a note is left out in just two cases:
 - **There are fewer open parts than notes that nobody has yet.** Each then takes a different one.
 - **An open part doubles the required bass, and the others are too few for the rest.** If a fixed
   note already sings the required bass, in any octave, an open part may sing it again as the lowest
-  note, strictly below every fixed note. The other open parts each take a different note that nobody
-  has yet. So three parts can sing F/C under a melody's C5, as C5, A3 and C3, with no F.
+  note. The other open parts each take a different note that nobody has yet. So three parts can sing
+  F/C under a melody's C5, as C5, A3 and C3, with no F.
+
+Only one part doubles the bass in that way. It's below every fixed note, or else in unison with the
+lowest, if it's listed after a part that's fixed on that pitch. So a Bass can join a Tenor that you
+fixed on C3 in F/C, but a Tenor can't drop the seventh of C7/G to join a Bass that you fixed on G3.
+
+A chord is refused if there are enough open parts but they can't reach its notes. With `forbid
+crossing`, F/C on a second Tenor's C3 is refused if the other three parts are open. The Baritone and
+the Bass can only sing that C3, and the first Tenor can't sing both F and A.
 
 The cost, and then the movement, decides which notes are left out, and whether to double the bass
 where the chord could be sung either way.

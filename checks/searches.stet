@@ -42,6 +42,12 @@ const shelves: List<Shelf> = [
     at_least: Finished { small: 90, large: 70, fast: 95 },
   },
   Shelf {
+    name: "melodies on the bass",
+    songs: 1000,
+    style: Style { parts: (2, 5), chords: (1, 6), width: 24, has_low_melody: true },
+    at_least: Finished { small: 880, large: 750, fast: 930 },
+  },
+  Shelf {
     name: "large choirs",
     songs: 100,
     style: Style { parts: (6, 8), chords: (2, 40) },

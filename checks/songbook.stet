@@ -11,6 +11,8 @@ pub data Style {
   most_points: Int = 8,
   is_strict: Bool = false,  // Whether any rule may forbid, so that many songs can't be voiced.
   repeats: Bool = false,    // Whether a few chords go round and round, so that paths don't merge.
+  // Whether any part may have the melody, which is then often on a required bass, at its lowest.
+  has_low_melody: Bool = false,
 }
 
 fn pick<T: Copy>(edit rng: Rng, items: [T]) -> T { rng.choice(items) else panic("there's an item") }
@@ -76,6 +78,7 @@ pub fn song(style: Style, seed: Int) -> Text {
     text.add("part P{part} {name_of(low)} {name_of(low + style.width)}\n")
   }
 
+  if style.has_low_melody { text.add("forbid inversions\n") }
   if rng.below(8) > 0 { text.add("charge 1 for leaps over {rng.below(4)}\n") }
   for _ in 0..rng.below(9) { text.add("{any_rule(edit rng, style, parts)}\n") }
 
@@ -88,7 +91,11 @@ pub fn song(style: Style, seed: Int) -> Text {
     chord = chords.parse(symbol) else panic("{symbol} is a chord")
     melody = next_note(edit rng, chord, melody, top + 4, top + style.width)
     var beat = "chords {symbol}\nP0 {name_of(melody)}\n"
-    if rng.chance(others_fixed) {
+    if style.has_low_melody and rng.below(2) == 0 {
+      part = rng.below(parts)
+      bass = (chord.bass else chord.root()).class()
+      beat = "chords {symbol}\nP{part} {name_of(lows[part] + (bass - lows[part]).floor_mod(12))}\n"
+    } else if rng.chance(others_fixed) {
       part = rng.between(1, parts - 1)
       under = melody - 20 * part / (parts - 1) - 2
       pitch = next_note(edit rng, chord, under, lows[part], min(under + 2, melody))

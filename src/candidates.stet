@@ -36,15 +36,20 @@ fn has_enough_open_parts(song: Song, beat: Beat) -> Bool {
 
 // Whether an open part does all that it can for a chord that has a note left out.
 fn is_needed(song: Song, beat: Beat, pitches: [u8], part: Size) -> Bool {
-  require part < pitches.size
+  require part < pitches.size == beat.fixed.size
   claim result
     == (meaning.is_alone(pitches, part) or meaning.doubles_the_bass(song, beat, pitches, part))
 
   own = pitches[part]
   if every other, pitch in pitches { other == part or pitch % 12 != own % 12 } { return true }
+  may_join = beat.fixed[..part].any(fixed => fixed?.pitch == own)
   song.required_bass(beat.chord) == own % 12
     and beat.fixes(own % 12)
-    and every other, pitch in pitches { other == part or own < pitch }
+    and every other, pitch in pitches {
+      other == part
+        or own < pitch
+        or (may_join and own == pitch and beat.fixed[other]?.pitch == own)
+    }
 }
 
 pub fn is_candidate(song: Song, beat: Beat, pitches: [u8]) -> Bool {

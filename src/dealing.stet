@@ -14,7 +14,10 @@ import ./voicings { Voicings }
 // lowest note, in place of a tone that nobody has.
 pub data Doubling {
   class: PitchClass,
-  below: Pitch,  // The lowest fixed note.
+  floor: Pitch,  // The lowest fixed note.
+  // The free parts that are listed after one that's fixed on it. They may sing it in unison, and
+  // the others have to go below it.
+  joiners: List<Size>,
 }
 
 // What a voicing needs, after one part has been dealt to, to be worth carrying on with.
@@ -135,17 +138,25 @@ inline fn count_doubling(edit counts: Row, block: [Row], doubling: Doubling) {
     counts[k] == (old counts)[k] + Int(doubling.is_in(rows.lane(block, k)))
   }
 
-  var lowest = [doubling.below; lanes]
+  var lowest = [doubling.floor; lanes], joined = [u8(0); lanes]
   for part, row in block {
     invariant every k in 0..lanes {
-      lowest[k] == lowest_of(rows.lane(block, k), part, doubling.below)
+      lowest[k] == lowest_of(rows.lane(block, k), part, doubling.floor)
+    }
+
+    invariant every k in 0..lanes {
+      joined[k] == Int(doubling.is_joined(rows.lane(block, k), part))
     }
 
     for k in 0..lanes { lowest[k] = min(lowest[k], row[k]) }
+    if doubling.joiners.has(part) {
+      for k in 0..lanes { joined[k] |= u8(row[k] == doubling.floor) }
+    }
   }
 
   for k in 0..lanes {
-    counts[k] += u8(lowest[k] < doubling.below and rows.mod_12(lowest[k]) == doubling.class)
+    is_doubled = (lowest[k] < doubling.floor) | (joined[k] != 0)
+    counts[k] += u8(is_doubled & (rows.mod_12(lowest[k]) == doubling.class))
   }
 }
 
@@ -256,15 +267,7 @@ simd fn add_part(so_far: Voicings, pitches: [u8], demand: Demand) -> Voicings {
 }
 
 fn doubling_at(song: Song, beat: Beat) -> Doubling? {
-  claim if result is some(doubling) { meaning.is_fixed(beat, doubling.class) }
-  claim if result is some(doubling) {
-    every fixed in beat.fixed { (fixed?.pitch else 127) >= doubling.below }
-  }
-
-  claim if result is some(doubling) {
-    any fixed in beat.fixed { fixed?.pitch == doubling.below }
-  }
-
+  claim if result is some(doubling) { doubling.suits(beat) }
   claim every class in 0..12 {
     if meaning.is_required_bass(song, beat.chord, class) and meaning.is_fixed(beat, class) {
       result is some(doubling) and doubling.class == class
@@ -273,7 +276,14 @@ fn doubling_at(song: Song, beat: Beat) -> Doubling? {
 
   class = try song.required_bass(beat.chord)
   if not beat.fixes(class) { return none }
-  Doubling { class, below: try beat.fixed.filter_map(fixed => fixed?.pitch).min() }
+  floor = try beat.fixed.filter_map(fixed => fixed?.pitch).min()
+  first = try beat.fixed.find_where(fixed => fixed?.pitch == floor)
+  var joiners = List<Size>()
+  for part in first..beat.fixed.size {
+    if beat.fixed[part] is none { joiners.push(part) }
+  }
+
+  Doubling { class, floor, joiners }
 }
 
 // The chord's tones that no fixed note has.

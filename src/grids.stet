@@ -144,16 +144,21 @@ fn tariffs_of(song: Song) -> List<Tariff> {
 data Summary {
   crossings: Wide,
   classes: [Wide; 2],  // A bit for each of the demand's classes that's sung: eight, and the rest.
+  joined: Wide,  // 1 if one of the doubling's joiners is in unison with the lowest fixed note.
 }
 
-inline fn summary_of(strip: [Wide], demand: Demand) -> Summary {
-  var summary = Summary { crossings: [0; span], classes: [[0; span]; 2] }
+inline fn summary_of(strip: [Wide], first_part: Size, demand: Demand) -> Summary {
+  var summary = Summary { crossings: [0; span], classes: [[0; span]; 2], joined: [0; span] }
   for part, pitches in strip {
     if part > 0 {
       above = strip[part - 1]
       for k in 0..span {
         summary.crossings[k] = summary.crossings[k].saturating_add(u8(pitches[k] > above[k]))
       }
+    }
+
+    if demand.doubling is some(doubling) and doubling.joiners.has(Size(first_part + part)) {
+      for k in 0..span { summary.joined[k] |= u8(pitches[k] == doubling.floor) }
     }
 
     classes = classes_of(pitches)
@@ -205,7 +210,8 @@ data Pricing {
 simd fn Pricing.price_strip(self, upper: Half, lower: Half, strip: Size, edit prices: [Wide]) {
   var below = List<Wide>(), upper_strip = List<Wide>()
   lower.read_strip(strip, edit below)
-  (above, own, used) = (upper.voices.size, summary_of(below, @demand), lower.used_lanes(strip))
+  (above, own, used) =
+    (upper.voices.size, summary_of(below, lower.first_part, @demand), lower.used_lanes(strip))
 
   // Rows come in runs that only differ in the last upper part. So the others are sorted once for
   // each run, and one more layer of comparators puts that part in its place.
@@ -216,7 +222,7 @@ simd fn Pricing.price_strip(self, upper: Half, lower: Half, strip: Size, edit pr
     lane = row % span
     if lane == 0 {
       upper.read_strip(row / span, edit upper_strip)
-      other = summary_of(upper_strip, @demand)
+      other = summary_of(upper_strip, upper.first_part, @demand)
       run_starts = 1
       for pitches in upper_strip[..above - 1] {
         run_starts |= masks.bitmask_x64(k => pitches[k] != pitches[max(k, 1) - 1])
@@ -248,8 +254,10 @@ simd fn Pricing.price_strip(self, upper: Half, lower: Half, strip: Size, edit pr
     (lowest, lowest_class) = (sorted[0], classes_of(sorted[0]))
     var sung = count_sung(other, lane, own), total = [u8(0); span]
     if @demand.doubling is some(doubling) {
+      joined = other.joined[lane]
       for k in 0..span {
-        sung[k] = sung[k] +% u8((lowest[k] < doubling.below) & (lowest_class[k] == doubling.class))
+        is_doubled = (lowest[k] < doubling.floor) | ((own.joined[k] | joined) != 0)
+        sung[k] = sung[k] +% u8(is_doubled & (lowest_class[k] == doubling.class))
       }
     }
 

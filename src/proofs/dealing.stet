@@ -12,9 +12,24 @@ spec fn lowest_of(voicing: [u8], parts: Int, ceiling: Int) -> Int {
   }
 }
 
+// One of the first `parts` is in unison with the lowest fixed note, and may be.
+spec fn Doubling.is_joined(self, voicing: [u8], parts: Int) -> Bool {
+  any part in @joiners { part < parts and meaning.pitch_of(voicing, part) == @floor }
+}
+
 spec fn Doubling.is_in(self, voicing: [u8]) -> Bool {
-  lowest = lowest_of(voicing, voicing.size, @below)
-  lowest < @below and lowest % 12 == @class
+  lowest = lowest_of(voicing, voicing.size, @floor)
+  (lowest < @floor or @is_joined(voicing, voicing.size)) and lowest % 12 == @class
+}
+
+spec fn Doubling.suits(self, beat: Beat) -> Bool {
+  meaning.is_fixed(beat, @class)
+    and (every fixed in beat.fixed { (fixed?.pitch else 127) >= @floor })
+    and (any fixed in beat.fixed { fixed?.pitch == @floor })
+    and every part, fixed in beat.fixed {
+      @joiners.has(part)
+        == (fixed is none and any earlier in 0..part { meaning.is_fixed_on(beat, earlier, @floor) })
+    }
 }
 
 spec fn Demand.count(self, voicing: [u8]) -> Int {
@@ -88,13 +103,7 @@ spec fn is_final(song: Song, beat: Beat, demand: Demand) -> Bool {
     and demand.in_order == (any rule in song.rules {
       rule.verdict is :forbid and rule.feature is :spacing(:crossing)
     })
-    and (if demand.doubling is some(doubling) {
-      meaning.is_fixed(beat, doubling.class)
-        and (every fixed in beat.fixed { (fixed?.pitch else 127) >= doubling.below })
-        and any fixed in beat.fixed { fixed?.pitch == doubling.below }
-    } else {
-      true
-    })
+    and (if demand.doubling is some(doubling) { doubling.suits(beat) } else { true })
     and (open > demand.classes.size or every class in 0..12 {
       not (meaning.is_required_bass(song, beat.chord, class) and meaning.is_fixed(beat, class))
         or demand.doubling?.class == class
