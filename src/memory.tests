@@ -90,6 +90,18 @@ test "a fixed note that's out of range is found without dealing to the parts bef
   expect not is_taken_within(4, song)
 }
 
+test "no chord after the first that can't be reached is dealt" {
+  // X0 and X1 move in octaves, and then all twelve parts are open.
+  start = "{two_choirs(6)}forbid parallel octaves in X0 X1\n"
+    + "chords C C\nX0 G4 E4\nX1 G3 E3\n"
+    + List.filled_by(6, part => "Y{part} C4 C4\n").join("")
+  song = song_of(start + each("chords C", "chords C\nY5 C1", "chords C/E\nY5 C3"))
+  expect tasks.isolated(limits: Limits { memory: 256 << 20 }, () => {
+    _ = search.cheapest_path(song) catch search.Unreachable(stuck) { return Int(stuck.beat) }
+    -1
+  }) == 1
+}
+
 // Each chord has its own run of open parts, and its own notes for the others.
 fn any_song_in_turns() -> Song {
   (size, width) = (4 + Sim.below(3), 3 + Sim.below(4))

@@ -200,6 +200,21 @@ pub fn any_hymn(parts: Int, most_chords: Int, width: Int = 19) -> Song {
   song_of(text)
 }
 
+// Makes a few of a song's chords hard to reach. Each has some part fixed near either end of its
+// range, or just outside it, and maybe a bass that few parts can get under.
+pub fn with_mistakes(take song: Song) -> Song {
+  for _ in 0..1 + Sim.below(3) {
+    (at, part) = (Sim.below(song.kinds.size), Sim.below(song.parts.size))
+    var beat = copy song.kinds[at]
+    pitch = Int(sim.one_of([song.parts[part].low, song.parts[part].high])) + Sim.below(5) - 2
+    beat.fixed[part] = notes.parse_pitch(pitch_name(pitch.clamp(0, 127)))
+    if Sim.below(2) == 0 { beat.chord.bass = sim.one_of(beat.chord.tones) }
+    song.kinds[at] = beat
+  }
+
+  song
+}
+
 // Multiplies the points of some of a song's rules by as much as `is_taken` will stand.
 pub fn at_highest_points(song: Song, is_taken: fn(Song) -> Bool) -> Song {
   is_raised = song.rules.map(_ => Sim.below(2) == 0)

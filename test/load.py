@@ -72,13 +72,15 @@ def song(parts, chords, crossing, keeps_to_chords):
     return "\n".join(lines) + "\n"
 
 
-for parts, chords, crossing, keeps_to_chords, digest in LOADS:
-    name = f"{parts}-parts-{chords}-{crossing.split()[0]}{'' if keeps_to_chords else '-passing'}"
-    with open(f"{name}.song", "w") as file:
-        file.write(song(parts, chords, crossing, keeps_to_chords))
+if __name__ == "__main__":
+    for parts, chords, crossing, keeps_to_chords, digest in LOADS:
+        name = f"{parts}-parts-{chords}-{crossing.split()[0]}"
+        name += "" if keeps_to_chords else "-passing"
+        with open(f"{name}.song", "w") as file:
+            file.write(song(parts, chords, crossing, keeps_to_chords))
 
-    start = time.perf_counter()
-    printed = subprocess.check_output([os.environ["PROGRAM"], f"{name}.song"])
-    found = hashlib.sha256(printed).hexdigest()[:16]
-    print(f"{name}: {time.perf_counter() - start:.3f} s, {found}")
-    assert found == digest, f"expected {digest}"
+        start = time.perf_counter()
+        printed = subprocess.check_output([os.environ["PROGRAM"], f"{name}.song"])
+        found = hashlib.sha256(printed).hexdigest()[:16]
+        print(f"{name}: {time.perf_counter() - start:.3f} s, {found}")
+        assert found == digest, f"expected {digest}"

@@ -1,0 +1,79 @@
+#!/usr/bin/env python3
+"""Holds the time to name a chord that can't be reached to that of voicing the chords before it.
+
+Every kind of mistake is tried in every choir, with some chords drawn to come before and after it.
+"""
+import os
+import random
+import resource
+import subprocess
+
+from load import CHOIRS, name_of, song
+
+# Parts, the rule on crossing, and the most chords before the mistake. The plain search takes
+# seconds over that many.
+SONGS = [
+    (4, "forbid", 400_000), (8, "forbid", 2000), (6, "charge 5 for", 2000), (8, "charge 5 for", 24),
+]
+TIMES, SPARE_SECONDS = 4, 0.1
+
+# A chord with more notes than the faster searches take in a large choir.
+CLUSTER = "chords (C,C#,D,D#,E,F,F#,G,G#,A,A#,B)\n"
+
+
+def chord(symbol, fixed):
+    return f"chords {symbol}\n" + "".join(f"{part} {note}\n" for part, note in fixed.items())
+
+
+def mistakes(rng, choir):
+    """Yields two chords that can be sung, one that can't follow them, and the reason why."""
+    top, *_, bottom = choir
+    part = rng.choice(list(choir))
+    outside = name_of(choir[part] + rng.choice([-1, 22]))
+    for before, symbol, fixed, reason in [
+        ({}, "F", {part: outside}, "outside that part's range"),
+        ({}, "F/C", {bottom: "F2"}, "no voicing"),
+        ({}, "F", {top: "A5", bottom: "E2"}, "no voicing"),  # The spread is too wide.
+        ({top: "F4"}, "F", {top: "G5"}, "forbidden leap"),
+        ({bottom: "F2"}, "F", {bottom: "G3"}, "forbidden leap"),
+    ]:
+        held = {top: "C5"}
+        yield chord("F", held) + chord("F", held | before), chord(symbol, held | fixed), reason
+
+
+def run(text):
+    """Returns how the program ended, and its processor time, which other scripts hardly change."""
+    with open("song", "w") as file:
+        file.write(text)
+
+    before = resource.getrusage(resource.RUSAGE_CHILDREN)
+    done = subprocess.run(
+        [os.environ["PROGRAM"], "song"], stdout=subprocess.DEVNULL, stderr=subprocess.PIPE,
+        text=True, timeout=60)
+    after = resource.getrusage(resource.RUSAGE_CHILDREN)
+    return done, after.ru_utime + after.ru_stime - before.ru_utime - before.ru_stime
+
+
+rng = random.Random(1)
+for parts, crossing, most in SONGS:
+    heading, *lines = song(parts, most, crossing, True).split("\n\n")
+    heading += "\nforbid spread over 40\n"
+    for last, mistake, reason in mistakes(rng, CHOIRS[parts]):
+        count = rng.randint(len(lines) // 2, len(lines))
+        start = heading + "\n".join(lines[:count]) + "\n" + last
+        voiced, seconds = run(start)
+        assert voiced.returncode == 0, voiced.stderr
+        assert seconds < 1, "these chords are too slow to show anything"
+
+        for ending in "", "\n".join(lines[count:]), CLUSTER, last + mistake:
+            for _ in range(3):
+                refused, naming = run(start + mistake + ending)
+                if naming <= TIMES * seconds + SPARE_SECONDS:
+                    break
+            else:
+                raise SystemExit(f"{refused.stderr}took {naming:.3f} s, against {seconds:.3f} s")
+
+            assert refused.returncode == 1, refused.stderr
+            assert f"chord {8 * count + 3} (" in refused.stderr and reason in refused.stderr
+
+        print(f"{parts} parts, {8 * count + 3} chords, {reason}: {naming:.3f} s to {seconds:.3f} s")
