@@ -133,8 +133,16 @@ A large choir is left to the plain search if a parallel is forbidden between two
 there's a reward for spacing, or if a part has more than 16 pitches to choose from. It's also left
 there if one chord has to cost over a hundred times the points' common factor, if most paths cost
 about the same, or if the grids would take over 512 MB, going by the song's average chord. A move
-between chords that have different parts open may take about as much again before it gives up. Any
-song with a chord that can't be reached goes to the plain search too.
+between chords that have different parts open may take about as much again before it gives up.
+
+A chord that can't be reached is named quickly in two cases, which src/snags.stet looks for:
+- It has no voicing at all, as when a fixed note is out of range.
+- A part is fixed in it and in the chord before, and you forbade the leap between those notes.
+
+That takes about as long as reading the song, voicing the chords before it and dealing that one
+chord, or up to about twice that if it has no voicing although its notes are in range. Any other
+chord that can't be reached is left to the plain search, which has to go through all the chords
+before it, so naming that one can be slow.
 
 The plain search is hundreds of times slower. With `forbid crossing` and no fixed notes, a chord
 takes it about 0.03 ms for four parts, 1 ms for six, 50 ms for eight and a second for twelve. Time
@@ -157,7 +165,8 @@ that the checks are right, and that no result skips them (src/arrangements.stet)
 - If a chord is named as unreachable, all the chords before it can be sung.
 
 **Proved.**
-- A chord is named as unreachable only if there's no way to sing the song as far as that chord.
+- A chord is named as unreachable only if there's no way to sing the song as far as that chord,
+  whether it's named quickly or by the plain search.
 - When the plain search takes a song, no arrangement costs less than its result, or costs the same
   and moves less. Its sums never wrap in a song whose points aren't refused, and its bounds never
   exceed a true score. This and the last rely on the sorting network, whose output is checked each
@@ -177,13 +186,16 @@ that the checks are right, and that no result skips them (src/arrangements.stet)
 
 **Only tested.**
 - That no arrangement is cheaper when one of the two faster searches takes the song, as they do most
-  songs. checks/searches.stet compares them with the plain one, note for note, on over 5,000
+  songs. checks/searches.stet compares them with the plain one, note for note, on over 6,000
   generated songs with up to 17 parts or 12,000 chords. It fails if either gives up on too many.
   Other tests raise the points to the most that each will take.
 - That the definitions are the ones that you'd expect, and so that a fixed note on the required bass
   doesn't get a chord refused. Generated songs are compared with two brute-force voicers, one of
-  which drives the built program. Other generated chords are built to be singable, and have to be
-  voiced.
+  which drives the built program. Other generated chords are built to be singable, or are voiced
+  with a fixed note just above the bass and then have to be voiced with that note on it.
+- That a chord with no voicing, or a forbidden leap between fixed notes, is named quickly, and with
+  the reason that the plain search would give. test/mistakes.py holds the time to four times that of
+  voicing the chords before it, plus 0.1 s.
 - Cutting a file into batches, lines and words, and parsing each chord, pitch and rule. Likewise,
   choosing the beats for each printed line, that a note's name reads back as its pitch, and the
   printing of the totals and the messages. Reading and printing are compared with plain versions,

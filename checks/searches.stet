@@ -102,8 +102,26 @@ fn compare<E>(name: Str, plain: Path?, find: fn() -> Path fails E) -> Int {
   }
 }
 
+// Whether the program names the same chord as the plain search, for the same reason.
+fn is_stuck_alike(song: Song, wanted: Unreachable) -> Bool {
+  _ = search.cheapest_path(song) catch e {
+    return e is Unreachable(found)
+      and (found.beat, found.obstacle) == (wanted.beat, wanted.obstacle)
+      and is_same(found.so_far, wanted.so_far)
+  }
+
+  false
+}
+
 fn compare_all(song: Song, edit finished: Finished) {
-  plain: Path? = search.plain_path(song) catch _ { none }
+  plain: Path? = search.plain_path(song) catch e {
+    if e is Unreachable(stuck) and not is_stuck_alike(song, stuck) {
+      fail Difference { search: "whole" }
+    }
+
+    none
+  }
+
   finished.small += compare("small", plain, () => small_search.cheapest_path(song))
   finished.large += compare("large", plain, () => large_search.cheapest_path(song))
   finished.fast += compare("fast", plain, () => search.fast_path(song))

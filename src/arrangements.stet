@@ -116,7 +116,8 @@ pub fn arrange(song: Song) -> Arrangement {
 
   // Rule 4, for each song that the faster searches give up on.
   claim if succeeds {
-    search.fast_path returned _ or meaning.is_unbeaten(song, result.path.cost, result.path.movement)
+    search.fast_path(song) returned _
+      or meaning.is_unbeaten(song, result.path.cost, result.path.movement)
   }
 
   // Rule 6: the chord that's named can't be reached, and all those before it can.

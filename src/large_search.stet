@@ -14,7 +14,7 @@ import ./judges { Judge }
 import ./layers { Layer }
 import ./moves { Moves }
 import ./paths { Path, Unsuited }
-import ./songs { Song }
+import ./songs { Beat, Song }
 import ./windows { LostTrack, Setup, Window }
 
 pub data Pace {
@@ -147,6 +147,11 @@ fn search(song: Song, setup: Setup, pace: Pace) -> Path {
 // About how many bytes a beat's grid takes: its prices, the same once turned, and its two halves.
 data GridSize { prices: F64, turned: F64, halves: F64 }
 
+// What a grid or a layer takes besides its bytes.
+const overhead = 4096.0
+
+fn GridSize.kept(self) -> F64 { @prices + @halves + overhead }
+
 fn grid_size(song: Song, kind: Size, split: Size) -> GridSize {
   upper = dealing.count_deals(song, song.kinds[kind], 0, split)
   lower = dealing.count_deals(song, song.kinds[kind], split, song.parts.size)
@@ -159,10 +164,14 @@ fn grid_size(song: Song, kind: Size, split: Size) -> GridSize {
   }
 }
 
+fn grid_sizes(song: Song, split: Size) -> List<GridSize> {
+  parallel.filled_by(song.kinds.size, kind => grid_size(song, kind, split))
+}
+
 // Where to divide the parts so that the least of each vector is wasted, judging by the kinds that
 // have the most deals. One whose notes are all fixed wastes the same wherever it's divided.
 fn best_split(song: Song) -> Size {
-  deals = song.kinds.map(beat => dealing.count_deals(song, beat, 0, song.parts.size))
+  deals = parallel.map(song.kinds, beat => dealing.count_deals(song, beat, 0, song.parts.size))
   largest_first = List.filled_by(deals.size, kind => Size(kind)).sorted_by(kind => -deals[kind])
   wastes = List.filled_by(song.parts.size - 1, at => {
     var total = 0.0
@@ -177,15 +186,29 @@ fn best_split(song: Song) -> Size {
   1 + (wastes.find_min_by(waste => waste) else panic("there are two parts"))
 }
 
-fn setup_of(song: Song, split: Size) -> Setup {
-  prices = Moves.new(song)
-  toller = Toller.new(prices)
-  grids = parallel.filled_by(song.kinds.size, kind => Grid.new(song, song.kinds[kind], split))
-  Setup { order: song.order, grids, moves: prices, toller, judge: Judge.new(song) }
+// Grids are made in rounds, each of about as many bytes as all those before. So if one has no
+// voicing, little time has gone on later ones.
+fn grids_of(song: Song, split: Size, sizes: [GridSize]) -> List<Grid> {
+  var grids = List<Grid>(), bytes = 0.0, round_end = 4.0 * 1024.0 * 1024.0
+  for kind, size in sizes {
+    bytes += size.kept()
+    if bytes < round_end and kind < sizes.size - 1 { continue }
+    first = grids.size
+    grids.append(
+      parallel.filled_by(kind + 1 - first, at => Grid.new(song, song.kinds[first + at], split))
+    )
+    round_end = 2.0 * bytes
+  }
+
+  grids
 }
 
-// What a grid or a layer takes besides its bytes.
-const overhead = 4096.0
+fn setup_of(song: Song, split: Size, sizes: [GridSize]) -> Setup {
+  prices = Moves.new(song)
+  toller = Toller.new(prices)
+  grids = grids_of(song, split, sizes)
+  Setup { order: song.order, grids, moves: prices, toller, judge: Judge.new(song) }
+}
 
 // The paces to try, in turn. The first is enough for nearly every song that doesn't repeat itself.
 fn paces(beats: Size) -> List<Pace> {
@@ -197,24 +220,45 @@ fn paces(beats: Size) -> List<Pace> {
   ]
 }
 
+fn suits_choir(song: Song) -> Bool { 2 <= song.parts.size <= judges.most_parts }
+
+pub const usual_budget: Size = 512 << 20
+
+// A layer takes as much as its grid, and scratch space is usually about this many of them.
+const scratch_layers = 10
+
+// Whether this search would find a voicing for a beat. The least that the beat would take of its
+// budget comes out of `room`, and the answer is false if that runs out.
+pub fn has_voicing(song: Song, beat: Beat, edit room: F64) -> Bool {
+  require beat.fixed.size == song.parts.size
+
+  if not suits_choir(song) { return false }
+
+  rules = song.rules.filter(rule => rule.verdict is :forbid)
+  alone = Song { parts: song.parts, rules, kinds: [beat], order: [0], lines: [] }
+  split = best_split(alone)
+  size = grid_size(alone, 0, split)
+  room -= size.kept() + size.prices * F64(scratch_layers) / F64(song.order.size)
+  if room < 0.0 { return false }
+
+  _ = Grid.new(alone, beat, split) catch Unsuited(_) { return false }
+  true
+}
+
 // Grids and windows may take about `budget` bytes, and one move's scratch space as much again. Past
 // that, the plain search is the smaller by far.
-pub fn cheapest_path(song: Song, budget: Size = 512 << 20) -> Path {
-  if not (2 <= song.parts.size <= judges.most_parts)
-      or F64(song.kinds.size) * overhead > F64(budget) {
-    fail Unsuited {}
-  }
+pub fn cheapest_path(song: Song, budget: Size = usual_budget) -> Path {
+  if not suits_choir(song) or F64(song.kinds.size) * overhead > F64(budget) { fail Unsuited {} }
 
   split = best_split(song)
-  sizes = List.filled_by(song.kinds.size, kind => grid_size(song, kind, split))
-  room = F64(budget) - sizes.sum(size => size.prices + size.halves + overhead)
+  sizes = grid_sizes(song, split)
+  room = F64(budget) - sizes.sum(size => size.kept())
   if room < 0.0 { fail Unsuited {} }
 
-  // A layer takes as much as its grid, and scratch space is usually about ten of them.
   layer_size = song.order.sum(kind => sizes[kind].prices + overhead) / F64(song.order.size)
   most_layers = (room / layer_size).to_int_clamped(0, 1 << 20)
   fitting = paces(song.order.size).filter_map(pace => {
-    layers_each = min(pace.window + stride, song.order.size) + 10
+    layers_each = min(pace.window + stride, song.order.size) + scratch_layers
     sections = min(pace.sections, most_layers / layers_each)
     if sections == 0 { return none }
     Pace { ..pace, sections, scratch_rows: budget / (2 * span * sections) }
@@ -225,7 +269,7 @@ pub fn cheapest_path(song: Song, budget: Size = 512 << 20) -> Path {
   // With grids this large, much of the time would go on page faults. With smaller ones, huge pages
   // only cost memory.
   if layer_size > 128.0 * 1024.0 { cores.use_huge_pages() }
-  setup = setup_of(song, split)
+  setup = setup_of(song, split, sizes)
   for pace in fitting {
     return search(song, setup, pace) catch LostTrack(_) { continue }
   }

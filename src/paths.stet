@@ -22,6 +22,6 @@ pub fn Path.of(song: Song, beats: [List<u8>], cost: Int, movement: Int) -> Path 
   Path { voicings: voicings.keys(), steps, cost, movement }
 }
 
-// A faster search has given up, and leaves the song to the next. None of them names a chord that
-// can't be reached, so they also give up at one of those.
+// A faster search has given up, and leaves the song to the next. They also give up at a chord that
+// can't be reached, and leave search.stet to name it.
 pub data Unsuited {}

@@ -10,6 +10,7 @@ import ./origins { Origin, Origins }
 import ./paths { Path, Unsuited }
 import ./rules { Rule }
 import ./small_search
+import ./snags
 import ./songs { Song }
 import ./spacing { Survivors }
 import ./trail { Trail }
@@ -201,13 +202,58 @@ pub fn fast_path(song: Song) -> Path {
   path
 }
 
+// Whether a part is fixed at this beat and the one before, and may not leap between those notes.
+fn has_forbidden_leap(song: Song, at: Size) -> Bool {
+  proved require 0 < at < song.order.size
+  claim if result {
+    every rival: Path { not gets_through(song, rival, at + 1) }
+  }
+
+  for rule in song.rules {
+    (:forbid, :leaps_over(limit, parts)) = (rule.verdict, rule.feature) else continue
+    for part in parts {
+      from = song.beat(at - 1).fixed[part] else continue
+      to = song.beat(at).fixed[part] else continue
+      if (Int(to.pitch) - from.pitch).abs() > limit { return true }
+    }
+  }
+
+  false
+}
+
+// Fails if a faster search gets through the chords before this one, and it has no voicing or a
+// forbidden leap. It's only dealt once they're known to be reached, since it may be huge.
+fn stop_if_stuck(song: Song, at: Size) {
+  claim if fails Unreachable(stuck) { meaning.is_out_of_reach(song, stuck.beat) }
+
+  if not (0 < at < song.order.size) { return }
+  so_far = fast_path(song.opening(at)) catch Unsuited(_) { return }
+  survivors = survivors_at(song, at) catch obstacle {
+    fail Unreachable { beat: at, obstacle, so_far }
+  }
+
+  if has_forbidden_leap(song, at) {
+    fail Unreachable { beat: at, obstacle: :no_move(survivors.voicings.count), so_far }
+  }
+}
+
 pub fn cheapest_path(song: Song) -> Path {
   claim if succeeds {
-    fast_path returned _ or meaning.is_unbeaten(song, result.cost, result.movement)
+    fast_path(song) returned _ or meaning.is_unbeaten(song, result.cost, result.movement)
   }
 
   claim if fails Unreachable(stuck) { meaning.is_out_of_reach(song, stuck.beat) }
 
   _ = moves.checked_scale(song)
-  fast_path(song) catch Unsuited(_) { plain_path(song) }
+  slip = snags.first_slip(song)
+  if slip is some(at) {
+    stop_if_stuck(song, at)
+  } else {
+    { return fast_path(song) } catch Unsuited(_) {}
+  }
+
+  // The faster searches gave up, perhaps at a chord with no voicing. Looking for one takes too long
+  // to do it for every song.
+  if snags.first_unvoiced(song, slip else song.order.size) is some(at) { stop_if_stuck(song, at) }
+  plain_path(song)
 }

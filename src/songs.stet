@@ -38,6 +38,25 @@ pub fn Song.line_of(self, at: Size) -> Line {
   @lines[@lines.partition_point(line => line.start <= at) - 1]
 }
 
+// The kinds of the first `beats` chords. They come first, since kinds are numbered as they're met.
+pub fn Song.kinds_before(self, beats: Size) -> [Beat] {
+  last = @order[..beats].max() else return []
+  @kinds[..last + 1]
+}
+
+// The song as far as its first `beats` chords.
+pub fn Song.opening(self, beats: Size) -> Song {
+  require 0 < beats <= @order.size
+
+  Song {
+    parts: @parts,
+    rules: @rules,
+    kinds: @kinds_before(beats).list(),
+    order: @order[..beats].list(),
+    lines: @lines.filter(line => line.start < beats),
+  }
+}
+
 // Whether some fixed note is `class`, in any octave.
 pub fn Beat.fixes(self, class: PitchClass) -> Bool {
   @fixed.any(fixed => fixed is some(note) and note.pitch % 12 == class)

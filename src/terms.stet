@@ -209,7 +209,7 @@ fn budget(song: Song) -> Int { max(16 << 20, 256 * song.order.size) }
 const kinds_at_once = 16
 
 // A beat with no deals may still have a great many for the parts before the one that's stuck.
-fn is_quick_to_deal(song: Song, beat: Beat) -> Bool {
+pub fn is_quick_to_deal(song: Song, beat: Beat) -> Bool {
   0.0 < dealing.count_deals(song, beat, 0, song.parts.size) <= F64(8 * most_voicings)
 }
 

@@ -1,0 +1,78 @@
+// Looks for a chord that can't be reached, without searching. search.stet checks what it finds, so
+// a wrong answer here costs nothing but time.
+import parallel
+import ./dealing
+import ./large_search
+import ./songs { Beat, Song }
+import ./spacing
+import ./terms
+
+// Stands for a part that isn't fixed.
+const open: u8 = 255
+
+fn longest_leap(song: Song, part: Size) -> u8 {
+  var longest: u8 = 127
+  for rule in song.rules {
+    if rule.verdict is :forbid and rule.feature is :leaps_over(limit, parts) and parts.has(part) {
+      longest = min(longest, limit)
+    }
+  }
+
+  longest
+}
+
+// `pitches` has one part's fixed note in each kind of beat.
+fn first_leap_over(longest: u8, pitches: [u8], order: [u32]) -> Size? {
+  var from = open
+  for at, kind in order {
+    to = pitches[kind]
+    if (max(from, to) != open) & (max(from, to) - min(from, to) > longest) { return at }
+    from = to
+  }
+
+  none
+}
+
+// The first beat with a fixed note that's out of range, or too far from the one before. This runs
+// on every song, so it only goes through the beats for a part whose notes could be either.
+pub fn first_slip(song: Song) -> Size? {
+  var slips = List<Size>()
+  for index, part in song.parts {
+    pitches = song.kinds.map(beat => beat.fixed[index]?.pitch else open)
+    fixed = pitches.filter(pitch => pitch != open)
+    (some(lowest), some(highest)) = (fixed.min(), fixed.max()) else continue
+    if lowest < part.low or highest > part.high {
+      is_wrong = pitches.map(pitch => pitch != open and not (part.low <= pitch <= part.high))
+      if song.order.find_where(kind => is_wrong[kind]) is some(at) { slips.push(at) }
+    }
+
+    longest = longest_leap(song, index)
+    if highest - lowest > longest and first_leap_over(longest, pitches, song.order) is some(at) {
+      slips.push(at)
+    }
+  }
+
+  slips.min()
+}
+
+fn has_voicing_among_few(song: Song, beat: Beat) -> Bool {
+  require beat.fixed.size == song.parts.size
+
+  terms.is_quick_to_deal(song, beat)
+    and spacing.sift(dealing.deal(song, beat), beat.chord, song.rules).voicings.count > 0
+}
+
+// The first beat before `end` that has no voicing, or is too large for the faster searches to tell.
+// They can't get past one of those, so there's no need to look any further.
+pub fn first_unvoiced(song: Song, end: Size) -> Size? {
+  kinds = song.kinds_before(end)
+  var kind = 0, room = F64(large_search.usual_budget)
+  loop {
+    kind += try parallel.find_where(kinds[kind..], beat => not has_voicing_among_few(song, beat))
+    if not large_search.has_voicing(song, kinds[kind], edit room) {
+      return song.order.find(u32(kind))
+    }
+
+    kind += 1
+  }
+}
