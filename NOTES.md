@@ -14,7 +14,9 @@ None.
 7. A chord is never refused just because a note that I fixed is also its required bass. An open part
    may double it below, or in unison if it's listed later, as README.md says.
 8. No note of a chord is left out while there are enough open parts to sing them all and the
-   required bass too.
+   required bass too, unless I allowed it to be missing.
+9. Adding an `allow` line never raises a song's cost, or puts a chord out of reach.
+10. A required bass is sung, as the lowest note, even if I allowed it to be missing.
 
 ## Other rules
 - A forbidden voicing may be marked as barred instead of compacted away, so long as it's never in
@@ -28,6 +30,10 @@ None.
 - For parallels, whole octaves are ignored, so unisons are octaves and twelfths are fifths. Major and
   minor count as one kind of interval, and size is measured in semitones, whatever the spelling.
 - A slash chord's bass note joins the chord if it isn't in it, and any part may be the lowest.
+- A chord that's written with two spellings of one note keeps the first, and that one decides which
+  NOTE it is. So C/Fb has a third and no fourth. No word fits the C# of (C,C#,G), or the Gb of Cdim,
+  though their names do.
+- A fixed note that's outside its chord is never counted as doubled, even by its name.
 - A fixed note is printed as she spelled it, and any other as its chord spells it.
 - Pitches run from C-1 to G9, and points from 0 to 4,294,967,295. A reward can make the cost negative.
 - A song is refused if its points are so high, for its length, that the sums might not fit in 64
