@@ -73,3 +73,33 @@ pub fn Chord.root(self) -> Note { @tones[0] }
 pub fn Chord.tone_of(self, class: PitchClass) -> Note? {
   @tones.first_where(tone => tone.class() == class)
 }
+
+// A tone's place in its chord, by how many letters its name is above the root's.
+pub table Degree | letters: Int {
+  root           | 0
+  second         | 1
+  third          | 2
+  fourth         | 3
+  fifth          | 4
+  sixth          | 5
+  seventh        | 6
+}
+
+// How a rule names some of each chord's tones. README.md calls it NOTE.
+pub type Selector = degree(Degree) | named(PitchClass)
+
+pub fn parse_selector(word: Str) -> Selector? {
+  if word == "ninth" { return :degree(:second) }
+  if Degree.from_name(word) is some(degree) { return :degree(degree) }
+  :named((try notes.parse_note(word)).class())
+}
+
+pub fn Chord.selects(self, selector: Selector, tone: Note) -> Bool {
+  fifths = tone.fifths - @root().fifths
+  match selector {
+    :named(class) => tone.class() == class
+    :degree(:root) => fifths == 0
+    :degree(:fifth) => fifths == 1
+    :degree(degree) => fifths.floor_mod(7) * 4 % 7 == degree.letters  // A fifth is four letters.
+  }
+}

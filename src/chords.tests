@@ -45,3 +45,44 @@ test "the note after a slash is the bass, and joins the chord" {
 test "other text isn't a chord" {
   expect parse(each("", "H", "Cx", "C/", "/C", "C/E/G", "C/E4", "()", "(C,)", "(C,E")) is none
 }
+
+fn selected(symbol: Str, word: Str) -> Text? {
+  (chord, selector) = (try parse(symbol), try parse_selector(word))
+  chord.tones.filter(tone => chord.selects(selector, tone)).map(tone => tone.name()).join(" ")
+}
+
+test "a word counts letters up from the root, as the chord spells them" {
+  (symbol, word, tones) = each(
+    ("F/A", "root", "F"),
+    ("Gsus2", "second", "A"),
+    ("Gsus2", "ninth", "A"),
+    ("Dm9", "second", "E"),
+    ("Bbm", "third", "Db"),
+    ("Csus4", "third", ""),
+    ("Csus4", "fourth", "F"),
+    ("B", "fifth", "F#"),
+    ("(C,E,A#)", "sixth", "A#"),
+    ("(C,E,A#)", "seventh", ""),
+    ("C/Bb", "seventh", "Bb"),
+    ("Cdim7", "seventh", "Bbb"),
+    ("C/Fb", "fourth", ""),
+    ("(C,Eb,E,G)", "third", "Eb E"),
+  )
+
+  expect selected(symbol, word) == tones
+}
+
+test "a root or a fifth that's raised or lowered isn't one" {
+  expect selected(each("Bdim", "Caug", "Bm7b5", "(C,F##)"), "fifth") == ""
+  expect selected("C/C#", "root") == "C"
+  expect selected("C/Gb", "fifth") == "G"
+}
+
+test "a name is that note in each chord that has it, however it's spelled" {
+  expect selected("D", each("F#", "Gb", "E##")) == "F#"
+  expect selected("Dm", "F#") == ""
+}
+
+test "other words name no note" {
+  expect parse_selector(each("", "F#4", "C-1", "H", "f", "Third", "thirds", "octave", "Cm")) is none
+}
