@@ -1,4 +1,5 @@
 // Chord symbols such as Bb, Gm7 and F/C, and chords that are spelled out, such as (C,E,Bb).
+import ./meaning
 import ./notes { Note, PitchClass }
 
 pub data Chord {
@@ -95,6 +96,8 @@ pub fn parse_selector(word: Str) -> Selector? {
 }
 
 pub fn Chord.selects(self, selector: Selector, tone: Note) -> Bool {
+  claim result == meaning.fits(selector, self, tone)
+
   fifths = tone.fifths - @root().fifths
   match selector {
     :named(class) => tone.class() == class

@@ -12,6 +12,7 @@ import ./rows
 import ./rules { Spacing }
 import ./songs { Beat, Song }
 import ./spacing { first_gap }
+import ./tone_prices
 
 // The byte for a cell that isn't a candidate, is forbidden or can't be reached.
 pub const barred: u8 = 255
@@ -19,7 +20,12 @@ pub const barred: u8 = 255
 // Any other byte is a cost of at most this, which stands for all higher costs too.
 pub const cap: u8 = 127
 
-pub data Grid { upper: Half, lower: Half, prices: List<Wide> }
+pub data Grid {
+  upper: Half,
+  lower: Half,
+  prices: List<Wide>,
+  surcharge: Int = 0,  // What every voicing costs besides its byte.
+}
 
 pub inline fn Grid.cell(self, row: Size, column: Size) -> Size {
   (column / span * @upper.count() + row) * span + column % span
@@ -106,6 +112,7 @@ inline fn count(spacing: Spacing, root: u8?, crossings: Wide, sorted: [Wide]) ->
       lowest = classes_of(sorted[0])
       for k in 0..span { counts[k] = u8(lowest[k] != class) }
     }
+    :missing(_) | :doubled(_) => panic("it has no tariff")
   }
 
   counts
@@ -126,6 +133,7 @@ fn tariffs_of(song: Song) -> List<Tariff> {
   var all = List<Tariff>()
   for rule in song.rules {
     :spacing(spacing) = rule.feature else continue
+    if spacing is :missing(_) | :doubled(_) { continue }  // tone_prices.stet has these.
     points = match rule.verdict {
       :forbid => Int(cap)
       :charge(each_time) => min(each_time, cap)
@@ -331,6 +339,8 @@ pub fn Grid.new(song: Song, beat: Beat, split: Size) -> Grid {
   upper = Half.new(0, choices[..split], pricing.demand.in_order)
   lower = Half.new(split, choices[split..], pricing.demand.in_order)
   var grid = Grid { prices: pricing.price(upper, lower), upper, lower }
+  tones = tone_prices.rules_for(beat.chord, song.rules)
+  grid.surcharge = tone_prices.apply(tones, grid.upper, grid.lower, edit grid.prices)
 
   // Rows and columns that are all forbidden are compacted away, if that saves enough to pay.
   (used_rows, used_columns) = grid.used()
@@ -340,6 +350,7 @@ pub fn Grid.new(song: Song, beat: Beat, split: Size) -> Grid {
     grid.upper.keep_only(used_rows)
     grid.lower.keep_only(used_columns)
     grid.prices = pricing.price(grid.upper, grid.lower)
+    grid.surcharge = tone_prices.apply(tones, grid.upper, grid.lower, edit grid.prices)
   }
 
   grid

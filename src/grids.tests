@@ -21,13 +21,18 @@ fn expect_same_as_sifting(song: Song, beat: Beat, split: Size) {
   survivors = spacing.sift(dealing.deal(song, beat), beat.chord, song.rules)
   grid = Grid.new(song, beat, split) catch Unsuited(_) {
     expect survivors.prices.is_empty()
-      or song.rules.any(rule => rule.feature is :spacing(_) and rule.text.starts_with("reward"))
+      or song.rules.any(
+        rule => rule.feature is :spacing(
+          :gaps_over(_, _) | :gaps_under(_, _) | :spread_over(_) | :crossing | :inversions
+        ) and rule.text.starts_with("reward")
+      )
     return
   }
 
   cells = open_cells(grid)
   expect cells.map(cell => cell.0) == listed(survivors.voicings)
-  expect cells.map(cell => cell.1) == survivors.prices.map(price => min(price, cap))
+  expect cells.map(cell => cell.1)
+    == survivors.prices.map(price => min(price - grid.surcharge, cap))
 }
 
 test "a grid has the survivors and their prices, in order" (_run: u16) {
@@ -47,6 +52,13 @@ test "so does a grid for a chord of twelve notes" {
   parts = "part A C4 B4\npart B C4 B4\npart C C4 B4\n"
   song = song_of("{parts}chords (C,C#,D,D#,E,F,F#,G,G#,A,A#,B)\ncharge 1 for gaps under 100")
   expect_same_as_sifting(song, song.kinds[0], each(1, 2))
+}
+
+test "what every voicing pays for its doubled notes is kept out of the bytes" {
+  rules = "charge 1000 for doubled root\ncharge 1001 for doubled third\nforbid doubled fifth"
+  song = song_of("{samples.satb}chords C\n{rules}")
+  expect Grid.new(song, song.kinds[0], 2).surcharge == 1000
+  expect_same_as_sifting(song, song.kinds[0], each(1, 2, 3))
 }
 
 test "rows and columns that are all forbidden are compacted away" {

@@ -141,6 +141,8 @@ fn search(song: Song, setup: Setup, pace: Pace) -> Path {
     after = (entry_layer, cells[0])
   }
 
+  // Every path pays the surcharges, so the search has left them out.
+  cost += song.order.sum(kind => setup.grids[kind].surcharge)
   Path.of(song, beats, cost, movement)
 }
 

@@ -63,3 +63,9 @@ test "it gives up on what its bounds can't tell" {
   expect cheapest_path(song_of("{satb}{rules}{line}")) succeeds
   expect cheapest_path(song_of("{satb}{rules}{line}{more}")) fails Unsuited {}
 }
+
+test "it takes a song whose chords can't help costing hundreds for their doubled notes" {
+  charges = ["root", "third", "fifth"].map(note => "charge 300 for doubled {note}\n").join("")
+  song = song_of("{satb}part Low E2 C4\nforbid crossing\n{rules}{charges}{line}")
+  expect expect_same_as_plain(song, 3, paces(song.order.size)[0])
+}

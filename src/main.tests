@@ -386,6 +386,86 @@ test "a forbidden leap is named before a later note that's out of range" with sc
   })
 }
 
+test "a missing third can be forbidden" with scenarios {
+  song = trio + """
+    forbid crossing
+    forbid inversions
+    forbid missing third
+    charge 1 for leaps over 2
+    chords F C7 F
+    Soprano A4 G4 F4
+    Alto C4 . .
+    Bass F3 . .
+    """
+  lines = """
+    chords   F   C7  F
+    Soprano  A4  G4  F4
+    Alto     C4  E4  A3
+    Bass     F3  C3  F3
+
+    # Cost 13, with 25 semitones of movement
+    #  13  charge 1 for leaps over 2 (x13)
+    """
+  expect_voiced(song, lines)
+}
+
+test "a doubled note can be forbidden or rewarded" with scenarios {
+  song = quartet + """
+    forbid crossing
+    forbid doubled E
+    reward 2 for doubled root
+    charge 1 for leaps over 2
+    chords C C
+    Soprano C5 E5
+    Alto E4 .
+    Tenor G3 .
+    Bass C3 .
+    """
+  lines = """
+    chords   C   C
+    Soprano  C5  E5
+    Alto     E4  C4
+    Tenor    G3  G3
+    Bass     C3  C3
+
+    # Cost 0, with 8 semitones of movement
+    #  -4  reward 2 for doubled root (x2)
+    #   4  charge 1 for leaps over 2 (x4)
+    """
+  expect_voiced(song, lines)
+}
+
+test "fixed notes count as missing or doubled, by their pitch" with scenarios {
+  song = quartet + """
+    forbid crossing
+    charge 5 for doubled third
+    charge 7 for missing ninth
+    charge 3 for missing seventh
+    charge 1 for doubled Gb
+    charge 2 for missing fifth
+    chords D Csus2 Bdim (C,E,A#)
+    Soprano F#5 C5 B4 C5
+    Alto Gb4 G4 D4 G4
+    Tenor F#3 G3 D3 E3
+    Bass D3 C3 B2 C3
+    """
+  lines = """
+    chords   D    Csus2  Bdim  (C,E,A#)
+    Soprano  F#5  C5     B4    C5
+    Alto     Gb4  G4     D4    G4
+    Tenor    F#3  G3     D3    E3
+    Bass     D3   C3     B2    C3
+
+    # Cost 26, with 31 semitones of movement
+    #  15  charge 5 for doubled third (x3)
+    #   7  charge 7 for missing ninth (x1)
+    #   0  charge 3 for missing seventh (x0)
+    #   2  charge 1 for doubled Gb (x2)
+    #   2  charge 2 for missing fifth (x1)
+    """
+  expect_voiced(song, lines)
+}
+
 const octet_song = """
   part S1 C4 A5
   part S2 C4 G5

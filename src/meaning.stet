@@ -1,6 +1,6 @@
 // What README.md's words mean, for the claims to use. None of this is built, and it calls none of
 // the code that it judges.
-import ./chords { Chord }
+import ./chords { Chord, Selector }
 import ./notes { Note }
 import ./paths { Path }
 import ./rules { Feature, Gaps, Interval, Rule, Spacing }
@@ -24,6 +24,20 @@ pub spec fn is_in_range(song: Song, voicing: [u8]) -> Bool {
 
 pub spec fn is_tone(chord: Chord, pitch: Int) -> Bool {
   any tone in chord.tones { class_of(tone) == pitch % 12 }
+}
+
+// C is 0, D is 1 and so on. A fifth is four letters.
+pub spec fn letter_of(note: Note) -> Int { (4 * note.fifths).floor_mod(7) }
+
+// Whether a rule's NOTE fits one of a chord's tones.
+pub spec fn fits(selector: Selector, chord: Chord, tone: Note) -> Bool {
+  root = chord.tones[0]
+  match selector {
+    :named(class) => class_of(tone) == class
+    :degree(:root) => tone.fifths == root.fifths
+    :degree(:fifth) => tone.fifths == root.fifths + 1
+    :degree(degree) => (letter_of(tone) - letter_of(root)).floor_mod(7) == degree.letters
+  }
 }
 
 pub spec fn is_sung(voicing: [u8], class: Int) -> Bool {
@@ -108,6 +122,18 @@ pub spec fn counted_gaps(gaps: Gaps, parts: Int) -> [Int] {
   range_list(if gaps is :every_gap { 1 } else { 2 }, parts)
 }
 
+pub spec fn singers(voicing: [u8], class: Int) -> Int {
+  voicing.count(pitch => pitch % 12 == class)
+}
+
+pub spec fn times_missing(selector: Selector, chord: Chord, voicing: [u8], tone: Note) -> Int {
+  Int(fits(selector, chord, tone) and singers(voicing, class_of(tone)) == 0)
+}
+
+pub spec fn times_doubled(selector: Selector, chord: Chord, voicing: [u8], tone: Note) -> Int {
+  if fits(selector, chord, tone) { excess(singers(voicing, class_of(tone)), 1) } else { 0 }
+}
+
 pub spec fn spacing_count(spacing: Spacing, chord: Chord, voicing: [u8]) -> Int {
   claim result >= 0
 
@@ -118,6 +144,8 @@ pub spec fn spacing_count(spacing: Spacing, chord: Chord, voicing: [u8]) -> Int 
     :spread_over(limit) => excess(pitch_of(sorted, parts - 1) - pitch_of(sorted, 0), limit)
     :crossing => range_list(1, parts).count(at => pitch_of(voicing, at) > pitch_of(voicing, at - 1))
     :inversions => Int(chord.bass is none and pitch_of(sorted, 0) % 12 != class_of(chord.tones[0]))
+    :missing(selector) => chord.tones.sum(tone => times_missing(selector, chord, voicing, tone))
+    :doubled(selector) => chord.tones.sum(tone => times_doubled(selector, chord, voicing, tone))
   }
 }
 

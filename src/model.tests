@@ -1,5 +1,6 @@
 // A slow and obvious voicer, which the tests compare the real one with. It shares nothing with that
 // but the parsed song.
+import ./chords { Selector }
 import ./rules { Interval, Spacing, Verdict }
 import ./songs { Beat, Song }
 
@@ -13,6 +14,27 @@ pub fn classes(beat: Beat) -> List<Int> {
 pub fn required_bass(song: Song, beat: Beat) -> Int? {
   if beat.chord.bass is some(bass) { return (bass.fifths * 7).floor_mod(12) }
   if song.rules.any(rule => rule.text == "forbid inversions") { classes(beat)[0] } else { none }
+}
+
+// The classes of the chord's tones that a NOTE fits, going by their names.
+pub fn selected(beat: Beat, selector: Selector) -> List<Int> {
+  letters = beat.chord.tones.map(tone => Int(tone.name()[0]))
+  var found = List<Int>()
+  for at, class in classes(beat) {
+    word = ["root", "second", "third", "fourth", "fifth", "sixth", "seventh"][(letters[at]
+        - letters[0] + 7)
+      % 7]
+    semitones = (class - classes(beat)[0] + 12) % 12
+    is_altered = (word == "root" and semitones != 0) or (word == "fifth" and semitones != 7)
+    fits = match selector {
+      :named(wanted) => class == wanted
+      :degree(degree) => degree.name == word and not is_altered
+    }
+
+    if fits { found.push(class) }
+  }
+
+  found
 }
 
 // Every chord tone is sung, or else no free part could add one: each is alone on its tone.
@@ -75,6 +97,12 @@ fn count_spacing(spacing: Spacing, beat: Beat, voicing: Voicing) -> Int {
     :spread_over(limit) => max(gaps.sum() - limit, 0)
     :crossing => List.filled_by(voicing.size - 1, at => Int(voicing[at] < voicing[at + 1])).sum()
     :inversions => Int(beat.chord.bass is none and sorted[0] % 12 != classes(beat)[0])
+    :missing(selector) =>
+      selected(beat, selector).count(class => voicing.all(pitch => pitch % 12 != class))
+    :doubled(selector) => {
+      sung = voicing.map(pitch => pitch % 12).filter(class => selected(beat, selector).has(class))
+      sung.size - Set.of(sung).size
+    }
   }
 }
 

@@ -1,4 +1,5 @@
 // The composer's preferences, and the lines that she writes them in.
+import ./chords { Selector }
 
 pub type Semitones = u8 where it <= 127
 
@@ -25,6 +26,8 @@ pub type Spacing =
   | spread_over(Semitones)       // each semitone too many, from the lowest pitch to the highest
   | crossing                     // each part that's above the one listed just before it
   | inversions                   // a chord with no slash whose lowest note isn't its root
+  | missing(Selector)            // each such tone that nobody sings
+  | doubled(Selector)            // each part after the first that sings such a tone
 
 // Something that a rule counts. Parts are given by their positions, in order and without repeats.
 pub type Feature =
@@ -58,9 +61,15 @@ pub type RuleError =
   | unknown_feature
   | unknown_interval(Text)
   | unknown_part(Text)
+  | no_note
+  | unknown_note(Text)
+  | after_note(Text)
   | parts_not_allowed
   | too_few_parts
   | rewarded_leaps
+
+const expected_note = "expected root, second, third, fourth, fifth, sixth, seventh, ninth "
+  + "or a note's name with no octave, such as F#"
 
 pub fn RuleError.message(self) -> Text {
   match self {
@@ -68,10 +77,14 @@ pub fn RuleError.message(self) -> Text {
     :bad_points(word) => "points are a whole number from 0 to {u32.max_value()}, not '{word}'"
     :bad_semitones(word) => "semitones are a whole number from 0 to 127, not '{word}'"
     :unknown_feature => "expected 'leaps over N', 'parallel INTERVAL', '[upper] gaps over N', "
-      + "'[upper] gaps under N', 'spread over N', 'crossing' or 'inversions'"
+      + "'[upper] gaps under N', 'spread over N', 'crossing', 'inversions', 'missing NOTE' "
+      + "or 'doubled NOTE'"
     :unknown_interval(word) =>
       "'{word}' isn't one of {Interval.all.map(interval => interval.name).join(", ")}"
     :unknown_part(word) => "there's no part named '{word}'"
+    :no_note => expected_note
+    :unknown_note(word) => "{expected_note}, not '{word}'"
+    :after_note(word) => "expected the line to end after its note, not to go on with '{word}'"
     :parts_not_allowed => "only a rule on leaps or parallels can name parts"
     :too_few_parts => "'in' needs a part for leaps, and two different parts for parallels"
     :rewarded_leaps => "leaps can be forbidden or charged for, but not rewarded"
@@ -101,6 +114,14 @@ fn parse_spacing(words: [Str]) -> Spacing {
   }
 }
 
+// Reads the words after `missing` or `doubled`.
+fn parse_selector(words: [Str]) -> Selector {
+  word = words.first() else fail RuleError.no_note
+  selector = chords.parse_selector(word) else fail RuleError.unknown_note(word)
+  if words.size > 1 { fail RuleError.after_note(words[1]) }
+  selector
+}
+
 // Reads `in Alto Tenor`. No words at all stand for every part.
 fn parse_parts(words: [Str], part_names: [Text], at_least: Int) -> List<Size> {
   if words.is_empty() { return List.filled_by(part_names.size, part => part) }
@@ -124,6 +145,8 @@ fn parse_feature(words: [Str], part_names: [Text]) -> Feature {
       interval = Interval.from_name(name) else fail RuleError.unknown_interval(name)
       :parallel(interval, parse_parts(words[2..], part_names, 2))
     }
+    ["missing", ..] => :spacing(:missing(parse_selector(words[1..])))
+    ["doubled", ..] => :spacing(:doubled(parse_selector(words[1..])))
     else => {
       end = words.find("in") else words.size
       spacing = parse_spacing(words[..end])

@@ -16,6 +16,21 @@ test "each kind of spacing is read" {
   expect read("forbid inversions").feature == :spacing(:inversions)
 }
 
+test "a note can be missing or doubled" {
+  expect read("forbid missing third").feature == :spacing(:missing(:degree(:third)))
+  expect read("reward 2 for doubled Gb").feature == :spacing(:doubled(:named(6)))
+}
+
+test "a note that's absent, unknown, given an octave or followed by more is refused" {
+  start = "{each("forbid", "charge 1 for")} {each("missing", "doubled")}"
+  expect read(start) fails :no_note
+  expect read("{start} tenth") fails :unknown_note("tenth")
+  expect read("{start} F#4") fails :unknown_note("F#4")
+  expect read("{start} in A") fails :unknown_note("in")
+  expect read("{start} third in A") fails :after_note("in")
+  expect read("{start} third fifth") fails :after_note("fifth")
+}
+
 test "a rule on movement covers the parts that it names, or else all" {
   expect read("forbid leaps over 7").feature == :leaps_over(7, [0, 1, 2, 3])
   expect read("forbid leaps over 0 in T A T").feature == :leaps_over(0, [1, 2])

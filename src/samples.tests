@@ -76,6 +76,24 @@ fn any_rule(parts: Int) -> Text {
   }
 }
 
+// Half of the time, a few lines about the chords' notes.
+fn any_note_rules(points: [Int]) -> Text {
+  var text = ""
+  for _ in 0..sim.one_of([0, 0, 0, 1, 2, 4]) {
+    note = sim.one_of([
+      "root", "third", "third", "fifth", "fifth", "seventh", "ninth", "fourth", "sixth", "C", "A#",
+    ])
+    feature = "{sim.one_of(["missing", "doubled"])} {note}"
+    text.add(match Sim.below(4) {
+      0 => "forbid {feature}\n"
+      1 => "reward {sim.one_of(points)} for {feature}\n"
+      else => "charge {sim.one_of(points)} for {feature}\n"
+    })
+  }
+
+  text
+}
+
 // A generated song. `widths` has the size of a range for one part, for two and so on, and by
 // default is small enough for the model. Some songs are at either end of the keyboard, and a few
 // fixed notes are out of range.
@@ -91,6 +109,7 @@ pub fn any_song(widths: [Int] = [60, 30, 18, 12, 9]) -> Song {
   }
 
   for _ in 0..Sim.below(7) { text.add("{any_rule(parts)}\n") }
+  text.add(any_note_rules([1, 2, 5, 0, 1000, 4_294_967_295]))
   for _ in 0..1 + Sim.below(5) {
     text.add("chords {any_chord()}\n")
     for part, low in lows {
@@ -186,6 +205,7 @@ pub fn any_hymn(parts: Int, most_chords: Int, width: Int = 19) -> Song {
   }
 
   if Sim.below(3) == 2 { text.add("{any_rule(parts)}\n") }
+  text.add(any_note_rules([1, 2, 5, 20]))
 
   var melody = 3
   is_free = Sim.below(6) == 5

@@ -63,6 +63,15 @@ test "a mistake is reported with its line" {
       "line 4: Low has 1 note for 2 chords. Write . for a note that isn't fixed",
     ),
     ("forbid leaps over 2 in Mid", "line 3: there's no part named 'Mid'"),
+    (
+      "forbid doubled E4",
+      "line 3: expected root, second, third, fourth, fifth, sixth, seventh, ninth "
+        + "or a note's name with no octave, such as F#, not 'E4'",
+    ),
+    (
+      "forbid missing third in Low",
+      "line 3: expected the line to end after its note, not to go on with 'in'",
+    ),
   )
 
   expect complaint("{duet}{lines}") == message

@@ -52,6 +52,19 @@ inline fn distance(lower: Row, higher: Row) -> Row {
   semitones
 }
 
+// How many parts sing a class, in each lane.
+inline fn count_singers(block: [Row], class: PitchClass) -> Counts {
+  proved require rows.are_pitches(block)
+  claim every k in 0..lanes { result[k] == meaning.singers(rows.lane(block, k), class) }
+
+  var singers = [u32(0); lanes]
+  for row in block {
+    for k in 0..lanes { singers[k] += u32(rows.mod_12(row[k]) == class) }
+  }
+
+  singers
+}
+
 // The position, among the sorted pitches, of the pitch above the first gap that counts.
 pub table first_gap(gaps: Gaps) -> Size {
   :every_gap  => 1
@@ -99,6 +112,16 @@ inline fn count(spacing: Spacing, chord: Chord, block: [Row], sorted: [Row]) -> 
     :inversions => if chord.bass is none {
       (lowest, root) = (sorted[0], chord.root().class())
       for k in 0..lanes { counts[k] = u32(rows.mod_12(lowest[k]) != root) }
+    }
+    :missing(selector) => for tone in chord.tones {
+      if not chord.selects(selector, tone) { continue }
+      singers = count_singers(block, tone.class())
+      for k in 0..lanes { counts[k] += u32(singers[k] == 0) }
+    }
+    :doubled(selector) => for tone in chord.tones {
+      if not chord.selects(selector, tone) { continue }
+      singers = count_singers(block, tone.class())
+      for k in 0..lanes { counts[k] += singers[k].saturating_sub(1) }
     }
   }
 

@@ -30,6 +30,25 @@ test "each rule counts what it says" {
   expect (price("C", "C4 G4 C4 E2", "forbid {feature}") is none) == (times > 0)
 }
 
+test "a note that's missing or doubled is counted, in any octave or in unison" {
+  (symbol, pitches, feature, times) = each(
+    ("C", "C4 G4 C4 C2", "doubled root", 2),
+    ("C", "C4 G4 C4 C2", "doubled G", 0),
+    ("C", "C4 G4 C4 C2", "doubled third", 0),
+    ("C", "C4 G4 C4 C2", "missing third", 1),
+    ("C", "C4 G4 C4 C2", "missing B#", 0),
+    ("C", "C4 G4 C4 C2", "missing seventh", 0),
+    ("C", "D5 D4 G3 C3", "doubled D", 0),  // It isn't in the chord.
+    ("C/G", "G4 E4 C4 G2", "doubled fifth", 1),
+    ("(C,Eb,E)", "C4 C3", "missing third", 2),
+    ("(C,Eb,E)", "E5 Eb4 E3 D#3 E2", "doubled third", 3),
+  )
+
+  expect price(symbol, pitches, "charge 3 for {feature}") == 3 * times
+  expect price(symbol, pitches, "reward 1 for {feature}") == -times
+  expect (price(symbol, pitches, "forbid {feature}") is none) == (times > 0)
+}
+
 test "a slash chord has its bass note lowest, whoever sings it, and isn't an inversion" {
   expect price("C/E", "G4 E3 C4", "forbid inversions") == 0
   expect price("C/E", "G3 C4 E4", "") is none

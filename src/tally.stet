@@ -5,6 +5,7 @@ part proofs/tally
 import parallel
 import ./chords { Chord }
 import ./meaning
+import ./notes { Note }
 import ./paths { Path }
 import ./rules { Feature, Gaps, Interval, Semitones, Spacing }
 import ./songs { Song }
@@ -32,6 +33,12 @@ fn count_crossings(pitches: [u8]) -> Int {
   found
 }
 
+fn count_singers(pitches: [u8], tone: Note) -> Int {
+  claim result == meaning.singers(pitches, meaning.class_of(tone))
+
+  pitches.count(pitch => pitch % 12 == tone.class())
+}
+
 fn count_spacing(spacing: Spacing, chord: Chord, pitches: [u8], sorted: [u8]) -> Int {
   proved require sorted == pitches.sorted()
   claim result == meaning.spacing_count(spacing, chord, pitches)
@@ -42,6 +49,14 @@ fn count_spacing(spacing: Spacing, chord: Chord, pitches: [u8], sorted: [u8]) ->
     :spread_over(limit) => excess(sorted[sorted.size - 1] - sorted[0], limit)
     :crossing => count_crossings(pitches)
     :inversions => Int(chord.bass is none and sorted[0] % 12 != chord.root().class())
+    :missing(selector) => chord.tones.sum(
+      tone => Int(chord.selects(selector, tone) and count_singers(pitches, tone) == 0)
+    )
+    :doubled(selector) => chord.tones.sum(tone => if chord.selects(selector, tone) {
+      excess(count_singers(pitches, tone), 1)
+    } else {
+      0
+    })
   }
 }
 
