@@ -36,15 +36,15 @@ fn has_only_candidates(song: Song, path: Path) -> Bool {
   })
 }
 
-// Each rule that has points is listed, in order, with what it counts and what that comes to.
+// Each rule that doesn't forbid is listed, in order, with what it counts and what that comes to.
 spec fn lists_the_charges(song: Song, path: Path, some_rules: [Rule], charges: [Charge]) -> Bool {
   rule = some_rules.last() else return charges.is_empty()
   earlier = some_rules[..some_rules.size - 1]
-  :charge(points) = rule.verdict else return lists_the_charges(song, path, earlier, charges)
+  if rule.verdict is :forbid { return lists_the_charges(song, path, earlier, charges) }
   charge = charges.last() else return false
   charge.rule == rule.text
     and charge.count == meaning.total_count(song, path, rule.feature)
-    and charge.cost == points * charge.count
+    and charge.cost == meaning.points_of(rule) * charge.count
     and lists_the_charges(song, path, earlier, charges[..charges.size - 1])
 }
 
@@ -82,6 +82,7 @@ fn charges_of(song: Song, path: Path) -> List<Charge>? {
     match rule.verdict {
       :forbid => if count > 0 { return none }
       :charge(points) => charges.push(Charge { rule: rule.text, count, cost: count * points })
+      :allow => charges.push(Charge { rule: rule.text, count, cost: 0 })
     }
   }
 
@@ -107,8 +108,10 @@ pub fn arrange(song: Song) -> Arrangement {
       (beat, voicing) = (song.kinds[song.order[at]], meaning.sung(result.path, at))
       meaning.keeps_fixed_notes(beat, voicing)
         and meaning.is_in_range(song, voicing)
-        and (meaning.is_complete(beat.chord, voicing)
-          or not meaning.has_enough_open_parts(song, beat))
+        and (not meaning.has_enough_open_parts(song, beat) or every tone in beat.chord.tones {
+          meaning.is_sung(voicing, meaning.class_of(tone))
+            or meaning.may_be_missing(song, beat.chord, tone)
+        })
     }
   }
 

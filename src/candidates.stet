@@ -20,10 +20,12 @@ fn has_its_bass(chord: Chord, pitches: [u8]) -> Bool {
   pitches.min() is some(lowest) and lowest % 12 == bass.class()
 }
 
-fn is_complete(chord: Chord, pitches: [u8]) -> Bool {
-  claim result == meaning.is_complete(chord, pitches)
+fn has_its_tones(song: Song, chord: Chord, pitches: [u8]) -> Bool {
+  claim result == meaning.is_full(song, chord, pitches)
 
-  chord.tones.all(tone => pitches.any(pitch => pitch % 12 == tone.class()))
+  chord.tones.all(
+    tone => pitches.any(pitch => pitch % 12 == tone.class()) or song.allows_missing(chord, tone)
+  )
 }
 
 fn has_enough_open_parts(song: Song, beat: Beat) -> Bool {
@@ -57,7 +59,7 @@ pub fn is_candidate(song: Song, beat: Beat, pitches: [u8]) -> Bool {
   claim result == meaning.is_candidate(song, beat, pitches)
 
   if not is_singable(song, beat, pitches) or not has_its_bass(beat.chord, pitches) { return false }
-  is_full = is_complete(beat.chord, pitches)
+  is_full = has_its_tones(song, beat.chord, pitches)
   if not is_full and has_enough_open_parts(song, beat) { return false }
 
   for part, fixed in beat.fixed {

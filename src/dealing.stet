@@ -20,12 +20,19 @@ pub data Doubling {
   joiners: List<Size>,
 }
 
+// The other way to meet a demand, if some of its classes are allowed to be missing.
+pub data Leeway {
+  classes: List<PitchClass>,  // The others.
+  at_least: u8,               // How many of those have to be sung by now.
+}
+
 // What a voicing needs, after one part has been dealt to, to be worth carrying on with.
 pub data Demand {
   classes: [PitchClass],  // The chord's tones that no fixed note has.
   doubling: Doubling?,    // This counts as one more of them.
   at_least: u8,           // How many of those have to be sung by now.
-  in_order: Bool,         // Whether the part has to be at or below the one before it.
+  leeway: Leeway?,
+  in_order: Bool,  // Whether the part has to be at or below the one before it.
 }
 
 // The pitches that a part could sing, from the lowest up.
@@ -160,11 +167,12 @@ inline fn count_doubling(edit counts: Row, block: [Row], doubling: Doubling) {
   }
 }
 
-// The lanes that have as many of the demand's classes as it asks for. `classes` is scratch space.
+// The lanes that have as many classes as the demand or its leeway asks for. `classes` is scratch
+// space.
 inline fn full_lanes(block: [Row], demand: Demand, edit classes: [Row]) -> Mask {
   proved require rows.are_pitches(block), classes.size == block.size
   claim every k in 0..lanes {
-    rows.has(result, k) == (demand.count(rows.lane(block, k)) >= demand.at_least)
+    rows.has(result, k) == demand.has_enough(rows.lane(block, k))
   }
 
   for part, row in block {
@@ -184,7 +192,11 @@ inline fn full_lanes(block: [Row], demand: Demand, edit classes: [Row]) -> Mask 
   var sung = count_sung(classes, demand.classes)
 
   if demand.doubling is some(doubling) { count_doubling(edit sung, block, doubling) }
-  masks.bitmask_x16(k => sung[k] >= demand.at_least)
+  full = masks.bitmask_x16(k => sung[k] >= demand.at_least)
+
+  leeway = demand.leeway else return full
+  needed = count_sung(classes, leeway.classes)
+  full | masks.bitmask_x16(k => needed[k] >= leeway.at_least)
 }
 
 simd fn add_part(so_far: Voicings, pitches: [u8], demand: Demand) -> Voicings {
@@ -295,6 +307,18 @@ pub fn unsung(beat: Beat) -> List<PitchClass> {
   classes
 }
 
+// `classes` are the beat's unsung ones.
+fn leeway_at(song: Song, beat: Beat, classes: [PitchClass]) -> Leeway? {
+  needed = classes.filter(
+    class => not beat.chord.tones.any(
+      tone => tone.class() == class and song.allows_missing(beat.chord, tone)
+    )
+  )
+
+  if needed.size == classes.size { return none }
+  Leeway { at_least: u8(needed.size), classes: needed }
+}
+
 // What a whole voicing needs to be a candidate. `classes` are the beat's unsung ones.
 pub fn final_demand(song: Song, beat: Beat, classes: [PitchClass]) -> Demand {
   claim if are_unsung(beat, classes) { is_final(song, beat, result) }
@@ -304,7 +328,8 @@ pub fn final_demand(song: Song, beat: Beat, classes: [PitchClass]) -> Demand {
   // With a part to spare, the bass can be doubled anyway, so it mustn't take another tone's place.
   doubling = if free_parts > classes.size { none } else { doubling_at(song, beat) }
   at_least = u8(min(classes.size, free_parts))
-  Demand { classes, doubling, at_least, in_order: song.forbids(:crossing) }
+  leeway = leeway_at(song, beat, classes)
+  Demand { classes, doubling, at_least, leeway, in_order: song.forbids(:crossing) }
 }
 
 // Returns the beat's candidates, ordered by the first part's pitch, then the second's, and so on.
@@ -333,6 +358,10 @@ pub fn deal(song: Song, beat: Beat) -> Voicings {
     demand = Demand {
       ..final,
       at_least: u8(max(Int(final.at_least) - free_parts, 0)),
+      leeway: final.leeway.map(whole => Leeway {
+        ..whole,
+        at_least: u8(max(Int(whole.at_least) - free_parts, 0)),
+      }),
       in_order: final.in_order and index > 0,
     }
 
@@ -356,7 +385,14 @@ pub fn deal(song: Song, beat: Beat) -> Voicings {
 pub fn deal_freely(by_part: [List<u8>], in_order: Bool) -> Voicings {
   var dealt = Voicings.silence()
   for index, pitches in by_part {
-    demand = Demand { classes: [], doubling: none, at_least: 0, in_order: in_order and index > 0 }
+    demand = Demand {
+      classes: [],
+      doubling: none,
+      at_least: 0,
+      leeway: none,
+      in_order: in_order and index > 0,
+    }
+
     dealt = add_part(dealt, pitches, demand)
   }
 

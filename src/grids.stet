@@ -4,7 +4,7 @@
 // A grid's bytes are stored in strips of 64 columns: each row of the first strip, then each row of
 // the second, and so on. A cell is a position in that order.
 import masks
-import ./dealing { Demand }
+import ./dealing { Demand, Leeway }
 import ./halves { Half, Wide, most_choices, span }
 import ./networks { Network }
 import ./paths { Unsuited }
@@ -137,6 +137,7 @@ fn tariffs_of(song: Song) -> List<Tariff> {
     points = match rule.verdict {
       :forbid => Int(cap)
       :charge(each_time) => min(each_time, cap)
+      :allow => 0
     }
 
     if points < 0 { fail Unsuited {} }
@@ -205,6 +206,19 @@ inline fn count_sung(upper: Summary, lane: Size, lower: Summary) -> Wide {
   counts
 }
 
+// The bits that a summary would have for just the leeway's classes.
+fn bits_of(leeway: Leeway, demand: Demand) -> [u8; 2] {
+  var bits = [u8(0); 2]
+  for at, class in demand.classes { bits[at / 8] |= u8(leeway.classes.has(class)) << (at % 8) }
+  bits
+}
+
+// The lanes of `lower` that sing all of the `needed` classes, along with one lane of `upper`.
+inline fn lanes_with(needed: [u8; 2], upper: Summary, lane: Size, lower: Summary) -> u64 {
+  (first, rest) = (needed[0] & ~upper.classes[0][lane], needed[1] & ~upper.classes[1][lane])
+  masks.bitmask_x64(k => (first & ~lower.classes[0][k]) | (rest & ~lower.classes[1][k]) == 0)
+}
+
 // What's the same all over one grid.
 data Pricing {
   demand: Demand,
@@ -225,6 +239,7 @@ simd fn Pricing.price_strip(self, upper: Half, lower: Half, strip: Size, edit pr
   // each run, and one more layer of comparators puts that part in its place.
   var sorted = List.filled(above + below.size, [u8(0); span]), others = copy sorted[1..]
   var other = own, run_starts: u64 = 0, is_stale = true
+  needed = @demand.leeway.map(leeway => bits_of(leeway, @demand))
 
   for row, edit row_prices in prices {
     lane = row % span
@@ -269,7 +284,9 @@ simd fn Pricing.price_strip(self, upper: Half, lower: Half, strip: Size, edit pr
       }
     }
 
-    keep &= masks.bitmask_x64(k => sung[k] >= @demand.at_least)
+    var full = masks.bitmask_x64(k => sung[k] >= @demand.at_least)
+    if needed is some(bits) { full |= lanes_with(bits, other, lane, own) }
+    keep &= full
     if @bass is some(class) { keep &= masks.bitmask_x64(k => lowest_class[k] == class) }
     for tariff in @tariffs {
       counts = count(tariff.spacing, @root, crossings, sorted)

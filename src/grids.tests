@@ -54,6 +54,14 @@ test "so does a grid for a chord of twelve notes" {
   expect_same_as_sifting(song, song.kinds[0], each(1, 2))
 }
 
+test "so does one whose ninth or tenth note is all that can't be missing" {
+  names = "C C# D D# E F F# G G# A".words().list()
+  needed = each("G#", "A")
+  allowed = names.filter(name => name != needed).map(name => "allow missing {name}\n").join("")
+  song = song_of("part A C4 B4\npart B C4 B4\npart C C4 B4\n{allowed}chords ({names.join(",")})")
+  expect_same_as_sifting(song, song.kinds[0], each(1, 2))
+}
+
 test "what every voicing pays for its doubled notes is kept out of the bytes" {
   rules = "charge 1000 for doubled root\ncharge 1001 for doubled third\nforbid doubled fifth"
   song = song_of("{samples.satb}chords C\n{rules}")

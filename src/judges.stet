@@ -90,6 +90,7 @@ pub inline fn Judge.price(self, from: Row, to: Row) -> (Int, Int)? {
     match rule.verdict {
       :forbid => is_forbidden = is_forbidden | (count > 0)
       :charge(points) => cost += points * count
+      :allow => {}
     }
   }
 
@@ -113,6 +114,7 @@ pub inline fn Judge.price(self, from: Row, to: Row) -> (Int, Int)? {
       match rule.verdict {
         :forbid => is_forbidden = is_forbidden | (count > 0)
         :charge(points) => cost += points * count
+        :allow => {}
       }
     }
   }

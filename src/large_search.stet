@@ -236,7 +236,7 @@ pub fn has_voicing(song: Song, beat: Beat, edit room: F64) -> Bool {
 
   if not suits_choir(song) { return false }
 
-  rules = song.rules.filter(rule => rule.verdict is :forbid)
+  rules = song.rules.filter(rule => rule.verdict is :forbid | :allow)
   alone = Song { parts: song.parts, rules, kinds: [beat], order: [0], lines: [] }
   split = best_split(alone)
   size = grid_size(alone, 0, split)

@@ -69,3 +69,10 @@ test "it takes a song whose chords can't help costing hundreds for their doubled
   song = song_of("{satb}part Low E2 C4\nforbid crossing\n{rules}{charges}{line}")
   expect expect_same_as_plain(song, 3, paces(song.order.size)[0])
 }
+
+test "a chord that can only be sung with a note missing has a voicing if that's allowed" {
+  allowance = each("", "allow missing third")
+  song = song_of("part A F4 C5\npart B F3 C4\npart C F2 C3\nchords C\n{allowance}")
+  var room = F64(usual_budget)
+  expect has_voicing(song, song.beat(0), edit room) == (allowance != "")
+}

@@ -466,6 +466,110 @@ test "fixed notes count as missing or doubled, by their pitch" with scenarios {
   expect_voiced(song, lines)
 }
 
+test "three parts end on the root, without a fifth, once that's allowed" with scenarios {
+  song = trio + """
+    forbid crossing
+    charge 8 for inversions
+    allow missing fifth
+    chords C F
+    Soprano G4 F4
+    Alto C4 .
+    Bass E3 .
+    """
+  lines = """
+    chords   C   F
+    Soprano  G4  F4
+    Alto     C4  A3
+    Bass     E3  F3
+
+    # Cost 8, with 6 semitones of movement
+    #  8  charge 8 for inversions (x1)
+    #  0  allow missing fifth (x1)
+    """
+  expect_voiced(song, lines)
+}
+
+test "a chord with no room for its third is sung without it, at a price" with scenarios {
+  song = """
+    part Soprano C4 A5
+    part Mezzo B3 F5
+    part Alto G3 C5
+    forbid crossing
+    allow missing third
+    allow missing fifth
+    charge 20 for missing third
+    charge 1 for gaps under 1
+    chords Bb F/C C7 F
+    Soprano F4 F4 G4 A4
+    """
+  lines = """
+    chords   Bb   F/C  C7  F
+    Soprano  F4   F4   G4  A4
+    Mezzo    D4   F4   E4  F4
+    Alto     Bb3  C4   C4  C4
+
+    # Cost 21, with 11 semitones of movement
+    #   0  allow missing third (x1)
+    #   0  allow missing fifth (x0)
+    #  20  charge 20 for missing third (x1)
+    #   1  charge 1 for gaps under 1 (x1)
+    """
+  expect_voiced(song, lines)
+}
+
+test "a required bass and a diminished fifth are sung, whatever is allowed" with scenarios {
+  song = quartet + """
+    forbid crossing
+    allow missing fifth
+    allow missing seventh
+    charge 1 for leaps over 0
+    chords Dm Ddim Dm/A Dm/C
+    Soprano D5 D5 D5 D5
+    Alto F4 . . .
+    Tenor F3 . . .
+    Bass D3 . . .
+    """
+  lines = """
+    chords   Dm  Ddim  Dm/A  Dm/C
+    Soprano  D5  D5    D5    D5
+    Alto     F4  F4    F4    F4
+    Tenor    F3  F3    F3    F3
+    Bass     D3  Ab2   A2    C3
+
+    # Cost 10, with 10 semitones of movement
+    #   0  allow missing fifth (x2)
+    #   0  allow missing seventh (x0)
+    #  10  charge 1 for leaps over 0 (x10)
+    """
+  expect_voiced(song, lines)
+}
+
+test "forbidding a missing note beats allowing it" with scenarios {
+  song = quartet + """
+    forbid crossing
+    allow missing third
+    forbid missing third
+    chords F F
+    Soprano A4 C5
+    Alto F4 F4
+    Tenor C4 C4
+    Bass F3 F3
+    """
+  with_tool(() => {
+    named = "chord 2 (F, number 2 on line 8) can't be reached:"
+    expect run_command("", input: song)
+      == refusal(1, "{named} no voicing of it fits the ranges, the fixed notes and the rules")
+  })
+}
+
+test "nothing but a missing note can be allowed" with scenarios {
+  song = "part Soprano C4 A5\npart Alto G3 D5\nallow missing fifth\nallow doubled third\nchords F\n"
+  with_tool(() => {
+    expect run_command("", input: song)
+      == refusal(2, "line 4: expected 'allow missing NOTE', as in 'allow missing fifth'")
+  })
+}
+
 const octet_song = """
   part S1 C4 A5
   part S2 C4 G5

@@ -63,8 +63,19 @@ pub spec fn has_its_bass(chord: Chord, voicing: [u8]) -> Bool {
   }
 }
 
-pub spec fn is_complete(chord: Chord, voicing: [u8]) -> Bool {
-  every tone in chord.tones { is_sung(voicing, class_of(tone)) }
+pub spec fn may_be_missing(song: Song, chord: Chord, tone: Note) -> Bool {
+  any rule in song.rules {
+    rule.verdict is :allow
+      and rule.feature is :spacing(:missing(selector))
+      and fits(selector, chord, tone)
+  }
+}
+
+// Any note that's left out is one that she allowed to be.
+pub spec fn is_full(song: Song, chord: Chord, voicing: [u8]) -> Bool {
+  every tone in chord.tones {
+    is_sung(voicing, class_of(tone)) or may_be_missing(song, chord, tone)
+  }
 }
 
 // There's an open part for each note that isn't fixed, and for the required bass too.
@@ -95,11 +106,11 @@ pub spec fn doubles_the_bass(song: Song, beat: Beat, voicing: [u8], part: Int) -
     }
 }
 
-// An open part sings one of the chord's notes. If any is left out, that's one that nobody else has,
-// unless it doubles the bass.
+// An open part sings one of the chord's notes. If the voicing isn't full, that's one that nobody
+// else has, unless it doubles the bass.
 pub spec fn is_dealt(song: Song, beat: Beat, voicing: [u8], part: Int) -> Bool {
   is_tone(beat.chord, pitch_of(voicing, part))
-    and (is_complete(beat.chord, voicing)
+    and (is_full(song, beat.chord, voicing)
       or is_alone(voicing, part)
       or doubles_the_bass(song, beat, voicing, part))
 }
@@ -109,7 +120,7 @@ pub spec fn is_candidate(song: Song, beat: Beat, voicing: [u8]) -> Bool {
   is_in_range(song, voicing)
     and keeps_fixed_notes(beat, voicing)
     and has_its_bass(beat.chord, voicing)
-    and (is_complete(beat.chord, voicing) or not has_enough_open_parts(song, beat))
+    and (is_full(song, beat.chord, voicing) or not has_enough_open_parts(song, beat))
     and every part, fixed in beat.fixed { fixed is not none or is_dealt(song, beat, voicing, part) }
 }
 

@@ -68,6 +68,13 @@ fn doubles_the_bass(song: Song, beat: Beat, voicing: Voicing) -> Bool {
   false
 }
 
+pub fn allowed_missing(song: Song, beat: Beat) -> List<Int> {
+  song.rules.flat_map(rule => match rule.feature {
+    :spacing(:missing(selector)) if rule.text.starts_with("allow") => selected(beat, selector)
+    else => List<Int>()
+  })
+}
+
 pub fn candidates(song: Song, beat: Beat) -> List<Voicing> {
   tones = classes(beat)
   var all: List<Voicing> = [[]]
@@ -82,7 +89,13 @@ pub fn candidates(song: Song, beat: Beat) -> List<Voicing> {
     all = all.flat_map(start => allowed.map(pitch => start + [pitch]))
   }
 
-  all.filter(voicing => is_fully_dealt(beat, voicing) or doubles_the_bass(song, beat, voicing))
+  spare = allowed_missing(song, beat)
+  all.filter(voicing => {
+    left_out = tones.filter(class => voicing.all(pitch => pitch % 12 != class))
+    is_fully_dealt(beat, voicing)
+      or doubles_the_bass(song, beat, voicing)
+      or left_out.all(class => spare.has(class))
+  })
 }
 
 fn count_spacing(spacing: Spacing, beat: Beat, voicing: Voicing) -> Int {
@@ -111,6 +124,7 @@ fn cost(verdict: Verdict, count: Int) -> Int? {
   match verdict {
     :forbid => if count > 0 { none } else { 0 }
     :charge(points) => points * count
+    :allow => 0
   }
 }
 

@@ -138,6 +138,7 @@ fn Leaps.add_rule(edit self, limit: u8, verdict: Verdict, scale: Int) {
     :charge(points) => for size in Int(limit)..128 {
       @scores[size] += points * (size - limit) * scale
     }
+    :allow => {}
   }
 }
 
@@ -161,6 +162,7 @@ fn Pair.add_rule(edit self, interval: Interval, verdict: Verdict, scale: Int) {
   match verdict {
     :forbid => parallel.is_forbidden = true
     :charge(points) => parallel.score += points * scale
+    :allow => {}
   }
 
   for size in smallest..=largest { @by_size[size] = parallel }

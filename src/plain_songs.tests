@@ -9,7 +9,7 @@ pub data PlainSong { parts: List<Part>, rules: List<Rule>, beats: List<Beat>, li
 
 type Mistake { message: Text }
 
-const keywords: List<Text> = ["part", "chords", "forbid", "charge", "reward"]
+const keywords: List<Text> = ["part", "chords", "forbid", "charge", "reward", "allow"]
 
 // A comment starts with a word that starts with #, since a # inside a word is a sharp.
 fn words_of(line: Str) -> List<Str> {
@@ -94,7 +94,7 @@ fn Reader.add_line(edit self, words: [Str], line: Int) {
   match words {
     [] | ["part", ..] => {}
     ["chords", ..] => @add_chords(words[1..], line)
-    ["forbid" | "charge" | "reward", ..] => {
+    ["forbid" | "charge" | "reward" | "allow", ..] => {
       rule = rules.parse(words, @part_names) catch e { fail Mistake { message: e.message() } }
       @rules.push(rule)
     }

@@ -35,8 +35,9 @@ pub type Feature =
   | leaps_over(Semitones, parts: List<Size>)  // each semitone too many
   | parallel(Interval, parts: List<Size>)     // each pair of parts that move together
 
-// A reward is a negative charge.
-pub type Verdict = forbid | charge(Int)
+// A reward is a negative charge. Only a missing note can be allowed, which adds candidates and
+// costs nothing.
+pub type Verdict = forbid | charge(Int) | allow
 
 pub data Rule {
   verdict: Verdict,
@@ -56,6 +57,7 @@ pub fn Rule.suits(self, part_count: Size) -> Bool {
 
 pub type RuleError =
   | bad_shape
+  | bad_allowance
   | bad_points(Text)
   | bad_semitones(Text)
   | unknown_feature
@@ -74,6 +76,7 @@ const expected_note = "expected root, second, third, fourth, fifth, sixth, seven
 pub fn RuleError.message(self) -> Text {
   match self {
     :bad_shape => "expected 'forbid ...', 'charge POINTS for ...' or 'reward POINTS for ...'"
+    :bad_allowance => "expected 'allow missing NOTE', as in 'allow missing fifth'"
     :bad_points(word) => "points are a whole number from 0 to {u32.max_value()}, not '{word}'"
     :bad_semitones(word) => "semitones are a whole number from 0 to 127, not '{word}'"
     :unknown_feature => "expected 'leaps over N', 'parallel INTERVAL', '[upper] gaps over N', "
@@ -161,6 +164,8 @@ pub fn parse(words: [Str], part_names: [Text]) -> Rule {
     ["forbid", ..] => (Verdict.forbid, 1)
     ["charge", points, "for", ..] => (Verdict.charge(parse_points(points)), 3)
     ["reward", points, "for", ..] => (Verdict.charge(-parse_points(points)), 3)
+    ["allow", "missing", ..] => (Verdict.allow, 1)
+    ["allow", ..] => fail RuleError.bad_allowance
     else => fail RuleError.bad_shape
   }
 

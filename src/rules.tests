@@ -22,13 +22,21 @@ test "a note can be missing or doubled" {
 }
 
 test "a note that's absent, unknown, given an octave or followed by more is refused" {
-  start = "{each("forbid", "charge 1 for")} {each("missing", "doubled")}"
+  start = each("forbid missing", "charge 1 for doubled", "reward 1 for missing", "allow missing")
   expect read(start) fails :no_note
   expect read("{start} tenth") fails :unknown_note("tenth")
   expect read("{start} F#4") fails :unknown_note("F#4")
   expect read("{start} in A") fails :unknown_note("in")
   expect read("{start} third in A") fails :after_note("in")
   expect read("{start} third fifth") fails :after_note("fifth")
+}
+
+test "only a missing note can be allowed" {
+  expect read("allow missing F#")
+    == Rule { verdict: :allow, feature: :spacing(:missing(:named(6))), text: "allow missing F#" }
+  expect read(
+    each("allow", "allow doubled third", "allow crossing", "allow fifth")
+  ) fails :bad_allowance
 }
 
 test "a rule on movement covers the parts that it names, or else all" {

@@ -76,18 +76,22 @@ fn any_rule(parts: Int) -> Text {
   }
 }
 
+pub fn any_note() -> Text {
+  sim.one_of([
+    "root", "third", "third", "fifth", "fifth", "seventh", "ninth", "fourth", "sixth", "C", "A#",
+  ])
+}
+
 // Half of the time, a few lines about the chords' notes.
 fn any_note_rules(points: [Int]) -> Text {
   var text = ""
   for _ in 0..sim.one_of([0, 0, 0, 1, 2, 4]) {
-    note = sim.one_of([
-      "root", "third", "third", "fifth", "fifth", "seventh", "ninth", "fourth", "sixth", "C", "A#",
-    ])
-    feature = "{sim.one_of(["missing", "doubled"])} {note}"
-    text.add(match Sim.below(4) {
+    feature = "{sim.one_of(["missing", "doubled"])} {any_note()}"
+    text.add(match Sim.below(7) {
       0 => "forbid {feature}\n"
       1 => "reward {sim.one_of(points)} for {feature}\n"
-      else => "charge {sim.one_of(points)} for {feature}\n"
+      2..=3 => "charge {sim.one_of(points)} for {feature}\n"
+      else => "allow missing {any_note()}\n"
     })
   }
 
@@ -218,6 +222,13 @@ pub fn any_hymn(parts: Int, most_chords: Int, width: Int = 19) -> Song {
   }
 
   song_of(text)
+}
+
+// Adds a line that allows a note to be missing, anywhere among the rules.
+pub fn with_allowance(take song: Song) -> Song {
+  rule = rules.parse(["allow", "missing", any_note()], []) catch e { panic("{e.message()}") }
+  song.rules.insert(Sim.below(song.rules.size + 1), rule)
+  song
 }
 
 // Makes a few of a song's chords hard to reach. Each has some part fixed near either end of its

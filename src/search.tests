@@ -71,6 +71,39 @@ test "no voicing leaves out a note if the open parts can sing them all and the b
   }
 }
 
+test "a note is only left out then if it's allowed to be, and is never the required bass" (
+  _run: u16,
+) {
+  for _ in 0..10 {
+    song = samples.with_allowance(samples.with_allowance(samples.any_singable_chord()))
+    beat = song.beat(0)
+    (tones, bass) = (model.classes(beat), model.required_bass(song, beat))
+    fixed = beat.fixed.filter_map(note => note.map(named => Int(named.pitch) % 12))
+    needed = tones.count(tone => not fixed.has(tone) or bass == tone)
+    spare = model.allowed_missing(song, beat)
+    for voicing in listed(survivors_at(song, 0).voicings) {
+      expect bass is none or voicing.min().map(lowest => lowest % 12) == bass
+      expect song.parts.size - fixed.size < needed
+        or tones.all(tone => spare.has(tone) or voicing.any(pitch => pitch % 12 == tone))
+    }
+  }
+}
+
+// How many chords are reached, and the cost if that's all of them.
+fn reach_and_cost(song: Song) -> (Int, Int?) {
+  path = cheapest_path(song) catch Unreachable(stuck) { return (stuck.beat, none) }
+  (song.order.size, path.cost)
+}
+
+test "allowing a note to be missing never raises the cost, or puts a chord out of reach" (
+  _run: u16,
+) {
+  song = if each(false, true) { samples.any_hymn(2 + Sim.below(4), 6) } else { samples.any_song() }
+  (before, after) = (reach_and_cost(song), reach_and_cost(samples.with_allowance(song)))
+  expect after.0 >= before.0
+  if before.1 is some(cost) { expect after.1 is some(lower) and lower <= cost }
+}
+
 test "with no preferences, nothing costs anything and nothing is ruled out" {
   // The parts cross, leap by a ninth and move in octaves.
   path = cheapest_path(song_of("{satb}chords (C) (D)\nSoprano C4 D5\nAlto C5 D5\nTenor C4 D4"))

@@ -2,7 +2,8 @@
 part proofs/songs
 
 import ./chords { Chord }
-import ./notes { NamedPitch, Pitch, PitchClass }
+import ./meaning
+import ./notes { NamedPitch, Note, Pitch, PitchClass }
 import ./rules { Rule, Spacing }
 import ./lexicon { Lexicon, Links, Slot, Word }
 
@@ -66,6 +67,17 @@ pub fn Song.forbids(self, spacing: Spacing) -> Bool {
   @rules.any(rule => rule.verdict is :forbid and rule.feature == :spacing(spacing))
 }
 
+// Whether one of the chord's tones may be left out, however many parts are open.
+pub fn Song.allows_missing(self, chord: Chord, tone: Note) -> Bool {
+  claim result == meaning.may_be_missing(self, chord, tone)
+
+  @rules.any(
+    rule => rule.verdict is :allow
+      and rule.feature is :spacing(:missing(selector))
+      and chord.selects(selector, tone)
+  )
+}
+
 // The note that has to be the chord's lowest, if one has to be.
 pub fn Song.required_bass(self, chord: Chord) -> PitchClass? {
   if chord.bass is some(bass) { return bass.class() }
@@ -76,7 +88,7 @@ pub type SongError = not_text | no_parts | no_chords | on_line(Int, Text)
 
 type Mistake { message: Text }
 
-const keywords: List<Text> = ["part", "chords", "forbid", "charge", "reward"]
+const keywords: List<Text> = ["part", "chords", "forbid", "charge", "reward", "allow"]
 
 // A comment starts with a word that starts with #, since a # inside a word is a sharp.
 fn words_of(line: Str) -> List<Str> {
@@ -338,7 +350,7 @@ fn Reader.add_other_line(edit self, line: [Word]) {
   texts = line.map(word => @lexicon.text(word))
   match texts[0][..] {
     "part" => {}
-    "forbid" | "charge" | "reward" => {
+    "forbid" | "charge" | "reward" | "allow" => {
       rule = rules.parse(texts.map(text => text[..]), @part_names) catch e {
         fail Mistake { message: e.message() }
       }

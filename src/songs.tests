@@ -50,12 +50,17 @@ test "a mistake is reported with its line" {
     ("part Mid C3", "line 3: expected 'part NAME LOWEST HIGHEST', as in 'part Alto G3 D5'"),
     ("part Low C3 C4", "line 3: the name 'Low' is taken"),
     ("part chords C3 C4", "line 3: the name 'chords' is taken"),
+    ("part allow C3 C4", "line 3: the name 'allow' is taken"),
+    ("allow doubled third", "line 3: expected 'allow missing NOTE', as in 'allow missing fifth'"),
     ("part Mid\u{1b} C3 C4", "line 3: the name 'Mid\u{1b}' has a control character"),
     ("part Mid C4 C3", "line 3: a range goes upward, but C4 is above C3"),
     ("chords", "line 3: expected some chords"),
     ("chords C H", "line 3: 'H' isn't a chord, such as Gm7, F/C or (C,E,Bb)"),
     ("High C4", "line 3: fixed notes go under a line of chords"),
-    ("Mid C4", "line 3: 'Mid' isn't a part's name, or one of part, chords, forbid, charge, reward"),
+    (
+      "Mid C4",
+      "line 3: 'Mid' isn't a part's name, or one of part, chords, forbid, charge, reward, allow",
+    ),
     ("chords C\nHigh E", "line 4: 'E' isn't a pitch from C-1 to G9, such as C4 or Bb3"),
     ("chords C\nLow .\nLow C3", "line 5: Low already has a line here"),
     (
@@ -80,7 +85,7 @@ test "a mistake is reported with its line" {
 test "any jumble of words is either a song or a mistake" (size: u8) {
   vocabulary =
     "\npart \nchords \nforbid \ncharge \nHigh \nLow for in leaps parallel gaps over thirds "
-      + "High Low 0 99999999999999999999 C C4 F#m7/E (C,é) . # é"
+      + "\nallow missing doubled third High Low 0 99999999999999999999 C C4 F#m7/E (C,é) . # é"
 
   words = vocabulary.split(' ').list()
   var text = "{duet}chords C\n"

@@ -187,6 +187,7 @@ inline fn judge(
     match rule.verdict {
       :forbid => keep &= masks.bitmask_x16(k => counts[k] == 0)
       :charge(points) => for k in 0..lanes { prices[k] += points * counts[k] }
+      :allow => {}
     }
   }
 

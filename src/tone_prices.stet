@@ -18,6 +18,7 @@ fn Toll.add(edit self, verdict: Verdict) {
   match verdict {
     :forbid => @is_forbidden = true
     :charge(points) => @points += points
+    :allow => {}
   }
 }
 

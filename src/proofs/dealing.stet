@@ -36,9 +36,14 @@ spec fn Demand.count(self, voicing: [u8]) -> Int {
   sung_among(@classes, voicing) + Int(@doubling is some(doubling) and doubling.is_in(voicing))
 }
 
+spec fn Demand.has_enough(self, voicing: [u8]) -> Bool {
+  @count(voicing) >= @at_least
+    or (@leeway is some(leeway) and sung_among(leeway.classes, voicing) >= leeway.at_least)
+}
+
 spec fn Demand.is_met(self, voicing: [u8]) -> Bool {
   last = voicing.size - 1
-  @count(voicing) >= @at_least
+  @has_enough(voicing)
     and (not @in_order or meaning.pitch_of(voicing, last) <= meaning.pitch_of(voicing, last - 1))
 }
 
@@ -154,7 +159,7 @@ proof fn at_the_end(song: Song, beat: Beat, final: Demand, voicing: [u8]) {
   require beat.fixed.size == song.parts.size
   claim final.count(voicing) >= final.at_least
 
-  if meaning.is_complete(beat.chord, voicing) { return }
+  if meaning.is_full(song, beat.chord, voicing) { return }
 
   if range_list(0, voicing.size).first_where(
     part => (beat.fixed.get(part) is some(fixed) and fixed is none)
