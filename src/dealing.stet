@@ -172,7 +172,7 @@ inline fn count_doubling(edit counts: Row, block: [Row], doubling: Doubling) {
 inline fn full_lanes(block: [Row], demand: Demand, edit classes: [Row]) -> Mask {
   proved require rows.are_pitches(block), classes.size == block.size
   claim every k in 0..lanes {
-    rows.has(result, k) == demand.has_enough(rows.lane(block, k))
+    rows.has(result, k) == demand.has_enough(rows.lane(block, k), 0)
   }
 
   for part, row in block {
@@ -184,8 +184,8 @@ inline fn full_lanes(block: [Row], demand: Demand, edit classes: [Row]) -> Mask 
   }
 
   prove every k in 0..lanes {
-    every class in demand.classes {
-      rows.lane(classes, k).has(class) == meaning.is_sung(rows.lane(block, k), class)
+    every class in 0..12 {
+      rows.lane(classes, k).has(u8(class)) == meaning.is_sung(rows.lane(block, k), class)
     }
   }
 
@@ -309,6 +309,8 @@ pub fn unsung(beat: Beat) -> List<PitchClass> {
 
 // `classes` are the beat's unsung ones.
 fn leeway_at(song: Song, beat: Beat, classes: [PitchClass]) -> Leeway? {
+  claim if are_unsung(beat, classes) { is_leeway(song, beat, classes, result) }
+
   needed = classes.filter(
     class => not beat.chord.tones.any(
       tone => tone.class() == class and song.allows_missing(beat.chord, tone)

@@ -36,14 +36,15 @@ spec fn Demand.count(self, voicing: [u8]) -> Int {
   sung_among(@classes, voicing) + Int(@doubling is some(doubling) and doubling.is_in(voicing))
 }
 
-spec fn Demand.has_enough(self, voicing: [u8]) -> Bool {
-  @count(voicing) >= @at_least
-    or (@leeway is some(leeway) and sung_among(leeway.classes, voicing) >= leeway.at_least)
+// It would have enough classes with `more` of them.
+spec fn Demand.has_enough(self, voicing: [u8], more: Int) -> Bool {
+  @count(voicing) + more >= @at_least
+    or (@leeway is some(leeway) and sung_among(leeway.classes, voicing) + more >= leeway.at_least)
 }
 
 spec fn Demand.is_met(self, voicing: [u8]) -> Bool {
   last = voicing.size - 1
-  @has_enough(voicing)
+  @has_enough(voicing, 0)
     and (not @in_order or meaning.pitch_of(voicing, last) <= meaning.pitch_of(voicing, last - 1))
 }
 
@@ -82,10 +83,14 @@ proof fn every_pair(
   }
 }
 
-spec fn are_unsung(beat: Beat, classes: [PitchClass]) -> Bool {
-  (every at, class in classes {
+spec fn are_distinct(classes: [PitchClass]) -> Bool {
+  every at, class in classes {
     every earlier in 0..at { classes[earlier] != class }
-  })
+  }
+}
+
+spec fn are_unsung(beat: Beat, classes: [PitchClass]) -> Bool {
+  are_distinct(classes)
     and (every class in classes {
       meaning.is_tone(beat.chord, class) and not meaning.is_fixed(beat, class)
     })
@@ -93,6 +98,20 @@ spec fn are_unsung(beat: Beat, classes: [PitchClass]) -> Bool {
       meaning.is_fixed(beat, meaning.class_of(tone))
         or any class in classes { class == meaning.class_of(tone) }
     }
+}
+
+// No fixed note has these tones, and none of them may be missing.
+spec fn are_needed(song: Song, beat: Beat, classes: [PitchClass]) -> Bool {
+  are_distinct(classes) and every class in classes {
+    not meaning.is_fixed(beat, class) and any tone in beat.chord.tones {
+      meaning.class_of(tone) == class and not meaning.may_be_missing(song, beat.chord, tone)
+    }
+  }
+}
+
+spec fn is_leeway(song: Song, beat: Beat, classes: [PitchClass], leeway: Leeway?) -> Bool {
+  own = leeway else return are_needed(song, beat, classes)
+  are_needed(song, beat, own.classes) and own.at_least == own.classes.size
 }
 
 spec fn open_parts(beat: Beat, end: Int) -> Int {
@@ -104,6 +123,7 @@ spec fn open_parts(beat: Beat, end: Int) -> Int {
 spec fn is_final(song: Song, beat: Beat, demand: Demand) -> Bool {
   open = open_parts(beat, beat.fixed.size)
   are_unsung(beat, demand.classes)
+    and is_leeway(song, beat, demand.classes, demand.leeway)
     and demand.at_least == min(demand.classes.size, open)
     and demand.in_order == (any rule in song.rules {
       rule.verdict is :forbid and rule.feature is :spacing(:crossing)
@@ -122,9 +142,7 @@ spec fn sung_among(classes: [PitchClass], voicing: [u8]) -> Int {
 // One more part adds its class, if that's wanted and new.
 proof fn one_more_part(classes: [PitchClass], voicing: [u8], part: Int) {
   require 0 <= part < voicing.size
-  require every at, class in classes {
-    every earlier in 0..at { classes[earlier] != class }
-  }
+  require are_distinct(classes)
 
   spec own = voicing[part] % 12
   claim sung_among(classes, voicing[..part + 1])
@@ -157,7 +175,7 @@ proof fn each_brings_one(beat: Beat, classes: [PitchClass], voicing: [u8], doubl
 proof fn at_the_end(song: Song, beat: Beat, final: Demand, voicing: [u8]) {
   require is_final(song, beat, final), meaning.is_candidate(song, beat, voicing)
   require beat.fixed.size == song.parts.size
-  claim final.count(voicing) >= final.at_least
+  claim final.has_enough(voicing, 0)
 
   if meaning.is_full(song, beat.chord, voicing) { return }
 
@@ -178,8 +196,13 @@ proof fn at_most_one(song: Song, beat: Beat, final: Demand, voicing: [u8], part:
   require 0 <= part < voicing.size == beat.fixed.size
   claim final.count(voicing[..part + 1])
     <= final.count(voicing[..part]) + Int(beat.fixed[part] is none)
+  claim if final.leeway is some(leeway) {
+    sung_among(leeway.classes, voicing[..part + 1])
+      <= sung_among(leeway.classes, voicing[..part]) + Int(beat.fixed[part] is none)
+  }
 
   one_more_part(final.classes, voicing, part)
+  if final.leeway is some(leeway) { one_more_part(leeway.classes, voicing, part) }
 }
 
 // So the first parts of a candidate are never dropped as a dead end.
@@ -187,8 +210,7 @@ proof fn on_the_way(song: Song, beat: Beat, final: Demand, voicing: [u8], end: I
   require is_final(song, beat, final), meaning.is_candidate(song, beat, voicing)
   require 0 <= end <= beat.fixed.size == song.parts.size
   decreases voicing.size - end
-  claim final.count(voicing[..end])
-    >= final.at_least - (open_parts(beat, voicing.size) - open_parts(beat, end))
+  claim final.has_enough(voicing[..end], open_parts(beat, voicing.size) - open_parts(beat, end))
 
   if end == voicing.size {
     at_the_end(song, beat, final, voicing)

@@ -8,6 +8,19 @@ spec fn is_sorting(block: [Row], sorted: [Row]) -> Bool {
 proof fn count_is_limited(spacing: Spacing, chord: Chord, voicing: [u8]) {
   require voicing.size > 0, every pitch in voicing { pitch <= 127 }
   claim meaning.spacing_count(spacing, chord, voicing) <= 127 * voicing.size
+
+  pigeonhole_in_range(chord.tones, tone => meaning.class_of(tone), 0, 12)
+  match spacing {
+    :missing(note) =>
+      sum_bounds(chord.tones, tone => meaning.times_missing(note, chord, voicing, tone), 0, 1)
+    :doubled(note) => sum_bounds(
+      chord.tones,
+      tone => meaning.times_doubled(note, chord, voicing, tone),
+      0,
+      voicing.size,
+    )
+    else => {}
+  }
 }
 
 proof fn price_is_limited(preferences: [Rule], chord: Chord, voicing: [u8]) {
