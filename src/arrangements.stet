@@ -6,7 +6,7 @@ import ./meaning
 import ./paths { Path }
 import ./rules { Feature, Rule }
 import ./search { Unreachable }
-import ./songs { Song }
+import ./songs { Beat, Song }
 import ./tally
 
 // What one rule added to the cost.
@@ -117,6 +117,13 @@ pub fn arrange(song: Song) -> Arrangement {
 
   claim if succeeds { meaning.has_nothing_forbidden(song, result.path) }
 
+  // Rule 10, whatever is allowed to be missing.
+  claim if succeeds {
+    every at in 0..song.order.size {
+      meaning.is_on_its_bass(song, song.kinds[song.order[at]].chord, meaning.sung(result.path, at))
+    }
+  }
+
   // Rule 4, for each song that the faster searches give up on.
   claim if succeeds {
     search.fast_path(song) returned _
@@ -133,5 +140,31 @@ pub fn arrange(song: Song) -> Arrangement {
   }
 
   charges = audit(song, path, song.order.size) else panic("the search's path doesn't fit the song")
+  prove every at in 0..song.order.size {
+    meaning.is_on_its_bass(song, song.kinds[song.order[at]].chord, meaning.sung(path, at))
+  } by {
+    on_its_bass(song, path, at)
+  }
+
   Arrangement { path, charges }
+}
+
+// Rule 9. `freer` is the song with an `allow` line added, as its rule number `at`. Whatever could
+// be sung before still can, at the same cost. So no chord goes out of reach, and the least cost is
+// no higher.
+pub proof fn allowing_does_no_harm(song: Song, freer: Song, at: Size, path: Path, beats: Size) {
+  require freer.parts == song.parts, freer.kinds == song.kinds, freer.order == song.order
+  require at < freer.rules.size, freer.rules[at].verdict is :allow
+  require song.rules == freer.rules[..at] + freer.rules[at + 1..]
+  require meaning.is_arrangement(song, path, beats)
+  claim meaning.is_arrangement(freer, path, beats)
+  claim meaning.cost(freer, path) == meaning.cost(song, path)
+
+  prove every rule in song.rules { freer.rules.has(rule) }
+  prove every rule in freer.rules { rule.verdict is :allow or song.rules.has(rule) }
+  prove every beat in 0..beats {
+    meaning.is_candidate(freer, song.kinds[song.order[beat]], meaning.sung(path, beat))
+  } by {
+    still_a_candidate(song, freer, song.kinds[song.order[beat]], meaning.sung(path, beat))
+  }
 }

@@ -63,6 +63,15 @@ pub spec fn has_its_bass(chord: Chord, voicing: [u8]) -> Bool {
   }
 }
 
+// The lowest note is the required bass, if there is one.
+pub spec fn is_on_its_bass(song: Song, chord: Chord, voicing: [u8]) -> Bool {
+  every class in 0..12 {
+    not is_required_bass(song, chord, class) or any lowest in voicing {
+      lowest % 12 == class and every pitch in voicing { lowest <= pitch }
+    }
+  }
+}
+
 pub spec fn may_be_missing(song: Song, chord: Chord, tone: Note) -> Bool {
   any rule in song.rules {
     rule.verdict is :allow

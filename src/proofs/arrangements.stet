@@ -25,3 +25,23 @@ proof fn none_anywhere(song: Song, path: Path, feature: Feature) {
   no_term_exceeds_sum(0, path.steps.size, at => meaning.count_in(song, path, feature, at))
   no_term_exceeds_sum(1, path.steps.size, at => meaning.count_into(path, feature, at))
 }
+
+proof fn on_its_bass(song: Song, path: Path, at: Int) {
+  require meaning.is_arrangement(song, path, song.order.size), 0 <= at < song.order.size
+  claim meaning.is_on_its_bass(song, song.kinds[song.order[at]].chord, meaning.sung(path, at))
+
+  spec voicing = meaning.sung(path, at)
+  prove voicing.has(voicing.sorted()[0]) and every pitch in voicing { voicing.sorted()[0] <= pitch }
+}
+
+proof fn still_a_candidate(song: Song, freer: Song, beat: Beat, voicing: [u8]) {
+  require freer.parts == song.parts, meaning.is_candidate(song, beat, voicing)
+  require every rule in song.rules { freer.rules.has(rule) }
+  require every rule in freer.rules { rule.verdict is :allow or song.rules.has(rule) }
+  claim meaning.is_candidate(freer, beat, voicing)
+
+  prove every class: Int {
+    meaning.is_required_bass(freer, beat.chord, class)
+      == meaning.is_required_bass(song, beat.chord, class)
+  }
+}
