@@ -83,6 +83,18 @@ const shelves: List<Shelf> = [
     style: Style { parts: (3, 6), chords: (1000, 2500), repeats: true },
     at_least: Finished { small: 19, large: 22, fast: 26 },
   },
+  Shelf {
+    name: "missing and doubled notes",
+    songs: 2000,
+    style: Style { parts: (2, 6), chords: (1, 12), has_low_melody: true, has_note_rules: true },
+    at_least: Finished { small: 1540, large: 1380, fast: 1720 },
+  },
+  Shelf {
+    name: "large choirs that pay dearly for them",
+    songs: 100,
+    style: Style { parts: (6, 8), chords: (2, 40), most_points: 60, has_note_rules: true },
+    at_least: Finished { small: 0, large: 60, fast: 60 },
+  },
 ]
 
 data Difference { search: Text }

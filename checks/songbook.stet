@@ -13,6 +13,7 @@ pub data Style {
   repeats: Bool = false,    // Whether a few chords go round and round, so that paths don't merge.
   // Whether any part may have the melody, which is then often on a required bass, at its lowest.
   has_low_melody: Bool = false,
+  has_note_rules: Bool = false,  // Whether there are lines about missing and doubled notes.
 }
 
 fn pick<T: Copy>(edit rng: Rng, items: [T]) -> T { rng.choice(items) else panic("there's an item") }
@@ -60,6 +61,18 @@ fn any_rule(edit rng: Rng, style: Style, parts: Int) -> Text {
   }
 }
 
+fn any_note_rule(edit rng: Rng, style: Style) -> Text {
+  note = pick(edit rng, "root third third fifth fifth seventh fourth E A#".words().list())
+  feature = "{pick(edit rng, ["missing", "doubled", "doubled"])} {note}"
+  points = rng.between(1, pick(edit rng, [3, style.most_points]))
+  match rng.below(10) {
+    0..=3 => "allow missing {note}"
+    4..=7 => "charge {points} for {feature}"
+    8 => "reward {points} for {feature}"
+    else => "forbid {feature}"
+  }
+}
+
 // One of the chord's notes that's near `last`, and now and then a passing note.
 fn next_note(edit rng: Rng, chord: Chord, last: Int, low: Int, high: Int) -> Int {
   near = List.filled_by(9, step => last + step - 4).filter(pitch => low <= pitch <= high)
@@ -81,6 +94,9 @@ pub fn song(style: Style, seed: Int) -> Text {
   if style.has_low_melody { text.add("forbid inversions\n") }
   if rng.below(8) > 0 { text.add("charge 1 for leaps over {rng.below(4)}\n") }
   for _ in 0..rng.below(9) { text.add("{any_rule(edit rng, style, parts)}\n") }
+  if style.has_note_rules {
+    for _ in 0..rng.between(1, 5) { text.add("{any_note_rule(edit rng, style)}\n") }
+  }
 
   symbols = rng.sample("F Bb C Dm Gm Am C7 Gm7 Fmaj7 Edim Csus4 F/A C/G".words().list(), 7)
   count = rng.between(style.chords.0, style.chords.1)

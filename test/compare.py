@@ -15,6 +15,13 @@ CHORDS = {
     "C": [0, 4, 7], "F": [5, 9, 0], "G7": [7, 11, 2, 5], "Dm": [2, 5, 9], "Bb5": [10, 5],
     "F#dim7": [6, 9, 0, 3], "C/G": [0, 4, 7], "F/G": [5, 9, 0, 7], "(Cb,E#)": [11, 5],
 }
+# What each of those chords' notes is called, in the same order.
+DEGREES = {
+    "C": "root third fifth", "F": "root third fifth", "G7": "root third fifth seventh",
+    "Dm": "root third fifth", "Bb5": "root fifth", "F#dim7": "root third - seventh",
+    "C/G": "root third fifth", "F/G": "root third fifth second", "(Cb,E#)": "root third",
+}
+NOTES = "root root third third fifth fifth seventh second ninth sixth C E# Gb G".split()
 INTERVALS = (
     "octaves seconds seconds thirds thirds fourths tritones fifths sixths sixths sevenths sevenths"
 ).split()
@@ -59,11 +66,34 @@ def any_feature(rng, parts):
     ])
 
 
+def fitting(note, chord):
+    if note[0].isupper():
+        return {pitch_of(note + "4") % 12} & set(CHORDS[chord])
+    degree = "second" if note == "ninth" else note
+    return {tone for tone, word in zip(CHORDS[chord], DEGREES[chord].split()) if word == degree}
+
+
+def any_note_feature(rng):
+    note = rng.choice(NOTES)
+
+    def singers(chord, voicing):
+        return [sum(p % 12 == tone for p in voicing) for tone in fitting(note, chord)]
+
+    return rng.choice([
+        (f"missing {note}", lambda c, v: singers(c, v).count(0)),
+        (f"doubled {note}", lambda c, v: sum(n - 1 for n in singers(c, v) if n)),
+    ])
+
+
 def cost(rules, *args):
     counts = [(points, count(*args)) for points, count in rules]
     if any(points is None and count for points, count in counts):
         return None
     return sum(points * count for points, count in counts if count)
+
+
+def verb_for(points):
+    return {None: "forbid", -2: "reward 2 for"}.get(points, f"charge {points} for")
 
 
 def required_bass(chord, forbids_inversions):
@@ -72,8 +102,9 @@ def required_bass(chord, forbids_inversions):
     return CHORDS[chord][0] if forbids_inversions else None
 
 
-def candidates(ranges, chord, bass, fixed):
+def candidates(ranges, chord, bass, fixed, allowed):
     tones = set(CHORDS[chord])
+    needed = tones.difference(*(fitting(note, chord) for note in allowed))
     choices = [
         [p for p in pitches if (p == note if note else p % 12 in tones)]
         for pitches, note in zip(ranges, fixed)]
@@ -94,6 +125,7 @@ def candidates(ranges, chord, bass, fixed):
         v for v in itertools.product(*choices)
         if bass in (None, min(v) % 12)
         and (is_dealt(v, fixed.count(None))
+             or needed <= {p % 12 for p in v}
              or doubles_bass(v) and is_dealt(v, fixed.count(None) - 1))]
 
 
@@ -117,20 +149,21 @@ def solve(chords, layers, spacing, moving):
     return min(reached.values())
 
 
-def compare(seed, fixed_bass):
+def compare(seed, fixed_bass, has_note_rules):
     """`fixed_bass` says where to fix each required bass: high in the top part, or low in any."""
     rng = random.Random(seed)
-    parts = rng.randint(2, 5)
+    # Allowing a note to be missing multiplies the moves that have to be tried.
+    widths = [36, 20, 14] if has_note_rules else [50, 25, 18, 14]
+    parts = rng.randint(2, len(widths) + 1)
     lows = [60 - 5 * part + rng.randrange(4) for part in range(parts)]
-    ranges = [range(low, low + [50, 25, 18, 14][parts - 2]) for low in lows]
+    ranges = [range(low, low + widths[parts - 2]) for low in lows]
     lines = [f"part P{i} {name_of(r[0])} {name_of(r[-1])}" for i, r in enumerate(ranges)]
 
     spacing, moving = [], []
     for _ in range(rng.randrange(7)):
         words, in_voicing, in_move = any_feature(rng, parts)
         points = rng.choice([None, 1, 3, 1000, 2 if "leaps" in words else -2])
-        verb = {None: "forbid", -2: "reward 2 for"}.get(points, f"charge {points} for")
-        lines.append(f"{verb} {words}")
+        lines.append(f"{verb_for(points)} {words}")
         (spacing if in_voicing else moving).append((points, in_voicing or in_move))
 
     chords = rng.choices(list(CHORDS), k=rng.randint(1, 6))
@@ -143,6 +176,16 @@ def compare(seed, fixed_bass):
             part, end = (0, max) if fixed_bass == "high" else (rng.randrange(parts), min)
             notes[part] = end((p for p in ranges[part] if p % 12 == bass), default=notes[part])
 
+    allowed = []
+    if has_note_rules:
+        allowed = rng.sample(NOTES, rng.randrange(4))
+        lines += [f"allow missing {note}" for note in allowed]
+        for _ in range(rng.randrange(4)):
+            words, in_voicing = any_note_feature(rng)
+            points = rng.choice([None, 1, 3, 20, 1000, -2])
+            lines.append(f"{verb_for(points)} {words}")
+            spacing.append((points, in_voicing))
+
     lines.append("chords " + " ".join(chords))
     for part, notes in enumerate(zip(*fixed)):
         lines.append(f"P{part} " + " ".join(name_of(p) if p else "." for p in notes))
@@ -150,7 +193,7 @@ def compare(seed, fixed_bass):
     song = "\n".join(lines)
     run = subprocess.run([os.environ["PROGRAM"]], input=song, capture_output=True, text=True)
     shown = f"seed {seed}:\n{song}\n\n{run.stdout}{run.stderr}"
-    layers = [candidates(ranges, *beat) for beat in zip(chords, basses, fixed)]
+    layers = [candidates(ranges, *beat, allowed) for beat in zip(chords, basses, fixed)]
     best = solve(chords, layers, spacing, moving)
     if isinstance(best, int):
         assert run.returncode == 1 and run.stderr.startswith(f"voicer: chord {best} ("), shown
@@ -161,11 +204,14 @@ def compare(seed, fixed_bass):
     path = list(zip(*rows))
     assert len(path) == len(chords) and all(v in layer for v, layer in zip(path, layers)), shown
     assert solve(chords, [[v] for v in path], spacing, moving) == best, shown
+    for note in allowed:
+        times = sum(len(fitting(note, c) - {p % 12 for p in v}) for c, v in zip(chords, path))
+        assert f" 0  allow missing {note} (x{times})\n" in run.stdout, shown
     return True
 
 
 songs = int(sys.argv[1]) if len(sys.argv) > 1 else 200
-for fixed_bass in None, "high", "low":
-    voiced = sum(compare(seed, fixed_bass) for seed in range(songs))
+for has_note_rules, fixed_bass in itertools.product([False, True], [None, "high", "low"]):
+    voiced = sum(compare(seed, fixed_bass, has_note_rules) for seed in range(songs))
     print(f"{voiced} songs were voiced, and {songs - voiced} had a chord that can't be reached")
     assert songs / 2 < voiced < songs
