@@ -20,6 +20,10 @@ TIMES, SPARE_SECONDS = 4, 0.1
 # A chord with more notes than the faster searches take in a large choir.
 CLUSTER = "chords (C,C#,D,D#,E,F,F#,G,G#,A,A#,B)\n"
 
+# Only the chords that are meant to be mistakes have these notes.
+UNDOUBLED = "allow missing fifth\nforbid doubled F#\nforbid doubled G#\nforbid doubled C#\n"
+UNMISSED = "allow missing G#\nforbid missing G#\n"
+
 
 def chord(symbol, fixed):
     return f"chords {symbol}\n" + "".join(f"{part} {note}\n" for part, note in fixed.items())
@@ -39,6 +43,13 @@ def mistakes(rng, choir):
     ]:
         held = {top: "C5"}
         yield chord("F", held) + chord("F", held | before), chord(symbol, held | fixed), reason
+
+    for rules, symbol, fixed in [
+        (UNDOUBLED, "D", {top: "F#5", bottom: "F#3"}),
+        (UNDOUBLED, "F#sus2", {top: "F#5"}),
+        (UNMISSED, "E", {part: "B3" for part in choir} | {top: "B4"}),
+    ]:
+        yield rules + 2 * chord("F", {top: "C5"}), chord(symbol, fixed), "no voicing"
 
 
 def run(text):
