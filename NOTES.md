@@ -1,7 +1,13 @@
 # Notes
 
 ## Open questions
-None.
+- Must eight parts sing 2,000 chords in under a second with *any* rules on missing and doubled notes?
+  I took it that README.md's limits on the large search still stand, as they do for any other rule.
+  These lines can take a song past them, and it then takes from 5 to 20 seconds or so:
+  - High charges for doubling, with a limit on leaps that makes some chord pay over a hundred more
+    than its cheapest voicing would, such as 50 each for thirds and fifths with no leap over 4.
+  - A charge of 3, say, among rules whose points were all tens, which ends their common factor.
+  - An `allow` in a song that already had so many equally cheap paths that it was slow.
 
 ## Rules that always hold
 1. A note that I fixed is never changed.

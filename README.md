@@ -76,8 +76,26 @@ A rule is `forbid X`, `charge POINTS for X` or `reward POINTS for X`. Sizes are 
 | `spread over N` | Each semitone too many from the lowest pitch to the highest. |
 | `crossing` | Each part that sings above the one listed just before it. |
 | `inversions` | Each chord with no slash whose lowest note isn't its root. |
+| `missing NOTE` | Each such note of the chord that nobody sings. |
+| `doubled NOTE` | Each part after the first that sings such a note, in any octave or in unison. |
 
 A rule on leaps or parallels can end with the parts that it's for, as in `in Alto Tenor`.
+
+NOTE is `root`, `second` (or `ninth`), `third`, `fourth`, `fifth`, `sixth` or `seventh`. Count
+letters up from the root, as the chord spells its notes, so C/Bb has a seventh, (C,E,A#) has a sixth
+and Csus4 has no third. `root` and `fifth` mean only the root itself and its perfect fifth, so Bdim
+has no `fifth`. NOTE can also be a name with no octave, such as `F#`, which is that note in each
+chord that has it, however it's spelled there. If NOTE fits two of a chord's notes it covers each,
+and if it fits none, the rule does nothing at that chord. Fixed notes count too, by their pitch.
+
+`allow missing NOTE` lets that note be left out, however many parts are open. It costs nothing, and
+is listed under the cost with how often the note is missing. Your rules still apply, so this leaves
+out a third only where that saves 20 points, or there's no other way:
+
+```
+allow missing third
+charge 20 for missing third
+```
 
 ## How it chooses
 A chord's candidates are the ways for the open parts to sing its notes within their ranges. The
@@ -87,7 +105,9 @@ A chord's *required bass* is the note after its slash. With no slash, it's the r
 `forbid inversions`. Otherwise there's none, even if you charge for inversions.
 
 No note is left out while there are enough open parts for all the notes that you haven't fixed, and
-for the required bass too. So a note is left out in just two cases:
+for the required bass too, unless you allowed it. So a note is left out in just three cases:
+- **Every note that's left out is one that you allowed to be missing.** The open parts may then sing
+  any of the chord's notes, and double any. A required bass is still the lowest note.
 - **There are fewer open parts than notes that nobody has yet.** Each then takes a different one.
 - **An open part doubles the required bass, and the others are too few for the rest.** If a fixed
   note already sings the required bass, in any octave, an open part may sing it again as the lowest
@@ -98,9 +118,10 @@ Only one part doubles the bass in that way. It's below every fixed note, or else
 lowest, if it's listed after a part that's fixed on that pitch. So a Bass can join a Tenor that you
 fixed on C3 in F/C, but a Tenor can't drop the seventh of C7/G to join a Bass that you fixed on G3.
 
-A chord is refused if there are enough open parts but they can't reach its notes. With `forbid
-crossing`, F/C on a second Tenor's C3 is refused if the other three parts are open. The Baritone and
-the Bass can only sing that C3, and the first Tenor can't sing both F and A.
+A chord is refused if there are enough open parts but they can't reach the notes that it needs.
+With `forbid crossing`, F/C on a second Tenor's C3 is refused if the other three parts are open. The
+Baritone and the Bass can only sing that C3, and the first Tenor can't sing both F and A. With
+`allow missing root`, he sings the A.
 
 The cost, and then the movement, decides which notes are left out, and whether to double the bass
 where the chord could be sung either way.
@@ -135,6 +156,10 @@ there if one chord has to cost over a hundred times the points' common factor, i
 about the same, or if the grids would take over 512 MB, going by the song's average chord. A move
 between chords that have different parts open may take about as much again before it gives up.
 
+Rules on missing and doubled notes take a large choir little more time, even rewards. What every
+voicing of a chord has to pay for them doesn't count toward that hundred (src/tone_prices.stet), so
+their points can be high. What a tight limit on leaps makes it pay beyond that does count.
+
 A chord that can't be reached is named quickly in two cases, which src/snags.stet looks for:
 - It has no voicing at all, as when a fixed note is out of range.
 - A part is fixed in it and in the chord before, and you forbade the leap between those notes.
@@ -158,8 +183,8 @@ the runs that finish, and don't rule out a panic.
 **Checked on every run.** If one of these failed, the program would stop with no result. It's proved
 that the checks are right, and that no result skips them (src/arrangements.stet).
 - Fixed notes are unchanged, every part is in range, and nothing that you forbade is there.
-- A slash's bass is the lowest note, and open parts sing only the chord's notes. A note is left out
-  only in the two cases above.
+- A required bass is the lowest note, and open parts sing only the chord's notes. A note is left out
+  only in the three cases above.
 - The cost is the sum of your rules' charges and nothing else. Each rule's line and the movement are
   right too.
 - If a chord is named as unreachable, all the chords before it can be sung.
@@ -171,6 +196,9 @@ that the checks are right, and that no result skips them (src/arrangements.stet)
   and moves less. Its sums never wrap in a song whose points aren't refused, and its bounds never
   exceed a true score. This and the last rely on the sorting network, whose output is checked each
   time that the plain search uses it.
+- Any way to sing a song, or its first chords, is still one after you add an `allow` line, and costs
+  the same. So that line never puts a chord out of reach, or raises the least cost. That a faster
+  search then finds the least cost is only tested.
 - A song is refused for its points only if a bound on its sums doesn't fit in 64 bits. That bound
   has every rule counting all that it could at every chord, so the true sums may be far smaller.
 - The small search's scores never wrap. That relies on their ranges, which are checked as each row
@@ -186,7 +214,7 @@ that the checks are right, and that no result skips them (src/arrangements.stet)
 
 **Only tested.**
 - That no arrangement is cheaper when one of the two faster searches takes the song, as they do most
-  songs. checks/searches.stet compares them with the plain one, note for note, on over 6,000
+  songs. checks/searches.stet compares them with the plain one, note for note, on over 8,000
   generated songs with up to 17 parts or 12,000 chords. It fails if either gives up on too many.
   Other tests raise the points to the most that each will take.
 - That the definitions are the ones that you'd expect, and so that a fixed note on the required bass
@@ -196,6 +224,8 @@ that the checks are right, and that no result skips them (src/arrangements.stet)
 - That a chord with no voicing, or a forbidden leap between fixed notes, is named quickly, and with
   the reason that the plain search would give. test/mistakes.py holds the time to four times that of
   voicing the chords before it, plus 0.1 s.
+- That eight parts sing 2,000 chords in under a second with rules on missing and doubled notes.
+  test/doubling.py tries six sets of them.
 - Cutting a file into batches, lines and words, and parsing each chord, pitch and rule. Likewise,
   choosing the beats for each printed line, that a note's name reads back as its pitch, and the
   printing of the totals and the messages. Reading and printing are compared with plain versions,
