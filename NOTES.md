@@ -3,7 +3,7 @@
 ## Open questions
 - Must eight parts sing 2,000 chords in under a second with *any* rules on missing and doubled notes?
   I took it that README.md's limits on the large search still stand, as they do for any other rule.
-  These lines can take a song past them, and it then takes from 5 to 20 seconds or so:
+  These lines can take a song past them, and it then takes 5 to 10 seconds on four cores:
   - High charges for doubling, with a limit on leaps that makes some chord pay over a hundred more
     than its cheapest voicing would, such as 50 each for thirds and fifths with no leap over 4.
   - A charge of 3, say, among rules whose points were all tens, which ends their common factor.

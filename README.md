@@ -156,9 +156,9 @@ there if one chord has to cost over a hundred times the points' common factor, i
 about the same, or if the grids would take over 512 MB, going by the song's average chord. A move
 between chords that have different parts open may take about as much again before it gives up.
 
-Rules on missing and doubled notes take a large choir little more time, even rewards. What every
-voicing of a chord has to pay for them doesn't count toward that hundred (src/tone_prices.stet), so
-their points can be high. What a tight limit on leaps makes it pay beyond that does count.
+The large search takes rules on missing and doubled notes, even rewards. What every voicing of a
+chord has to pay for them doesn't count toward that hundred (src/tone_prices.stet), so their points
+can be high. What a tight limit on leaps makes it pay beyond that does count.
 
 A chord that can't be reached is named quickly in two cases, which src/snags.stet looks for:
 - It has no voicing at all, as when a fixed note is out of range.

@@ -6,7 +6,7 @@ import ./meaning
 import ./paths { Path }
 import ./rules { Feature, Rule }
 import ./search { Unreachable }
-import ./songs { Beat, Song }
+import ./songs { Song }
 import ./tally
 
 // What one rule added to the cost.
@@ -160,11 +160,8 @@ pub proof fn allowing_does_no_harm(song: Song, freer: Song, at: Size, path: Path
   claim meaning.is_arrangement(freer, path, beats)
   claim meaning.cost(freer, path) == meaning.cost(song, path)
 
-  prove every rule in song.rules { freer.rules.has(rule) }
   prove every rule in freer.rules { rule.verdict is :allow or song.rules.has(rule) }
   prove every beat in 0..beats {
     meaning.is_candidate(freer, song.kinds[song.order[beat]], meaning.sung(path, beat))
-  } by {
-    still_a_candidate(song, freer, song.kinds[song.order[beat]], meaning.sung(path, beat))
   }
 }

@@ -33,15 +33,3 @@ proof fn on_its_bass(song: Song, path: Path, at: Int) {
   spec voicing = meaning.sung(path, at)
   prove voicing.has(voicing.sorted()[0]) and every pitch in voicing { voicing.sorted()[0] <= pitch }
 }
-
-proof fn still_a_candidate(song: Song, freer: Song, beat: Beat, voicing: [u8]) {
-  require freer.parts == song.parts, meaning.is_candidate(song, beat, voicing)
-  require every rule in song.rules { freer.rules.has(rule) }
-  require every rule in freer.rules { rule.verdict is :allow or song.rules.has(rule) }
-  claim meaning.is_candidate(freer, beat, voicing)
-
-  prove every class: Int {
-    meaning.is_required_bass(freer, beat.chord, class)
-      == meaning.is_required_bass(song, beat.chord, class)
-  }
-}

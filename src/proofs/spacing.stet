@@ -11,8 +11,6 @@ proof fn count_is_limited(spacing: Spacing, chord: Chord, voicing: [u8]) {
 
   pigeonhole_in_range(chord.tones, tone => meaning.class_of(tone), 0, 12)
   match spacing {
-    :missing(note) =>
-      sum_bounds(chord.tones, tone => meaning.times_missing(note, chord, voicing, tone), 0, 1)
     :doubled(note) => sum_bounds(
       chord.tones,
       tone => meaning.times_doubled(note, chord, voicing, tone),
