@@ -1,9 +1,9 @@
 # Notes
 
 ## Open questions
-- Must eight parts sing 2,000 chords in under a second with *any* rules on missing and doubled notes?
-  I took it that README.md's limits on the large search still stand, as they do for any other rule.
-  These lines can take a song past them, and it then takes 5 to 10 seconds on four cores:
+- Must eight parts sing 2,000 chords in under a second with *any* rules on missing and doubled
+  notes? I took it that README.md's limits on the large search still stand, as they do for any other
+  rule. These lines can take a song past them, and it then takes 5 to 10 seconds on four cores:
   - High charges for doubling, with a limit on leaps that makes some chord pay over a hundred more
     than its cheapest voicing would, such as 50 each for thirds and fifths with no leap over 4.
   - A charge of 3, say, among rules whose points were all tens, which ends their common factor.
@@ -33,18 +33,20 @@
   leave a part out of a rule on leaps or parallels.
 - Every rule covers the whole song, wherever it's written, and rules on the same thing add up. The
   last chord of one `chords` line moves to the first of the next.
-- For parallels, whole octaves are ignored, so unisons are octaves and twelfths are fifths. Major and
-  minor count as one kind of interval, and size is measured in semitones, whatever the spelling.
+- For parallels, whole octaves are ignored, so unisons are octaves and twelfths are fifths. Major
+  and minor count as one kind of interval, and size is measured in semitones, whatever the spelling.
 - A slash chord's bass note joins the chord if it isn't in it, and any part may be the lowest.
 - A chord that's written with two spellings of one note keeps the first, and that one decides which
   NOTE it is. So C/Fb has a third and no fourth. No word fits the C# of (C,C#,G), or the Gb of Cdim,
   though their names do.
 - A fixed note that's outside its chord is never counted as doubled, even by its name.
 - A fixed note is printed as she spelled it, and any other as its chord spells it.
-- Pitches run from C-1 to G9, and points from 0 to 4,294,967,295. A reward can make the cost negative.
+- Pitches run from C-1 to G9, and points from 0 to 4,294,967,295. A reward can make the cost
+  negative.
 - A song is refused if its points are so high, for its length, that the sums might not fit in 64
   bits. Four parts and 100 chords leave room for over three billion points in all.
-- A part's name is one word, is case-sensitive, and can't be a word that starts another kind of line.
-  It's printed just as it's written, so it can't have a control character or a direction override.
+- A part's name is one word, is case-sensitive, and can't be a word that starts another kind of
+  line. It's printed just as it's written, so it can't have a control character or a direction
+  override.
 - The same song always gives the same result, on any number of cores.
 - A song file of over 512 KB is read twice, so don't write to it in place while the command runs.
