@@ -1,17 +1,15 @@
 # Notes
 
 ## Open questions
-- Must eight parts sing 2,000 chords in under a second with *any* rules on missing and doubled
-  notes? I took it that README.md's limits on the large search still stand, as they do for any other
-  rule. These lines can take a song past them, and it then takes 5 to 10 seconds on four cores:
-  - High charges for doubling, with a limit on leaps that makes some chord pay over a hundred more
-    than its cheapest voicing would, such as 50 each for thirds and fifths with no leap over 4.
-  - A charge of 3, say, among rules whose points were all tens, which ends their common factor.
-  - An `allow` in a song that already had so many equally cheap paths that it was slow.
+- Should a descant's range limit its part? The ticket says that a descant adds nothing to the
+  harmony, and is always exactly an octave higher, but not what happens if that's outside its range.
+  I kept rule 2, so the part only takes notes that all its descants can follow. A narrow descant can
+  therefore change the other lines, raise the cost or put a chord out of reach. One whose range
+  covers its part's, an octave up, changes nothing.
 
 ## Rules that always hold
 1. A note that I fixed is never changed.
-2. Nobody is asked to sing outside their range.
+2. Nobody is asked to sing outside their range, and that includes a descant.
 3. Nothing that I forbade is in the result.
 4. No way of dealing my chords costs less than the one I'm given.
 5. Only my own preferences count. Nothing is forbidden or charged for unless I said so.
@@ -23,12 +21,18 @@
    required bass too, unless I allowed it to be missing.
 9. Adding an `allow` line never raises a song's cost, or puts a chord out of reach.
 10. A required bass is sung, as the lowest note, even if I allowed it to be missing.
+11. A descant's line is always its part's line, exactly an octave higher.
+12. Pasting back all the printed lines gives the same notes and the same cost.
 
 ## Other rules
 - A forbidden voicing may be marked as barred instead of compacted away, so long as it's never in
   the result.
-- A fixed note may be outside its chord. If it's outside its part's range, that chord can't be
-  reached.
+- A fixed note may be outside its chord. If it's outside its part's range, or takes a descant
+  outside its own, that chord can't be reached.
+- A descant whose range has no note an octave above its part's isn't a mistake. The first chord
+  can't be reached.
+- A descant's note below C0 is a mistake on its line, since it would fix its part's below C-1.
+- A part and each of its descants may have one line apiece under a line of chords.
 - Rules apply to fixed notes too, so a melody's own leap can make a chord unreachable. Use `in` to
   leave a part out of a rule on leaps or parallels.
 - Every rule covers the whole song, wherever it's written, and rules on the same thing add up. The
@@ -48,5 +52,7 @@
 - A part's name is one word, is case-sensitive, and can't be a word that starts another kind of
   line. It's printed just as it's written, so it can't have a control character or a direction
   override.
+- README.md's limits on the large search hold for rules on missing and doubled notes too. A song
+  that they take past those limits may take 5 to 10 seconds for eight parts and 2,000 chords.
 - The same song always gives the same result, on any number of cores.
 - A song file of over 512 KB is read twice, so don't write to it in place while the command runs.
