@@ -237,7 +237,7 @@ pub fn has_voicing(song: Song, beat: Beat, edit room: F64) -> Bool {
   if not suits_choir(song) { return false }
 
   rules = song.rules.filter(rule => rule.verdict is :forbid | :allow)
-  alone = Song { parts: song.parts, rules, kinds: [beat], order: [0], lines: [] }
+  alone = Song { parts: song.parts, singers: [], rules, kinds: [beat], order: [0], lines: [] }
   split = best_split(alone)
   size = grid_size(alone, 0, split)
   room -= size.kept() + size.prices * F64(scratch_layers) / F64(song.order.size)

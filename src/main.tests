@@ -570,6 +570,27 @@ test "nothing but a missing note can be allowed" with scenarios {
   })
 }
 
+const descant = "part Descant C4 A5 octave above Tenor\n"
+
+test "a descant follows a part of the harmony, and no rule can name it" with scenarios {
+  (song, message) = each(
+    (
+      "{quartet}{descant}part Flute C5 A6 octave above Descant\nchords F\n",
+      "line 6: 'Descant' is itself a descant, so it can't have one",
+    ),
+    (
+      "{quartet}part Descant C4 A5 octave above Baritone\nchords F\n",
+      "line 5: there's no part named 'Baritone'",
+    ),
+    (
+      "{descant}{quartet}forbid leaps over 7 in Descant\nchords F C\n",
+      "line 6: 'Descant' is a descant, so no rule counts it",
+    ),
+  )
+
+  with_tool(() => { expect run_command("", input: song) == refusal(2, message) })
+}
+
 const octet_song = """
   part S1 C4 A5
   part S2 C4 G5
@@ -611,7 +632,7 @@ test "a mistyped note at the end of a large choir's song is named without a long
 
 fn read_outcome(path: Path, batch_size: Size) -> Text {
   song = read_song(path, batch_size) catch songs.SongError(e) { return e.message() }
-  "{song.parts.map(part => part.name)} {song.rules.size} {song.order} {song.lines}"
+  "{song.parts.map(part => part.name)} {song.singers} {song.rules.size} {song.order} {song.lines}"
 }
 
 test "a file that's read in batches gives the same song, or the same mistake"
@@ -620,6 +641,8 @@ test "a file that's read in batches gives the same song, or the same mistake"
     List<u8>(),
     copy "part Late C2 C3".bytes,
     copy "chords H".bytes,
+    copy "part Late C3 C5 octave above Bass".bytes,
+    copy "part Late C3 C5 octave above Nobody".bytes,
     concat(["chords H\n", "part Late"]),
     concat(["part Late\n", evening[300..], [0xff]]),
   )

@@ -3,9 +3,15 @@
 import ./chords
 import ./notes { NamedPitch }
 import ./rules { Rule }
-import ./songs { Beat, Part, SongError }
+import ./songs { Beat, Descant, Part, Singer, SongError }
 
-pub data PlainSong { parts: List<Part>, rules: List<Rule>, beats: List<Beat>, lines: List<Int> }
+pub data PlainSong {
+  parts: List<Part>,
+  singers: List<Singer>,
+  rules: List<Rule>,
+  beats: List<Beat>,
+  lines: List<Int>,
+}
 
 type Mistake { message: Text }
 
@@ -24,7 +30,7 @@ fn read_pitch(word: Str) -> NamedPitch {
 }
 
 fn read_part(words: [Str], earlier: [Part]) -> Part {
-  [_, name, lowest, highest] = words
+  [_, name, lowest, highest, ..] = words
     else fail Mistake { message: "expected 'part NAME LOWEST HIGHEST', as in 'part Alto G3 D5'" }
 
   if keywords.any(word => word == name) or earlier.any(part => part.name == name) {
@@ -42,12 +48,20 @@ fn read_part(words: [Str], earlier: [Part]) -> Part {
     fail Mistake { message: "a range goes upward, but {lowest} is above {highest}" }
   }
 
+  if words.size > 4 and words is not [_, _, _, _, "octave", "above", _] {
+    rest = words[4..].join(" ")
+    fail Mistake {
+      message: "expected 'octave above PART' or nothing after the range, not '{rest}'",
+    }
+  }
+
   Part { name, low, high }
 }
 
 // Reads the lines that aren't `part` lines, once all of the parts are known.
 type Reader {
   part_names: List<Text>,
+  singers: List<Singer>,
   rules: List<Rule> = [],
   beats: List<Beat> = [],
   lines: List<Int> = [],
@@ -95,7 +109,17 @@ fn Reader.add_line(edit self, words: [Str], line: Int) {
     [] | ["part", ..] => {}
     ["chords", ..] => @add_chords(words[1..], line)
     ["forbid" | "charge" | "reward" | "allow", ..] => {
-      rule = rules.parse(words, @part_names) catch e { fail Mistake { message: e.message() } }
+      rule = rules.parse(words, @part_names) catch e {
+        fail Mistake {
+          message: match e {
+            :unknown_part(name)
+              if @singers.any(singer => singer.is_descant and singer.name == name) =>
+                "'{name}' is a descant, so no rule counts it"
+            else => e.message()
+          },
+        }
+      }
+
       @rules.push(rule)
     }
     [name, ..] => @fix_notes(name, words[1..])
@@ -105,17 +129,34 @@ fn Reader.add_line(edit self, words: [Str], line: Int) {
 pub fn parse(text: Str) -> PlainSong {
   lines = text.lines()
 
-  var parts = List<Part>()
+  // Each descant's name has its line, and the name of its part.
+  var declared = List<Part>(), leads = Map<Text, (Int, Text)>()
   for index, line in lines {
     words = words_of(line)
     if words is not ["part", ..] { continue }
-    part = read_part(words, parts) catch e { fail SongError.on_line(index + 1, e.message) }
-    parts.push(part)
+    part = read_part(words, declared) catch e { fail SongError.on_line(index + 1, e.message) }
+    declared.push(part)
+    if words.size > 4 { leads[part.name] = (index + 1, words[6]) }
+  }
+
+  var parts = declared.filter(part => not leads.has(part.name)), singers = List<Singer>()
+  for own in declared {
+    (line, lead) = leads.get(own.name) else (0, own.name)
+    if leads.has(lead) {
+      fail SongError.on_line(line, "'{lead}' is itself a descant, so it can't have one")
+    }
+
+    part = parts.find_where(known => known.name == lead)
+      else fail SongError.on_line(line, "there's no part named '{lead}'")
+    singers.push(Singer { name: own.name, part, is_descant: line > 0 })
+    if line > 0 {
+      parts[part].descants.push(Descant { name: own.name, low: own.low, high: own.high })
+    }
   }
 
   if parts.is_empty() { fail SongError.no_parts }
 
-  var reader = Reader { part_names: parts.map(part => part.name) }
+  var reader = Reader { part_names: parts.map(part => part.name), singers }
   for index, line in lines {
     reader.add_line(words_of(line), index + 1) catch e {
       fail SongError.on_line(index + 1, e.message)
@@ -123,5 +164,11 @@ pub fn parse(text: Str) -> PlainSong {
   }
 
   if reader.beats.is_empty() { fail SongError.no_chords }
-  PlainSong { parts, rules: take reader.rules, beats: take reader.beats, lines: take reader.lines }
+  PlainSong {
+    parts,
+    singers,
+    rules: take reader.rules,
+    beats: take reader.beats,
+    lines: take reader.lines,
+  }
 }

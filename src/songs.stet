@@ -7,7 +7,15 @@ import ./notes { NamedPitch, Note, Pitch, PitchClass }
 import ./rules { Rule, Spacing }
 import ./lexicon { Lexicon, Links, Slot, Word }
 
-pub data Part { name: Text, low: Pitch, high: Pitch } where low <= high
+// It sings some part's line an octave higher, and adds nothing to the harmony.
+pub data Descant { name: Text, low: Pitch, high: Pitch }
+
+// One of the parts that make the harmony. The rules and the searches count only these.
+pub data Part { name: Text, low: Pitch, high: Pitch, descants: List<Descant> = [] }
+  where low <= high
+
+// Whoever a `part` line declares, which is one of the song's parts or a descant of that part.
+pub data Singer { name: Text, part: Size, is_descant: Bool }
 
 // One chord of the song.
 pub data Beat {
@@ -22,6 +30,7 @@ pub data Line { number: Size, start: Size }
 // whatever depends only on the beat is worked out once.
 pub data Song {
   parts: List<Part>,
+  singers: List<Singer>,  // In the order that they're declared and printed.
   rules: List<Rule>,
   kinds: List<Beat>,
   order: List<u32>,  // For each beat, its position in `kinds`.
@@ -51,6 +60,7 @@ pub fn Song.opening(self, beats: Size) -> Song {
 
   Song {
     parts: @parts,
+    singers: @singers,
     rules: @rules,
     kinds: @kinds_before(beats).list(),
     order: @order[..beats].list(),
@@ -108,8 +118,14 @@ fn is_printable(c: Char) -> Bool {
   not c.is_unsafe_to_print() or c is '\u{61c}' | '\u{200e}' | '\u{200f}'
 }
 
-fn read_part(words: [Str], earlier: [Part]) -> Part {
-  [_, name, lowest, highest] = words
+// A `part` line.
+data Declared { name: Text, low: Pitch, high: Pitch, lead: Lead? } where low <= high
+
+// The part that a descant follows, which may not be declared yet, and the line that names it.
+data Lead { name: Text, line: Size }
+
+fn read_part(words: [Str], earlier: [Declared], line_number: fn() -> Size) -> Declared {
+  [_, name, lowest, highest, ..] = words
     else fail Mistake { message: "expected 'part NAME LOWEST HIGHEST', as in 'part Alto G3 D5'" }
 
   if keywords.any(word => word == name) or earlier.any(part => part.name == name) {
@@ -125,20 +141,64 @@ fn read_part(words: [Str], earlier: [Part]) -> Part {
     fail Mistake { message: "a range goes upward, but {lowest} is above {highest}" }
   }
 
-  Part { name, low, high }
+  lead: Lead? = match words[4..] {
+    [] => none
+    ["octave", "above", part] => Lead { name: part, line: line_number() }
+    else => fail Mistake {
+      message: "expected 'octave above PART' or nothing after the range, "
+        + "not '{words[4..].join(" ")}'",
+    }
+  }
+
+  Declared { name, low, high, lead }
+}
+
+// Gives each descant to its part, once they're all declared.
+fn choir_of(declared: [Declared]) -> (List<Part>, List<Singer>) {
+  var parts = List<Part>(), singers = List<Singer>()
+  for own in declared {
+    if own.lead is none {
+      parts.push(Part { name: own.name, low: own.low, high: own.high })
+    }
+  }
+
+  for own in declared {
+    wanted = own.lead?.name else own.name
+    part = parts.find_where(known => known.name == wanted) else {
+      lead = own.lead else panic("a part finds itself")
+      fail SongError.on_line(
+        lead.line,
+        if declared.any(other => other.name == wanted) {
+          "'{wanted}' is itself a descant, so it can't have one"
+        } else {
+          "there's no part named '{wanted}'"
+        },
+      )
+    }
+
+    singers.push(Singer { name: own.name, part, is_descant: own.lead is not none })
+    if own.lead is not none {
+      parts[part].descants.push(Descant { name: own.name, low: own.low, high: own.high })
+    }
+  }
+
+  (parts, singers)
 }
 
 // A mistake on the line that starts at `at` in some batch of the file.
 data Fault { at: Size, message: Text }
 
-fn add_parts(edit parts: List<Part>, text: Str) {
+fn add_parts(edit parts: List<Declared>, text: Str, lines_before: Size) {
   var at: Size = 0
   while text[at..].find_bytes("part") is some(found) {
     start = (text[..at + found].find_last('\n') else -1) + 1
     at = start + text[start..].find_or_end('\n')
     words = words_of(text[start..at])
     if words is not ["part", ..] { continue }
-    part = read_part(words, parts) catch e { fail Fault { at: start, message: e.message } }
+    part = read_part(words, parts, () => line_at(text, start, lines_before)) catch e {
+      fail Fault { at: start, message: e.message }
+    }
+
     parts.push(part)
   }
 }
@@ -152,6 +212,7 @@ type Draft = chord(Chord) | note(earlier: u32, part: Size, NamedPitch)
 // and a word is only parsed the first time that it's added to a draft.
 type Reader {
   part_names: List<Text>,
+  singers: List<Singer>,
   part_words: List<Word>,
   lexicon: Lexicon,
   drafts: List<Draft> = [],
@@ -179,12 +240,17 @@ spec fn Reader.note_at(self, at: Int, part: Int) -> NamedPitch? {
   note_of(@drafts, @order.get(at) else -1, part)
 }
 
-fn Reader.new(parts: [Part]) -> Reader {
+fn Reader.new(parts: [Part], singers: [Singer]) -> Reader {
   claim result.drafts.is_empty() and result.part_names.size == parts.size
 
   var known = Lexicon.new()
   part_words = parts.map(part => known.word(part.name))
-  Reader { part_names: parts.map(part => part.name), part_words, lexicon: known }
+  Reader {
+    part_names: parts.map(part => part.name),
+    singers: singers.list(),
+    part_words,
+    lexicon: known,
+  }
 }
 
 // A link's context is 0 for a chord, and otherwise says which part of which draft the word fixes.
@@ -352,6 +418,10 @@ fn Reader.add_other_line(edit self, line: [Word]) {
     "part" => {}
     "forbid" | "charge" | "reward" | "allow" => {
       rule = rules.parse(texts.map(text => text[..]), @part_names) catch e {
+        if e is :unknown_part(name) and @singers.any(singer => singer.name == name) {
+          fail Mistake { message: "'{name}' is a descant, so no rule counts it" }
+        }
+
         fail Mistake { message: e.message() }
       }
 
@@ -484,11 +554,11 @@ pub fn read<E>(
 ) -> Song {
   // Parts may be declared anywhere, so they're read first. A mistake there has to wait until it's
   // known that the rest is text.
-  var parts = List<Part>(), mistake: SongError? = none, size: Size = 0, line_count: Size = 0
+  var declared = List<Declared>(), mistake: SongError? = none, size: Size = 0, line_count: Size = 0
   each_batch(bytes => {
     text = text_of(bytes, size == 0)
     if mistake is none {
-      add_parts(edit parts, text) catch e { mistake = e.on_line(text, line_count) }
+      add_parts(edit declared, text, line_count) catch e { mistake = e.on_line(text, line_count) }
     }
 
     size += bytes.size
@@ -496,10 +566,11 @@ pub fn read<E>(
   })
 
   if mistake is some(found) { fail found }
+  (parts, singers) = choir_of(declared)
   if parts.is_empty() { fail SongError.no_parts }
 
   // This is room for the most that there could be, and what isn't used takes no memory.
-  var song = Builder { readers: List.filled(reader_count, Reader.new(parts)) }
+  var song = Builder { readers: List.filled(reader_count, Reader.new(parts, singers)) }
   song.order.reserve_exact(size / " C".size)
   song.lines.reserve_exact(size / "chords C".size)
   each_batch(bytes => {
@@ -511,6 +582,7 @@ pub fn read<E>(
   song.readers.clear()
   Song {
     parts,
+    singers,
     rules: take song.rules,
     kinds: song.kinds.keys(),
     order: take song.order,
@@ -525,8 +597,13 @@ fn text_of(bytes: [u8], is_first: Bool) -> Str {
 
 simd fn count_lines(bytes: [u8]) -> Size { bytes.count(byte => byte == '\n') }
 
+// The number of the line that starts at `at` in some batch of the file.
+fn line_at(text: Str, at: Size, lines_before: Size) -> Size {
+  lines_before + count_lines(text.bytes[..at]) + 1
+}
+
 fn Fault.on_line(self, text: Str, lines_before: Size) -> SongError {
-  :on_line(lines_before + count_lines(text.bytes[..@at]) + 1, @message)
+  :on_line(line_at(text, @at, lines_before), @message)
 }
 
 pub fn parse(text: [u8]) -> Song { read(visit => visit(text)) }

@@ -36,6 +36,57 @@ test "fixed notes belong to the chords above them" {
   expect fixed_names(song, 1) == ". . . D3"
 }
 
+test "a descant belongs to its part, which may be declared before or after it" {
+  song = parse("""
+    part Over  E3 C5 octave above Low
+    part High  C4 A5
+    part Low   E2 C4
+    part Above F3 B4 octave above Low  # A comment.
+    forbid leaps over 4
+    forbid leaps over 2 in Low
+    chords C
+    """)
+
+  expect song.parts.map(part => part.name) == ["High", "Low"]
+  expect song.parts[0].descants.is_empty()
+  expect song.parts[1].descants
+    == [Descant { name: "Over", low: 52, high: 72 }, Descant { name: "Above", low: 53, high: 71 }]
+  expect song.singers.map(singer => "{singer.name} {singer.part} {singer.is_descant}").join(", ")
+    == "Over 1 true, High 0 false, Low 1 false, Above 1 true"
+  expect song.rules.map(rule => rule.feature) == [:leaps_over(4, [0, 1]), :leaps_over(2, [1])]
+}
+
+const descant = "part Over C3 C6 octave above Low\n"
+
+test "only 'octave above PART' may follow a range" {
+  rest =
+    each("C5", "octave", "octave above", "octave below Low", "above Low", "octave above Low High")
+  expect complaint("{duet}part Over C3 C6 {rest}\nchords C")
+    == "line 3: expected 'octave above PART' or nothing after the range, not '{rest}'"
+}
+
+test "a mistake about a descant is reported with its line" {
+  (lines, message) = each(
+    ("part Top C3 C6 octave above Mid", "line 4: there's no part named 'Mid'"),
+    (
+      "part Top C3 C6 octave above Over",
+      "line 4: 'Over' is itself a descant, so it can't have one",
+    ),
+    ("part Top C3 C6 octave above Top", "line 4: 'Top' is itself a descant, so it can't have one"),
+    ("part Over C3 C6", "line 4: the name 'Over' is taken"),
+    ("part Top C6 C3 octave above Low", "line 4: a range goes upward, but C6 is above C3"),
+    ("forbid leaps over 7 in Over", "line 4: 'Over' is a descant, so no rule counts it"),
+    (
+      "reward 1 for parallel thirds in High Over",
+      "line 4: 'Over' is a descant, so no rule counts it",
+    ),
+    ("forbid crossing in Over", "line 4: only a rule on leaps or parallels can name parts"),
+  )
+
+  expect complaint("{duet}{descant}{lines}\nchords C") == message
+  expect complaint("{descant}chords C") == "line 1: there's no part named 'Low'"
+}
+
 test "a byte order mark and CR LF are accepted" {
   expect complaint("\u{feff}part A C4 C5\r\nchords C\r\nA E4\r\n") == "accepted"
 }
@@ -86,6 +137,7 @@ test "any jumble of words is either a song or a mistake" (size: u8) {
   vocabulary =
     "\npart \nchords \nforbid \ncharge \nHigh \nLow for in leaps parallel gaps over thirds "
       + "\nallow missing doubled third High Low 0 99999999999999999999 C C4 F#m7/E (C,é) . # é"
+      + " octave above"
 
   words = vocabulary.split(' ').list()
   var text = "{duet}chords C\n"
@@ -119,18 +171,30 @@ fn expect_same_as_plain(text: Str, piece_size: Size) {
   }
 
   lines = List.filled_by(song.order.size, at => Int(song.line_of(at).number))
-  expect plain_songs.parse(text)
-    == PlainSong { parts: song.parts, rules: song.rules, beats: beats_of(song), lines }
+  expect plain_songs.parse(text) == PlainSong {
+    parts: song.parts,
+    singers: song.singers,
+    rules: song.rules,
+    beats: beats_of(song),
+    lines,
+  }
+
   expect song.kinds.size == Set.of(beats_of(song)).size
 }
 
+fn any_descant() -> Text {
+  lead = sim.one_of(["High", "High", "Low", "Mezzo-sopraño", "Mezzo-sopraño", "P{Sim.below(99)}"])
+  "part P{Sim.below(99)} C3 C6 octave above {lead}{sim.one_of(["", "", "", " #", "\r", " Low"])}"
+}
+
 fn any_line(size: Int) -> Text {
-  (first, choices) = match Sim.below(16) {
+  (first, choices) = match Sim.below(17) {
     0..=6 => ("chords", "C F#m7/E Bbmaj7/F (C,E,G#,Bb) C")
     7..=9 => ("High", ". C4 B#3 F#######4")
     10..=12 => ("Mezzo-sopraño", ". E3 G3")
     13 => return sim.one_of(["", " ", "# part Mid", "forbid parallel fifths in High Low"])
     14 => return sim.one_of(["charge 12345678 for crossing", "\tpart P{Sim.below(99)} C3 C4 #"])
+    15 => return any_descant()
     else => ("Low", ". . . . . . . . . . . . C3 C3 C3 C3\u{0} C3\u{b} H é #C3 part")
   }
 
