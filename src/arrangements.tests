@@ -39,6 +39,13 @@ test "the audit refuses each kind of wrong answer" {
   expect not passes([[67, 48], [62, 50]], 14)              // A note is left out.
 }
 
+test "the audit refuses a note that takes a descant out of its range" {
+  song =
+    song_of("part A C4 C5\npart Wide C4 C7 octave above A\npart B E5 G5 octave above A\nchords C")
+  (pitch, is_allowed): (u8, Bool) = each((60, false), (64, true), (67, true), (72, false))
+  expect (audit(song, Path.of(song, [[pitch]], 0, 0), 1) is not none) == is_allowed
+}
+
 test "the audit refuses a voicing that's right for another beat" {
   song = song_of("part A C4 C5\nchords C C\nA C4 E4")
   path = Path.of(song, [[60], [64]], 0, 4)

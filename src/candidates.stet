@@ -8,7 +8,7 @@ fn is_singable(song: Song, beat: Beat, pitches: [u8]) -> Bool {
   claim result == (meaning.is_in_range(song, pitches) and meaning.keeps_fixed_notes(beat, pitches))
 
   pitches.size == song.parts.size and every part, pitch in pitches {
-    song.parts[part].low <= pitch <= song.parts[part].high
+    song.parts[part].can_take(pitch)
       and if beat.fixed[part] is some(note) { pitch == note.pitch } else { true }
   }
 }

@@ -39,13 +39,18 @@ pub data Demand {
 pub fn choices(part: Part, fixed: NamedPitch?, chord: Chord) -> List<u8> {
   claim every pitch in result { pitch <= 127 }
   claim every pitch in part.low..=part.high {
-    if (if fixed is some(note) { pitch == note.pitch } else { meaning.is_tone(chord, pitch) }) {
+    if meaning.is_within(part, pitch)
+        and (if fixed is some(note) {
+          pitch == note.pitch
+        } else {
+          meaning.is_tone(chord, pitch)
+        }) {
       result.has(u8(pitch))
     }
   }
 
   if fixed is some(note) {
-    return if part.low <= note.pitch <= part.high { [note.pitch] } else { [] }
+    return if part.can_take(note.pitch) { [note.pitch] } else { [] }
   }
 
   var classes: u16 = 0, pitches = List<u8>()
@@ -56,7 +61,7 @@ pub fn choices(part: Part, fixed: NamedPitch?, chord: Chord) -> List<u8> {
   }
 
   for pitch in part.low..=part.high {
-    if (classes >> (pitch % 12)) & 1 == 1 { pitches.push(pitch) }
+    if (classes >> (pitch % 12)) & 1 == 1 and part.can_take(pitch) { pitches.push(pitch) }
   }
 
   pitches

@@ -591,6 +591,26 @@ test "a descant follows a part of the harmony, and no rule can name it" with sce
   with_tool(() => { expect run_command("", input: song) == refusal(2, message) })
 }
 
+test "a chord that would take a descant out of its range can't be reached" with scenarios {
+  (range, tenor, reason) = each(
+    ("C4 E5", "G4", "the fixed note for Tenor takes Descant outside its range"),
+    ("D4 A5", "C3", "the fixed note for Tenor takes Descant outside its range"),
+    ("C4 G9", "C5", "the fixed note for Tenor is outside that part's range"),
+    (
+      "C4 G9",
+      "G9",
+      "the fixed note for Tenor is outside that part's range, and takes Descant outside its range",
+    ),
+    ("A5 C7", ".", "no voicing of it fits the ranges, the fixed notes and the rules"),
+  )
+
+  song = "{quartet}part Descant {range} octave above Tenor\nchords C\nTenor {tenor}\n"
+  with_tool(() => {
+    expect run_command("", input: song)
+      == refusal(1, "chord 1 (C, number 1 on line 6) can't be reached: {reason}")
+  })
+}
+
 const octet_song = """
   part S1 C4 A5
   part S2 C4 G5

@@ -4,7 +4,7 @@ import ./chords { Chord, Selector }
 import ./notes { Note }
 import ./paths { Path }
 import ./rules { Feature, Gaps, Interval, Rule, Spacing }
-import ./songs { Beat, Song }
+import ./songs { Beat, Part, Song }
 
 // A fifth is seven semitones.
 pub spec fn class_of(note: Note) -> Int { (7 * note.fifths).floor_mod(12) }
@@ -17,9 +17,15 @@ pub spec fn keeps_fixed_notes(beat: Beat, voicing: [u8]) -> Bool {
   }
 }
 
+// The pitch is in the part's range, and the one an octave above it is in each of its descants'.
+pub spec fn is_within(part: Part, pitch: Int) -> Bool {
+  part.low <= pitch <= part.high
+    and every descant in part.descants { descant.low <= pitch + 12 <= descant.high }
+}
+
 pub spec fn is_in_range(song: Song, voicing: [u8]) -> Bool {
   voicing.size == song.parts.size
-    and every part, singer in song.parts { singer.low <= voicing[part] <= singer.high }
+    and every part, singer in song.parts { is_within(singer, voicing[part]) }
 }
 
 pub spec fn is_tone(chord: Chord, pitch: Int) -> Bool {

@@ -81,7 +81,11 @@ pub fn candidates(song: Song, beat: Beat) -> List<Voicing> {
   for index, part in song.parts {
     in_range =
       List.filled_by(128, pitch => Int(pitch)).filter(pitch => part.low <= pitch <= part.high)
-    allowed = in_range.filter(pitch => match beat.fixed[index] {
+    followed = in_range.filter(
+      pitch => part.descants.all(descant => descant.low <= pitch + 12 <= descant.high)
+    )
+
+    allowed = followed.filter(pitch => match beat.fixed[index] {
       some(fixed) => pitch == fixed.pitch
       none => tones.has(pitch % 12)
     })

@@ -8,7 +8,7 @@ import ./meaning
 import ./notes { NamedPitch }
 import ./paths { Path, Voicing }
 import ./search { Unreachable }
-import ./songs { Beat, Song }
+import ./songs { Beat, Part, Song }
 
 // A fixed note is spelled as she wrote it, and any other as its chord spells it.
 fn spelling(beat: Beat, part: Size, pitch: u8) -> NamedPitch {
@@ -300,10 +300,22 @@ pub fn print<E>(
   write(summary(arrangement))
 }
 
+// She may have written the note on the part's line or on a descant's, so each is named if it's out.
+fn out_of_range_text(part: Part, fixed: NamedPitch?) -> Text {
+  pitch = fixed?.pitch else panic("only a fixed note can be out of range")
+  var faults = List<Text>()
+  if not (part.low <= pitch <= part.high) { faults.push("is outside that part's range") }
+  for descant in part.descants {
+    if not descant.can_follow(pitch) { faults.push("takes {descant.name} outside its range") }
+  }
+
+  "the fixed note for {part.name} {faults.join(", and ")}"
+}
+
 pub fn unreachable_text(song: Song, unreachable: Unreachable) -> Text {
   beat = song.beat(unreachable.beat)
   reason = match unreachable.obstacle {
-    :out_of_range(part) => "the fixed note for {song.parts[part].name} is outside that part's range"
+    :out_of_range(part) => out_of_range_text(song.parts[part], beat.fixed[part])
     :no_voicing => "no voicing of it fits the ranges, the fixed notes and the rules"
     :no_move(count) => "it has {count.with_noun("voicing", "voicings")}, but every way there needs a forbidden leap or parallel"
   }

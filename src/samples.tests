@@ -98,6 +98,17 @@ fn any_note_rules(points: [Int]) -> Text {
   text
 }
 
+// Now and then, a descant or two for a part with this range. Theirs may be a little narrower.
+fn any_descants(part: Int, low: Int, high: Int) -> Text {
+  var text = ""
+  for n in 0..sim.one_of([0, 0, 0, 0, 0, 1, 1, 2]) {
+    ends = [low + 10 + Sim.below(6), high + 14 - Sim.below(6)].map(end => min(end, 127)).sorted()
+    text.add("part D{part}.{n} {ends.map(pitch_name).join(" ")} octave above P{part}\n")
+  }
+
+  text
+}
+
 // A generated song. `widths` has the size of a range for one part, for two and so on, and by
 // default is small enough for the model. Some songs are at either end of the keyboard, and a few
 // fixed notes are out of range.
@@ -110,6 +121,8 @@ pub fn any_song(widths: [Int] = [60, 30, 18, 12, 9]) -> Song {
   for part in 0..parts {
     lows.push(bottom + 4 * (parts - part) - Sim.below(5))
     text.add("part P{part} {pitch_name(lows[part])} {pitch_name(lows[part] + width)}\n")
+    descants = any_descants(part, lows[part], lows[part] + width)
+    text = sim.one_of([text + descants, descants + text])
   }
 
   for _ in 0..Sim.below(7) { text.add("{any_rule(parts)}\n") }
@@ -193,6 +206,7 @@ pub fn any_hymn(parts: Int, most_chords: Int, width: Int = 19) -> Song {
   for part in 0..parts {
     low = 60 - 20 * part / (parts - 1)
     text.add("part P{part} {pitch_name(low)} {pitch_name(low + width)}\n")
+    if part == parts - 2 { text.add(any_descants(part, low, low + width)) }
   }
 
   for rule in [

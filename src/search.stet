@@ -17,7 +17,7 @@ import ./trail { Trail }
 import ./voicings { Voicings, kept_before }
 
 pub type Obstacle =
-  | out_of_range(part: Size)  // Its fixed note is.
+  | out_of_range(part: Size)  // Its fixed note is, or takes a descant there.
   | no_voicing
   | no_move(voicings: Size)  // There are this many, but no allowed move leads to one.
 
@@ -35,7 +35,7 @@ fn survivors_at(song: Song, at: Size) -> Survivors {
 
   beat = song.beat(at)
   for index, part in song.parts {
-    if beat.fixed[index] is some(note) and not (part.low <= note.pitch <= part.high) {
+    if beat.fixed[index] is some(note) and not part.can_take(note.pitch) {
       fail Obstacle.out_of_range(index)
     }
   }

@@ -118,6 +118,18 @@ test "a dearer start is chosen when the cheap one leads nowhere" {
   expect (sung(path), path.cost, path.movement) == ([[67], [67], [71]], 3, 4)
 }
 
+test "a part only takes the notes that all its descants can follow" {
+  alone = "part A C4 G9\nchords C (C)\nA G4 .\n"
+  followed = "{alone}part B C5 G5 octave above A\n"
+  expect sung(cheapest_path(song_of(alone))) == [[67], [72]]
+  expect sung(cheapest_path(song_of(followed))) == [[67], [60]]
+  expect cheapest_path(song_of("{followed}part C C#5 G9 octave above A")) fails Unreachable {
+    beat: 1,
+    obstacle: :no_voicing,
+    ..,
+  }
+}
+
 test "the first chord that can't be reached is named, whatever is wrong with later ones" {
   melody = "{satb}chords C C C/E C\nSoprano C4 C5 . C6\nBass . . C3 .\nforbid crossing\n"
   expect cheapest_path(song_of("{melody}forbid leaps over 11")) fails Unreachable {

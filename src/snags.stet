@@ -41,8 +41,8 @@ pub fn first_slip(song: Song) -> Size? {
     pitches = song.kinds.map(beat => beat.fixed[index]?.pitch else open)
     fixed = pitches.filter(pitch => pitch != open)
     (some(lowest), some(highest)) = (fixed.min(), fixed.max()) else continue
-    if lowest < part.low or highest > part.high {
-      is_wrong = pitches.map(pitch => pitch != open and not (part.low <= pitch <= part.high))
+    if not part.can_take(lowest) or not part.can_take(highest) {
+      is_wrong = pitches.map(pitch => pitch != open and not part.can_take(pitch))
       if song.order.find_where(kind => is_wrong[kind]) is some(at) { slips.push(at) }
     }
 

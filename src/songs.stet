@@ -14,6 +14,16 @@ pub data Descant { name: Text, low: Pitch, high: Pitch }
 pub data Part { name: Text, low: Pitch, high: Pitch, descants: List<Descant> = [] }
   where low <= high
 
+// Whether it has the note an octave above its part's.
+pub fn Descant.can_follow(self, pitch: u8) -> Bool { @low <= Int(pitch) + 12 <= @high }
+
+// Whether the part and all its descants would be in range.
+pub fn Part.can_take(self, pitch: u8) -> Bool {
+  claim result == meaning.is_within(self, pitch)
+
+  @low <= pitch <= @high and @descants.all(descant => descant.can_follow(pitch))
+}
+
 // Whoever a `part` line declares, which is one of the song's parts or a descant of that part.
 pub data Singer { name: Text, part: Size, is_descant: Bool }
 
