@@ -570,6 +570,107 @@ test "nothing but a missing note can be allowed" with scenarios {
   })
 }
 
+test "a descant sings its part's line an octave higher, and no rule counts it" with scenarios {
+  song = """
+    part Descant C4 A5 octave above Tenor
+    part Soprano C4 A5
+    part Alto G3 D5
+    part Tenor C3 G4
+    part Bass F2 C4
+    forbid crossing
+    forbid parallel octaves
+    charge 1 for leaps over 2
+    charge 8 for inversions
+    charge 3 for upper gaps over 9
+    chords F Bb F/C C7 F
+    Soprano A4 Bb4 A4 G4 F4
+    """
+  lines = """
+    chords   F   Bb   F/C  C7   F
+    Descant  C5  D5   C5   Bb4  A4
+    Soprano  A4  Bb4  A4   G4   F4
+    Alto     F4  F4   F4   E4   C4
+    Tenor    C4  D4   C4   Bb3  A3
+    Bass     F2  Bb2  C3   C3   F3
+
+    # Cost 8, with 30 semitones of movement
+    #  8  charge 1 for leaps over 2 (x8)
+    #  0  charge 8 for inversions (x0)
+    #  0  charge 3 for upper gaps over 9 (x0)
+    """
+  expect_voiced(song, lines)
+}
+
+test "a part may have several descants, which aren't its neighbors" with scenarios {
+  song = """
+    part Soprano C4 A5
+    part Alto G3 D5
+    part Trebles G4 D6 octave above Alto
+    part Bass F2 C4
+    part Boys F3 C5 octave above Bass
+    part Girls E3 D5 octave above Bass
+    forbid crossing
+    charge 1 for leaps over 0
+    charge 2 for doubled root
+    charge 3 for parallel octaves
+    chords Gb Cb
+    Soprano Bb4 Cb5
+    Bass Gb3 .
+    chords Db7 Gb
+    Soprano Cb5 Bb4
+    """
+  lines = """
+    chords   Gb   Cb
+    Soprano  Bb4  Cb5
+    Alto     Db4  Eb4
+    Trebles  Db5  Eb5
+    Bass     Gb3  Gb3
+    Boys     Gb4  Gb4
+    Girls    Gb4  Gb4
+
+    chords   Db7  Gb
+    Soprano  Cb5  Bb4
+    Alto     Db4  Db4
+    Trebles  Db5  Db5
+    Bass     F3   Gb3
+    Boys     F4   Gb4
+    Girls    F4   Gb4
+
+    # Cost 8, with 8 semitones of movement
+    #  8  charge 1 for leaps over 0 (x8)
+    #  0  charge 2 for doubled root (x0)
+    #  0  charge 3 for parallel octaves (x0)
+    """
+  expect_voiced(song, lines)
+}
+
+test "a descant isn't an open part" with scenarios {
+  song = """
+    part Descant C4 A5 octave above Tenor
+    part Tenor C3 G4
+    part Bass F2 C4
+    forbid crossing
+    allow missing seventh
+    charge 5 for missing third
+    charge 1 for leaps over 0
+    chords F C7 F
+    Tenor C4 Bb3 A3
+    Bass F3 . .
+    """
+  lines = """
+    chords   F   C7   F
+    Descant  C5  Bb4  A4
+    Tenor    C4  Bb3  A3
+    Bass     F3  E3   F3
+
+    # Cost 10, with 5 semitones of movement
+    #  0  allow missing seventh (x0)
+    #  5  charge 5 for missing third (x1)
+    #  5  charge 1 for leaps over 0 (x5)
+    """
+  expect_voiced(song, lines)
+}
+
 const descant = "part Descant C4 A5 octave above Tenor\n"
 
 test "a descant follows a part of the harmony, and no rule can name it" with scenarios {
@@ -609,6 +710,23 @@ test "a chord that would take a descant out of its range can't be reached" with 
     expect run_command("", input: song)
       == refusal(1, "chord 1 (C, number 1 on line 6) can't be reached: {reason}")
   })
+}
+
+test "a descant's octave is numbered by its letter, up to the top of the keyboard" with scenarios {
+  song = """
+    part Low C-1 G9
+    part High C-1 G9 octave above Low
+    chords C C C C
+    Low C-1 B#3 Cb4 G8
+    """
+  lines = """
+    chords  C    C    C    C
+    Low     C-1  B#3  Cb4  G8
+    High    C0   B#4  Cb5  G9
+
+    # Cost 0, with 117 semitones of movement
+    """
+  expect_voiced(song, lines)
 }
 
 const octet_song = """

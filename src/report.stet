@@ -8,7 +8,7 @@ import ./meaning
 import ./notes { NamedPitch }
 import ./paths { Path, Voicing }
 import ./search { Unreachable }
-import ./songs { Beat, Part, Song }
+import ./songs { Beat, Part, Singer, Song }
 
 // A fixed note is spelled as she wrote it, and any other as its chord spells it.
 fn spelling(beat: Beat, part: Size, pitch: u8) -> NamedPitch {
@@ -24,11 +24,19 @@ fn spelling(beat: Beat, part: Size, pitch: u8) -> NamedPitch {
   NamedPitch { note, pitch }
 }
 
+// A descant has its part's note, spelled the same way.
+fn note_for(singer: Singer, beat: Beat, voicing: Voicing) -> NamedPitch {
+  claim sung_by(singer, beat, voicing) == result
+
+  own = spelling(beat, singer.part, voicing.pitches[singer.part])
+  if singer.is_descant { NamedPitch { ..own, pitch: own.pitch + 12 } } else { own }
+}
+
 // What's printed in one row of a voicing's column. The first row has the chord.
 spec fn word_in(song: Song, voicing: Voicing, row: Int) -> [u8] {
   beat = song.kinds.get(voicing.kind) else return []
-  pitch = voicing.pitches.get(row - 1) else return beat.chord.symbol.bytes
-  named = spelled_as(beat, row - 1, pitch) else return []
+  singer = song.singers.get(row - 1) else return beat.chord.symbol.bytes
+  named = sung_by(singer, beat, voicing) else return []
   named.spelled()
 }
 
@@ -64,9 +72,9 @@ fn cell_of(text: [u8], width: Size) -> Cell {
   cell
 }
 
-// Puts the chord's symbol in the first of `words`, and each part's note in the others.
+// Puts the chord's symbol in the first of `words`, and each singer's note in the others.
 fn spell_out(song: Song, voicing: Voicing, edit words: [Text]) {
-  require words.size == voicing.pitches.size + 1
+  require words.size == song.singers.size + 1
   claim every row, word in words { word.bytes == word_in(song, voicing, row) }
 
   beat = song.kinds[voicing.kind]
@@ -77,12 +85,12 @@ fn spell_out(song: Song, voicing: Voicing, edit words: [Text]) {
   }
 
   words[0].add(beat.chord.symbol)
-  for part, pitch in voicing.pitches {
+  for at, singer in song.singers {
     invariant every row, word in words {
-      word.bytes == if row <= part { word_in(song, voicing, row) } else { [] }
+      word.bytes == if row <= at { word_in(song, voicing, row) } else { [] }
     }
 
-    spelling(beat, part, pitch).add_name(edit words[part + 1])
+    note_for(singer, beat, voicing).add_name(edit words[at + 1])
   }
 }
 
@@ -90,7 +98,7 @@ fn spell_out(song: Song, voicing: Voicing, edit words: [Text]) {
 // to be kept. Chords and notes are ASCII.
 fn headings_of(song: Song) -> List<Text> {
   var names: List<Text> = ["chords"]
-  for part in song.parts { names.push(part.name) }
+  for singer in song.singers { names.push(singer.name) }
   widest = names.map(name => unicode.display_width(name)).max() else panic("there's a name")
   names.map(name => unicode.pad_end(name, widest) + "  ")
 }
@@ -101,10 +109,10 @@ fn Columns.new(song: Song, path: Path) -> Columns {
   headings = headings_of(song)
     .map(heading => heading.bytes.chunks(size_byte).map(piece => cell_of(piece, piece.size)))
 
-  var cells = List.filled(song.parts.size + 1, List.filled(path.voicings.size, [u8(0); 16]))
+  var cells = List.filled(song.singers.size + 1, List.filled(path.voicings.size, [u8(0); 16]))
   var words = List<Text>.filled(cells.size, ""), has_wide = false
   for at, voicing in path.voicings {
-    invariant words.size == cells.size == song.parts.size + 1
+    invariant words.size == cells.size == song.singers.size + 1
       and every own in cells { own.size == path.voicings.size }
     invariant every own in cells { are_cells(own) }
     invariant every done in 0..at { is_column(cells, done, song, path.voicings[done], has_wide) }
@@ -183,7 +191,7 @@ inline fn put_row(
   at + 1
 }
 
-// Adds one line of chords with each part's notes under it, and then an empty line.
+// Adds one line of chords with each singer's notes under it, and then an empty line.
 inline fn Page.add_system(edit self, columns: Columns, steps: [u32]) {
   claim @text() == (old self).text() + columns.rows(steps, columns.cells.size) + ['\n']
 
@@ -222,11 +230,11 @@ fn Page.add_wide_system(edit self, song: Song, path: Path, steps: [u32]) {
 inline fn Page.add_line(edit self, song: Song, path: Path, columns: Columns, steps: [u32]) {
   proved require columns.are_for(song, path)
 
-  // Under each chord is each part's own note in that step's voicing.
+  // Under each chord is each singer's own note in that step's voicing.
   claim if is_narrow(song, path, steps) {
     @text()
       == (old self).text()
-        + table_of(song, path, columns.headings, steps, song.parts.size + 1)
+        + table_of(song, path, columns.headings, steps, song.singers.size + 1)
         + ['\n']
   }
 
@@ -234,10 +242,10 @@ inline fn Page.add_line(edit self, song: Song, path: Path, columns: Columns, ste
     @add_wide_system(song, path, steps)
   } else {
     prove if is_narrow(song, path, steps) {
-      columns.rows(steps, song.parts.size + 1)
-        == table_of(song, path, columns.headings, steps, song.parts.size + 1)
+      columns.rows(steps, song.singers.size + 1)
+        == table_of(song, path, columns.headings, steps, song.singers.size + 1)
     } by {
-      same_rows(song, path, columns, steps, song.parts.size + 1)
+      same_rows(song, path, columns, steps, song.singers.size + 1)
     }
 
     @add_system(columns, steps)

@@ -8,11 +8,12 @@ fn plain_systems(song: Song, path: Path) -> Text {
   for index, line in song.lines {
     (start, end) = (line.start, song.lines.get(index + 1)?.start else beats.size)
     var table: List<List<Text>> = [["chords"] + beats[start..end].map(beat => beat.chord.symbol)]
-    for part, singer in song.parts {
+    for singer in song.singers {
+      part = singer.part
       names = List.filled_by(end - start, at => {
         (beat, pitch) = (beats[start + at], voicings[start + at][part])
         note = beat.fixed[part]?.note else beat.chord.tone_of(pitch % 12) else panic("it's a tone")
-        NamedPitch { note, pitch }.name()
+        NamedPitch { note, pitch: if singer.is_descant { pitch + 12 } else { pitch } }.name()
       })
 
       table.push([singer.name] + names)
@@ -42,7 +43,8 @@ test "so are long words, names in other scripts, and lines of different lengths"
   name = each("A", "Mezzo-sopraño", "低音低音", "e\u{301}", "\u{200e}")
   lines = "chords C (C,D,E,F#,G#,Bb)/Cbbbbbbbbbbbbbbbbbbbbbbbb G\nB . . F{"#".repeat(19)}-1\n"
     + "chords Bbmaj7/F\nchords Cb F#m7b5 (A,B,C,D,E,Gb) C\nB Cb0 . . C-1\n"
-  song = song_of("part {name} C4 C5\npart B C-1 C3\n{lines.repeat(5)}")
+  descant = each("", "part A-descant-with-a-long-name C0 C4 octave above B\n")
+  song = song_of("{descant}part {name} C4 C5\npart B C-1 C3\n{lines.repeat(5)}")
   expect arrangements.arrange(song) succeeds
   expect_same_as_plain(song, each(1, 7, 100))
 }

@@ -7,6 +7,12 @@ spec fn spelled_as(beat: Beat, part: Int, pitch: u8) -> NamedPitch? {
   NamedPitch { note, pitch }
 }
 
+spec fn sung_by(singer: Singer, beat: Beat, voicing: Voicing) -> NamedPitch? {
+  own = try spelled_as(beat, singer.part, try voicing.pitches.get(singer.part))
+  if not singer.is_descant { return own }
+  if own.pitch + 12 > 127 { none } else { NamedPitch { note: own.note, pitch: own.pitch + 12 } }
+}
+
 // Two spaces more than the longest word in the first `rows`.
 spec fn width_of(song: Song, voicing: Voicing, rows: Int) -> Int {
   claim result >= 0 and every row in 0..rows { word_in(song, voicing, row).size + 2 <= result }
@@ -21,7 +27,7 @@ spec fn width_of(song: Song, voicing: Voicing, rows: Int) -> Int {
 spec fn padded_word(song: Song, path: Path, step: Int, row: Int) -> [u8] {
   voicing = path.voicings.get(step) else return []
   word = word_in(song, voicing, row)
-  word + repeated_byte(' ', max(width_of(song, voicing, song.parts.size + 1) - word.size, 0))
+  word + repeated_byte(' ', max(width_of(song, voicing, song.singers.size + 1) - word.size, 0))
 }
 
 spec fn words_of(song: Song, path: Path, steps: [u32], row: Int) -> [u8] {
@@ -42,7 +48,7 @@ spec fn table_of(song: Song, path: Path, headings: [List<Cell>], steps: [u32], r
 spec fn is_narrow(song: Song, path: Path, steps: [u32]) -> Bool {
   every step in steps {
     path.voicings.get(step) is some(voicing)
-      and width_of(song, voicing, song.parts.size + 1) <= size_byte
+      and width_of(song, voicing, song.singers.size + 1) <= size_byte
   }
 }
 
@@ -71,14 +77,14 @@ spec fn is_column(
   voicing: Voicing,
   has_wide: Bool,
 ) -> Bool {
-  width = width_of(song, voicing, song.parts.size + 1)
+  width = width_of(song, voicing, song.singers.size + 1)
   (has_wide or width <= size_byte) and every row, own in cells {
     own.get(at) is some(cell) and is_cell(cell, word_in(song, voicing, row), width)
   }
 }
 
 spec fn Columns.are_for(self, song: Song, path: Path) -> Bool {
-  @cells.size == song.parts.size + 1
+  @cells.size == song.singers.size + 1
     and every at, voicing in path.voicings { is_column(@cells, at, song, voicing, @has_wide) }
 }
 
