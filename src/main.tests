@@ -729,6 +729,55 @@ test "a descant's octave is numbered by its letter, up to the top of the keyboar
   expect_voiced(song, lines)
 }
 
+test "a descant's line fixes its part's notes" with scenarios {
+  song = """
+    part Descant C4 A5 octave above Tenor
+    part Soprano C4 A5
+    part Alto G3 D5
+    part Tenor C3 G4
+    part Bass F2 C4
+    forbid crossing
+    charge 1 for leaps over 2
+    charge 8 for inversions
+    chords F Bb C7 F
+    Descant . A#4 G4 A4
+    Soprano A4 Bb4 Bb4 A4
+    Tenor C4 . . A3
+    """
+  lines = """
+    chords   F   Bb   C7   F
+    Descant  C5  A#4  G4   A4
+    Soprano  A4  Bb4  Bb4  A4
+    Alto     F4  F4   E4   C4
+    Tenor    C4  A#3  G3   A3
+    Bass     F3  D3   C3   F3
+
+    # Cost 15, with 24 semitones of movement
+    #  7  charge 1 for leaps over 2 (x7)
+    #  8  charge 8 for inversions (x1)
+    """
+  expect_voiced(song, lines)
+}
+
+test "the later of two lines that disagree is the mistake" with scenarios {
+  with_tool(() => {
+    expect run_command("", input: "{descant}{quartet}chords F C\nTenor A3 G3\nDescant A4 C5\n")
+      == refusal(
+        2,
+        "line 8: Descant has C5 for chord number 2, but an earlier line fixed Tenor's note there as G3",
+      )
+  })
+}
+
+test "a descant's line can be pasted back with the others" with scenarios {
+  range = each("C4 A5", "A4 F5")
+  expect_pasted_back(
+    "part Descant {range} octave above Tenor\n{quartet}part Boys C3 C5 octave above Bass\n"
+      + "forbid crossing\nforbid parallel octaves\ncharge 1 for leaps over 2\n",
+    each("chords F Bb F/C C7 F", "chords Cb (C,D,E,F#,G#,Bb)\nchords F\nDescant B#4"),
+  )
+}
+
 const octet_song = """
   part S1 C4 A5
   part S2 C4 G5

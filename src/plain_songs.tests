@@ -66,14 +66,14 @@ type Reader {
   beats: List<Beat> = [],
   lines: List<Int> = [],
   row_start: Size = 0,            // The first beat of the latest `chords` line.
-  parts_in_row: List<Size> = [],  // The parts that have had a line under it.
+  names_in_row: List<Text> = [],  // Those that have had a line under it.
 }
 
 fn Reader.add_chords(edit self, symbols: [Str], line: Int) {
   if symbols.is_empty() { fail Mistake { message: "expected some chords" } }
 
   @row_start = @beats.size
-  @parts_in_row.clear()
+  @names_in_row.clear()
   for symbol in symbols {
     chord = chords.parse(symbol)
       else fail Mistake { message: "'{symbol}' isn't a chord, such as Gm7, F/C or (C,E,Bb)" }
@@ -83,14 +83,14 @@ fn Reader.add_chords(edit self, symbols: [Str], line: Int) {
 }
 
 fn Reader.fix_notes(edit self, name: Str, pitches: [Str]) {
-  part = @part_names.find_where(known => known == name)
+  singer = copy @singers.first_where(known => known.name == name)
     else fail Mistake { message: "'{name}' isn't a part's name, or one of {keywords.join(", ")}" }
 
   if @beats.is_empty() {
     fail Mistake { message: "fixed notes go under a line of chords" }
   }
 
-  if @parts_in_row.has(part) { fail Mistake { message: "{name} already has a line here" } }
+  if @names_in_row.has(name) { fail Mistake { message: "{name} already has a line here" } }
 
   needed = @beats.size - @row_start
   if pitches.size != needed {
@@ -98,9 +98,27 @@ fn Reader.fix_notes(edit self, name: Str, pitches: [Str]) {
     fail Mistake { message: "{name} has {counts}. Write . for a note that isn't fixed" }
   }
 
-  @parts_in_row.push(part)
+  @names_in_row.push(name)
   for at, word in pitches {
-    if word != "." { @beats[@row_start + at].fixed[part] = read_pitch(word) }
+    if word == "." { continue }
+    var note = read_pitch(word)
+    if singer.is_descant {
+      if note.pitch < 12 {
+        fail Mistake { message: "{name}'s {word} would put its part below C-1" }
+      }
+
+      note.pitch -= 12
+    }
+
+    edit fixed = @beats[@row_start + at].fixed[singer.part]
+    if fixed is some(earlier) and earlier.name() != note.name() {
+      whose = "{@part_names[singer.part]}'s note there as {earlier.name()}"
+      fail Mistake {
+        message: "{name} has {word} for chord number {at + 1}, but an earlier line fixed {whose}",
+      }
+    }
+
+    fixed = note
   }
 }
 

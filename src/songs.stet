@@ -223,7 +223,7 @@ type Draft = chord(Chord) | note(earlier: u32, part: Size, NamedPitch)
 type Reader {
   part_names: List<Text>,
   singers: List<Singer>,
-  part_words: List<Word>,
+  singer_words: List<Word>,
   lexicon: Lexicon,
   drafts: List<Draft> = [],
   // For each draft, its position in the song's, once it has been a whole beat.
@@ -233,15 +233,14 @@ type Reader {
   order: List<u32> = [],  // For each beat, its draft.
   lines: List<Line> = [],
   line_count: Size = 0,
-  parts_in_row: List<Size> = [],  // The parts that have had a line under the latest chords.
+  singers_in_row: List<Size> = [],  // Those that have had a line under the latest chords.
 }
   claim are_linked(@drafts, @part_names.size) and @kinds.size == @drafts.size
-  claim @part_words.size == @part_names.size
+  claim @singer_words.size == @singers.size
+  claim every singer in @singers { singer.part < @part_names.size }
   claim every draft in @order { draft < @drafts.size }
   // Following a link gives just what parsing its word would.
-  claim every slot in @links.slots {
-    slot.word == 0 or is_true(slot, @drafts, @lexicon, @part_names.size)
-  }
+  claim every slot in @links.slots { slot.word == 0 or is_true(slot, @drafts, @lexicon, @singers) }
 
 // The chord and a part's fixed note at one of the piece's beats.
 spec fn Reader.chord_at(self, at: Int) -> Chord? { chord_of(@drafts, @order.get(at) else -1) }
@@ -251,25 +250,28 @@ spec fn Reader.note_at(self, at: Int, part: Int) -> NamedPitch? {
 }
 
 fn Reader.new(parts: [Part], singers: [Singer]) -> Reader {
+  require every singer in singers { singer.part < parts.size }
   claim result.drafts.is_empty() and result.part_names.size == parts.size
 
   var known = Lexicon.new()
-  part_words = parts.map(part => known.word(part.name))
+  singer_words = singers.map(singer => known.word(singer.name))
   Reader {
     part_names: parts.map(part => part.name),
     singers: singers.list(),
-    part_words,
+    singer_words,
     lexicon: known,
   }
 }
 
-// A link's context is 0 for a chord, and otherwise says which part of which draft the word fixes.
+// A link's context is 0 for a chord, and otherwise says whose word it is, and for which draft.
 const chord_context: u32 = 0
 
-inline fn note_context(draft: u32, part: Size, parts: Size) -> u32 { u32(1 + draft * parts + part) }
+inline fn note_context(draft: u32, singer: Size, singers: Size) -> u32 {
+  u32(1 + draft * singers + singer)
+}
 
 fn Reader.add_draft(edit self, context: u32, word: Word, take made: Draft) -> u32 {
-  proved require is_true(Slot { word, context, target: 0 }, [made], @lexicon, @part_names.size)
+  proved require is_true(Slot { word, context, target: 0 }, [made], @lexicon, @singers)
   proved require if made is :note(earlier, _, _) { earlier < @drafts.size }
   claim @only_has_more_drafts(old self) and result < @drafts.size and @drafts[result] == made
 
@@ -283,12 +285,7 @@ fn Reader.add_draft(edit self, context: u32, word: Word, take made: Draft) -> u3
 fn Reader.draft_chord(edit self, word: Word) -> u32 {
   claim @only_has_more_drafts(old self)
   claim if succeeds {
-    is_true(
-      Slot { word, context: chord_context, target: result },
-      @drafts,
-      @lexicon,
-      @part_names.size,
-    )
+    is_true(Slot { word, context: chord_context, target: result }, @drafts, @lexicon, @singers)
   }
 
   symbol = @lexicon.text(word)
@@ -297,15 +294,43 @@ fn Reader.draft_chord(edit self, word: Word) -> u32 {
   @add_draft(chord_context, word, :chord(chord))
 }
 
-fn Reader.draft_note(edit self, draft: u32, part: Size, word: Word) -> u32 {
-  proved require draft < @drafts.size, part < @part_names.size
-  claim @only_has_more_drafts(old self)
-  claim if succeeds {
-    is_note(@drafts, result, draft, part, pitch_named(@lexicon, word))
+fn Reader.fixed_in(self, draft: u32, part: Size) -> NamedPitch? {
+  var at = draft
+  while @drafts[at] is :note(earlier, own, note) {
+    if own == part { return note }
+    at = earlier
   }
 
-  note = read_pitch(@lexicon.text(word))
-  @add_draft(note_context(draft, part, @part_names.size), word, :note(draft, part, note))
+  none
+}
+
+// The note that a word on a singer's line fixes for its part.
+fn read_fixed(singer: Singer, word: Str) -> NamedPitch {
+  written = read_pitch(word)
+  if not singer.is_descant { return written }
+  pitch = Pitch.of(Int(written.pitch) - 12)
+    else fail Mistake { message: "{singer.name}'s {word} would put its part below C-1" }
+  NamedPitch { ..written, pitch }
+}
+
+// The word is at `place` on the singer's line, counting from 1.
+fn Reader.draft_note(edit self, draft: u32, singer: Size, word: Word, place: Int) -> u32 {
+  proved require draft < @drafts.size, singer < @singers.size
+  claim @only_has_more_drafts(old self)
+  claim if succeeds {
+    is_note(@drafts, result, draft, @singers[singer].part, @fixed_by(singer, word))
+  }
+
+  (part, text) = (@singers[singer].part, @lexicon.text(word))
+  note = read_fixed(@singers[singer], text)
+  if @fixed_in(draft, part) is some(earlier) and earlier != note {
+    fail Mistake {
+      message: "{@singers[singer].name} has {text} for chord number {place}, "
+        + "but an earlier line fixed {@part_names[part]}'s note there as {earlier.name()}",
+    }
+  }
+
+  @add_draft(note_context(draft, singer, @singers.size), word, :note(draft, part, note))
 }
 
 fn Reader.beat_of(self, draft: u32) -> Beat {
@@ -341,7 +366,7 @@ fn Reader.add_chords(edit self, symbols: [Word]) {
   if symbols.is_empty() { fail Mistake { message: "expected some chords" } }
 
   @lines.push(Line { number: @line_count, start: @order.size })
-  @parts_in_row.clear()
+  @singers_in_row.clear()
   for at, word in symbols {
     invariant @order.size == old @order.size + at and (old @order).is_prefix_of(@order)
     invariant every done in 0..at {
@@ -356,18 +381,18 @@ fn Reader.add_chords(edit self, symbols: [Word]) {
 const chords_word = lexicon.short_word("chords")
 const open_word = lexicon.short_word(".")
 
-fn Reader.fix_notes(edit self, part: Size, pitches: [Word]) {
-  proved require part < @part_names.size
+fn Reader.fix_notes(edit self, singer: Size, pitches: [Word]) {
+  proved require singer < @singers.size
   claim @extends(old self)
 
-  // The part's note at each of the latest beats is the one that's written, and nothing else
-  // changes.
+  // The part's note at each of the latest beats is the one that's written, or an octave under a
+  // descant's, and nothing else changes.
   claim if succeeds {
-    start = @order.size - pitches.size
+    (part, start) = (@singers[singer].part, @order.size - pitches.size)
     @order.size == old @order.size
       and start == @lines.last()?.start
       and (every at, word in pitches {
-        word == open_word or @note_at(start + at, part) == pitch_named(@lexicon, word)
+        word == open_word or @note_at(start + at, part) == @fixed_by(singer, word)
       })
       and every at in 0..@order.size {
         @has_same_beat(
@@ -379,19 +404,19 @@ fn Reader.fix_notes(edit self, part: Size, pitches: [Word]) {
   }
 
   row = @lines.last() else fail Mistake { message: "fixed notes go under a line of chords" }
-  if @parts_in_row.has(part) {
-    fail Mistake { message: "{@part_names[part]} already has a line here" }
+  if @singers_in_row.has(singer) {
+    fail Mistake { message: "{@singers[singer].name} already has a line here" }
   }
 
   needed = @order.size - row.start
   if pitches.size != needed {
     counts = "{pitches.size.with_noun("note", "notes")} for {needed.with_noun("chord", "chords")}"
     fail Mistake {
-      message: "{@part_names[part]} has {counts}. Write . for a note that isn't fixed",
+      message: "{@singers[singer].name} has {counts}. Write . for a note that isn't fixed",
     }
   }
 
-  @parts_in_row.push(part)
+  @singers_in_row.push(singer)
   for at, word in pitches {
     invariant @extends(old self)
       and @lexicon == old @lexicon
@@ -403,8 +428,8 @@ fn Reader.fix_notes(edit self, part: Size, pitches: [Word]) {
           @drafts,
           draft,
           (old @order)[beat],
-          part,
-          pitch_named(@lexicon, pitches[beat - row.start]),
+          @singers[singer].part,
+          @fixed_by(singer, pitches[beat - row.start]),
         )
       } else {
         draft == (old @order)[beat]
@@ -413,9 +438,9 @@ fn Reader.fix_notes(edit self, part: Size, pitches: [Word]) {
 
     if word == open_word { continue }
     draft = @order[row.start + at]
-    next = @links.get(note_context(draft, part, @part_names.size), word)
-      else @draft_note(draft, part, word)
-    prove is_note(@drafts, next, draft, part, pitch_named(@lexicon, word))
+    next = @links.get(note_context(draft, singer, @singers.size), word)
+      else @draft_note(draft, singer, word, at + 1)
+    prove is_note(@drafts, next, draft, @singers[singer].part, @fixed_by(singer, word))
     @order[row.start + at] = next
   }
 
@@ -449,8 +474,8 @@ fn Reader.add_line(edit self, line: [Word]) {
   first = line.first() else return
   if first == chords_word {
     @add_chords(line[1..])
-  } else if @part_words.find(first) is some(part) {
-    @fix_notes(part, line[1..])
+  } else if @singer_words.find(first) is some(singer) {
+    @fix_notes(singer, line[1..])
   } else {
     @add_other_line(line)
   }

@@ -87,6 +87,46 @@ test "a mistake about a descant is reported with its line" {
   expect complaint("{descant}chords C") == "line 1: there's no part named 'Low'"
 }
 
+const descants = "{duet}{descant}part Above C-1 G9 octave above Low\nchords C C C C\n"
+
+test "a descant's note fixes its part's, an octave lower and spelled the same way" {
+  lines = each(
+    "Over B#3 . Cb5 .",
+    "Over B#3 . . .\nLow . . Cb4 .",
+    "Low B#2 . Cb4 .\nOver . . . .",
+    "Low B#2 . . .\nOver B#3 . Cb5 .\nAbove B#3 . Cb05 .",
+  )
+
+  song = parse(descants + lines)
+  expect fixed_names(song, 0) == ". . . ."
+  expect fixed_names(song, 1) == "B#2 . Cb4 ."
+}
+
+test "two lines can't disagree about a note, in pitch or in spelling" {
+  (lines, later) = each(
+    ("Low . C3 . .\nOver . C5 . .", "line 7: Over has C5"),
+    ("Low . C3 . .\nOver . C3 . .", "line 7: Over has C3"),
+    ("Low . C3 . .\nOver . B#3 . .", "line 7: Over has B#3"),
+    ("Over . C4 . .\nLow . C4 . .", "line 7: Low has C4"),
+    ("Over . C4 . .\nLow . . . .\nHigh . E4 . .\nAbove . Dbb4 . .", "line 9: Above has Dbb4"),
+    // The same word has been accepted twice by then.
+    ("Low . C3 . .\nOver E4 C4 E4 .\nAbove E4 E4 E4 .", "line 8: Above has E4"),
+  )
+
+  expect complaint(descants + lines)
+    == "{later} for chord number 2, but an earlier line fixed Low's note there as C3"
+}
+
+test "a descant's line is held to the same form as a part's" {
+  (lines, message) = each(
+    ("Over . . . .\nOver . . . .", "line 7: Over already has a line here"),
+    ("Over C4", "line 6: Over has 1 note for 4 chords. Write . for a note that isn't fixed"),
+    ("Above C0 B-1 . .", "line 6: Above's B-1 would put its part below C-1"),
+  )
+
+  expect complaint(descants + lines) == message
+}
+
 test "a byte order mark and CR LF are accepted" {
   expect complaint("\u{feff}part A C4 C5\r\nchords C\r\nA E4\r\n") == "accepted"
 }
@@ -223,6 +263,28 @@ test "a song is read as the plain reader reads it, in pieces of any size" (piece
   }
 
   expect_same_as_plain(text + sim.one_of(["", "\n"]), piece_size)
+}
+
+test "so are the lines of a part and its descants, which mostly agree" (piece_size: u8) {
+  var text = "{duet}{descant}part Above C-1 G9 octave above Low\n"
+  for _ in 0..1 + Sim.below(12) {
+    notes = List.filled_by(1 + Sim.below(3), _ => sim.one_of(["C", "B#", "Dbb", "E"]))
+    text.add("chords{" C".repeat(notes.size)}\n")
+    var singers = ["High", "Low", "Over", "Above"].list()
+    for _ in 0..Sim.below(5) {
+      singer = singers.remove(Sim.below(singers.size))
+      octave = if singer == "Low" { 3 } else { 4 }
+      words = notes.map(note => match Sim.below(40) {
+        0..=9 => Text(".")
+        39 => Text(sim.one_of(["C3", "C4", "B#3", "B-1"]))
+        else => "{note}{octave}"
+      })
+
+      text.add("{singer} {words.join(" ")}\n")
+    }
+  }
+
+  expect_same_as_plain(text, piece_size)
 }
 
 test "a file that changes while it's read gives a song or a mistake" {

@@ -35,6 +35,21 @@ spec fn pitch_named(known: Lexicon, word: Word) -> NamedPitch? {
   notes.parse_pitch(try known.text_of(word))
 }
 
+// The note that a singer's word fixes for its part.
+spec fn note_fixed(singer: Singer, known: Lexicon, word: Word) -> NamedPitch? {
+  written = try pitch_named(known, word)
+  if not singer.is_descant { return written }
+  if written.pitch < 12 {
+    none
+  } else {
+    NamedPitch { note: written.note, pitch: written.pitch - 12 }
+  }
+}
+
+spec fn Reader.fixed_by(self, singer: Int, word: Word) -> NamedPitch? {
+  note_fixed(try @singers.get(singer), @lexicon, word)
+}
+
 spec fn is_chord(drafts: [Draft], at: Int, wanted: Chord?) -> Bool {
   drafts.get(at) is some(:chord(chord)) and chord == wanted
 }
@@ -46,18 +61,20 @@ spec fn is_note(drafts: [Draft], at: Int, earlier: Int, part: Int, wanted: Named
     and note == wanted
 }
 
-spec fn is_true(slot: Slot, drafts: [Draft], known: Lexicon, parts: Int) -> Bool {
+spec fn is_true(slot: Slot, drafts: [Draft], known: Lexicon, singers: [Singer]) -> Bool {
   draft = drafts.get(slot.target) else return false
   match draft {
     :chord(chord) => slot.context == chord_context and chord == chord_named(known, slot.word)
-    :note(earlier, part, note) => part < parts
-      and slot.context == 1 + earlier * parts + part
-      and note == pitch_named(known, slot.word)
+    :note(earlier, part, note) => singers.get(slot.context - 1 - earlier * singers.size)
+        is some(singer)
+      and part == singer.part
+      and note == note_fixed(singer, known, slot.word)
   }
 }
 
 spec fn Reader.extends(self, earlier: Reader) -> Bool {
   @part_names == earlier.part_names
+    and @singers == earlier.singers
     and earlier.drafts.is_prefix_of(@drafts)
     and every draft, kind in @kinds { kind is none or earlier.kinds.get(draft) == some(kind) }
 }
