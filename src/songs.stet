@@ -236,6 +236,7 @@ type Reader {
   singers_in_row: List<Size> = [],  // Those that have had a line under the latest chords.
 }
   claim are_linked(@drafts, @part_names.size) and @kinds.size == @drafts.size
+  claim only_add_notes(@drafts)
   claim @singer_words.size == @singers.size
   claim every singer in @singers { singer.part < @part_names.size }
   claim every draft in @order { draft < @drafts.size }
@@ -273,12 +274,14 @@ inline fn note_context(draft: u32, singer: Size, singers: Size) -> u32 {
 fn Reader.add_draft(edit self, context: u32, word: Word, take made: Draft) -> u32 {
   proved require is_true(Slot { word, context, target: 0 }, [made], @lexicon, @singers)
   proved require if made is :note(earlier, _, _) { earlier < @drafts.size }
+  proved require only_adds(@drafts, made)
   claim @only_has_more_drafts(old self) and result < @drafts.size and @drafts[result] == made
 
   draft = u32(@drafts.size)
   @drafts.push(made)
   @kinds.push(none)
   @links.add(context, word, draft)
+  proof still_the_same(old @drafts, @drafts)
   draft
 }
 
@@ -295,8 +298,12 @@ fn Reader.draft_chord(edit self, word: Word) -> u32 {
 }
 
 fn Reader.fixed_in(self, draft: u32, part: Size) -> NamedPitch? {
+  claim result == note_of(@drafts, draft, part)
+
   var at = draft
   while @drafts[at] is :note(earlier, own, note) {
+    invariant note_of(@drafts, at, part) == note_of(@drafts, draft, part)
+
     if own == part { return note }
     at = earlier
   }
@@ -401,6 +408,15 @@ fn Reader.fix_notes(edit self, singer: Size, pitches: [Word]) {
           if at < start or pitches[at - start] == open_word { -1 } else { part },
         )
       }
+  }
+
+  // Rule 1: a line that's accepted never changes a note that another has fixed.
+  claim if succeeds {
+    every at in 0..@order.size {
+      every part in 0..@part_names.size {
+        (old self).note_at(at, part) is none or @note_at(at, part) == (old self).note_at(at, part)
+      }
+    }
   }
 
   row = @lines.last() else fail Mistake { message: "fixed notes go under a line of chords" }

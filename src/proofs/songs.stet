@@ -23,6 +23,16 @@ spec fn note_of(drafts: [Draft], at: Int, part: Int) -> NamedPitch? {
   if own == part { note } else if earlier < at { note_of(drafts, earlier, part) } else { none }
 }
 
+// The draft's note is the one that its part already had, if it had one.
+spec fn only_adds(drafts: [Draft], draft: Draft) -> Bool {
+  :note(earlier, part, note) = draft else return true
+  (note_of(drafts, earlier, part) else note) == note
+}
+
+spec fn only_add_notes(drafts: [Draft]) -> Bool {
+  every draft in drafts { only_adds(drafts, draft) }
+}
+
 spec fn is_beat(drafts: [Draft], draft: Int, parts: Int, beat: Beat) -> Bool {
   chord_of(drafts, draft) == beat.chord
     and beat.fixed.size == parts
