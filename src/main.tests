@@ -1,6 +1,8 @@
 // These tests run the real main on a simulated machine.
 import sim
 import server/scenarios { CommandResult, run_command }
+import ./notes
+import ./samples
 
 const evening: [u8] = embed "../examples/evening.song"
 const evening_voiced: Str = embed "../examples/evening.out"
@@ -776,6 +778,46 @@ test "a descant's line can be pasted back with the others" with scenarios {
       + "forbid crossing\nforbid parallel octaves\ncharge 1 for leaps over 2\n",
     each("chords F Bb F/C C7 F", "chords Cb (C,D,E,F#,G#,Bb)\nchords F\nDescant B#4"),
   )
+}
+
+// Each row of a song's one table, by its heading.
+fn rows_of(printed: Str) -> Map<Text, List<notes.NamedPitch>> {
+  (table, _) = printed.cut_text("\n\n")
+  var rows = Map<Text, List<notes.NamedPitch>>()
+  for line in table.lines()[1..] {
+    words = line.words().list()
+    rows[words[0]] = words[1..].map(word => notes.parse_pitch(word) else panic("it's a pitch"))
+  }
+
+  rows
+}
+
+test "any descant is printed in range, an octave above its part, and pastes back" (_run: u16)
+    with scenarios {
+  var lines = quartet.lines().map(line => Text(line)), leads = List<(Text, Text, Int)>()
+  for lead in [("Alto", 67), ("Tenor", 60), ("Tenor", 60), ("Bass", 53)] {
+    if Sim.below(2) == 0 { continue }
+    (name, low) = ("D{leads.size}", lead.1 + Sim.below(7) - 3)
+    range = "{samples.pitch_name(low)} {samples.pitch_name(low + 16)}"
+    lines.insert(Sim.below(lines.size + 1), "part {name} {range} octave above {lead.0}")
+    leads.push((name, lead.0, low))
+  }
+
+  heading = "{lines.join("\n")}\ncharge 1 for leaps over 1\ncharge 3 for parallel octaves\n"
+    + "charge 2 for crossing\ncharge 1 for doubled third\n"
+  symbols = List.filled_by(1 + Sim.below(3), _ => sim.one_of(["C", "Cb", "G#", "Bbm7", "F#dim"]))
+  with_tool(() => {
+    voiced = run_command("", input: "{heading}chords {symbols.join(" ")}")
+    expect voiced.exit_code == 0
+    rows = rows_of(voiced.stdout)
+    expect rows.keys() == lines.map(line => Text(line.words().list()[1]))
+    for (name, lead, low) in leads {
+      expect rows[name] == rows[lead].map(own => notes.NamedPitch { ..own, pitch: own.pitch + 12 })
+      expect rows[name].all(own => low <= own.pitch <= low + 16)
+    }
+
+    expect run_command("", input: heading + voiced.stdout) == voiced
+  })
 }
 
 const octet_song = """
