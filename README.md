@@ -97,6 +97,23 @@ allow missing third
 charge 20 for missing third
 ```
 
+### Descants
+A `part` line can end with `octave above PART`. PART may be declared before or after it and may have
+several descants, but can't be one itself.
+
+```
+part Descant C4 A5 octave above Tenor
+```
+
+- It sings PART's note exactly an octave higher, spelled the same way, and its line is printed in
+  its place among the parts.
+- It adds nothing to the harmony. It isn't an open part, no rule counts it or can name it, and its
+  movement isn't in the total. For `crossing`, the parts on either side of it are neighbors.
+- It stays in its own range too, so PART only takes the notes that it can follow. If the Descant
+  above stopped at E5, the Tenor would stop at E4.
+- A note on its line fixes PART's, an octave lower and spelled the same way. If two lines fix that
+  note and disagree, in pitch or in spelling, the later one is a mistake.
+
 ## How it chooses
 A chord's candidates are the ways for the open parts to sing its notes within their ranges. The
 result has the lowest cost of any path through them, and among equal costs, the least movement.
@@ -182,7 +199,8 @@ the runs that finish, and don't rule out a panic.
 
 **Checked on every run.** If one of these failed, the program would stop with no result. It's proved
 that the checks are right, and that no result skips them (src/arrangements.stet).
-- Fixed notes are unchanged, every part is in range, and nothing that you forbade is there.
+- Fixed notes are unchanged, every part and descant is in range, and nothing that you forbade is
+  there.
 - A required bass is the lowest note, and open parts sing only the chord's notes. A note is left out
   only in the three cases above.
 - The cost is the sum of your rules' charges and nothing else. Each rule's line and the movement are
@@ -207,10 +225,12 @@ that the checks are right, and that no result skips them (src/arrangements.stet)
   allowed. The proof stops there. Carrying the bounds through a grid is tested, and each way to a
   cell that the search looks at is checked against that cell's bound.
 - Sharing one record among equal beats changes no chord and no fixed note. The proof starts at the
-  words of one line, and ends when its beats are added to the song.
+  words of one line, and ends when its beats are added to the song. A descant's note fixes its
+  part's an octave lower, and no line that's accepted changes a note that another has fixed.
 - Sharing one column among equal voicings changes no note. Under a line of chords, each part's row
-  has that part's own pitches. The proof leaves out a line with a chord or a note of over 12
-  characters, and the parts' names.
+  has that part's own pitches, and a descant's has its part's notes an octave higher, spelled the
+  same way. The proof leaves out a line with a chord or a note of over 12 characters, and the parts'
+  names.
 
 **Only tested.**
 - That no arrangement is cheaper when one of the two faster searches takes the song, as they do most
@@ -230,7 +250,11 @@ that the checks are right, and that no result skips them (src/arrangements.stet)
   choosing the beats for each printed line, that a note's name reads back as its pitch, and the
   printing of the totals and the messages. Reading and printing are compared with plain versions,
   and test/reread.py holds long songs' output to their own text.
-- That the printed lines can be pasted back, whatever the parts are named.
+- That the printed lines can be pasted back, whatever the parts are named, and with descants too.
+- That each descant is matched with the part that it names and kept out of the harmony, and that
+  lines which agree are accepted.
+- That a descant takes no more of a search than narrowing its part's range by hand would.
+  test/descants.py expects the same lines, in at most twice the time plus 0.05 s.
 - That fixing notes doesn't multiply the faster searches' memory. src/memory.tests gives the large
   one a small budget, and holds it to four times that on short songs.
 - That the networks sort, which the large search doesn't check. Those for up to 16 parts, which
