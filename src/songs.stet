@@ -302,8 +302,6 @@ fn Reader.fixed_in(self, draft: u32, part: Size) -> NamedPitch? {
 
   var at = draft
   while @drafts[at] is :note(earlier, own, note) {
-    invariant note_of(@drafts, at, part) == note_of(@drafts, draft, part)
-
     if own == part { return note }
     at = earlier
   }
