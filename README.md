@@ -193,9 +193,12 @@ a chord even with the melody fixed, and ten can run out of memory. So forbid cro
 choir, and charge for parallels between open parts instead of forbidding them.
 
 ## What's proved, checked and tested
-src/meaning.stet defines this page's words for the claims, apart from the code that they judge. It
-starts from the song as parsed, with its chords' notes and its intervals' sizes. The proofs cover
-the runs that finish, and don't rule out a panic.
+Every result is checked against your song. That it's the cheapest is proved for the plain search,
+but only tested for the two faster ones, and they take most songs.
+
+src/meaning.stet defines this page's words for the proofs, separately from the code that they judge.
+It starts from the song as it was read, and takes each chord's notes and each interval's size on
+trust. The proofs cover the runs that finish. They don't rule out a panic or a long wait.
 
 **Checked on every run.** If one of these failed, the program would stop with no result. It's proved
 that the checks are right, and that no result skips them (src/arrangements.stet).
@@ -203,40 +206,36 @@ that the checks are right, and that no result skips them (src/arrangements.stet)
   there.
 - A required bass is the lowest note, and open parts sing only the chord's notes. A note is left out
   only in the three cases above.
-- The cost is the sum of your rules' charges and nothing else. Each rule's line and the movement are
-  right too.
+- The cost is the sum of your rules' charges and nothing else. Each rule's count and the movement
+  are right too.
 - If a chord is named as unreachable, all the chords before it can be sung.
 
-**Proved.**
-- A chord is named as unreachable only if there's no way to sing the song as far as that chord,
-  whether it's named quickly or by the plain search.
+**Proved.** An arrangement here is one that's made of the candidates in "How it chooses". The first
+two rely on each voicing's pitches being sorted, which is checked each time.
+- A chord is named as unreachable only if no arrangement gets as far as that chord. The reason
+  that's given is only tested.
 - When the plain search takes a song, no arrangement costs less than its result, or costs the same
-  and moves less. Its sums never wrap in a song whose points aren't refused, and its bounds never
-  exceed a true score. This and the last rely on the sorting network, whose output is checked each
-  time that the plain search uses it.
-- Any way to sing a song, or its first chords, is still one after you add an `allow` line, and costs
-  the same. So that line never puts a chord out of reach, or raises the least cost. That a faster
-  search then finds the least cost is only tested.
-- A song is refused for its points only if a bound on its sums doesn't fit in 64 bits. That bound
-  has every rule counting all that it could at every chord, so the true sums may be far smaller.
-- The small search's scores never wrap. That relies on their ranges, which are checked as each row
-  is made and each score is stored.
-- In the large search, a move's tolls never come to more than it costs, and never bar one that's
-  allowed. The proof stops there. Carrying the bounds through a grid is tested, and each way to a
-  cell that the search looks at is checked against that cell's bound.
-- Sharing one record among equal beats changes no chord and no fixed note. The proof starts at the
-  words of one line, and ends when its beats are added to the song. A descant's note fixes its
-  part's an octave lower, and no line that's accepted changes a note that another has fixed.
-- Sharing one column among equal voicings changes no note. Under a line of chords, each part's row
-  has that part's own pitches, and a descant's has its part's notes an octave higher, spelled the
-  same way. The proof leaves out a line with a chord or a note of over 12 characters, and the parts'
-  names.
+  and moves less.
+- Any arrangement of a song, or of its first chords, is still one after you add an `allow` line, and
+  costs the same. So that line never puts a chord out of reach, or raises the least cost.
+- Once a line is split into words, its chords or fixed notes go into the song just as they were
+  read. A descant's note fixes its part's an octave lower, and no line that's accepted changes a
+  note that another has fixed.
+- Under a line of chords, each part's printed row has the pitches that were found for it. A
+  descant's has its part's notes an octave higher, spelled the same way. The names that start the
+  rows are only tested, and so is a line with a chord or a note of over 12 characters.
+- A song is refused for its points only if its worst case doesn't fit in 64 bits. That has every
+  rule counting all that it could at every chord, so the true sums may be far smaller.
+- The plain search's sums never overflow, and neither do the small search's scores. The second
+  relies on limits that are checked as it runs.
+- The large search's estimate for one move is never too high, and never rules out a move that you
+  allow. Adding up those estimates along the song is only tested, and partly checked as it runs.
 
 **Only tested.**
-- That no arrangement is cheaper when one of the two faster searches takes the song, as they do most
-  songs. checks/searches.stet compares them with the plain one, note for note, on over 8,000
-  generated songs with up to 17 parts or 12,000 chords. It fails if either gives up on too many.
-  Other tests raise the points to the most that each will take.
+- That no arrangement is cheaper when a faster search takes the song. checks/searches.stet compares
+  them with the plain one, note for note, on over 8,000 generated songs with up to 17 parts or
+  12,000 chords, though none has a descant. It fails if either gives up on too many. Other tests
+  raise the points to the most that each will take.
 - That the definitions are the ones that you'd expect, and so that a fixed note on the required bass
   doesn't get a chord refused. Generated songs are compared with two brute-force voicers, one of
   which drives the built program. Other generated chords are built to be singable, or are voiced
@@ -246,15 +245,16 @@ that the checks are right, and that no result skips them (src/arrangements.stet)
   voicing the chords before it, plus 0.1 s.
 - That eight parts sing 2,000 chords in under a second with rules on missing and doubled notes.
   test/doubling.py tries six sets of them.
-- Cutting a file into batches, lines and words, and parsing each chord, pitch and rule. Likewise,
-  choosing the beats for each printed line, that a note's name reads back as its pitch, and the
-  printing of the totals and the messages. Reading and printing are compared with plain versions,
-  and test/reread.py holds long songs' output to their own text.
+- The rest of reading: splitting a file into lines and words, understanding each range, chord, pitch
+  and rule, and telling whose line of notes it is. The rest of printing: which chords go on each
+  line, that a note's name reads back as its pitch, the totals and the messages. Both are compared
+  with plain versions, and test/reread.py holds long songs' output to their own text.
 - That the printed lines can be pasted back, whatever the parts are named, and with descants too.
 - That each descant is matched with the part that it names and kept out of the harmony, and that
   lines which agree are accepted.
-- That a descant takes no more of a search than narrowing its part's range by hand would.
-  test/descants.py expects the same lines, in at most twice the time plus 0.05 s.
+- That a descant is no slower than narrowing its part's range by hand. test/descants.py expects the
+  same lines, in at most twice the time plus 0.05 s. Narrowing a part in either way can make a large
+  choir's song far slower (REVIEWS.md).
 - That fixing notes doesn't multiply the faster searches' memory. src/memory.tests gives the large
   one a small budget, and holds it to four times that on short songs.
 - That the networks sort, which the large search doesn't check. Those for up to 16 parts, which
