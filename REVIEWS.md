@@ -86,43 +86,43 @@ are still open.
 left to the slow search, and I can't see that these meet any limit there, unless "most paths cost
 about the same" is meant to cover 1 and 3.
 
-**1. A reward for parallel thirds that names no parts can take three minutes for 16 chords.**
+**1. A reward for parallel thirds that names no parts can take over 90 s for 16 chords.**
 
     { echo 'reward 1 for parallel thirds'; song "8, 16, 'charge 5 for', True"; } | tmp/main
 
 - Right: seconds at most. It takes 0.02 s without that line. The rule is the one in README.md's first
   example without its `in`, and the only rewards that README.md warns of are those for spacing.
-- Seen: 189 s. Forbidding crossing, as README.md advises, doesn't cure it. With
-  `song "8, 2000, 'forbid', True"` it's 55 s in place of 0.07 s.
+- Seen: 97 s. Forbidding crossing, as README.md advises, doesn't cure it. With
+  `song "8, 2000, 'forbid', True"` it's 25 s in place of 0.03 s.
 
 **2. Raising a reward for a parallel from 126 points to 127 makes a song thousands of times slower.**
 
     song "8, 16, 'charge 5 for', True" | sed 's/^reward 1 /reward 127 /' | tmp/main
 
-- Right: about the 0.04 s that it takes with 126, which gives the very same lines. README.md's limit
+- Right: about the 0.01 s that it takes with 126, which gives the very same lines. README.md's limit
   on points is about what a chord has to cost, and a bigger reward makes no chord cost more.
-- Seen: 97 s. With `song "8, 2000, 'forbid', True"` it's 24 s in place of 0.09 s. A round number such
+- Seen: 49 s. With `song "8, 2000, 'forbid', True"` it's 11 s in place of 0.04 s. A round number such
   as 1000, to say "whenever you can", is slow too.
 
-**3. Two chords that alternate for over about 2,050 chords are 60 times slower than for 2,000.**
+**3. Two chords that alternate for 2,100 chords are over 100 times slower than for 2,000.**
 
     { song "6, 0, 'charge 5 for', True"; printf 'chords F C7\nS1 A4 G4\n%.0s' $(seq 1050); } | tmp/main
 
-- Right: about the 0.5 s that it takes with `seq 1000`.
-- Seen: 29 s. Few songs vamp for so long, so this one matters least.
+- Right: about the 0.1 s that it takes with `seq 1000`.
+- Seen: 14 s. Few songs vamp for so long, so this one matters least.
 
 ### For the owner to decide
 README.md names both of these gaps, but they could hurt.
 
-- **One wrong fixed note can take over a minute to be named.** Here the two fixed parts make parallel
-  octaves, which the song forbids. It takes 78 s to say so, and 0.03 s to voice the song with E5 for
+- **One wrong fixed note can take over half a minute to be named.** Here the two fixed parts make parallel
+  octaves, which the song forbids. It takes 37 s to say so, and 0.03 s to voice the song with E5 for
   the C5. The message doesn't say which parts or which rule. Should this be named as quickly as a
   forbidden leap between fixed notes is?
 
       { song "8, 16, 'charge 5 for', True"; printf 'chords F C\nS1 F5 C5\nB2 F3 C3\n'; } | tmp/main
 
 - **A large choir's first try, before any rule is written, is among its slowest, and nothing is
-  printed meanwhile.** These 16 chords take 41 s. Twelve parts with a fixed melody and only
+  printed meanwhile.** These 16 chords take 20 s. Twelve parts with a fixed melody and only
   `charge 1 for leaps over 2` had taken 7 GB for 15 chords when I stopped them after 40 s. Should the
   command say that `forbid crossing` would help?
 
