@@ -388,6 +388,54 @@ test "a forbidden leap is named before a later note that's out of range" with sc
   })
 }
 
+test "a chord that can't be reached is named before a later parallel between fixed notes"
+    with scenarios {
+  song = quartet + """
+    forbid crossing
+    forbid parallel octaves in Soprano Bass
+    forbid inversions
+    charge 1 for leaps over 0
+    forbid leaps over 1 in Tenor
+    chords F G F C
+    Soprano A4 B4 F5 C5
+    Tenor A3 . . .
+    Bass . . F3 C3
+    """
+  with_tool(() => {
+    named = "chord 2 (G, number 2 on line 10) can't be reached:"
+    expect run_command("", input: song) == refusal(
+      1,
+      "{named} it has 15 voicings, but every way there needs a forbidden leap or parallel",
+    )
+  })
+}
+
+test "fixed octaves are no parallel if they move apart, or stay where they are" with scenarios {
+  song = quartet + """
+    forbid crossing
+    forbid parallel octaves in Soprano Bass
+    charge 1 for leaps over 0
+    chords F C C7 F
+    Soprano F5 C5 C5 A4
+    Alto A4 . G4 F4
+    Tenor . . G3 F3
+    Bass F2 C3 C3 .
+    """
+  with_tool(() => {
+    expect run_command("", input: song).stdout == """
+      chords   F   C   C7  F
+      Soprano  F5  C5  C5  A4
+      Alto     A4  G4  G4  F4
+      Tenor    C3  E3  G3  F3
+      Bass     F2  C3  C3  C3
+
+      # Cost 28, with 28 semitones of movement
+      #  28  charge 1 for leaps over 0 (x28)
+
+      """
+  })
+}
+
 test "a missing third can be forbidden" with scenarios {
   song = trio + """
     forbid crossing

@@ -1,0 +1,28 @@
+#!/usr/bin/env python3
+"""Holds a large choir's song to its time after each small edit that a composer might make.
+
+Times are processor times, which other scripts hardly change.
+"""
+import os
+import resource
+import subprocess
+
+from load import song
+
+HYMN = song(8, 16, "charge 5 for", True)
+
+
+def run(name, text, most_seconds):
+    before = resource.getrusage(resource.RUSAGE_CHILDREN)
+    done = subprocess.run(
+        [os.environ["PROGRAM"]], input=text, capture_output=True, text=True, timeout=20)
+    after = resource.getrusage(resource.RUSAGE_CHILDREN)
+    seconds = after.ru_utime + after.ru_stime - before.ru_utime - before.ru_stime
+    print(f"{name}: {seconds:.3f} s")
+    assert seconds < most_seconds, text
+    return done
+
+
+refused = run("a fixed parallel", f"{HYMN}\nchords F C\nS1 F5 C5\nB2 F3 C3\n", 1)
+assert (refused.returncode, refused.stdout) == (1, "")
+assert "chord 18 (C, number 2 on line 25) can't be reached: it has 31,776 voicings" in refused.stderr
