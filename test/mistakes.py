@@ -44,6 +44,15 @@ def mistakes(rng, choir):
         held = {top: "C5"}
         yield chord("F", held) + chord("F", held | before), chord(symbol, held | fixed), reason
 
+    above = list(choir)[-2]
+    for rules, before, symbol, fixed in [
+        ("", {top: "F5", bottom: "F3"}, "C", {top: "C5", bottom: "C3"}),
+        (f"forbid parallel fifths in {above} {top}\n", {top: "C5", above: "F3"}, "G",
+         {top: "D5", above: "G3"}),
+    ]:
+        last = chord("F", {top: "C5"}) + chord("F", before)
+        yield rules + last, chord(symbol, fixed), "forbidden leap or parallel"
+
     for rules, symbol, fixed in [
         (UNDOUBLED, "D", {top: "F#5", bottom: "F#3"}),
         (UNDOUBLED, "F#sus2", {top: "F#5"}),
