@@ -15,6 +15,14 @@ pub table Interval | smallest: u8 | largest: u8 {
   sevenths         | 10           | 11
 }
 
+// Whether two parts move the same way, and are this interval apart before and after.
+pub inline fn Interval.is_parallel(self, from: (u8, u8), to: (u8, u8)) -> Bool {
+  before = (max(from.0, from.1) - min(from.0, from.1)) % 12
+  after = (max(to.0, to.1) - min(to.0, to.1)) % 12
+  is_alike = ((from.0 < to.0) & (from.1 < to.1)) | ((from.0 > to.0) & (from.1 > to.1))
+  is_alike & (@smallest <= min(before, after)) & (max(before, after) <= @largest)
+}
+
 // A gap lies between two neighboring pitches, whoever sings them. The upper gaps are all but the
 // lowest.
 pub type Gaps = every_gap | upper_gaps

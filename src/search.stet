@@ -8,7 +8,7 @@ import ./meaning
 import ./moves { Moves }
 import ./origins { Origin, Origins }
 import ./paths { Path, Unsuited }
-import ./rules { Rule }
+import ./rules { Interval, Rule }
 import ./small_search
 import ./snags
 import ./songs { Song }
@@ -221,8 +221,43 @@ fn has_forbidden_leap(song: Song, at: Size) -> Bool {
   false
 }
 
+// Whether two parts are fixed at this beat and the one before, and make a forbidden parallel.
+fn has_forbidden_parallel(song: Song, at: Size) -> Bool {
+  proved require 0 < at < song.order.size
+  claim if result {
+    every rival: Path { not gets_through(song, rival, at + 1) }
+  }
+
+  (from, to) = (song.beat(at - 1).fixed, song.beat(at).fixed)
+  for rule in song.rules {
+    (:forbid, :parallel(interval, parts)) = (rule.verdict, rule.feature) else continue
+    for later, a in parts {
+      for earlier, b in parts[..later] {
+        (some(from_a), some(from_b), some(to_a), some(to_b)) =
+          (from[a], from[b], to[a], to[b]) else continue
+        if interval.is_parallel((from_a.pitch, from_b.pitch), (to_a.pitch, to_b.pitch)) {
+          prove every rival: Path { not gets_through(song, rival, at + 1) } by {
+            one_is_counted(
+              interval,
+              meaning.sung(rival, at - 1),
+              meaning.sung(rival, at),
+              parts,
+              earlier,
+              later,
+            )
+          }
+
+          return true
+        }
+      }
+    }
+  }
+
+  false
+}
+
 // Fails if a faster search gets through the chords before this one, and it has no voicing or a
-// forbidden leap. It's only dealt once they're known to be reached, since it may be huge.
+// forbidden move. It's only dealt once they're known to be reached, since it may be huge.
 fn stop_if_stuck(song: Song, at: Size) {
   claim if fails Unreachable(stuck) { meaning.is_out_of_reach(song, stuck.beat) }
 
@@ -232,7 +267,7 @@ fn stop_if_stuck(song: Song, at: Size) {
     fail Unreachable { beat: at, obstacle, so_far }
   }
 
-  if has_forbidden_leap(song, at) {
+  if has_forbidden_leap(song, at) or has_forbidden_parallel(song, at) {
     fail Unreachable { beat: at, obstacle: :no_move(survivors.voicings.count), so_far }
   }
 }

@@ -3,6 +3,7 @@
 import parallel
 import ./dealing
 import ./large_search
+import ./rules { Interval }
 import ./songs { Beat, Song }
 import ./spacing
 import ./terms
@@ -33,10 +34,25 @@ fn first_leap_over(longest: u8, pitches: [u8], order: [u32]) -> Size? {
   none
 }
 
-// The first beat with a fixed note that's out of range, or too far from the one before. This runs
-// on every song, so it only goes through the beats for a part whose notes could be either.
+// `firsts` and `seconds` have two parts' fixed notes at each beat.
+simd fn first_parallel(interval: Interval, firsts: [u8], seconds: [u8]) -> Size? {
+  require firsts.size == seconds.size
+
+  for at in 1..firsts.size {
+    from = (firsts[at - 1], seconds[at - 1])
+    to = (firsts[at], seconds[at])
+    are_fixed = max(max(from.0, from.1), max(to.0, to.1)) != open
+    if are_fixed & interval.is_parallel(from, to) { return at }
+  }
+
+  none
+}
+
+// The first beat with a fixed note that's out of range, or that fixed notes reach by a forbidden
+// leap or parallel. This runs on every song, so it only goes through the beats for parts whose
+// notes could do that.
 pub fn first_slip(song: Song) -> Size? {
-  var slips = List<Size>()
+  var slips = List<Size>(), fixed_parts = Map<Size, List<u8>>()
   for index, part in song.parts {
     pitches = song.kinds.map(beat => beat.fixed[index]?.pitch else open)
     fixed = pitches.filter(pitch => pitch != open)
@@ -49,6 +65,24 @@ pub fn first_slip(song: Song) -> Size? {
     longest = longest_leap(song, index)
     if highest - lowest > longest and first_leap_over(longest, pitches, song.order) is some(at) {
       slips.push(at)
+    }
+
+    fixed_parts[index] = pitches
+  }
+
+  for rule in song.rules {
+    (:forbid, :parallel(interval, parts)) = (rule.verdict, rule.feature) else continue
+    named = parts.filter(part => fixed_parts.has(part))
+    if named.size < 2 { continue }
+    lines = named.map(part => {
+      pitches = fixed_parts[part]
+      song.order.map(kind => pitches[kind])
+    })
+
+    for done, second in lines {
+      for first in lines[..done] {
+        if first_parallel(interval, first, second) is some(at) { slips.push(at) }
+      }
     }
   }
 

@@ -143,6 +143,24 @@ proof fn one_more_beat(song: Song, prices: Moves, rival: Path, at: Int) {
   prove moves.are_pitches(from) and moves.are_pitches(to)
 }
 
+proof fn one_is_counted(
+  interval: Interval,
+  from: [u8],
+  to: [u8],
+  parts: [Size],
+  earlier: Int,
+  later: Int,
+) {
+  require 0 <= earlier < later < parts.size
+  claim if meaning.is_parallel(interval, from, to, parts[later], parts[earlier]) {
+    meaning.parallel_count(interval, from, to, parts) > 0
+  }
+
+  if later < parts.size - 1 {
+    one_is_counted(interval, from, to, parts[..parts.size - 1], earlier, later)
+  }
+}
+
 proof fn arrangements_get_through(song: Song, rival: Path, beats: Int) {
   require meaning.is_arrangement(song, rival, beats)
   claim gets_through(song, rival, beats)
