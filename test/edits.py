@@ -1,8 +1,10 @@
 #!/usr/bin/env python3
 """Holds a large choir's song to its time after each small edit that a composer might make.
 
-Times are processor times, which other scripts hardly change.
+Times are processor times, which other scripts hardly change. Each digest is of what the plain
+search printed.
 """
+import hashlib
 import os
 import resource
 import subprocess
@@ -10,6 +12,7 @@ import subprocess
 from load import song
 
 HYMN = song(8, 16, "charge 5 for", True)
+STRICT = "charge 20 for parallel octaves\ncharge 25 for leaps over 5\n"
 
 
 def run(name, text, most_seconds):
@@ -23,6 +26,16 @@ def run(name, text, most_seconds):
     return done
 
 
+def voice(name, text, most_seconds, digest=None):
+    done = run(name, text, most_seconds)
+    assert done.returncode == 0, done.stderr
+    assert digest in (None, hashlib.sha256(done.stdout.encode()).hexdigest()[:16]), done.stdout
+
+
 refused = run("a fixed parallel", f"{HYMN}\nchords F C\nS1 F5 C5\nB2 F3 C3\n", 1)
 assert (refused.returncode, refused.stdout) == (1, "")
 assert "chord 18 (C, number 2 on line 25) can't be reached: it has 31,776 voicings" in refused.stderr
+
+strict = STRICT + song(8, 16, "charge 5 for", False)
+voice("a descant", f"part D G4 A5 octave above T1\n{strict}", 1, "bbcec1d001865488")
+voice("a narrower range", strict.replace("T1 C3", "T1 G3"), 1, "d3637a0f0901afbc")
