@@ -1,15 +1,17 @@
 #!/usr/bin/env python3
 """Holds a large choir's song to its time after each small edit that a composer might make.
 
-Times are processor times, which other scripts hardly change. Each digest is of what the plain
-search printed.
+The ticket's songs come first, each with a digest of what the plain search printed. Then each kind
+of edit is drawn for other chords and melodies. Times are processor times, which other scripts
+hardly change.
 """
 import hashlib
 import os
+import random
 import resource
 import subprocess
 
-from load import song
+from load import CHOIRS, name_of, song
 
 HYMN = song(8, 16, "charge 5 for", True)
 STRICT = "charge 20 for parallel octaves\ncharge 25 for leaps over 5\n"
@@ -39,3 +41,22 @@ assert "chord 18 (C, number 2 on line 25) can't be reached: it has 31,776 voicin
 strict = STRICT + song(8, 16, "charge 5 for", False)
 voice("a descant", f"part D G4 A5 octave above T1\n{strict}", 1, "bbcec1d001865488")
 voice("a narrower range", strict.replace("T1 C3", "T1 G3"), 1, "d3637a0f0901afbc")
+
+
+def narrow_a_part(rng, text):
+    """The melody and the bass keep their ranges, so that every chord can still be sung."""
+    part, low = rng.choice(list(CHOIRS[8].items())[1:-1])
+    bottom = low + rng.randint(0, 8)
+    descant = f"part D {name_of(bottom + 12)} {name_of(bottom + 25)} octave above {part}\n"
+    return descant + STRICT + text
+
+
+# Each kind of edit, and the most seconds that 16 chords may take after it.
+EDITS = [
+    (narrow_a_part, 1),
+]
+
+for edit, most_seconds in EDITS:
+    for seed in range(2, 42):
+        hymn = song(8, 16, "charge 5 for", seed % 2 == 0, seed)
+        voice(f"{edit.__name__} {seed}", edit(random.Random(seed), hymn), most_seconds)

@@ -56,7 +56,7 @@ def beats(rng, keeps_to_chords):
             yield chord, name_of(pitch)
 
 
-def song(parts, chords, crossing, keeps_to_chords):
+def song(parts, chords, crossing, keeps_to_chords, seed=1):
     top, second, *_, bottom = CHOIRS[parts]
     lines = [f"part {p} {name_of(low)} {name_of(low + 21)}" for p, low in CHOIRS[parts].items()]
     lines += [
@@ -65,7 +65,7 @@ def song(parts, chords, crossing, keeps_to_chords):
         "charge 6 for parallel fifths", "charge 3 for upper gaps over 9",
         "charge 2 for gaps under 1", "charge 4 for inversions",
         f"reward 1 for parallel thirds in {top} {second}"]
-    source = beats(random.Random(1), keeps_to_chords)
+    source = beats(random.Random(seed), keeps_to_chords)
     for _ in range(chords // 8):
         symbols, melody = zip(*(next(source) for _ in range(8)))
         lines += ["", "chords " + " ".join(symbols), f"{top} " + " ".join(melody)]
