@@ -25,6 +25,7 @@ pub data Grid {
   lower: Half,
   prices: List<Wide>,
   surcharge: Int = 0,  // What every voicing costs besides its byte.
+  voicings: Size = 0,  // How many cells aren't barred.
 }
 
 pub inline fn Grid.cell(self, row: Size, column: Size) -> Size {
@@ -322,21 +323,22 @@ fn Pricing.price(self, upper: Half, lower: Half) -> List<Wide> {
   prices
 }
 
-// Which rows and which columns have a voicing that isn't barred.
-simd fn Grid.used(self) -> (List<Bool>, List<Bool>) {
-  var used_rows = List.filled(@upper.count(), false), used_columns = List<Bool>()
+// Which rows and which columns have a voicing that isn't barred, and how many there are.
+simd fn Grid.used(self) -> (List<Bool>, List<Bool>, Size) {
+  var used_rows = List.filled(@upper.count(), false), used_columns = List<Bool>(), voicings = 0
   for strip in 0..@lower.strip_count() {
     var columns: u64 = 0
     for row, prices in @prices.chunk(strip, @upper.count()) {
       open = masks.bitmask_x64(k => prices[k] != barred)
       columns |= open
+      voicings += open.count_ones()
       used_rows[row] = used_rows[row] | (open != 0)
     }
 
     for k in 0..span { used_columns.push((columns >> k) & 1 == 1) }
   }
 
-  (used_rows, used_columns)
+  (used_rows, used_columns, voicings)
 }
 
 // The upper half has the parts before `split`.
@@ -360,7 +362,8 @@ pub fn Grid.new(song: Song, beat: Beat, split: Size) -> Grid {
   grid.surcharge = tone_prices.apply(tones, grid.upper, grid.lower, edit grid.prices)
 
   // Rows and columns that are all forbidden are compacted away, if that saves enough to pay.
-  (used_rows, used_columns) = grid.used()
+  (used_rows, used_columns, voicings) = grid.used()
+  grid.voicings = voicings
   left = used_rows.count(is_used => is_used) * used_columns.count(is_used => is_used).ceil_div(span)
   if left == 0 { fail Unsuited {} }
   if 8 * left <= 7 * grid.prices.size {

@@ -30,6 +30,7 @@ fn expect_same_as_sifting(song: Song, beat: Beat, split: Size) {
   }
 
   cells = open_cells(grid)
+  expect grid.voicings == cells.size
   expect cells.map(cell => cell.0) == listed(survivors.voicings)
   expect cells.map(cell => cell.1)
     == survivors.prices.map(price => min(price - grid.surcharge, cap))

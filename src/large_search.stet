@@ -4,8 +4,11 @@
 // Only a window of layers is kept, since the best paths soon merge as they go back. A long song is
 // cut into sections for the cores to share, and each starts a little early, as if the song began
 // there. If either turns out to have been too short, the search starts again with longer ones.
+//
+// A quick search is tried first. If its bounds prove too weak, a thorough one starts again.
 import cores
 import parallel
+import ./allowances { Allowance, Strained }
 import ./bounds { Toller }
 import ./dealing
 import ./grids { Grid }
@@ -22,6 +25,12 @@ pub data Pace {
   overlap: Size,                          // How many beats early a section starts.
   window: Size,                           // How many layers it keeps.
   scratch_rows: Size = Size.max_items(),  // The most in each list of its scratch space.
+  is_thorough: Bool = false,
+}
+
+fn Pace.allowance(self, setup: Setup) -> Allowance {
+  if not @is_thorough { return Allowance.quick() }
+  Allowance.thorough(setup.voicings, setup.order.size, @sections)
 }
 
 // Layers are dropped this many at a time.
@@ -78,7 +87,7 @@ fn Section.forget(edit self, setup: Setup, until: Size) {
 }
 
 fn Section.search(setup: Setup, entry: Size, exit: Size, pace: Pace) -> Section {
-  window = Window.new(setup, max(entry - pace.overlap, 0), pace.scratch_rows)
+  window = Window.new(setup, max(entry - pace.overlap, 0), pace.scratch_rows, pace.allowance(setup))
   var section = Section { entry, exit, window }
   while section.window.last() < exit {
     section.window.advance(setup)
@@ -209,7 +218,8 @@ fn setup_of(song: Song, split: Size, sizes: [GridSize]) -> Setup {
   prices = Moves.new(song)
   toller = Toller.new(prices)
   grids = grids_of(song, split, sizes)
-  Setup { order: song.order, grids, moves: prices, toller, judge: Judge.new(song) }
+  voicings = song.order.sum(kind => Int(grids[kind].voicings)) / song.order.size
+  Setup { order: song.order, grids, voicings, moves: prices, toller, judge: Judge.new(song) }
 }
 
 // The paces to try, in turn. The first is enough for nearly every song that doesn't repeat itself.
@@ -247,6 +257,36 @@ pub fn has_voicing(song: Song, beat: Beat, edit room: F64) -> Bool {
   true
 }
 
+// How many bytes there are for the windows and for each list of scratch space, and in a layer.
+data Room { windows: F64, scratch: Size, layer_size: F64 }
+
+// The paces that fit.
+fn Room.paces(self, beats: Size, is_thorough: Bool) -> List<Pace> {
+  most_layers = (@windows / @layer_size).to_int_clamped(0, 1 << 20)
+  paces(beats).filter_map(pace => {
+    layers_each = min(pace.window + stride, beats) + scratch_layers
+    sections = min(pace.sections, most_layers / layers_each)
+    if sections == 0 { return none }
+    Pace { ..pace, sections, scratch_rows: @scratch / (span * sections), is_thorough }
+  })
+}
+
+fn search_at(song: Song, setup: Setup, fitting: [Pace]) -> Path {
+  for pace in fitting {
+    return search(song, setup, pace) catch LostTrack(_) { continue }
+  }
+
+  fail Unsuited {}
+}
+
+fn search_thoroughly(song: Song, setup: Setup, room: Room) -> Path {
+  // If most parts can leap an octave for nothing, too many paths cost the same.
+  charged = setup.moves.leaps.count(own => own.scores[12] > 12)
+  if 2 * charged < song.parts.size { fail Unsuited {} }
+
+  search_at(song, setup, room.paces(song.order.size, is_thorough: true))
+}
+
 // Grids and windows may take about `budget` bytes, and one move's scratch space as much again. Past
 // that, the plain search is the smaller by far.
 pub fn cheapest_path(song: Song, budget: Size = usual_budget) -> Path {
@@ -254,27 +294,19 @@ pub fn cheapest_path(song: Song, budget: Size = usual_budget) -> Path {
 
   split = best_split(song)
   sizes = grid_sizes(song, split)
-  room = F64(budget) - sizes.sum(size => size.kept())
-  if room < 0.0 { fail Unsuited {} }
+  room = Room {
+    windows: F64(budget) - sizes.sum(size => size.kept()),
+    scratch: budget / 2,
+    layer_size: song.order.sum(kind => sizes[kind].prices + overhead) / F64(song.order.size),
+  }
 
-  layer_size = song.order.sum(kind => sizes[kind].prices + overhead) / F64(song.order.size)
-  most_layers = (room / layer_size).to_int_clamped(0, 1 << 20)
-  fitting = paces(song.order.size).filter_map(pace => {
-    layers_each = min(pace.window + stride, song.order.size) + scratch_layers
-    sections = min(pace.sections, most_layers / layers_each)
-    if sections == 0 { return none }
-    Pace { ..pace, sections, scratch_rows: budget / (2 * span * sections) }
-  })
-
+  fitting = room.paces(song.order.size, is_thorough: false)
   if fitting.is_empty() { fail Unsuited {} }
 
   // With grids this large, much of the time would go on page faults. With smaller ones, huge pages
   // only cost memory.
-  if layer_size > 128.0 * 1024.0 { cores.use_huge_pages() }
+  if room.layer_size > 128.0 * 1024.0 { cores.use_huge_pages() }
   setup = setup_of(song, split, sizes)
-  for pace in fitting {
-    return search(song, setup, pace) catch LostTrack(_) { continue }
-  }
-
-  fail Unsuited {}
+  { return search_at(song, setup, fitting) } catch Strained(_) {}
+  search_thoroughly(song, setup, room) catch Strained(_) { fail Unsuited {} }
 }

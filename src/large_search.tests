@@ -17,12 +17,19 @@ test "the path is the plain search's, note for note" (_run: u16) {
     sections: 1,
     overlap: 0,
     window: 32,
+    is_thorough: each(false, true),
   })
 }
 
 test "so it is in a hymn, unless a short window loses track" (_run: u16) {
   song = samples.any_hymn(4 + Sim.below(2), 24)
-  pace = Pace { sections: 1 + Sim.below(2), overlap: Sim.below(8), window: 1 + Sim.below(12) }
+  pace = Pace {
+    sections: 1 + Sim.below(2),
+    overlap: Sim.below(8),
+    window: 1 + Sim.below(12),
+    is_thorough: Sim.below(2) == 1,
+  }
+
   _ = expect_same_as_plain(song, 2 + Sim.below(2), pace)
 }
 

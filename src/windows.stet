@@ -4,6 +4,7 @@
 // settled cell that costs just that. If there's none, the bound is raised. Each layer's cheapest
 // cell is settled before the next layer is made, so no bound falls far behind. That takes about ten
 // tries for each beat, however many voicings it has.
+import ./allowances { Allowance }
 import ./bounds { Scratch, Toller, Tolls }
 import ./grids { Grid, barred, cap }
 import ./halves { Wide, span }
@@ -15,7 +16,14 @@ import ./rows { lanes }
 import ./ties
 
 // What every window on a song shares.
-pub data Setup { order: [u32], grids: List<Grid>, moves: Moves, toller: Toller, judge: Judge }
+pub data Setup {
+  order: [u32],
+  grids: List<Grid>,
+  voicings: Size,  // In the average beat.
+  moves: Moves,
+  toller: Toller,
+  judge: Judge,
+}
 
 pub inline fn Setup.grid(self, at: Size) -> read Grid { @grids[@order[at]] }
 
@@ -30,21 +38,20 @@ pub type Window {
   start: Size,               // The beat that's treated as the song's first.
   pub readonly first: Size,  // The oldest layer's beat.
   layers: Deque<Layer>,
-  // How much more work is allowed. Bounds are of little use if most paths cost about the same.
-  allowance: Int,
+  allowance: Allowance,
   ways: List<Way> = [],  // A stack, with a run for each cell that's being looked at.
   scratch: Scratch,
   spots: List<Spot> = [],
   upper_tolls: List<Wide> = [],
 }
 
-pub fn Window.new(setup: Setup, start: Size, scratch_rows: Size) -> Window {
+pub fn Window.new(setup: Setup, start: Size, scratch_rows: Size, allowance: Allowance) -> Window {
   grid = setup.grid(start)
   Window {
     start,
     first: start,
     layers: Deque.of([Layer.new(grid, grid.prices, 0, Tolls { base: 0, by_part: [] })]),
-    allowance: 4096,
+    allowance,
     scratch: Scratch.new(scratch_rows),
   }
 }
@@ -59,8 +66,9 @@ pub fn Window.drop_oldest(edit self) -> Layer {
   @layers.pop_front() else panic("a window has a layer")
 }
 
-// Pushes every move to a cell that might give it a bound of at most `most`.
-simd fn Window.push_ways(edit self, setup: Setup, at: Size, cell: Size, most: Int) {
+// Pushes every move to a cell that might give it a bound of at most `most`, and returns the work
+// that it took.
+simd fn Window.push_ways(edit self, setup: Setup, at: Size, cell: Size, most: Int) -> Int {
   if at == @first { fail LostTrack {} }
 
   (from, to) = (setup.grid(at - 1), setup.grid(at))
@@ -76,8 +84,8 @@ simd fn Window.push_ways(edit self, setup: Setup, at: Size, cell: Size, most: In
   @spots.clear()
   earlier.find_origins(from, toll_rows, u8(budget), edit @upper_tolls, edit @spots)
 
-  @allowance -= 4 + @spots.size
-  if @allowance < 0 { fail Unsuited {} }
+  work = 4 + @spots.size
+  @allowance.spend(work)
   for origin in @spots {
     var start = [u8(0); lanes]
     from.each_part(origin.row, origin.column, (part, _, pitch) => { start[part] = pitch })
@@ -88,6 +96,8 @@ simd fn Window.push_ways(edit self, setup: Setup, at: Size, cell: Size, most: In
 
     @ways.push(Way { origin, cost: offset + cost, movement })
   }
+
+  work
 }
 
 // Whether a way to beat `at` truly costs `wanted`, which is at most what it costs.
@@ -108,7 +118,7 @@ pub fn Window.settle(edit self, setup: Setup, at: Size, cell: Size) -> Bool {
   if at > @start {
     // Looking a little past the bound lets one that's too low be raised by more than a point.
     (first, lookahead) = (@ways.size, setup.toller.grain)
-    @push_ways(setup, at, cell, bound + lookahead)
+    work = @push_ways(setup, at, cell, bound + lookahead)
 
     // An origin that's already settled saves looking any further back.
     earlier = @layer(at - 1)
@@ -127,6 +137,7 @@ pub fn Window.settle(edit self, setup: Setup, at: Size, cell: Size) -> Bool {
 
     @ways.truncate(first)
     if not is_met {
+      @allowance.note_raise(work)
       @layers[at - @first].bounds[cell / span][cell % span] = u8(min(next, cap))
       return false
     }
@@ -139,7 +150,7 @@ pub fn Window.settle(edit self, setup: Setup, at: Size, cell: Size) -> Bool {
 // Calls `visit` with each origin on a cheapest path to a settled cell, and that path's movement.
 inline fn Window.each_origin(edit self, setup: Setup, at: Size, cell: Size, visit: fn(Spot, Int)) {
   (first, bound) = (@ways.size, @layer(at).bound(cell))
-  @push_ways(setup, at, cell, bound)
+  _ = @push_ways(setup, at, cell, bound)
   for index in first..@ways.size {
     way = @ways[index]
     if @is_tight(setup, at, way, bound) {
@@ -189,7 +200,7 @@ pub fn Window.advance(edit self, setup: Setup) {
   tolls = setup.toller.tolls(from, to)
   carried = bounds.carry(from, earlier.bounds, earlier.floor, tolls, to, edit @scratch)
   base = earlier.base + earlier.floor + tolls.base
-  @allowance += 256 + carried.size * span
+  @allowance.earn(to)
   @layers.push_back(Layer.new(to, carried, base, tolls))
 }
 
