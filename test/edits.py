@@ -41,6 +41,7 @@ assert "chord 18 (C, number 2 on line 25) can't be reached: it has 31,776 voicin
 strict = STRICT + song(8, 16, "charge 5 for", False)
 voice("a descant", f"part D G4 A5 octave above T1\n{strict}", 1, "bbcec1d001865488")
 voice("a narrower range", strict.replace("T1 C3", "T1 G3"), 1, "d3637a0f0901afbc")
+voice("a high reward", HYMN.replace("reward 1 ", "reward 1000 "), 1, "8214bd780e105b59")
 
 
 def narrow_a_part(rng, text):
