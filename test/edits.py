@@ -52,9 +52,15 @@ def narrow_a_part(rng, text):
     return descant + STRICT + text
 
 
+def raise_the_reward(rng, text):
+    points = rng.choice([40, 126, 127, 1000, 1000, 1_000_000])
+    return text.replace("reward 1 ", f"reward {points} ")
+
+
 # Each kind of edit, and the most seconds that 16 chords may take after it.
 EDITS = [
     (narrow_a_part, 1),
+    (raise_the_reward, 1),
 ]
 
 for edit, most_seconds in EDITS:
