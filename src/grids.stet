@@ -5,7 +5,7 @@
 // the second, and so on. A cell is a position in that order.
 import masks
 import ./dealing { Demand, Leeway }
-import ./halves { Half, Wide, most_choices, span }
+import ./halves { Half, Voice, Wide, most_choices, span }
 import ./networks { Network }
 import ./paths { Unsuited }
 import ./rows
@@ -30,6 +30,14 @@ pub data Grid {
 
 pub inline fn Grid.cell(self, row: Size, column: Size) -> Size {
   (column / span * @upper.count() + row) * span + column % span
+}
+
+pub inline fn Grid.voice(self, part: Size) -> read Voice {
+  if part < @lower.first_part {
+    @upper.voices[part]
+  } else {
+    @lower.voices[part - @lower.first_part]
+  }
 }
 
 // A cell's row and column.

@@ -5,7 +5,8 @@
 // cell is settled before the next layer is made, so no bound falls far behind. That takes about ten
 // tries for each beat, however many voicings it has.
 import ./allowances { Allowance }
-import ./bounds { Scratch, Toller, Tolls }
+import ./bounds { Toller, Tolls }
+import ./carrying { Scratch }
 import ./grids { Grid, barred, cap }
 import ./halves { Wide, span }
 import ./judges { Judge }
@@ -198,7 +199,7 @@ pub fn Window.advance(edit self, setup: Setup) {
 
   (from, to, earlier) = (setup.grid(at - 1), setup.grid(at), @layers[at - 1 - @first])
   tolls = setup.toller.tolls(from, to)
-  carried = bounds.carry(from, earlier.bounds, earlier.floor, tolls, to, edit @scratch)
+  carried = carrying.carry(from, earlier.bounds, earlier.floor, tolls, to, edit @scratch)
   base = earlier.base + earlier.floor + tolls.base
   @allowance.earn(to)
   @layers.push_back(Layer.new(to, carried, base, tolls))

@@ -1,5 +1,7 @@
 import random
 import sim
+import ./bounds { Toller }
+import ./moves { Moves }
 import ./samples { satb, song_of }
 import ./songs { Song }
 
