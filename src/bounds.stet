@@ -6,48 +6,54 @@
 part proofs/bounds
 
 import masks
-import ./grids { Grid, barred, cap }
-import ./halves { Voice, most_choices }
+import ./grids { Grid }
+import ./halves { Half, Voice, most_choices }
 import ./judges { most_parts }
 import ./meaning
 import ./moves { Leaps, Moves, Pair }
 import ./paths { Unsuited }
 import ./rows { Row }
+import ./widths { Bound, barred_word, word_cap }
 
-// The least that a move between two grids can cost, which is `base` plus a byte for each part.
-pub data Tolls {
+// A toll for each choice that a part moves from.
+pub type Sources<B> = [B; most_choices]
+
+// The least that a move between two grids can cost, which is `base` plus a toll for each part.
+pub data Tolls<B> {
   base: Int,
-  // For each part and each choice that it moves to, a byte for each that it moves from.
-  by_part: List<[Row; most_choices]>,
+  // For each part, and each choice that it moves to.
+  by_part: List<[Sources<B>; most_choices]>,
 }
 
 // The rules on one part's leaps. Any that's past the end of the table costs at least as much.
-type LeapTolls { by_size: [u8; 32], longest: u8 }
-  claim every size in 0..32 { @by_size[size] <= cap }
+type LeapTolls { by_size: [u32; 32], longest: u8 }
+  claim every size in 0..32 { @by_size[size] <= word_cap }
 
 // The rules on two parts. The tables are by the semitones between them, less whole octaves.
 type PairTolls {
   first: Size,
   second: Size,
-  best: Int,      // The most that they can take off a move's cost, as a negative number.
-  kinds: Row,     // Sizes that are the same kind of interval have the same byte.
-  parallel: Row,  // What a parallel costs beyond the best, or `barred`.
+  best: Int,            // The most that they can take off a move's cost, as a negative number.
+  kinds: Row,           // Sizes that are the same kind of interval have the same byte.
+  parallel: [u32; 16],  // What a parallel costs beyond the best, or `barred_word`.
 }
-  claim -cap < @best <= 0
+  claim -word_cap < @best <= 0
 
 // The rules on moves, in whole points.
 pub type Toller {
   leaps: List<LeapTolls>,
   pairs: List<PairTolls>,
-  pub readonly grain: u8,  // The least that a leap is charged.
+  pub readonly grain: u32,  // The least that a leap is charged, up to what a byte holds.
 }
 
 fn LeapTolls.new(rule: Leaps, scale: Int) -> LeapTolls {
   proved require scale > 0
   claim result.undercuts(rule, scale)
 
-  var by_size = [u8(0); 32]
-  for size, edit toll in by_size { toll = u8(min(rule.scores[size].floor_div(scale), cap)) }
+  var by_size = [u32(0); 32]
+  for size, edit toll in by_size {
+    toll = u32(min(rule.scores[size].floor_div(scale), word_cap))
+  }
 
   LeapTolls { by_size, longest: rule.longest }
 }
@@ -58,23 +64,23 @@ fn PairTolls.new(pair: Pair, scale: Int) -> PairTolls {
 
   costs = pair.by_size.map(rule => (rule?.score else 0).floor_div(scale))
   best = min(costs.min() else 0, 0)
-  if -best >= cap { fail Unsuited {} }
+  if -best >= word_cap { fail Unsuited {} }
 
-  var kinds = [u8(0); 16], parallel = [u8(0); 16]
+  var kinds = [u8(0); 16], parallel = [u32(0); 16]
   for size, rule in pair.by_size {
     prove costs[size] * scale <= (rule?.score else 0) and costs[size] >= best
     kinds[size] = rule?.smallest else u8(size)
     parallel[size] = if rule?.is_forbidden else false {
-      barred
+      barred_word
     } else {
-      u8(min(costs[size] - best, cap))
+      u32(min(costs[size] - best, word_cap))
     }
   }
 
   tolls = PairTolls { first: pair.first, second: pair.second, best, kinds, parallel }
   prove every from: List<u8>, to: List<u8> {
     if pair.allows(from, to) {
-      tolls.toll(from, to) != barred
+      tolls.toll(from, to) != barred_word
         and (best + tolls.toll(from, to)) * scale <= pair.score(from, to)
     }
   } by {
@@ -109,7 +115,7 @@ pub fn Toller.new(prices: Moves) -> Toller {
   }
 
   grain = leaps.filter_map(own => own.by_size.first_where(toll => toll > 0)).min() else 1
-  Toller { leaps, grain, pairs }
+  Toller { leaps, grain: min(grain, grids.cap), pairs }
 }
 
 // Whether a part has no choice at either end of the move.
@@ -120,15 +126,22 @@ pub inline fn is_pinned(from: Voice, to: Voice) -> Bool {
 inline fn distance(a: u8, b: u8) -> u8 { max(a, b) - min(a, b) }
 
 // Adds two tolls, of which either may be barred.
-inline fn add_tolls(a: u8, b: u8) -> u8 {
-  claim (result == barred) == (a == barred or b == barred)
-  claim result == barred or result <= a + b
+inline fn add_tolls(a: u32, b: u32) -> u32 {
+  claim (result == barred_word) == (a == barred_word or b == barred_word)
+  claim result == barred_word or result <= a + b
 
-  if max(a, b) == barred { barred } else { min(a.saturating_add(b), cap) }
+  if max(a, b) == barred_word { barred_word } else { min(a.saturating_add(b), word_cap) }
 }
 
 // Adds to the tolls of a part that's paired with a pinned one.
-inline fn PairTolls.add_to(self, edit tolls: [Row], held: u8, next: u8, from: Voice, to: Voice) {
+inline fn PairTolls.add_to(
+  self,
+  edit tolls: [Sources<u32>],
+  held: u8,
+  next: u8,
+  from: Voice,
+  to: Voice,
+) {
   proved require tolls.size == most_choices
   claim to.choices.size <= most_choices
   claim tolls.size == (old tolls).size
@@ -138,7 +151,7 @@ inline fn PairTolls.add_to(self, edit tolls: [Row], held: u8, next: u8, from: Vo
     }
   }
 
-  (starts, kinds, otherwise) = (from.padded, @kinds, u8(-@best))
+  (starts, kinds, otherwise) = (from.padded, @kinds, u32(-@best))
   var start_kinds = [u8(0); most_choices]
   for k in 0..most_choices {
     start_kinds[k] = kinds[Int(rows.mod_12(distance(starts[k], held)) & 15)]
@@ -158,7 +171,7 @@ inline fn PairTolls.add_to(self, edit tolls: [Row], held: u8, next: u8, from: Vo
 }
 
 // A row for each choice that a part moves to.
-type PartTolls = [Row; most_choices]
+type PartTolls = [Sources<u32>; most_choices]
 
 inline fn LeapTolls.fill(self, edit tolls: PartTolls, from: Voice, to: Voice) {
   claim to.choices.size <= most_choices
@@ -171,26 +184,26 @@ inline fn LeapTolls.fill(self, edit tolls: PartTolls, from: Voice, to: Voice) {
 
   (starts, count, by_size) = (from.padded, u8(from.choices.size), @by_size)
   for at, end in to.choices {
-    var row = [u8(0); most_choices]
+    var row = [u32(0); most_choices]
     for k in 0..most_choices {
       size = distance(starts[k], end)
       toll = by_size[Int(min(size, 31))]
-      row[k] = if (size > @longest) | (u8(k) >= count) { barred } else { toll }
+      row[k] = if (size > @longest) | (u8(k) >= count) { barred_word } else { toll }
     }
 
     tolls[at] = row
   }
 }
 
-// Takes the least of a part's tolls off them all and returns it, and cuts any that's over `most`.
-inline fn take_least(edit tolls: PartTolls, choices: Size, most: u8) -> u8 {
+// Takes the least of a part's tolls off them all and returns it.
+inline fn take_least(edit tolls: PartTolls, choices: Size) -> u32 {
   claim if succeeds {
     every at in 0..min(choices, most_choices) {
       every k in 0..most_choices { is_lowered((old tolls)[at][k], tolls[at][k], result) }
     }
   }
 
-  var lowest = [barred; most_choices], least = barred
+  var lowest = [barred_word; most_choices], least = barred_word
   for at, row in tolls[..choices] {
     invariant every done in 0..at {
       every k in 0..most_choices { lowest[k] <= tolls[done][k] }
@@ -205,11 +218,11 @@ inline fn take_least(edit tolls: PartTolls, choices: Size, most: u8) -> u8 {
     least = min(least, lowest[k])
   }
 
-  if least == barred { fail Unsuited {} }
+  if least == barred_word { fail Unsuited {} }
   for at in 0..choices {
     var rest = tolls[at]
     for k in 0..most_choices {
-      rest[k] = if rest[k] == barred { barred } else { min(rest[k].saturating_sub(least), most) }
+      rest[k] = if rest[k] == barred_word { barred_word } else { rest[k].saturating_sub(least) }
     }
 
     tolls[at] = rest
@@ -220,7 +233,7 @@ inline fn take_least(edit tolls: PartTolls, choices: Size, most: u8) -> u8 {
 
 // Gives up if two open parts have a forbidden parallel, since `carry` then couldn't tell just which
 // voicings are reached.
-pub simd fn Toller.tolls(self, from: Grid, to: Grid) -> Tolls {
+pub simd fn Toller.tolls(self, from: Grid, to: Grid) -> Tolls<u32> {
   // An allowed move is never barred, and its tolls never come to more than it costs.
   claim if succeeds {
     every move: Move {
@@ -230,7 +243,7 @@ pub simd fn Toller.tolls(self, from: Grid, to: Grid) -> Tolls {
   }
 
   var base = 0, pinned: u32 = 0
-  var by_part = List.filled(@leaps.size, [[barred; most_choices]; most_choices])
+  var by_part = List.filled(@leaps.size, [[barred_word; most_choices]; most_choices])
   for part, leaps in @leaps {
     invariant every done in 0..32 {
       (pinned >> done) & 1 == 0 or (done < part and is_pinned_at(from, to, done))
@@ -285,8 +298,8 @@ pub simd fn Toller.tolls(self, from: Grid, to: Grid) -> Tolls {
         prove move.picks(from, to, held) and move.picks(from, to, part)
         prove move.from[held] == start and move.to[held] == end
         prove pair.has_added(
-          u8(toll_of(before, move, part)),
-          u8(toll_of(by_part, move, part)),
+          u32(toll_of(before, move, part)),
+          u32(toll_of(by_part, move, part)),
           start,
           end,
           move.from[part],
@@ -296,23 +309,18 @@ pub simd fn Toller.tolls(self, from: Grid, to: Grid) -> Tolls {
           == pair.toll_between(start, end, move.from[part], move.to[part])
         one_part_differs(before, by_part, move, part, pair.toll(move.from, move.to))
       }
-    } else if masks.bitmask_x16(k => pair.parallel[k] == barred) != 0 {
+    } else if masks.bitmask_x16(k => pair.parallel[k] == barred_word) != 0 {
       fail Unsuited {}
     }
   }
 
-  // One half's tolls for an allowed move have to add up to less than `barred`, along with a bound.
-  split = from.lower.first_part
-  moving_above = split - (pinned & ((u32(1) << split) - 1)).count_ones()
-  moving_below = by_part.size - split - (pinned >> split).count_ones()
   for part in 0..by_part.size {
     invariant every move: Move {
       not @lets_through(move, from, to) or is_under(base, by_part, move, @cost(move.from, move.to))
     }
 
-    most = u8(cap / max(if part < split { moving_above } else { moving_below }, 1))
     spec before = by_part
-    least = take_least(edit by_part[part], to.voice(part).choices.size, most)
+    least = take_least(edit by_part[part], to.voice(part).choices.size)
     base += least
     prove every move: Move {
       if @lets_through(move, from, to) { adds_at_most(before, by_part, move, -least) }
@@ -323,4 +331,32 @@ pub simd fn Toller.tolls(self, from: Grid, to: Grid) -> Tolls {
   }
 
   Tolls { base, by_part }
+}
+
+// The highest toll for one of a half's parts. That half's tolls for an allowed move have to add up
+// to less than `barred`, along with a bound.
+pub fn most_toll<B: Bound>(from: Half, to: Half) -> B {
+  var moving = 0
+  for index, voice in from.voices { moving += Int(not is_pinned(voice, to.voices[index])) }
+  B.of(B.cap.points() / max(moving, 1))
+}
+
+pub inline fn narrow_row<B: Bound>(tolls: Sources<u32>, most: B) -> Sources<B> {
+  var row = [B.barred; most_choices]
+  for k in 0..most_choices { row[k] = B.of_toll(tolls[k], most) }
+  row
+}
+
+// Cuts the tolls down to what the search's numbers have room for.
+pub simd fn narrow<B: Bound>(tolls: Tolls<u32>, from: Grid, to: Grid) -> Tolls<B> {
+  (above, below) = (most_toll<B>(from.upper, to.upper), most_toll<B>(from.lower, to.lower))
+  var by_part = List.filled(tolls.by_part.size, [[B.barred; most_choices]; most_choices])
+  for part, edit own in by_part {
+    most = if part < from.lower.first_part { above } else { below }
+    for choice in 0..to.voice(part).choices.size {
+      own[choice] = narrow_row(tolls.by_part[part][choice], most)
+    }
+  }
+
+  Tolls { base: tolls.base, by_part }
 }

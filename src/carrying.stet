@@ -3,16 +3,17 @@
 // Each part has tolls of its own. So the parts can move one at a time, each by trying a handful of
 // pitches, where whole voicings would have to try every pair.
 import ./bounds { Tolls, is_pinned }
-import ./grids { Grid, barred, cap }
+import ./grids { Grid }
 import ./halves { Half, Voice, Wide, span }
 import ./paths { Unsuited }
+import ./widths { Bound }
 
 // This many of a part's old choices fit in the registers.
 const most_sources = 8
 
 // The tolls to one new choice, each in every lane. They're from up to eight old ones, from the
 // highest down.
-type Fan = [Wide; most_sources]
+type Fan<B> = [[B; span]; most_sources]
 
 // One part's move, for the rows whose later parts can follow the same `n` of its old choices.
 //
@@ -22,27 +23,27 @@ type Fan = [Wide; most_sources]
 data Pass { starts: [u32; most_sources], from_size: u32, to_size: u32, first: u32, end: u32 }
 
 // With `merges`, the rows already have the best of some other sources.
-inline fn run_pass<n, merges>(
+inline fn run_pass<B: Bound, n, merges>(
   pass: Pass,
   fanouts: [u8],
-  fans: [Fan],
-  from: [Wide],
-  edit to: [Wide],
+  fans: [Fan<B>],
+  from: [[B; span]],
+  edit to: [[B; span]],
 ) {
   var from_at: u32 = 0, to_at: u32 = 0
   for fanout in fanouts {
     own_fans = fans[..fanout]
     for later in pass.first..pass.end {
-      var sources = [[u8(0); span]; n], at = to_at + later
+      var sources = [[B.barred; span]; n], at = to_at + later
       for source in 0..n {
         sources[source] = from[Int(from_at + later) + pass.starts[source]]
       }
 
       for fan in own_fans {
-        var best = if merges == 1 { copy to[at] } else { [barred; span] }
+        var best = if merges == 1 { copy to[at] } else { [B.barred; span] }
         for source in 0..n {
           for k in 0..span {
-            total = sources[source][k].saturating_add(fan[source][k])
+            total = sources[source][k].plus(fan[source][k])
             best[k] = if source == 0 and merges == 0 { total } else { min(best[k], total) }
           }
         }
@@ -59,7 +60,13 @@ inline fn run_pass<n, merges>(
 
 // Moves one part. `fans` has one for each new choice, and as many again for each old choice past
 // the first eight.
-simd fn move_part(before: Voice, after: Voice, fans: [Fan], from: [Wide], edit to: [Wide]) {
+simd fn move_part<B: Bound>(
+  before: Voice,
+  after: Voice,
+  fans: [Fan<B>],
+  from: [[B; span]],
+  edit to: [[B; span]],
+) {
   count = before.choices.size
   var starts = [[u32(0); most_sources]; 2], from_size: u32 = 0
   for at, followers in before.followers {
@@ -82,19 +89,19 @@ simd fn move_part(before: Voice, after: Voice, fans: [Fan], from: [Wide], edit t
     }
 
     match count - lowest {
-      1 => run_pass<1, 0>(pass, after.fanouts, fans, from, edit to)
-      2 => run_pass<2, 0>(pass, after.fanouts, fans, from, edit to)
-      3 => run_pass<3, 0>(pass, after.fanouts, fans, from, edit to)
-      4 => run_pass<4, 0>(pass, after.fanouts, fans, from, edit to)
-      5 => run_pass<5, 0>(pass, after.fanouts, fans, from, edit to)
-      6 => run_pass<6, 0>(pass, after.fanouts, fans, from, edit to)
-      7 => run_pass<7, 0>(pass, after.fanouts, fans, from, edit to)
-      else => run_pass<most_sources, 0>(pass, after.fanouts, fans, from, edit to)
+      1 => run_pass<B, 1, 0>(pass, after.fanouts, fans, from, edit to)
+      2 => run_pass<B, 2, 0>(pass, after.fanouts, fans, from, edit to)
+      3 => run_pass<B, 3, 0>(pass, after.fanouts, fans, from, edit to)
+      4 => run_pass<B, 4, 0>(pass, after.fanouts, fans, from, edit to)
+      5 => run_pass<B, 5, 0>(pass, after.fanouts, fans, from, edit to)
+      6 => run_pass<B, 6, 0>(pass, after.fanouts, fans, from, edit to)
+      7 => run_pass<B, 7, 0>(pass, after.fanouts, fans, from, edit to)
+      else => run_pass<B, most_sources, 0>(pass, after.fanouts, fans, from, edit to)
     }
 
     for source in most_sources..count - lowest {
       extra = Pass { ..pass, starts: [starts[1][source - most_sources]; most_sources] }
-      run_pass<1, 1>(
+      run_pass<B, 1, 1>(
         extra,
         after.fanouts,
         fans[(source - most_sources + 1) * after.choices.size..],
@@ -108,29 +115,29 @@ simd fn move_part(before: Voice, after: Voice, fans: [Fan], from: [Wide], edit t
 }
 
 // Memory that's used again for each move.
-pub type Scratch {
-  most_rows: Size,             // For each list of rows.
-  fans: List<List<Fan>> = [],  // For each part.
-  spread: List<Wide> = [],
-  front: List<Wide> = [],
-  back: List<Wide> = [],
-  turned: List<Wide> = [],
+pub type Scratch<B> {
+  most_rows: Size,                // For each list of rows.
+  fans: List<List<Fan<B>>> = [],  // For each part.
+  spread: List<[B; span]> = [],
+  front: List<[B; span]> = [],
+  back: List<[B; span]> = [],
+  turned: List<[B; span]> = [],
 }
 
-pub fn Scratch.new(most_rows: Size) -> Scratch { Scratch { most_rows } }
+pub fn Scratch.new<B>(most_rows: Size) -> Scratch<B> { Scratch<B> { most_rows } }
 
 // Partway through a move, some parts have their new choices and the others their old ones. That can
 // take far more rows than either grid, if the two chords have different parts open.
-fn make_room(edit some_rows: List<Wide>, count: Size, most_rows: Size) {
+fn make_room<B: Bound>(edit some_rows: List<[B; span]>, count: Size, most_rows: Size) {
   if count > most_rows { fail Unsuited {} }
-  some_rows.grow_to(count, [barred; span])
+  some_rows.grow_to(count, [B.barred; span])
 }
 
-simd fn widen(tolls: Tolls, from: Grid, to: Grid, edit fans: List<List<Fan>>) {
+simd fn widen<B: Bound>(tolls: Tolls<B>, from: Grid, to: Grid, edit fans: List<List<Fan<B>>>) {
   fans.grow_to(tolls.by_part.size, [])
   for part, edit own in fans {
     (sources, count) = (from.voice(part).choices.size, to.voice(part).choices.size)
-    own.grow_to(count * (1 + max(sources - most_sources, 0)), [[0; span]; most_sources])
+    own.grow_to(count * (1 + max(sources - most_sources, 0)), [[B.barred; span]; most_sources])
     for choice, row in tolls.by_part[part][..count] {
       edit fan = own[choice]
       for at in 0..most_sources { fan[at] = [row[(sources - 1 - at) & 15]; span] }
@@ -143,13 +150,13 @@ simd fn widen(tolls: Tolls, from: Grid, to: Grid, edit fans: List<List<Fan>>) {
 
 // Moves each part of one half in turn. `from` has a row for each of its old deals, and `front` ends
 // up with one for each of its new ones.
-fn move_half(
+fn move_half<B: Bound>(
   before: Half,
   after: Half,
-  fans: [List<Fan>],
-  from: [Wide],
-  edit front: List<Wide>,
-  edit back: List<Wide>,
+  fans: [List<Fan<B>>],
+  from: [[B; span]],
+  edit front: List<[B; span]>,
+  edit back: List<[B; span]>,
   most_rows: Size,
 ) {
   var has_moved = false
@@ -173,98 +180,45 @@ fn move_half(
   if not has_moved { front = from.list() }
 }
 
-// The 16-byte quarters of `a` and `b` in turn, starting from byte `first` of each.
-inline fn zip_quarters(a: Wide, b: Wide, first: Int) -> Wide {
-  var out = [u8(0); span]
-  for k in 0..span {
-    at = first + k / 32 * 16 + k % 16
-    out[k] = if k / 16 % 2 == 0 { a[at] } else { b[at] }
-  }
-
-  out
-}
-
-// Within each quarter, the bytes of `a` and `b` in turn, starting from byte `first` of each.
-inline fn zip_bytes(a: Wide, b: Wide, first: Int) -> Wide {
-  var out = [u8(0); span]
-  for k in 0..span {
-    at = k / 16 * 16 + first + k % 16 / 2
-    out[k] = if k % 2 == 0 { a[at] } else { b[at] }
-  }
-
-  out
-}
-
-// Four of these transpose the four squares of 16 by 16 bytes.
-inline fn riffle(square: [Wide; 16]) -> [Wide; 16] {
-  var out = [[u8(0); span]; 16]
-  for at in 0..8 {
-    out[2 * at] = zip_bytes(square[at], square[at + 8], 0)
-    out[2 * at + 1] = zip_bytes(square[at], square[at + 8], 8)
-  }
-
-  out
-}
-
-// Sets row r of `tile` to lane r of each of the chosen rows, for at least the first `count` rows.
-simd fn transpose(from: [Wide], chosen: [u32], count: Size, edit tile: [Wide; span]) {
-  require chosen.size == span
-
-  for at in 0..16 {
-    (a, b) = (from[chosen[at]], from[chosen[16 + at]])
-    (c, d) = (from[chosen[32 + at]], from[chosen[48 + at]])
-    (low_ac, high_ac) = (zip_quarters(a, c, 0), zip_quarters(a, c, 32))
-    (low_bd, high_bd) = (zip_quarters(b, d, 0), zip_quarters(b, d, 32))
-    tile[at] = zip_quarters(low_ac, low_bd, 0)
-    tile[16 + at] = zip_quarters(low_ac, low_bd, 32)
-    tile[32 + at] = zip_quarters(high_ac, high_bd, 0)
-    tile[48 + at] = zip_quarters(high_ac, high_bd, 32)
-  }
-
-  for group in 0..min(count, span).ceil_div(16) {
-    edit own = tile[16 * group..16 * group + 16]
-    var square = [[u8(0); span]; 16]
-    for at in 0..16 { square[at] = own[at] }
-    square = riffle(riffle(riffle(riffle(square))))
-    for at in 0..16 { own[at] = square[at] }
-  }
-}
-
-simd fn bar(edit some_rows: [Wide]) {
-  for edit row in some_rows { row = [barred; span] }
+simd fn bar<B: Bound>(edit some_rows: [[B; span]]) {
+  for edit row in some_rows { row = [B.barred; span] }
 }
 
 // This also brings the bounds back down to the cap.
-simd fn scatter(from: [Wide], positions: [u32], edit to: [Wide]) {
+simd fn scatter<B: Bound>(from: [[B; span]], positions: [u32], edit to: [[B; span]]) {
   for at, position in positions {
     var row = from[at]
     for k in 0..span {
-      row[k] = if row[k] == barred { barred } else { min(row[k], cap) }
+      row[k] = if row[k] == B.barred { B.barred } else { min(row[k], B.cap) }
     }
 
     to[position] = row
   }
 }
 
-spec fn arrival(moved: Int, price: Int, floor: Int) -> Int {
-  if moved == barred or price == barred { barred } else { min(max(moved - floor, 0) + price, cap) }
+spec fn arrival<B: Bound>(moved: B, price: u8, floor: B) -> Int {
+  if moved == B.barred or price == grids.barred { return B.barred.points() }
+  min(max(moved.points() - floor.points(), 0) + price, B.cap.points())
 }
 
 // Takes `floor` off the moves' bounds, and adds the voicings' own prices.
-simd fn arrive(moved: [Wide], prices: [Wide], floor: u8, edit bounds: [Wide]) {
+simd fn arrive<B: Bound>(moved: [[B; span]], prices: [Wide], floor: B, edit bounds: [[B; span]]) {
   require moved.size == bounds.size, prices.size == bounds.size
 
   // A cell is barred just if its move or its voicing is, and no sum wraps or comes out too high.
   claim every at, row in bounds {
-    every k in 0..span { row[k] == arrival(moved[at][k], prices[at][k], floor) }
+    every k in 0..span {
+      row[k].points() == arrival(moved[at][k], prices[at][k], floor)
+    }
   }
 
   for at, edit row in bounds {
     (so_far, price) = (moved[at], prices[at])
-    var totals = [u8(0); span]
+    var totals = [B.barred; span]
     for k in 0..span {
-      total = min(so_far[k].saturating_sub(floor).saturating_add(price[k]), cap)
-      totals[k] = if max(so_far[k], price[k]) == barred { barred } else { total }
+      own = B.of_price(price[k])
+      total = min(so_far[k].minus(floor).plus(own), B.cap)
+      totals[k] = if max(so_far[k], own) == B.barred { B.barred } else { total }
     }
 
     row = totals
@@ -273,16 +227,16 @@ simd fn arrive(moved: [Wide], prices: [Wide], floor: u8, edit bounds: [Wide]) {
 
 // Returns a bound for each cell of `to`, which is short of `floor + tolls.base`. It's `barred` just
 // if the cell can't be reached. `floor` is at most the least of `bounds`.
-pub fn carry(
+pub fn carry<B: Bound>(
   from: Grid,
-  bounds: [Wide],
-  floor: u8,
-  tolls: Tolls,
+  bounds: [[B; span]],
+  floor: B,
+  tolls: Tolls<B>,
   to: Grid,
-  edit scratch: Scratch,
-) -> List<Wide> {
+  edit scratch: Scratch<B>,
+) -> List<[B; span]> {
   most_rows = scratch.most_rows
-  var tile = [[u8(0); span]; span]
+  var tile = [[B.barred; span]; span]
 
   // The upper parts move in each strip. The result is turned, so that each row is a lower deal.
   widen(tolls, from, to, edit scratch.fans)
@@ -312,13 +266,13 @@ pub fn carry(
 
     columns = from.lower.positions[..from.lower.count()].chunk_up_to(strip, span)
     for group in 0..to.upper.strip_count() {
-      transpose(scratch.front, to.upper.positions.chunk(group, span), columns.size, edit tile)
+      B.transpose(scratch.front, to.upper.positions.chunk(group, span), columns.size, edit tile)
       scatter(tile, columns, edit scratch.turned.chunk(group, turned_size))
     }
   }
 
   // Then the lower parts move, and the result is turned back.
-  var next = List.filled(to.prices.size, [u8(0); span])
+  var next = List.filled(to.prices.size, [B.barred; span])
   for group in 0..to.upper.strip_count() {
     start = scratch.turned.chunk(group, turned_size)
     move_half(
@@ -333,7 +287,7 @@ pub fn carry(
 
     count = min(span, to.upper.count() - group * span)
     for strip in 0..to.lower.strip_count() {
-      transpose(scratch.front, to.lower.positions.chunk(strip, span), count, edit tile)
+      B.transpose(scratch.front, to.lower.positions.chunk(strip, span), count, edit tile)
       first = strip * to.upper.count() + group * span
       arrive(tile[..count], to.prices[first..first + count], floor, edit next[first..first + count])
     }

@@ -1,22 +1,10 @@
 import random
 import sim
-import ./bounds { Toller }
+import ./bounds { Toller, narrow }
+import ./grids { barred, cap }
 import ./moves { Moves }
 import ./samples { satb, song_of }
 import ./songs { Song }
-
-test "a tile is transposed" {
-  var from = List.filled(70, [u8(0); span]), tile = [[u8(0); span]; span], rng = random.new(1)
-  for edit row in from {
-    for edit byte in row { byte = u8(rng.below(256)) }
-  }
-
-  chosen = List.filled_by(span, at => u32(69 - at))
-  transpose(from, chosen, span, edit tile)
-  for row in 0..span {
-    for k in 0..span { expect tile[row][k] == from[chosen[k]][row] }
-  }
-}
 
 fn open_cells(bytes: [Wide]) -> List<Size> {
   List
@@ -30,11 +18,11 @@ fn compare_with_every_move(song: Song, split: Size, seed: Int) -> Bool {
   prices = Moves.new(song)
   from = Grid.new(song, song.kinds[0], split)
   to = Grid.new(song, song.kinds[song.kinds.size - 1], split)
-  tolls = Toller.new(prices).tolls(from, to)
+  tolls = narrow<u8>(Toller.new(prices).tolls(from, to), from, to)
 
   var rng = random.new(seed)
   var bounds = copy from.prices
-  var scratch = Scratch.new(1 << 20)
+  var scratch = Scratch.new<u8>(1 << 20)
   var is_exact = true
   sparseness = [1, 3, 50][rng.below(3)]
   for cell in open_cells(from.prices) {

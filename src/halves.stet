@@ -151,9 +151,3 @@ pub inline fn each_lane<E>(mask: u64, visit: fn(Size) fails E) {
     left &= left - 1
   }
 }
-
-pub inline fn least_lane(bytes: Wide) -> u8 {
-  var least: u8 = 255
-  for k in 0..span { least = min(least, bytes[k]) }
-  least
-}

@@ -18,6 +18,7 @@ import ./layers { Layer }
 import ./moves { Moves }
 import ./paths { Path, Unsuited }
 import ./songs { Beat, Song }
+import ./widths { Bound }
 import ./windows { LostTrack, Setup, Window }
 
 pub data Pace {
@@ -42,17 +43,17 @@ data Total { cost: Int, movement: Int }
 data Link { cell: u32, parent: u32 }
 
 // The search from beat `entry` to beat `exit`, which are shared with its neighbors.
-type Section {
+type Section<B> {
   entry: Size,
   exit: Size,
-  window: Window,
-  entry_layer: Layer? = none,  // Once it has left the window.
+  window: Window<B>,
+  entry_layer: Layer<B>? = none,  // Once it has left the window.
   // For each beat after the entry whose origins have left the window, the links that may be needed.
   links: List<Link> = [],
   link_starts: List<Size> = [0],
 }
 
-fn Section.drop_oldest(edit self) {
+fn Section.drop_oldest<B: Bound>(edit self) {
   is_entry = @window.first == @entry
   layer = @window.drop_oldest()
   if is_entry { @entry_layer = layer }
@@ -60,7 +61,7 @@ fn Section.drop_oldest(edit self) {
 
 // Drops the layers before beat `until`. It first follows back every path that has looked like the
 // best lately, while the layers that its ties need are still there.
-fn Section.forget(edit self, setup: Setup, until: Size) {
+fn Section.forget<B: Bound>(edit self, setup: Setup, until: Size) {
   _ = @window.best_end(setup)
   recent = max(@window.last() - stride, until)
   var cells = @window.layer(recent).smoothed_cells(), old = List<List<Link>>()
@@ -86,9 +87,10 @@ fn Section.forget(edit self, setup: Setup, until: Size) {
   while @window.first < until { @drop_oldest() }
 }
 
-fn Section.search(setup: Setup, entry: Size, exit: Size, pace: Pace) -> Section {
-  window = Window.new(setup, max(entry - pace.overlap, 0), pace.scratch_rows, pace.allowance(setup))
-  var section = Section { entry, exit, window }
+fn Section.search<B: Bound>(setup: Setup, entry: Size, exit: Size, pace: Pace) -> Section<B> {
+  window =
+    Window.new<B>(setup, max(entry - pace.overlap, 0), pace.scratch_rows, pace.allowance(setup))
+  var section = Section<B> { entry, exit, window }
   while section.window.last() < exit {
     section.window.advance(setup)
     until = section.window.last() - pace.window
@@ -99,7 +101,7 @@ fn Section.search(setup: Setup, entry: Size, exit: Size, pace: Pace) -> Section 
 }
 
 // The cell at each beat, on the best path to a settled cell at the exit.
-fn Section.cells_to(edit self, setup: Setup, end: Size) -> List<Size> {
+fn Section.cells_to<B: Bound>(edit self, setup: Setup, end: Size) -> List<Size> {
   var cells = List.filled(@exit - @entry + 1, end)
   _ = @window.movement(setup, @exit, end)
   for at in reverse 1..cells.size {
@@ -114,19 +116,21 @@ fn Section.cells_to(edit self, setup: Setup, end: Size) -> List<Size> {
   cells
 }
 
-fn total_of(layer: Layer, cell: Size) -> Total {
+fn total_of<B: Bound>(layer: Layer<B>, cell: Size) -> Total {
   movement = layer.settled.get(cell)?.movement else panic("a path's movement is known all along it")
-  Total { cost: layer.base + layer.bound(cell), movement }
+  Total { cost: layer.base + layer.points(cell), movement }
 }
 
 // The sections are finished from the last back, since each says where the one before has to end.
-fn search(song: Song, setup: Setup, pace: Pace) -> Path {
+fn search<B: Bound>(song: Song, setup: Setup, pace: Pace) -> Path {
   seams = List.filled_by(pace.sections + 1, at => at * (song.order.size - 1) / pace.sections)
-  var sections =
-    parallel.filled_by(pace.sections, at => Section.search(setup, seams[at], seams[at + 1], pace))
+  var sections = parallel.filled_by(
+    pace.sections,
+    at => Section.search<B>(setup, seams[at], seams[at + 1], pace),
+  )
 
   var beats = List.filled(song.order.size, List<u8>()), cost = 0, movement = 0
-  var after: (Layer, Size)? = none
+  var after: (Layer<B>, Size)? = none
   while sections.pop() is some(popped) {
     var section = popped, end: Size = 0
     if after is some((layer, cell)) {
@@ -271,9 +275,9 @@ fn Room.paces(self, beats: Size, is_thorough: Bool) -> List<Pace> {
   })
 }
 
-fn search_at(song: Song, setup: Setup, fitting: [Pace]) -> Path {
+fn search_at<B: Bound>(song: Song, setup: Setup, fitting: [Pace]) -> Path {
   for pace in fitting {
-    return search(song, setup, pace) catch LostTrack(_) { continue }
+    return search<B>(song, setup, pace) catch LostTrack(_) { continue }
   }
 
   fail Unsuited {}
@@ -284,7 +288,7 @@ fn search_thoroughly(song: Song, setup: Setup, room: Room) -> Path {
   charged = setup.moves.leaps.count(own => own.scores[12] > 12)
   if 2 * charged < song.parts.size { fail Unsuited {} }
 
-  search_at(song, setup, room.paces(song.order.size, is_thorough: true))
+  search_at<u8>(song, setup, room.paces(song.order.size, is_thorough: true))
 }
 
 // Grids and windows may take about `budget` bytes, and one move's scratch space as much again. Past
@@ -307,6 +311,6 @@ pub fn cheapest_path(song: Song, budget: Size = usual_budget) -> Path {
   // only cost memory.
   if room.layer_size > 128.0 * 1024.0 { cores.use_huge_pages() }
   setup = setup_of(song, split, sizes)
-  { return search_at(song, setup, fitting) } catch Strained(_) {}
+  { return search_at<u8>(song, setup, fitting) } catch Strained(_) {}
   search_thoroughly(song, setup, room) catch Strained(_) { fail Unsuited {} }
 }

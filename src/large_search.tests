@@ -4,7 +4,10 @@ import ./search as plain
 
 // Returns whether this search got to the end.
 fn expect_same_as_plain(song: Song, split: Size, pace: Pace) -> Bool {
-  path = search(song, setup_of(song, split, grid_sizes(song, split)), pace) catch _ { return false }
+  path = search<u8>(song, setup_of(song, split, grid_sizes(song, split)), pace) catch _ {
+    return false
+  }
+
   wanted = plain.plain_path(song)
   expect (sung(path), path.cost, path.movement) == (sung(wanted), wanted.cost, wanted.movement)
   true
@@ -56,7 +59,7 @@ test "a hymn is searched in sections that agree at their seams" {
 test "a path that's decided by its last chord is lost by a short window, and found by a long one" {
   held = "forbid leaps over 0\ncharge 1 for inversions\nchords{" C".repeat(60)}\n"
   song = song_of("part A C4 C5\npart B C3 C4\n{held}chords C\nB E3")
-  expect search(song, setup_of(song, 1, grid_sizes(song, 1)), Pace {
+  expect search<u8>(song, setup_of(song, 1, grid_sizes(song, 1)), Pace {
     sections: 1,
     overlap: 0,
     window: 32,

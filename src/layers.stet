@@ -1,9 +1,9 @@
 // One beat of a large choir's search: a bound on the cost of reaching each cell of its grid.
 import masks
-import ./bounds { Tolls }
-import ./grids { Grid, barred }
-import ./halves { Half, Wide, span }
-import ./rows { Row }
+import ./bounds { Sources, Tolls }
+import ./grids { Grid }
+import ./halves { Half, span }
+import ./widths { Bound }
 
 // What's known about a cell whose bound has been shown to be its true cost.
 pub data Settled {
@@ -12,21 +12,26 @@ pub data Settled {
   is_tied: Bool = false,  // and whether there's another.
 }
 
-pub data Layer {
-  bounds: List<Wide>,
+pub data Layer<B> {
+  bounds: List<[B; span]>,
   base: Int,  // What a bound of zero stands for.
   // For each strip, the least that each column's bounds were at first. They've only risen since.
-  least: List<Wide>,
-  floor: u8,     // No bound is lower.
-  tolls: Tolls,  // For the move into this beat.
+  least: List<[B; span]>,
+  floor: B,         // No bound is lower.
+  tolls: Tolls<B>,  // For the move into this beat.
   settled: Map<Size, Settled>,
 }
 
 // The floor is `barred` if no cell is reached.
-pub simd fn Layer.new(grid: Grid, take bounds: List<Wide>, base: Int, take tolls: Tolls) -> Layer {
-  var least = List.filled(grid.lower.strip_count(), [barred; span]), lowest = [barred; span]
+pub simd fn Layer.new<B: Bound>(
+  grid: Grid,
+  take bounds: List<[B; span]>,
+  base: Int,
+  take tolls: Tolls<B>,
+) -> Layer<B> {
+  var least = List.filled(grid.lower.strip_count(), [B.barred; span]), lowest = [B.barred; span]
   for strip, edit columns in least {
-    var so_far = [barred; span]
+    var so_far = [B.barred; span]
     for row in bounds.chunk(strip, grid.upper.count()) {
       for k in 0..span { so_far[k] = min(so_far[k], row[k]) }
     }
@@ -35,18 +40,20 @@ pub simd fn Layer.new(grid: Grid, take bounds: List<Wide>, base: Int, take tolls
     for k in 0..span { lowest[k] = min(lowest[k], so_far[k]) }
   }
 
-  Layer { bounds, base, least, floor: halves.least_lane(lowest), tolls, settled: Map() }
+  Layer { bounds, base, least, floor: widths.least_lane(lowest), tolls, settled: Map() }
 }
 
-pub inline fn Layer.bound(self, cell: Size) -> u8 { @bounds[cell / span][cell % span] }
+pub inline fn Layer.bound<B: Bound>(self, cell: Size) -> B { @bounds[cell / span][cell % span] }
+
+pub inline fn Layer.points<B: Bound>(self, cell: Size) -> Int { @bound(cell).points() }
 
 // The cells whose movement has been asked for.
-pub fn Layer.smoothed_cells(self) -> List<Size> {
+pub fn Layer.smoothed_cells<B: Bound>(self) -> List<Size> {
   @settled.filter_map((cell, known) => if known.movement is none { none } else { cell })
 }
 
 // Adds the cells whose bound is `level` to `found`.
-pub simd fn Layer.find_level(self, grid: Grid, level: u8, edit found: List<Size>) {
+pub simd fn Layer.find_level<B: Bound>(self, grid: Grid, level: B, edit found: List<Size>) {
   for strip, columns in @least {
     if masks.bitmask_x64(k => columns[k] <= level) == 0 { continue }
     for at in strip * grid.upper.count()..(strip + 1) * grid.upper.count() {
@@ -57,12 +64,12 @@ pub simd fn Layer.find_level(self, grid: Grid, level: u8, edit found: List<Size>
 }
 
 // The tolls from each deal in one strip of a half.
-inline fn tolls_from(half: Half, strip: Size, tolls: [Row]) -> Wide {
-  var sums = [u8(0); span]
+inline fn tolls_from<B: Bound>(half: Half, strip: Size, tolls: [Sources<B>]) -> [B; span] {
+  var sums = [B.of(0); span]
   picks = half.strip(strip)
   for index, table in tolls[half.first_part..half.first_part + picks.size] {
     own = picks[index]
-    for k in 0..span { sums[k] = sums[k].saturating_add(table[Int(own[k] & 15)]) }
+    for k in 0..span { sums[k] = sums[k].plus(table[Int(own[k] & 15)]) }
   }
 
   sums
@@ -72,18 +79,18 @@ inline fn tolls_from(half: Half, strip: Size, tolls: [Row]) -> Wide {
 pub data Spot { cell: Size, row: Size, column: Size }
 
 // Adds each cell to `found` whose bound and tolls come to at most `budget`. `tolls` has a row for
-// each part, with a byte for each of its choices. `upper_tolls` is scratch space.
-pub simd fn Layer.find_origins(
+// each part, with a toll for each of its choices. `upper_tolls` is scratch space.
+pub simd fn Layer.find_origins<B: Bound>(
   self,
   grid: Grid,
-  tolls: [Row],
-  budget: u8,
-  edit upper_tolls: List<Wide>,
+  tolls: [Sources<B>],
+  budget: B,
+  edit upper_tolls: List<[B; span]>,
   edit found: List<Spot>,
 ) {
-  require budget < barred
+  require budget < B.barred
 
-  var cheapest = [barred; span]
+  var cheapest = [B.barred; span]
   upper_tolls.clear()
   for group in 0..grid.upper.strip_count() {
     own = tolls_from(grid.upper, group, tolls)
@@ -91,23 +98,23 @@ pub simd fn Layer.find_origins(
     upper_tolls.push(own)
   }
 
-  least_upper = halves.least_lane(cheapest)
+  least_upper = widths.least_lane(cheapest)
   for strip, columns in @least {
-    if masks.bitmask_x64(k => columns[k].saturating_add(least_upper) <= budget) == 0 { continue }
+    if masks.bitmask_x64(k => columns[k].plus(least_upper) <= budget) == 0 { continue }
     lower_tolls = tolls_from(grid.lower, strip, tolls)
-    var best = [u8(0); span]
-    for k in 0..span { best[k] = columns[k].saturating_add(lower_tolls[k]) }
-    if masks.bitmask_x64(k => best[k].saturating_add(least_upper) <= budget) == 0 { continue }
+    var best = [B.of(0); span]
+    for k in 0..span { best[k] = columns[k].plus(lower_tolls[k]) }
+    if masks.bitmask_x64(k => best[k].plus(least_upper) <= budget) == 0 { continue }
 
-    room = budget - halves.least_lane(best)
+    room = budget.minus(widths.least_lane(best))
     for group, own in upper_tolls {
       near = grid.upper.used_lanes(group) & masks.bitmask_x64(k => own[k] <= room)
       halves.each_lane(near, lane => {
-        (row, left) = (group * span + lane, budget - own[lane])
+        (row, left) = (group * span + lane, budget.minus(own[lane]))
         at = strip * grid.upper.count() + row
         bounds = @bounds[at]
         halves.each_lane(
-          masks.bitmask_x64(k => bounds[k].saturating_add(lower_tolls[k]) <= left),
+          masks.bitmask_x64(k => bounds[k].plus(lower_tolls[k]) <= left),
           k => found.push(Spot { cell: at * span + k, row, column: strip * span + k }),
         )
       })
@@ -123,12 +130,12 @@ pub type Ranks {
   starts: List<Size>,  // How many come before each row, and then how many there are.
 }
 
-pub simd fn Layer.ranks(self, grid: Grid) -> Ranks {
+pub simd fn Layer.ranks<B: Bound>(self, grid: Grid) -> Ranks {
   (count, strips) = (grid.upper.count(), grid.lower.strip_count())
   var reached = List.filled(@bounds.size, u64(0)), starts = List.filled(count + 1, Size(0))
   for strip in 0..strips {
     for row, bounds in @bounds.chunk(strip, count) {
-      mask = masks.bitmask_x64(k => bounds[k] != barred)
+      mask = masks.bitmask_x64(k => bounds[k] != B.barred)
       reached[row * strips + strip] = mask
       starts[row + 1] += mask.count_ones()
     }
@@ -199,8 +206,8 @@ pub simd fn ranges_of(grid: Grid, patches: [Patch]) -> (List<u8>, List<u8>) {
       }
 
       (part, choices) = (split + index, grid.lower.voices[index].choices)
-      lows[part] = min(lows[part], choices[halves.least_lane(lowest)])
-      highs[part] = max(highs[part], choices[~halves.least_lane(highest)])
+      lows[part] = min(lows[part], choices[widths.least_lane(lowest)])
+      highs[part] = max(highs[part], choices[~widths.least_lane(highest)])
     }
   }
 
@@ -208,16 +215,16 @@ pub simd fn ranges_of(grid: Grid, patches: [Patch]) -> (List<u8>, List<u8>) {
 }
 
 // The cells that have the least bound among some patches.
-pub simd fn Layer.least_cells(self, grid: Grid, patches: [Patch]) -> List<Size> {
-  var lowest = [barred; span], found = List<Size>()
+pub simd fn Layer.least_cells<B: Bound>(self, grid: Grid, patches: [Patch]) -> List<Size> {
+  var lowest = [B.barred; span], found = List<Size>()
   for patch in patches {
     row = @bounds[patch.strip * grid.upper.count() + patch.row]
     for k in 0..span {
-      lowest[k] = min(lowest[k], if (patch.lanes >> k) & 1 == 1 { row[k] } else { barred })
+      lowest[k] = min(lowest[k], if (patch.lanes >> k) & 1 == 1 { row[k] } else { B.barred })
     }
   }
 
-  level = halves.least_lane(lowest)
+  level = widths.least_lane(lowest)
   for patch in patches {
     at = patch.strip * grid.upper.count() + patch.row
     row = @bounds[at]

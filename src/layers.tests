@@ -1,9 +1,11 @@
 import random
-import ./bounds { Toller }
+import ./bounds { Toller, narrow }
+import ./grids { barred }
+import ./halves { Wide }
 import ./moves { Moves }
 import ./samples { satb, song_of }
 
-data Scene { grid: Grid, layer: Layer, spots: List<Spot> }
+data Scene { grid: Grid, layer: Layer<u8>, spots: List<Spot> }
 
 // A grid of several strips each way with random bounds, and its reached cells in order.
 fn any_scene(seed: Int) -> Scene {
@@ -20,7 +22,7 @@ fn any_scene(seed: Int) -> Scene {
     }
   }
 
-  tolls = Toller.new(Moves.with_scale(song, 1 << 20)).tolls(grid, grid)
+  tolls = narrow<u8>(Toller.new(Moves.with_scale(song, 1 << 20)).tolls(grid, grid), grid, grid)
   Scene { layer: Layer.new(grid, bounds, 0, tolls), grid, spots }
 }
 

@@ -4,17 +4,19 @@
 // settled cell that costs just that. If there's none, the bound is raised. Each layer's cheapest
 // cell is settled before the next layer is made, so no bound falls far behind. That takes about ten
 // tries for each beat, however many voicings it has.
+import arrays
 import ./allowances { Allowance }
 import ./bounds { Toller, Tolls }
 import ./carrying { Scratch }
-import ./grids { Grid, barred, cap }
-import ./halves { Wide, span }
+import ./grids { Grid }
+import ./halves { span }
 import ./judges { Judge }
 import ./layers { Layer, Settled, Spot }
 import ./moves { Moves }
 import ./paths { Unsuited }
 import ./rows { lanes }
 import ./ties
+import ./widths { Bound }
 
 // What every window on a song shares.
 pub data Setup {
@@ -35,55 +37,67 @@ pub data LostTrack {}
 // terms of the target's, and includes the target's price.
 data Way { origin: Spot, cost: Int, movement: Int }
 
-pub type Window {
+pub type Window<B> {
   start: Size,               // The beat that's treated as the song's first.
   pub readonly first: Size,  // The oldest layer's beat.
-  layers: Deque<Layer>,
+  layers: Deque<Layer<B>>,
   allowance: Allowance,
   ways: List<Way> = [],  // A stack, with a run for each cell that's being looked at.
-  scratch: Scratch,
+  scratch: Scratch<B>,
   spots: List<Spot> = [],
-  upper_tolls: List<Wide> = [],
+  upper_tolls: List<[B; span]> = [],
 }
 
-pub fn Window.new(setup: Setup, start: Size, scratch_rows: Size, allowance: Allowance) -> Window {
+pub fn Window.new<B: Bound>(
+  setup: Setup,
+  start: Size,
+  scratch_rows: Size,
+  allowance: Allowance,
+) -> Window<B> {
   grid = setup.grid(start)
-  Window {
+  prices = grid.prices.map(row => arrays.map(row, price => B.of_price(price)))
+  Window<B> {
     start,
     first: start,
-    layers: Deque.of([Layer.new(grid, grid.prices, 0, Tolls { base: 0, by_part: [] })]),
+    layers: Deque.of([Layer.new(grid, prices, 0, Tolls<B> { base: 0, by_part: [] })]),
     allowance,
-    scratch: Scratch.new(scratch_rows),
+    scratch: Scratch.new<B>(scratch_rows),
   }
 }
 
 // The newest layer's beat.
-pub fn Window.last(self) -> Size { @first + @layers.size - 1 }
+pub fn Window.last<B: Bound>(self) -> Size { @first + @layers.size - 1 }
 
-pub inline fn Window.layer(self, at: Size) -> read Layer { @layers[at - @first] }
+pub inline fn Window.layer<B: Bound>(self, at: Size) -> read Layer<B> { @layers[at - @first] }
 
-pub fn Window.drop_oldest(edit self) -> Layer {
+pub fn Window.drop_oldest<B: Bound>(edit self) -> Layer<B> {
   @first += 1
   @layers.pop_front() else panic("a window has a layer")
 }
 
 // Pushes every move to a cell that might give it a bound of at most `most`, and returns the work
 // that it took.
-simd fn Window.push_ways(edit self, setup: Setup, at: Size, cell: Size, most: Int) -> Int {
+simd fn Window.push_ways<B: Bound>(
+  edit self,
+  setup: Setup,
+  at: Size,
+  cell: Size,
+  most: Int,
+) -> Int {
   if at == @first { fail LostTrack {} }
 
   (from, to) = (setup.grid(at - 1), setup.grid(at))
   (earlier, layer) = (@layers[at - 1 - @first], @layers[at - @first])
   (row, column) = to.place(cell)
-  var end = [u8(0); lanes], toll_rows = [[u8(0); lanes]; lanes]
+  var end = [u8(0); lanes], toll_rows = [[B.barred; lanes]; lanes]
   to.each_part(row, column, (part, pick, pitch) => {
     (end[part], toll_rows[part]) = (pitch, layer.tolls.by_part[part][pick])
   })
 
   offset = to.prices[cell / span][cell % span] + earlier.base - layer.base
-  budget = (most - offset - layer.tolls.base).clamp(0, barred - 1)
+  budget = B.of((most - offset - layer.tolls.base).clamp(0, B.barred.points() - 1))
   @spots.clear()
-  earlier.find_origins(from, toll_rows, u8(budget), edit @upper_tolls, edit @spots)
+  earlier.find_origins(from, toll_rows, budget, edit @upper_tolls, edit @spots)
 
   work = 4 + @spots.size
   @allowance.spend(work)
@@ -91,7 +105,7 @@ simd fn Window.push_ways(edit self, setup: Setup, at: Size, cell: Size, most: In
     var start = [u8(0); lanes]
     from.each_part(origin.row, origin.column, (part, _, pitch) => { start[part] = pitch })
     (cost, movement) = setup.judge.price(start, end) else continue
-    if earlier.bound(origin.cell) + offset + cost < layer.bound(cell) {
+    if earlier.points(origin.cell) + offset + cost < layer.points(cell) {
       panic("a bound is above the cost of a way there")
     }
 
@@ -102,8 +116,8 @@ simd fn Window.push_ways(edit self, setup: Setup, at: Size, cell: Size, most: In
 }
 
 // Whether a way to beat `at` truly costs `wanted`, which is at most what it costs.
-fn Window.is_tight(edit self, setup: Setup, at: Size, way: Way, wanted: Int) -> Bool {
-  while @layer(at - 1).bound(way.origin.cell) + way.cost <= wanted {
+fn Window.is_tight<B: Bound>(edit self, setup: Setup, at: Size, way: Way, wanted: Int) -> Bool {
+  while @layer(at - 1).points(way.origin.cell) + way.cost <= wanted {
     if @settle(setup, at - 1, way.origin.cell) { return true }
   }
 
@@ -111,20 +125,20 @@ fn Window.is_tight(edit self, setup: Setup, at: Size, way: Way, wanted: Int) -> 
 }
 
 // Returns true if a cell's bound is its true cost, and otherwise raises it.
-pub fn Window.settle(edit self, setup: Setup, at: Size, cell: Size) -> Bool {
+pub fn Window.settle<B: Bound>(edit self, setup: Setup, at: Size, cell: Size) -> Bool {
   if @layer(at).settled.has(cell) { return true }
-  bound = Int(@layer(at).bound(cell))
-  if bound >= cap { fail Unsuited {} }
+  bound = @layer(at).points(cell)
+  if bound >= B.cap.points() { fail Unsuited {} }
 
   if at > @start {
     // Looking a little past the bound lets one that's too low be raised by more than a point.
-    (first, lookahead) = (@ways.size, setup.toller.grain)
+    (first, lookahead) = (@ways.size, Int(setup.toller.grain))
     work = @push_ways(setup, at, cell, bound + lookahead)
 
     // An origin that's already settled saves looking any further back.
     earlier = @layer(at - 1)
     var is_met = @ways[first..].any(
-      way => earlier.bound(way.origin.cell) + way.cost == bound
+      way => earlier.points(way.origin.cell) + way.cost == bound
         and earlier.settled.has(way.origin.cell)
     )
 
@@ -133,13 +147,13 @@ pub fn Window.settle(edit self, setup: Setup, at: Size, cell: Size) -> Bool {
       if is_met { break }
       way = @ways[index]
       is_met = @is_tight(setup, at, way, bound)
-      next = min(next, @layer(at - 1).bound(way.origin.cell) + way.cost)
+      next = min(next, @layer(at - 1).points(way.origin.cell) + way.cost)
     }
 
     @ways.truncate(first)
     if not is_met {
       @allowance.note_raise(work)
-      @layers[at - @first].bounds[cell / span][cell % span] = u8(min(next, cap))
+      @layers[at - @first].bounds[cell / span][cell % span] = B.of(min(next, B.cap.points()))
       return false
     }
   }
@@ -149,8 +163,14 @@ pub fn Window.settle(edit self, setup: Setup, at: Size, cell: Size) -> Bool {
 }
 
 // Calls `visit` with each origin on a cheapest path to a settled cell, and that path's movement.
-inline fn Window.each_origin(edit self, setup: Setup, at: Size, cell: Size, visit: fn(Spot, Int)) {
-  (first, bound) = (@ways.size, @layer(at).bound(cell))
+inline fn Window.each_origin<B: Bound>(
+  edit self,
+  setup: Setup,
+  at: Size,
+  cell: Size,
+  visit: fn(Spot, Int),
+) {
+  (first, bound) = (@ways.size, @layer(at).points(cell))
   _ = @push_ways(setup, at, cell, bound)
   for index in first..@ways.size {
     way = @ways[index]
@@ -163,7 +183,7 @@ inline fn Window.each_origin(edit self, setup: Setup, at: Size, cell: Size, visi
 }
 
 // The least movement of any cheapest path to a settled cell.
-pub fn Window.movement(edit self, setup: Setup, at: Size, cell: Size) -> Int {
+pub fn Window.movement<B: Bound>(edit self, setup: Setup, at: Size, cell: Size) -> Int {
   if @layer(at).settled.get(cell)?.movement is some(known) { return known }
 
   var least = 0, parent: Size = 0, is_tied = false
@@ -181,32 +201,38 @@ pub fn Window.movement(edit self, setup: Setup, at: Size, cell: Size) -> Int {
 }
 
 // Raises a layer's floor until a cell there is settled, and returns the cells that were on it.
-fn Window.settle_floor(edit self, setup: Setup, at: Size) -> List<Size> {
+fn Window.settle_floor<B: Bound>(edit self, setup: Setup, at: Size) -> List<Size> {
   var cells = List<Size>()
   loop {
-    if @layer(at).floor >= cap { fail Unsuited {} }
+    if @layer(at).floor >= B.cap { fail Unsuited {} }
     cells.clear()
     @layer(at).find_level(setup.grid(at), @layer(at).floor, edit cells)
     if cells.any(cell => @settle(setup, at, cell)) { return cells }
-    @layers[at - @first].floor += 1
+    @layers[at - @first].floor = @layer(at).floor.plus(B.of(1))
   }
 }
 
 // Adds a layer for the next beat.
-pub fn Window.advance(edit self, setup: Setup) {
+pub fn Window.advance<B: Bound>(edit self, setup: Setup) {
   at = @last() + 1
   _ = @settle_floor(setup, at - 1)
 
   (from, to, earlier) = (setup.grid(at - 1), setup.grid(at), @layers[at - 1 - @first])
-  tolls = setup.toller.tolls(from, to)
+  tolls = bounds.narrow<B>(setup.toller.tolls(from, to), from, to)
   carried = carrying.carry(from, earlier.bounds, earlier.floor, tolls, to, edit @scratch)
-  base = earlier.base + earlier.floor + tolls.base
+  base = earlier.base + earlier.floor.points() + tolls.base
   @allowance.earn(to)
   @layers.push_back(Layer.new(to, carried, base, tolls))
 }
 
 // Of some cells whose bounds are `level`, finds the first that's settled with the least movement.
-fn Window.smoothest(edit self, setup: Setup, at: Size, cells: [Size], level: u8) -> (Size, Int)? {
+fn Window.smoothest<B: Bound>(
+  edit self,
+  setup: Setup,
+  at: Size,
+  cells: [Size],
+  level: B,
+) -> (Size, Int)? {
   var best: (Size, Int)? = none
   for cell in cells {
     if @layer(at).bound(cell) != level or not @settle(setup, at, cell) { continue }
@@ -218,13 +244,13 @@ fn Window.smoothest(edit self, setup: Setup, at: Size, cells: [Size], level: u8)
 }
 
 // The cell where the best path so far ends.
-pub fn Window.best_end(edit self, setup: Setup) -> Size {
+pub fn Window.best_end<B: Bound>(edit self, setup: Setup) -> Size {
   at = @last()
   cells = @settle_floor(setup, at).sorted_by(cell => setup.grid(at).place(cell))
   @smoothest(setup, at, cells, @layer(at).floor)?.0 else panic("a cell on the floor is settled")
 }
 
-fn Window.break_tie(edit self, setup: Setup, at: Size, cell: Size) -> Size {
+fn Window.break_tie<B: Bound>(edit self, setup: Setup, at: Size, cell: Size) -> Size {
   least = @movement(setup, at, cell)
   var tied = List<Spot>()
   @each_origin(setup, at, cell, (origin, moved) => {
@@ -241,7 +267,7 @@ fn Window.break_tie(edit self, setup: Setup, at: Size, cell: Size) -> Size {
       cells = @layer(at - 1).least_cells(grid, patches)
       level = @layer(at - 1).bound(cells[0])
       (_, moved) = @smoothest(setup, at - 1, cells, level) else continue
-      cost = @layer(at - 1).base + level
+      cost = @layer(at - 1).base + level.points()
       return cost * setup.moves.scale + moved + setup.moves.least_score(lows, highs, end)
     }
   })
@@ -250,7 +276,7 @@ fn Window.break_tie(edit self, setup: Setup, at: Size, cell: Size) -> Size {
 }
 
 // The cell before a settled one, on the best path to it.
-pub fn Window.parent(edit self, setup: Setup, at: Size, cell: Size) -> Size {
+pub fn Window.parent<B: Bound>(edit self, setup: Setup, at: Size, cell: Size) -> Size {
   _ = @movement(setup, at, cell)
   known = @layer(at).settled.get(cell) else panic("it's settled")
   if not known.is_tied { return known.parent }
@@ -263,13 +289,13 @@ pub fn Window.parent(edit self, setup: Setup, at: Size, cell: Size) -> Size {
 // Raises each bound of the newest layer to that in `other`, and settles the cells that are settled
 // there. Returns whether that all held, with the same movement apart from a constant. If so, a
 // search that went on from `other` found just what this one would have.
-pub fn Window.confirms(edit self, setup: Setup, other: Layer) -> Bool {
+pub fn Window.confirms<B: Bound>(edit self, setup: Setup, other: Layer<B>) -> Bool {
   at = @last()
   for index, row in other.bounds {
     if @layer(at).bounds[index] == row { continue }
     for k, bound in row {
       cell = index * span + k
-      if (bound == barred) != (@layer(at).bound(cell) == barred) { return false }
+      if (bound == B.barred) != (@layer(at).bound(cell) == B.barred) { return false }
       while @layer(at).bound(cell) < bound {
         if @settle(setup, at, cell) { return false }
       }

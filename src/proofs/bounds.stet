@@ -36,7 +36,8 @@ spec fn PairTolls.toll(self, from: [u8], to: [u8]) -> Int {
 spec fn PairTolls.undercuts(self, pair: Pair, scale: Int) -> Bool {
   every from: List<u8>, to: List<u8> {
     not pair.allows(from, to)
-      or (@toll(from, to) != barred and (@best + @toll(from, to)) * scale <= pair.score(from, to))
+      or (@toll(from, to) != barred_word
+        and (@best + @toll(from, to)) * scale <= pair.score(from, to))
   }
 }
 
@@ -44,7 +45,7 @@ spec fn is_entry(pair: Pair, scale: Int, best: Int, size: Int, kind: Int, toll: 
   rule = pair.by_size.get(size) else return false
   kind == (rule?.smallest else size)
     and ((rule?.is_forbidden else false)
-      or (toll != barred and (best + toll) * scale <= (rule?.score else 0)))
+      or (toll != barred_word and (best + toll) * scale <= (rule?.score else 0)))
 }
 
 proof fn one_move(tolls: PairTolls, pair: Pair, scale: Int, from: [u8], to: [u8]) {
@@ -55,7 +56,7 @@ proof fn one_move(tolls: PairTolls, pair: Pair, scale: Int, from: [u8], to: [u8]
     is_entry(pair, scale, tolls.best, size, tolls.kinds[size], tolls.parallel[size])
   }
 
-  claim tolls.toll(from, to) != barred
+  claim tolls.toll(from, to) != barred_word
     and (tolls.best + tolls.toll(from, to)) * scale <= pair.score(from, to)
 
   spec (before, after) = (
@@ -80,7 +81,7 @@ spec fn Toller.cost(self, from: [u8], to: [u8]) -> Int {
 
 spec fn Toller.allows(self, from: [u8], to: [u8]) -> Bool {
   (every part, own in @leaps { meaning.leap(from, to, part) <= own.longest })
-    and every pair in @pairs { pair.toll(from, to) != barred }
+    and every pair in @pairs { pair.toll(from, to) != barred_word }
 }
 
 proof fn all_leaps(leaps: [LeapTolls], prices: Moves, from: [u8], to: [u8]) {
@@ -144,7 +145,7 @@ spec fn is_pinned_at(from: Grid, to: Grid, part: Int) -> Bool {
 }
 
 spec fn toll_of(by_part: [PartTolls], move: Move, part: Int) -> Int {
-  claim 0 <= result <= 255
+  claim 0 <= result <= barred_word
 
   own = by_part.get(part) else return 0
   row = own.get(meaning.pitch_of(move.to_picks, part)) else return 0
@@ -160,7 +161,7 @@ spec fn tolls_of(by_part: [PartTolls], move: Move, end: Int) -> Int {
 }
 
 spec fn is_open(by_part: [PartTolls], move: Move) -> Bool {
-  every part in 0..by_part.size { toll_of(by_part, move, part) != barred }
+  every part in 0..by_part.size { toll_of(by_part, move, part) != barred_word }
 }
 
 spec fn is_under(base: Int, by_part: [PartTolls], move: Move, cost: Int) -> Bool {
@@ -174,22 +175,22 @@ spec fn adds_at_most(before: [PartTolls], after: [PartTolls], move: Move, most: 
 
 spec fn PairTolls.has_added(
   self,
-  before: u8,
-  after: u8,
+  before: u32,
+  after: u32,
   held: Int,
   next: Int,
   start: Int,
   end: Int,
 ) -> Bool {
   toll = @toll_between(held, next, start, end)
-  before == barred
-    or toll == barred
+  before == barred_word
+    or toll == barred_word
     or max(held, start) > 127
-    or (after != barred and after <= before + toll)
+    or (after != barred_word and after <= before + toll)
 }
 
 spec fn is_lowered(before: Int, after: Int, least: Int) -> Bool {
-  before == barred or (after != barred and after + least <= before)
+  before == barred_word or (after != barred_word and after + least <= before)
 }
 
 proof fn just_leaps(leaps: [LeapTolls], by_part: [PartTolls], move: Move) {
@@ -213,7 +214,7 @@ proof fn one_part_differs(
     0 <= part < before.size,
     every other in 0..before.size { other == part or before[other] == after[other] }
   require is_open(before, move),
-    toll_of(after, move, part) != barred,
+    toll_of(after, move, part) != barred_word,
     toll_of(after, move, part) <= toll_of(before, move, part) + most
   claim adds_at_most(before, after, move, most)
 }
