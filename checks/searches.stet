@@ -33,7 +33,7 @@ const shelves: List<Shelf> = [
     name: "points near the lanes' limits",
     songs: 2000,
     style: Style { parts: (2, 5), chords: (2, 30), most_points: 200 },
-    at_least: Finished { small: 1230, large: 1260, fast: 1510 },
+    at_least: Finished { small: 1230, large: 1560, fast: 1730 },
   },
   Shelf {
     name: "wide ranges",
@@ -94,6 +94,12 @@ const shelves: List<Shelf> = [
     songs: 100,
     style: Style { parts: (6, 8), chords: (2, 40), most_points: 60, has_note_rules: true },
     at_least: Finished { small: 0, large: 60, fast: 60 },
+  },
+  Shelf {
+    name: "high rewards",
+    songs: 200,
+    style: Style { parts: (5, 8), chords: (2, 24), has_high_reward: true },
+    at_least: Finished { small: 20, large: 165, fast: 168 },
   },
 ]
 

@@ -13,7 +13,8 @@ pub data Style {
   repeats: Bool = false,    // Whether a few chords go round and round, so that paths don't merge.
   // Whether any part may have the melody, which is then often on a required bass, at its lowest.
   has_low_melody: Bool = false,
-  has_note_rules: Bool = false,  // Whether there are lines about missing and doubled notes.
+  has_note_rules: Bool = false,   // Whether there are lines about missing and doubled notes.
+  has_high_reward: Bool = false,  // Whether a parallel with the melody has one.
 }
 
 fn pick<T: Copy>(edit rng: Rng, items: [T]) -> T { rng.choice(items) else panic("there's an item") }
@@ -96,6 +97,11 @@ pub fn song(style: Style, seed: Int) -> Text {
   for _ in 0..rng.below(9) { text.add("{any_rule(edit rng, style, parts)}\n") }
   if style.has_note_rules {
     for _ in 0..rng.between(1, 5) { text.add("{any_note_rule(edit rng, style)}\n") }
+  }
+
+  if style.has_high_reward {
+    points = pick(edit rng, [40, 127, 1000, 100_000_000])
+    text.add("reward {points} for parallel {pick(edit rng, ["thirds", "sixths"])} in P0 P1\n")
   }
 
   symbols = rng.sample("F Bb C Dm Gm Am C7 Gm7 Fmaj7 Edim Csus4 F/A C/G".words().list(), 7)

@@ -4,7 +4,7 @@ import ./grids { Grid }
 import ./halves { span }
 import ./paths { Unsuited }
 
-// The bounds were too weak to be of use, and a thorough search might still finish.
+// The bounds were too weak or too narrow to be of use, and a thorough search might still finish.
 pub data Strained {}
 
 pub type Allowance {
@@ -17,8 +17,10 @@ pub type Allowance {
 
 const first_units = 4096
 
-pub fn Allowance.quick() -> Allowance {
-  Allowance { left: first_units, per_beat: none, most: Int.max_value() }
+// Bytes often do for a high reward, but when they don't, any amount of work can go on finding out.
+pub fn Allowance.quick(has_high_reward: Bool) -> Allowance {
+  most = if has_high_reward { 1 << 20 } else { Int.max_value() }
+  Allowance { left: first_units, per_beat: none, most }
 }
 
 // This goes by the plain search's time, which grows faster than the number of voicings in the
@@ -29,6 +31,8 @@ pub fn Allowance.thorough(voicings: Size, beats: Size, sections: Size) -> Allowa
   most = first_units + per_beat * min(beats, 32)
   Allowance { left: most, per_beat, most }
 }
+
+pub inline fn Allowance.is_thorough(self) -> Bool { @per_beat is not none }
 
 // Adds a beat's share.
 pub fn Allowance.earn(edit self, grid: Grid) {

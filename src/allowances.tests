@@ -2,7 +2,7 @@ import ./samples { satb, song_of }
 
 test "running out is only a strain if much of the work raised bounds" {
   raising = each(1023, 1024)
-  var allowance = Allowance.quick()
+  var allowance = Allowance.quick(has_high_reward: false)
   allowance.spend(first_units)
   allowance.note_raise(raising)
   if raising == 1024 {

@@ -118,6 +118,9 @@ pub fn Toller.new(prices: Moves) -> Toller {
   Toller { leaps, grain: min(grain, grids.cap), pairs }
 }
 
+// Whether a reward may be cut when it's kept in a byte, with four parts moving in each half.
+pub fn Toller.has_high_reward(self) -> Bool { @pairs.any(pair => -pair.best > grids.cap / 4) }
+
 // Whether a part has no choice at either end of the move.
 pub inline fn is_pinned(from: Voice, to: Voice) -> Bool {
   from.choices.size == 1 and to.choices.size == 1

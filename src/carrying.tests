@@ -1,39 +1,40 @@
+import arrays
 import random
 import sim
 import ./bounds { Toller, narrow }
-import ./grids { barred, cap }
+import ./grids { barred }
 import ./moves { Moves }
 import ./samples { satb, song_of }
 import ./songs { Song }
 
-fn open_cells(bytes: [Wide]) -> List<Size> {
+fn open_cells<B: Bound>(bounds: [[B; span]]) -> List<Size> {
   List
-    .filled_by(bytes.size * span, cell => Size(cell))
-    .filter(cell => bytes[cell / span][cell % span] != barred)
+    .filled_by(bounds.size * span, cell => Size(cell))
+    .filter(cell => bounds[cell / span][cell % span] != B.barred)
 }
 
 // Gives the first grid random bounds, and tries every move to some cells of the last. Returns
 // whether each bound was the true cost.
-fn compare_with_every_move(song: Song, split: Size, seed: Int) -> Bool {
+fn compare_with_every_move<B: Bound>(song: Song, split: Size, seed: Int) -> Bool {
   prices = Moves.new(song)
   from = Grid.new(song, song.kinds[0], split)
   to = Grid.new(song, song.kinds[song.kinds.size - 1], split)
-  tolls = narrow<u8>(Toller.new(prices).tolls(from, to), from, to)
+  tolls = narrow<B>(Toller.new(prices).tolls(from, to), from, to)
 
   var rng = random.new(seed)
-  var bounds = copy from.prices
-  var scratch = Scratch.new<u8>(1 << 20)
+  var bounds = from.prices.map(row => arrays.map(row, price => B.of_price(price)))
+  var scratch = Scratch.new<B>(1 << 20)
   var is_exact = true
   sparseness = [1, 3, 50][rng.below(3)]
   for cell in open_cells(from.prices) {
     bounds[cell / span][cell % span] = if rng.below(sparseness) > 0 {
-      barred
+      B.barred
     } else {
-      u8(3 + rng.below(9))
+      B.of(3 + rng.below(9))
     }
   }
 
-  next = carry(from, bounds, 3, tolls, to, edit scratch)
+  next = carry(from, bounds, B.of(3), tolls, to, edit scratch)
   starts = open_cells(bounds).map(cell => (from.pitches(cell), bounds[cell / span][cell % span]))
   targets = open_cells(to.prices)
   expect open_cells(next).all(cell => to.prices[cell / span][cell % span] != barred)
@@ -43,15 +44,15 @@ fn compare_with_every_move(song: Song, split: Size, seed: Int) -> Bool {
     best = starts
       .filter_map(
         ((start, bound)) => samples.move_score(song, prices.scale, start, end)
-          .map(score => bound + score.floor_div(prices.scale))
+          .map(score => bound.points() + score.floor_div(prices.scale))
       )
       .min()
 
-    expect (best is none) == (found == barred)
+    expect (best is none) == (found == B.barred)
     if best is some(cost) {
-      wanted = min(cost - 3 - tolls.base + to.prices[cell / span][cell % span], cap)
-      expect found <= wanted
-      if found < wanted { is_exact = false }
+      wanted = min(cost - 3 - tolls.base + to.prices[cell / span][cell % span], B.cap.points())
+      expect found.points() <= wanted
+      if found.points() < wanted { is_exact = false }
     }
   }
 
@@ -61,7 +62,9 @@ fn compare_with_every_move(song: Song, split: Size, seed: Int) -> Bool {
 test "no bound is above the true cost, and a cell is barred just if it's unreached" (seed: u32) {
   song = if each(false, true) { samples.any_hymn(4 + Sim.below(2), 4) } else { samples.any_song() }
   if song.parts.size < 2 or song.order.size < 2 { return }
-  _ = compare_with_every_move(song, 1 + Sim.below(song.parts.size - 1), seed) catch _ { return }
+  split = 1 + Sim.below(song.parts.size - 1)
+  _ = compare_with_every_move<u8>(song, split, seed) catch _ { return }
+  _ = compare_with_every_move<u32>(song, split, seed) catch _ { return }
 }
 
 test "the bounds are exact if only the melody is in a rule on parallels" {
@@ -69,5 +72,12 @@ test "the bounds are exact if only the melody is in a rule on parallels" {
     + "forbid parallel octaves in Soprano Bass\nreward 3 for parallel thirds in Soprano Alto\n"
   more = each("", "forbid crossing", "forbid gaps under 2")
   song = song_of("{satb}part Low E2 G3\n{rules}{more}\nchords F9 Gm7/D\nSoprano C5 D5")
-  expect compare_with_every_move(song, each(1, 2, 4), 1)
+  expect compare_with_every_move<u8>(song, each(1, 2, 4), 1)
+}
+
+test "in words, they're exact for a reward of any size" {
+  rules =
+    "charge 1 for leaps over 2\nreward {each(127, 1_000_000)} for parallel thirds in Soprano Alto"
+  song = song_of("{satb}part Low E2 G3\n{rules}\nchords F Gm7\nSoprano C5 D5")
+  expect compare_with_every_move<u32>(song, each(1, 3), 1)
 }

@@ -5,7 +5,8 @@
 // cut into sections for the cores to share, and each starts a little early, as if the song began
 // there. If either turns out to have been too short, the search starts again with longer ones.
 //
-// A quick search is tried first. If its bounds prove too weak, a thorough one starts again.
+// A quick search is tried first. If its bytes prove too weak, a thorough one starts again with
+// words.
 import cores
 import parallel
 import ./allowances { Allowance, Strained }
@@ -30,7 +31,7 @@ pub data Pace {
 }
 
 fn Pace.allowance(self, setup: Setup) -> Allowance {
-  if not @is_thorough { return Allowance.quick() }
+  if not @is_thorough { return Allowance.quick(setup.toller.has_high_reward()) }
   Allowance.thorough(setup.voicings, setup.order.size, @sections)
 }
 
@@ -261,17 +262,18 @@ pub fn has_voicing(song: Song, beat: Beat, edit room: F64) -> Bool {
   true
 }
 
-// How many bytes there are for the windows and for each list of scratch space, and in a layer.
+// How many bytes there are for the windows and for each list of scratch space, and in a layer
+// of bytes.
 data Room { windows: F64, scratch: Size, layer_size: F64 }
 
 // The paces that fit.
-fn Room.paces(self, beats: Size, is_thorough: Bool) -> List<Pace> {
-  most_layers = (@windows / @layer_size).to_int_clamped(0, 1 << 20)
+fn Room.paces<B: Bound>(self, beats: Size, is_thorough: Bool) -> List<Pace> {
+  most_layers = (@windows / (@layer_size * F64(B.size))).to_int_clamped(0, 1 << 20)
   paces(beats).filter_map(pace => {
     layers_each = min(pace.window + stride, beats) + scratch_layers
     sections = min(pace.sections, most_layers / layers_each)
     if sections == 0 { return none }
-    Pace { ..pace, sections, scratch_rows: @scratch / (span * sections), is_thorough }
+    Pace { ..pace, sections, scratch_rows: @scratch / (span * B.size * sections), is_thorough }
   })
 }
 
@@ -288,7 +290,18 @@ fn search_thoroughly(song: Song, setup: Setup, room: Room) -> Path {
   charged = setup.moves.leaps.count(own => own.scores[12] > 12)
   if 2 * charged < song.parts.size { fail Unsuited {} }
 
-  search_at<u8>(song, setup, room.paces(song.order.size, is_thorough: true))
+  // Words take four times the memory, which is only worth it if the grids are full enough.
+  beats = song.order.size
+  spare = (12 << 20) + 32 * setup.voicings * min(beats + scratch_layers, 64)
+  for_words = Room {
+    ..room,
+    windows: min(room.windows, F64(spare)),
+    scratch: min(room.scratch, spare),
+  }
+
+  fitting = for_words.paces<u32>(beats, is_thorough: true)
+  if not fitting.is_empty() { return search_at<u32>(song, setup, fitting) }
+  search_at<u8>(song, setup, room.paces<u8>(beats, is_thorough: true))
 }
 
 // Grids and windows may take about `budget` bytes, and one move's scratch space as much again. Past
@@ -304,7 +317,7 @@ pub fn cheapest_path(song: Song, budget: Size = usual_budget) -> Path {
     layer_size: song.order.sum(kind => sizes[kind].prices + overhead) / F64(song.order.size),
   }
 
-  fitting = room.paces(song.order.size, is_thorough: false)
+  fitting = room.paces<u8>(song.order.size, is_thorough: false)
   if fitting.is_empty() { fail Unsuited {} }
 
   // With grids this large, much of the time would go on page faults. With smaller ones, huge pages

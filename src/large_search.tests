@@ -4,7 +4,12 @@ import ./search as plain
 
 // Returns whether this search got to the end.
 fn expect_same_as_plain(song: Song, split: Size, pace: Pace) -> Bool {
-  path = search<u8>(song, setup_of(song, split, grid_sizes(song, split)), pace) catch _ {
+  setup = setup_of(song, split, grid_sizes(song, split)) catch _ { return false }
+  path = (if pace.is_thorough {
+    search<u32>(song, setup, pace)
+  } else {
+    search<u8>(song, setup, pace)
+  }) catch _ {
     return false
   }
 
@@ -36,14 +41,35 @@ test "so it is in a hymn, unless a short window loses track" (_run: u16) {
   _ = expect_same_as_plain(song, 2 + Sim.below(2), pace)
 }
 
-fn is_taken(song: Song) -> Bool {
-  _ = cheapest_path(song) catch _ { return false }
+fn fits_bytes(song: Song) -> Bool {
+  split = best_split(song)
+  _ = search<u8>(
+    song,
+    setup_of(song, split, grid_sizes(song, split)),
+    paces(song.order.size)[0],
+  ) catch _ {
+    return false
+  }
+
   true
 }
 
 test "so it is at the highest points that fit its bytes" (_run: u16) {
-  song = samples.at_highest_points(samples.any_hymn(4, 4), is_taken)
-  expect expect_same_as_plain(song, best_split(song), paces(song.order.size)[0]) == is_taken(song)
+  song = samples.at_highest_points(samples.any_hymn(4, 4), fits_bytes)
+  expect expect_same_as_plain(song, best_split(song), paces(song.order.size)[0]) == fits_bytes(song)
+}
+
+test "so it is past those, whichever search takes over" (_run: u16) {
+  var song = samples.any_hymn(4, 6)
+  for edit rule in song.rules {
+    if rule.verdict is :charge(points) and rule.feature is not :spacing(_) and Sim.below(2) == 0 {
+      rule.verdict = :charge(points % 100 * sim.one_of([50, 1000, 10_000_000, 1 << 29]))
+    }
+  }
+
+  path = cheapest_path(song) catch _ { return }
+  wanted = plain.plain_path(song)
+  expect (sung(path), path.cost, path.movement) == (sung(wanted), wanted.cost, wanted.movement)
 }
 
 const rules = "forbid leaps over 9\ncharge 1 for leaps over 2\ncharge 5 for parallel fifths\n"
@@ -65,6 +91,15 @@ test "a path that's decided by its last chord is lost by a short window, and fou
     window: 32,
   }) fails LostTrack {}
 
+  expect sung(cheapest_path(song)) == sung(plain.plain_path(song))
+}
+
+test "a reward that's too high for bytes is left to words" {
+  // The tolls don't know that the Alto can't earn it, since the Tenor has the E.
+  reward = "reward {each(1000, 100_000_000)} for parallel thirds in Soprano Alto\n"
+  ending = "forbid doubled third\nchords F C F\nSoprano A4 G4 A4\nTenor . E3 ."
+  song = song_of("{satb}{rules}{reward}{ending}")
+  expect not fits_bytes(song)
   expect sung(cheapest_path(song)) == sung(plain.plain_path(song))
 }
 

@@ -15,11 +15,22 @@ pub data Settled {
 pub data Layer<B> {
   bounds: List<[B; span]>,
   base: Int,  // What a bound of zero stands for.
-  // For each strip, the least that each column's bounds were at first. They've only risen since.
+  // For each strip, the least that each column's bounds were when it was last looked at. They only
+  // rise.
   least: List<[B; span]>,
   floor: B,         // No bound is lower.
   tolls: Tolls<B>,  // For the move into this beat.
   settled: Map<Size, Settled>,
+}
+
+// The least of each column.
+inline fn least_in<B: Bound>(strip: [[B; span]]) -> [B; span] {
+  var least = [B.barred; span]
+  for row in strip {
+    for k in 0..span { least[k] = min(least[k], row[k]) }
+  }
+
+  least
 }
 
 // The floor is `barred` if no cell is reached.
@@ -31,13 +42,8 @@ pub simd fn Layer.new<B: Bound>(
 ) -> Layer<B> {
   var least = List.filled(grid.lower.strip_count(), [B.barred; span]), lowest = [B.barred; span]
   for strip, edit columns in least {
-    var so_far = [B.barred; span]
-    for row in bounds.chunk(strip, grid.upper.count()) {
-      for k in 0..span { so_far[k] = min(so_far[k], row[k]) }
-    }
-
-    columns = so_far
-    for k in 0..span { lowest[k] = min(lowest[k], so_far[k]) }
+    columns = least_in(bounds.chunk(strip, grid.upper.count()))
+    for k in 0..span { lowest[k] = min(lowest[k], columns[k]) }
   }
 
   Layer { bounds, base, least, floor: widths.least_lane(lowest), tolls, settled: Map() }
@@ -61,6 +67,21 @@ pub simd fn Layer.find_level<B: Bound>(self, grid: Grid, level: B, edit found: L
       halves.each_lane(masks.bitmask_x64(k => row[k] == level), k => found.push(at * span + k))
     }
   }
+}
+
+// Raises the floor to the least bound, once those that were on it have been raised.
+pub simd fn Layer.raise_floor<B: Bound>(edit self, grid: Grid) {
+  var lowest = [B.barred; span]
+  floor = @floor
+  for strip, edit columns in @least {
+    if masks.bitmask_x64(k => columns[k] <= floor) != 0 {
+      columns = least_in(@bounds.chunk(strip, grid.upper.count()))
+    }
+
+    for k in 0..span { lowest[k] = min(lowest[k], columns[k]) }
+  }
+
+  @floor = widths.least_lane(lowest)
 }
 
 // The tolls from each deal in one strip of a half.

@@ -49,6 +49,19 @@ test "the cells at a level, and those within a budget, are all found" {
   })
 }
 
+test "the floor rises to the next bound that a cell has" {
+  Scene { grid, layer, spots } = any_scene(1)
+  var raised = layer
+  for spot in spots {
+    if raised.bound(spot.cell) > 3 { continue }
+    raised.bounds[spot.cell / span][spot.cell % span] = 9
+  }
+
+  raised.raise_floor(grid)
+  if raised.floor == 3 { raised.raise_floor(grid) }
+  expect raised.floor == 4
+}
+
 test "a run of ranks has the right ranges and least cells" {
   Scene { grid, layer, spots } = any_scene(3)
   ranks = layer.ranks(grid)

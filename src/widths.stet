@@ -1,8 +1,9 @@
-// The numbers that a large choir's search keeps its bounds in.
+// The numbers that a large choir's search keeps its bounds in. Bytes are the fastest and suit most
+// songs, and words of 32 bits have room for far higher points.
 import ./grids
 import ./halves { Wide, span }
 
-// Tolls are worked out in words of 32 bits, whatever they're kept in.
+// Tolls are worked out in words, whatever they're kept in.
 pub const word_cap: u32 = 0x7fff_ffff
 pub const barred_word: u32 = 0xffff_ffff
 
@@ -41,6 +42,32 @@ pub u8 is Bound {
 
   fn transpose(from: [Wide], chosen: [u32], count: Size, edit tile: [Wide; span]) {
     transpose_bytes(from, chosen, count, edit tile)
+  }
+}
+
+pub u32 is Bound {
+  size = 4
+  cap = word_cap
+  barred = barred_word
+
+  inline fn of(points: Int) -> u32 { u32(points) }
+
+  inline fn of_price(price: u8) -> u32 {
+    if price == grids.barred { barred_word } else { price }
+  }
+
+  inline fn of_toll(toll: u32, most: u32) -> u32 {
+    if toll == barred_word { barred_word } else { min(toll, most) }
+  }
+
+  inline fn points(self) -> Int { self }
+  inline fn plus(self, other: u32) -> u32 { @saturating_add(other) }
+  inline fn minus(self, other: u32) -> u32 { @saturating_sub(other) }
+
+  fn transpose(from: [[u32; span]], chosen: [u32], count: Size, edit tile: [[u32; span]; span]) {
+    for k, at in chosen[..span] {
+      for row, bound in from[at][..min(count, span)] { tile[row][k] = bound }
+    }
   }
 }
 

@@ -5,7 +5,7 @@
 // cell is settled before the next layer is made, so no bound falls far behind. That takes about ten
 // tries for each beat, however many voicings it has.
 import arrays
-import ./allowances { Allowance }
+import ./allowances { Allowance, Strained }
 import ./bounds { Toller, Tolls }
 import ./carrying { Scratch }
 import ./grids { Grid }
@@ -117,22 +117,32 @@ simd fn Window.push_ways<B: Bound>(
 
 // Whether a way to beat `at` truly costs `wanted`, which is at most what it costs.
 fn Window.is_tight<B: Bound>(edit self, setup: Setup, at: Size, way: Way, wanted: Int) -> Bool {
-  while @layer(at - 1).points(way.origin.cell) + way.cost <= wanted {
-    if @settle(setup, at - 1, way.origin.cell) { return true }
+  (cell, first) = (way.origin.cell, @layer(at - 1).points(way.origin.cell))
+  while @layer(at - 1).points(cell) + way.cost <= wanted {
+    if @settle(setup, at - 1, cell, risen: @layer(at - 1).points(cell) - first) { return true }
   }
 
   false
 }
 
-// Returns true if a cell's bound is its true cost, and otherwise raises it.
-pub fn Window.settle<B: Bound>(edit self, setup: Setup, at: Size, cell: Size) -> Bool {
+// Returns true if a cell's bound is its true cost, and otherwise raises it. The caller has seen it
+// rise by `risen` already.
+pub fn Window.settle<B: Bound>(
+  edit self,
+  setup: Setup,
+  at: Size,
+  cell: Size,
+  risen: Int = 0,
+) -> Bool {
   if @layer(at).settled.has(cell) { return true }
   bound = @layer(at).points(cell)
-  if bound >= B.cap.points() { fail Unsuited {} }
+  if bound >= B.cap.points() { fail Strained {} }
 
   if at > @start {
     // Looking a little past the bound lets one that's too low be raised by more than a point.
-    (first, lookahead) = (@ways.size, Int(setup.toller.grain))
+    // One that has come a long way may have as far to go.
+    lookahead = max(Int(setup.toller.grain), if @allowance.is_thorough() { risen / 2 } else { 0 })
+    first = @ways.size
     work = @push_ways(setup, at, cell, bound + lookahead)
 
     // An origin that's already settled saves looking any further back.
@@ -158,6 +168,8 @@ pub fn Window.settle<B: Bound>(edit self, setup: Setup, at: Size, cell: Size) ->
     }
   }
 
+  // A grid's prices are bytes, so this voicing's true one isn't known.
+  if setup.grid(at).prices[cell / span][cell % span] == grids.cap { fail Unsuited {} }
   @layers[at - @first].settled[cell] = Settled {}
   true
 }
@@ -203,12 +215,14 @@ pub fn Window.movement<B: Bound>(edit self, setup: Setup, at: Size, cell: Size) 
 // Raises a layer's floor until a cell there is settled, and returns the cells that were on it.
 fn Window.settle_floor<B: Bound>(edit self, setup: Setup, at: Size) -> List<Size> {
   var cells = List<Size>()
+  first = @layer(at).floor.points()
   loop {
-    if @layer(at).floor >= B.cap { fail Unsuited {} }
+    if @layer(at).floor == B.barred { fail Unsuited {} }
     cells.clear()
     @layer(at).find_level(setup.grid(at), @layer(at).floor, edit cells)
-    if cells.any(cell => @settle(setup, at, cell)) { return cells }
-    @layers[at - @first].floor = @layer(at).floor.plus(B.of(1))
+    risen = @layer(at).floor.points() - first
+    if cells.any(cell => @settle(setup, at, cell, risen)) { return cells }
+    @layers[at - @first].raise_floor(setup.grid(at))
   }
 }
 
