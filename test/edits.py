@@ -42,6 +42,7 @@ strict = STRICT + song(8, 16, "charge 5 for", False)
 voice("a descant", f"part D G4 A5 octave above T1\n{strict}", 1, "bbcec1d001865488")
 voice("a narrower range", strict.replace("T1 C3", "T1 G3"), 1, "d3637a0f0901afbc")
 voice("a high reward", HYMN.replace("reward 1 ", "reward 1000 "), 1, "8214bd780e105b59")
+voice("an open note", HYMN.removesuffix("E5\n") + ".\n", 1, "1a0e33ef6627cb9b")
 
 
 def narrow_a_part(rng, text):
