@@ -58,10 +58,23 @@ def raise_the_reward(rng, text):
     return text.replace("reward 1 ", f"reward {points} ")
 
 
+def open_three_notes(rng, text):
+    """Half of the time they're in a row, which is the hardest."""
+    first = rng.randrange(14)
+    places = rng.choice([range(first, first + 3), rng.sample(range(16), 3)])
+    heading, lines = text.split("\n\n", 1)
+    words = [line.split() for line in lines.splitlines()]
+    for at in places:
+        words[1 + at // 8 * 3][1 + at % 8] = "."
+    rule = rng.choice(["", "forbid parallel fifths in S1 B2", "forbid parallel octaves in S1 T1"])
+    return "\n".join([heading, rule, *map(" ".join, words)])
+
+
 # Each kind of edit, and the most seconds that 16 chords may take after it.
 EDITS = [
     (narrow_a_part, 1),
     (raise_the_reward, 1),
+    (open_three_notes, 1),
 ]
 
 for edit, most_seconds in EDITS:
