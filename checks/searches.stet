@@ -45,7 +45,7 @@ const shelves: List<Shelf> = [
     name: "melodies on the bass",
     songs: 1000,
     style: Style { parts: (2, 5), chords: (1, 6), width: 24, has_low_melody: true },
-    at_least: Finished { small: 880, large: 750, fast: 930 },
+    at_least: Finished { small: 880, large: 935, fast: 945 },
   },
   Shelf {
     name: "large choirs",
@@ -87,7 +87,7 @@ const shelves: List<Shelf> = [
     name: "missing and doubled notes",
     songs: 2000,
     style: Style { parts: (2, 6), chords: (1, 12), has_low_melody: true, has_note_rules: true },
-    at_least: Finished { small: 1540, large: 1380, fast: 1720 },
+    at_least: Finished { small: 1540, large: 1740, fast: 1770 },
   },
   Shelf {
     name: "large choirs that pay dearly for them",
@@ -100,6 +100,24 @@ const shelves: List<Shelf> = [
     songs: 200,
     style: Style { parts: (5, 8), chords: (2, 24), has_high_reward: true },
     at_least: Finished { small: 20, large: 165, fast: 168 },
+  },
+  Shelf {
+    name: "gaps in the melody",
+    songs: 200,
+    style: Style { parts: (4, 7), chords: (2, 24), open_melody: 0.3, is_strict: true },
+    at_least: Finished { small: 44, large: 92, fast: 108 },
+  },
+  Shelf {
+    name: "gaps and high rewards, with crossing",
+    songs: 100,
+    style: Style {
+      parts: (4, 6),
+      chords: (2, 10),
+      may_cross: true,
+      open_melody: 0.3,
+      has_high_reward: true,
+    },
+    at_least: Finished { small: 7, large: 40, fast: 42 },
   },
 ]
 

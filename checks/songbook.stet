@@ -13,8 +13,9 @@ pub data Style {
   repeats: Bool = false,    // Whether a few chords go round and round, so that paths don't merge.
   // Whether any part may have the melody, which is then often on a required bass, at its lowest.
   has_low_melody: Bool = false,
-  has_note_rules: Bool = false,   // Whether there are lines about missing and doubled notes.
+  has_note_rules: Bool = false,  // Whether there are lines about missing and doubled notes.
   has_high_reward: Bool = false,  // Whether a parallel with the melody has one.
+  open_melody: F64 = 0.0,  // How much of the melody is open. Parallels with it are then forbidden.
 }
 
 fn pick<T: Copy>(edit rng: Rng, items: [T]) -> T { rng.choice(items) else panic("there's an item") }
@@ -104,6 +105,13 @@ pub fn song(style: Style, seed: Int) -> Text {
     text.add("reward {points} for parallel {pick(edit rng, ["thirds", "sixths"])} in P0 P1\n")
   }
 
+  if style.open_melody > 0.0 {
+    for _ in 0..rng.between(1, 2) {
+      interval = pick(edit rng, ["octaves", "fifths", "thirds"])
+      text.add("forbid parallel {interval} in P0 P{rng.between(1, parts - 1)}\n")
+    }
+  }
+
   symbols = rng.sample("F Bb C Dm Gm Am C7 Gm7 Fmaj7 Edim Csus4 F/A C/G".words().list(), 7)
   count = rng.between(style.chords.0, style.chords.1)
   others_fixed = pick(edit rng, [0.0, 0.0, 0.02])
@@ -113,7 +121,9 @@ pub fn song(style: Style, seed: Int) -> Text {
     chord = chords.parse(symbol) else panic("{symbol} is a chord")
     melody = next_note(edit rng, chord, melody, top + 4, top + style.width)
     var beat = "chords {symbol}\nP0 {name_of(melody)}\n"
-    if style.has_low_melody and rng.below(2) == 0 {
+    if style.open_melody > 0.0 and rng.chance(style.open_melody) {
+      beat = "chords {symbol}\n"
+    } else if style.has_low_melody and rng.below(2) == 0 {
       part = rng.below(parts)
       bass = (chord.bass else chord.root()).class()
       beat = "chords {symbol}\nP{part} {name_of(lows[part] + (bass - lows[part]).floor_mod(12))}\n"

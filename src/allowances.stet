@@ -34,9 +34,10 @@ pub fn Allowance.thorough(voicings: Size, beats: Size, sections: Size) -> Allowa
 
 pub inline fn Allowance.is_thorough(self) -> Bool { @per_beat is not none }
 
-// Adds a beat's share.
-pub fn Allowance.earn(edit self, grid: Grid) {
-  @left = min(@left + (@per_beat else (256 + grid.prices.size * span)), @most)
+// Adds a beat's share, less the work of getting there by more than one route.
+pub fn Allowance.earn(edit self, grid: Grid, detours: Int) {
+  @left = min(@left + (@per_beat else (256 + grid.prices.size * span)) - detours, @most)
+  if @left < 0 { fail Unsuited {} }
 }
 
 pub inline fn Allowance.spend(edit self, work: Int) {

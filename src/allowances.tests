@@ -16,7 +16,7 @@ test "a thorough search can spend 32 beats' worth at once, however long it has s
   song = song_of("{satb}chords C")
   grid = Grid.new(song, song.kinds[0], 2)
   var allowance = Allowance.thorough(1000, 5000, 1)
-  for _ in 0..each(0, 100) { allowance.earn(grid) }
+  for _ in 0..each(0, 100) { allowance.earn(grid, detours: 0) }
   allowance.spend(first_units + 32 * 2000)
   expect allowance.spend(1) fails Unsuited {}
 }

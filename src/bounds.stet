@@ -2,10 +2,9 @@
 //
 // A leap's cost depends on one part alone, and so does that of a parallel with a fixed note. What's
 // left out is the charges for parallels between open parts, so these tolls are a bound, but they're
-// nearly always the true cost.
+// nearly always the true cost. routes.stet adds the parallels that can't be left out.
 part proofs/bounds
 
-import masks
 import ./grids { Grid }
 import ./halves { Half, Voice, most_choices }
 import ./judges { most_parts }
@@ -30,19 +29,20 @@ type LeapTolls { by_size: [u32; 32], longest: u8 }
   claim every size in 0..32 { @by_size[size] <= word_cap }
 
 // The rules on two parts. The tables are by the semitones between them, less whole octaves.
-type PairTolls {
-  first: Size,
-  second: Size,
-  best: Int,            // The most that they can take off a move's cost, as a negative number.
-  kinds: Row,           // Sizes that are the same kind of interval have the same byte.
+pub type PairTolls {
+  pub readonly first: Size,
+  pub readonly second: Size,
+  best: Int,  // The most that they can take off a move's cost, as a negative number.
+  kinds: Row,  // Sizes that are the same kind of interval have the same byte.
   parallel: [u32; 16],  // What a parallel costs beyond the best, or `barred_word`.
+  pub readonly is_forbidden: Bool,  // Whether any is.
 }
   claim -word_cap < @best <= 0
 
 // The rules on moves, in whole points.
 pub type Toller {
   leaps: List<LeapTolls>,
-  pairs: List<PairTolls>,
+  pub readonly pairs: List<PairTolls>,
   pub readonly grain: u32,  // The least that a leap is charged, up to what a byte holds.
 }
 
@@ -77,7 +77,8 @@ fn PairTolls.new(pair: Pair, scale: Int) -> PairTolls {
     }
   }
 
-  tolls = PairTolls { first: pair.first, second: pair.second, best, kinds, parallel }
+  is_forbidden = parallel.has(barred_word)
+  tolls = PairTolls { first: pair.first, second: pair.second, best, kinds, parallel, is_forbidden }
   prove every from: List<u8>, to: List<u8> {
     if pair.allows(from, to) {
       tolls.toll(from, to) != barred_word
@@ -128,12 +129,29 @@ pub inline fn is_pinned(from: Voice, to: Voice) -> Bool {
 
 inline fn distance(a: u8, b: u8) -> u8 { max(a, b) - min(a, b) }
 
-// Adds two tolls, of which either may be barred.
-inline fn add_tolls(a: u32, b: u32) -> u32 {
-  claim (result == barred_word) == (a == barred_word or b == barred_word)
-  claim result == barred_word or result <= a + b
+// Whether neither part is pinned, so that `Toller.tolls` leaves their parallels out.
+pub inline fn PairTolls.is_open(self, from: Grid, to: Grid) -> Bool {
+  not is_pinned(from.voice(@first), to.voice(@first))
+    and not is_pinned(from.voice(@second), to.voice(@second))
+}
 
-  if max(a, b) == barred_word { barred_word } else { min(a.saturating_add(b), word_cap) }
+// The tolls for one of the parts to move from each of `starts` to `end`, while the other moves from
+// `held` to `next`.
+pub inline fn PairTolls.row(self, held: u8, next: u8, starts: Row, end: u8) -> Sources<u32> {
+  claim every k in 0..most_choices {
+    max(held, starts[k]) > 127 or result[k] == @toll_between(held, next, starts[k], end)
+  }
+
+  (kinds, otherwise, size) = (@kinds, u32(-@best), Int(distance(end, next) % 12))
+  (kind, toll) = (kinds[size], @parallel[size])
+  var row = [u32(0); most_choices]
+  for k in 0..most_choices {
+    is_alike = ((starts[k] < end) & (held < next)) | ((starts[k] > end) & (held > next))
+    start_kind = kinds[Int(rows.mod_12(distance(starts[k], held)) & 15)]
+    row[k] = if is_alike & (start_kind == kind) { toll } else { otherwise }
+  }
+
+  row
 }
 
 // Adds to the tolls of a part that's paired with a pinned one.
@@ -154,21 +172,10 @@ inline fn PairTolls.add_to(
     }
   }
 
-  (starts, kinds, otherwise) = (from.padded, @kinds, u32(-@best))
-  var start_kinds = [u8(0); most_choices]
-  for k in 0..most_choices {
-    start_kinds[k] = kinds[Int(rows.mod_12(distance(starts[k], held)) & 15)]
-  }
-
   for at, end in to.choices {
-    size = Int(distance(end, next) % 12)
-    (kind, toll) = (kinds[size], @parallel[size])
+    more = @row(held, next, from.padded, end)
     var row = tolls[at]
-    for k in 0..most_choices {
-      is_alike = ((starts[k] < end) & (held < next)) | ((starts[k] > end) & (held > next))
-      row[k] = add_tolls(row[k], if is_alike & (start_kinds[k] == kind) { toll } else { otherwise })
-    }
-
+    for k in 0..most_choices { row[k] = widths.add_tolls(row[k], more[k], word_cap) }
     tolls[at] = row
   }
 }
@@ -234,8 +241,7 @@ inline fn take_least(edit tolls: PartTolls, choices: Size) -> u32 {
   least
 }
 
-// Gives up if two open parts have a forbidden parallel, since `carry` then couldn't tell just which
-// voicings are reached.
+// Gives up if some part has no allowed move.
 pub simd fn Toller.tolls(self, from: Grid, to: Grid) -> Tolls<u32> {
   // An allowed move is never barred, and its tolls never come to more than it costs.
   claim if succeeds {
@@ -312,8 +318,6 @@ pub simd fn Toller.tolls(self, from: Grid, to: Grid) -> Tolls<u32> {
           == pair.toll_between(start, end, move.from[part], move.to[part])
         one_part_differs(before, by_part, move, part, pair.toll(move.from, move.to))
       }
-    } else if masks.bitmask_x16(k => pair.parallel[k] == barred_word) != 0 {
-      fail Unsuited {}
     }
   }
 

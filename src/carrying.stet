@@ -2,11 +2,13 @@
 //
 // Each part has tolls of its own. So the parts can move one at a time, each by trying a handful of
 // pitches, where whole voicings would have to try every pair.
-import ./bounds { Tolls, is_pinned }
+import ./bounds { PairTolls, Sources, is_pinned, most_toll }
 import ./grids { Grid }
-import ./halves { Half, Voice, Wide, span }
+import ./halves { Half, Voice, Wide, most_choices, span }
 import ./paths { Unsuited }
-import ./widths { Bound }
+import ./routes { Route, Routes, link_row }
+import ./rows { Row }
+import ./widths { Bound, add_tolls }
 
 // This many of a part's old choices fit in the registers.
 const most_sources = 8
@@ -58,11 +60,12 @@ inline fn run_pass<B: Bound, n, merges>(
   }
 }
 
-// Moves one part. `fans` has one for each new choice, and as many again for each old choice past
-// the first eight.
+// Moves one part, after each deal of the earlier parts in `fanouts`. `fans` has one for each new
+// choice, and as many again for each old choice past the first eight.
 simd fn move_part<B: Bound>(
   before: Voice,
-  after: Voice,
+  fanouts: [u8],
+  choices: Size,
   fans: [Fan<B>],
   from: [[B; span]],
   edit to: [[B; span]],
@@ -89,22 +92,22 @@ simd fn move_part<B: Bound>(
     }
 
     match count - lowest {
-      1 => run_pass<B, 1, 0>(pass, after.fanouts, fans, from, edit to)
-      2 => run_pass<B, 2, 0>(pass, after.fanouts, fans, from, edit to)
-      3 => run_pass<B, 3, 0>(pass, after.fanouts, fans, from, edit to)
-      4 => run_pass<B, 4, 0>(pass, after.fanouts, fans, from, edit to)
-      5 => run_pass<B, 5, 0>(pass, after.fanouts, fans, from, edit to)
-      6 => run_pass<B, 6, 0>(pass, after.fanouts, fans, from, edit to)
-      7 => run_pass<B, 7, 0>(pass, after.fanouts, fans, from, edit to)
-      else => run_pass<B, most_sources, 0>(pass, after.fanouts, fans, from, edit to)
+      1 => run_pass<B, 1, 0>(pass, fanouts, fans, from, edit to)
+      2 => run_pass<B, 2, 0>(pass, fanouts, fans, from, edit to)
+      3 => run_pass<B, 3, 0>(pass, fanouts, fans, from, edit to)
+      4 => run_pass<B, 4, 0>(pass, fanouts, fans, from, edit to)
+      5 => run_pass<B, 5, 0>(pass, fanouts, fans, from, edit to)
+      6 => run_pass<B, 6, 0>(pass, fanouts, fans, from, edit to)
+      7 => run_pass<B, 7, 0>(pass, fanouts, fans, from, edit to)
+      else => run_pass<B, most_sources, 0>(pass, fanouts, fans, from, edit to)
     }
 
     for source in most_sources..count - lowest {
       extra = Pass { ..pass, starts: [starts[1][source - most_sources]; most_sources] }
       run_pass<B, 1, 1>(
         extra,
-        after.fanouts,
-        fans[(source - most_sources + 1) * after.choices.size..],
+        fanouts,
+        fans[(source - most_sources + 1) * choices..],
         from,
         edit to,
       )
@@ -133,12 +136,20 @@ fn make_room<B: Bound>(edit some_rows: List<[B; span]>, count: Size, most_rows: 
   some_rows.grow_to(count, [B.barred; span])
 }
 
-simd fn widen<B: Bound>(tolls: Tolls<B>, from: Grid, to: Grid, edit fans: List<List<Fan<B>>>) {
-  fans.grow_to(tolls.by_part.size, [])
+// Sets each part's fans to its own tolls.
+simd fn widen<B: Bound>(
+  routes: Routes<B>,
+  route: Route,
+  from: Grid,
+  to: Grid,
+  edit fans: List<List<Fan<B>>>,
+) {
+  fans.grow_to(routes.tolls.by_part.size, [])
   for part, edit own in fans {
     (sources, count) = (from.voice(part).choices.size, to.voice(part).choices.size)
     own.grow_to(count * (1 + max(sources - most_sources, 0)), [[B.barred; span]; most_sources])
-    for choice, row in tolls.by_part[part][..count] {
+    for choice in 0..count {
+      row = routes.row(route, part, choice)
       edit fan = own[choice]
       for at in 0..most_sources { fan[at] = [row[(sources - 1 - at) & 15]; span] }
       for at in most_sources..sources {
@@ -148,12 +159,107 @@ simd fn widen<B: Bound>(tolls: Tolls<B>, from: Grid, to: Grid, edit fans: List<L
   }
 }
 
+// A linked pair's tolls on one route, for each of the first part's new choices and then the
+// second's.
+data Link<B> { first: Size, second: Size, rows: List<Sources<B>> }
+
+simd fn Link.new<B: Bound>(pair: PairTolls, route: Route, from: Grid, to: Grid) -> Link<B> {
+  var rows = List<Sources<B>>()
+  for first in 0..to.voice(pair.first).choices.size {
+    for second in 0..to.voice(pair.second).choices.size {
+      rows.push(link_row<B>(pair, route, from, to, first, second))
+    }
+  }
+
+  Link { first: pair.first, second: pair.second, rows }
+}
+
+// Adds to a part's fans. `extra` is given each new choice and each old one.
+inline fn add_to_fans<B: Bound>(
+  edit fans: [Fan<B>],
+  before: Voice,
+  after: Voice,
+  most: B,
+  extra: fn(Size, Size) -> [B; span],
+) {
+  (sources, count) = (before.choices.size, after.choices.size)
+  for choice in 0..count {
+    for at in 0..sources {
+      (round, slot) = if at < most_sources { (0, at) } else { (at - most_sources + 1, 0) }
+      more = extra(choice, sources - 1 - at)
+      var sums = fans[round * count + choice][slot]
+      for k in 0..span { sums[k] = add_tolls(sums[k], more[k], most) }
+      fans[round * count + choice][slot] = sums
+    }
+  }
+}
+
+// Adds a link from an upper part to a lower one's fans, whose lanes are one strip of upper deals.
+simd fn Link.add_across<B: Bound>(
+  self,
+  from: Grid,
+  to: Grid,
+  strip: Size,
+  most: B,
+  edit fans: [Fan<B>],
+) {
+  (picks, after) = (to.upper.strip(strip)[@first], to.voice(@second))
+  add_to_fans(edit fans, from.voice(@second), after, most, (choice, source) => {
+    var by_pick = [B.barred; most_choices], tolls = [B.barred; span]
+    for pick in 0..to.voice(@first).choices.size {
+      by_pick[pick] = @rows[pick * after.choices.size + choice][source]
+    }
+
+    for k in 0..span { tolls[k] = by_pick[Int(picks[k] & 15)] }
+    tolls
+  })
+}
+
+// Moves a part that's linked to earlier ones in its half, after one deal of those at a time.
+simd fn move_linked<B: Bound>(
+  before: Voice,
+  after: Voice,
+  deals: [Row],
+  links: [Link<B>],
+  most: B,
+  fans: [Fan<B>],
+  from: [[B; span]],
+  edit to: [[B; span]],
+) {
+  (from_size, to_size) = (before.followers.sum(), before.followers[before.choices.size - 1])
+  var own = fans.list(), done = 0
+  for deal, picks in deals {
+    var extras = [[B.of(0); most_choices]; most_choices]
+    for link in links {
+      for choice, row in link.rows.chunk(picks[link.first], after.choices.size) {
+        var sums = extras[choice]
+        for k in 0..most_choices { sums[k] = add_tolls(sums[k], row[k], most) }
+        extras[choice] = sums
+      }
+    }
+
+    own.copy_from(fans)
+    add_to_fans(edit own, before, after, most, (choice, source) => [extras[choice][source]; span])
+    move_part(
+      before,
+      after.fanouts[deal..deal + 1],
+      after.choices.size,
+      own,
+      from[deal * from_size..],
+      edit to[done * to_size..],
+    )
+    done += after.fanouts[deal]
+  }
+}
+
 // Moves each part of one half in turn. `from` has a row for each of its old deals, and `front` ends
 // up with one for each of its new ones.
 fn move_half<B: Bound>(
   before: Half,
   after: Half,
   fans: [List<Fan<B>>],
+  links: [Link<B>],
+  most: B,
   from: [[B; span]],
   edit front: List<[B; span]>,
   edit back: List<[B; span]>,
@@ -161,18 +267,19 @@ fn move_half<B: Bound>(
 ) {
   var has_moved = false
   for index, voice in before.voices {
-    next = after.voices[index]
+    (next, part) = (after.voices[index], before.first_part + index)
     if is_pinned(voice, next) { continue }
 
     deals = after.voices.get(index + 1)?.fanouts.size else after.dealt_count
     make_room(edit back, deals * voice.followers[voice.choices.size - 1], most_rows)
-    move_part(
-      voice,
-      next,
-      fans[before.first_part + index],
-      if has_moved { front[..] } else { from },
-      edit back,
-    )
+    start = if has_moved { front[..] } else { from }
+    own = links.filter(link => link.second == part and link.first >= before.first_part)
+    if own.is_empty() {
+      move_part(voice, next.fanouts, next.choices.size, fans[part], start, edit back)
+    } else {
+      move_linked(voice, next, after.deals_before(index), own, most, fans[part], start, edit back)
+    }
+
     swap(edit front, edit back)
     has_moved = true
   }
@@ -201,45 +308,50 @@ spec fn arrival<B: Bound>(moved: B, price: u8, floor: B) -> Int {
   min(max(moved.points() - floor.points(), 0) + price, B.cap.points())
 }
 
-// Takes `floor` off the moves' bounds, and adds the voicings' own prices.
+// Takes `floor` off the moves' bounds, and adds the voicings' own prices. It keeps any lower bound
+// that another route has left.
 simd fn arrive<B: Bound>(moved: [[B; span]], prices: [Wide], floor: B, edit bounds: [[B; span]]) {
   require moved.size == bounds.size, prices.size == bounds.size
 
   // A cell is barred just if its move or its voicing is, and no sum wraps or comes out too high.
   claim every at, row in bounds {
     every k in 0..span {
-      row[k].points() == arrival(moved[at][k], prices[at][k], floor)
+      row[k].points()
+        == min((old bounds)[at][k].points(), arrival(moved[at][k], prices[at][k], floor))
     }
   }
 
   for at, edit row in bounds {
     (so_far, price) = (moved[at], prices[at])
-    var totals = [B.barred; span]
+    var totals = copy row
     for k in 0..span {
       own = B.of_price(price[k])
       total = min(so_far[k].minus(floor).plus(own), B.cap)
-      totals[k] = if max(so_far[k], own) == B.barred { B.barred } else { total }
+      totals[k] = min(totals[k], if max(so_far[k], own) == B.barred { B.barred } else { total })
     }
 
     row = totals
   }
 }
 
-// Returns a bound for each cell of `to`, which is short of `floor + tolls.base`. It's `barred` just
-// if the cell can't be reached. `floor` is at most the least of `bounds`.
-pub fn carry<B: Bound>(
+// Lowers `next` to the bounds along one route.
+fn carry_along<B: Bound>(
+  route: Route,
   from: Grid,
   bounds: [[B; span]],
   floor: B,
-  tolls: Tolls<B>,
+  routes: Routes<B>,
   to: Grid,
   edit scratch: Scratch<B>,
-) -> List<[B; span]> {
-  most_rows = scratch.most_rows
+  edit next: [[B; span]],
+) {
+  (most_rows, split) = (scratch.most_rows, from.lower.first_part)
+  (above, below) = (most_toll<B>(from.upper, to.upper), most_toll<B>(from.lower, to.lower))
+  links = routes.links.map(pair => Link.new<B>(pair, route, from, to))
   var tile = [[B.barred; span]; span]
 
   // The upper parts move in each strip. The result is turned, so that each row is a lower deal.
-  widen(tolls, from, to, edit scratch.fans)
+  widen(routes, route, from, to, edit scratch.fans)
   turned_size = from.lower.dealt_count
   needed = to.upper.strip_count() * turned_size
   make_room(edit scratch.turned, needed, most_rows)
@@ -258,6 +370,8 @@ pub fn carry<B: Bound>(
       from.upper,
       to.upper,
       scratch.fans,
+      links,
+      above,
       start,
       edit scratch.front,
       edit scratch.back,
@@ -272,13 +386,21 @@ pub fn carry<B: Bound>(
   }
 
   // Then the lower parts move, and the result is turned back.
-  var next = List.filled(to.prices.size, [B.barred; span])
   for group in 0..to.upper.strip_count() {
+    if group > 0 and not links.is_empty() { widen(routes, route, from, to, edit scratch.fans) }
+    for link in links {
+      if link.first < split <= link.second {
+        link.add_across(from, to, group, below, edit scratch.fans[link.second])
+      }
+    }
+
     start = scratch.turned.chunk(group, turned_size)
     move_half(
       from.lower,
       to.lower,
       scratch.fans,
+      links,
+      below,
       start,
       edit scratch.front,
       edit scratch.back,
@@ -291,6 +413,22 @@ pub fn carry<B: Bound>(
       first = strip * to.upper.count() + group * span
       arrive(tile[..count], to.prices[first..first + count], floor, edit next[first..first + count])
     }
+  }
+}
+
+// Returns a bound for each cell of `to`, which is short of `floor` and the tolls' base. It's
+// `barred` just if the cell can't be reached. `floor` is at most the least of `bounds`.
+pub fn carry<B: Bound>(
+  from: Grid,
+  bounds: [[B; span]],
+  floor: B,
+  routes: Routes<B>,
+  to: Grid,
+  edit scratch: Scratch<B>,
+) -> List<[B; span]> {
+  var next = List.filled(to.prices.size, [B.barred; span])
+  for route in routes.all {
+    carry_along(route, from, bounds, floor, routes, to, edit scratch, edit next)
   }
 
   next

@@ -1,7 +1,7 @@
 import arrays
 import random
 import sim
-import ./bounds { Toller, narrow }
+import ./bounds { Toller }
 import ./grids { barred }
 import ./moves { Moves }
 import ./samples { satb, song_of }
@@ -19,7 +19,7 @@ fn compare_with_every_move<B: Bound>(song: Song, split: Size, seed: Int) -> Bool
   prices = Moves.new(song)
   from = Grid.new(song, song.kinds[0], split)
   to = Grid.new(song, song.kinds[song.kinds.size - 1], split)
-  tolls = narrow<B>(Toller.new(prices).tolls(from, to), from, to)
+  routes = Routes.new<B>(Toller.new(prices), from, to)
 
   var rng = random.new(seed)
   var bounds = from.prices.map(row => arrays.map(row, price => B.of_price(price)))
@@ -34,7 +34,7 @@ fn compare_with_every_move<B: Bound>(song: Song, split: Size, seed: Int) -> Bool
     }
   }
 
-  next = carry(from, bounds, B.of(3), tolls, to, edit scratch)
+  next = carry(from, bounds, B.of(3), routes, to, edit scratch)
   starts = open_cells(bounds).map(cell => (from.pitches(cell), bounds[cell / span][cell % span]))
   targets = open_cells(to.prices)
   expect open_cells(next).all(cell => to.prices[cell / span][cell % span] != barred)
@@ -50,7 +50,8 @@ fn compare_with_every_move<B: Bound>(song: Song, split: Size, seed: Int) -> Bool
 
     expect (best is none) == (found == B.barred)
     if best is some(cost) {
-      wanted = min(cost - 3 - tolls.base + to.prices[cell / span][cell % span], B.cap.points())
+      wanted =
+        min(cost - 3 - routes.tolls.base + to.prices[cell / span][cell % span], B.cap.points())
       expect found.points() <= wanted
       if found.points() < wanted { is_exact = false }
     }
@@ -80,4 +81,18 @@ test "in words, they're exact for a reward of any size" {
     "charge 1 for leaps over 2\nreward {each(127, 1_000_000)} for parallel thirds in Soprano Alto"
   song = song_of("{satb}part Low E2 G3\n{rules}\nchords F Gm7\nSoprano C5 D5")
   expect compare_with_every_move<u32>(song, each(1, 3), 1)
+}
+
+test "so they are if parallels are forbidden between open parts, in either half or across them" {
+  pairs = each("Soprano Alto", "Soprano Low", "Bass Low", "Alto Tenor Low")
+  rules = "forbid leaps over 7\ncharge 1 for leaps over 2\nforbid parallel octaves in {pairs}\n"
+    + "forbid parallel thirds in {pairs}\n{each("", "forbid crossing")}"
+  song = song_of("{satb}part Low E2 G3\n{rules}\nchords F Gm")
+  expect compare_with_every_move<u8>(song, each(2, 3), 1)
+}
+
+test "so they are for a pair of parts with more choices than fit in the registers" {
+  rules = "forbid leaps over 4\ncharge 1 for leaps over 0\nforbid parallel fifths in A C\n"
+  song = song_of("part A C4 C6\npart B C4 E4\npart C C3 C5\n{rules}chords F9 G9")
+  expect compare_with_every_move<u8>(song, each(1, 2), each(0..8))
 }

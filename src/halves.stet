@@ -144,6 +144,25 @@ pub inline fn Half.each_part(self, deal: Size, visit: fn(Size, u8, u8)) {
   }
 }
 
+// Each deal of the first `count` voices, with each one's pick in its part's lane.
+pub fn Half.deals_before(self, count: Size) -> List<Row> {
+  var deals: List<Row> = [[0; lanes]]
+  for index, voice in @voices[..count] {
+    var next = List<Row>()
+    for at, fanout in voice.fanouts {
+      var deal = deals[at]
+      for pick in 0..fanout {
+        deal[@first_part + index] = pick
+        next.push(deal)
+      }
+    }
+
+    deals = next
+  }
+
+  deals
+}
+
 pub inline fn each_lane<E>(mask: u64, visit: fn(Size) fails E) {
   var left = mask
   while left != 0 {

@@ -103,6 +103,15 @@ test "a reward that's too high for bytes is left to words" {
   expect sung(cheapest_path(song)) == sung(plain.plain_path(song))
 }
 
+test "it takes a song whose melody has gaps, though a parallel with the melody is forbidden" {
+  melody = each("A4 Bb4 A4 G4 F4 Bb4 C5 .", ". . . G4 F4 . C5 C5")
+  forbidden = "charge 5 for crossing\nforbid parallel octaves in Soprano {each("Alto", "Low")}\n"
+  song = song_of(
+    "{satb}part Low E2 C4\n{rules}{forbidden}chords F Gm F/C C7 Dm Gm7 C F\nSoprano {melody}"
+  )
+  expect sung(cheapest_path(song)) == sung(plain.plain_path(song))
+}
+
 test "it gives up on what its bounds can't tell" {
   more = each("forbid parallel octaves", "reward 1 for crossing", "charge 200 for gaps over 0")
   expect cheapest_path(song_of("{satb}{rules}{line}")) succeeds

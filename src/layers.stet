@@ -1,8 +1,9 @@
 // One beat of a large choir's search: a bound on the cost of reaching each cell of its grid.
 import masks
-import ./bounds { Sources, Tolls }
+import ./bounds { Sources }
 import ./grids { Grid }
 import ./halves { Half, span }
+import ./routes { Routes }
 import ./widths { Bound }
 
 // What's known about a cell whose bound has been shown to be its true cost.
@@ -18,8 +19,8 @@ pub data Layer<B> {
   // For each strip, the least that each column's bounds were when it was last looked at. They only
   // rise.
   least: List<[B; span]>,
-  floor: B,         // No bound is lower.
-  tolls: Tolls<B>,  // For the move into this beat.
+  floor: B,           // No bound is lower.
+  routes: Routes<B>,  // For the move into this beat.
   settled: Map<Size, Settled>,
 }
 
@@ -38,7 +39,7 @@ pub simd fn Layer.new<B: Bound>(
   grid: Grid,
   take bounds: List<[B; span]>,
   base: Int,
-  take tolls: Tolls<B>,
+  take routes: Routes<B>,
 ) -> Layer<B> {
   var least = List.filled(grid.lower.strip_count(), [B.barred; span]), lowest = [B.barred; span]
   for strip, edit columns in least {
@@ -46,7 +47,7 @@ pub simd fn Layer.new<B: Bound>(
     for k in 0..span { lowest[k] = min(lowest[k], columns[k]) }
   }
 
-  Layer { bounds, base, least, floor: widths.least_lane(lowest), tolls, settled: Map() }
+  Layer { bounds, base, least, floor: widths.least_lane(lowest), routes, settled: Map() }
 }
 
 pub inline fn Layer.bound<B: Bound>(self, cell: Size) -> B { @bounds[cell / span][cell % span] }

@@ -1,5 +1,5 @@
 import random
-import ./bounds { Toller, narrow }
+import ./bounds { Toller }
 import ./grids { barred }
 import ./halves { Wide }
 import ./moves { Moves }
@@ -22,8 +22,8 @@ fn any_scene(seed: Int) -> Scene {
     }
   }
 
-  tolls = narrow<u8>(Toller.new(Moves.with_scale(song, 1 << 20)).tolls(grid, grid), grid, grid)
-  Scene { layer: Layer.new(grid, bounds, 0, tolls), grid, spots }
+  routes = Routes.new<u8>(Toller.new(Moves.with_scale(song, 1 << 20)), grid, grid)
+  Scene { layer: Layer.new(grid, bounds, 0, routes), grid, spots }
 }
 
 test "the cells at a level, and those within a budget, are all found" {
@@ -35,7 +35,7 @@ test "the cells at a level, and those within a budget, are all found" {
   expect level == spots.map(spot => spot.cell).filter(cell => layer.bound(cell) == 3).sorted()
 
   picks: [u8] = [3, 2, 4, 1, 0, 2]
-  tolls = List.filled_by(picks.size, part => layer.tolls.by_part[part][picks[part]])
+  tolls = List.filled_by(picks.size, part => layer.routes.tolls.by_part[part][picks[part]])
   layer.find_origins(grid, tolls, 30, edit scratch, edit near)
   expect near.size > 10
   expect near.sorted_by(spot => (spot.row, spot.column)) == spots.filter(spot => {

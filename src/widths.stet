@@ -77,6 +77,11 @@ pub inline fn least_lane<B: Bound>(bounds: [B; span]) -> B {
   least
 }
 
+// Adds two tolls, of which either may be barred, and cuts any other sum that's over `most`.
+pub inline fn add_tolls<B: Bound>(a: B, b: B, most: B) -> B {
+  if max(a, b) == B.barred { B.barred } else { min(a.plus(b), most) }
+}
+
 // The 16-byte quarters of `a` and `b` in turn, starting from byte `first` of each.
 inline fn zip_quarters(a: Wide, b: Wide, first: Int) -> Wide {
   var out = [u8(0); span]

@@ -6,7 +6,7 @@
 // tries for each beat, however many voicings it has.
 import arrays
 import ./allowances { Allowance, Strained }
-import ./bounds { Toller, Tolls }
+import ./bounds { Toller }
 import ./carrying { Scratch }
 import ./grids { Grid }
 import ./halves { span }
@@ -14,6 +14,7 @@ import ./judges { Judge }
 import ./layers { Layer, Settled, Spot }
 import ./moves { Moves }
 import ./paths { Unsuited }
+import ./routes { Routes }
 import ./rows { lanes }
 import ./ties
 import ./widths { Bound }
@@ -59,7 +60,7 @@ pub fn Window.new<B: Bound>(
   Window<B> {
     start,
     first: start,
-    layers: Deque.of([Layer.new(grid, prices, 0, Tolls<B> { base: 0, by_part: [] })]),
+    layers: Deque.of([Layer.new(grid, prices, 0, Routes.empty<B>())]),
     allowance,
     scratch: Scratch.new<B>(scratch_rows),
   }
@@ -89,17 +90,18 @@ simd fn Window.push_ways<B: Bound>(
   (from, to) = (setup.grid(at - 1), setup.grid(at))
   (earlier, layer) = (@layers[at - 1 - @first], @layers[at - @first])
   (row, column) = to.place(cell)
-  var end = [u8(0); lanes], toll_rows = [[B.barred; lanes]; lanes]
-  to.each_part(row, column, (part, pick, pitch) => {
-    (end[part], toll_rows[part]) = (pitch, layer.tolls.by_part[part][pick])
-  })
+  var end = [u8(0); lanes], picks = [u8(0); lanes]
+  to.each_part(row, column, (part, pick, pitch) => { (end[part], picks[part]) = (pitch, pick) })
 
   offset = to.prices[cell / span][cell % span] + earlier.base - layer.base
-  budget = B.of((most - offset - layer.tolls.base).clamp(0, B.barred.points() - 1))
+  budget = B.of((most - offset - layer.routes.tolls.base).clamp(0, B.barred.points() - 1))
   @spots.clear()
-  earlier.find_origins(from, toll_rows, budget, edit @upper_tolls, edit @spots)
+  for route in layer.routes.all {
+    tolls = layer.routes.rows_to(route, from, to, picks)
+    earlier.find_origins(from, tolls, budget, edit @upper_tolls, edit @spots)
+  }
 
-  work = 4 + @spots.size
+  work = 4 * layer.routes.all.size + @spots.size
   @allowance.spend(work)
   for origin in @spots {
     var start = [u8(0); lanes]
@@ -232,11 +234,11 @@ pub fn Window.advance<B: Bound>(edit self, setup: Setup) {
   _ = @settle_floor(setup, at - 1)
 
   (from, to, earlier) = (setup.grid(at - 1), setup.grid(at), @layers[at - 1 - @first])
-  tolls = bounds.narrow<B>(setup.toller.tolls(from, to), from, to)
-  carried = carrying.carry(from, earlier.bounds, earlier.floor, tolls, to, edit @scratch)
-  base = earlier.base + earlier.floor.points() + tolls.base
-  @allowance.earn(to)
-  @layers.push_back(Layer.new(to, carried, base, tolls))
+  routes = Routes.new<B>(setup.toller, from, to)
+  @allowance.earn(to, detours: (routes.all.size - 1) * (200 + to.prices.size) * B.size)
+  carried = carrying.carry(from, earlier.bounds, earlier.floor, routes, to, edit @scratch)
+  base = earlier.base + earlier.floor.points() + routes.tolls.base
+  @layers.push_back(Layer.new(to, carried, base, routes))
 }
 
 // Of some cells whose bounds are `level`, finds the first that's settled with the least movement.
