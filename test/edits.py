@@ -43,6 +43,9 @@ voice("a descant", f"part D G4 A5 octave above T1\n{strict}", 1, "bbcec1d0018654
 voice("a narrower range", strict.replace("T1 C3", "T1 G3"), 1, "d3637a0f0901afbc")
 voice("a high reward", HYMN.replace("reward 1 ", "reward 1000 "), 1, "8214bd780e105b59")
 voice("an open note", HYMN.removesuffix("E5\n") + ".\n", 1, "1a0e33ef6627cb9b")
+thirds = song(8, 8, "charge 5 for", True).replace(" in S1 S2", "")
+voice("thirds in all parts", thirds, 3, "dcecdb1990a52192")
+voice("more thirds in all parts", f"reward 1 for parallel thirds\n{HYMN}", 3, "a031e1887c44ca2d")
 
 
 def narrow_a_part(rng, text):
