@@ -73,11 +73,20 @@ def open_three_notes(rng, text):
     return "\n".join([heading, rule, *map(" ".join, words)])
 
 
+def reward_open_parts(rng, text):
+    """A reward between two parts may be of any size, but one for more has to be small."""
+    parts = rng.sample(list(CHOIRS[8]), rng.choice([2, 4, 8, 8]))
+    points = rng.choice([1, 20, 1000] if len(parts) == 2 else [1, 1, 2])
+    interval = rng.choice(["thirds", "thirds", "sixths"])
+    return f"reward {points} for parallel {interval} in {' '.join(parts)}\n{text}"
+
+
 # Each kind of edit, and the most seconds that 16 chords may take after it.
 EDITS = [
     (narrow_a_part, 1),
     (raise_the_reward, 1),
     (open_three_notes, 1),
+    (reward_open_parts, 3),
 ]
 
 for edit, most_seconds in EDITS:
