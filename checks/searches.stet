@@ -33,7 +33,7 @@ const shelves: List<Shelf> = [
     name: "points near the lanes' limits",
     songs: 2000,
     style: Style { parts: (2, 5), chords: (2, 30), most_points: 200 },
-    at_least: Finished { small: 1230, large: 1560, fast: 1730 },
+    at_least: Finished { small: 1230, large: 1670, fast: 1770 },
   },
   Shelf {
     name: "wide ranges",
@@ -117,7 +117,13 @@ const shelves: List<Shelf> = [
       open_melody: 0.3,
       has_high_reward: true,
     },
-    at_least: Finished { small: 7, large: 40, fast: 42 },
+    at_least: Finished { small: 7, large: 74, fast: 75 },
+  },
+  Shelf {
+    name: "rewards between open parts",
+    songs: 100,
+    style: Style { parts: (5, 8), chords: (2, 16), open_melody: 0.1, has_free_reward: true },
+    at_least: Finished { small: 12, large: 84, fast: 85 },
   },
 ]
 

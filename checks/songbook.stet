@@ -16,6 +16,7 @@ pub data Style {
   has_note_rules: Bool = false,  // Whether there are lines about missing and doubled notes.
   has_high_reward: Bool = false,  // Whether a parallel with the melody has one.
   open_melody: F64 = 0.0,  // How much of the melody is open. Parallels with it are then forbidden.
+  has_free_reward: Bool = false,  // Whether a parallel between any parts has one.
 }
 
 fn pick<T: Copy>(edit rng: Rng, items: [T]) -> T { rng.choice(items) else panic("there's an item") }
@@ -110,6 +111,11 @@ pub fn song(style: Style, seed: Int) -> Text {
       interval = pick(edit rng, ["octaves", "fifths", "thirds"])
       text.add("forbid parallel {interval} in P0 P{rng.between(1, parts - 1)}\n")
     }
+  }
+
+  if style.has_free_reward {
+    interval = pick(edit rng, ["thirds", "sixths"])
+    text.add("reward {rng.between(1, 3)} for parallel {interval}{any_parts(edit rng, parts)}\n")
   }
 
   symbols = rng.sample("F Bb C Dm Gm Am C7 Gm7 Fmaj7 Edim Csus4 F/A C/G".words().list(), 7)

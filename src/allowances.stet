@@ -34,6 +34,11 @@ pub fn Allowance.thorough(voicings: Size, beats: Size, sections: Size) -> Allowa
 
 pub inline fn Allowance.is_thorough(self) -> Bool { @per_beat is not none }
 
+// How many routes a thorough search can afford for a move, if each extra one is this much work.
+pub fn Allowance.spare_routes(self, detour: Int) -> Int? {
+  if @is_thorough() { 1 + @left / (4 * detour) } else { none }
+}
+
 // Adds a beat's share, less the work of getting there by more than one route.
 pub fn Allowance.earn(edit self, grid: Grid, detours: Int) {
   @left = min(@left + (@per_beat else (256 + grid.prices.size * span)) - detours, @most)

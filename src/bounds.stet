@@ -32,7 +32,7 @@ type LeapTolls { by_size: [u32; 32], longest: u8 }
 pub type PairTolls {
   pub readonly first: Size,
   pub readonly second: Size,
-  best: Int,  // The most that they can take off a move's cost, as a negative number.
+  pub readonly best: Int,  // The most that they can take off a move's cost, as a negative number.
   kinds: Row,  // Sizes that are the same kind of interval have the same byte.
   parallel: [u32; 16],  // What a parallel costs beyond the best, or `barred_word`.
   pub readonly is_forbidden: Bool,  // Whether any is.
@@ -137,7 +137,7 @@ pub inline fn PairTolls.is_open(self, from: Grid, to: Grid) -> Bool {
 
 // The tolls for one of the parts to move from each of `starts` to `end`, while the other moves from
 // `held` to `next`.
-pub inline fn PairTolls.row(self, held: u8, next: u8, starts: Row, end: u8) -> Sources<u32> {
+inline fn PairTolls.row(self, held: u8, next: u8, starts: Row, end: u8) -> Sources<u32> {
   claim every k in 0..most_choices {
     max(held, starts[k]) > 127 or result[k] == @toll_between(held, next, starts[k], end)
   }
@@ -152,6 +152,29 @@ pub inline fn PairTolls.row(self, held: u8, next: u8, starts: Row, end: u8) -> S
   }
 
   row
+}
+
+// The least of those tolls, if the first part may move to `next` from any of `origins`.
+pub inline fn PairTolls.least_row(
+  self,
+  origins: [u8],
+  next: u8,
+  starts: Row,
+  end: u8,
+) -> Sources<u32> {
+  claim every origin in origins {
+    every k in 0..most_choices {
+      max(origin, starts[k]) > 127 or result[k] <= @toll_between(origin, next, starts[k], end)
+    }
+  }
+
+  var least = [barred_word; most_choices]
+  for origin in origins {
+    row = @row(origin, next, starts, end)
+    for k in 0..most_choices { least[k] = min(least[k], row[k]) }
+  }
+
+  least
 }
 
 // Adds to the tolls of a part that's paired with a pinned one.

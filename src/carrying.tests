@@ -14,12 +14,12 @@ fn open_cells<B: Bound>(bounds: [[B; span]]) -> List<Size> {
 }
 
 // Gives the first grid random bounds, and tries every move to some cells of the last. Returns
-// whether each bound was the true cost.
+// whether each bound was the true cost. Words link the rewards, as in a thorough search.
 fn compare_with_every_move<B: Bound>(song: Song, split: Size, seed: Int) -> Bool {
   prices = Moves.new(song)
   from = Grid.new(song, song.kinds[0], split)
   to = Grid.new(song, song.kinds[song.kinds.size - 1], split)
-  routes = Routes.new<B>(Toller.new(prices), from, to)
+  routes = Routes.new<B>(Toller.new(prices), from, to, if B.size > 1 { most_choices } else { none })
 
   var rng = random.new(seed)
   var bounds = from.prices.map(row => arrays.map(row, price => B.of_price(price)))
@@ -95,4 +95,16 @@ test "so they are for a pair of parts with more choices than fit in the register
   rules = "forbid leaps over 4\ncharge 1 for leaps over 0\nforbid parallel fifths in A C\n"
   song = song_of("part A C4 C6\npart B C4 E4\npart C C3 C5\n{rules}chords F9 G9")
   expect compare_with_every_move<u8>(song, each(1, 2), each(0..8))
+}
+
+test "so they are in words, for a reward between two open parts" {
+  reward = "reward {each(1, 1000)} for parallel thirds in {each("Alto Tenor", "Tenor Low")}"
+  song = song_of("{satb}part Low E2 G3\ncharge 1 for leaps over 2\n{reward}\nchords F Gm")
+  expect compare_with_every_move<u32>(song, each(1, 3), 1)
+}
+
+test "no bound is above the true cost with a reward for all parts" {
+  rules = "charge 1 for leaps over 2\nreward 3 for parallel {each("thirds", "sixths")}\n"
+  song = song_of("{satb}part Low E2 G3\n{rules}{each("", "forbid crossing")}\nchords F Gm")
+  _ = compare_with_every_move<u32>(song, each(2, 3), 1)
 }

@@ -5,8 +5,8 @@
 // cut into sections for the cores to share, and each starts a little early, as if the song began
 // there. If either turns out to have been too short, the search starts again with longer ones.
 //
-// A quick search is tried first. If its bytes prove too weak, a thorough one starts again with
-// words.
+// A quick search is tried first. If its bytes prove too weak, a thorough one starts again. That
+// keeps its bounds in words, is allowed more work, and knows more about rewards (routes.stet).
 import cores
 import parallel
 import ./allowances { Allowance, Strained }

@@ -104,11 +104,17 @@ test "a reward that's too high for bytes is left to words" {
 }
 
 test "it takes a song whose melody has gaps, though a parallel with the melody is forbidden" {
-  melody = each("A4 Bb4 A4 G4 F4 Bb4 C5 .", ". . . G4 F4 . C5 C5")
+  melody = each("A4 Bb4 A4 G4 F4 Bb4 C5 .", ". . . G4 F4 . C5 C5", ". . . . . . . .")
   forbidden = "charge 5 for crossing\nforbid parallel octaves in Soprano {each("Alto", "Low")}\n"
   song = song_of(
     "{satb}part Low E2 C4\n{rules}{forbidden}chords F Gm F/C C7 Dm Gm7 C F\nSoprano {melody}"
   )
+  expect sung(cheapest_path(song)) == sung(plain.plain_path(song))
+}
+
+test "it takes a song with a reward for parallels in all parts" {
+  more = "charge 5 for crossing\nreward 1 for parallel {each("thirds", "sixths")}\n"
+  song = song_of("{satb}part Low E2 C4\npart Lower E2 C4\n{rules}{more}{line}")
   expect sung(cheapest_path(song)) == sung(plain.plain_path(song))
 }
 

@@ -1,8 +1,9 @@
 // The tolls for one move, with those for parallels between open parts.
 //
 // Parts move one at a time, so by the time that the second of a pair moves, only the first one's
-// new pitch is known. To link the pair, the first is watched: the move is split into routes, one
-// for each pitch that it could come from. On each route, the second then pays for their parallels.
+// new pitch is known. If the pair is linked, the second pays the least that their parallels could
+// cost, wherever the first came from. To make that exact, the first is watched: the move is split
+// into routes, one for each pitch that it could come from.
 import ./bounds { PairTolls, Sources, Toller, Tolls }
 import ./grids { Grid }
 import ./halves { most_choices }
@@ -22,7 +23,7 @@ pub data Routes<B> { tolls: Tolls<B>, links: List<PairTolls>, all: List<Route> }
 const most_routes = 64
 
 // The routes that watch the first part of each pair, unless there are over `limit`.
-fn routes_for(pairs: [PairTolls], from: Grid, limit: Size) -> List<Route>? {
+fn routes_for(pairs: [PairTolls], from: Grid, limit: Int) -> List<Route>? {
   var all: List<Route> = [[anywhere; lanes]]
   for pair in pairs {
     if all[0][pair.first] != anywhere { continue }
@@ -38,11 +39,17 @@ fn routes_for(pairs: [PairTolls], from: Grid, limit: Size) -> List<Route>? {
   all
 }
 
-// A pair with a forbidden parallel has to be linked, or `carry` couldn't tell just which voicings
-// are reached.
-pub fn Routes.new<B: Bound>(toller: Toller, from: Grid, to: Grid) -> Routes<B> {
-  links = toller.pairs.filter(pair => pair.is_forbidden and pair.is_open(from, to))
-  all = routes_for(links, from, most_routes) else fail Unsuited {}
+// A pair with a forbidden parallel has to be watched, or `carry` couldn't tell just which voicings
+// are reached. A rewarded pair is linked if `spare_routes` is given, and is otherwise assumed to
+// earn its reward. It's watched too if that takes few enough routes.
+pub fn Routes.new<B: Bound>(toller: Toller, from: Grid, to: Grid, spare_routes: Int?) -> Routes<B> {
+  links = toller.pairs.filter(
+    pair => (pair.is_forbidden or (spare_routes is not none and pair.best < 0))
+      and pair.is_open(from, to)
+  )
+  all = routes_for(links, from, min(spare_routes else 0, most_choices))
+    else routes_for(links.filter(pair => pair.is_forbidden), from, most_routes)
+    else fail Unsuited {}
   Routes { tolls: bounds.narrow<B>(toller.tolls(from, to), from, to), links, all }
 }
 
@@ -70,8 +77,9 @@ pub inline fn link_row<B: Bound>(
   first_choice: Size,
   second_choice: Size,
 ) -> Sources<B> {
-  tolls = pair.row(
-    from.voice(pair.first).choices[route[pair.first]],
+  (pick, origins) = (Int(route[pair.first]), from.voice(pair.first).choices)
+  tolls = pair.least_row(
+    if pick == anywhere { origins[..] } else { origins[pick..pick + 1] },
     to.voice(pair.first).choices[first_choice],
     from.voice(pair.second).padded,
     to.voice(pair.second).choices[second_choice],

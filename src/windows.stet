@@ -234,8 +234,9 @@ pub fn Window.advance<B: Bound>(edit self, setup: Setup) {
   _ = @settle_floor(setup, at - 1)
 
   (from, to, earlier) = (setup.grid(at - 1), setup.grid(at), @layers[at - 1 - @first])
-  routes = Routes.new<B>(setup.toller, from, to)
-  @allowance.earn(to, detours: (routes.all.size - 1) * (200 + to.prices.size) * B.size)
+  detour = (200 + to.prices.size) * B.size
+  routes = Routes.new<B>(setup.toller, from, to, @allowance.spare_routes(detour))
+  @allowance.earn(to, detours: (routes.all.size - 1) * detour)
   carried = carrying.carry(from, earlier.bounds, earlier.floor, routes, to, edit @scratch)
   base = earlier.base + earlier.floor.points() + routes.tolls.base
   @layers.push_back(Layer.new(to, carried, base, routes))
