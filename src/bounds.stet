@@ -131,6 +131,8 @@ inline fn distance(a: u8, b: u8) -> u8 { max(a, b) - min(a, b) }
 
 // Whether neither part is pinned, so that `Toller.tolls` leaves their parallels out.
 pub inline fn PairTolls.is_open(self, from: Grid, to: Grid) -> Bool {
+  claim result == @is_left_out(from, to)
+
   not is_pinned(from.voice(@first), to.voice(@first))
     and not is_pinned(from.voice(@second), to.voice(@second))
 }
@@ -266,11 +268,17 @@ inline fn take_least(edit tolls: PartTolls, choices: Size) -> u32 {
 
 // Gives up if some part has no allowed move.
 pub simd fn Toller.tolls(self, from: Grid, to: Grid) -> Tolls<u32> {
-  // An allowed move is never barred, and its tolls never come to more than it costs.
+  // An allowed move is never barred, and its tolls never come to more than it costs. They leave
+  // room for those of the open pairs, which routes.stet may add.
   claim if succeeds {
     every move: Move {
       not @lets_through(move, from, to)
-        or is_under(result.base, result.by_part, move, @cost(move.from, move.to))
+        or is_under(
+          result.base,
+          result.by_part,
+          move,
+          @cost(move.from, move.to) - left_out(@pairs, from, to, move),
+        )
     }
   }
 
@@ -278,7 +286,7 @@ pub simd fn Toller.tolls(self, from: Grid, to: Grid) -> Tolls<u32> {
   var by_part = List.filled(@leaps.size, [[barred_word; most_choices]; most_choices])
   for part, leaps in @leaps {
     invariant every done in 0..32 {
-      (pinned >> done) & 1 == 0 or (done < part and is_pinned_at(from, to, done))
+      ((pinned >> done) & 1 == 1) == (done < part and is_pinned_at(from, to, done))
     }
 
     invariant every move: Move {
@@ -307,7 +315,9 @@ pub simd fn Toller.tolls(self, from: Grid, to: Grid) -> Tolls<u32> {
           base,
           by_part,
           move,
-          leaps_cost(@leaps, move.from, move.to) + pairs_cost(@pairs[..at], move.from, move.to),
+          leaps_cost(@leaps, move.from, move.to)
+            + pairs_cost(@pairs[..at], move.from, move.to)
+            - left_out(@pairs[..at], from, to, move),
         )
     }
 
@@ -346,7 +356,13 @@ pub simd fn Toller.tolls(self, from: Grid, to: Grid) -> Tolls<u32> {
 
   for part in 0..by_part.size {
     invariant every move: Move {
-      not @lets_through(move, from, to) or is_under(base, by_part, move, @cost(move.from, move.to))
+      not @lets_through(move, from, to)
+        or is_under(
+          base,
+          by_part,
+          move,
+          @cost(move.from, move.to) - left_out(@pairs, from, to, move),
+        )
     }
 
     spec before = by_part
@@ -366,12 +382,16 @@ pub simd fn Toller.tolls(self, from: Grid, to: Grid) -> Tolls<u32> {
 // The highest toll for one of a half's parts. That half's tolls for an allowed move have to add up
 // to less than `barred`, along with a bound.
 pub fn most_toll<B: Bound>(from: Half, to: Half) -> B {
+  claim result.points() <= B.cap.points()
+
   var moving = 0
   for index, voice in from.voices { moving += Int(not is_pinned(voice, to.voices[index])) }
   B.of(B.cap.points() / max(moving, 1))
 }
 
 pub inline fn narrow_row<B: Bound>(tolls: Sources<u32>, most: B) -> Sources<B> {
+  claim most.points() > B.cap.points() or every k in 0..most_choices { is_cut(tolls[k], result[k]) }
+
   var row = [B.barred; most_choices]
   for k in 0..most_choices { row[k] = B.of_toll(tolls[k], most) }
   row
@@ -379,6 +399,13 @@ pub inline fn narrow_row<B: Bound>(tolls: Sources<u32>, most: B) -> Sources<B> {
 
 // Cuts the tolls down to what the search's numbers have room for.
 pub simd fn narrow<B: Bound>(tolls: Tolls<u32>, from: Grid, to: Grid) -> Tolls<B> {
+  claim result.base == tolls.base and result.by_part.size == tolls.by_part.size
+  claim every part, own in result.by_part {
+    every choice in 0..min(voice_at(to, part)?.choices.size else 0, most_choices) {
+      every k in 0..most_choices { is_cut(tolls.by_part[part][choice][k], own[choice][k]) }
+    }
+  }
+
   (above, below) = (most_toll<B>(from.upper, to.upper), most_toll<B>(from.lower, to.lower))
   var by_part = List.filled(tolls.by_part.size, [[B.barred; most_choices]; most_choices])
   for part, edit own in by_part {

@@ -144,6 +144,19 @@ spec fn is_pinned_at(from: Grid, to: Grid, part: Int) -> Bool {
     and after.choices.size == 1
 }
 
+spec fn PairTolls.is_left_out(self, from: Grid, to: Grid) -> Bool {
+  not is_pinned_at(from, to, @first) and not is_pinned_at(from, to, @second)
+}
+
+// What the pairs of open parts cost beyond their best.
+spec fn left_out(pairs: [PairTolls], from: Grid, to: Grid, move: Move) -> Int {
+  pairs.sum(pair => if pair.is_left_out(from, to) { pair.toll(move.from, move.to) } else { 0 })
+}
+
+spec fn is_cut<B: Bound>(toll: u32, kept: B) -> Bool {
+  if toll == barred_word { kept == B.barred } else { kept != B.barred and kept.points() <= toll }
+}
+
 spec fn toll_of(by_part: [PartTolls], move: Move, part: Int) -> Int {
   claim 0 <= result <= barred_word
 
