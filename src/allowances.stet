@@ -27,7 +27,7 @@ pub fn Allowance.quick(has_high_reward: Bool) -> Allowance {
 // average beat. It's all there from the start, since the hardest beats may come first. A search in
 // several sections has that many cores to spend it on.
 pub fn Allowance.thorough(voicings: Size, beats: Size, sections: Size) -> Allowance {
-  per_beat = min(sections, 4) * voicings * max(voicings.isqrt(), 128) / 64
+  per_beat = min(sections, 4) * voicings * (voicings / 8192).clamp(2, 8)
   most = first_units + per_beat * min(beats, 32)
   Allowance { left: most, per_beat, most }
 }

@@ -142,8 +142,8 @@ pub fn Window.settle<B: Bound>(
 
   if at > @start {
     // Looking a little past the bound lets one that's too low be raised by more than a point.
-    // One that has come a long way may have as far to go.
-    lookahead = max(Int(setup.toller.grain), if @allowance.is_thorough() { risen / 2 } else { 0 })
+    // One that has come a long way may have far to go.
+    lookahead = max(Int(setup.toller.grain), if @allowance.is_thorough() { risen / 4 } else { 0 })
     first = @ways.size
     work = @push_ways(setup, at, cell, bound + lookahead)
 
