@@ -13,10 +13,11 @@ pub data Style {
   repeats: Bool = false,    // Whether a few chords go round and round, so that paths don't merge.
   // Whether any part may have the melody, which is then often on a required bass, at its lowest.
   has_low_melody: Bool = false,
-  has_note_rules: Bool = false,  // Whether there are lines about missing and doubled notes.
+  has_note_rules: Bool = false,   // Whether there are lines about missing and doubled notes.
   has_high_reward: Bool = false,  // Whether a parallel with the melody has one.
-  open_melody: F64 = 0.0,  // How much of the melody is open. Parallels with it are then forbidden.
   has_free_reward: Bool = false,  // Whether a parallel between any parts has one.
+  // How much of the melody is open. If any is, some parallels with it are forbidden.
+  open_melody: F64 = 0.0,
 }
 
 fn pick<T: Copy>(edit rng: Rng, items: [T]) -> T { rng.choice(items) else panic("there's an item") }

@@ -33,9 +33,10 @@ pub type PairTolls {
   pub readonly first: Size,
   pub readonly second: Size,
   pub readonly best: Int,  // The most that they can take off a move's cost, as a negative number.
-  kinds: Row,  // Sizes that are the same kind of interval have the same byte.
-  parallel: [u32; 16],  // What a parallel costs beyond the best, or `barred_word`.
-  pub readonly is_forbidden: Bool,  // Whether any is.
+  kinds: Row,              // Sizes that are the same kind of interval have the same byte.
+  parallel: [u32; 16],     // What a parallel costs beyond the best, or `barred_word`.
+  // Whether any parallel is forbidden.
+  pub readonly is_forbidden: Bool,
 }
   claim -word_cap < @best <= 0
 

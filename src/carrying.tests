@@ -1,4 +1,3 @@
-import arrays
 import random
 import sim
 import ./bounds { Toller }
@@ -22,7 +21,7 @@ fn compare_with_every_move<B: Bound>(song: Song, split: Size, seed: Int) -> Bool
   routes = Routes.new<B>(Toller.new(prices), from, to, if B.size > 1 { most_choices } else { none })
 
   var rng = random.new(seed)
-  var bounds = from.prices.map(row => arrays.map(row, price => B.of_price(price)))
+  var bounds = widths.of_prices<B>(from.prices)
   var scratch = Scratch.new<B>(1 << 20)
   var is_exact = true
   sparseness = [1, 3, 50][rng.below(3)]

@@ -16,8 +16,7 @@ pub data Settled {
 pub data Layer<B> {
   bounds: List<[B; span]>,
   base: Int,  // What a bound of zero stands for.
-  // For each strip, the least that each column's bounds were when it was last looked at. They only
-  // rise.
+  // For each strip, the least that each column's bounds were when last looked at. They only rise.
   least: List<[B; span]>,
   floor: B,           // No bound is lower.
   routes: Routes<B>,  // For the move into this beat.

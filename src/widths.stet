@@ -71,6 +71,15 @@ pub u32 is Bound {
   }
 }
 
+// A grid's prices, as the bounds for a first beat.
+pub simd fn of_prices<B: Bound>(prices: [Wide]) -> List<[B; span]> {
+  prices.map(row => {
+    var bounds = [B.barred; span]
+    for k in 0..span { bounds[k] = B.of_price(row[k]) }
+    bounds
+  })
+}
+
 pub inline fn least_lane<B: Bound>(bounds: [B; span]) -> B {
   var least = B.barred
   for k in 0..span { least = min(least, bounds[k]) }

@@ -2,9 +2,8 @@
 //
 // To settle a cell is to show that its bound is its true cost, by finding a move to it from a
 // settled cell that costs just that. If there's none, the bound is raised. Each layer's cheapest
-// cell is settled before the next layer is made, so no bound falls far behind. That takes about ten
-// tries for each beat, however many voicings it has.
-import arrays
+// cell is settled before the next layer is made, so no bound falls far behind. That usually takes
+// about ten tries for each beat, however many voicings it has. allowances.stet limits the rest.
 import ./allowances { Allowance, Strained }
 import ./bounds { Toller }
 import ./carrying { Scratch }
@@ -56,7 +55,7 @@ pub fn Window.new<B: Bound>(
   allowance: Allowance,
 ) -> Window<B> {
   grid = setup.grid(start)
-  prices = grid.prices.map(row => arrays.map(row, price => B.of_price(price)))
+  prices = widths.of_prices<B>(grid.prices)
   Window<B> {
     start,
     first: start,

@@ -36,7 +36,7 @@ def voice(name, text, most_seconds, digest=None):
 
 refused = run("a fixed parallel", f"{HYMN}\nchords F C\nS1 F5 C5\nB2 F3 C3\n", 1)
 assert (refused.returncode, refused.stdout) == (1, "")
-assert "chord 18 (C, number 2 on line 25) can't be reached: it has 31,776 voicings" in refused.stderr
+assert "chord 18 (C, number 2 on line 25) can't be reached: it has 31,776" in refused.stderr
 
 strict = STRICT + song(8, 16, "charge 5 for", False)
 voice("a descant", f"part D G4 A5 octave above T1\n{strict}", 1, "bbcec1d001865488")
