@@ -1,11 +1,7 @@
 # Notes
 
 ## Open questions
-- Should a descant's range limit its part? The ticket says that a descant adds nothing to the
-  harmony, and is always exactly an octave higher, but not what happens if that's outside its range.
-  I kept rule 2, so the part only takes notes that all its descants can follow. A narrow descant can
-  therefore change the other lines, raise the cost or put a chord out of reach. One whose range
-  covers its part's, an octave up, changes nothing.
+None.
 
 ## Rules that always hold
 1. A note that I fixed is never changed.
@@ -29,6 +25,8 @@
   the result.
 - A fixed note may be outside its chord. If it's outside its part's range, or takes a descant
   outside its own, that chord can't be reached.
+- A descant's range limits its part, so a narrow one can change the other lines, raise the cost or
+  put a chord out of reach. The message needn't name the descant.
 - A descant whose range has no note an octave above its part's isn't a mistake. The first chord
   can't be reached.
 - A descant's note below C0 is a mistake on its line, since it would fix its part's below C-1.
@@ -54,5 +52,8 @@
   override.
 - README.md's limits on the large search hold for rules on missing and doubled notes too. A song
   that they take past those limits may take 5 to 10 seconds for eight parts and 2,000 chords.
-- The same song always gives the same result, on any number of cores.
+- The same song always gives the same result, on any number of cores. Making it faster doesn't
+  change that result, even among equally good arrangements.
+- Where an ordinary edit can make a large choir's song many times slower, README.md says so, in
+  words that let me tell from my own song.
 - A song file of over 512 KB is read twice, so don't write to it in place while the command runs.

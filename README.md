@@ -143,6 +143,11 @@ Baritone and the Bass can only sing that C3, and the first Tenor can't sing both
 The cost, and then the movement, decides which notes are left out, and whether to double the bass
 where the chord could be sung either way.
 
+**Pasting back a line can lose a note.** It leaves fewer parts open, and where they're too few, the
+cost decides which note goes, even if you allowed another to be missing. So even with
+`allow missing fifth`, pasting back the Tenor can get you a chord that has its fifth and no third.
+`forbid missing third` keeps the third.
+
 ## How it searches
 Voicings are handled many at a time, one in each lane of a vector. src/dealing.stet generates them
 with shuffles. src/spacing.stet sorts their pitches with a network, and compacts away the forbidden
@@ -154,7 +159,8 @@ Three searches are tried in turn. They all give the same arrangement, even among
    rows that src/terms.stet has worked out.
 2. **src/large_search.stet** deals to each half of the choir, and sorts and prices the pairs in a
    grid (src/grids.stet). It moves one part at a time to get a bound on each voicing's cost
-   (src/bounds.stet), and only finds the true cost of the few that come close (src/windows.stet).
+   (src/carrying.stet), and only finds the true cost of the few that come close (src/windows.stet).
+   If its bounds are too weak, it starts again with wider numbers and more time.
 3. **src/search.stet** is the plain one, and takes any song. It keeps the cheapest path to each
    voicing, and src/origins.stet skips the moves that can't be the best.
 
@@ -167,30 +173,61 @@ With a fixed melody and nine rules, as in test/load.py, on four cores:
 | 6 | charged for | 2,000 | 10 ms | 10 MB |
 | 8 | charged for | 16 | 8 ms | 23 MB |
 
-A large choir is left to the plain search if a parallel is forbidden between two open parts, if
-there's a reward for spacing, or if a part has more than 16 pitches to choose from. It's also left
-there if one chord has to cost over a hundred times the points' common factor, if most paths cost
-about the same, or if the grids would take over 512 MB, going by the song's average chord. A move
-between chords that have different parts open may take about as much again before it gives up.
+The last of those usually takes under 0.4 s, and seldom as much as a second, if you leave some
+melody notes open, reward parallel thirds in all parts with a point or two, give a parallel between
+two parts a high reward, add a descant or narrow a range.
 
-The large search takes rules on missing and doubled notes, even rewards. What every voicing of a
-chord has to pay for them doesn't count toward that hundred (src/tone_prices.stet), so their points
-can be high. What a tight limit on leaps makes it pay beyond that does count.
+### What makes a song slow
+The plain search is hundreds of times slower. Eight parts that may cross take it 1 to 6 s a chord,
+even with the melody fixed, and ten can run out of memory. With `forbid crossing` and no fixed
+notes, a chord takes it about 0.03 ms for four parts, 1 ms for six, 50 ms for eight and a second for
+twelve. So **`forbid crossing` is the best cure** for a short song. Nothing is printed meanwhile.
 
-A chord that can't be reached is named quickly in two cases, which src/snags.stet looks for:
+With six parts or more, each of these can leave the whole song to the plain search, even if it only
+matters at one chord. The numbers are a guide, from songs for eight parts.
+
+- **You forbid parallels for many open parts,** as `forbid parallel fifths` with no `in` does. A
+  part is open here unless it's fixed in both chords of a move. Two open parts are quick, and so are
+  any pairs that have the same upper part. Three parts, or two separate pairs, take up to a second
+  for 16 chords, but are slow if one chord has five notes. More are always slow. Charge instead.
+- **You reward parallels for four or more open parts with more than 2 points.** For all eight, 3 or
+  4 points take a second or two, or are slow, and 10 are usually slow. Four parts can take about 10
+  points. Use fewer points, or name two or three parts with `in`.
+- **You charge for several kinds of parallel in all parts,** so that few moves avoid them all, as
+  with octaves, thirds, fourths and sixths together.
+- **You reward gaps, spread, crossing or inversions,** by any amount. Charge for the opposite.
+- **A chord can't help costing over 126 points** for its gaps, spread, crossing and inversion, or it
+  would pay that much to earn a higher reward. `charge 10 for spread over 12` can do that, and so
+  can `charge 200 for inversions`. If all your points share a factor, divide by it first.
+- **You have few rules, or none,** so that many arrangements cost nothing. Rules on leaps alone
+  aren't enough. Charge for leaps in most parts, and for crossing, `gaps under 1` and inversions.
+- **A part has over 16 pitches to choose from** in one chord, as with nine notes over two octaves.
+- **The choir is too large.** That's over 16 parts, or about ten that may cross, or nine with the
+  melody open on a large chord. It's also a choir that may cross, in which six parts are open in one
+  chord and six others in the next. The search would then need over 512 MB.
+- **A parallel is rewarded with over 100 million points.**
+
+A song of hundreds of chords or more can also be slow if it has any of these:
+- A few chords that repeat for over 2,000, as in a vamp.
+- A parallel that's forbidden for three open parts, or for two separate pairs.
+- A charge for parallel octaves in all parts, or a reward for a parallel between open parts. Even
+  when that goes well, 2,000 chords for eight parts may take a second.
+- A charge of 100 or more for leaps that can't be avoided.
+- No rule on crossing.
+
+Rules on missing and doubled notes are quick, even rewards. What every voicing of a chord has to pay
+for them doesn't count toward that 126 (src/tone_prices.stet), so their points can be high. What a
+tight limit on leaps makes it pay beyond that does count.
+
+A chord that can't be reached is named quickly in three cases, which src/snags.stet looks for:
 - It has no voicing at all, as when a fixed note is out of range.
 - A part is fixed in it and in the chord before, and you forbade the leap between those notes.
+- Two parts are both fixed in it and in the chord before, and make a parallel that you forbade.
 
 That takes about as long as reading the song, voicing the chords before it and dealing that one
-chord, or up to about twice that if it has no voicing although its notes are in range. Any other
-chord that can't be reached is left to the plain search, which has to go through all the chords
-before it, so naming that one can be slow.
-
-The plain search is hundreds of times slower. With `forbid crossing` and no fixed notes, a chord
-takes it about 0.03 ms for four parts, 1 ms for six, 50 ms for eight and a second for twelve. Time
-and memory multiply with each part, and much faster if parts may cross: eight then take two seconds
-a chord even with the melody fixed, and ten can run out of memory. So forbid crossing in a large
-choir, and charge for parallels between open parts instead of forbidding them.
+chord, or up to about twice that if it has no voicing although its notes are in range. **Any other
+chord that can't be reached is slow to be named,** as when a limit on leaps leaves an open part
+nowhere to go. The plain search has to go through all the chords before it.
 
 ## What's proved, checked and tested
 Every result is checked against your song. That it's the cheapest is proved for the plain search,
@@ -228,21 +265,24 @@ two rely on each voicing's pitches being sorted, which is checked each time.
   rule counting all that it could at every chord, so the true sums may be far smaller.
 - The plain search's sums never overflow, and neither do the small search's scores. The second
   relies on limits that are checked as it runs.
-- The large search's estimate for one move is never too high, and never rules out a move that you
-  allow. Adding up those estimates along the song is only tested, and partly checked as it runs.
+- The large search's estimates for one move, of each part and of each pair of open parts, are never
+  too high, and never rule out a move that you allow. Picking out the right ones and adding them up,
+  within a move and along the song, is only tested, and partly checked as it runs.
 
 **Only tested.**
 - That no arrangement is cheaper when a faster search takes the song. checks/searches.stet compares
-  them with the plain one, note for note, on over 8,000 generated songs with up to 17 parts or
+  them with the plain one, note for note, on about 9,000 generated songs with up to 17 parts or
   12,000 chords, though none has a descant. It fails if either gives up on too many. Other tests
   raise the points to the most that each will take.
 - That the definitions are the ones that you'd expect, and so that a fixed note on the required bass
   doesn't get a chord refused. Generated songs are compared with two brute-force voicers, one of
   which drives the built program. Other generated chords are built to be singable, or are voiced
   with a fixed note just above the bass and then have to be voiced with that note on it.
-- That a chord with no voicing, or a forbidden leap between fixed notes, is named quickly, and with
-  the reason that the plain search would give. test/mistakes.py holds the time to four times that of
-  voicing the chords before it, plus 0.1 s.
+- That a chord with no voicing, or a forbidden leap or parallel between fixed notes, is named
+  quickly, and with the reason that the plain search would give. test/mistakes.py holds the time to
+  four times that of voicing the chords before it, plus 0.1 s.
+- That eight parts sing 16 chords in under a second with three melody notes open, a high reward or a
+  narrowed part, and in under 3 s with a reward for open parts. test/edits.py tries 40 of each.
 - That eight parts sing 2,000 chords in under a second with rules on missing and doubled notes.
   test/doubling.py tries six sets of them.
 - The rest of reading: splitting a file into lines and words, understanding each range, chord, pitch
@@ -253,8 +293,7 @@ two rely on each voicing's pitches being sorted, which is checked each time.
 - That each descant is matched with the part that it names and kept out of the harmony, and that
   lines which agree are accepted.
 - That a descant is no slower than narrowing its part's range by hand. test/descants.py expects the
-  same lines, in at most twice the time plus 0.05 s. Narrowing a part in either way can make a large
-  choir's song far slower (REVIEWS.md).
+  same lines, in at most twice the time plus 0.05 s.
 - That fixing notes doesn't multiply the faster searches' memory. src/memory.tests gives the large
   one a small budget, and holds it to four times that on short songs.
 - That the networks sort, which the large search doesn't check. Those for up to 16 parts, which

@@ -612,6 +612,35 @@ test "forbidding a missing note beats allowing it" with scenarios {
   })
 }
 
+test "forbidding a missing third keeps it when a pasted line leaves too few parts open"
+    with scenarios {
+  song = quartet + """
+    forbid crossing
+    forbid inversions
+    charge 1 for leaps over 0
+    allow missing fifth
+    chords G7 F
+    Soprano G4 F4
+    Tenor F3 F3
+
+    """
+  with_tool(() => {
+    expect run_command("", input: song).stdout.contains("Alto     B3  C4\n")
+    expect run_command("", input: "{song}forbid missing third").stdout == """
+      chords   G7  F
+      Soprano  G4  F4
+      Alto     B3  A3
+      Tenor    F3  F3
+      Bass     G2  F2
+
+      # Cost 6, with 6 semitones of movement
+      #  6  charge 1 for leaps over 0 (x6)
+      #  0  allow missing fifth (x2)
+
+      """
+  })
+}
+
 test "nothing but a missing note can be allowed" with scenarios {
   song = "part Soprano C4 A5\npart Alto G3 D5\nallow missing fifth\nallow doubled third\nchords F\n"
   with_tool(() => {
