@@ -356,6 +356,7 @@ pub simd fn Toller.tolls(self, from: Grid, to: Grid) -> Tolls<u32> {
   }
 
   for part in 0..by_part.size {
+    // What comes off a part's tolls goes onto the base, so no move's total rises.
     invariant every move: Move {
       not @lets_through(move, from, to)
         or is_under(
@@ -372,7 +373,6 @@ pub simd fn Toller.tolls(self, from: Grid, to: Grid) -> Tolls<u32> {
     prove every move: Move {
       if @lets_through(move, from, to) { adds_at_most(before, by_part, move, -least) }
     } by {
-      prove move.picks(from, to, part)
       one_part_differs(before, by_part, move, part, -least)
     }
   }
