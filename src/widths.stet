@@ -88,6 +88,9 @@ pub inline fn least_lane<B: Bound>(bounds: [B; span]) -> B {
 
 // Adds two tolls, of which either may be barred, and cuts any other sum that's over `most`.
 pub inline fn add_tolls<B: Bound>(a: B, b: B, most: B) -> B {
+  claim most == B.barred or (result == B.barred) == (a == B.barred or b == B.barred)
+  claim result == B.barred or result.points() <= a.points() + b.points()
+
   if max(a, b) == B.barred { B.barred } else { min(a.plus(b), most) }
 }
 
