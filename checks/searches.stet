@@ -191,8 +191,16 @@ fn check(shelf: Shelf, round: Int) -> Bool {
   false
 }
 
-// To try other songs by hand, pass a number above 0. The shelves' counts aren't for those.
+// Pass `short` or `long`, for the shelves whose songs have under 1,000 chords or the others. To try
+// other songs by hand, follow it with a number above 0. The shelves' counts aren't for those.
 fn main() -> u8 {
-  round = Env.args().first()?.to_int() else 0
-  if shelves.all(shelf => check(shelf, round)) { 0 } else { 1 }
+  is_long = match "{Env.args().first() else panic("pass short or long")}" {
+    "short" => false
+    "long" => true
+    else => panic("pass short or long")
+  }
+
+  round = Env.args().get(1)?.to_int() else 0
+  chosen = shelves.filter(shelf => (shelf.style.chords.0 >= 1000) == is_long)
+  if chosen.all(shelf => check(shelf, round)) { 0 } else { 1 }
 }
