@@ -5,34 +5,28 @@ None.
 
 ## Rules that always hold
 1. A note that I fixed is never changed.
-2. Nobody is asked to sing outside their range, and that includes a descant.
-3. Nothing that I forbade is in the result.
+2. Nobody is asked to sing outside their range, and that includes a descant. A chord that can't be
+   sung within the ranges can't be reached, even if a fixed note or a descant's range is the cause.
+   That isn't a mistake in the song, and the message needn't name the descant.
+3. Nothing that I forbade is in the result, whether it was compacted away or only marked as barred.
 4. No way of dealing my chords costs less than the one I'm given.
 5. Only my own preferences count. Nothing is forbidden or charged for unless I said so.
 6. I'm told that there's no arrangement only if there is none, and then I'm told the first chord
    that can't be reached.
-7. A chord is never refused just because a note that I fixed is also its required bass. An open part
-   may double it below, or in unison if it's listed later, as README.md says.
+7. A chord is never refused just because a note that I fixed is also its required bass.
 8. No note of a chord is left out while there are enough open parts to sing them all and the
    required bass too, unless I allowed it to be missing.
 9. Adding an `allow` line never raises a song's cost, or puts a chord out of reach.
 10. A required bass is sung, as the lowest note, even if I allowed it to be missing.
 11. A descant's line is always its part's line, exactly an octave higher.
 12. Pasting back all the printed lines gives the same notes and the same cost.
+13. The same song always gives the same result, even among equally good arrangements, on any number
+    of cores and whichever search takes it.
 
 ## Other rules
-- A forbidden voicing may be marked as barred instead of compacted away, so long as it's never in
-  the result.
-- A fixed note may be outside its chord. If it's outside its part's range, or takes a descant
-  outside its own, that chord can't be reached.
-- A descant's range limits its part, so a narrow one can change the other lines, raise the cost or
-  put a chord out of reach. The message needn't name the descant.
-- A descant whose range has no note an octave above its part's isn't a mistake. The first chord
-  can't be reached.
-- A descant's note below C0 is a mistake on its line, since it would fix its part's below C-1.
-- A part and each of its descants may have one line apiece under a line of chords.
-- Rules apply to fixed notes too, so a melody's own leap can make a chord unreachable. Use `in` to
-  leave a part out of a rule on leaps or parallels.
+- A fixed note may be outside its chord. It's then never counted as doubled, even by its name.
+- A fixed note is printed as I spelled it, and any other as its chord spells it.
+- Rules apply to fixed notes too, so a melody's own leap can make a chord unreachable.
 - Every rule covers the whole song, wherever it's written, and rules on the same thing add up. The
   last chord of one `chords` line moves to the first of the next.
 - For parallels, whole octaves are ignored, so unisons are octaves and twelfths are fifths. Major
@@ -41,19 +35,15 @@ None.
 - A chord that's written with two spellings of one note keeps the first, and that one decides which
   NOTE it is. So C/Fb has a third and no fourth. No word fits the C# of (C,C#,G), or the Gb of Cdim,
   though their names do.
-- A fixed note that's outside its chord is never counted as doubled, even by its name.
-- A fixed note is printed as she spelled it, and any other as its chord spells it.
-- Pitches run from C-1 to G9, and points from 0 to 4,294,967,295. A reward can make the cost
-  negative.
-- A song is refused if its points are so high, for its length, that the sums might not fit in 64
-  bits. Four parts and 100 chords leave room for over three billion points in all.
+- Pitches run from C-1 to G9. So a descant's note below C0 is a mistake on its line, since it would
+  fix its part's below C-1.
+- Points run from 0 to 4,294,967,295, and a reward can make the cost negative. A song is refused if
+  its points are so high, for its length, that the sums might not fit in 64 bits. Four parts and 100
+  chords leave room for over three billion points in all.
 - A part's name is one word, is case-sensitive, and can't be a word that starts another kind of
   line. It's printed just as it's written, so it can't have a control character or a direction
   override.
-- README.md's limits on the large search hold for rules on missing and doubled notes too. A song
-  that they take past those limits may take 5 to 10 seconds for eight parts and 2,000 chords.
-- The same song always gives the same result, on any number of cores. Making it faster doesn't
-  change that result, even among equally good arrangements.
+- A part and each of its descants may have one line apiece under a line of chords.
 - Where an ordinary edit can make a large choir's song many times slower, README.md says so, in
   words that let me tell from my own song.
 - A song file of over 512 KB is read twice, so don't write to it in place while the command runs.

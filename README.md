@@ -110,7 +110,8 @@ part Descant C4 A5 octave above Tenor
 - It adds nothing to the harmony. It isn't an open part, no rule counts it or can name it, and its
   movement isn't in the total. For `crossing`, the parts on either side of it are neighbors.
 - It stays in its own range too, so PART only takes the notes that it can follow. If the Descant
-  above stopped at E5, the Tenor would stop at E4.
+  above stopped at E5, the Tenor would stop at E4. So a narrow descant can change the other lines,
+  raise the cost or put a chord out of reach.
 - A note on its line fixes PART's, an octave lower and spelled the same way. If two lines fix that
   note and disagree, in pitch or in spelling, the later one is a mistake.
 
