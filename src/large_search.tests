@@ -6,9 +6,9 @@ import ./search as plain
 fn expect_same_as_plain(song: Song, split: Size, pace: Pace) -> Bool {
   setup = setup_of(song, split, grid_sizes(song, split)) catch _ { return false }
   path = (if pace.is_thorough {
-    search<u32>(song, setup, pace)
+    sections.search<u32>(song, setup, pace)
   } else {
-    search<u8>(song, setup, pace)
+    sections.search<u8>(song, setup, pace)
   }) catch _ {
     return false
   }
@@ -43,7 +43,7 @@ test "so it is in a hymn, unless a short window loses track" (_run: u16) {
 
 fn fits_bytes(song: Song) -> Bool {
   split = best_split(song)
-  _ = search<u8>(
+  _ = sections.search<u8>(
     song,
     setup_of(song, split, grid_sizes(song, split)),
     paces(song.order.size)[0],
@@ -85,7 +85,7 @@ test "a hymn is searched in sections that agree at their seams" {
 test "a path that's decided by its last chord is lost by a short window, and found by a long one" {
   held = "forbid leaps over 0\ncharge 1 for inversions\nchords{" C".repeat(60)}\n"
   song = song_of("part A C4 C5\npart B C3 C4\n{held}chords C\nB E3")
-  expect search<u8>(song, setup_of(song, 1, grid_sizes(song, 1)), Pace {
+  expect sections.search<u8>(song, setup_of(song, 1, grid_sizes(song, 1)), Pace {
     sections: 1,
     overlap: 0,
     window: 32,
