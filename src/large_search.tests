@@ -1,4 +1,5 @@
 import sim
+import ./budgets { best_split, grid_sizes }
 import ./samples { satb, song_of, sung }
 import ./search as plain
 

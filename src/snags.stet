@@ -1,6 +1,7 @@
 // Looks for a chord that can't be reached, without searching. search.stet checks what it finds, so
 // a wrong answer here costs nothing but time.
 import parallel
+import ./budgets
 import ./dealing
 import ./large_search
 import ./rules { Interval }
@@ -100,7 +101,7 @@ fn has_voicing_among_few(song: Song, beat: Beat) -> Bool {
 // They can't get past one of those, so there's no need to look any further.
 pub fn first_unvoiced(song: Song, end: Size) -> Size? {
   kinds = song.kinds_before(end)
-  var kind = 0, room = F64(large_search.usual_budget)
+  var kind = 0, room = F64(budgets.usual_budget)
   loop {
     kind += try parallel.find_where(kinds[kind..], beat => not has_voicing_among_few(song, beat))
     if not large_search.has_voicing(song, kinds[kind], edit room) {
