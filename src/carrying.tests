@@ -3,6 +3,7 @@ import sim
 import ./bounds { Toller }
 import ./grids { barred }
 import ./moves { Moves }
+import ./routes { Rewards }
 import ./samples { satb, song_of }
 import ./songs { Song }
 
@@ -13,12 +14,13 @@ fn open_cells<B: Bound>(bounds: [[B; span]]) -> List<Size> {
 }
 
 // Gives the first grid random bounds, and tries every move to some cells of the last. Returns
-// whether each bound was the true cost. Words link the rewards, as in a thorough search.
+// whether each bound was the true cost. Words link the rewards, as in a thorough try.
 fn compare_with_every_move<B: Bound>(song: Song, split: Size, seed: Int) -> Bool {
   prices = Moves.new(song)
   from = Grid.new(song, song.kinds[0], split)
   to = Grid.new(song, song.kinds[song.kinds.size - 1], split)
-  routes = Routes.new<B>(Toller.new(prices), from, to, if B.size > 1 { most_choices } else { none })
+  rewards: Rewards = if B.size > 1 { :linked(most_choices) } else { :assumed }
+  routes = Routes.new<B>(Toller.new(prices), from, to, rewards)
 
   var rng = random.new(seed)
   var bounds = widths.of_prices<B>(from.prices)

@@ -1,21 +1,18 @@
 // The search for a large choir, which carries bounds through a grid of voicings for each beat and
 // only works out the true cost of the few that come close.
 //
-// A quick search is tried first. If its bytes prove too weak, a thorough one starts again. That
-// keeps its bounds in words, is allowed more work, and knows more about rewards (routes.stet).
+// This module makes the grids, if budgets.stet has room for them. tries.stet then runs the search.
 import cores
 import parallel
-import ./allowances { Strained }
 import ./bounds { Toller }
 import ./budgets { GridSize, Room, usual_budget }
 import ./grids { Grid }
 import ./judges { Judge }
 import ./moves { Moves }
 import ./paths { Path, Unsuited }
-import ./sections { Pace }
 import ./songs { Beat, Song }
-import ./widths { Bound }
-import ./windows { LostTrack, Setup }
+import ./tries
+import ./windows { Setup }
 
 // A first round of this many bytes takes only a moment, and holds most songs' grids.
 const first_round = 4.0 * 1024.0 * 1024.0
@@ -45,16 +42,6 @@ fn setup_of(song: Song, split: Size, sizes: [GridSize]) -> Setup {
   Setup { order: song.order, grids, voicings, moves: prices, toller, judge: Judge.new(song) }
 }
 
-// The paces to try, in turn. The first is enough for nearly every song that doesn't repeat itself.
-fn paces(beats: Size) -> List<Pace> {
-  sections = (beats / 500).clamp(1, 8)
-  [
-    Pace { sections, overlap: 44, window: 40 },
-    Pace { sections, overlap: 128, window: 160 },
-    Pace { sections: 1, overlap: 0, window: 2048 },
-  ]
-}
-
 fn suits_choir(song: Song) -> Bool { 2 <= song.parts.size <= judges.most_parts }
 
 // Whether this search would find a voicing for a beat. The least that the beat would take of its
@@ -74,30 +61,6 @@ pub fn has_voicing(song: Song, beat: Beat, edit room: F64) -> Bool {
   true
 }
 
-// The paces that fit.
-fn paces_in<B: Bound>(room: Room, beats: Size, is_thorough: Bool) -> List<Pace> {
-  paces(beats).filter_map(pace => room.fit<B>(Pace { ..pace, is_thorough }))
-}
-
-fn search_at<B: Bound>(song: Song, setup: Setup, fitting: [Pace]) -> Path {
-  for pace in fitting {
-    return sections.search<B>(song, setup, pace) catch LostTrack(_) { continue }
-  }
-
-  fail Unsuited {}
-}
-
-fn search_thoroughly(song: Song, setup: Setup, room: Room) -> Path {
-  // If most parts can leap an octave for nothing, too many paths cost the same.
-  charged = setup.moves.leaps.count(own => own.scores[12] > 12)
-  if 2 * charged < song.parts.size { fail Unsuited {} }
-
-  beats = song.order.size
-  fitting = paces_in<u32>(room.for_words(setup.voicings), beats, is_thorough: true)
-  if not fitting.is_empty() { return search_at<u32>(song, setup, fitting) }
-  search_at<u8>(song, setup, paces_in<u8>(room, beats, is_thorough: true))
-}
-
 // With layers of more bytes than this, much of the time would go on page faults. With smaller ones,
 // huge pages only cost memory.
 const huge_layer = 128.0 * 1024.0
@@ -108,11 +71,8 @@ pub fn cheapest_path(song: Song, budget: Size = usual_budget) -> Path {
   split = budgets.best_split(song)
   sizes = budgets.grid_sizes(song, split)
   room = Room.new(song, sizes, budget)
-  fitting = paces_in<u8>(room, song.order.size, is_thorough: false)
-  if fitting.is_empty() { fail Unsuited {} }
+  if not tries.has_room<u8>(song, room) { fail Unsuited {} }
 
   if room.layer_size > huge_layer { cores.use_huge_pages() }
-  setup = setup_of(song, split, sizes)
-  { return search_at<u8>(song, setup, fitting) } catch Strained(_) {}
-  search_thoroughly(song, setup, room) catch Strained(_) { fail Unsuited {} }
+  tries.cheapest_path(song, setup_of(song, split, sizes), room)
 }

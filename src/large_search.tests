@@ -2,15 +2,17 @@ import sim
 import ./budgets { best_split, grid_sizes }
 import ./samples { satb, song_of, sung }
 import ./search as plain
+import ./sections { Pace }
+import ./tries { Effort, paces }
+import ./windows { LostTrack }
 
 // Returns whether this search got to the end.
-fn expect_same_as_plain(song: Song, split: Size, pace: Pace) -> Bool {
+fn expect_same_as_plain(song: Song, split: Size, effort: Effort, pace: Pace) -> Bool {
   setup = setup_of(song, split, grid_sizes(song, split)) catch _ { return false }
-  path = (if pace.is_thorough {
-    sections.search<u32>(song, setup, pace)
-  } else {
-    sections.search<u8>(song, setup, pace)
-  }) catch _ {
+  path = match effort {
+    :quick => sections.search<u8>(song, setup, effort, pace)
+    :thorough => sections.search<u32>(song, setup, effort, pace)
+  } catch _ {
     return false
   }
 
@@ -22,24 +24,15 @@ fn expect_same_as_plain(song: Song, split: Size, pace: Pace) -> Bool {
 test "the path is the plain search's, note for note" (_run: u16) {
   song = if each(false, true) { samples.any_song_with_fixed_basses() } else { samples.any_song() }
   if song.parts.size < 2 { return }
-  _ = expect_same_as_plain(song, 1 + Sim.below(song.parts.size - 1), Pace {
-    sections: 1,
-    overlap: 0,
-    window: 32,
-    is_thorough: each(false, true),
-  })
+  pace = Pace { sections: 1, overlap: 0, window: 32 }
+  _ = expect_same_as_plain(song, 1 + Sim.below(song.parts.size - 1), each(Effort.all), pace)
 }
 
 test "so it is in a hymn, unless a short window loses track" (_run: u16) {
   song = samples.any_hymn(4 + Sim.below(2), 24)
-  pace = Pace {
-    sections: 1 + Sim.below(2),
-    overlap: Sim.below(8),
-    window: 1 + Sim.below(12),
-    is_thorough: Sim.below(2) == 1,
-  }
-
-  _ = expect_same_as_plain(song, 2 + Sim.below(2), pace)
+  pace = Pace { sections: 1 + Sim.below(2), overlap: Sim.below(8), window: 1 + Sim.below(12) }
+  effort = sim.one_of(Effort.all)
+  _ = expect_same_as_plain(song, 2 + Sim.below(2), effort, pace)
 }
 
 fn fits_bytes(song: Song) -> Bool {
@@ -47,6 +40,7 @@ fn fits_bytes(song: Song) -> Bool {
   _ = sections.search<u8>(
     song,
     setup_of(song, split, grid_sizes(song, split)),
+    :quick,
     paces(song.order.size)[0],
   ) catch _ {
     return false
@@ -57,7 +51,8 @@ fn fits_bytes(song: Song) -> Bool {
 
 test "so it is at the highest points that fit its bytes" (_run: u16) {
   song = samples.at_highest_points(samples.any_hymn(4, 4), fits_bytes)
-  expect expect_same_as_plain(song, best_split(song), paces(song.order.size)[0]) == fits_bytes(song)
+  expect expect_same_as_plain(song, best_split(song), :quick, paces(song.order.size)[0])
+    == fits_bytes(song)
 }
 
 test "so it is past those, whichever search takes over" (_run: u16) {
@@ -80,13 +75,13 @@ const line = "chords F Gm F/C C7 Dm Gm7 C F\nSoprano A4 Bb4 A4 G4 F4 Bb4 C5 C5\n
 
 test "a hymn is searched in sections that agree at their seams" {
   song = song_of("{satb}part Low E2 C4\nforbid crossing\n{rules}{line.repeat(8)}")
-  expect expect_same_as_plain(song, 3, Pace { sections: 2, overlap: 12, window: 12 })
+  expect expect_same_as_plain(song, 3, :quick, Pace { sections: 2, overlap: 12, window: 12 })
 }
 
 test "a path that's decided by its last chord is lost by a short window, and found by a long one" {
   held = "forbid leaps over 0\ncharge 1 for inversions\nchords{" C".repeat(60)}\n"
   song = song_of("part A C4 C5\npart B C3 C4\n{held}chords C\nB E3")
-  expect sections.search<u8>(song, setup_of(song, 1, grid_sizes(song, 1)), Pace {
+  expect sections.search<u8>(song, setup_of(song, 1, grid_sizes(song, 1)), :quick, Pace {
     sections: 1,
     overlap: 0,
     window: 32,
@@ -128,7 +123,7 @@ test "it gives up on what its bounds can't tell" {
 test "it takes a song whose chords can't help costing hundreds for their doubled notes" {
   charges = ["root", "third", "fifth"].map(note => "charge 300 for doubled {note}\n").join("")
   song = song_of("{satb}part Low E2 C4\nforbid crossing\n{rules}{charges}{line}")
-  expect expect_same_as_plain(song, 3, paces(song.order.size)[0])
+  expect expect_same_as_plain(song, 3, :quick, paces(song.order.size)[0])
 }
 
 test "a chord that can only be sung with a note missing has a voicing if that's allowed" {

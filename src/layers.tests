@@ -22,7 +22,7 @@ fn any_scene(seed: Int) -> Scene {
     }
   }
 
-  routes = Routes.new<u8>(Toller.new(Moves.with_scale(song, 1 << 20)), grid, grid, none)
+  routes = Routes.new<u8>(Toller.new(Moves.with_scale(song, 1 << 20)), grid, grid, :assumed)
   Scene { layer: Layer.new(grid, bounds, 0, routes), grid, spots }
 }
 

@@ -39,15 +39,24 @@ fn routes_for(pairs: [PairTolls], from: Grid, limit: Int) -> List<Route>? {
   all
 }
 
-// A pair with a forbidden parallel has to be watched, or `carry` couldn't tell just which voicings
-// are reached. A rewarded pair is linked if `spare_routes` is given, and is otherwise assumed to
-// earn its reward. It's watched too if that takes few enough routes.
-pub fn Routes.new<B: Bound>(toller: Toller, from: Grid, to: Grid, spare_routes: Int?) -> Routes<B> {
+// How to treat a pair of open parts that has a reward.
+pub type Rewards =
+  | assumed             // It's taken to earn its reward at every move.
+  | linked(limit: Int)  // It's watched too, if the move then has at most this many routes.
+
+// A pair with a forbidden parallel is always linked and watched, or `carry` couldn't tell just
+// which voicings are reached.
+pub fn Routes.new<B: Bound>(toller: Toller, from: Grid, to: Grid, rewards: Rewards) -> Routes<B> {
   links = toller.pairs.filter(
-    pair => (pair.is_forbidden or (spare_routes is not none and pair.best < 0))
+    pair => (pair.is_forbidden or (rewards is :linked(_) and pair.best < 0))
       and pair.is_open(from, to)
   )
-  all = routes_for(links, from, min(spare_routes else 0, most_choices))
+  all_watched = match rewards {
+    :assumed => none
+    :linked(limit) => routes_for(links, from, min(limit, most_choices))
+  }
+
+  all = all_watched
     else routes_for(links.filter(pair => pair.is_forbidden), from, most_routes)
     else fail Unsuited {}
   Routes { tolls: bounds.narrow<B>(toller.tolls(from, to), from, to), links, all }

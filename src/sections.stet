@@ -4,10 +4,10 @@
 // cut into sections for the cores to share, and each starts a little early, as if the song began
 // there. If either turns out to have been too short, the search fails with `LostTrack`.
 import parallel
-import ./allowances { Allowance }
 import ./layers { Layer }
 import ./paths { Path }
 import ./songs { Song }
+import ./tries { Effort }
 import ./widths { Bound }
 import ./windows { LostTrack, Setup, Window }
 
@@ -16,12 +16,6 @@ pub data Pace {
   overlap: Size,                          // How many beats early a section starts.
   window: Size,                           // How many layers it keeps.
   scratch_rows: Size = Size.max_items(),  // The most in each list of its scratch space.
-  is_thorough: Bool = false,
-}
-
-fn Pace.allowance(self, setup: Setup) -> Allowance {
-  if not @is_thorough { return Allowance.quick(setup.toller.has_high_reward()) }
-  Allowance.thorough(setup.voicings, setup.order.size, @sections)
 }
 
 // Layers are dropped this many at a time.
@@ -77,9 +71,15 @@ fn Section.forget<B: Bound>(edit self, setup: Setup, until: Size) {
   while @window.first < until { @drop_oldest() }
 }
 
-fn Section.search<B: Bound>(setup: Setup, entry: Size, exit: Size, pace: Pace) -> Section<B> {
-  window =
-    Window.new<B>(setup, max(entry - pace.overlap, 0), pace.scratch_rows, pace.allowance(setup))
+fn Section.search<B: Bound>(
+  setup: Setup,
+  entry: Size,
+  exit: Size,
+  effort: Effort,
+  pace: Pace,
+) -> Section<B> {
+  (start, allowance) = (max(entry - pace.overlap, 0), effort.allowance(setup, pace.sections))
+  window = Window.new<B>(setup, start, pace.scratch_rows, effort, allowance)
   var section = Section<B> { entry, exit, window }
   while section.window.last() < exit {
     section.window.advance(setup)
@@ -112,11 +112,11 @@ fn total_of<B: Bound>(layer: Layer<B>, cell: Size) -> Total {
 }
 
 // The sections are finished from the last back, since each says where the one before has to end.
-pub fn search<B: Bound>(song: Song, setup: Setup, pace: Pace) -> Path {
+pub fn search<B: Bound>(song: Song, setup: Setup, effort: Effort, pace: Pace) -> Path {
   seams = List.filled_by(pace.sections + 1, at => at * (song.order.size - 1) / pace.sections)
   var sections = parallel.filled_by(
     pace.sections,
-    at => Section.search<B>(setup, seams[at], seams[at + 1], pace),
+    at => Section.search<B>(setup, seams[at], seams[at + 1], effort, pace),
   )
 
   var beats = List.filled(song.order.size, List<u8>()), cost = 0, movement = 0

@@ -2,8 +2,8 @@
 //
 // To settle a cell is to show that its bound is its true cost, by finding a move to it from a
 // settled cell that costs just that. If there's none, the bound is raised. Each layer's cheapest
-// cell is settled before the next layer is made, so no bound falls far behind. That usually takes
-// about ten tries for each beat, however many voicings it has. allowances.stet limits the rest.
+// cell is settled before the next layer is made, so no bound falls far behind. That usually means
+// looking at about ten cells for each beat, however many it has. allowances.stet limits the rest.
 import ./allowances { Allowance, Strained }
 import ./bounds { Toller }
 import ./carrying { Scratch }
@@ -16,6 +16,7 @@ import ./paths { Unsuited }
 import ./routes { Routes }
 import ./rows { lanes }
 import ./ties
+import ./tries { Effort }
 import ./widths { Bound }
 
 // What every window on a song shares.
@@ -41,6 +42,7 @@ pub type Window<B> {
   start: Size,               // The beat that's treated as the song's first.
   pub readonly first: Size,  // The oldest layer's beat.
   layers: Deque<Layer<B>>,
+  effort: Effort,
   allowance: Allowance,
   ways: List<Way> = [],  // A stack, with a run for each cell that's being looked at.
   scratch: Scratch<B>,
@@ -52,6 +54,7 @@ pub fn Window.new<B: Bound>(
   setup: Setup,
   start: Size,
   scratch_rows: Size,
+  effort: Effort,
   allowance: Allowance,
 ) -> Window<B> {
   grid = setup.grid(start)
@@ -60,6 +63,7 @@ pub fn Window.new<B: Bound>(
     start,
     first: start,
     layers: Deque.of([Layer.new(grid, prices, 0, Routes.empty<B>())]),
+    effort,
     allowance,
     scratch: Scratch.new<B>(scratch_rows),
   }
@@ -74,6 +78,9 @@ pub fn Window.drop_oldest<B: Bound>(edit self) -> Layer<B> {
   @first += 1
   @layers.pop_front() else panic("a window has a layer")
 }
+
+// Looking through a layer for a cell's origins on one route is about this many units of work.
+const scan_work = 4
 
 // Pushes every move to a cell that might give it a bound of at most `most`, and returns the work
 // that it took.
@@ -100,7 +107,7 @@ simd fn Window.push_ways<B: Bound>(
     earlier.find_origins(from, tolls, budget, edit @upper_tolls, edit @spots)
   }
 
-  work = 4 * layer.routes.all.size + @spots.size
+  work = scan_work * layer.routes.all.size + @spots.size
   @allowance.spend(work)
   for origin in @spots {
     var start = [u8(0); lanes]
@@ -140,9 +147,7 @@ pub fn Window.settle<B: Bound>(
   if bound >= B.cap.points() { fail Strained {} }
 
   if at > @start {
-    // Looking a little past the bound lets one that's too low be raised by more than a point.
-    // One that has come a long way may have far to go.
-    lookahead = max(Int(setup.toller.grain), if @allowance.is_thorough() { risen / 4 } else { 0 })
+    lookahead = @effort.lookahead(setup.toller.grain, risen)
     first = @ways.size
     work = @push_ways(setup, at, cell, bound + lookahead)
 
@@ -227,14 +232,18 @@ fn Window.settle_floor<B: Bound>(edit self, setup: Setup, at: Size) -> List<Size
   }
 }
 
+// Carrying bytes along a route is about a unit of work for each row of the grid, and this many more
+// to lay out the route's tolls. Wider bounds take longer in proportion.
+const route_work = 200
+
 // Adds a layer for the next beat.
 pub fn Window.advance<B: Bound>(edit self, setup: Setup) {
   at = @last() + 1
   _ = @settle_floor(setup, at - 1)
 
   (from, to, earlier) = (setup.grid(at - 1), setup.grid(at), @layers[at - 1 - @first])
-  detour = (200 + to.prices.size) * B.size
-  routes = Routes.new<B>(setup.toller, from, to, @allowance.spare_routes(detour))
+  detour = (route_work + to.prices.size) * B.size
+  routes = Routes.new<B>(setup.toller, from, to, @effort.rewards(@allowance, detour))
   @allowance.earn(to, detours: (routes.all.size - 1) * detour)
   carried = carrying.carry(from, earlier.bounds, earlier.floor, routes, to, edit @scratch)
   base = earlier.base + earlier.floor.points() + routes.tolls.base
