@@ -2,6 +2,9 @@
 import server/scenarios { CommandResult, run_command }
 import /src/main
 
+pub const evening: [u8] = embed "../../examples/evening.song"
+pub const evening_voiced: Str = embed "../../examples/evening.out"
+
 pub const duet = "part High C4 C5\npart Low C3 C4\n"
 pub const trio = "part Soprano C4 A5\npart Alto G3 D5\npart Bass F2 C4\n"
 pub const quartet = "part Soprano C4 A5\npart Alto G3 D5\npart Tenor C3 G4\npart Bass F2 C4\n"
