@@ -147,6 +147,15 @@ test "a chord that would take a descant out of its range can't be reached" with 
   })
 }
 
+test "a later chord that takes a descant out of its range is named by its own line" with scenarios {
+  song = "{quartet}part Descant C4 E5 octave above Tenor\nchords F C\nchords F\nTenor F4\n"
+  with_tool(() => {
+    named = "chord 3 (F, number 1 on line 7) can't be reached:"
+    expect run_command("", input: song)
+      == refusal(1, "{named} the fixed note for Tenor takes Descant outside its range")
+  })
+}
+
 test "a descant's octave is numbered by its letter, up to the top of the keyboard" with scenarios {
   song = """
     part Low C-1 G9
