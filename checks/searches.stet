@@ -6,9 +6,10 @@
 // also says how many of them each search has to finish.
 import /src/large_search
 import /src/paths { Path, Unsuited }
-import /src/search { Unreachable }
+import /src/search
 import /src/small_search
 import /src/songs { Song }
+import ./answers { Answer }
 import ./songbook { Style }
 
 // How many songs each search finished. `fast` is the two together, as the program calls them.
@@ -129,39 +130,19 @@ const shelves: List<Shelf> = [
 
 data Difference { search: Text }
 
-fn is_same(a: Path, b: Path) -> Bool {
-  (a.cost, a.movement) == (b.cost, b.movement)
-    and a.steps.map(step => a.voicings[step]) == b.steps.map(step => b.voicings[step])
-}
-
 // Returns 1 if the search finished, and 0 if it gave up.
-fn compare<E>(name: Str, plain: Path?, find: fn() -> Path fails E) -> Int {
+fn compare<E>(name: Str, plain: Answer?, find: fn() -> Path fails E) -> Int {
   found = find() catch _ { return 0 }
-  if plain is some(wanted) and is_same(found, wanted) {
-    1
-  } else {
-    fail Difference { search: name }
-  }
-}
-
-// Whether the program names the same chord as the plain search, for the same reason.
-fn is_stuck_alike(song: Song, wanted: Unreachable) -> Bool {
-  _ = search.cheapest_path(song) catch e {
-    return e is Unreachable(found)
-      and (found.beat, found.obstacle) == (wanted.beat, wanted.obstacle)
-      and is_same(found.so_far, wanted.so_far)
-  }
-
-  false
+  if answers.of_path(found) != plain { fail Difference { search: name } }
+  1
 }
 
 fn compare_all(song: Song, edit finished: Finished) {
-  plain: Path? = search.plain_path(song) catch e {
-    if e is Unreachable(stuck) and not is_stuck_alike(song, stuck) {
-      fail Difference { search: "whole" }
-    }
-
-    none
+  // There's no answer if the song is refused for its points.
+  plain: Answer? = answers.plain(song) catch _ { none }
+  if plain is some(:stuck(_, _, _)) {
+    whole: Answer? = answers.whole(song) catch _ { none }
+    if whole != plain { fail Difference { search: "whole" } }
   }
 
   finished.small += compare("small", plain, () => small_search.cheapest_path(song))

@@ -1,4 +1,5 @@
 import sim
+import /checks/answers
 import ./model
 import ./samples { listed, satb, song_of, sung }
 
@@ -146,26 +147,9 @@ test "the first chord that can't be reached is named, whatever is wrong with lat
   }
 }
 
-fn totals_and_notes(path: Path) -> (Int, Int, List<List<u8>>) {
-  (path.cost, path.movement, sung(path))
-}
-
-fn expect_same_as_plain(song: Song) {
-  plain = plain_path(song) catch Unreachable(wanted) {
-    _ = cheapest_path(song) catch Unreachable(found) {
-      expect (found.beat, found.obstacle) == (wanted.beat, wanted.obstacle)
-      expect totals_and_notes(found.so_far) == totals_and_notes(wanted.so_far)
-      return
-    }
-
-    panic("only the plain search is stuck")
-  }
-
-  expect totals_and_notes(cheapest_path(song)) == totals_and_notes(plain)
-}
-
 test "whatever is mistyped, the chord and the reason are the plain search's" (_run: u16) {
-  expect_same_as_plain(samples.with_mistakes(samples.any_hymn(2 + Sim.below(5), 6)))
+  song = samples.with_mistakes(samples.any_hymn(2 + Sim.below(5), 6))
+  expect answers.whole(song) == answers.plain(song)
 }
 
 test "whichever search takes a song, and in whatever unit, the result is the plain one's" (
@@ -182,7 +166,7 @@ test "whichever search takes a song, and in whatever unit, the result is the pla
     if rule.verdict is :charge(points) { rule.verdict = :charge(points % 2000 * unit) }
   }
 
-  expect_same_as_plain(song)
+  expect answers.whole(song) == answers.plain(song)
 }
 
 test "a short song is voiced even if its points would overflow the small search's tables" {

@@ -1,12 +1,11 @@
 import sim
-import ./samples { satb, song_of, sung }
-import ./search
+import /checks/answers
+import ./samples { satb, song_of }
 
 // Returns whether this search took the song on.
 fn expect_same_as_plain(song: Song, cut: Cut) -> Bool {
   path = cheapest_path(song, cut) catch Unsuited(_) { return false }
-  plain = search.plain_path(song)
-  expect (sung(path), path.cost, path.movement) == (sung(plain), plain.cost, plain.movement)
+  expect answers.of_path(path) == answers.plain(song)
   true
 }
 
