@@ -30,7 +30,7 @@ test "a bass that's doubled in place of a note is below the fixed notes, or join
   expect not passes("chords F/C\nB C4", [69, 60, 60])
 }
 
-test "only one part doubles it, and only as the lowest pitch" {
+test "only one part doubles the bass in place of a note, and only as the lowest pitch" {
   expect not passes("chords F/C\nS C4", [60, 60, each(60, 48)])
   expect not passes("chords F/C\nS C4\nB C3", [60, 60, 48])
 }

@@ -77,14 +77,14 @@ test "the bounds are exact if only the melody is in a rule on parallels" {
   expect compare_with_every_move<u8>(song, each(1, 2, 4), 1)
 }
 
-test "in words, they're exact for a reward of any size" {
+test "bounds in words are exact for a reward of any size" {
   rules =
     "charge 1 for leaps over 2\nreward {each(127, 1_000_000)} for parallel thirds in Soprano Alto"
   song = song_of("{satb}part Low E2 G3\n{rules}\nchords F Gm7\nSoprano C5 D5")
   expect compare_with_every_move<u32>(song, each(1, 3), 1)
 }
 
-test "so they are if parallels are forbidden between open parts, in either half or across them" {
+test "the bounds are exact for forbidden parallels between open parts, in one half or across both" {
   pairs = each("Soprano Alto", "Soprano Low", "Bass Low", "Alto Tenor Low")
   rules = "forbid leaps over 7\ncharge 1 for leaps over 2\nforbid parallel octaves in {pairs}\n"
     + "forbid parallel thirds in {pairs}\n{each("", "forbid crossing")}"
@@ -92,13 +92,13 @@ test "so they are if parallels are forbidden between open parts, in either half 
   expect compare_with_every_move<u8>(song, each(2, 3), 1)
 }
 
-test "so they are for a pair of parts with more choices than fit in the registers" {
+test "the bounds are exact for a pair of parts with more choices than fit in the registers" {
   rules = "forbid leaps over 4\ncharge 1 for leaps over 0\nforbid parallel fifths in A C\n"
   song = song_of("part A C4 C6\npart B C4 E4\npart C C3 C5\n{rules}chords F9 G9")
   expect compare_with_every_move<u8>(song, each(1, 2), each(0..8))
 }
 
-test "so they are in words, for a reward between two open parts" {
+test "bounds in words are exact for a reward between two open parts" {
   reward = "reward {each(1, 1000)} for parallel thirds in {each("Alto Tenor", "Tenor Low")}"
   song = song_of("{satb}part Low E2 G3\ncharge 1 for leaps over 2\n{reward}\nchords F Gm")
   expect compare_with_every_move<u32>(song, each(1, 3), 1)

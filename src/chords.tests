@@ -42,7 +42,7 @@ test "the note after a slash is the bass, and joins the chord" {
   expect parse("F")?.bass is none
 }
 
-test "other text isn't a chord" {
+test "text that's neither a symbol nor a list of notes isn't a chord" {
   expect parse(each("", "H", "Cx", "C/", "/C", "C/E/G", "C/E4", "()", "(C,)", "(C,E")) is none
 }
 
@@ -83,6 +83,6 @@ test "a name is that note in each chord that has it, however it's spelled" {
   expect selected("Dm", "F#") == ""
 }
 
-test "other words name no note" {
+test "a word that's neither a degree nor a note's name selects no note" {
   expect parse_selector(each("", "F#4", "C-1", "H", "f", "Third", "thirds", "octave", "Cm")) is none
 }

@@ -44,18 +44,18 @@ test "a grid has the survivors and their prices, in order" (_run: u16) {
   }
 }
 
-test "so does a grid of several strips" (_run: u16) {
+test "a grid of several strips has the survivors and their prices" (_run: u16) {
   song = samples.any_hymn(5, 1)
   expect_same_as_sifting(song, song.kinds[0], 1 + Sim.below(4))
 }
 
-test "so does a grid for a chord of twelve notes" {
+test "a grid for a chord of twelve notes has the survivors and their prices" {
   parts = "part A C4 B4\npart B C4 B4\npart C C4 B4\n"
   song = song_of("{parts}chords (C,C#,D,D#,E,F,F#,G,G#,A,A#,B)\ncharge 1 for gaps under 100")
   expect_same_as_sifting(song, song.kinds[0], each(1, 2))
 }
 
-test "so does one whose ninth or tenth note is all that can't be missing" {
+test "a grid has the survivors if its ninth or tenth note is all that can't be missing" {
   names = "C C# D D# E F F# G G# A".words().list()
   needed = each("G#", "A")
   allowed = names.filter(name => name != needed).map(name => "allow missing {name}\n").join("")

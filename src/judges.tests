@@ -22,7 +22,7 @@ test "a move's cost and movement are the model's" (_run: u16) {
   expect_same_as_model(samples.any_song(), lowest, choices)
 }
 
-test "so they are with more than 64 pairs of parts" (_run: u16) {
+test "a move's cost and movement are the model's with more than 64 pairs of parts" (_run: u16) {
   parts = List.filled_by(most_parts, part => "part P{part} C4 C5\n").join("")
   rules = "charge 3 for parallel seconds\nreward 1 for parallel thirds in P2 P14 P15\n"
   expect_same_as_model(song_of("{parts}{rules}charge 1 for leaps over 2 in P15\nchords C"), 60, 6)

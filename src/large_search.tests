@@ -20,14 +20,14 @@ fn expect_same_as_plain(song: Song, split: Size, effort: Effort, pace: Pace) -> 
   true
 }
 
-test "the path is the plain search's, note for note" (_run: u16) {
+test "the large search's path is the plain one's, note for note" (_run: u16) {
   song = if each(false, true) { samples.any_song_with_fixed_basses() } else { samples.any_song() }
   if song.parts.size < 2 { return }
   pace = Pace { sections: 1, overlap: 0, window: 32 }
   _ = expect_same_as_plain(song, 1 + Sim.below(song.parts.size - 1), each(Effort.all), pace)
 }
 
-test "so it is in a hymn, unless a short window loses track" (_run: u16) {
+test "a hymn's path is the plain search's, unless a short window loses track" (_run: u16) {
   song = samples.any_hymn(4 + Sim.below(2), 24)
   pace = Pace { sections: 1 + Sim.below(2), overlap: Sim.below(8), window: 1 + Sim.below(12) }
   effort = sim.one_of(Effort.all)
@@ -48,13 +48,13 @@ fn fits_bytes(song: Song) -> Bool {
   true
 }
 
-test "so it is at the highest points that fit its bytes" (_run: u16) {
+test "the large search's path is the plain one's at the highest points that fit bytes" (_run: u16) {
   song = samples.at_highest_points(samples.any_hymn(4, 4), fits_bytes)
   expect expect_same_as_plain(song, best_split(song), :quick, paces(song.order.size)[0])
     == fits_bytes(song)
 }
 
-test "so it is past those, whichever search takes over" (_run: u16) {
+test "the large search's path is the plain one's at points too high for bytes" (_run: u16) {
   var song = samples.any_hymn(4, 6)
   for edit rule in song.rules {
     if rule.verdict is :charge(points) and rule.feature is not :spacing(_) and Sim.below(2) == 0 {
@@ -97,7 +97,7 @@ test "a reward that's too high for bytes is left to words" {
   expect answers.of_path(cheapest_path(song)) == answers.plain(song)
 }
 
-test "it takes a song whose melody has gaps, though a parallel with the melody is forbidden" {
+test "the large search takes a melody with gaps, though a parallel with it is forbidden" {
   melody = each("A4 Bb4 A4 G4 F4 Bb4 C5 .", ". . . G4 F4 . C5 C5", ". . . . . . . .")
   forbidden = "charge 5 for crossing\nforbid parallel octaves in Soprano {each("Alto", "Low")}\n"
   song = song_of(
@@ -106,19 +106,19 @@ test "it takes a song whose melody has gaps, though a parallel with the melody i
   expect answers.of_path(cheapest_path(song)) == answers.plain(song)
 }
 
-test "it takes a song with a reward for parallels in all parts" {
+test "the large search takes a song with a reward for parallels in all parts" {
   more = "charge 5 for crossing\nreward 1 for parallel {each("thirds", "sixths")}\n"
   song = song_of("{satb}part Low E2 C4\npart Lower E2 C4\n{rules}{more}{line}")
   expect answers.of_path(cheapest_path(song)) == answers.plain(song)
 }
 
-test "it gives up on what its bounds can't tell" {
+test "the large search gives up on what its bounds can't tell" {
   more = each("forbid parallel octaves", "reward 1 for crossing", "charge 200 for gaps over 0")
   expect cheapest_path(song_of("{satb}{rules}{line}")) succeeds
   expect cheapest_path(song_of("{satb}{rules}{line}{more}")) fails Unsuited {}
 }
 
-test "it takes a song whose chords can't help costing hundreds for their doubled notes" {
+test "the large search takes chords that can't help costing hundreds for their doubled notes" {
   charges = ["root", "third", "fifth"].map(note => "charge 300 for doubled {note}\n").join("")
   song = song_of("{satb}part Low E2 C4\nforbid crossing\n{rules}{charges}{line}")
   expect expect_same_as_plain(song, 3, :quick, paces(song.order.size)[0])

@@ -48,7 +48,7 @@ test "pasting back the first line doesn't multiply the memory" {
 }
 
 // With nothing pasted back, three lines take under 2 MB.
-test "nor does pasting back any parts, under any lines" (_run: u16) {
+test "pasting back any parts, under any lines, doesn't multiply the memory" (_run: u16) {
   var text: Text = septet
   for _ in 0..1 + Sim.below(3) {
     text.add(opening)
@@ -129,7 +129,7 @@ test "the large search keeps to its budget, whichever parts are open" (_run: u16
   expect_within_budget(2, any_song_in_turns())
 }
 
-test "so it does if many chords have all of their open parts in one half" {
+test "the large search keeps to its budget if many chords have all of their open parts in one half" {
   var text = two_choirs(6)
   for choir in ["Y", "X"] {
     for at in 0..if choir == "Y" { 8 } else { 24 } {

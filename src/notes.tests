@@ -16,7 +16,7 @@ test "pitches have their MIDI numbers" {
   expect named.name() == text
 }
 
-test "other text isn't a pitch" {
+test "text that isn't a note and an octave on the keyboard isn't a pitch" {
   text = each("", "C", "H4", "c4", "C#b4", "C4x", "G#9", "Cb-1", "C9223372036854775807", "Cé", "é")
   expect parse_pitch(text) is none
 }

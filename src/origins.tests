@@ -39,7 +39,7 @@ test "the tree finds as good an origin as trying them all" (seed: u32) {
   _ = compare_with_every_origin(samples.any_song([75, 70, 36, 22, 15]), seed, 4)
 }
 
-test "so does a tree of four levels, with rewards, charges and forbidden moves" {
+test "a tree of four levels finds the best origin, with rewards, charges and forbidden moves" {
   song = song_of(
     "{samples.satb}part Baritone E2 G4\nchords F7 Gm\nforbid leaps over 9 in Alto\n"
       + "charge 1 for leaps over 1\nreward 4 for parallel sixths\ncharge 3 for parallel fifths\n"

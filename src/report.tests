@@ -39,7 +39,7 @@ test "the lines are laid out as a plain table would be" (_run: u16) {
   expect_same_as_plain(samples.any_song(), each(1, 2, 100))
 }
 
-test "so are long words, names in other scripts, and lines of different lengths" {
+test "long words, names in other scripts and uneven lines are laid out as a plain table would be" {
   name = each("A", "Mezzo-sopraño", "低音低音", "e\u{301}", "\u{200e}")
   lines = "chords C (C,D,E,F#,G#,Bb)/Cbbbbbbbbbbbbbbbbbbbbbbbb G\nB . . F{"#".repeat(19)}-1\n"
     + "chords Bbmaj7/F\nchords Cb F#m7b5 (A,B,C,D,E,Gb) C\nB Cb0 . . C-1\n"

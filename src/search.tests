@@ -19,7 +19,7 @@ test "the path is as cheap and as smooth as the model's, or stops at the same ch
   expect_same_as_model(samples.any_song())
 }
 
-test "the path is the model's too when fixed notes have the required bass" (_run: u16) {
+test "the path is the model's when fixed notes have the required bass" (_run: u16) {
   expect_same_as_model(samples.any_song_with_fixed_basses())
 }
 
@@ -72,7 +72,7 @@ test "no voicing leaves out a note if the open parts can sing them all and the b
   }
 }
 
-test "a note is only left out then if it's allowed to be, and is never the required bass" (
+test "with enough open parts, only an allowed note is left out, and never the required bass" (
   _run: u16,
 ) {
   for _ in 0..10 {

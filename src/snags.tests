@@ -16,7 +16,7 @@ test "a slip is a note out of range, or a forbidden leap between fixed notes" {
     == wanted
 }
 
-test "so is a note that takes a descant out of its range" {
+test "a note that takes a descant out of its range is a slip" {
   (tenor, wanted): (Str, Size?) = each(("E3 E4 .", none), ("E3 F4 .", 1), ("E3 . Eb3", 2))
   descant = "part Descant E4 E5 octave above Tenor\n"
   expect first_slip(song_of("{satb}{descant}chords C C C\nTenor {tenor}")) == wanted

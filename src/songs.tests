@@ -265,7 +265,9 @@ test "a song is read as the plain reader reads it, in pieces of any size" (piece
   expect_same_as_plain(text + sim.one_of(["", "\n"]), piece_size)
 }
 
-test "so are the lines of a part and its descants, which mostly agree" (piece_size: u8) {
+test "the lines of a part and its descants are read as the plain reader reads them" (
+  piece_size: u8,
+) {
   var text = "{duet}{descant}part Above C-1 G9 octave above Low\n"
   for _ in 0..1 + Sim.below(12) {
     notes = List.filled_by(1 + Sim.below(3), _ => sim.one_of(["C", "B#", "Dbb", "E"]))
