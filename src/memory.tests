@@ -129,7 +129,7 @@ test "the large search keeps to its budget, whichever parts are open" (_run: u16
   expect_within_budget(2, any_song_in_turns())
 }
 
-test "the large search keeps to its budget if many chords have all of their open parts in one half" {
+test "the large search keeps to its budget if many chords have all their open parts in one half" {
   var text = two_choirs(6)
   for choir in ["Y", "X"] {
     for at in 0..if choir == "Y" { 8 } else { 24 } {

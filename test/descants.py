@@ -3,37 +3,19 @@
 
 A descant that's narrower than its part has to do just what narrowing that part by hand does.
 """
-import os
 import re
-import resource
-import subprocess
 
-from load import CHOIRS, name_of, song
+from hymns import CHOIRS, name_of, song
+from running import run, voice
 
 # Parts, chords and the rule on crossing.
 SONGS = [(4, 400_000, "forbid"), (8, 2000, "forbid"), (6, 2000, "charge 5 for")]
 TIMES, SPARE_SECONDS = 2, 0.05
 
 
-def run(text):
-    """Returns how the program ended, and the least processor time of three runs."""
-    with open("song", "w") as file:
-        file.write(text)
-
-    seconds = []
-    for _ in range(3):
-        before = resource.getrusage(resource.RUSAGE_CHILDREN)
-        done = subprocess.run(
-            [os.environ["PROGRAM"], "song"], capture_output=True, text=True, timeout=60)
-        after = resource.getrusage(resource.RUSAGE_CHILDREN)
-        seconds.append(after.ru_utime + after.ru_stime - before.ru_utime - before.ru_stime)
-    return done, min(seconds)
-
-
-def voice(text):
-    done, seconds = run(text)
-    assert done.returncode == 0, done.stderr
-    return done.stdout, seconds
+def quickest(way, text):
+    """Returns the quickest of three runs. `way` is `run` or `voice`."""
+    return min((way(text, file="song") for _ in range(3)), key=lambda done: done.seconds)
 
 
 def notes_of(name, printed):
@@ -46,22 +28,23 @@ for parts, chords, crossing in SONGS:
     for margin in 0, 3:
         bottom, top = low + margin, low + 21 - margin
         by_hand = re.sub(f"part {lead} .*", f"part {lead} {name_of(bottom)} {name_of(top)}", heading)
-        wanted, before = voice(f"{by_hand}\n{lines}")
+        wanted = quickest(voice, f"{by_hand}\n{lines}")
 
         descant = f"part D {name_of(bottom + 12)} {name_of(top + 12)} octave above {lead}"
         start = f"{descant}\n{heading}\n"
-        printed, after = voice(start + lines)
+        found = quickest(voice, start + lines)
+        printed, before, after = found.stdout, wanted.seconds, found.seconds
         print(f"{parts} parts, {chords} chords: {before:.3f} s, and {after:.3f} s with a descant")
         assert after <= TIMES * before + SPARE_SECONDS
-        assert re.sub(r"\nD .*", "", printed) == wanted
+        assert re.sub(r"\nD .*", "", printed) == wanted.stdout
 
         raised = [f"{note[:-1]}{int(note[-1]) + 1}" for note in notes_of(lead, printed)]
         assert len(raised) == chords and notes_of("D", printed) == raised
-        assert voice(start + printed)[0] == printed
-        assert voice(start + re.sub(rf"\n{lead} .*", "", printed))[0] == printed
+        for pasted in printed, re.sub(rf"\n{lead} .*", "", printed):
+            assert voice(start + pasted, file="song").stdout == printed
 
         # With a margin, this note is only outside the descant's range.
-        refused, naming = run(f"{start}{lines}chords F\nD {name_of(top + 13)}\n")
+        refused = quickest(run, f"{start}{lines}chords F\nD {name_of(top + 13)}\n")
         assert refused.returncode == 1 and f"chord {chords + 1} (" in refused.stderr, refused.stderr
         assert "takes D outside its range" in refused.stderr, refused.stderr
-        assert naming <= 4 * after + 0.1
+        assert refused.seconds <= 4 * after + 0.1

@@ -1,10 +1,7 @@
 #!/usr/bin/env python3
 """Holds eight parts and 2,000 chords to a second of processor time, with rules on their notes."""
-import os
-import resource
-import subprocess
-
-from load import song
+from hymns import song
+from running import voice
 
 RULES = [
     "allow missing root, allow missing third, allow missing fifth, allow missing seventh",
@@ -18,19 +15,9 @@ RULES = [
     "reward 2 for doubled root",
 ]
 
-
-def processor_seconds():
-    usage = resource.getrusage(resource.RUSAGE_CHILDREN)
-    return usage.ru_utime + usage.ru_stime
-
-
 for keeps_to_chords in True, False:
     text = song(8, 2000, "forbid", keeps_to_chords)
     for rules in RULES:
-        start = processor_seconds()
-        subprocess.run(
-            [os.environ["PROGRAM"]], input=text + rules.replace(", ", "\n"), text=True,
-            stdout=subprocess.DEVNULL, check=True, timeout=60)
-        seconds = processor_seconds() - start
+        seconds = voice(text + rules.replace(", ", "\n"), keeps_output=False).seconds
         print(f"{seconds:.3f} s with {rules}")
         assert seconds < 1

@@ -1,40 +1,33 @@
 #!/usr/bin/env python3
 """Holds a large choir's song to its time after each small edit that a composer might make.
 
-The ticket's songs come first, each with a digest of what the plain search printed. Then each kind
-of edit is drawn for other chords and melodies. Times are processor times, which other scripts
-hardly change.
+Songs that were once slow come first, with a digest of what the plain search printed for them. Then
+each kind of edit is drawn for other chords and melodies. Times are processor times.
 """
 import hashlib
-import os
 import random
-import resource
-import subprocess
 
-from load import CHOIRS, name_of, song
+from hymns import CHOIRS, name_of, song
+from running import run
 
 HYMN = song(8, 16, "charge 5 for", True)
 STRICT = "charge 20 for parallel octaves\ncharge 25 for leaps over 5\n"
 
 
-def run(name, text, most_seconds):
-    before = resource.getrusage(resource.RUSAGE_CHILDREN)
-    done = subprocess.run(
-        [os.environ["PROGRAM"]], input=text, capture_output=True, text=True, timeout=20)
-    after = resource.getrusage(resource.RUSAGE_CHILDREN)
-    seconds = after.ru_utime + after.ru_stime - before.ru_utime - before.ru_stime
-    print(f"{name}: {seconds:.3f} s")
-    assert seconds < most_seconds, text
+def run_within(name, text, most_seconds):
+    done = run(text, timeout=20)
+    print(f"{name}: {done.seconds:.3f} s")
+    assert done.seconds < most_seconds, text
     return done
 
 
 def voice(name, text, most_seconds, digest=None):
-    done = run(name, text, most_seconds)
+    done = run_within(name, text, most_seconds)
     assert done.returncode == 0, done.stderr
     assert digest in (None, hashlib.sha256(done.stdout.encode()).hexdigest()[:16]), done.stdout
 
 
-refused = run("a fixed parallel", f"{HYMN}\nchords F C\nS1 F5 C5\nB2 F3 C3\n", 1)
+refused = run_within("a fixed parallel", f"{HYMN}\nchords F C\nS1 F5 C5\nB2 F3 C3\n", 1)
 assert (refused.returncode, refused.stdout) == (1, "")
 assert "chord 18 (C, number 2 on line 25) can't be reached: it has 31,776" in refused.stderr
 

@@ -3,12 +3,10 @@
 
 Every kind of mistake is tried in every choir, with some chords drawn to come before and after it.
 """
-import os
 import random
-import resource
-import subprocess
 
-from load import CHOIRS, name_of, song
+from hymns import CHOIRS, name_of, song
+from running import run, voice
 
 # Parts, the rule on crossing, and the most chords before the mistake. The plain search takes
 # seconds over that many.
@@ -61,19 +59,6 @@ def mistakes(rng, choir):
         yield rules + 2 * chord("F", {top: "C5"}), chord(symbol, fixed), "no voicing"
 
 
-def run(text):
-    """Returns how the program ended, and its processor time, which other scripts hardly change."""
-    with open("song", "w") as file:
-        file.write(text)
-
-    before = resource.getrusage(resource.RUSAGE_CHILDREN)
-    done = subprocess.run(
-        [os.environ["PROGRAM"], "song"], stdout=subprocess.DEVNULL, stderr=subprocess.PIPE,
-        text=True, timeout=60)
-    after = resource.getrusage(resource.RUSAGE_CHILDREN)
-    return done, after.ru_utime + after.ru_stime - before.ru_utime - before.ru_stime
-
-
 rng = random.Random(1)
 for parts, crossing, most in SONGS:
     heading, *lines = song(parts, most, crossing, True).split("\n\n")
@@ -81,13 +66,13 @@ for parts, crossing, most in SONGS:
     for last, mistake, reason in mistakes(rng, CHOIRS[parts]):
         count = rng.randint(len(lines) // 2, len(lines))
         start = heading + "\n".join(lines[:count]) + "\n" + last
-        voiced, seconds = run(start)
-        assert voiced.returncode == 0, voiced.stderr
+        seconds = voice(start, file="song", keeps_output=False).seconds
         assert seconds < 1, "these chords are too slow to show anything"
 
         for ending in "", "\n".join(lines[count:]), CLUSTER, last + mistake:
             for _ in range(3):
-                refused, naming = run(start + mistake + ending)
+                refused = run(start + mistake + ending, file="song", keeps_output=False)
+                naming = refused.seconds
                 if naming <= TIMES * seconds + SPARE_SECONDS:
                     break
             else:
