@@ -6,6 +6,7 @@
 // also says how many of them each search has to finish.
 import /src/large_search
 import /src/paths { Path, Unsuited }
+import /src/reading
 import /src/search
 import /src/small_search
 import /src/songs { Song }
@@ -155,7 +156,7 @@ fn check(shelf: Shelf, round: Int) -> Bool {
   var finished = Finished {}
   for seed in round * shelf.songs..(round + 1) * shelf.songs {
     text = songbook.song(shelf.style, seed)
-    song = songs.parse(text) catch e { panic("{e.message()}") }
+    song = reading.parse(text) catch e { panic("{e.message()}") }
     compare_all(song, edit finished) catch e {
       Console.print("{text}# {shelf.name}, seed {seed}: the {e.search} search differs")
       return false

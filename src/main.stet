@@ -3,6 +3,7 @@ import io
 import system
 import ./arrangements
 import ./moves
+import ./reading
 import ./report
 import ./search
 import ./songs
@@ -38,14 +39,14 @@ fn complain(failure: Failure, message: Str) -> u8 {
 // A file that's longer than `batch_size` is read about that much at a time, to save memory.
 fn read_song(path: Path?, batch_size: Size = 512 * 1024) -> songs.Song {
   var input = io.reader_or_stdin(path)
-  if (input.size() else 0) <= batch_size { return songs.parse(input.read_all()) }
+  if (input.size() else 0) <= batch_size { return reading.parse(input.read_all()) }
 
   start = input.position()
-  songs.read(visit => {
+  reading.read(visit => {
     _ = input.seek(start)
     var wanted = batch_size
     while input.fill(wanted) >= wanted {
-      if input.buffered().find_last_bytes(songs.joint) is some(at) {
+      if input.buffered().find_last_bytes(reading.joint) is some(at) {
         visit(input.buffered()[..at + 1])
         input.skip(at + 1)
         wanted = batch_size
@@ -63,7 +64,7 @@ fn main() -> u8 {
   song = read_song(options.song?.path()) catch e {
     return match e {
       io.Error(problem) => complain(:bad_song, problem.unquoted())
-      songs.SongError(mistake) => complain(:bad_song, mistake.message())
+      reading.SongError(mistake) => complain(:bad_song, mistake.message())
     }
   }
 

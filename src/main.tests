@@ -72,7 +72,7 @@ test "the highest points are refused for four parts and 200 chords" with scenari
 }
 
 fn read_outcome(path: Path, batch_size: Size) -> Text {
-  song = read_song(path, batch_size) catch songs.SongError(e) { return e.message() }
+  song = read_song(path, batch_size) catch reading.SongError(e) { return e.message() }
   "{song.parts.map(part => part.name)} {song.singers} {song.rules.size} {song.order} {song.lines}"
 }
 

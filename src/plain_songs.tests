@@ -2,8 +2,9 @@
 // keeps every beat by itself.
 import ./chords
 import ./notes { NamedPitch }
+import ./reading { SongError }
 import ./rules { Rule }
-import ./songs { Beat, Descant, Part, Singer, SongError }
+import ./songs { Beat, Descant, Part, Singer }
 
 pub data PlainSong {
   parts: List<Part>,

@@ -4,6 +4,7 @@ import ./chords
 import ./model
 import ./notes { NamedPitch, Note }
 import ./paths { Path }
+import ./reading
 import ./rules { Rule }
 import ./songs { Beat, Song }
 import ./voicings { Voicings }
@@ -17,7 +18,7 @@ pub const satb = """
   """
 
 pub fn song_of(text: Str) -> Song {
-  songs.parse(text) catch e { panic("{e.message()}") }
+  reading.parse(text) catch e { panic("{e.message()}") }
 }
 
 pub fn beats_of(song: Song) -> List<Beat> { song.order.map(kind => song.kinds[kind]) }

@@ -1,7 +1,7 @@
 // Pasting the printed lines back into their song.
 import sim
 import server/scenarios { run_command }
-import /src/songs
+import /src/reading
 import ./runs { duet, evening, evening_voiced, expect_pasted_back, with_tool }
 
 test "the output can be pasted back, to fix every note" with scenarios {
@@ -28,7 +28,7 @@ test "any name can be pasted back, unless it's refused for a control character" 
   heading = "{duet}part {name} C3 C5\n"
   chord =
     "{sim.one_of(["C", "F#m7"])} C{sim.one_of(["#", "b"]).repeat(Sim.below(1 << Sim.below(13)))}"
-  _ = songs.parse("{heading}chords C") catch _ {
+  _ = reading.parse("{heading}chords C") catch _ {
     expect name.char_list()
       .any(c => c.is_unsafe_to_print() and not "\u{61c}\u{200e}\u{200f}".contains("{c}"))
     return

@@ -1,5 +1,5 @@
 // Why sharing drafts and kinds among equal beats never changes a chord or a fixed note.
-part of songs
+part of reading
 
 spec fn are_linked(drafts: [Draft], parts: Int) -> Bool {
   every at, draft in drafts {
