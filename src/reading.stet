@@ -7,9 +7,28 @@ import ./notes { NamedPitch, Pitch }
 import ./rules { Rule }
 import ./songs { Beat, Descant, Line, Part, Singer, Song }
 
+// Why a song was refused.
 pub type SongError = not_text | no_parts | no_chords | on_line(Int, Text)
 
+pub fn SongError.message(self) -> Text {
+  match self {
+    :not_text => "the song isn't UTF-8 text"
+    :no_parts => "there are no parts. Add lines such as 'part Alto G3 D5'"
+    :no_chords => "there are no chords. Add a line such as 'chords F Bb C7 F'"
+    :on_line(line, message) => "line {line}: {message}"
+  }
+}
+
+// What's wrong with a line, from code that only sees its words. The loop that went through the
+// lines knows which one it was, and makes this a `SongError`.
 type Mistake { message: Text }
+
+simd fn count_lines(bytes: [u8]) -> Size { bytes.count(byte => byte == '\n') }
+
+// The number of the line that starts at `at` in some batch of the file.
+fn line_at(text: Str, at: Size, lines_before: Size) -> Size {
+  lines_before + count_lines(text.bytes[..at]) + 1
+}
 
 const keywords: List<Text> = ["part", "chords", "forbid", "charge", "reward", "allow"]
 
@@ -98,9 +117,6 @@ fn choir_of(declared: [Declared]) -> (List<Part>, List<Singer>) {
   (parts, singers)
 }
 
-// A mistake on the line that starts at `at` in some batch of the file.
-data Fault { at: Size, message: Text }
-
 fn add_parts(edit parts: List<Declared>, text: Str, lines_before: Size) {
   var at: Size = 0
   while text[at..].find_bytes("part") is some(found) {
@@ -109,7 +125,7 @@ fn add_parts(edit parts: List<Declared>, text: Str, lines_before: Size) {
     words = words_of(text[start..at])
     if words is not ["part", ..] { continue }
     part = read_part(words, parts, () => line_at(text, start, lines_before)) catch e {
-      fail Fault { at: start, message: e.message }
+      fail SongError.on_line(line_at(text, start, lines_before), e.message)
     }
 
     parts.push(part)
@@ -398,7 +414,8 @@ fn Reader.add_line(edit self, line: [Word]) {
   }
 }
 
-simd fn Reader.read_piece(edit self, text: Str, start: Size, end: Size) {
+// The piece is from `start` to `end` of a batch, which has `lines_before` before it in the file.
+simd fn Reader.read_piece(edit self, text: Str, start: Size, end: Size, lines_before: Size) {
   claim @extends(old self)
 
   @rules.clear()
@@ -409,7 +426,10 @@ simd fn Reader.read_piece(edit self, text: Str, start: Size, end: Size) {
   var line = List<Word>(), at = start
   while at < end {
     next = @lexicon.read_line(text, at, edit line)
-    @add_line(line) catch e { fail Fault { at, message: e.message } }
+    @add_line(line) catch e {
+      fail SongError.on_line(line_at(text, at, lines_before), e.message)
+    }
+
     @line_count += 1
     at = next
   }
@@ -490,8 +510,9 @@ fn Builder.add_batch(edit self, text: Str, least_piece: Size) {
   }
 
   bounds.push(text.size)
+  lines_before = @line_count
   @readers[..bounds.size - 1].parallel_each(
-    (index, edit reader) => reader.read_piece(text, bounds[index], bounds[index + 1])
+    (index, edit reader) => reader.read_piece(text, bounds[index], bounds[index + 1], lines_before)
   )
 
   for index in 0..bounds.size - 1 { @take_in(index) }
@@ -510,7 +531,7 @@ pub fn read<E>(
   each_batch(bytes => {
     text = text_of(bytes, size == 0)
     if mistake is none {
-      add_parts(edit declared, text, line_count) catch e { mistake = e.on_line(text, line_count) }
+      add_parts(edit declared, text, line_count) catch e { mistake = e }
     }
 
     size += bytes.size
@@ -527,7 +548,7 @@ pub fn read<E>(
   song.lines.reserve_exact(size / "chords C".size)
   each_batch(bytes => {
     text = text_of(bytes, song.line_count == 0)
-    song.add_batch(text, least_piece) catch e { fail e.on_line(text, song.line_count) }
+    song.add_batch(text, least_piece)
   })
 
   if song.order.is_empty() { fail SongError.no_chords }
@@ -547,24 +568,4 @@ fn text_of(bytes: [u8], is_first: Bool) -> Str {
   if is_first { text.trim_prefix("\u{feff}") } else { text }
 }
 
-simd fn count_lines(bytes: [u8]) -> Size { bytes.count(byte => byte == '\n') }
-
-// The number of the line that starts at `at` in some batch of the file.
-fn line_at(text: Str, at: Size, lines_before: Size) -> Size {
-  lines_before + count_lines(text.bytes[..at]) + 1
-}
-
-fn Fault.on_line(self, text: Str, lines_before: Size) -> SongError {
-  :on_line(line_at(text, @at, lines_before), @message)
-}
-
 pub fn parse(text: [u8]) -> Song { read(visit => visit(text)) }
-
-pub fn SongError.message(self) -> Text {
-  match self {
-    :not_text => "the song isn't UTF-8 text"
-    :no_parts => "there are no parts. Add lines such as 'part Alto G3 D5'"
-    :no_chords => "there are no chords. Add a line such as 'chords F Bb C7 F'"
-    :on_line(line, message) => "line {line}: {message}"
-  }
-}
