@@ -3,6 +3,7 @@
 // Each part has tolls of its own. So the parts can move one at a time, each by trying a handful of
 // pitches, where whole voicings would have to try every pair.
 import ./bounds { PairTolls, Sources, is_pinned, most_toll }
+import ./fans { Fans }
 import ./grids { Grid }
 import ./halves { Half, Voice, Wide, most_choices, span }
 import ./paths { Unsuited }
@@ -10,117 +11,10 @@ import ./routes { Route, Routes, link_row }
 import ./rows { Row }
 import ./widths { Bound, add_tolls }
 
-// This many of a part's old choices fit in the registers.
-const most_sources = 8
-
-// The tolls to one new choice, each in every lane. They're from up to eight old ones, from the
-// highest down.
-type Fan<B> = [[B; span]; most_sources]
-
-// One part's move, for the rows whose later parts can follow the same `n` of its old choices.
-//
-// A row stands for a deal of the earlier parts to their new choices, and then one of this and the
-// later parts to their old ones. There are `from_size` of the latter, and `starts` says where each
-// old choice's are. After the move, there are `to_size` deals of just the later parts.
-data Pass { starts: [u32; most_sources], from_size: u32, to_size: u32, first: u32, end: u32 }
-
-// With `merges`, the rows already have the best of some other sources.
-inline fn run_pass<B: Bound, n, merges>(
-  pass: Pass,
-  fanouts: [u8],
-  fans: [Fan<B>],
-  from: [[B; span]],
-  edit to: [[B; span]],
-) {
-  var from_at: u32 = 0, to_at: u32 = 0
-  for fanout in fanouts {
-    own_fans = fans[..fanout]
-    for later in pass.first..pass.end {
-      var sources = [[B.barred; span]; n], at = to_at + later
-      for source in 0..n {
-        sources[source] = from[Int(from_at + later) + pass.starts[source]]
-      }
-
-      for fan in own_fans {
-        var best = if merges == 1 { copy to[at] } else { [B.barred; span] }
-        for source in 0..n {
-          for k in 0..span {
-            total = sources[source][k].plus(fan[source][k])
-            best[k] = if source == 0 and merges == 0 { total } else { min(best[k], total) }
-          }
-        }
-
-        to[at] = best
-        at += pass.to_size
-      }
-    }
-
-    from_at += pass.from_size
-    to_at += u32(fanout) * pass.to_size
-  }
-}
-
-// Moves one part, after each deal of the earlier parts in `fanouts`. `fans` has one for each new
-// choice, and as many again for each old choice past the first eight.
-simd fn move_part<B: Bound>(
-  before: Voice,
-  fanouts: [u8],
-  choices: Size,
-  fans: [Fan<B>],
-  from: [[B; span]],
-  edit to: [[B; span]],
-) {
-  count = before.choices.size
-  var starts = [[u32(0); most_sources]; 2], from_size: u32 = 0
-  for at, followers in before.followers {
-    starts[(count - 1 - at) / most_sources][(count - 1 - at) % most_sources] = from_size
-    from_size += u32(followers)
-  }
-
-  // A higher choice can be followed by all that a lower one can, and perhaps more.
-  var first: u32 = 0
-  for lowest, followers in before.followers {
-    end = u32(followers)
-    if end == first { continue }
-
-    pass = Pass {
-      starts: starts[0],
-      from_size,
-      to_size: u32(before.followers[count - 1]),
-      first,
-      end,
-    }
-
-    match count - lowest {
-      1 => run_pass<B, 1, 0>(pass, fanouts, fans, from, edit to)
-      2 => run_pass<B, 2, 0>(pass, fanouts, fans, from, edit to)
-      3 => run_pass<B, 3, 0>(pass, fanouts, fans, from, edit to)
-      4 => run_pass<B, 4, 0>(pass, fanouts, fans, from, edit to)
-      5 => run_pass<B, 5, 0>(pass, fanouts, fans, from, edit to)
-      6 => run_pass<B, 6, 0>(pass, fanouts, fans, from, edit to)
-      7 => run_pass<B, 7, 0>(pass, fanouts, fans, from, edit to)
-      else => run_pass<B, most_sources, 0>(pass, fanouts, fans, from, edit to)
-    }
-
-    for source in most_sources..count - lowest {
-      extra = Pass { ..pass, starts: [starts[1][source - most_sources]; most_sources] }
-      run_pass<B, 1, 1>(
-        extra,
-        fanouts,
-        fans[(source - most_sources + 1) * choices..],
-        from,
-        edit to,
-      )
-    }
-
-    first = end
-  }
-}
-
 // Memory that's used again for each move.
 pub type Scratch<B> {
-  most_rows: Size,                // For each list of rows.
-  fans: List<List<Fan<B>>> = [],  // For each part.
+  most_rows: Size,           // For each list of rows.
+  fans: List<Fans<B>> = [],  // For each part.
   spread: List<[B; span]> = [],
   front: List<[B; span]> = [],
   back: List<[B; span]> = [],
@@ -142,20 +36,14 @@ simd fn widen<B: Bound>(
   route: Route,
   from: Grid,
   to: Grid,
-  edit fans: List<List<Fan<B>>>,
+  edit by_part: List<Fans<B>>,
 ) {
-  fans.grow_to(routes.tolls.by_part.size, [])
-  for part, edit own in fans {
-    (sources, count) = (from.voice(part).choices.size, to.voice(part).choices.size)
-    own.grow_to(count * (1 + max(sources - most_sources, 0)), [[B.barred; span]; most_sources])
-    for choice in 0..count {
-      row = routes.row(route, part, choice)
-      edit fan = own[choice]
-      for at in 0..most_sources { fan[at] = [row[(sources - 1 - at) & 15]; span] }
-      for at in most_sources..sources {
-        own[(at - most_sources + 1) * count + choice][0] = [row[sources - 1 - at]; span]
-      }
-    }
+  by_part.grow_to(routes.tolls.by_part.size, Fans.new<B>())
+  var rows = [[B.barred; most_choices]; most_choices]
+  for part, edit own in by_part {
+    choices = to.voice(part).choices.size
+    for choice in 0..choices { rows[choice] = routes.row(route, part, choice) }
+    own.fill(from.voice(part).choices.size, rows[..choices])
   }
 }
 
@@ -174,37 +62,10 @@ simd fn Link.new<B: Bound>(pair: PairTolls, route: Route, from: Grid, to: Grid) 
   Link { first: pair.first, second: pair.second, rows }
 }
 
-// Adds to a part's fans. `extra` is given each new choice and each old one.
-inline fn add_to_fans<B: Bound>(
-  edit fans: [Fan<B>],
-  before: Voice,
-  after: Voice,
-  most: B,
-  extra: fn(Size, Size) -> [B; span],
-) {
-  (sources, count) = (before.choices.size, after.choices.size)
-  for choice in 0..count {
-    for at in 0..sources {
-      (round, slot) = if at < most_sources { (0, at) } else { (at - most_sources + 1, 0) }
-      more = extra(choice, sources - 1 - at)
-      var sums = fans[round * count + choice][slot]
-      for k in 0..span { sums[k] = add_tolls(sums[k], more[k], most) }
-      fans[round * count + choice][slot] = sums
-    }
-  }
-}
-
 // Adds a link from an upper part to a lower one's fans, whose lanes are one strip of upper deals.
-simd fn Link.add_across<B: Bound>(
-  self,
-  from: Grid,
-  to: Grid,
-  strip: Size,
-  most: B,
-  edit fans: [Fan<B>],
-) {
+simd fn Link.add_across<B: Bound>(self, to: Grid, strip: Size, most: B, edit fans: Fans<B>) {
   (picks, after) = (to.upper.strip(strip)[@first], to.voice(@second))
-  add_to_fans(edit fans, from.voice(@second), after, most, (choice, source) => {
+  fans.add(most, (choice, source) => {
     var by_pick = [B.barred; most_choices], tolls = [B.barred; span]
     for pick in 0..to.voice(@first).choices.size {
       by_pick[pick] = @rows[pick * after.choices.size + choice][source]
@@ -222,12 +83,12 @@ simd fn move_linked<B: Bound>(
   deals: [Row],
   links: [Link<B>],
   most: B,
-  fans: [Fan<B>],
+  fans: Fans<B>,
   from: [[B; span]],
   edit to: [[B; span]],
 ) {
   (from_size, to_size) = (before.followers.sum(), before.followers[before.choices.size - 1])
-  var own = fans.list(), done = 0
+  var own = copy fans, done = 0
   for deal, picks in deals {
     var extras = [[B.of(0); most_choices]; most_choices]
     for link in links {
@@ -238,16 +99,10 @@ simd fn move_linked<B: Bound>(
       }
     }
 
-    own.copy_from(fans)
-    add_to_fans(edit own, before, after, most, (choice, source) => [extras[choice][source]; span])
-    move_part(
-      before,
-      after.fanouts[deal..deal + 1],
-      after.choices.size,
-      own,
-      from[deal * from_size..],
-      edit to[done * to_size..],
-    )
+    own.restore(fans)
+    own.add(most, (choice, source) => [extras[choice][source]; span])
+    fanout = after.fanouts[deal..deal + 1]
+    own.move_part(before, fanout, from[deal * from_size..], edit to[done * to_size..])
     done += after.fanouts[deal]
   }
 }
@@ -257,7 +112,7 @@ simd fn move_linked<B: Bound>(
 fn move_half<B: Bound>(
   before: Half,
   after: Half,
-  fans: [List<Fan<B>>],
+  fans: [Fans<B>],
   links: [Link<B>],
   most: B,
   from: [[B; span]],
@@ -275,7 +130,7 @@ fn move_half<B: Bound>(
     start = if has_moved { front[..] } else { from }
     own = links.filter(link => link.second == part and link.first >= before.first_part)
     if own.is_empty() {
-      move_part(voice, next.fanouts, next.choices.size, fans[part], start, edit back)
+      fans[part].move_part(voice, next.fanouts, start, edit back)
     } else {
       move_linked(voice, next, after.deals_before(index), own, most, fans[part], start, edit back)
     }
@@ -390,7 +245,7 @@ fn carry_along<B: Bound>(
     if group > 0 and not links.is_empty() { widen(routes, route, from, to, edit scratch.fans) }
     for link in links {
       if link.first < split <= link.second {
-        link.add_across(from, to, group, below, edit scratch.fans[link.second])
+        link.add_across(to, group, below, edit scratch.fans[link.second])
       }
     }
 
