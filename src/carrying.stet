@@ -11,39 +11,36 @@ import ./routes { Route, Routes, link_row }
 import ./rows { Row }
 import ./widths { Bound, add_tolls }
 
-// Memory that's used again for each move.
-pub type Scratch<B> {
-  most_rows: Size,           // For each list of rows.
-  fans: List<Fans<B>> = [],  // For each part.
-  spread: List<[B; span]> = [],
-  front: List<[B; span]> = [],
-  back: List<[B; span]> = [],
-  turned: List<[B; span]> = [],
-}
-
-pub fn Scratch.new<B>(most_rows: Size) -> Scratch<B> { Scratch<B> { most_rows } }
+// Rows of bounds that are used again for each move.
+type Buffer<B> { most_rows: Size, rows: List<[B; span]> = [] }
 
 // Partway through a move, some parts have their new choices and the others their old ones. That can
 // take far more rows than either grid, if the two chords have different parts open.
-fn make_room<B: Bound>(edit some_rows: List<[B; span]>, count: Size, most_rows: Size) {
-  if count > most_rows { fail Unsuited {} }
-  some_rows.grow_to(count, [B.barred; span])
+fn Buffer.make_room<B: Bound>(edit self, count: Size) {
+  if count > @most_rows { fail Unsuited {} }
+  @rows.grow_to(count, [B.barred; span])
 }
 
-// Sets each part's fans to its own tolls.
-simd fn widen<B: Bound>(
-  routes: Routes<B>,
-  route: Route,
-  from: Grid,
-  to: Grid,
-  edit by_part: List<Fans<B>>,
-) {
-  by_part.grow_to(routes.tolls.by_part.size, Fans.new<B>())
-  var rows = [[B.barred; most_choices]; most_choices]
-  for part, edit own in by_part {
-    choices = to.voice(part).choices.size
-    for choice in 0..choices { rows[choice] = routes.row(route, part, choice) }
-    own.fill(from.voice(part).choices.size, rows[..choices])
+// Each part moves from the front rows to the back ones, and then the two change places.
+type Relay<B> { front: Buffer<B>, back: Buffer<B> }
+
+// Memory that's used again for each move.
+pub type Scratch<B> {
+  fans: List<Fans<B>>,  // For each part.
+  relay: Relay<B>,
+  spread: Buffer<B>,  // One strip's bounds, with a row for each upper deal that was dealt.
+  turned: Buffer<B>,  // The bounds once the upper parts have moved, with a row for each lower deal.
+  tile: [[B; span]; span],  // One square of bounds, as it's turned.
+}
+
+pub fn Scratch.new<B: Bound>(most_rows: Size) -> Scratch<B> {
+  empty = Buffer<B> { most_rows }
+  Scratch {
+    fans: [],
+    relay: Relay { front: empty, back: empty },
+    spread: empty,
+    turned: empty,
+    tile: [[B.barred; span]; span],
   }
 }
 
@@ -107,39 +104,38 @@ simd fn move_linked<B: Bound>(
   }
 }
 
-// Moves each part of one half in turn. `from` has a row for each of its old deals, and `front` ends
-// up with one for each of its new ones.
-fn move_half<B: Bound>(
-  before: Half,
-  after: Half,
-  fans: [Fans<B>],
-  links: [Link<B>],
-  most: B,
-  from: [[B; span]],
-  edit front: List<[B; span]>,
-  edit back: List<[B; span]>,
-  most_rows: Size,
-) {
+// One half's share of a move, along one route.
+data Leg<B> {
+  before: read Half,
+  after: read Half,
+  links: List<Link<B>>,  // Those whose second part is in this half.
+  most: B,               // The highest toll for one of its parts.
+}
+
+// Moves each part in turn. `from` has a row for each of the half's old deals, and the relay's front
+// ends up with one for each of its new ones.
+fn Leg.move_parts<B: Bound>(self, by_part: [Fans<B>], from: [[B; span]], edit relay: Relay<B>) {
   var has_moved = false
-  for index, voice in before.voices {
-    (next, part) = (after.voices[index], before.first_part + index)
+  for index, voice in @before.voices {
+    (next, part) = (@after.voices[index], @before.first_part + index)
     if is_pinned(voice, next) { continue }
 
-    deals = after.voices.get(index + 1)?.fanouts.size else after.dealt_count
-    make_room(edit back, deals * voice.followers[voice.choices.size - 1], most_rows)
-    start = if has_moved { front[..] } else { from }
-    own = links.filter(link => link.second == part and link.first >= before.first_part)
+    deals = @after.voices.get(index + 1)?.fanouts.size else @after.dealt_count
+    relay.back.make_room(deals * voice.followers[voice.choices.size - 1])
+    start = if has_moved { relay.front.rows[..] } else { from }
+    own = @links.filter(link => link.second == part and link.first >= @before.first_part)
     if own.is_empty() {
-      fans[part].move_part(voice, next.fanouts, start, edit back)
+      by_part[part].move_part(voice, next.fanouts, start, edit relay.back.rows)
     } else {
-      move_linked(voice, next, after.deals_before(index), own, most, fans[part], start, edit back)
+      earlier = @after.deals_before(index)
+      move_linked(voice, next, earlier, own, @most, by_part[part], start, edit relay.back.rows)
     }
 
-    swap(edit front, edit back)
+    swap(edit relay.front.rows, edit relay.back.rows)
     has_moved = true
   }
 
-  if not has_moved { front = from.list() }
+  if not has_moved { relay.front.rows = from.list() }
 }
 
 simd fn bar<B: Bound>(edit some_rows: [[B; span]]) {
@@ -189,84 +185,86 @@ simd fn arrive<B: Bound>(moved: [[B; span]], prices: [Wide], floor: B, edit boun
   }
 }
 
-// Lowers `next` to the bounds along one route.
-fn carry_along<B: Bound>(
-  route: Route,
-  from: Grid,
-  bounds: [[B; span]],
-  floor: B,
-  routes: Routes<B>,
-  to: Grid,
-  edit scratch: Scratch<B>,
-  edit next: [[B; span]],
-) {
-  (most_rows, split) = (scratch.most_rows, from.lower.first_part)
-  (above, below) = (most_toll<B>(from.upper, to.upper), most_toll<B>(from.lower, to.lower))
-  links = routes.links.map(pair => Link.new<B>(pair, route, from, to))
-  var tile = [[B.barred; span]; span]
+// A move between two grids, along one of its routes.
+data Trip<B> { from: read Grid, to: read Grid, routes: read Routes<B>, route: Route }
 
-  // The upper parts move in each strip. The result is turned, so that each row is a lower deal.
-  widen(routes, route, from, to, edit scratch.fans)
-  turned_size = from.lower.dealt_count
-  needed = to.upper.strip_count() * turned_size
-  make_room(edit scratch.turned, needed, most_rows)
-  if from.lower.count() < turned_size { bar(edit scratch.turned[..needed]) }
-  for strip in 0..from.lower.strip_count() {
-    kept = bounds.chunk(strip, from.upper.count())
-    is_whole = kept.size == from.upper.dealt_count
-    if not is_whole {
-      make_room(edit scratch.spread, from.upper.dealt_count, most_rows)
-      bar(edit scratch.spread[..from.upper.dealt_count])
-      scatter(kept, from.upper.positions[..kept.size], edit scratch.spread)
-    }
-
-    start = if is_whole { kept } else { scratch.spread[..] }
-    move_half(
-      from.upper,
-      to.upper,
-      scratch.fans,
-      links,
-      above,
-      start,
-      edit scratch.front,
-      edit scratch.back,
-      most_rows,
-    )
-
-    columns = from.lower.positions[..from.lower.count()].chunk_up_to(strip, span)
-    for group in 0..to.upper.strip_count() {
-      B.transpose(scratch.front, to.upper.positions.chunk(group, span), columns.size, edit tile)
-      scatter(tile, columns, edit scratch.turned.chunk(group, turned_size))
+fn Trip.leg<B: Bound>(self, before: Half, after: Half) -> Leg<B> {
+  var links = List<Link<B>>()
+  for pair in @routes.links {
+    if before.first_part <= pair.second < before.first_part + before.voices.size {
+      links.push(Link.new<B>(pair, @route, @from, @to))
     }
   }
 
-  // Then the lower parts move, and the result is turned back.
-  for group in 0..to.upper.strip_count() {
-    if group > 0 and not links.is_empty() { widen(routes, route, from, to, edit scratch.fans) }
-    for link in links {
-      if link.first < split <= link.second {
-        link.add_across(to, group, below, edit scratch.fans[link.second])
+  Leg { before, after, links, most: most_toll<B>(before, after) }
+}
+
+// Sets the fans of each part that moves in a leg to its own tolls.
+simd fn Trip.widen<B: Bound>(self, leg: Leg<B>, edit by_part: [Fans<B>]) {
+  var rows = [[B.barred; most_choices]; most_choices]
+  for index, voice in leg.before.voices {
+    (next, part) = (leg.after.voices[index], leg.before.first_part + index)
+    if is_pinned(voice, next) { continue }
+    for choice in 0..next.choices.size { rows[choice] = @routes.row(@route, part, choice) }
+    by_part[part].fill(voice.choices.size, rows[..next.choices.size])
+  }
+}
+
+// Puts back the deals of a half that were compacted away, as barred rows.
+fn spread_out<B: Bound>(half: Half, kept: [[B; span]], edit spread: Buffer<B>) {
+  spread.make_room(half.dealt_count)
+  bar(edit spread.rows[..half.dealt_count])
+  scatter(kept, half.positions[..kept.size], edit spread.rows)
+}
+
+// Moves the upper parts in each strip of `bounds`, and leaves the result in `scratch.turned`.
+fn Trip.move_upper<B: Bound>(self, bounds: [[B; span]], edit scratch: Scratch<B>) {
+  (leg, lower) = (@leg(@from.upper, @to.upper), @from.lower)
+  @widen(leg, edit scratch.fans)
+
+  needed = leg.after.strip_count() * lower.dealt_count
+  scratch.turned.make_room(needed)
+  if lower.count() < lower.dealt_count { bar(edit scratch.turned.rows[..needed]) }
+
+  for strip in 0..lower.strip_count() {
+    kept = bounds.chunk(strip, leg.before.count())
+    is_whole = kept.size == leg.before.dealt_count
+    if not is_whole { spread_out(leg.before, kept, edit scratch.spread) }
+    start = if is_whole { kept } else { scratch.spread.rows[..] }
+    leg.move_parts(scratch.fans, start, edit scratch.relay)
+
+    columns = lower.positions[..lower.count()].chunk_up_to(strip, span)
+    for group in 0..leg.after.strip_count() {
+      chosen = leg.after.positions.chunk(group, span)
+      B.transpose(scratch.relay.front.rows, chosen, columns.size, edit scratch.tile)
+      scatter(scratch.tile, columns, edit scratch.turned.rows.chunk(group, lower.dealt_count))
+    }
+  }
+}
+
+// Moves the lower parts in each group of 64 upper deals, turns the result back, and keeps it in
+// `next` wherever it's less than another route's.
+fn Trip.move_lower<B: Bound>(self, floor: B, edit scratch: Scratch<B>, edit next: [[B; span]]) {
+  (leg, upper) = (@leg(@from.lower, @to.lower), @to.upper)
+  for group in 0..upper.strip_count() {
+    // What a link from an upper part adds to the fans is only right for one group.
+    if group == 0 or not leg.links.is_empty() { @widen(leg, edit scratch.fans) }
+    for link in leg.links {
+      if link.first < leg.before.first_part {
+        link.add_across(@to, group, leg.most, edit scratch.fans[link.second])
       }
     }
 
-    start = scratch.turned.chunk(group, turned_size)
-    move_half(
-      from.lower,
-      to.lower,
-      scratch.fans,
-      links,
-      below,
-      start,
-      edit scratch.front,
-      edit scratch.back,
-      most_rows,
-    )
+    start = scratch.turned.rows.chunk(group, leg.before.dealt_count)
+    leg.move_parts(scratch.fans, start, edit scratch.relay)
 
-    count = min(span, to.upper.count() - group * span)
-    for strip in 0..to.lower.strip_count() {
-      B.transpose(scratch.front, to.lower.positions.chunk(strip, span), count, edit tile)
-      first = strip * to.upper.count() + group * span
-      arrive(tile[..count], to.prices[first..first + count], floor, edit next[first..first + count])
+    count = min(span, upper.count() - group * span)
+    for strip in 0..leg.after.strip_count() {
+      chosen = leg.after.positions.chunk(strip, span)
+      B.transpose(scratch.relay.front.rows, chosen, count, edit scratch.tile)
+      first = strip * upper.count() + group * span
+      end = first + count
+      arrive(scratch.tile[..count], @to.prices[first..end], floor, edit next[first..end])
     }
   }
 }
@@ -282,8 +280,11 @@ pub fn carry<B: Bound>(
   edit scratch: Scratch<B>,
 ) -> List<[B; span]> {
   var next = List.filled(to.prices.size, [B.barred; span])
+  scratch.fans.grow_to(routes.tolls.by_part.size, Fans.new<B>())
   for route in routes.all {
-    carry_along(route, from, bounds, floor, routes, to, edit scratch, edit next)
+    trip = Trip { from, to, routes, route }
+    trip.move_upper(bounds, edit scratch)
+    trip.move_lower(floor, edit scratch, edit next)
   }
 
   next

@@ -126,14 +126,15 @@ pub simd fn Fans.move_part<B: Bound>(
     from_size += u32(followers)
   }
 
+  (fans, to_size) = (@round(0), u32(before.followers[@sources - 1]))
+
   // A higher choice can be followed by all that a lower one can, and perhaps more.
   var first: u32 = 0
   for lowest, followers in before.followers {
     end = u32(followers)
     if end == first { continue }
 
-    to_size = u32(before.followers[@sources - 1])
-    (pass, fans) = (Pass { starts: starts[0], from_size, to_size, first, end }, @round(0))
+    pass = Pass { starts: starts[0], from_size, to_size, first, end }
     match @sources - lowest {
       1 => run_pass<B, 1, 0>(pass, fanouts, fans, from, edit to)
       2 => run_pass<B, 2, 0>(pass, fanouts, fans, from, edit to)
