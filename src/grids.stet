@@ -4,7 +4,7 @@
 // A grid's bytes are stored in strips of 64 columns: each row of the first strip, then each row of
 // the second, and so on. A cell is a position in that order.
 import masks
-import ./dealing { Demand, Leeway }
+import ./dealing { Demand, Doubling, Leeway }
 import ./halves { Half, Voice, Wide, most_choices, span }
 import ./networks { Network }
 import ./paths { Unsuited }
@@ -160,13 +160,15 @@ fn tariffs_of(song: Song) -> List<Tariff> {
 
 // What the lanes of one strip have to say for themselves, whatever they're paired with.
 data Summary {
-  crossings: Wide,
-  classes: [Wide; 2],  // A bit for each of the demand's classes that's sung: eight, and the rest.
-  joined: Wide,  // 1 if one of the doubling's joiners is in unison with the lowest fixed note.
+  crossings: Wide = [0; span],
+  // A bit for each of the demand's classes that's sung: eight, and the rest.
+  classes: [Wide; 2] = [[0; span]; 2],
+  // 1 if one of the doubling's joiners is in unison with the lowest fixed note.
+  joined: Wide = [0; span],
 }
 
 inline fn summary_of(strip: [Wide], first_part: Size, demand: Demand) -> Summary {
-  var summary = Summary { crossings: [0; span], classes: [[0; span]; 2], joined: [0; span] }
+  var summary = Summary {}
   for part, pitches in strip {
     if part > 0 {
       above = strip[part - 1]
@@ -228,89 +230,169 @@ inline fn lanes_with(needed: [u8; 2], upper: Summary, lane: Size, lower: Summary
   masks.bitmask_x64(k => (first & ~lower.classes[0][k]) | (rest & ~lower.classes[1][k]) == 0)
 }
 
+// The pitches of 64 of a half's deals, for each of its parts.
+data Strip { pitches: List<Wide>, summary: Summary }
+
+inline fn Strip.read(edit self, half: Half, strip: Size, demand: Demand) {
+  half.read_strip(strip, edit @pitches)
+  @summary = summary_of(@pitches, half.first_part, demand)
+}
+
+// The lanes that differ from the one before in more than their last part.
+inline fn Strip.run_starts(self) -> u64 {
+  var starts: u64 = 1
+  for pitches in @pitches[..@pitches.size - 1] {
+    starts |= masks.bitmask_x64(k => pitches[k] != pitches[max(k, 1) - 1])
+  }
+
+  starts
+}
+
+// The crossings in one row of a strip of the grid, which has the voicings that one lane of `upper`
+// makes with each lane of `lower`. The functions below take a row in the same way.
+inline fn count_crossings(upper: Strip, lane: Size, lower: Strip) -> Wide {
+  (last, above) = (upper.pitches[upper.pitches.size - 1][lane], upper.summary.crossings[lane])
+  var crossings = copy lower.summary.crossings
+  first = lower.pitches[0]
+  for k in 0..span {
+    crossings[k] = crossings[k].saturating_add(above).saturating_add(u8(first[k] > last))
+  }
+
+  crossings
+}
+
+// Rows come in runs that only differ in the last upper part. So the others are sorted once for each
+// run, and one more layer of comparators puts that part in its place.
+data Sorter {
+  others: List<Wide>,
+  sorted: List<Wide>,     // The latest row's pitches, from the lowest up.
+  is_stale: Bool = true,  // Whether a run has started since `others` were sorted.
+}
+
+fn Sorter.new(parts: Size) -> Sorter {
+  Sorter { others: List.filled(parts - 1, [0; span]), sorted: List.filled(parts, [0; span]) }
+}
+
+inline fn Sorter.sort(edit self, network: Network, upper: Strip, lane: Size, lower: Strip) {
+  (last, below) = (upper.pitches.size - 1, lower.pitches.size)
+  if @is_stale {
+    @others[..below].copy_from(lower.pitches)
+    for part, pitches in upper.pitches[..last] { @others[below + part] = [pitches[lane]; span] }
+    network.sort(edit @others)
+    @is_stale = false
+  }
+
+  networks.insert([upper.pitches[last][lane]; span], @others, edit @sorted)
+}
+
+// 1 in each lane where an open part doubles the required bass, as the lowest note.
+inline fn count_doubled_bass(
+  doubling: Doubling,
+  upper: Summary,
+  lane: Size,
+  lower: Summary,
+  lowest: Wide,
+) -> Wide {
+  (joined, classes) = (upper.joined[lane], classes_of(lowest))
+  var counts = [u8(0); span]
+  for k in 0..span {
+    is_doubled = (lowest[k] < doubling.floor) | ((lower.joined[k] | joined) != 0)
+    counts[k] = u8(is_doubled & (classes[k] == doubling.class))
+  }
+
+  counts
+}
+
 // What's the same all over one grid.
 data Pricing {
   demand: Demand,
-  tariffs: [Tariff],
+  needed: [u8; 2]?,  // The bits of the demand's leeway, if it has any.
+  tariffs: List<Tariff>,
   network: Network,  // For all parts but one.
   bass: u8?,         // The class after the slash.
   root: u8?,         // The root's, if there's no slash.
 }
 
-// Sorts and prices the voicings that each upper deal makes with one strip of lower ones.
+fn Pricing.new(song: Song, beat: Beat, demand: Demand) -> Pricing {
+  bass = beat.chord.bass?.class()
+  Pricing {
+    needed: demand.leeway.map(leeway => bits_of(leeway, demand)),
+    demand,
+    tariffs: tariffs_of(song),
+    network: Network.new(song.parts.size - 1),
+    bass,
+    root: if bass is none { beat.chord.root().class() } else { none },
+  }
+}
+
+// The lanes that sing enough of the chord's notes to be candidates.
+inline fn Pricing.full_lanes(
+  self,
+  upper: Summary,
+  lane: Size,
+  lower: Summary,
+  lowest: Wide,
+) -> u64 {
+  var sung = count_sung(upper, lane, lower)
+  if @demand.doubling is some(doubling) {
+    doubled = count_doubled_bass(doubling, upper, lane, lower, lowest)
+    for k in 0..span { sung[k] = sung[k] +% doubled[k] }
+  }
+
+  full = masks.bitmask_x64(k => sung[k] >= @demand.at_least)
+  if @needed is some(bits) { full | lanes_with(bits, upper, lane, lower) } else { full }
+}
+
+// The lanes whose lowest note is the one after the slash, if the chord has one.
+inline fn Pricing.lanes_on_bass(self, lowest: Wide) -> u64 {
+  bass = @bass else return u64.max_value()
+  classes = classes_of(lowest)
+  masks.bitmask_x64(k => classes[k] == bass)
+}
+
+// What the rules on spacing charge each lane. It's barred if they forbid it, or it's no candidate.
+inline fn Pricing.charge(self, candidates: u64, crossings: Wide, sorted: [Wide]) -> Wide {
+  var keep = candidates, total = [u8(0); span]
+  for tariff in @tariffs {
+    counts = count(tariff.spacing, @root, crossings, sorted)
+    if tariff.is_forbidden {
+      keep &= masks.bitmask_x64(k => counts[k] == 0)
+    } else {
+      for k in 0..span { total[k] = total[k].saturating_add(tariff.charge(counts[k])) }
+    }
+  }
+
+  for k in 0..span {
+    total[k] = if (keep >> k) & 1 == 1 { min(total[k], cap) } else { barred }
+  }
+
+  total
+}
+
+// Prices each row of one strip of the grid. `prices` start out barred.
 simd fn Pricing.price_strip(self, upper: Half, lower: Half, strip: Size, edit prices: [Wide]) {
-  var below = List<Wide>(), upper_strip = List<Wide>()
-  lower.read_strip(strip, edit below)
-  (above, own, used) =
-    (upper.voices.size, summary_of(below, lower.first_part, @demand), lower.used_lanes(strip))
+  var above = Strip { pitches: [], summary: Summary {} }, below = copy above
+  var sorter = Sorter.new(upper.voices.size + lower.voices.size)
+  below.read(lower, strip, @demand)
+  used = lower.used_lanes(strip)
 
-  // Rows come in runs that only differ in the last upper part. So the others are sorted once for
-  // each run, and one more layer of comparators puts that part in its place.
-  var sorted = List.filled(above + below.size, [u8(0); span]), others = copy sorted[1..]
-  var other = own, run_starts: u64 = 0, is_stale = true
-  needed = @demand.leeway.map(leeway => bits_of(leeway, @demand))
+  for group in 0..upper.strip_count() {
+    above.read(upper, group, @demand)
+    run_starts = above.run_starts()
+    for lane, edit row in prices.chunk_up_to(group, span) {
+      if (run_starts >> lane) & 1 == 1 { sorter.is_stale = true }
 
-  for row, edit row_prices in prices {
-    lane = row % span
-    if lane == 0 {
-      upper.read_strip(row / span, edit upper_strip)
-      other = summary_of(upper_strip, upper.first_part, @demand)
-      run_starts = 1
-      for pitches in upper_strip[..above - 1] {
-        run_starts |= masks.bitmask_x64(k => pitches[k] != pitches[max(k, 1) - 1])
-      }
+      // If crossing is forbidden, many rows are ruled out before they're sorted.
+      crossings = count_crossings(above, lane, below)
+      var keep = used
+      if @demand.in_order { keep &= masks.bitmask_x64(k => crossings[k] == 0) }
+      if keep == 0 { continue }
+
+      sorter.sort(@network, above, lane, below)
+      lowest = sorter.sorted[0]
+      keep &= @full_lanes(above.summary, lane, below.summary, lowest) & @lanes_on_bass(lowest)
+      row = @charge(keep, crossings, sorter.sorted)
     }
-
-    var crossings = copy own.crossings, keep = used
-    (join, more) = (upper_strip[above - 1][lane], other.crossings[lane])
-    for k in 0..span {
-      crossings[k] = crossings[k].saturating_add(more).saturating_add(u8(below[0][k] > join))
-    }
-
-    if (run_starts >> lane) & 1 == 1 { is_stale = true }
-    if @demand.in_order { keep &= masks.bitmask_x64(k => crossings[k] == 0) }
-    if keep == 0 { continue }
-
-    if is_stale {
-      others[..below.size].copy_from(below)
-      for part, pitches in upper_strip[..above - 1] {
-        others[below.size + part] = [pitches[lane]; span]
-      }
-
-      @network.sort(edit others)
-      is_stale = false
-    }
-
-    networks.insert([join; span], others, edit sorted)
-
-    (lowest, lowest_class) = (sorted[0], classes_of(sorted[0]))
-    var sung = count_sung(other, lane, own), total = [u8(0); span]
-    if @demand.doubling is some(doubling) {
-      joined = other.joined[lane]
-      for k in 0..span {
-        is_doubled = (lowest[k] < doubling.floor) | ((own.joined[k] | joined) != 0)
-        sung[k] = sung[k] +% u8(is_doubled & (lowest_class[k] == doubling.class))
-      }
-    }
-
-    var full = masks.bitmask_x64(k => sung[k] >= @demand.at_least)
-    if needed is some(bits) { full |= lanes_with(bits, other, lane, own) }
-    keep &= full
-    if @bass is some(class) { keep &= masks.bitmask_x64(k => lowest_class[k] == class) }
-    for tariff in @tariffs {
-      counts = count(tariff.spacing, @root, crossings, sorted)
-      if tariff.is_forbidden {
-        keep &= masks.bitmask_x64(k => counts[k] == 0)
-      } else {
-        for k in 0..span { total[k] = total[k].saturating_add(tariff.charge(counts[k])) }
-      }
-    }
-
-    for k in 0..span {
-      total[k] = if (keep >> k) & 1 == 1 { min(total[k], cap) } else { barred }
-    }
-
-    row_prices = total
   }
 }
 
@@ -353,16 +435,8 @@ simd fn Grid.used(self) -> (List<Bool>, List<Bool>, Size) {
 pub fn Grid.new(song: Song, beat: Beat, split: Size) -> Grid {
   require 0 < split < song.parts.size
 
-  (choices, unsung, tariffs) = (choices_of(song, beat), dealing.unsung(beat), tariffs_of(song))
-  bass = beat.chord.bass?.class()
-  pricing = Pricing {
-    demand: dealing.final_demand(song, beat, unsung),
-    tariffs,
-    network: Network.new(song.parts.size - 1),
-    bass,
-    root: if bass is none { beat.chord.root().class() } else { none },
-  }
-
+  (choices, unsung) = (choices_of(song, beat), dealing.unsung(beat))
+  pricing = Pricing.new(song, beat, dealing.final_demand(song, beat, unsung))
   upper = Half.new(0, choices[..split], pricing.demand.in_order)
   lower = Half.new(split, choices[split..], pricing.demand.in_order)
   var grid = Grid { prices: pricing.price(upper, lower), upper, lower }
