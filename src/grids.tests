@@ -1,5 +1,6 @@
 import sim
 import ./samples { listed, song_of }
+import ./spacing
 
 // The voicings that aren't barred, in order of rows and then columns, with their prices.
 fn open_cells(grid: Grid) -> List<(List<Int>, Int)> {
