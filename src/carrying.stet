@@ -2,13 +2,13 @@
 //
 // Each part has tolls of its own. So the parts can move one at a time, each by trying a handful of
 // pitches, where whole voicings would have to try every pair.
-import ./bounds { PairTolls, Sources, is_pinned, most_toll }
 import ./fans { Fans }
 import ./grids { Grid }
 import ./halves { Half, Voice, Wide, most_choices, span }
 import ./paths { Unsuited }
 import ./routes { Route, Routes, link_row }
 import ./rows { Row }
+import ./tolls { PairTolls, Sources, is_pinned, most_toll }
 import ./widths { Bound, add_tolls }
 
 // Rows of bounds that are used again for each move.

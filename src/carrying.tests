@@ -1,11 +1,11 @@
 import random
 import sim
-import ./bounds { Toller }
 import ./grids { barred }
 import ./moves { Moves }
 import ./routes { Rewards }
 import ./samples { satb, song_of }
 import ./songs { Song }
+import ./tolls { Toller }
 
 fn open_cells<B: Bound>(bounds: [[B; span]]) -> List<Size> {
   List

@@ -1,7 +1,7 @@
 // Moves one of a large choir's parts, from each of its old choices to each of its new ones. An old
 // choice is called a source.
-import ./bounds { Sources }
 import ./halves { Voice, most_choices, span }
+import ./tolls { Sources }
 import ./widths { Bound, add_tolls }
 
 // This many sources fit in the registers.

@@ -4,13 +4,13 @@
 // This module makes the grids, if budgets.stet has room for them. tries.stet then runs the search.
 import cores
 import parallel
-import ./bounds { Toller }
 import ./budgets { GridSize, Room, usual_budget }
 import ./grids { Grid }
 import ./judges { Judge }
 import ./moves { Moves }
 import ./paths { Path, Unsuited }
 import ./songs { Beat, Song }
+import ./tolls { Toller }
 import ./tries
 import ./windows { Setup }
 

@@ -1,9 +1,9 @@
 // One beat of a large choir's search: a bound on the cost of reaching each cell of its grid.
 import masks
-import ./bounds { Sources }
 import ./grids { Grid }
 import ./halves { Half, span }
 import ./routes { Routes }
+import ./tolls { Sources }
 import ./widths { Bound }
 
 // What's known about a cell whose bound has been shown to be its true cost.

@@ -1,9 +1,9 @@
 import random
-import ./bounds { Toller }
 import ./grids { barred }
 import ./halves { Wide }
 import ./moves { Moves }
 import ./samples { satb, song_of }
+import ./tolls { Toller }
 
 data Scene { grid: Grid, layer: Layer<u8>, spots: List<Spot> }
 

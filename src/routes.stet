@@ -4,11 +4,11 @@
 // new pitch is known. If the pair is linked, the second pays the least that their parallels could
 // cost, wherever the first came from. To make that exact, the first is watched: the move is split
 // into routes, one for each pitch that it could come from.
-import ./bounds { PairTolls, Sources, Toller, Tolls }
 import ./grids { Grid }
 import ./halves { most_choices }
 import ./paths { Unsuited }
 import ./rows { Row, lanes }
+import ./tolls { PairTolls, Sources, Toller, Tolls, narrow, narrow_row }
 import ./widths { Bound }
 
 // For each part, the pick that it moves from, or `anywhere`.
@@ -59,7 +59,7 @@ pub fn Routes.new<B: Bound>(toller: Toller, from: Grid, to: Grid, rewards: Rewar
   all = all_watched
     else routes_for(links.filter(pair => pair.is_forbidden), from, most_routes)
     else fail Unsuited {}
-  Routes { tolls: bounds.narrow<B>(toller.tolls(from, to), from, to), links, all }
+  Routes { tolls: narrow<B>(toller.tolls(from, to), from, to), links, all }
 }
 
 // For the first beat, which has no move into it.
@@ -94,7 +94,7 @@ pub inline fn link_row<B: Bound>(
     to.voice(pair.second).choices[second_choice],
   )
 
-  bounds.narrow_row(tolls, B.cap)
+  narrow_row(tolls, B.cap)
 }
 
 // Each part's tolls to the voicing that has these picks.

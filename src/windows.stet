@@ -5,7 +5,6 @@
 // cell is settled before the next layer is made, so no bound falls far behind. That usually means
 // looking at about ten cells for each beat, however many it has. allowances.stet limits the rest.
 import ./allowances { Allowance, Strained }
-import ./bounds { Toller }
 import ./carrying { Scratch }
 import ./grids { Grid }
 import ./halves { span }
@@ -16,6 +15,7 @@ import ./paths { Unsuited }
 import ./routes { Routes }
 import ./rows { lanes }
 import ./ties
+import ./tolls { Toller }
 import ./tries { Effort }
 import ./widths { Bound }
 

@@ -1,5 +1,5 @@
 // Why a move's tolls never come to more than it costs.
-part of bounds
+part of tolls
 
 spec fn LeapTolls.undercuts(self, rule: Leaps, scale: Int) -> Bool {
   @longest == rule.longest and every size in 0..32 { @by_size[size] * scale <= rule.scores[size] }

@@ -3,7 +3,7 @@
 // A leap's cost depends on one part alone, and so does that of a parallel with a fixed note. What's
 // left out is the charges for parallels between open parts, so these tolls are a bound, but they're
 // nearly always the true cost. routes.stet adds the parallels that can't be left out.
-part proofs/bounds
+part proofs/tolls
 
 import ./grids { Grid }
 import ./halves { Half, Voice, most_choices }
