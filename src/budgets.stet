@@ -1,11 +1,11 @@
 // Fits a large choir's search into its memory: how large its grids would be, and how many layers
 // there's then room for. Sizes are floats, since a grid that's refused may be too large for an Int.
 import parallel
+import ./bounds { Bound }
 import ./dealing
 import ./halves { span }
 import ./sections { Pace, stride }
 import ./songs { Song }
-import ./widths { Bound }
 
 // Grids and windows may take about this many bytes, and one move's scratch space as much again.
 // Past that, the plain search is the smaller by far.

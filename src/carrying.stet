@@ -2,6 +2,7 @@
 //
 // Each part has tolls of its own. So the parts can move one at a time, each by trying a handful of
 // pitches, where whole voicings would have to try every pair.
+import ./bounds { Bound, add_tolls }
 import ./fans { Fans }
 import ./grids { Grid }
 import ./halves { Half, Voice, Wide, most_choices, span }
@@ -9,7 +10,6 @@ import ./paths { Unsuited }
 import ./routes { Route, Routes, link_row }
 import ./rows { Row }
 import ./tolls { PairTolls, Sources, is_pinned, most_toll }
-import ./widths { Bound, add_tolls }
 
 // Rows of bounds that are used again for each move.
 type Buffer<B> { most_rows: Size, rows: List<[B; span]> = [] }

@@ -1,5 +1,6 @@
 import random
 import sim
+import ./bounds { of_prices }
 import ./grids { barred }
 import ./moves { Moves }
 import ./routes { Rewards }
@@ -23,7 +24,7 @@ fn compare_with_every_move<B: Bound>(song: Song, split: Size, seed: Int) -> Bool
   routes = Routes.new<B>(Toller.new(prices), from, to, rewards)
 
   var rng = random.new(seed)
-  var bounds = widths.of_prices<B>(from.prices)
+  var bounds = of_prices<B>(from.prices)
   var scratch = Scratch.new<B>(1 << 20)
   var is_exact = true
   sparseness = [1, 3, 50][rng.below(3)]

@@ -1,8 +1,8 @@
 // Moves one of a large choir's parts, from each of its old choices to each of its new ones. An old
 // choice is called a source.
+import ./bounds { Bound, add_tolls }
 import ./halves { Voice, most_choices, span }
 import ./tolls { Sources }
-import ./widths { Bound, add_tolls }
 
 // This many sources fit in the registers.
 const most_sources = 8

@@ -1,10 +1,10 @@
 // One beat of a large choir's search: a bound on the cost of reaching each cell of its grid.
 import masks
+import ./bounds { Bound, least_lane }
 import ./grids { Grid }
 import ./halves { Half, span }
 import ./routes { Routes }
 import ./tolls { Sources }
-import ./widths { Bound }
 
 // What's known about a cell whose bound has been shown to be its true cost.
 pub data Settled {
@@ -46,7 +46,7 @@ pub simd fn Layer.new<B: Bound>(
     for k in 0..span { lowest[k] = min(lowest[k], columns[k]) }
   }
 
-  Layer { bounds, base, least, floor: widths.least_lane(lowest), routes, settled: Map() }
+  Layer { bounds, base, least, floor: least_lane(lowest), routes, settled: Map() }
 }
 
 pub inline fn Layer.bound<B: Bound>(self, cell: Size) -> B { @bounds[cell / span][cell % span] }
@@ -81,7 +81,7 @@ pub simd fn Layer.raise_floor<B: Bound>(edit self, grid: Grid) {
     for k in 0..span { lowest[k] = min(lowest[k], columns[k]) }
   }
 
-  @floor = widths.least_lane(lowest)
+  @floor = least_lane(lowest)
 }
 
 // The tolls from each deal in one strip of a half.
@@ -119,7 +119,7 @@ pub simd fn Layer.find_origins<B: Bound>(
     upper_tolls.push(own)
   }
 
-  least_upper = widths.least_lane(cheapest)
+  least_upper = least_lane(cheapest)
   for strip, columns in @least {
     if masks.bitmask_x64(k => columns[k].plus(least_upper) <= budget) == 0 { continue }
     lower_tolls = tolls_from(grid.lower, strip, tolls)
@@ -127,7 +127,7 @@ pub simd fn Layer.find_origins<B: Bound>(
     for k in 0..span { best[k] = columns[k].plus(lower_tolls[k]) }
     if masks.bitmask_x64(k => best[k].plus(least_upper) <= budget) == 0 { continue }
 
-    room = budget.minus(widths.least_lane(best))
+    room = budget.minus(least_lane(best))
     for group, own in upper_tolls {
       near = grid.upper.used_lanes(group) & masks.bitmask_x64(k => own[k] <= room)
       halves.each_lane(near, lane => {
@@ -227,8 +227,8 @@ pub simd fn ranges_of(grid: Grid, patches: [Patch]) -> (List<u8>, List<u8>) {
       }
 
       (part, choices) = (split + index, grid.lower.voices[index].choices)
-      lows[part] = min(lows[part], choices[widths.least_lane(lowest)])
-      highs[part] = max(highs[part], choices[~widths.least_lane(highest)])
+      lows[part] = min(lows[part], choices[least_lane(lowest)])
+      highs[part] = max(highs[part], choices[~least_lane(highest)])
     }
   }
 
@@ -245,7 +245,7 @@ pub simd fn Layer.least_cells<B: Bound>(self, grid: Grid, patches: [Patch]) -> L
     }
   }
 
-  level = widths.least_lane(lowest)
+  level = least_lane(lowest)
   for patch in patches {
     at = patch.strip * grid.upper.count() + patch.row
     row = @bounds[at]

@@ -104,21 +104,21 @@ fn Builder.take_in(edit self, index: Size) {
 
 fn Builder.add_batch(edit self, text: Str, least_piece: Size) {
   piece_size = max(text.size / reader_count, least_piece)
-  var bounds: List<Size> = [0], at = piece_size
-  while bounds.size < reader_count
+  var cuts: List<Size> = [0], at = piece_size
+  while cuts.size < reader_count
       and at < text.size
       and text.bytes[at..].find_bytes(joint) is some(found) {
-    bounds.push(at + found + 1)
+    cuts.push(at + found + 1)
     at += found + 1 + piece_size
   }
 
-  bounds.push(text.size)
+  cuts.push(text.size)
   lines_before = @line_count
-  @readers[..bounds.size - 1].parallel_each(
-    (index, edit reader) => reader.read_piece(text, bounds[index], bounds[index + 1], lines_before)
+  @readers[..cuts.size - 1].parallel_each(
+    (index, edit reader) => reader.read_piece(text, cuts[index], cuts[index + 1], lines_before)
   )
 
-  for index in 0..bounds.size - 1 { @take_in(index) }
+  for index in 0..cuts.size - 1 { @take_in(index) }
 }
 
 // Reads a song that needn't all be in memory. Each call of `each_batch` goes through the whole

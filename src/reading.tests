@@ -194,9 +194,9 @@ test "any jumble of words is either a song or a mistake" (size: u8) {
 // Cuts the text at some of its joints.
 fn read_in_batches(text: Str, piece_size: Size) -> Song {
   cuts = text.bytes.find_all_bytes(joint).filter(_ => Sim.below(3) == 2).map(at => at + 1)
-  bounds = [0] + cuts + [text.size]
+  edges = [0] + cuts + [text.size]
   read(visit => {
-    for at in 1..bounds.size { visit(text[bounds[at - 1]..bounds[at]]) }
+    for at in 1..edges.size { visit(text[edges[at - 1]..edges[at]]) }
   }, piece_size)
 }
 

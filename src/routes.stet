@@ -4,12 +4,12 @@
 // new pitch is known. If the pair is linked, the second pays the least that their parallels could
 // cost, wherever the first came from. To make that exact, the first is watched: the move is split
 // into routes, one for each pitch that it could come from.
+import ./bounds { Bound }
 import ./grids { Grid }
 import ./halves { most_choices }
 import ./paths { Unsuited }
 import ./rows { Row, lanes }
 import ./tolls { PairTolls, Sources, Toller, Tolls, narrow, narrow_row }
-import ./widths { Bound }
 
 // For each part, the pick that it moves from, or `anywhere`.
 pub type Route = Row

@@ -4,11 +4,11 @@
 // cut into sections for the cores to share, and each starts a little early, as if the song began
 // there. If either turns out to have been too short, the search fails with `LostTrack`.
 import parallel
+import ./bounds { Bound }
 import ./layers { Layer }
 import ./paths { Path }
 import ./songs { Song }
 import ./tries { Effort }
-import ./widths { Bound }
 import ./windows { LostTrack, Setup, Window }
 
 pub data Pace {

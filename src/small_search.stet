@@ -343,12 +343,12 @@ pub fn cheapest_path(song: Song, cut: Cut = Cut {}) -> Path {
   tables = Tables.new(song)
   var steps = List.filled(song.order.size, u32(0))
   share = cut.size * sections_at_once
-  bounds = List.filled_by(steps.size.ceil_div(share) + 1, at => min(at * share, steps.size))
+  edges = List.filled_by(steps.size.ceil_div(share) + 1, at => min(at * share, steps.size))
   var sections = parallel
-    .map_parts(edit steps, bounds, (index, edit some_steps) => {
+    .map_parts(edit steps, edges, (index, edit some_steps) => {
       var run = Run {}
       List.filled_by(some_steps.size.ceil_div(cut.size), at => {
-        start = bounds[index] + at * cut.size
+        start = edges[index] + at * cut.size
         run.search(song, tables, cut.overlap, start, edit some_steps.chunk_up_to(at, cut.size))
       })
     })

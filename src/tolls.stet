@@ -5,6 +5,7 @@
 // nearly always the true cost. routes.stet adds the parallels that can't be left out.
 part proofs/tolls
 
+import ./bounds { Bound, add_tolls, barred_word, word_cap }
 import ./grids { Grid }
 import ./halves { Half, Voice, most_choices }
 import ./judges { most_parts }
@@ -12,7 +13,6 @@ import ./meaning
 import ./moves { Leaps, Moves, Pair }
 import ./paths { Unsuited }
 import ./rows { Row }
-import ./widths { Bound, barred_word, word_cap }
 
 // A toll for each choice that a part moves from.
 pub type Sources<B> = [B; most_choices]
@@ -201,7 +201,7 @@ inline fn PairTolls.add_to(
   for at, end in to.choices {
     more = @row(held, next, from.padded, end)
     var row = tolls[at]
-    for k in 0..most_choices { row[k] = widths.add_tolls(row[k], more[k], word_cap) }
+    for k in 0..most_choices { row[k] = add_tolls(row[k], more[k], word_cap) }
     tolls[at] = row
   }
 }

@@ -19,12 +19,12 @@
 // The numbers here were tuned by timing songs. They decide how long a song takes, and never its
 // arrangement.
 import ./allowances { Allowance, Strained }
+import ./bounds { Bound }
 import ./budgets { Room }
 import ./paths { Path, Unsuited }
 import ./routes { Rewards }
 import ./sections { Pace }
 import ./songs { Song }
-import ./widths { Bound }
 import ./windows { LostTrack, Setup }
 
 pub type Effort = quick | thorough

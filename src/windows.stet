@@ -5,6 +5,7 @@
 // cell is settled before the next layer is made, so no bound falls far behind. That usually means
 // looking at about ten cells for each beat, however many it has. allowances.stet limits the rest.
 import ./allowances { Allowance, Strained }
+import ./bounds { Bound, of_prices }
 import ./carrying { Scratch }
 import ./grids { Grid }
 import ./halves { span }
@@ -17,7 +18,6 @@ import ./rows { lanes }
 import ./ties
 import ./tolls { Toller }
 import ./tries { Effort }
-import ./widths { Bound }
 
 // What every window on a song shares.
 pub data Setup {
@@ -58,11 +58,11 @@ pub fn Window.new<B: Bound>(
   allowance: Allowance,
 ) -> Window<B> {
   grid = setup.grid(start)
-  prices = widths.of_prices<B>(grid.prices)
+  bounds = of_prices<B>(grid.prices)
   Window<B> {
     start,
     first: start,
-    layers: Deque.of([Layer.new(grid, prices, 0, Routes.empty<B>())]),
+    layers: Deque.of([Layer.new(grid, bounds, 0, Routes.empty<B>())]),
     effort,
     allowance,
     scratch: Scratch.new<B>(scratch_rows),
