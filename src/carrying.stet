@@ -46,9 +46,14 @@ pub fn Scratch.new<B: Bound>(most_rows: Size) -> Scratch<B> {
 
 // A linked pair's tolls on one route, for each of the first part's new choices and then the
 // second's.
-data Link<B> { first: Size, second: Size, rows: List<Sources<B>> }
+data LinkTolls<B> { first: Size, second: Size, rows: List<Sources<B>> }
 
-simd fn Link.new<B: Bound>(pair: PairTolls, route: Route, from: Grid, to: Grid) -> Link<B> {
+simd fn LinkTolls.new<B: Bound>(
+  pair: PairTolls,
+  route: Route,
+  from: Grid,
+  to: Grid,
+) -> LinkTolls<B> {
   var rows = List<Sources<B>>()
   for first in 0..to.voice(pair.first).choices.size {
     for second in 0..to.voice(pair.second).choices.size {
@@ -56,11 +61,11 @@ simd fn Link.new<B: Bound>(pair: PairTolls, route: Route, from: Grid, to: Grid) 
     }
   }
 
-  Link { first: pair.first, second: pair.second, rows }
+  LinkTolls { first: pair.first, second: pair.second, rows }
 }
 
 // Adds a link from an upper part to a lower one's fans, whose lanes are one strip of upper deals.
-simd fn Link.add_across<B: Bound>(self, to: Grid, strip: Size, most: B, edit fans: Fans<B>) {
+simd fn LinkTolls.add_across<B: Bound>(self, to: Grid, strip: Size, most: B, edit fans: Fans<B>) {
   (picks, after) = (to.upper.strip(strip)[@first], to.voice(@second))
   fans.add(most, (choice, source) => {
     var by_pick = [B.barred; most_choices], tolls = [B.barred; span]
@@ -78,7 +83,7 @@ simd fn move_linked<B: Bound>(
   before: Voice,
   after: Voice,
   deals: [Row],
-  links: [Link<B>],
+  links: [LinkTolls<B>],
   most: B,
   fans: Fans<B>,
   from: [[B; span]],
@@ -108,8 +113,8 @@ simd fn move_linked<B: Bound>(
 data Leg<B> {
   before: read Half,
   after: read Half,
-  links: List<Link<B>>,  // Those whose second part is in this half.
-  most: B,               // The highest toll for one of its parts.
+  links: List<LinkTolls<B>>,  // Those whose second part is in this half.
+  most: B,                    // The highest toll for one of its parts.
 }
 
 // Moves each part in turn. `from` has a row for each of the half's old deals, and the relay's front
@@ -189,10 +194,10 @@ simd fn arrive<B: Bound>(moved: [[B; span]], prices: [Wide], floor: B, edit boun
 data Trip<B> { from: read Grid, to: read Grid, routes: read Routes<B>, route: Route }
 
 fn Trip.leg<B: Bound>(self, before: Half, after: Half) -> Leg<B> {
-  var links = List<Link<B>>()
+  var links = List<LinkTolls<B>>()
   for pair in @routes.links {
     if before.first_part <= pair.second < before.first_part + before.voices.size {
-      links.push(Link.new<B>(pair, @route, @from, @to))
+      links.push(LinkTolls.new<B>(pair, @route, @from, @to))
     }
   }
 

@@ -162,11 +162,3 @@ pub fn Half.deals_before(self, count: Size) -> List<Row> {
 
   deals
 }
-
-pub inline fn each_lane<E>(mask: u64, visit: fn(Size) fails E) {
-  var left = mask
-  while left != 0 {
-    visit(left.trailing_zeros())
-    left &= left - 1
-  }
-}

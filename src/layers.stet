@@ -4,6 +4,7 @@ import ./bounds { Bound, least_lane }
 import ./grids { Grid }
 import ./halves { Half, span }
 import ./routes { Routes }
+import ./rows
 import ./tolls { Sources }
 
 // What's known about a cell whose bound has been shown to be its true cost.
@@ -64,7 +65,7 @@ pub simd fn Layer.find_level<B: Bound>(self, grid: Grid, level: B, edit found: L
     if masks.bitmask_x64(k => columns[k] <= level) == 0 { continue }
     for at in strip * grid.upper.count()..(strip + 1) * grid.upper.count() {
       row = @bounds[at]
-      halves.each_lane(masks.bitmask_x64(k => row[k] == level), k => found.push(at * span + k))
+      rows.each_lane(masks.bitmask_x64(k => row[k] == level), k => found.push(at * span + k))
     }
   }
 }
@@ -130,11 +131,11 @@ pub simd fn Layer.find_origins<B: Bound>(
     room = budget.minus(least_lane(best))
     for group, own in upper_tolls {
       near = grid.upper.used_lanes(group) & masks.bitmask_x64(k => own[k] <= room)
-      halves.each_lane(near, lane => {
+      rows.each_lane(near, lane => {
         (row, left) = (group * span + lane, budget.minus(own[lane]))
         at = strip * grid.upper.count() + row
         bounds = @bounds[at]
-        halves.each_lane(
+        rows.each_lane(
           masks.bitmask_x64(k => bounds[k].plus(lower_tolls[k]) <= left),
           k => found.push(Spot { cell: at * span + k, row, column: strip * span + k }),
         )
@@ -249,7 +250,7 @@ pub simd fn Layer.least_cells<B: Bound>(self, grid: Grid, patches: [Patch]) -> L
   for patch in patches {
     at = patch.strip * grid.upper.count() + patch.row
     row = @bounds[at]
-    halves.each_lane(
+    rows.each_lane(
       patch.lanes & masks.bitmask_x64(k => row[k] == level),
       k => found.push(at * span + k),
     )

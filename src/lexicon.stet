@@ -132,16 +132,16 @@ pub data Slot { word: Word = 0, context: u32 = 0, target: u32 = 0 }
 
 // A hash table from a word, in some context, to a number. It's kept sparse, so that the first slot
 // that's tried is nearly always the right one.
-pub type Links { pub readonly slots: List<Slot>, count: Size } where slots.size > 0
+pub type WordTable { pub readonly slots: List<Slot>, count: Size } where slots.size > 0
 
-pub fn Links.new() -> Links {
+pub fn WordTable.new() -> WordTable {
   claim every slot in result.slots { slot.word == 0 }
 
-  Links { slots: List.filled(64, Slot {}), count: 0 }
+  WordTable { slots: List.filled(64, Slot {}), count: 0 }
 }
 
 // The slot that has the word, or else the empty one where it belongs.
-inline fn Links.place(self, context: u32, word: Word) -> Size {
+inline fn WordTable.place(self, context: u32, word: Word) -> Size {
   claim result < @slots.size
     and (@slots[result].word == 0
       or (@slots[result].word, @slots[result].context) == (word, context))
@@ -155,14 +155,14 @@ inline fn Links.place(self, context: u32, word: Word) -> Size {
   }
 }
 
-pub inline fn Links.get(self, context: u32, word: Word) -> u32? {
+pub inline fn WordTable.get(self, context: u32, word: Word) -> u32? {
   claim if result is some(target) { word != 0 and @slots.has(Slot { word, context, target }) }
 
   slot = @slots[@place(context, word)]
   if slot.word == 0 { none } else { slot.target }
 }
 
-pub fn Links.add(edit self, context: u32, word: Word, target: u32) {
+pub fn WordTable.add(edit self, context: u32, word: Word, target: u32) {
   require word != 0
   claim every slot in @slots {
     slot.word == 0 or (old @slots).has(slot) or slot == Slot { word, context, target }

@@ -19,12 +19,12 @@ test "a line's words are those of a plain split, up to a comment" (size: u8) {
   expect at == text.size
 }
 
-test "links are all still found after the table has grown" {
-  var links = Links.new()
+test "a table's words are all still found after it has grown" {
+  var known = WordTable.new()
   for n in 1..3000 {
-    expect links.get(u32(n % 7), u64(n / 7 + 1)) is none
-    links.add(u32(n % 7), u64(n / 7 + 1), u32(n))
+    expect known.get(u32(n % 7), u64(n / 7 + 1)) is none
+    known.add(u32(n % 7), u64(n / 7 + 1), u32(n))
   }
 
-  for n in 1..3000 { expect links.get(u32(n % 7), u64(n / 7 + 1)) == u32(n) }
+  for n in 1..3000 { expect known.get(u32(n % 7), u64(n / 7 + 1)) == u32(n) }
 }

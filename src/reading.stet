@@ -3,7 +3,7 @@
 part reading/choirs, reading/pieces, proofs/reading
 
 import ./chords { Chord }
-import ./lexicon { Lexicon, Links, Slot, Word }
+import ./lexicon { Lexicon, Slot, Word, WordTable }
 import ./notes { NamedPitch, Pitch }
 import ./rules { Rule }
 import ./songs { Beat, Descant, Line, Part, Singer, Song }

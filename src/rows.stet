@@ -40,6 +40,15 @@ pub inline fn first_lanes(count: Int) -> Mask {
   if count >= lanes { 0xffff } else { u16((1 << count) - 1) }
 }
 
+// Calls `visit` with each lane in a mask, from the lowest up. It may be for a wider vector.
+pub inline fn each_lane<E>(mask: u64, visit: fn(Size) fails E) {
+  var left = mask
+  while left != 0 {
+    visit(left.trailing_zeros())
+    left &= left - 1
+  }
+}
+
 // Lane k of the result is lane `order[k]` of `row`. As in the instruction that this becomes, only
 // the low four bits of an index count.
 pub inline fn shuffle(row: Row, order: Row) -> Row {

@@ -24,7 +24,7 @@ pub const stride = 8
 data Total { cost: Int, movement: Int }
 
 // A cell, and the one before it on the best path to it.
-data Link { cell: u32, parent: u32 }
+data BackPointer { cell: u32, parent: u32 }
 
 // The search from beat `entry` to beat `exit`, which are shared with its neighbors.
 type Section<B> {
@@ -32,9 +32,9 @@ type Section<B> {
   exit: Size,
   window: Window<B>,
   entry_layer: Layer<B>? = none,  // Once it has left the window.
-  // For each beat after the entry whose origins have left the window, the links that may be needed.
-  links: List<Link> = [],
-  link_starts: List<Size> = [0],
+  // For each beat after the entry whose origins have left the window, those that may be needed.
+  pointers: List<BackPointer> = [],
+  pointer_starts: List<Size> = [0],
 }
 
 fn Section.drop_oldest<B: Bound>(edit self) {
@@ -48,24 +48,24 @@ fn Section.drop_oldest<B: Bound>(edit self) {
 fn Section.forget<B: Bound>(edit self, setup: Setup, until: Size) {
   _ = @window.best_end(setup)
   recent = max(@window.last() - stride, until)
-  var cells = @window.layer(recent).smoothed_cells(), old = List<List<Link>>()
+  var cells = @window.layer(recent).smoothed_cells(), old = List<List<BackPointer>>()
   for at in reverse max(@window.first, @entry) + 1..=recent {
     if at <= until {
-      old.push(cells.map(cell => Link { cell: u32(cell), parent: 0 }))
+      old.push(cells.map(cell => BackPointer { cell: u32(cell), parent: 0 }))
     }
 
     for edit cell in cells { cell = @window.parent(setup, at, cell) }
     if at <= until {
-      for index, edit link in old[old.size - 1] { link.parent = u32(cells[index]) }
+      for index, edit pointer in old[old.size - 1] { pointer.parent = u32(cells[index]) }
     }
 
     cells.sort()
     cells.dedup()
   }
 
-  for links in reverse old {
-    @links.extend(links)
-    @link_starts.push(@links.size)
+  for pointers in reverse old {
+    @pointers.extend(pointers)
+    @pointer_starts.push(@pointers.size)
   }
 
   while @window.first < until { @drop_oldest() }
@@ -95,11 +95,11 @@ fn Section.cells_to<B: Bound>(edit self, setup: Setup, end: Size) -> List<Size> 
   var cells = List.filled(@exit - @entry + 1, end)
   _ = @window.movement(setup, @exit, end)
   for at in reverse 1..cells.size {
-    cells[at - 1] = if at >= @link_starts.size {
+    cells[at - 1] = if at >= @pointer_starts.size {
       @window.parent(setup, @entry + at, cells[at])
     } else {
-      links = @links[@link_starts[at - 1]..@link_starts[at]]
-      links.first_where(link => link.cell == cells[at])?.parent else fail LostTrack {}
+      pointers = @pointers[@pointer_starts[at - 1]..@pointer_starts[at]]
+      pointers.first_where(pointer => pointer.cell == cells[at])?.parent else fail LostTrack {}
     }
   }
 

@@ -5,7 +5,6 @@
 // little way into its neighbors. Any section whose guess was wrong is then searched again.
 import masks
 import parallel
-import ./halves
 import ./paths { Path, Unsuited, Voicing }
 import ./rows
 import ./songs { Song }
@@ -237,7 +236,7 @@ fn Run.reached_at(self, at: Size) -> List<(Size, Int)> {
   var all = List<(Size, Int)>()
   all.reserve((end - first) * width)
   for batch, scores in @scores[first..end] {
-    halves.each_lane(
+    rows.each_lane(
       @reached[first + batch],
       k => all.push((batch * width + k, scores[k] >> lane_bits)),
     )

@@ -9,12 +9,13 @@ import ./grids { barred, cap }
 import ./halves { Half, Wide, span }
 import ./notes { PitchClass }
 import ./paths { Unsuited }
+import ./rows
 import ./rules { Rule, Verdict }
 
 // What all the rules say about one way to treat a tone.
-data Toll { points: Int = 0, is_forbidden: Bool = false }
+data Ruling { points: Int = 0, is_forbidden: Bool = false }
 
-fn Toll.add(edit self, verdict: Verdict) {
+fn Ruling.add(edit self, verdict: Verdict) {
   match verdict {
     :forbid => @is_forbidden = true
     :charge(points) => @points += points
@@ -22,7 +23,7 @@ fn Toll.add(edit self, verdict: Verdict) {
   }
 }
 
-pub type ToneRules { class: PitchClass, missing: Toll = Toll {}, doubled: Toll = Toll {} }
+pub type ToneRules { class: PitchClass, missing: Ruling = Ruling {}, doubled: Ruling = Ruling {} }
 
 // The rules on each of a chord's tones that has any.
 pub fn rules_for(chord: Chord, preferences: [Rule]) -> List<ToneRules> {
@@ -36,7 +37,7 @@ pub fn rules_for(chord: Chord, preferences: [Rule]) -> List<ToneRules> {
       }
     }
 
-    if own.missing == Toll {} and own.doubled == Toll {} { none } else { own }
+    if own.missing == Ruling {} and own.doubled == Ruling {} { none } else { own }
   })
 }
 
@@ -60,9 +61,9 @@ inline fn price_of(tones: [ToneRules], upper: Headcount, lower: Headcount) -> In
   for at, tone in tones {
     singers = Int(upper[at]) + lower[at]
     if singers == 1 { continue }
-    (toll, times) = if singers == 0 { (tone.missing, 1) } else { (tone.doubled, singers - 1) }
-    if toll.is_forbidden { return none }
-    total += toll.points * times
+    (ruling, times) = if singers == 0 { (tone.missing, 1) } else { (tone.doubled, singers - 1) }
+    if ruling.is_forbidden { return none }
+    total += ruling.points * times
   }
 
   total
@@ -87,7 +88,7 @@ simd fn Census.least_price(self, tones: [ToneRules], prices: [Wide]) -> Int? {
     }
 
     for group, lanes in open {
-      halves.each_lane(lanes, k => {
+      rows.each_lane(lanes, k => {
         if price_of(tones, @groups[group], columns[k]) is some(price) {
           least = min(price, least else price)
         }

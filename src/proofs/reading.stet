@@ -1,7 +1,7 @@
 // Why sharing drafts and kinds among equal beats never changes a chord or a fixed note.
 part of reading
 
-spec fn are_linked(drafts: [Draft], parts: Int) -> Bool {
+spec fn are_chained(drafts: [Draft], parts: Int) -> Bool {
   every at, draft in drafts {
     if draft is :note(earlier, part, _) { earlier < at and part < parts } else { true }
   }

@@ -15,20 +15,20 @@ type Reader {
   drafts: List<Draft> = [],
   // For each draft, its position in the song's, once it has been a whole beat.
   kinds: List<u32?> = [],
-  links: Links = Links.new(),  // To the draft that a word makes.
+  parsed: WordTable = WordTable.new(),  // The draft that each word has made.
   rules: List<Rule> = [],
   order: List<u32> = [],  // For each beat, its draft.
   lines: List<Line> = [],
   line_count: Size = 0,
   singers_in_row: List<Size> = [],  // Those that have had a line under the latest chords.
 }
-  claim are_linked(@drafts, @part_names.size) and @kinds.size == @drafts.size
+  claim are_chained(@drafts, @part_names.size) and @kinds.size == @drafts.size
   claim only_add_notes(@drafts)
   claim @singer_words.size == @singers.size
   claim every singer in @singers { singer.part < @part_names.size }
   claim every draft in @order { draft < @drafts.size }
-  // Following a link gives just what parsing its word would.
-  claim every slot in @links.slots { slot.word == 0 or is_true(slot, @drafts, @lexicon, @singers) }
+  // Looking a word up gives just what parsing it would.
+  claim every slot in @parsed.slots { slot.word == 0 or is_true(slot, @drafts, @lexicon, @singers) }
 
 // The chord and a part's fixed note at one of the piece's beats.
 spec fn Reader.chord_at(self, at: Int) -> Chord? { chord_of(@drafts, @order.get(at) else -1) }
@@ -51,7 +51,7 @@ fn Reader.new(parts: [Part], singers: [Singer]) -> Reader {
   }
 }
 
-// A link's context is 0 for a chord, and otherwise says whose word it is, and for which draft.
+// A word's context is 0 for a chord, and otherwise says whose word it is, and for which draft.
 const chord_context: u32 = 0
 
 inline fn note_context(draft: u32, singer: Size, singers: Size) -> u32 {
@@ -67,7 +67,7 @@ fn Reader.add_draft(edit self, context: u32, word: Word, take made: Draft) -> u3
   draft = u32(@drafts.size)
   @drafts.push(made)
   @kinds.push(none)
-  @links.add(context, word, draft)
+  @parsed.add(context, word, draft)
   proof still_the_same(old @drafts, @drafts)
   draft
 }
@@ -165,7 +165,7 @@ fn Reader.add_chords(edit self, symbols: [Word]) {
       is_chord(@drafts, @order[old @order.size + done], chord_named(@lexicon, symbols[done]))
     }
 
-    draft = @links.get(chord_context, word) else @draft_chord(word)
+    draft = @parsed.get(chord_context, word) else @draft_chord(word)
     @order.push(draft)
   }
 }
@@ -239,7 +239,7 @@ fn Reader.fix_notes(edit self, singer: Size, pitches: [Word]) {
 
     if word == open_word { continue }
     draft = @order[row.start + at]
-    next = @links.get(note_context(draft, singer, @singers.size), word)
+    next = @parsed.get(note_context(draft, singer, @singers.size), word)
       else @draft_note(draft, singer, word, at + 1)
     prove is_note(@drafts, next, draft, @singers[singer].part, @fixed_by(singer, word))
     @order[row.start + at] = next
