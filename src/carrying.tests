@@ -2,7 +2,7 @@ import random
 import sim
 import ./bounds { of_prices }
 import ./grids { barred }
-import ./moves { Moves }
+import ./moves { Scorer }
 import ./routes { Rewards }
 import ./samples { satb, song_of }
 import ./songs { Song }
@@ -17,11 +17,11 @@ fn open_cells<B: Bound>(bounds: [[B; span]]) -> List<Size> {
 // Gives the first grid random bounds, and tries every move to some cells of the last. Returns
 // whether each bound was the true cost. Words link the rewards, as in a thorough try.
 fn compare_with_every_move<B: Bound>(song: Song, split: Size, seed: Int) -> Bool {
-  prices = Moves.new(song)
+  scorer = Scorer.new(song)
   from = Grid.new(song, song.kinds[0], split)
   to = Grid.new(song, song.kinds[song.kinds.size - 1], split)
   rewards: Rewards = if B.size > 1 { :linked(most_choices) } else { :assumed }
-  routes = Routes.new<B>(Toller.new(prices), from, to, rewards)
+  routes = Routes.new<B>(Toller.new(scorer), from, to, rewards)
 
   var rng = random.new(seed)
   var bounds = of_prices<B>(from.prices)
@@ -45,8 +45,8 @@ fn compare_with_every_move<B: Bound>(song: Song, split: Size, seed: Int) -> Bool
     (end, found) = (to.pitches(cell), next[cell / span][cell % span])
     best = starts
       .filter_map(
-        ((start, bound)) => samples.move_score(song, prices.scale, start, end)
-          .map(score => bound.points() + score.floor_div(prices.scale))
+        ((start, bound)) => samples.move_score(song, scorer.scale, start, end)
+          .map(score => bound.points() + score.floor_div(scorer.scale))
       )
       .min()
 

@@ -81,7 +81,7 @@ inline fn spread_out(pitches: Row, parts: Wide) -> Wide {
 }
 
 // Returns the move's cost and movement, or none if it's forbidden.
-pub inline fn Judge.price(self, from: Row, to: Row) -> (Int, Int)? {
+pub inline fn Judge.assess(self, from: Row, to: Row) -> (Int, Int)? {
   var sizes = [u8(0); lanes], cost = 0, is_forbidden = false
   for k in 0..lanes { sizes[k] = distance(from[k], to[k]) }
 

@@ -12,7 +12,7 @@ fn expect_same_as_model(song: Song, lowest: Int, choices: Int) {
 
     start = from[..song.parts.size].map(pitch => Int(pitch))
     end = to[..song.parts.size].map(pitch => Int(pitch))
-    expect judge.price(from, to)
+    expect judge.assess(from, to)
       == model.move_cost(song, start, end).map(cost => (cost, model.movement(start, end)))
   }
 }

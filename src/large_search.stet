@@ -7,7 +7,7 @@ import parallel
 import ./budgets { GridSize, Room, usual_budget }
 import ./grids { Grid }
 import ./judges { Judge }
-import ./moves { Moves }
+import ./moves { Scorer }
 import ./paths { Path, Unsuited }
 import ./songs { Beat, Song }
 import ./tolls { Toller }
@@ -35,11 +35,11 @@ fn grids_of(song: Song, split: Size, sizes: [GridSize]) -> List<Grid> {
 }
 
 fn setup_of(song: Song, split: Size, sizes: [GridSize]) -> Setup {
-  prices = Moves.new(song)
-  toller = Toller.new(prices)
+  scorer = Scorer.new(song)
+  toller = Toller.new(scorer)
   grids = grids_of(song, split, sizes)
   voicings = song.order.sum(kind => Int(grids[kind].voicings)) / song.order.size
-  Setup { order: song.order, grids, voicings, moves: prices, toller, judge: Judge.new(song) }
+  Setup { order: song.order, grids, voicings, scorer, toller, judge: Judge.new(song) }
 }
 
 fn suits_choir(song: Song) -> Bool { 2 <= song.parts.size <= judges.most_parts }

@@ -1,7 +1,7 @@
 import random
 import ./grids { barred }
 import ./halves { Wide }
-import ./moves { Moves }
+import ./moves { Scorer }
 import ./samples { satb, song_of }
 import ./tolls { Toller }
 
@@ -22,7 +22,7 @@ fn any_scene(seed: Int) -> Scene {
     }
   }
 
-  routes = Routes.new<u8>(Toller.new(Moves.with_scale(song, 1 << 20)), grid, grid, :assumed)
+  routes = Routes.new<u8>(Toller.new(Scorer.with_scale(song, 1 << 20)), grid, grid, :assumed)
   Scene { layer: Layer.new(grid, bounds, 0, routes), grid, spots }
 }
 

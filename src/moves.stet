@@ -34,7 +34,8 @@ pub data Parallel {
 // The rules on two parts, by the semitones between them once whole octaves are taken away.
 pub data Pair { first: Size, second: Size, by_size: [Parallel?; 12] = [none; 12] }
 
-pub type Moves {
+// A song's rules on moves, added up.
+pub type Scorer {
   pub readonly scale: Int,
   pub readonly leaps: List<Leaps>,  // For each part.
   pub readonly pairs: List<Pair>,
@@ -42,19 +43,19 @@ pub type Moves {
   claim every own in @leaps { own.is_rising() }
   claim @scale > 0 and every pair in @pairs { pair.is_whole() }
 
-pub spec fn Moves.score(self, from: [u8], to: [u8]) -> Int {
+pub spec fn Scorer.score(self, from: [u8], to: [u8]) -> Int {
   leap_scores(@leaps, from, to, @leaps.size) + @pairs.sum(pair => pair.score(from, to))
 }
 
-pub spec fn Moves.allows(self, from: [u8], to: [u8]) -> Bool {
+pub spec fn Scorer.allows(self, from: [u8], to: [u8]) -> Bool {
   allows_leaps(@leaps, from, to) and every pair in @pairs { pair.allows(from, to) }
 }
 
 // No move scores more than this either way, and nor do some of its terms.
-pub spec fn Moves.most(self) -> Int { most_leaps(@leaps) + @pairs.sum(pair => pair.most(12)) }
+pub spec fn Scorer.most(self) -> Int { most_leaps(@leaps) + @pairs.sum(pair => pair.most(12)) }
 
 // The scores are just what the song's rules say, and no move is forbidden unless they forbid it.
-pub spec fn Moves.follows(self, song: Song) -> Bool {
+pub spec fn Scorer.follows(self, song: Song) -> Bool {
   @leaps.size == song.parts.size and every from: List<u8>, to: List<u8> {
     if are_pitches(from) and are_pitches(to) {
       @score(from, to)
@@ -285,10 +286,10 @@ fn add_parallel_rule(
   }
 }
 
-pub fn Moves.new(song: Song) -> Moves { Moves.with_scale(song, checked_scale(song)) }
+pub fn Scorer.new(song: Song) -> Scorer { Scorer.with_scale(song, checked_scale(song)) }
 
 // A smaller scale will do for a search that only compares paths whose movement is close.
-pub fn Moves.with_scale(song: Song, scale: Int) -> Moves {
+pub fn Scorer.with_scale(song: Song, scale: Int) -> Scorer {
   require scale > 0
   claim result.scale == scale and result.follows(song)
   claim result.most() <= dearest(song.rules, song.parts.size) * scale + 127 * song.parts.size
@@ -321,7 +322,7 @@ pub fn Moves.with_scale(song: Song, scale: Int) -> Moves {
     )
   }
 
-  Moves { scale, leaps, pairs: pairs.values() }
+  Scorer { scale, leaps, pairs: pairs.values() }
 }
 
 // A voicing to move to, with the only parallels that a move to it could make.
@@ -332,7 +333,7 @@ pub type Target {
 }
 
 // The target's parallels are the ones that these rules could find in a move to it.
-pub spec fn Moves.is_aimed(self, target: Target, to: [u8]) -> Bool {
+pub spec fn Scorer.is_aimed(self, target: Target, to: [u8]) -> Bool {
   target.pitches == to and to.size == @leaps.size and are_pitches(to) and target.lists(@pairs)
 }
 
@@ -347,7 +348,7 @@ pub fn Target.new() -> Target { Target {} }
 inline fn interval_size(a: u8, b: u8) -> u8 { rows.mod_12(max(a, b) - min(a, b)) }
 
 // This reuses the target's memory, since it runs for every voicing.
-pub inline fn Moves.aim(self, edit target: Target, table: Voicings, voicing: Size) {
+pub inline fn Scorer.aim(self, edit target: Target, table: Voicings, voicing: Size) {
   proved require table.parts == @leaps.size
   claim @is_aimed(target, table.at(voicing))
 
@@ -394,7 +395,7 @@ inline fn shortest_leap(low: u8, high: u8, to: u8) -> u8 {
 // Each lane stands for the voicings whose pitches are between those of `lows` and `highs`. This
 // adds the least that their leaps to the target could score, and returns the lanes where some might
 // be allowed. For single voicings, pass the same block twice, and both answers are exact.
-pub inline fn Moves.add_leaps(
+pub inline fn Scorer.add_leaps(
   self,
   edit scores: Scores,
   target: Target,
@@ -548,7 +549,7 @@ pub inline fn Parallel.is_met(self, first: u8, second: u8, first_end: u8, second
 }
 
 // What `add_leaps` and `add_possible_rewards` add to one lane.
-pub fn Moves.least_score(self, lows: [u8], highs: [u8], to: [u8]) -> Int {
+pub fn Scorer.least_score(self, lows: [u8], highs: [u8], to: [u8]) -> Int {
   var total = 0
   for part, leaps in @leaps {
     total += leaps.scores[shortest_leap(lows[part], highs[part], to[part])]

@@ -4,12 +4,12 @@ import ./model
 import ./samples { listed, song_of }
 
 // The score of the move from each voicing of `from`, or none where it's forbidden.
-fn move_scores(moves: Moves, from: Voicings, to: Voicings, voicing: Size) -> List<Int?> {
+fn move_scores(scorer: Scorer, from: Voicings, to: Voicings, voicing: Size) -> List<Int?> {
   var target = Target.new(), all = List<Int?>()
-  moves.aim(edit target, to, voicing)
+  scorer.aim(edit target, to, voicing)
   for at in 0..from.block_count() {
     var scores = [0; lanes]
-    leaps_allowed = moves.add_leaps(edit scores, target, from.block(at), from.block(at))
+    leaps_allowed = scorer.add_leaps(edit scores, target, from.block(at), from.block(at))
     allowed = leaps_allowed & target.add_parallels(edit scores, from.block(at))
     for k in 0..from.used_lanes(at).count_ones() {
       all.push(if (allowed >> k) & 1 == 1 { scores[k] } else { none })
@@ -21,9 +21,9 @@ fn move_scores(moves: Moves, from: Voicings, to: Voicings, voicing: Size) -> Lis
 
 fn duet_cost(high: Str, low: Str, rule: Str) -> Int? {
   song = song_of("part H C-1 G9\npart L C-1 G9\nchords C C\nH {high}\nL {low}\n{rule}")
-  moves = Moves.new(song)
+  scorer = Scorer.new(song)
   (from, to) = (dealing.deal(song, song.beat(0)), dealing.deal(song, song.beat(1)))
-  (try move_scores(moves, from, to, 0)[0]).floor_div(moves.scale)
+  (try move_scores(scorer, from, to, 0)[0]).floor_div(scorer.scale)
 }
 
 test "a leap is charged for each semitone over the limit" {
@@ -46,21 +46,21 @@ test "parts are parallel if they move the same way and keep their kind of interv
 
 test "points that could overflow a score are refused" {
   long_song = "{samples.satb}chords {"C ".repeat(100)}\n"
-  expect Moves.new(song_of("{long_song}reward 4294967295 for crossing")) fails TooCostly {}
-  expect Moves.new(song_of("{long_song}charge 1000000000 for crossing")).scale == 127 * 4 * 99 + 1
+  expect Scorer.new(song_of("{long_song}reward 4294967295 for crossing")) fails TooCostly {}
+  expect Scorer.new(song_of("{long_song}charge 1000000000 for crossing")).scale == 127 * 4 * 99 + 1
 }
 
 test "a move's score is the model's cost and movement" (_run: u16) {
   song = samples.any_song()
-  moves = Moves.new(song)
+  scorer = Scorer.new(song)
   for at in 1..song.order.size {
     (from, to) = (dealing.deal(song, song.beat(at - 1)), dealing.deal(song, song.beat(at)))
     if to.count == 0 { continue }
     voicing = Sim.below(to.count)
     end = listed(to)[voicing]
-    expect move_scores(moves, from, to, voicing) == listed(from).map(
+    expect move_scores(scorer, from, to, voicing) == listed(from).map(
       start => model.move_cost(song, start, end)
-        .map(cost => cost * moves.scale + model.movement(start, end))
+        .map(cost => cost * scorer.scale + model.movement(start, end))
     )
   }
 }

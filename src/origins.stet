@@ -7,7 +7,7 @@
 part proofs/origins
 
 import masks
-import ./moves { Moves, Scores, Target }
+import ./moves { Scorer, Scores, Target }
 import ./rows { Mask, Row, lanes }
 import ./voicings { Voicings }
 
@@ -157,16 +157,16 @@ simd fn Origins.visit(
   self,
   depth: Size,
   at: Size,
-  prices: Moves,
+  scorer: Scorer,
   target: Target,
   edit best: Origin,
 ) {
-  proved require @has_room(prices), prices.is_aimed(target, target.pitches)
+  proved require @has_room(scorer), scorer.is_aimed(target, target.pitches)
   proved require depth < @levels.size, at * lanes < @levels[depth].lows.count
   claim best.score == old best.score
-    or (best.score < old best.score and best.score.abs() <= @reach() + prices.most())
+    or (best.score < old best.score and best.score.abs() <= @reach() + scorer.most())
   claim every leaf in 0..@levels[0].lows.count {
-    node_of(leaf, depth) / lanes != at or @is_beaten(leaf, prices, target.pitches, best.score)
+    node_of(leaf, depth) / lanes != at or @is_beaten(leaf, scorer, target.pitches, best.score)
   }
 
   level = @levels[depth]
@@ -177,11 +177,11 @@ simd fn Origins.visit(
     scores[k] == level.score(at * lanes + k) and scores[k].abs() <= @reach()
   }
 
-  open &= prices.add_leaps(edit scores, target, lows, highs)
+  open &= scorer.add_leaps(edit scores, target, lows, highs)
 
   if depth == 0 {
-    prove every k in 0..lanes { moves.splits(prices, target, rows.lane(lows, k)) } by {
-      moves.one_voicing(prices, target, rows.lane(lows, k))
+    prove every k in 0..lanes { moves.splits(scorer, target, rows.lane(lows, k)) } by {
+      moves.one_voicing(scorer, target, rows.lane(lows, k))
     }
 
     prove every k in 0..lanes { rows.lane(highs, k) == rows.lane(lows, k) }
@@ -190,12 +190,12 @@ simd fn Origins.visit(
     if not target.has_rewards and open & lanes_below(scores, best.score) == 0 {
       prove every k in 0..lanes {
         at * lanes + k >= level.lows.count
-          or @is_beaten(at * lanes + k, prices, target.pitches, best.score)
+          or @is_beaten(at * lanes + k, scorer, target.pitches, best.score)
       }
 
       prove every leaf in 0..level.lows.count {
         leaf / lanes != at
-          or @is_beaten(at * lanes + leaf % lanes, prices, target.pitches, best.score)
+          or @is_beaten(at * lanes + leaf % lanes, scorer, target.pitches, best.score)
       }
 
       return
@@ -210,12 +210,12 @@ simd fn Origins.visit(
 
     prove every k in 0..lanes {
       at * lanes + k >= level.lows.count
-        or @is_beaten(at * lanes + k, prices, target.pitches, best.score)
+        or @is_beaten(at * lanes + k, scorer, target.pitches, best.score)
     }
 
     prove every leaf in 0..level.lows.count {
       leaf / lanes != at
-        or @is_beaten(at * lanes + leaf % lanes, prices, target.pitches, best.score)
+        or @is_beaten(at * lanes + leaf % lanes, scorer, target.pitches, best.score)
     }
 
     return
@@ -224,39 +224,39 @@ simd fn Origins.visit(
   if target.has_rewards { target.add_possible_rewards(edit scores, lows, highs) }
   prove every leaf in 0..@levels[0].lows.count {
     if node_of(leaf, depth) / lanes == at
-        and prices.allows(@levels[0].lows.at(leaf), target.pitches) {
+        and scorer.allows(@levels[0].lows.at(leaf), target.pitches) {
       rows.has(open, node_of(leaf, depth) % lanes)
-        and @is_beaten(leaf, prices, target.pitches, scores[node_of(leaf, depth) % lanes])
+        and @is_beaten(leaf, scorer, target.pitches, scores[node_of(leaf, depth) % lanes])
     }
   } by {
     spec k = node_of(leaf, depth) % lanes
     prove at * lanes + k == node_of(leaf, depth) and at * lanes + k < level.lows.count
-    moves.bounds_hold(prices, target, rows.lane(lows, k), rows.lane(highs, k))
+    moves.bounds_hold(scorer, target, rows.lane(lows, k), rows.lane(highs, k))
     prove moves.is_between(rows.lane(lows, k), @levels[0].lows.at(leaf), rows.lane(highs, k))
   }
 
   loop {
     invariant every k in 0..lanes { not rows.has(open, k) or at * lanes + k < level.lows.count }
     invariant best.score == old best.score
-      or (best.score < old best.score and best.score.abs() <= @reach() + prices.most())
+      or (best.score < old best.score and best.score.abs() <= @reach() + scorer.most())
     invariant every leaf in 0..@levels[0].lows.count {
       node_of(leaf, depth) / lanes != at
         or rows.has(open, node_of(leaf, depth) % lanes)
-        or @is_beaten(leaf, prices, target.pitches, best.score)
+        or @is_beaten(leaf, scorer, target.pitches, best.score)
     }
 
     open &= lanes_below(scores, best.score)
     prove every leaf in 0..@levels[0].lows.count {
       node_of(leaf, depth) / lanes != at
         or rows.has(open, node_of(leaf, depth) % lanes)
-        or @is_beaten(leaf, prices, target.pitches, best.score)
+        or @is_beaten(leaf, scorer, target.pitches, best.score)
     }
 
     if open == 0 { return }
     k = lowest_lane(scores, open)
 
     open &= ~(u16(1) << k)
-    @visit(depth - 1, at * lanes + k, prices, target, edit best)
+    @visit(depth - 1, at * lanes + k, scorer, target, edit best)
   }
 }
 
@@ -264,28 +264,28 @@ simd fn Origins.visit(
 // forbidden.
 pub simd fn Origins.find(
   self,
-  prices: Moves,
+  scorer: Scorer,
   targets: Voicings,
   first: Size,
   edit found: [Origin?],
 ) {
-  proved require @has_room(prices), targets.parts == prices.leaps.size
-  claim every at, origin in found { @is_best(origin, prices, targets.at(first + at)) }
+  proved require @has_room(scorer), targets.parts == scorer.leaps.size
+  claim every at, origin in found { @is_best(origin, scorer, targets.at(first + at)) }
 
   var target = Target.new()
   for at, edit origin in found {
-    prices.aim(edit target, targets, first + at)
+    scorer.aim(edit target, targets, first + at)
     var best = Origin { voicing: 0, score: unreached }
-    @visit(@levels.size - 1, 0, prices, target, edit best)
+    @visit(@levels.size - 1, 0, scorer, target, edit best)
     proof under_nodes(@levels, @levels.size - 1)
     prove every leaf in 0..@levels[0].lows.count {
-      @is_beaten(leaf, prices, target.pitches, best.score)
+      @is_beaten(leaf, scorer, target.pitches, best.score)
     }
 
     prove every leaf in 0..@levels[0].lows.count {
-      not prices.allows(@levels[0].lows.at(leaf), target.pitches) or best.score < unreached
+      not scorer.allows(@levels[0].lows.at(leaf), target.pitches) or best.score < unreached
     } by {
-      moves.score_is_limited(prices, @levels[0].lows.at(leaf), target.pitches)
+      moves.score_is_limited(scorer, @levels[0].lows.at(leaf), target.pitches)
     }
 
     origin = if best.score < unreached { best } else { none }

@@ -10,9 +10,9 @@ fn compare_with_every_origin(song: Song, seed: Int, targets_to_try: Int) -> Int 
     (dealing.deal(song, song.beat(0)), dealing.deal(song, song.beat(song.order.size - 1)))
   if from.count == 0 or to.count == 0 { return 0 }
 
-  prices = Moves.new(song)
+  scorer = Scorer.new(song)
   var rng = random.new(seed), scores = List<Int>()
-  spread = [1, 20, 20 * prices.scale][rng.below(3)]
+  spread = [1, 20, 20 * scorer.scale][rng.below(3)]
   for _ in 0..from.count { scores.push(rng.below(spread) - spread / 2) }
 
   tree = Origins.new(from, scores)
@@ -23,11 +23,11 @@ fn compare_with_every_origin(song: Song, seed: Int, targets_to_try: Int) -> Int 
     totals = List.filled_by(
       from.count,
       at => model.move_cost(song, starts[at], end)
-        .map(cost => scores[at] + cost * prices.scale + model.movement(starts[at], end)),
+        .map(cost => scores[at] + cost * scorer.scale + model.movement(starts[at], end)),
     )
 
     var found: [Origin?; 1] = [none]
-    tree.find(prices, to, voicing, edit found)
+    tree.find(scorer, to, voicing, edit found)
     expect found[0]?.score == totals.filter_map(total => total).min()
     if found[0] is some(origin) { expect totals[origin.voicing] == origin.score }
   }

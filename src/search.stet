@@ -5,7 +5,7 @@ part proofs/search
 import ./dealing
 import ./large_search
 import ./meaning
-import ./moves { Moves }
+import ./moves { Scorer }
 import ./origins { Origin, Origins }
 import ./paths { Path, Unsuited }
 import ./rules { Interval, Rule }
@@ -50,18 +50,18 @@ fn survivors_at(song: Song, at: Size) -> Survivors {
   survivors
 }
 
-fn best_origins(from: Origins, prices: Moves, next: Survivors) -> List<Origin?> {
-  proved require from.has_room(prices), next.voicings.parts == prices.leaps.size
+fn best_origins(from: Origins, scorer: Scorer, next: Survivors) -> List<Origin?> {
+  proved require from.has_room(scorer), next.voicings.parts == scorer.leaps.size
   claim result.size == next.voicings.count
-  claim every voicing, origin in result { from.is_best(origin, prices, next.voicings.at(voicing)) }
+  claim every voicing, origin in result { from.is_best(origin, scorer, next.voicings.at(voicing)) }
 
   var found = List<Origin?>.filled(next.voicings.count, none)
   found.parallel_chunks(batch_size, (first, edit batch) => {
     invariant every done in 0..min(first, found.size) {
-      from.is_best(found[done], prices, next.voicings.at(done))
+      from.is_best(found[done], scorer, next.voicings.at(done))
     }
 
-    from.find(prices, next.voicings, first, edit batch)
+    from.find(scorer, next.voicings, first, edit batch)
   })
 
   found
@@ -73,32 +73,34 @@ type Progress {
   scores: List<Int>,  // For each of the latest chord's voicings that's reached.
 }
 
-fn Progress.start(song: Song, prices: Moves) -> Progress {
-  proved require is_priced(song, prices)
-  claim if succeeds { result.is_unbeaten(song, prices, 1) }
+fn Progress.start(song: Song, scorer: Scorer) -> Progress {
+  proved require is_scored_by(song, scorer)
+  claim if succeeds { result.is_unbeaten(song, scorer, 1) }
   claim if fails {
     every rival: Path { not gets_through(song, rival, 1) }
   }
 
   opening = survivors_at(song, 0)
-  scores = opening.prices.map(price => price * prices.scale)
-  proof first_scores(song, prices, opening, scores)
+  scores = opening.prices.map(price => price * scorer.scale)
+  proof first_scores(song, scorer, opening, scores)
   Progress { ways: Trail.new(take opening.voicings), scores }
 }
 
 // Nothing changes if there's an obstacle.
-fn Progress.advance(edit self, song: Song, prices: Moves, at: Size) {
-  proved require is_priced(song, prices), 0 < at < song.order.size, @is_unbeaten(song, prices, at)
-  claim if succeeds { @is_unbeaten(song, prices, at + 1) }
+fn Progress.advance(edit self, song: Song, scorer: Scorer, at: Size) {
+  proved require is_scored_by(song, scorer),
+    0 < at < song.order.size,
+    @is_unbeaten(song, scorer, at)
+  claim if succeeds { @is_unbeaten(song, scorer, at + 1) }
   claim if fails {
     every rival: Path { not gets_through(song, rival, at + 1) }
   }
 
   next = survivors_at(song, at)
   tree = Origins.new(@ways.latest(), @scores)
-  proof within_room(song, prices, at)
-  prove tree.reach() <= room(song, prices.scale, at)
-  found = best_origins(tree, prices, next)
+  proof within_room(song, scorer, at)
+  prove tree.reach() <= room(song, scorer.scale, at)
+  found = best_origins(tree, scorer, next)
   is_reached = found.map(best => best is not none)
 
   var parents = List<Size>(), scores = List<Int>()
@@ -107,33 +109,33 @@ fn Progress.advance(edit self, song: Song, prices: Moves, at: Size) {
     invariant every done in 0..voicing {
       found[done] is none
         or scores.get(kept_before(is_reached, done))
-          == (found[done]?.score else 0) + next.prices[done] * prices.scale
+          == (found[done]?.score else 0) + next.prices[done] * scorer.scale
     }
 
-    invariant every score in scores { score.abs() <= room(song, prices.scale, at + 1) }
+    invariant every score in scores { score.abs() <= room(song, scorer.scale, at + 1) }
 
     origin = best else continue
-    prove (next.prices[voicing] * prices.scale).abs()
-      <= spacing.dearest(song.rules, song.parts.size) * prices.scale
+    prove (next.prices[voicing] * scorer.scale).abs()
+      <= spacing.dearest(song.rules, song.parts.size) * scorer.scale
     parents.push(origin.voicing)
-    scores.push(origin.score + next.prices[voicing] * prices.scale)
+    scores.push(origin.score + next.prices[voicing] * scorer.scale)
   }
 
   reached = next.voicings.filter(is_reached)
   prove every rival: Path {
     if gets_through(song, rival, at + 1) {
-      keeps_up(song, prices.scale, reached, scores, rival, at + 1)
+      keeps_up(song, scorer.scale, reached, scores, rival, at + 1)
     }
   } by {
     spec from = meaning.sung(rival, at - 1)
     spec to = meaning.sung(rival, at)
-    prove keeps_up(song, prices.scale, @ways.latest(), @scores, rival, at)
+    prove keeps_up(song, scorer.scale, @ways.latest(), @scores, rival, at)
     prove is_listed(next, to, price_at(song, at, to))
-    one_more_beat(song, prices, rival, at)
+    one_more_beat(song, scorer, rival, at)
     prove every voicing, best in found {
       if next.voicings.at(voicing) == to {
         best is some(origin)
-          and origin.score <= score_through(song, prices.scale, rival, at) + prices.score(from, to)
+          and origin.score <= score_through(song, scorer.scale, rival, at) + scorer.score(from, to)
       }
     }
   }
@@ -156,19 +158,19 @@ pub fn plain_path(song: Song) -> Path {
   claim if succeeds { meaning.is_unbeaten(song, result.cost, result.movement) }
   claim if fails Unreachable(stuck) { meaning.is_out_of_reach(song, stuck.beat) }
 
-  prices = Moves.new(song)
-  var progress = Progress.start(song, prices) catch obstacle {
+  scorer = Scorer.new(song)
+  var progress = Progress.start(song, scorer) catch obstacle {
     fail Unreachable { beat: 0, obstacle, so_far: Path.of(song, [], 0, 0) }
   }
 
   for at in 1..song.order.size {
-    progress.advance(song, prices, at) catch obstacle {
-      fail Unreachable { beat: at, obstacle, so_far: progress.best_path(song, prices.scale) }
+    progress.advance(song, scorer, at) catch obstacle {
+      fail Unreachable { beat: at, obstacle, so_far: progress.best_path(song, scorer.scale) }
     }
   }
 
-  path = progress.best_path(song, prices.scale)
-  proof none_cheaper(song, prices, progress, path.cost, path.movement)
+  path = progress.best_path(song, scorer.scale)
+  proof none_cheaper(song, scorer, progress, path.cost, path.movement)
   path
 }
 

@@ -278,7 +278,7 @@ fn Run.break_tie(self, song: Song, tables: Tables, at: Size, voicing: Size) -> S
       }
     }
 
-    least + tables.moves.least_score(lows, highs, end)
+    least + tables.scorer.least_score(lows, highs, end)
   })
 
   origins[ranks[chosen]].0

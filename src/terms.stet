@@ -6,7 +6,7 @@
 import masks
 import parallel
 import ./dealing
-import ./moves { Moves }
+import ./moves { Scorer }
 import ./paths { Unsuited }
 import ./songs { Beat, Song }
 import ./spacing { Survivors }
@@ -45,7 +45,7 @@ pub spec fn are_terms(rows: [Scores]) -> Bool {
 // Past this, large_search.stet is faster.
 const most_voicings = 256
 
-// `checked_moves` and `survivors_of` turn away any song in which one wouldn't fit.
+// `checked_scorer` and `survivors_of` turn away any song in which one wouldn't fit.
 type Score = i32 where -limit <= it <= limit
 
 type Term =
@@ -56,8 +56,8 @@ type Term =
 pub type Batch {
   pub readonly used: u32,  // Bit k is set if lane k has a voicing.
   pub readonly prices: Scores,
-  pub readonly rows: List<Scores>,         // For moves to these voicings, a row for each term.
-  pub readonly terms: List<[u16; width]>,  // For moves from them, each open part's terms.
+  pub readonly rows: List<Scores>,         // For scorer to these voicings, a row for each term.
+  pub readonly terms: List<[u16; width]>,  // For scorer from them, each open part's terms.
 }
   claim are_within(@prices, -limit, limit) and are_terms(@rows) and @terms.size <= most_terms
 
@@ -69,9 +69,9 @@ pub type Kind {
 }
   claim @shared_terms.size <= most_terms
 
-pub data Tables { moves: Moves, kinds: List<Kind> }
+pub data Tables { scorer: Scorer, kinds: List<Kind> }
 
-fn checked_moves(song: Song) -> Moves {
+fn checked_scorer(song: Song) -> Scorer {
   spans = song.parts.map(part => part.high - part.low)
   if song.parts.size > most_terms or spans.sum(span => Int(span)) >= scale / 4 { fail Unsuited {} }
 
@@ -80,15 +80,15 @@ fn checked_moves(song: Song) -> Moves {
     song.rules.sum(rule => if rule.verdict is :charge(each_time) { each_time.abs() } else { 0 })
   if points > u32.max_value() { fail Unsuited {} }
 
-  moves = Moves.with_scale(song, scale)
+  scorer = Scorer.with_scale(song, scale)
   var most = 0
-  for part, leaps in moves.leaps { most += leaps.scores[min(spans[part], leaps.longest)] }
-  for pair in moves.pairs {
+  for part, leaps in scorer.leaps { most += leaps.scores[min(spans[part], leaps.longest)] }
+  for pair in scorer.pairs {
     most += pair.by_size.map(rule => (rule?.score else 0).abs()).max() else 0
   }
 
   if most >= limit >> lane_bits { fail Unsuited {} }
-  moves
+  scorer
 }
 
 fn survivors_of(song: Song, kind: Size) -> Survivors {
@@ -103,12 +103,12 @@ fn survivors_of(song: Song, kind: Size) -> Survivors {
 fn terms_from(
   beat: Beat,
   from: [u8],
-  moves: Moves,
+  scorer: Scorer,
   edit numbers: Map<Term, u16>,
 ) -> [u16; most_terms] {
   var terms = [u16(0); most_terms]
   for part, pitch in from { terms[part] = number(edit numbers, :leap(part, pitch)) }
-  for index, pair in moves.pairs {
+  for index, pair in scorer.pairs {
     (first, second) = (from[pair.first], from[pair.second])
     if pair.rule_at(first, second) is none { continue }
     part = if beat.fixed[pair.second] is none { pair.second } else { pair.first }
@@ -119,10 +119,15 @@ fn terms_from(
 }
 
 // A kind whose batches have no rows yet.
-fn Kind.new(beat: Beat, survivors: Survivors, moves: Moves, edit numbers: Map<Term, u16>) -> Kind {
+fn Kind.new(
+  beat: Beat,
+  survivors: Survivors,
+  scorer: Scorer,
+  edit numbers: Map<Term, u16>,
+) -> Kind {
   pitches = List.filled_by(survivors.voicings.count, at => survivors.voicings.pitches(at))
   var open = List<Size>(), shared_terms = List<u16>(), batches = List<Batch>()
-  for part, term in terms_from(beat, pitches[0], moves, edit numbers)[..beat.fixed.size] {
+  for part, term in terms_from(beat, pitches[0], scorer, edit numbers)[..beat.fixed.size] {
     if beat.fixed[part] is none { open.push(part) } else { shared_terms.push(term) }
   }
 
@@ -137,7 +142,7 @@ fn Kind.new(beat: Beat, survivors: Survivors, moves: Moves, edit numbers: Map<Te
     }
 
     edit batch = batches[at / width]
-    (lane, terms) = (at % width, terms_from(beat, from, moves, edit numbers))
+    (lane, terms) = (at % width, terms_from(beat, from, scorer, edit numbers))
     batch.used |= u32(1) << lane
     batch.prices[lane] = Score(survivors.prices[at] * scale * (1 << lane_bits))
     for index, part in open { batch.terms[index][lane] = terms[part] }
@@ -151,20 +156,20 @@ fn number(edit numbers: Map<Term, u16>, term: Term) -> u16 {
 }
 
 // `to` has each part's pitch in each lane.
-inline fn row_of(term: Term, moves: Moves, to: [[u8; width]], earlier: [Scores]) -> Scores {
+inline fn row_of(term: Term, scorer: Scorer, to: [[u8; width]], earlier: [Scores]) -> Scores {
   proved require are_terms(earlier)
 
   var row = [i32(0); width]
   match term {
     :leap(part, from) => {
-      (leaps, ends) = (moves.leaps[part], to[part])
+      (leaps, ends) = (scorer.leaps[part], to[part])
       for k in 0..width {
         size = max(ends[k], from) - min(ends[k], from)
         row[k] = if size > leaps.longest { forbidden } else { i32(leaps.scores[size] << lane_bits) }
       }
     }
     :parallel(rest, index, first, second) => {
-      pair = moves.pairs[index]
+      pair = scorer.pairs[index]
       rule = pair.rule_at(first, second) else panic("a term has a rule")
       score = if rule.is_forbidden { forbidden } else { Score(rule.score * (1 << lane_bits)) }
       (firsts, seconds, before) = (to[pair.first], to[pair.second], earlier[rest])
@@ -181,7 +186,7 @@ inline fn row_of(term: Term, moves: Moves, to: [[u8; width]], earlier: [Scores])
   row
 }
 
-simd fn rows_for(voicings: [List<u8>], moves: Moves, terms: [Term]) -> List<Scores> {
+simd fn rows_for(voicings: [List<u8>], scorer: Scorer, terms: [Term]) -> List<Scores> {
   claim are_terms(result)
 
   var to = voicings[0].map(pitch => [pitch; width]), rows = List<Scores>()
@@ -191,9 +196,9 @@ simd fn rows_for(voicings: [List<u8>], moves: Moves, terms: [Term]) -> List<Scor
 
   rows.reserve_exact(terms.size)
   for term in terms {
-    row = row_of(term, moves, to, rows)
+    row = row_of(term, scorer, to, rows)
     if masks.bitmask_x32(k => (row[k] < -limit) | (row[k] > forbidden)) != 0 {
-      panic("checked_moves should have turned this song away")
+      panic("checked_scorer should have turned this song away")
     }
 
     rows.push(row)
@@ -219,7 +224,7 @@ pub fn Tables.new(song: Song) -> Tables {
     fail Unsuited {}
   }
 
-  moves = checked_moves(song)
+  scorer = checked_scorer(song)
   survivors = parallel
     .filled_by(song.kinds.size.ceil_div(kinds_at_once), group => {
       first = group * kinds_at_once
@@ -233,7 +238,7 @@ pub fn Tables.new(song: Song) -> Tables {
   var numbers = Map<Term, u16>()
   var kinds = List.filled_by(
     survivors.size,
-    at => Kind.new(song.kinds[at], survivors[at], moves, edit numbers),
+    at => Kind.new(song.kinds[at], survivors[at], scorer, edit numbers),
   )
 
   for at in 1..kinds.size {
@@ -248,10 +253,10 @@ pub fn Tables.new(song: Song) -> Tables {
   kinds.parallel_chunks(kinds_at_once, (_, edit group) => {
     for edit kind in group {
       for at, edit batch in kind.batches {
-        batch.rows = rows_for(kind.pitches.chunk_up_to(at, width), moves, terms)
+        batch.rows = rows_for(kind.pitches.chunk_up_to(at, width), scorer, terms)
       }
     }
   })
 
-  Tables { moves, kinds }
+  Tables { scorer, kinds }
 }

@@ -7,7 +7,7 @@ import ./rows { lanes }
 
 // Takes the origins' positions among the reached voicings, in order, and returns the chosen one's
 // index in `ranks`. `bound` is given the start and the end of a node's voicings, where the end may
-// be past the last. It returns their best score, plus `Moves.least_score` from their ranges.
+// be past the last. It returns their best score, plus `Scorer.least_score` from their ranges.
 pub fn first_met<E>(ranks: [Size], bound: fn(Size, Size) -> Int fails E) -> Size {
   var chosen: Size = 0
   for at in 1..ranks.size {

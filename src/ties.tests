@@ -1,6 +1,6 @@
 import random
 import ./dealing
-import ./moves { Moves }
+import ./moves { Scorer }
 import ./origins { Origin, Origins }
 import ./samples
 import ./songs { Song }
@@ -12,13 +12,13 @@ fn expect_same_as_the_tree(song: Song, seed: Int) {
   if from.count == 0 or to.count == 0 { return }
 
   var rng = random.new(seed)
-  (prices, voicing) = (Moves.new(song), rng.below(to.count))
+  (scorer, voicing) = (Scorer.new(song), rng.below(to.count))
   (starts, end) = (List.filled_by(from.count, at => from.pitches(at)), to.pitches(voicing))
-  moves = starts.map(start => samples.move_score(song, prices.scale, start, end))
+  moves = starts.map(start => samples.move_score(song, scorer.scale, start, end))
   scores = moves.map(score => rng.below(max(from.count / 8, 2)) - (score else 0))
 
   var found: [Origin?; 1] = [none]
-  Origins.new(from, scores).find(prices, to, voicing, edit found)
+  Origins.new(from, scores).find(scorer, to, voicing, edit found)
   origin = found[0] else return
 
   ranks = List
@@ -28,7 +28,7 @@ fn expect_same_as_the_tree(song: Song, seed: Int) {
     under = starts[first..].first_items(past - first)
     lows = List.filled_by(end.size, part => under.map(start => start[part]).min() else 0)
     highs = List.filled_by(end.size, part => under.map(start => start[part]).max() else 0)
-    (scores[first..].first_items(past - first).min() else 0) + prices.least_score(lows, highs, end)
+    (scores[first..].first_items(past - first).min() else 0) + scorer.least_score(lows, highs, end)
   })
 
   expect ranks[chosen] == origin.voicing

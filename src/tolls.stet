@@ -10,7 +10,7 @@ import ./grids { Grid }
 import ./halves { Half, Voice, most_choices }
 import ./judges { most_parts }
 import ./meaning
-import ./moves { Leaps, Moves, Pair }
+import ./moves { Leaps, Scorer, Pair }
 import ./paths { Unsuited }
 import ./rows { Row }
 
@@ -92,28 +92,28 @@ fn PairTolls.new(pair: Pair, scale: Int) -> PairTolls {
   tolls
 }
 
-pub fn Toller.new(prices: Moves) -> Toller {
-  require prices.leaps.size <= most_parts
+pub fn Toller.new(scorer: Scorer) -> Toller {
+  require scorer.leaps.size <= most_parts
   claim if succeeds {
     every from: List<u8>, to: List<u8> {
-      if moves.are_pitches(from) and moves.are_pitches(to) and prices.allows(from, to) {
-        result.allows(from, to) and result.cost(from, to) * prices.scale <= prices.score(from, to)
+      if moves.are_pitches(from) and moves.are_pitches(to) and scorer.allows(from, to) {
+        result.allows(from, to) and result.cost(from, to) * scorer.scale <= scorer.score(from, to)
       }
     }
   }
 
-  leaps = prices.leaps.map(rule => LeapTolls.new(rule, prices.scale))
-  pairs = prices.pairs.map(pair => PairTolls.new(pair, prices.scale))
+  leaps = scorer.leaps.map(rule => LeapTolls.new(rule, scorer.scale))
+  pairs = scorer.pairs.map(pair => PairTolls.new(pair, scorer.scale))
   prove every from: List<u8>, to: List<u8> {
-    if moves.are_pitches(from) and moves.are_pitches(to) and prices.allows(from, to) {
-      leaps_cost(leaps, from, to) * prices.scale
-          <= moves.leap_scores(prices.leaps, from, to, leaps.size)
-        and pairs_cost(pairs, from, to) * prices.scale
-          <= prices.pairs.sum(pair => pair.score(from, to))
+    if moves.are_pitches(from) and moves.are_pitches(to) and scorer.allows(from, to) {
+      leaps_cost(leaps, from, to) * scorer.scale
+          <= moves.leap_scores(scorer.leaps, from, to, leaps.size)
+        and pairs_cost(pairs, from, to) * scorer.scale
+          <= scorer.pairs.sum(pair => pair.score(from, to))
     }
   } by {
-    all_leaps(leaps, prices, from, to)
-    all_pairs(pairs, prices.pairs, prices.scale, from, to)
+    all_leaps(leaps, scorer, from, to)
+    all_pairs(pairs, scorer.pairs, scorer.scale, from, to)
   }
 
   grain = leaps.filter_map(own => own.by_size.first_where(toll => toll > 0)).min() else 1

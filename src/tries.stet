@@ -131,7 +131,7 @@ const octave = 12
 // If most parts can leap an octave for nothing, too many paths cost the same for bounds to help.
 fn are_leaps_free(song: Song, setup: Setup) -> Bool {
   // A leap that isn't charged for scores just its semitones.
-  charged = setup.moves.leaps.count(own => own.scores[octave] > octave)
+  charged = setup.scorer.leaps.count(own => own.scores[octave] > octave)
   2 * charged < song.parts.size
 }
 

@@ -11,7 +11,7 @@ import ./grids { Grid }
 import ./halves { span }
 import ./judges { Judge }
 import ./layers { Layer, Settled, Spot }
-import ./moves { Moves }
+import ./moves { Scorer }
 import ./paths { Unsuited }
 import ./routes { Routes }
 import ./rows { lanes }
@@ -24,7 +24,7 @@ pub data Setup {
   order: [u32],
   grids: List<Grid>,
   voicings: Size,  // In the average beat.
-  moves: Moves,
+  scorer: Scorer,
   toller: Toller,
   judge: Judge,
 }
@@ -112,7 +112,7 @@ simd fn Window.push_ways<B: Bound>(
   for origin in @spots {
     var start = [u8(0); lanes]
     from.each_part(origin.row, origin.column, (part, _, pitch) => { start[part] = pitch })
-    (cost, movement) = setup.judge.price(start, end) else continue
+    (cost, movement) = setup.judge.assess(start, end) else continue
     if earlier.points(origin.cell) + offset + cost < layer.points(cell) {
       panic("a bound is above the cost of a way there")
     }
@@ -293,7 +293,7 @@ fn Window.break_tie<B: Bound>(edit self, setup: Setup, at: Size, cell: Size) -> 
       level = @layer(at - 1).bound(cells[0])
       (_, moved) = @smoothest(setup, at - 1, cells, level) else continue
       cost = @layer(at - 1).base + level.points()
-      return cost * setup.moves.scale + moved + setup.moves.least_score(lows, highs, end)
+      return cost * setup.scorer.scale + moved + setup.scorer.least_score(lows, highs, end)
     }
   })
 

@@ -379,7 +379,7 @@ spec fn Target.lists(self, pairs: [Pair]) -> Bool {
 }
 
 // A bound never exceeds the true score of a voicing that it stands for.
-pub proof fn bounds_hold(moves: Moves, target: Target, lows: [u8], highs: [u8]) {
+pub proof fn bounds_hold(moves: Scorer, target: Target, lows: [u8], highs: [u8]) {
   require moves.is_aimed(target, target.pitches), are_pitches(highs)
 
   spec to = target.pitches
@@ -408,7 +408,7 @@ pub proof fn bounds_hold(moves: Moves, target: Target, lows: [u8], highs: [u8]) 
 }
 
 // The move's score is in two parts, which are worked out one after the other.
-pub spec fn splits(moves: Moves, target: Target, from: [u8]) -> Bool {
+pub spec fn splits(moves: Scorer, target: Target, from: [u8]) -> Bool {
   (to, parallels) = (target.pitches, target.parallels)
   moves.score(from, to)
       == least_leaps(moves.leaps, from, from, to, moves.leaps.size)
@@ -418,12 +418,12 @@ pub spec fn splits(moves: Moves, target: Target, from: [u8]) -> Bool {
     and (target.has_rewards or parallel_scores(parallels, from, to) >= 0)
 }
 
-pub proof fn one_voicing(moves: Moves, target: Target, from: [u8]) {
+pub proof fn one_voicing(moves: Scorer, target: Target, from: [u8]) {
   require moves.is_aimed(target, target.pitches), from.size == moves.leaps.size
   claim splits(moves, target, from)
 }
 
-pub proof fn score_is_limited(moves: Moves, from: [u8], to: [u8]) {
+pub proof fn score_is_limited(moves: Scorer, from: [u8], to: [u8]) {
   require are_pitches(from), are_pitches(to)
   claim moves.score(from, to) <= moves.most()
 }

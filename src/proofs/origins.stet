@@ -70,20 +70,20 @@ proof fn under_nodes(levels: [Level], depth: Int) {
 }
 
 // No path to `to` through that voicing scores less than `score`.
-spec fn Origins.is_beaten(self, leaf: Int, prices: Moves, to: [u8], score: Int) -> Bool {
+spec fn Origins.is_beaten(self, leaf: Int, scorer: Scorer, to: [u8], score: Int) -> Bool {
   from = @levels[0].lows.at(leaf)
-  not prices.allows(from, to) or score <= @levels[0].score(leaf) + prices.score(from, to)
+  not scorer.allows(from, to) or score <= @levels[0].score(leaf) + scorer.score(from, to)
 }
 
-pub spec fn Origins.has_room(self, prices: Moves) -> Bool {
-  @levels[0].lows.parts == prices.leaps.size and @reach() + prices.most() < unreached
+pub spec fn Origins.has_room(self, scorer: Scorer) -> Bool {
+  @levels[0].lows.parts == scorer.leaps.size and @reach() + scorer.most() < unreached
 }
 
-pub spec fn Origins.is_best(self, found: Origin?, prices: Moves, to: [u8]) -> Bool {
+pub spec fn Origins.is_best(self, found: Origin?, scorer: Scorer, to: [u8]) -> Bool {
   origin = found else return every leaf in 0..@levels[0].lows.count {
-    not prices.allows(@levels[0].lows.at(leaf), to)
+    not scorer.allows(@levels[0].lows.at(leaf), to)
   }
 
-  origin.score.abs() <= @reach() + prices.most()
-    and every leaf in 0..@levels[0].lows.count { @is_beaten(leaf, prices, to, origin.score) }
+  origin.score.abs() <= @reach() + scorer.most()
+    and every leaf in 0..@levels[0].lows.count { @is_beaten(leaf, scorer, to, origin.score) }
 }

@@ -58,12 +58,12 @@ spec fn has_them_all(song: Song, at: Int, survivors: Survivors) -> Bool {
     }
 }
 
-spec fn is_priced(song: Song, prices: Moves) -> Bool {
-  prices.follows(song)
-    and prices.most()
-      <= moves.dearest(song.rules, song.parts.size) * prices.scale + 127 * song.parts.size
-    and prices.scale == 127 * song.parts.size * (song.order.size - 1) + 1
-    and (moves.dearest_beat(song) * song.order.size + 1) * prices.scale <= Int.max_value()
+spec fn is_scored_by(song: Song, scorer: Scorer) -> Bool {
+  scorer.follows(song)
+    and scorer.most()
+      <= moves.dearest(song.rules, song.parts.size) * scorer.scale + 127 * song.parts.size
+    and scorer.scale == 127 * song.parts.size * (song.order.size - 1) + 1
+    and (moves.dearest_beat(song) * song.order.size + 1) * scorer.scale <= Int.max_value()
 }
 
 // No path through this many beats scores more, either way.
@@ -86,12 +86,12 @@ spec fn keeps_up(
   }
 }
 
-spec fn Progress.is_unbeaten(self, song: Song, prices: Moves, beats: Int) -> Bool {
+spec fn Progress.is_unbeaten(self, song: Song, scorer: Scorer, beats: Int) -> Bool {
   @ways.latest().parts == song.parts.size
-    and (every score in @scores { score.abs() <= room(song, prices.scale, beats) })
+    and (every score in @scores { score.abs() <= room(song, scorer.scale, beats) })
     and every rival: Path {
       not gets_through(song, rival, beats)
-        or keeps_up(song, prices.scale, @ways.latest(), @scores, rival, beats)
+        or keeps_up(song, scorer.scale, @ways.latest(), @scores, rival, beats)
     }
 }
 
@@ -104,40 +104,40 @@ proof fn one_beats_points(preferences: [Rule], parts: Size) {
 }
 
 // This is why refusing points that are too high rules out a wrap.
-proof fn within_room(song: Song, prices: Moves, beats: Int) {
-  require is_priced(song, prices), 0 < beats < song.order.size
+proof fn within_room(song: Song, scorer: Scorer, beats: Int) {
+  require is_scored_by(song, scorer), 0 < beats < song.order.size
 
-  spec price = spacing.dearest(song.rules, song.parts.size) * prices.scale
-  claim price >= 0 and room(song, prices.scale, beats) >= 0
-  claim room(song, prices.scale, beats) + prices.most() + price
-    <= room(song, prices.scale, beats + 1)
-  claim room(song, prices.scale, beats + 1) < Int.max_value()
+  spec price = spacing.dearest(song.rules, song.parts.size) * scorer.scale
+  claim price >= 0 and room(song, scorer.scale, beats) >= 0
+  claim room(song, scorer.scale, beats) + scorer.most() + price
+    <= room(song, scorer.scale, beats + 1)
+  claim room(song, scorer.scale, beats + 1) < Int.max_value()
 
   one_beats_points(song.rules, song.parts.size)
 }
 
-proof fn first_scores(song: Song, prices: Moves, opening: Survivors, scores: [Int]) {
-  require is_priced(song, prices), has_them_all(song, 0, opening)
+proof fn first_scores(song: Song, scorer: Scorer, opening: Survivors, scores: [Int]) {
+  require is_scored_by(song, scorer), has_them_all(song, 0, opening)
   require scores.size == opening.prices.size,
-    every index, score in scores { score == opening.prices[index] * prices.scale }
-  claim every score in scores { score.abs() <= room(song, prices.scale, 1) }
+    every index, score in scores { score == opening.prices[index] * scorer.scale }
+  claim every score in scores { score.abs() <= room(song, scorer.scale, 1) }
   claim every rival: Path {
     not gets_through(song, rival, 1)
-      or keeps_up(song, prices.scale, opening.voicings, scores, rival, 1)
+      or keeps_up(song, scorer.scale, opening.voicings, scores, rival, 1)
   }
 
   one_beats_points(song.rules, song.parts.size)
 }
 
-proof fn one_more_beat(song: Song, prices: Moves, rival: Path, at: Int) {
-  require prices.follows(song), at > 0, gets_through(song, rival, at + 1)
+proof fn one_more_beat(song: Song, scorer: Scorer, rival: Path, at: Int) {
+  require scorer.follows(song), at > 0, gets_through(song, rival, at + 1)
 
   spec (from, to) = (meaning.sung(rival, at - 1), meaning.sung(rival, at))
-  claim prices.allows(from, to)
-  claim score_through(song, prices.scale, rival, at + 1)
-    == score_through(song, prices.scale, rival, at)
-      + prices.score(from, to)
-      + price_at(song, at, to) * prices.scale
+  claim scorer.allows(from, to)
+  claim score_through(song, scorer.scale, rival, at + 1)
+    == score_through(song, scorer.scale, rival, at)
+      + scorer.score(from, to)
+      + price_at(song, at, to) * scorer.scale
 
   prove can_sing(song, at - 1, from) and can_sing(song, at, to)
   prove moves.are_pitches(from) and moves.are_pitches(to)
@@ -217,10 +217,10 @@ proof fn movement_is_limited(song: Song, rival: Path, beats: Int) {
   }
 }
 
-proof fn none_cheaper(song: Song, prices: Moves, progress: Progress, cost: Int, movement: Int) {
-  require is_priced(song, prices), progress.is_unbeaten(song, prices, song.order.size)
-  require 0 <= movement < prices.scale,
-    every score in progress.scores { cost * prices.scale + movement <= score }
+proof fn none_cheaper(song: Song, scorer: Scorer, progress: Progress, cost: Int, movement: Int) {
+  require is_scored_by(song, scorer), progress.is_unbeaten(song, scorer, song.order.size)
+  require 0 <= movement < scorer.scale,
+    every score in progress.scores { cost * scorer.scale + movement <= score }
   claim meaning.is_unbeaten(song, cost, movement)
 
   prove every rival: Path {

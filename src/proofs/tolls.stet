@@ -84,15 +84,15 @@ spec fn Toller.allows(self, from: [u8], to: [u8]) -> Bool {
     and every pair in @pairs { pair.toll(from, to) != barred_word }
 }
 
-proof fn all_leaps(leaps: [LeapTolls], prices: Moves, from: [u8], to: [u8]) {
-  require moves.are_pitches(from), moves.are_pitches(to), leaps.size <= prices.leaps.size
-  require every part, own in leaps { own.undercuts(prices.leaps[part], prices.scale) }
-  claim leaps_cost(leaps, from, to) * prices.scale
-    <= moves.leap_scores(prices.leaps, from, to, leaps.size)
+proof fn all_leaps(leaps: [LeapTolls], scorer: Scorer, from: [u8], to: [u8]) {
+  require moves.are_pitches(from), moves.are_pitches(to), leaps.size <= scorer.leaps.size
+  require every part, own in leaps { own.undercuts(scorer.leaps[part], scorer.scale) }
+  claim leaps_cost(leaps, from, to) * scorer.scale
+    <= moves.leap_scores(scorer.leaps, from, to, leaps.size)
 
   if leaps.last() is some(last) {
     spec part = leaps.size - 1
-    all_leaps(leaps[..part], prices, from, to)
+    all_leaps(leaps[..part], scorer, from, to)
   }
 }
 
