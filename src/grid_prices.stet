@@ -29,7 +29,8 @@ inline fn classes_of(pitches: Wide) -> Wide {
   classes
 }
 
-// This is spacing.stet's `count`, in bytes that stop at 255. `root` is none for a slash chord.
+// This is spacing.stet's `count_spacing`, in bytes that stop at 255. `root` is none for a slash
+// chord.
 inline fn count(spacing: Spacing, root: u8?, crossings: Wide, sorted: [Wide]) -> Wide {
   var counts = [u8(0); span]
   match spacing {
@@ -46,7 +47,6 @@ inline fn count(spacing: Spacing, root: u8?, crossings: Wide, sorted: [Wide]) ->
       lowest = classes_of(sorted[0])
       for k in 0..span { counts[k] = u8(lowest[k] != class) }
     }
-    :missing(_) | :doubled(_) => panic("it has no tariff")
   }
 
   counts
@@ -67,7 +67,6 @@ fn tariffs_of(song: Song) -> List<Tariff> {
   var all = List<Tariff>()
   for rule in song.rules {
     :spacing(spacing) = rule.feature else continue
-    if spacing is :missing(_) | :doubled(_) { continue }  // tone_prices.stet has these.
     points = match rule.verdict {
       :forbid => Int(cap)
       :charge(each_time) => min(each_time, cap)

@@ -22,11 +22,7 @@ fn expect_same_as_sifting(song: Song, beat: Beat, split: Size) {
   survivors = spacing.sift(dealing.deal(song, beat), beat.chord, song.rules)
   grid = Grid.new(song, beat, split) catch Unsuited(_) {
     expect survivors.prices.is_empty()
-      or song.rules.any(
-        rule => rule.feature is :spacing(
-          :gaps_over(_, _) | :gaps_under(_, _) | :spread_over(_) | :crossing | :inversions
-        ) and rule.text.starts_with("reward")
-      )
+      or song.rules.any(rule => rule.feature is :spacing(_) and rule.text.starts_with("reward"))
     return
   }
 

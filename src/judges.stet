@@ -37,7 +37,7 @@ pub fn Judge.new(song: Song) -> Judge {
 
   for rule in song.rules {
     match rule.feature {
-      :spacing(_) => {}
+      :spacing(_) | :missing(_) | :doubled(_) => {}
       :leaps_over(limit, parts) => {
         var limits = [u8(255); lanes]
         for part in parts { limits[part] = limit }

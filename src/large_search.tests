@@ -57,7 +57,8 @@ test "the large search's path is the plain one's at the highest points that fit 
 test "the large search's path is the plain one's at points too high for bytes" (_run: u16) {
   var song = samples.any_hymn(4, 6)
   for edit rule in song.rules {
-    if rule.verdict is :charge(points) and rule.feature is not :spacing(_) and Sim.below(2) == 0 {
+    is_on_moves = rule.feature is :leaps_over(_, _) | :parallel(_, _)
+    if rule.verdict is :charge(points) and is_on_moves and Sim.below(2) == 0 {
       rule.verdict = :charge(points % 100 * sim.one_of([50, 1000, 10_000_000, 1 << 29]))
     }
   }

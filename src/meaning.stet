@@ -80,9 +80,7 @@ pub spec fn is_on_its_bass(song: Song, chord: Chord, voicing: [u8]) -> Bool {
 
 pub spec fn may_be_missing(song: Song, chord: Chord, tone: Note) -> Bool {
   any rule in song.rules {
-    rule.verdict is :allow
-      and rule.feature is :spacing(:missing(selector))
-      and fits(selector, chord, tone)
+    rule.verdict is :allow and rule.feature is :missing(selector) and fits(selector, chord, tone)
   }
 }
 
@@ -170,19 +168,24 @@ pub spec fn spacing_count(spacing: Spacing, chord: Chord, voicing: [u8]) -> Int 
     :spread_over(limit) => excess(pitch_of(sorted, parts - 1) - pitch_of(sorted, 0), limit)
     :crossing => range_list(1, parts).count(at => pitch_of(voicing, at) > pitch_of(voicing, at - 1))
     :inversions => Int(chord.bass is none and pitch_of(sorted, 0) % 12 != class_of(chord.tones[0]))
+  }
+}
+
+pub spec fn voicing_count(feature: Feature, chord: Chord, voicing: [u8]) -> Int {
+  claim result >= 0
+
+  match feature {
+    :spacing(spacing) => spacing_count(spacing, chord, voicing)
     :missing(selector) => chord.tones.sum(tone => times_missing(selector, chord, voicing, tone))
     :doubled(selector) => chord.tones.sum(tone => times_doubled(selector, chord, voicing, tone))
+    :leaps_over(_, _) | :parallel(_, _) => 0
   }
 }
 
 // No rule forbids the voicing.
 pub spec fn is_allowed(preferences: [Rule], chord: Chord, voicing: [u8]) -> Bool {
   every rule in preferences {
-    if rule.verdict is :forbid and rule.feature is :spacing(spacing) {
-      spacing_count(spacing, chord, voicing) == 0
-    } else {
-      true
-    }
+    rule.verdict is not :forbid or voicing_count(rule.feature, chord, voicing) == 0
   }
 }
 
@@ -196,11 +199,7 @@ pub spec fn points_of(rule: Rule) -> Int {
 
 // What the rules charge for a voicing.
 pub spec fn price(preferences: [Rule], chord: Chord, voicing: [u8]) -> Int {
-  preferences.sum(rule => if rule.feature is :spacing(spacing) {
-    points_of(rule) * spacing_count(spacing, chord, voicing)
-  } else {
-    0
-  })
+  preferences.sum(rule => points_of(rule) * voicing_count(rule.feature, chord, voicing))
 }
 
 pub spec fn leap(from: [u8], to: [u8], part: Int) -> Int {
@@ -247,7 +246,7 @@ pub spec fn move_count(feature: Feature, from: [u8], to: [u8]) -> Int {
   claim result >= 0
 
   match feature {
-    :spacing(_) => 0
+    :spacing(_) | :missing(_) | :doubled(_) => 0
     :leaps_over(limit, parts) => parts.sum(part => excess(leap(from, to, part), limit))
     :parallel(interval, parts) => parallel_count(interval, from, to, parts)
   }
@@ -286,10 +285,9 @@ pub spec fn sung(path: Path, at: Int) -> [u8] {
 pub spec fn count_in(song: Song, path: Path, feature: Feature, at: Int) -> Int {
   claim result >= 0
 
-  :spacing(spacing) = feature else return 0
   kind = song.order.get(at) else return 0
   beat = song.kinds.get(kind) else return 0
-  spacing_count(spacing, beat.chord, sung(path, at))
+  voicing_count(feature, beat.chord, sung(path, at))
 }
 
 // What it counts in the move to a beat from the one before.

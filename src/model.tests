@@ -1,7 +1,7 @@
 // A slow and obvious voicer, which the tests compare the real one with. It shares nothing with that
 // but the parsed song.
 import ./chords { Selector }
-import ./rules { Interval, Spacing, Verdict }
+import ./rules { Feature, Interval, Spacing, Verdict }
 import ./songs { Beat, Song }
 
 pub type Voicing = List<Int>
@@ -70,7 +70,7 @@ fn doubles_the_bass(song: Song, beat: Beat, voicing: Voicing) -> Bool {
 
 pub fn allowed_missing(song: Song, beat: Beat) -> List<Int> {
   song.rules.flat_map(rule => match rule.feature {
-    :spacing(:missing(selector)) if rule.text.starts_with("allow") => selected(beat, selector)
+    :missing(selector) if rule.text.starts_with("allow") => selected(beat, selector)
     else => List<Int>()
   })
 }
@@ -114,12 +114,19 @@ fn count_spacing(spacing: Spacing, beat: Beat, voicing: Voicing) -> Int {
     :spread_over(limit) => max(gaps.sum() - limit, 0)
     :crossing => List.filled_by(voicing.size - 1, at => Int(voicing[at] < voicing[at + 1])).sum()
     :inversions => Int(beat.chord.bass is none and sorted[0] % 12 != classes(beat)[0])
+  }
+}
+
+fn count_in_voicing(feature: Feature, beat: Beat, voicing: Voicing) -> Int {
+  match feature {
+    :spacing(spacing) => count_spacing(spacing, beat, voicing)
     :missing(selector) =>
       selected(beat, selector).count(class => voicing.all(pitch => pitch % 12 != class))
     :doubled(selector) => {
       sung = voicing.map(pitch => pitch % 12).filter(class => selected(beat, selector).has(class))
       sung.size - Set.of(sung).size
     }
+    :leaps_over(_, _) | :parallel(_, _) => 0
   }
 }
 
@@ -137,15 +144,13 @@ pub fn voicing_cost(song: Song, beat: Beat, voicing: Voicing) -> Int? {
     return none
   }
 
-  spacing_cost(song, beat, voicing)
+  price(song, beat, voicing)
 }
 
-pub fn spacing_cost(song: Song, beat: Beat, voicing: Voicing) -> Int? {
+pub fn price(song: Song, beat: Beat, voicing: Voicing) -> Int? {
   var total = 0
   for rule in song.rules {
-    if rule.feature is :spacing(spacing) {
-      total += try cost(rule.verdict, count_spacing(spacing, beat, voicing))
-    }
+    total += try cost(rule.verdict, count_in_voicing(rule.feature, beat, voicing))
   }
 
   total
@@ -172,7 +177,7 @@ pub fn move_cost(song: Song, from: Voicing, to: Voicing) -> Int? {
   var total = 0
   for rule in song.rules {
     count = match rule.feature {
-      :spacing(_) => 0
+      :spacing(_) | :missing(_) | :doubled(_) => 0
       :leaps_over(limit, parts) => parts.sum(part => max((to[part] - from[part]).abs() - limit, 0))
       :parallel(interval, parts) => count_parallels(interval, parts, from, to)
     }

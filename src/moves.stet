@@ -74,10 +74,9 @@ pub spec fn are_pitches(voicing: [u8]) -> Bool {
 
 // The most that one move can be charged or rewarded.
 pub spec fn dearest(preferences: [Rule], parts: Int) -> Int {
-  parts * max(127, parts) * preferences.sum(rule => if rule.feature is :spacing(_) {
-    0
-  } else {
-    meaning.points_of(rule).abs()
+  parts * max(127, parts) * preferences.sum(rule => match rule.feature {
+    :spacing(_) | :missing(_) | :doubled(_) => 0
+    :leaps_over(_, _) | :parallel(_, _) => meaning.points_of(rule).abs()
   })
 }
 
@@ -305,7 +304,7 @@ pub fn Scorer.with_scale(song: Song, scale: Int) -> Scorer {
 
     spec (earlier_leaps, earlier_pairs) = (leaps, pairs.values())
     match rule.feature {
-      :spacing(_) => {}
+      :spacing(_) | :missing(_) | :doubled(_) => {}
       :leaps_over(limit, parts) => add_leap_rule(edit leaps, parts, limit, rule.verdict, scale)
       :parallel(interval, parts) =>
         add_parallel_rule(edit pairs, parts, interval, rule.verdict, scale)

@@ -27,19 +27,20 @@ pub inline fn Interval.is_parallel(self, from: (u8, u8), to: (u8, u8)) -> Bool {
 // lowest.
 pub type Gaps = every_gap | upper_gaps
 
-// Something that can be counted in a single voicing.
+// Something about how a voicing's pitches lie.
 pub type Spacing =
   | gaps_over(Gaps, Semitones)   // each semitone too many
   | gaps_under(Gaps, Semitones)  // each semitone too few
   | spread_over(Semitones)       // each semitone too many, from the lowest pitch to the highest
   | crossing                     // each part that's above the one listed just before it
   | inversions                   // a chord with no slash whose lowest note isn't its root
-  | missing(Selector)            // each such tone that nobody sings
-  | doubled(Selector)            // each part after the first that sings such a tone
 
-// Something that a rule counts. Parts are given by their positions, in order and without repeats.
+// Something that a rule counts. The first three are found in a single voicing, and the others in a
+// move. Parts are given by their positions, in order and without repeats.
 pub type Feature =
   | spacing(Spacing)
+  | missing(Selector)                         // each such tone that nobody sings
+  | doubled(Selector)                         // each part after the first that sings such a tone
   | leaps_over(Semitones, parts: List<Size>)  // each semitone too many
   | parallel(Interval, parts: List<Size>)     // each pair of parts that move together
 
@@ -56,7 +57,7 @@ pub data Rule {
 // What `parse` makes sure of, and the searches rely on.
 pub fn Rule.suits(self, part_count: Size) -> Bool {
   match @feature {
-    :spacing(_) => true
+    :spacing(_) | :missing(_) | :doubled(_) => true
     :leaps_over(_, parts) =>
       parts.size <= part_count and not (@verdict is :charge(points) and points < 0)
     :parallel(_, parts) => parts.size <= part_count
@@ -156,8 +157,8 @@ fn parse_feature(words: [Str], part_names: [Text]) -> Feature {
       interval = Interval.from_name(name) else fail RuleError.unknown_interval(name)
       :parallel(interval, parse_parts(words[2..], part_names, 2))
     }
-    ["missing", ..] => :spacing(:missing(parse_selector(words[1..])))
-    ["doubled", ..] => :spacing(:doubled(parse_selector(words[1..])))
+    ["missing", ..] => :missing(parse_selector(words[1..]))
+    ["doubled", ..] => :doubled(parse_selector(words[1..]))
     else => {
       end = words.find("in") else words.size
       spacing = parse_spacing(words[..end])

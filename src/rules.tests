@@ -17,8 +17,8 @@ test "each kind of spacing is read" {
 }
 
 test "a note can be missing or doubled" {
-  expect read("forbid missing third").feature == :spacing(:missing(:degree(:third)))
-  expect read("reward 2 for doubled Gb").feature == :spacing(:doubled(:named(6)))
+  expect read("forbid missing third").feature == :missing(:degree(:third))
+  expect read("reward 2 for doubled Gb").feature == :doubled(:named(6))
 }
 
 test "a note that's absent, unknown, given an octave or followed by more is refused" {
@@ -33,7 +33,7 @@ test "a note that's absent, unknown, given an octave or followed by more is refu
 
 test "only a missing note can be allowed" {
   expect read("allow missing F#")
-    == Rule { verdict: :allow, feature: :spacing(:missing(:named(6))), text: "allow missing F#" }
+    == Rule { verdict: :allow, feature: :missing(:named(6)), text: "allow missing F#" }
   expect read(
     each("allow", "allow doubled third", "allow crossing", "allow fifth")
   ) fails :bad_allowance

@@ -91,7 +91,7 @@ pub fn Song.allows_missing(self, chord: Chord, tone: Note) -> Bool {
 
   @rules.any(
     rule => rule.verdict is :allow
-      and rule.feature is :spacing(:missing(selector))
+      and rule.feature is :missing(selector)
       and chord.selects(selector, tone)
   )
 }

@@ -7,10 +7,10 @@ import ./meaning
 import ./networks { Network }
 import ./notes { PitchClass }
 import ./rows { Mask, Row, lanes }
-import ./rules { Gaps, Rule, Spacing }
+import ./rules { Feature, Gaps, Rule, Spacing }
 import ./voicings { Voicings }
 
-// Voicings, with what the rules on spacing charge for each.
+// Voicings, with what the rules charge for each.
 pub data Survivors { voicings: Voicings, prices: List<Int> }
 
 spec fn is_kept(preferences: [Rule], chord: Chord, voicing: [u8]) -> Bool {
@@ -26,10 +26,9 @@ pub spec fn has_survived(all: Survivors, preferences: [Rule], chord: Chord, voic
 
 // No voicing is charged or rewarded more than this.
 pub spec fn dearest(preferences: [Rule], parts: Int) -> Int {
-  127 * parts * preferences.sum(rule => if rule.feature is :spacing(_) {
-    meaning.points_of(rule).abs()
-  } else {
-    0
+  127 * parts * preferences.sum(rule => match rule.feature {
+    :spacing(_) | :missing(_) | :doubled(_) => meaning.points_of(rule).abs()
+    :leaps_over(_, _) | :parallel(_, _) => 0
   })
 }
 
@@ -72,7 +71,7 @@ pub table first_gap(gaps: Gaps) -> Size {
 }
 
 // `block` has the parts in their own order, and `sorted` has the same pitches from the lowest up.
-inline fn count(spacing: Spacing, chord: Chord, block: [Row], sorted: [Row]) -> Counts {
+inline fn count_spacing(spacing: Spacing, chord: Chord, block: [Row], sorted: [Row]) -> Counts {
   proved require rows.are_pitches(block), is_sorting(block, sorted)
   claim every k in 0..lanes {
     result[k] == meaning.spacing_count(spacing, chord, rows.lane(block, k))
@@ -113,6 +112,20 @@ inline fn count(spacing: Spacing, chord: Chord, block: [Row], sorted: [Row]) -> 
       (lowest, root) = (sorted[0], chord.root().class())
       for k in 0..lanes { counts[k] = u32(rows.mod_12(lowest[k]) != root) }
     }
+  }
+
+  counts
+}
+
+inline fn count(feature: Feature, chord: Chord, block: [Row], sorted: [Row]) -> Counts {
+  proved require rows.are_pitches(block), is_sorting(block, sorted)
+  claim every k in 0..lanes {
+    result[k] == meaning.voicing_count(feature, chord, rows.lane(block, k))
+  }
+
+  var counts = [u32(0); lanes]
+  match feature {
+    :spacing(spacing) => counts = count_spacing(spacing, chord, block, sorted)
     :missing(selector) => for tone in chord.tones {
       if not chord.selects(selector, tone) { continue }
       singers = count_singers(block, tone.class())
@@ -123,6 +136,7 @@ inline fn count(spacing: Spacing, chord: Chord, block: [Row], sorted: [Row]) -> 
       singers = count_singers(block, tone.class())
       for k in 0..lanes { counts[k] += singers[k].saturating_sub(1) }
     }
+    :leaps_over(_, _) | :parallel(_, _) => {}
   }
 
   counts
@@ -182,8 +196,8 @@ inline fn judge(
       prices[k] == meaning.price(preferences[..at], chord, rows.lane(block, k))
     }
 
-    :spacing(spacing) = rule.feature else continue
-    counts = count(spacing, chord, block, sorted)
+    if rule.feature is :leaps_over(_, _) | :parallel(_, _) { continue }
+    counts = count(rule.feature, chord, block, sorted)
     match rule.verdict {
       :forbid => keep &= masks.bitmask_x16(k => counts[k] == 0)
       :charge(points) => for k in 0..lanes { prices[k] += points * counts[k] }

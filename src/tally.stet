@@ -49,6 +49,15 @@ fn count_spacing(spacing: Spacing, chord: Chord, pitches: [u8], sorted: [u8]) ->
     :spread_over(limit) => excess(sorted[sorted.size - 1] - sorted[0], limit)
     :crossing => count_crossings(pitches)
     :inversions => Int(chord.bass is none and sorted[0] % 12 != chord.root().class())
+  }
+}
+
+fn count_voicing(feature: Feature, chord: Chord, pitches: [u8], sorted: [u8]) -> Int {
+  proved require sorted == pitches.sorted()
+  claim result == meaning.voicing_count(feature, chord, pitches)
+
+  match feature {
+    :spacing(spacing) => count_spacing(spacing, chord, pitches, sorted)
     :missing(selector) => chord.tones.sum(
       tone => Int(chord.selects(selector, tone) and count_singers(pitches, tone) == 0)
     )
@@ -57,6 +66,7 @@ fn count_spacing(spacing: Spacing, chord: Chord, pitches: [u8], sorted: [u8]) ->
     } else {
       0
     })
+    :leaps_over(_, _) | :parallel(_, _) => 0
   }
 }
 
@@ -94,8 +104,7 @@ fn count_voicings(song: Song, path: Path, features: [Feature]) -> List<Int> {
     sorted.sort()
     chord = song.kinds[voicing.kind].chord
     for index, feature in features {
-      :spacing(spacing) = feature else continue
-      counts[index] += times[at] * count_spacing(spacing, chord, voicing.pitches, sorted)
+      counts[index] += times[at] * count_voicing(feature, chord, voicing.pitches, sorted)
     }
   }
 
@@ -144,7 +153,7 @@ fn count_moves(feature: Feature, lines: [List<u8>], size: Size) -> Int {
 
   var found = 0
   match feature {
-    :spacing(_) => {}
+    :spacing(_) | :missing(_) | :doubled(_) => {}
     :leaps_over(limit, parts) => {
       for at, part in parts {
         invariant found == parts[..at].sum(p => leaps_in(limit, line_of(lines, p), size))

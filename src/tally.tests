@@ -10,7 +10,7 @@ fn model_counts(song: Song, beats: [List<u8>]) -> List<Int> {
     alone = Song { ..song, rules: [Rule { ..rule, verdict: :charge(1) }] }
     var total = 0
     for at, voicing in voicings {
-      total += model.spacing_cost(alone, song.beat(at), voicing) else panic("it's only charged for")
+      total += model.price(alone, song.beat(at), voicing) else panic("it's only charged for")
       if at == 0 { continue }
       total += model.move_cost(alone, voicings[at - 1], voicing) else panic("it's only charged for")
     }

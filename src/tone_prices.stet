@@ -31,8 +31,8 @@ pub fn rules_for(chord: Chord, preferences: [Rule]) -> List<ToneRules> {
     var own = ToneRules { class: tone.class() }
     for rule in preferences {
       match rule.feature {
-        :spacing(:missing(note)) if chord.selects(note, tone) => own.missing.add(rule.verdict)
-        :spacing(:doubled(note)) if chord.selects(note, tone) => own.doubled.add(rule.verdict)
+        :missing(note) if chord.selects(note, tone) => own.missing.add(rule.verdict)
+        :doubled(note) if chord.selects(note, tone) => own.doubled.add(rule.verdict)
         else => {}
       }
     }

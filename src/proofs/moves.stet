@@ -257,19 +257,19 @@ proof fn one_more_weight(preferences: [Rule], parts: Size, scale: Int) {
 
   claim dearest(preferences, parts) * scale
     >= dearest(preferences[..preferences.size - 1], parts) * scale + match rule.feature {
-      :spacing(_) => 0
+      :spacing(_) | :missing(_) | :doubled(_) => 0
       :leaps_over(_, named) => 127 * named.size * unit(rule.verdict, scale)
       :parallel(_, named) => named.size * named.size * unit(rule.verdict, scale).abs()
     }
 
   spec each_time = unit(rule.verdict, scale).abs()
   prove each_time == meaning.points_of(rule).abs() * scale
-  prove rule.feature is :spacing(_)
+  prove rule.feature is :spacing(_) | :missing(_) | :doubled(_)
     or dearest(preferences, parts) * scale
       == dearest(preferences[..preferences.size - 1], parts) * scale
         + parts * max(127, parts) * each_time
   match rule.feature {
-    :spacing(_) => {}
+    :spacing(_) | :missing(_) | :doubled(_) => {}
     :leaps_over(_, named) => { prove 127 * named.size <= parts * max(127, parts) }
     :parallel(_, named) => { prove named.size * named.size <= parts * max(127, parts) }
   }
@@ -290,7 +290,7 @@ proof fn one_more_rule(
 
   require follow(earlier_leaps, earlier_pairs, earlier, scale)
   require match rule.feature {
-    :spacing(_) => leaps == earlier_leaps and pairs == earlier_pairs
+    :spacing(_) | :missing(_) | :doubled(_) => leaps == earlier_leaps and pairs == earlier_pairs
     :leaps_over(limit, parts) =>
       pairs == earlier_pairs and adds_leaps(earlier_leaps, leaps, parts, limit, rule.verdict, scale)
     :parallel(interval, parts) => leaps == earlier_leaps and every from: List<u8>, to: List<u8> {

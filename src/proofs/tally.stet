@@ -3,10 +3,9 @@ part of tally
 
 // What a rule counts in one of the path's voicings.
 spec fn count_of(song: Song, path: Path, feature: Feature, index: Int) -> Int {
-  :spacing(spacing) = feature else return 0
   voicing = path.voicings.get(index) else return 0
   beat = song.kinds.get(voicing.kind) else return 0
-  meaning.spacing_count(spacing, beat.chord, voicing.pitches)
+  meaning.voicing_count(feature, beat.chord, voicing.pitches)
 }
 
 // What it counts at those of `steps` that sing one of the first `end` voicings.
