@@ -1,7 +1,7 @@
 // Works out which cells of a large choir's grid are candidates, and what each costs.
 import masks
 import ./dealing { Demand, Doubling, Leeway }
-import ./grids { barred, cap }
+import ./grids { Grid, barred, cap }
 import ./halves { Half, Wide, span }
 import ./networks { Network }
 import ./paths { Unsuited }
@@ -9,6 +9,7 @@ import ./rows
 import ./rules { Spacing }
 import ./songs { Beat, Song }
 import ./spacing { first_gap }
+import ./tone_prices { ToneRules }
 
 // Adds how far each lane of `value` is above that of `limit`.
 inline fn add_excess(edit counts: Wide, value: Wide, limit: Wide) {
@@ -232,6 +233,7 @@ pub type Pricing {
   pub readonly demand: Demand,
   needed: [u8; 2]?,  // The bits of the demand's leeway, if it has any.
   tariffs: List<Tariff>,
+  tones: List<ToneRules>,
   network: Network,  // For all parts but one.
   bass: u8?,         // The class after the slash.
   root: u8?,         // The root's, if there's no slash.
@@ -243,6 +245,7 @@ pub fn Pricing.new(song: Song, beat: Beat, demand: Demand) -> Pricing {
     needed: demand.leeway.map(leeway => bits_of(leeway, demand)),
     demand,
     tariffs: tariffs_of(song),
+    tones: tone_prices.rules_for(beat.chord, song.rules),
     network: Network.new(song.parts.size - 1),
     bass,
     root: if bass is none { beat.chord.root().class() } else { none },
@@ -320,7 +323,8 @@ simd fn Pricing.price_strip(self, upper: Half, lower: Half, strip: Size, edit pr
   }
 }
 
-pub fn Pricing.price(self, upper: Half, lower: Half) -> List<Wide> {
+// The grid of these two halves, with every rule on voicings applied. Its voicings aren't counted.
+pub fn Pricing.grid(self, take upper: Half, take lower: Half) -> Grid {
   var prices = List.filled(upper.count() * lower.strip_count(), [barred; span])
   strips_at_once = 1024.ceil_div(upper.count())
   prices.parallel_chunks(strips_at_once * upper.count(), (start, edit some_strips) => {
@@ -334,5 +338,6 @@ pub fn Pricing.price(self, upper: Half, lower: Half) -> List<Wide> {
     }
   })
 
-  prices
+  surcharge = tone_prices.apply(@tones, upper, lower, edit prices)
+  Grid { upper, lower, prices, surcharge }
 }

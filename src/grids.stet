@@ -9,7 +9,6 @@ import ./grid_prices { Pricing }
 import ./halves { Half, Voice, Wide, most_choices, span }
 import ./paths { Unsuited }
 import ./songs { Beat, Song }
-import ./tone_prices
 
 // The byte for a cell that isn't a candidate, is forbidden or can't be reached.
 pub const barred: u8 = 255
@@ -21,7 +20,7 @@ pub data Grid {
   upper: Half,
   lower: Half,
   prices: List<Wide>,
-  surcharge: Int = 0,  // What every voicing costs besides its byte.
+  surcharge: Int,      // What every voicing costs besides its byte.
   voicings: Size = 0,  // How many cells aren't barred.
 }
 
@@ -108,21 +107,18 @@ pub fn Grid.new(song: Song, beat: Beat, split: Size) -> Grid {
   pricing = Pricing.new(song, beat, dealing.final_demand(song, beat, unsung))
   upper = Half.new(0, choices[..split], pricing.demand.in_order)
   lower = Half.new(split, choices[split..], pricing.demand.in_order)
-  var grid = Grid { prices: pricing.price(upper, lower), upper, lower }
-  tones = tone_prices.rules_for(beat.chord, song.rules)
-  grid.surcharge = tone_prices.apply(tones, grid.upper, grid.lower, edit grid.prices)
+  var grid = pricing.grid(upper, lower)
 
   // Rows and columns that are all forbidden are compacted away, if that saves enough to pay.
   (used_rows, used_columns, voicings) = grid.used()
-  grid.voicings = voicings
   left = used_rows.count(is_used => is_used) * used_columns.count(is_used => is_used).ceil_div(span)
   if left == 0 { fail Unsuited {} }
   if 8 * left <= 7 * grid.prices.size {
     grid.upper.keep_only(used_rows)
     grid.lower.keep_only(used_columns)
-    grid.prices = pricing.price(grid.upper, grid.lower)
-    grid.surcharge = tone_prices.apply(tones, grid.upper, grid.lower, edit grid.prices)
+    grid = pricing.grid(take grid.upper, take grid.lower)
   }
 
+  grid.voicings = voicings
   grid
 }
