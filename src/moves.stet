@@ -176,7 +176,6 @@ fn add_leap_rule(edit leaps: [Leaps], parts: [Size], limit: u8, verdict: Verdict
   claim adds_leaps(old leaps, leaps, parts, limit, verdict, scale)
 
   for at, part in parts {
-    invariant leaps.size == (old leaps).size and every own in leaps { own.is_rising() }
     invariant leaps.sum(own => own.scores[127])
       <= (old leaps).sum(own => own.scores[127]) + 127 * at * unit(verdict, scale)
 
@@ -298,6 +297,7 @@ pub fn Scorer.with_scale(song: Song, scale: Int) -> Scorer {
   proof no_rules(leaps, song.parts.size, scale)
 
   for at, rule in song.rules {
+    // The tables score just the rules so far, and no more than those could come to.
     invariant leaps.sum(own => own.scores[127]) + pairs.values().sum(pair => pair.most(12))
       <= dearest(song.rules[..at], song.parts.size) * scale + 127 * song.parts.size
     invariant follow(leaps, pairs.values(), song.rules[..at], scale)

@@ -193,11 +193,6 @@ simd fn Origins.visit(
           or @is_beaten(at * lanes + k, scorer, target.pitches, best.score)
       }
 
-      prove every leaf in 0..level.lows.count {
-        leaf / lanes != at
-          or @is_beaten(at * lanes + leaf % lanes, scorer, target.pitches, best.score)
-      }
-
       return
     }
 
@@ -246,11 +241,6 @@ simd fn Origins.visit(
     }
 
     open &= lanes_below(scores, best.score)
-    prove every leaf in 0..@levels[0].lows.count {
-      node_of(leaf, depth) / lanes != at
-        or rows.has(open, node_of(leaf, depth) % lanes)
-        or @is_beaten(leaf, scorer, target.pitches, best.score)
-    }
 
     if open == 0 { return }
     k = lowest_lane(scores, open)

@@ -85,13 +85,11 @@ pub inline fn packing_orders(keep: Mask, filled: Int) -> (Row, Row) {
   (low, high) = (u8(keep & 0xff), u8(keep >> 8))
   (early, late) = (set_bit_positions[low], set_bit_positions[high] | 0x0808_0808_0808_0808)
   prove lists_positions(low, early)
-  prove lists_positions(high, set_bit_positions[high])
   proof halves_pack(keep, early, set_bit_positions[high])
   var both = [u8(0); 2 * lanes]
   both.store_le64(filled, early)
   prove every at in 0..8 { both[filled + at] == byte_of(early, at) }
   both.store_le64(filled + low.count_ones(), late)
-  prove every at in 0..low.count_ones() { both[filled + at] == byte_of(early, at) }
   prove every at in 0..8 { both[filled + low.count_ones() + at] == byte_of(late, at) }
   prove every k in 0..lanes { not has(keep, k) or both[filled + rank(keep, k)] == k }
 

@@ -268,6 +268,8 @@ proof fn one_more_weight(preferences: [Rule], parts: Size, scale: Int) {
     or dearest(preferences, parts) * scale
       == dearest(preferences[..preferences.size - 1], parts) * scale
         + parts * max(127, parts) * each_time
+
+  // A rule counts up to 127 semitones for each part that it names, or else pairs of them.
   match rule.feature {
     :spacing(_) | :missing(_) | :doubled(_) => {}
     :leaps_over(_, named) => { prove 127 * named.size <= parts * max(127, parts) }

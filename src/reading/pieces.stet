@@ -219,10 +219,6 @@ fn Reader.fix_notes(edit self, singer: Size, pitches: [Word]) {
 
   @singers_in_row.push(singer)
   for at, word in pitches {
-    invariant @extends(old self)
-      and @lexicon == old @lexicon
-      and @lines == old @lines
-      and @order.size == old @order.size
     invariant every beat, draft in @order {
       if row.start <= beat < row.start + at and pitches[beat - row.start] != open_word {
         is_note(
@@ -241,7 +237,6 @@ fn Reader.fix_notes(edit self, singer: Size, pitches: [Word]) {
     draft = @order[row.start + at]
     next = @parsed.get(note_context(draft, singer, @singers.size), word)
       else @draft_note(draft, singer, word, at + 1)
-    prove is_note(@drafts, next, draft, @singers[singer].part, @fixed_by(singer, word))
     @order[row.start + at] = next
   }
 
