@@ -177,10 +177,13 @@ inline fn Strip.run_starts(self) -> u64 {
 // makes with each lane of `lower`. The functions below take a row in the same way.
 inline fn count_crossings(upper: Strip, lane: Size, lower: Strip) -> Wide {
   (last, above) = (upper.pitches[upper.pitches.size - 1][lane], upper.summary.crossings[lane])
-  var crossings = copy lower.summary.crossings
-  first = lower.pitches[0]
+  (first, below) = (lower.pitches[0], lower.summary.crossings)
+
+  // In a single loop, these sums would be widened past bytes.
+  var crossings = [u8(0); span]
+  for k in 0..span { crossings[k] = u8(first[k] > last) }
   for k in 0..span {
-    crossings[k] = crossings[k].saturating_add(above).saturating_add(u8(first[k] > last))
+    crossings[k] = crossings[k].saturating_add(above).saturating_add(below[k])
   }
 
   crossings
@@ -303,23 +306,27 @@ simd fn Pricing.price_strip(self, upper: Half, lower: Half, strip: Size, edit pr
   below.read(lower, strip, @demand)
   used = lower.used_lanes(strip)
 
-  for group in 0..upper.strip_count() {
-    above.read(upper, group, @demand)
-    run_starts = above.run_starts()
-    for lane, edit row in prices.chunk_up_to(group, span) {
-      if (run_starts >> lane) & 1 == 1 { sorter.is_stale = true }
-
-      // If crossing is forbidden, many rows are ruled out before they're sorted.
-      crossings = count_crossings(above, lane, below)
-      var keep = used
-      if @demand.in_order { keep &= masks.bitmask_x64(k => crossings[k] == 0) }
-      if keep == 0 { continue }
-
-      sorter.sort(@network, above, lane, below)
-      lowest = sorter.sorted[0]
-      keep &= @full_lanes(above.summary, lane, below.summary, lowest) & @lanes_on_bass(lowest)
-      row = @charge(keep, crossings, sorter.sorted)
+  // This is one flat loop, since the compiler makes slower code of one over strips and then lanes.
+  var run_starts: u64 = 0
+  for deal, edit row in prices {
+    lane = deal % span
+    if lane == 0 {
+      above.read(upper, deal / span, @demand)
+      run_starts = above.run_starts()
     }
+
+    if (run_starts >> lane) & 1 == 1 { sorter.is_stale = true }
+
+    // If crossing is forbidden, many rows are ruled out before they're sorted.
+    crossings = count_crossings(above, lane, below)
+    var keep = used
+    if @demand.in_order { keep &= masks.bitmask_x64(k => crossings[k] == 0) }
+    if keep == 0 { continue }
+
+    sorter.sort(@network, above, lane, below)
+    lowest = sorter.sorted[0]
+    keep &= @full_lanes(above.summary, lane, below.summary, lowest) & @lanes_on_bass(lowest)
+    if keep != 0 { row = @charge(keep, crossings, sorter.sorted) }
   }
 }
 
