@@ -381,27 +381,27 @@ spec fn Target.lists(self, pairs: [Pair]) -> Bool {
 }
 
 // A bound never exceeds the true score of a voicing that it stands for.
-pub proof fn bounds_hold(moves: Scorer, target: Target, lows: [u8], highs: [u8]) {
-  require moves.is_aimed(target, target.pitches), are_pitches(highs)
+pub proof fn bounds_hold(scorer: Scorer, target: Target, lows: [u8], highs: [u8]) {
+  require scorer.is_aimed(target, target.pitches), are_pitches(highs)
 
   spec to = target.pitches
   claim every from: List<u8> {
-    if is_between(lows, from, highs) and moves.allows(from, to) {
-      may_leap(moves.leaps, lows, highs, to)
-        and least_leaps(moves.leaps, lows, highs, to, moves.leaps.size)
+    if is_between(lows, from, highs) and scorer.allows(from, to) {
+      may_leap(scorer.leaps, lows, highs, to)
+        and least_leaps(scorer.leaps, lows, highs, to, scorer.leaps.size)
             + (if target.has_rewards {
               possible_rewards(target.parallels, lows, highs, to)
             } else {
               0
             })
-          <= moves.score(from, to)
+          <= scorer.score(from, to)
     }
   }
 
   prove every from: List<u8> {
     if is_between(lows, from, highs) {
-      least_leaps(moves.leaps, lows, highs, to, moves.leaps.size)
-          <= leap_scores(moves.leaps, from, to, moves.leaps.size)
+      least_leaps(scorer.leaps, lows, highs, to, scorer.leaps.size)
+          <= leap_scores(scorer.leaps, from, to, scorer.leaps.size)
         and possible_rewards(target.parallels, lows, highs, to)
           <= parallel_scores(target.parallels, from, to)
         and (target.has_rewards or parallel_scores(target.parallels, from, to) >= 0)
@@ -410,24 +410,24 @@ pub proof fn bounds_hold(moves: Scorer, target: Target, lows: [u8], highs: [u8])
 }
 
 // The move's score is in two parts, which are worked out one after the other.
-pub spec fn splits(moves: Scorer, target: Target, from: [u8]) -> Bool {
+pub spec fn splits(scorer: Scorer, target: Target, from: [u8]) -> Bool {
   (to, parallels) = (target.pitches, target.parallels)
-  moves.score(from, to)
-      == least_leaps(moves.leaps, from, from, to, moves.leaps.size)
+  scorer.score(from, to)
+      == least_leaps(scorer.leaps, from, from, to, scorer.leaps.size)
         + parallel_scores(parallels, from, to)
-    and moves.allows(from, to)
-      == (may_leap(moves.leaps, from, from, to) and allows_parallels(parallels, from, to))
+    and scorer.allows(from, to)
+      == (may_leap(scorer.leaps, from, from, to) and allows_parallels(parallels, from, to))
     and (target.has_rewards or parallel_scores(parallels, from, to) >= 0)
 }
 
-pub proof fn one_voicing(moves: Scorer, target: Target, from: [u8]) {
-  require moves.is_aimed(target, target.pitches), from.size == moves.leaps.size
-  claim splits(moves, target, from)
+pub proof fn one_voicing(scorer: Scorer, target: Target, from: [u8]) {
+  require scorer.is_aimed(target, target.pitches), from.size == scorer.leaps.size
+  claim splits(scorer, target, from)
 }
 
-pub proof fn score_is_limited(moves: Scorer, from: [u8], to: [u8]) {
+pub proof fn score_is_limited(scorer: Scorer, from: [u8], to: [u8]) {
   require are_pitches(from), are_pitches(to)
-  claim moves.score(from, to) <= moves.most()
+  claim scorer.score(from, to) <= scorer.most()
 }
 
 // Two sizes are under the same rule just if they're the same kind of interval.
