@@ -5,7 +5,7 @@ import ./grids { Grid }
 import ./halves { span }
 import ./paths { Unsuited }
 
-// The bounds were too weak or too narrow to be of use, and a thorough search might still finish.
+// The bounds were too weak or too narrow to be of use, and a thorough try might still finish.
 pub data Strained {}
 
 pub type Allowance {
